@@ -1,0 +1,57 @@
+// Articles' numbers, such as 1er, 8 and 8 bis. They're called labels, to tell them from positions.
+
+// The Latin suffixes, in order. Rank 0 is a label with no suffix.
+pub const suffixes: List<Text> = [
+  "", "bis", "ter", "quater", "quinquies", "sexies", "septies", "octies", "nonies", "decies",
+  "undecies", "duodecies", "terdecies", "quaterdecies", "quindecies", "sexdecies", "septdecies",
+  "octodecies", "novodecies", "vicies", "unvicies", "duovicies", "tervicies", "quatervicies",
+  "quinvicies", "sexvicies", "septvicies", "octovicies", "novovicies", "tricies",
+]
+
+pub type Rank = u8 where it < 30
+
+// Other spellings that are read, but never written.
+pub const other_spellings: List<(Text, Rank)> = [("novies", 8), ("sedecies", 15)]
+
+// Labels are ordered as articles are: 8, 8 bis, 8 ter, 9.
+pub data Label { number: Int, rank: Rank = 0 }
+
+Label is Ordered
+
+// `space` goes between the number and its suffix.
+pub fn Label.write(self, space: Str, edit output: Text) {
+  output.add_int(@number)
+  if @number == 1 { output.add("er") }
+  if @rank > 0 {
+    output.add(space)
+    output.add(suffixes[@rank])
+  }
+}
+
+Label is Shown {
+  fn text(self) -> Text {
+    var text = ""
+    @write(" ", edit text)
+    text
+  }
+}
+
+// Reads a label that stands by itself, as in a list of moves.
+pub fn parse(text: Str) -> Label? {
+  written = text.trim().lower_ascii()
+  if written.strip_prefix("1er") is some(rest) { return with_suffix(1, rest) }
+  if written.strip_prefix("premier") is some(rest) { return with_suffix(1, rest) }
+
+  digits_end = written.bytes.find_where(byte => not byte.is_digit()) else written.size
+  with_suffix(try written[..digits_end].parse_digits(10), written[digits_end..])
+}
+
+fn with_suffix(number: Int, rest: Str) -> Label? {
+  suffix = rest.trim()
+  if suffixes.find_where(known => known == suffix) is some(rank) {
+    return Label { number, rank: u8(rank) }
+  }
+
+  (_, rank) = try other_spellings.first_where(((spelling, _)) => spelling == suffix)
+  Label { number, rank }
+}
