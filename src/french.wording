@@ -1,0 +1,34 @@
+# The usual French wording. Each line has a role, a colon, and phrases with commas between them.
+# A phrase matches in any case, with any spaces and with either apostrophe. The longest one wins.
+
+# Keywords that start a reference: to one article, to several, or to either.
+singular: article
+plural: articles
+abbreviation: art., arts., art
+
+# What leads from a reference to the document that it's in.
+link: du, de la, de l', des, de ce, de cet, de cette, de ces, dudit, de ladite, desdits, desdites
+link: du même, de la même, des mêmes, de ce même, de cette même, de son, de sa, de ses
+
+# After a link, these name the rulebook itself,
+own: présent, présente, présents, présentes
+
+# and these name another document.
+document: code, loi, décret, arrêté, ordonnance, directive, règlement, convention, traité
+document: constitution, annexe, charte, protocole, accord, statuts, circulaire, instruction
+document: livre des procédures fiscales, CGI, LPF
+
+# What may stand between a reference and its link, as in "article 12, alinéa 2, du code civil".
+aside: alinéa, alinéas, al., paragraphe, paragraphes, §, §§, point, points, phrase, in fine
+aside: première, second, seconde, deuxième, troisième, quatrième, cinquième, sixième, septième
+aside: huitième, neuvième, dixième, dernier, dernière, avant-dernier, inclus, modifié, modifiés
+aside: précité, précités, susvisé, susvisés, nouveau, nouveaux
+
+# A number before one of these is a quantity, a date or an ordinal, and not an article.
+unit: %, €, euro, euros, pour cent, million, millions, milliard, milliards, fois
+unit: heure, heures, jour, jours, semaine, semaines, mois, an, ans, année, années
+unit: janvier, février, mars, avril, mai, juin, juillet, août, septembre, octobre, novembre, décembre
+unit: °, º, e, è, ème, eme, re, ère, nd, nde
+
+# A line that starts with one of these and a numeral is a title, which belongs to no article.
+division: partie, livre, titre, sous-titre, chapitre, section, sous-section, annexe

@@ -1,0 +1,167 @@
+// The words that references are made of, and the role of each.
+import ./labels { Rank }
+import ./search { Opening, case_bit }
+
+// A wording file may give phrases the open roles, which french.wording explains.
+pub table Role | is_open: Bool {
+  singular     | true
+  plural       | true
+  abbreviation | true
+  link         | true
+  own          | true
+  document     | true
+  aside        | true
+  unit         | true
+  ordinary     | true
+  // The rest of the phrases are in `grammar`.
+  through      | false
+  also         | false
+  otherwise    | false
+  determiner   | false
+  possessive   | false
+  vague        | false
+  first        | false
+  suffix       | false
+  struck       | false
+  marker       | false
+  // These go by a token's shape.
+  number       | false  // only digits
+  figure       | false  // 12-1, 5,5 or 1 000
+  initials     | false  // A, IV, b or L.
+  latin        | false  // a word that looks like a suffix, but isn't a known one
+  comma        | false
+  dash         | false
+  open_round   | false
+  close_round  | false
+  open_square  | false
+  stop         | false  // other punctuation, a blank line or the end of the text
+}
+
+// What a revision writes after the keyword of a reference that someone has to check.
+pub const marker = "[à vérifier]"
+
+// A revision writes some of these phrases and has to read them back, so their roles are fixed.
+const grammar: List<(Role, List<Text>)> = [
+  (:through, ["à", "a\u{300}", "jusqu'à"]),
+  (:also, ["et"]),
+  (:otherwise, ["ou", "et/ou", "ainsi que", "puis", "ni", "sauf"]),
+  (:determiner, ["le", "la", "l'", "les", "au", "aux", "de", "par", "dans", "ainsi qu'"]),
+  (:possessive, ["son", "ses", "leur", "leurs"]),
+  (
+    :vague,
+    ["et suivant", "et suivants", "et suiv.", "et s.", "exclu", "exclus", "ancien", "anciens"],
+  ),
+  (:first, ["premier"]),
+  (:struck, ["supprimé]", "supprimés]"]),
+  (:marker, [marker]),
+]
+
+// `spelling` is in small letters, with single plain spaces and straight apostrophes.
+pub data Phrase { spelling: List<u8>, role: Role, rank: Rank = 0 }
+
+pub type Wording {
+  buckets: List<List<Phrase>>,  // by `bucket_of` a phrase's first byte, and then longest first
+  pub readonly openings: List<Opening> = [],  // of the keywords
+  pub readonly divisions: List<List<u8>> = [],  // spelled as phrases are
+}
+
+pub data BadWording { line: Int, reason: Text }
+
+const french_lines: [u8] = embed "french.wording"
+
+pub fn Wording.french() -> Wording {
+  var wording = Wording { buckets: List.filled(256, List<Phrase>()) }
+  for (role, phrases) in grammar {
+    for phrase in phrases { wording.put(Phrase { spelling: spelling_of(phrase), role }) }
+  }
+
+  for rank in 1..labels.suffixes.size {
+    wording.put(Phrase {
+      spelling: spelling_of(labels.suffixes[rank]),
+      role: :suffix,
+      rank: u8(rank),
+    })
+  }
+
+  for (suffix, rank) in labels.other_spellings {
+    wording.put(Phrase { spelling: spelling_of(suffix), role: :suffix, rank })
+  }
+
+  wording.add_lines(french_lines.utf8_lossy()) catch _ { panic("french.wording is well formed") }
+  wording
+}
+
+// Adds the lines of a wording file. A phrase that's already known takes its new role.
+pub fn Wording.add_lines(edit self, lines: Str) {
+  for index, whole_line in lines.trim_prefix("\u{feff}").lines() {
+    line = with_plain_spaces(whole_line.cut('#').0)
+    if line.is_empty() { continue }
+    (name, some(phrases)) = line.cut(':')
+      else fail BadWording { line: index + 1, reason: "expected ROLE: PHRASE, PHRASE…" }
+    for phrase in phrases.split(',') {
+      if @add(name.trim(), phrase.trim()) is some(reason) {
+        fail BadWording { line: index + 1, reason }
+      }
+    }
+  }
+}
+
+// Returns the reason if the phrase can't be added.
+fn Wording.add(edit self, role_name: Str, phrase: Str) -> Text? {
+  spelling = spelling_of(phrase)
+  first = spelling.first() else return "a phrase is empty"
+  if first is '0'..='9' | '[' { return "\"{phrase}\" can't start with a digit or a bracket" }
+  if role_name == "division" {
+    @divisions.push(spelling)
+    return none
+  }
+
+  role = Role.all.first_where(known => known.is_open and known.name == role_name)
+    else return "there's no role called \"{role_name}\""
+  if @phrases_from(first).any(known => known.spelling == spelling and not known.role.is_open) {
+    return "the role of \"{phrase}\" is fixed"
+  }
+
+  if role.is_keyword() {
+    second = spelling.get(1) else return "\"{phrase}\" is too short for a keyword"
+    if second is ' ' | '\'' or first == '\'' { return "\"{phrase}\" is too short for a keyword" }
+    @openings.push_unique(Opening { first: first | case_bit, second: second | case_bit })
+  }
+
+  @put(Phrase { spelling, role })
+  none
+}
+
+fn Wording.put(edit self, take phrase: Phrase) {
+  edit bucket = @buckets[bucket_of(phrase.spelling[0])]
+  bucket.retain(known => known.spelling != phrase.spelling)
+  bucket.push(phrase)
+  bucket.sort_by(known => -known.spelling.size)
+}
+
+// Returns the phrases that could start with this byte, longest first.
+pub fn Wording.phrases_from(self, byte: u8) -> [Phrase] { @buckets[bucket_of(byte)] }
+
+fn bucket_of(byte: u8) -> u8 { byte.lower_ascii() }
+
+pub fn Role.is_keyword(self) -> Bool { self is :singular | :plural | :abbreviation }
+
+// Returns the byte at `at` as it would be in small letters, for ASCII and for À to Þ.
+pub inline fn small_byte(text: [u8], at: Size) -> u8 {
+  require at < text.size
+
+  byte = text[at]
+  is_capital = byte is 'A'..='Z' or (byte is 0x80..=0x9e and at > 0 and text[at - 1] == 0xc3)
+  if is_capital { byte | case_bit } else { byte }
+}
+
+fn spelling_of(phrase: Str) -> List<u8> {
+  straight = phrase.replace("’", "'")
+  List.filled_by(straight.size, at => small_byte(straight, at))
+}
+
+// Trims a line, and makes each run of spaces of any kind into one plain space.
+pub fn with_plain_spaces(line: Str) -> Text {
+  plain = line.replace("\u{a0}", " ").replace("\u{202f}", " ").replace("\u{2009}", " ")
+  plain.words().list().join(" ")
+}
