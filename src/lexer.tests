@@ -1,0 +1,50 @@
+const french = Wording.french()
+
+// Lists the tokens up to the first stop.
+fn tokens(text: Str) -> Text {
+  lexer = Lexer { text, wording: french, method: :masks }
+  var found = List<Text>(), token = lexer.token_after(0)
+  while token.role is not :stop {
+    found.push("{token.role.name}({text[token.start..token.end]})")
+    token = lexer.token_after(token.end)
+  }
+
+  found.join(" ")
+}
+
+fn label_in(text: Str) -> Text? {
+  lexer = Lexer { text, wording: french, method: :masks }
+  written = try lexer.label_from(lexer.token_at(0))
+  "{written.label}|{text[written.end..]}"
+}
+
+expect tokens("ARTICLES\u{a0}12 À 15") == "plural(ARTICLES) number(12) through(À) number(15)"
+
+expect tokens("art.8bis, artisan")
+  == "abbreviation(art.) number(8) suffix(bis) comma(,) ordinary(artisan)"
+
+expect tokens("de l’ARRÊTÉ") == "link(de l’) document(ARRÊTÉ)"
+expect tokens("de\r\n  la même loi") == "link(de\r\n  la même) document(loi)"
+expect tokens("et état étés etœ") == "also(et) ordinary(état) ordinary(étés) ordinary(etœ)"
+
+expect tokens("12-1 5,5 1\u{202f}000 4 56")
+  == "figure(12-1) figure(5,5) figure(1\u{202f}000) number(4) number(56)"
+
+expect tokens("L. IV b quadragies d'or")
+  == "initials(L.) initials(IV) initials(b) latin(quadragies) ordinary(d)"
+
+expect tokens("12\net\n \n13") == "number(12) also(et)"
+
+expect label_in("8\u{a0}ter du") == "8 ter| du"
+expect label_in("8\nbis.") == "8 bis|."
+expect label_in("8 terrains") == "8| terrains"
+expect label_in("1er bis") == "1er bis|"
+expect label_in("1ᵉʳ,") == "1er|,"
+expect label_in("premier") == "1er|"
+expect label_in("12-1") is none
+expect label_in("99999999999999999999") is none
+
+test "a token always moves forward" (text: Text) {
+  lexer = Lexer { text, wording: french, method: :masks }
+  for at in 0..text.size { expect at < lexer.token_at(at).end <= text.size }
+}
