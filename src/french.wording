@@ -16,13 +16,13 @@ own: présent, présente, présents, présentes
 # and these name another document.
 document: code, loi, décret, arrêté, ordonnance, directive, règlement, convention, traité
 document: constitution, annexe, charte, protocole, accord, statuts, circulaire, instruction
-document: livre des procédures fiscales, CGI, LPF
+document: livre des procédures fiscales, CGI, LPF, C. civ., C. com.
 
 # What may stand between a reference and its link, as in "article 12, alinéa 2, du code civil".
 aside: alinéa, alinéas, al., paragraphe, paragraphes, §, §§, point, points, phrase, in fine
 aside: première, second, seconde, deuxième, troisième, quatrième, cinquième, sixième, septième
 aside: huitième, neuvième, dixième, dernier, dernière, avant-dernier, inclus, modifié, modifiés
-aside: précité, précités, susvisé, susvisés, nouveau, nouveaux
+aside: précité, précités, susvisé, susvisés, nouveau, nouveaux, er, ᵉʳ
 
 # A number before one of these is a quantity, a date or an ordinal, and not an article.
 unit: %, €, euro, euros, pour cent, million, millions, milliard, milliards, fois

@@ -56,13 +56,13 @@ fn Lexer.number_from(self, token: Token) -> Written? {
     else => return none
   }
 
-  end = if number == 1 {
-    @phrase_end(token.end, "er") else @phrase_end(token.end, "ᵉʳ") else token.end
-  } else {
-    token.end
-  }
+  Written { label: Label { number }, start: token.start, end: @ordinal_end(token) }
+}
 
-  Written { label: Label { number }, start: token.start, end }
+// Returns where the "er" of "1er" ends, or else where the token does.
+pub fn Lexer.ordinal_end(self, token: Token) -> Size {
+  if @text[token.start..token.end] is not ['1'] { return token.end }
+  @phrase_end(token.end, "er") else @phrase_end(token.end, "ᵉʳ") else token.end
 }
 
 fn with_suffix(bare: Written, next: Token) -> Written {

@@ -1,0 +1,199 @@
+// Decides from the words around a reference whether it's to the rulebook or to another document,
+// and whether its list was read in full. Where the words could mean either, it says so.
+import ./lexer { Lexer, Token }
+import ./lists { Item }
+import ./wording { Role }
+
+pub table Doubt | reason: Str {
+  odd_number    | "a number isn't in a form that can be revised"
+  unclear_list  | "it isn't clear which of the numbers are articles"
+  unclear_owner | "it isn't clear which document is meant"
+  vague         | "it doesn't name a definite set of current articles"
+  spelled_range | "it may be one end of a range; write that as \"articles X à Y\""
+  marked        | "an earlier revision marked it, so its numbers may be out of date"
+}
+
+pub type Verdict = own | other | doubtful(Doubt)
+
+pub data Tail {
+  verdict: Verdict,
+  next_keyword: Size? = none,  // where one follows in the same phrase, as in "… et à l'article"
+}
+
+// What has been passed over since the end of a list.
+type Walk {
+  takes_many: Bool,
+  is_list_open: Bool,  // Its last joint is a comma, so "et" may still be to come.
+  previous: Role? = none,
+  passed: Int = 0,
+  has_aside: Bool = false,
+  is_in_brackets: Bool = false,
+  has_moved_on: Bool = false,  // The sentence has turned to something else, as in "… et le".
+  is_joined_on: Bool = false,  // The first token was one such as "et".
+  doubt: Doubt? = none,
+}
+
+// Reads on from `from`, the end of a list, through asides such as ", alinéa 2,".
+pub fn read_tail(lexer: Lexer, keyword: Role, items: [Item], from: Size) -> Tail {
+  var walk = Walk {
+    takes_many: keyword is not :singular,
+    is_list_open: items.last()?.joint == :comma,
+    doubt: doubt_about_list(keyword, items),
+  }
+
+  var at = from
+  loop {
+    token = lexer.token_after(at)
+    walk.doubt = walk.doubt else walk.doubt_about(lexer, token, is_attached: token.start == at)
+    match token.role {
+      :singular | :plural | :abbreviation => {
+        return Tail { verdict: walk.verdict(), next_keyword: token.start }
+      }
+      :link => if walk.verdict_at_link(lexer.token_after(token.end).role) is some(verdict) {
+        return Tail { verdict }
+      }
+      :vague => walk.doubt = :vague
+      :document if walk.passed == 0 => return Tail { verdict: :doubtful(:unclear_owner) }
+      :document | :own | :ordinary | :possessive | :struck | :marker | :open_square | :stop => {
+        return Tail { verdict: walk.verdict() }
+      }
+      else => {}
+    }
+
+    walk.pass(token.role)
+    at = token.end
+  }
+}
+
+fn doubt_about_list(keyword: Role, items: [Item]) -> Doubt? {
+  last = items.last() else return :odd_number
+  if last.is_range() or last.is_struck { return none }
+
+  // Part of the list wasn't understood, as in "articles 12 (2°) et 15".
+  if keyword is :plural and items.size == 1 { return :unclear_list }
+
+  // The list may have ended sooner, as in "articles 12 et 13, 3 exemplaires".
+  if last.joint is :comma and items.any(item => item.joint is :also | :otherwise) {
+    return :unclear_list
+  }
+
+  none
+}
+
+fn Walk.doubt_about(self, lexer: Lexer, token: Token, is_attached: Bool) -> Doubt? {
+  is_next = @passed == 0
+  match token.role {
+    :initials | :latin | :unit | :suffix if is_next => :odd_number         // 8 A, 2e or 8 bis ter
+    :dash | :ordinary if is_next and is_attached => :odd_number            // 8-A or 8abc
+    :latin | :suffix if @passed == 1 and @is_after_joint() => :odd_number  // 8 bis et ter
+    :determiner if @passed == 1 and @previous == :through => {
+      if lexer.token_after(token.end).role is :singular { :spelled_range } else { none }
+    }
+    :number | :figure if @could_be_article(lexer, token) => :unclear_list
+    else => none
+  }
+}
+
+// Whether a number that the list didn't take could still have been meant as one of its items.
+fn Walk.could_be_article(self, lexer: Lexer, number: Token) -> Bool {
+  end = lexer.ordinal_end(number)
+  follower = lexer.token_after(end).role
+  if follower is :aside and end > number.end and @previous == :comma { return false }  // 1er alinéa
+  if follower is :unit {
+    return @passed == 1 and @is_list_open and @previous is some(:also | :otherwise)
+  }
+
+  if @previous is some(:aside | :open_round) { return false }
+  @passed <= 1 or (@takes_many and (@is_after_joint() or @previous is some(:dash | :initials)))
+}
+
+// Returns none if the link starts another part of the sentence, as in "… et du tarif".
+fn Walk.verdict_at_link(self, target: Role) -> Verdict? {
+  if @previous is some(:also | :otherwise | :through) { return none }
+  is_after_bare_comma = @previous == :comma and not @has_aside
+
+  // "12 et 30 % du règlement" has turned to a payment, while "12 et 13-1 du code" is still a list.
+  has_turned = @has_moved_on or (@is_joined_on and @doubt is none)
+  is_firm = not has_turned and not is_after_bare_comma
+  match target {
+    :own => @verdict()
+    :document => if is_firm { :other } else { :doubtful(:unclear_owner) }
+    else => if is_firm { :doubtful(:unclear_owner) } else { none }
+  }
+}
+
+fn Walk.pass(edit self, role: Role) {
+  match role {
+    :determiner | :link => @has_moved_on = true
+    :close_round if not @is_in_brackets => @has_moved_on = true
+    :open_round | :close_round => @is_in_brackets = role is :open_round
+    :also | :otherwise | :through if @passed == 0 => @is_joined_on = true
+    :comma | :also | :otherwise | :through | :dash => {}
+    else => @has_aside = true
+  }
+
+  @previous = role
+  @passed += 1
+}
+
+fn Walk.is_after_joint(self) -> Bool { @previous is some(:comma | :also | :otherwise | :through) }
+
+fn Walk.verdict(self) -> Verdict {
+  if @doubt is some(doubt) { :doubtful(doubt) } else { :own }
+}
+
+// How far back a citation such as "loi n° 2020-1721 du 29 décembre 2020, art. 12" may start.
+const citation_bytes = 120
+
+// Looks before the keyword at `start`, for "son article", "ancien article" or "code civil,
+// article".
+pub fn doubt_before(lexer: Lexer, start: Size) -> Doubt? {
+  end = gap_start(lexer.text, start)
+  if lexer.text[..end].ends_with(",") {
+    return if names_document(lexer, max(end - citation_bytes, 0), end) {
+      :unclear_owner
+    } else {
+      none
+    }
+  }
+
+  var word = end
+  while word > 0 and lexer.text[word - 1].is_letter() { word -= 1 }
+  if word == end or lexer.is_letter_before(word) { return none }
+  match lexer.token_at(word).role {
+    :possessive => :unclear_owner
+    :vague => :vague
+    else => none
+  }
+}
+
+fn gap_start(text: [u8], end: Size) -> Size {
+  var at = end
+  loop {
+    match text[..at] {
+      [.., ' ' | '\t' | '\r' | '\n'] => at -= 1
+      [.., 0xc2, 0xa0] => at -= 2
+      [.., 0xe2, 0x80, 0xaf | 0x89] => at -= 3
+      else => return at
+    }
+  }
+}
+
+// Whether the last clause in `from..to` names another document.
+fn names_document(lexer: Lexer, from: Size, to: Size) -> Bool {
+  var is_named = false, previous = Role.stop, token = lexer.token_after(from)
+  while token.start < to {
+    if token.role is :document
+        and previous is not :own
+        and not lexer.is_letter_before(token.start) {
+      is_named = true
+    } else if token.role is :stop and lexer.text[token.start] is '.' | ';' | '\r' | '\n' {
+      is_named = false
+    }
+
+    previous = token.role
+    token = lexer.token_after(token.end)
+  }
+
+  is_named
+}

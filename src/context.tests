@@ -1,0 +1,132 @@
+import ./wording { Wording }
+
+const french = Wording.french()
+
+// The text has to start with its keyword.
+fn verdict_on(text: Str) -> Verdict {
+  lexer = Lexer { text, wording: french, method: :masks }
+  keyword = lexer.token_at(0)
+  token = lexer.token_after(keyword.end)
+  items = lists.read_list(lexer, keyword.role, token)
+  read_tail(lexer, keyword.role, items, items.last()?.end else token.end).verdict
+}
+
+fn doubt_after(lead: Str) -> Doubt? {
+  text = "{lead}article 12"
+  doubt_before(Lexer { text, wording: french, method: :masks }, lead.size)
+}
+
+test "references to the rulebook" {
+  text = each(
+    "article 12",
+    "article 12 s'applique",
+    "articles 12 à 15 du présent code",
+    "article 12 de la présente loi",
+    "article 12, alinéas 2 et 3, s'applique",
+    "article 12 et du code civil",
+    "article 12 et le code civil",
+    "article 12, des revenus",
+    "article 12 à 15 %",
+    "articles 12 et 13, 30 jours après",
+    "articles 12 et 13 et le 2 du tarif",
+    "article 12 de manière",
+    "article 12 à la date",
+    "article 12.\nDu code civil",
+    "article 12\n\ndu code civil",
+  )
+
+  expect verdict_on(text) == :own
+}
+
+test "references to other documents" {
+  text = each(
+    "article 12 du code civil",
+    "articles 12 à 15 et 20 de la loi du 3 mai",
+    "art. 12 de l’arrêté",
+    "article 12 du même code",
+    "article 12 dudit décret",
+    "article 12 de l'annexe II",
+    "article 12, alinéa 2, du code civil",
+    "article 12 (2°) de la directive",
+    "article 12, 1er alinéa, du code",
+    "article 12 modifié de la loi",
+    "article 1382 A du code",
+    "articles 12 et suivants du code civil",
+    "articles 12-1 et 12-2 du code civil",
+    "articles 12 et L. 15 du livre des procédures fiscales",
+    "article 12 et 13 du\u{a0}CGI",
+    "articles 12, alinéa 2, et 15 du code civil",
+  )
+
+  expect verdict_on(text) == :other
+}
+
+test "a document that's unknown or loosely attached is in doubt" {
+  text = each(
+    "article 12 du Pacte",
+    "article 12, alinéa 2, du Pacte",
+    "article 12, du code civil et",
+    "article 12 CGI",
+    "article 12 et 30 % du règlement",
+    "article 12) du code",
+    "article 12 et le 3 de l'annexe II",
+  )
+
+  expect verdict_on(text) == :doubtful(:unclear_owner)
+}
+
+test "a number of another form is in doubt" {
+  text = each(
+    "article 12-1",
+    "article 8 A",
+    "article 8-A",
+    "articles 5 et 12 a 15",
+    "article 8abc",
+    "article 8 quadragies",
+    "article 2e",
+    "article 1 649",
+    "articles 5, 8 bis et ter",
+    "articles 12,13 et 14",
+    "article 99999999999999999999",
+  )
+
+  expect verdict_on(text) == :doubtful(:odd_number)
+}
+
+test "a list that may be longer or shorter than it was read is in doubt" {
+  text = each(
+    "article 12 et 13",
+    "article 12 à 15",
+    "articles 12",
+    "articles 11, 12 (2°) et 15",
+    "articles 12 et 13, 3 exemplaires",
+    "articles 5 et 12 au 15",
+    "art. 12 – 15",
+    "articles 4 à 6 et 1er alinéa 2",
+    "articles 3 et 4 et 12-1",
+    "articles 11, 12 et 13 mois par mois",
+  )
+
+  expect verdict_on(text) == :doubtful(:unclear_list)
+}
+
+expect verdict_on("articles 12 et suivants") == :doubtful(:vague)
+expect verdict_on("articles 12 à 15 exclus") == :doubtful(:vague)
+expect verdict_on("article 12 à l'article 15") == :doubtful(:spelled_range)
+
+test "what comes before the keyword may cast doubt" {
+  expect doubt_after(each("la loi, notamment son\n", "(code civil, ", "C. civ.,\u{a0}"))
+    == :unclear_owner
+  expect doubt_after("l'ancien ") == :vague
+  expect doubt_after(
+    each(
+      "",
+      "l'",
+      "la loi et l’",
+      "la raison ",
+      "la loi. Voir, ",
+      "la présente loi, ",
+      "l'emploi, ",
+    )
+  ) is none
+}
