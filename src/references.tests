@@ -1,0 +1,94 @@
+import ./search { Method }
+import ./wording { Wording }
+
+const french = Wording.french()
+
+fn found_by(method: Method, text: Str, wording: Wording = french) -> List<Reference> {
+  find(Lexer { text, wording, method }, 0, text.size)
+}
+
+fn found_in(text: Str, wording: Wording = french) -> Text {
+  found_by(:masks, text, wording).map(one => "{text[one.start..one.end]}: {one.verdict}").join("; ")
+}
+
+expect found_in("L'article 8 bis, les ARTICLES 12 À 15 ; l'art. 3 de la loi.")
+  == "article 8 bis: own; ARTICLES 12 À 15: own; art. 3: other"
+
+expect found_in("de l'article 12 à l'article 15")
+  == "article 12: doubtful(spelled_range); article 15: doubtful(spelled_range)"
+
+expect found_in("l'article 1, l'article 2 et le II de l'article 3 du code civil")
+  == "article 1: doubtful(unclear_owner); article 2: doubtful(unclear_owner); article 3: other"
+
+expect found_in("l'article 2 déroge à l'article 3 du code civil")
+  == "article 2: own; article 3: other"
+
+expect found_in("l'article [à vérifier] 12") == "article [à vérifier] 12: doubtful(marked)"
+expect found_in("l'article 12-1.") == "article 12-1: doubtful(odd_number)"
+expect found_in("règles de l'art.\n2. Les") == "art.\n2: doubtful(unclear_list)"
+
+test "a keyword alone, or inside a word, isn't a reference" {
+  text = each(
+    "le présent article",
+    "particle 12",
+    "éart. 12",
+    "articlez 12",
+    "l'article L. 12 du code",
+    "l'article\n\n12",
+    "œuvres d'art. 20 % du prix",
+  )
+
+  expect found_in(text) == ""
+}
+
+test "the drafters' own keywords and names are used" {
+  var wording = Wording.french()
+  wording.add_lines("singular: règle, §\nown: code des taxes\ndocument: pacte")
+  expect found_in("RÈGLE 3 du code des taxes ; § 4 du Pacte", wording) == "RÈGLE 3: own; § 4: other"
+}
+
+test "a reference stops at the end of its stretch" {
+  text = "articles 1 et 2 et 3"
+  expect find(Lexer { text, wording: french, method: :masks }, 0, 15).map(one => one.end) == [15]
+}
+
+const pieces: List<Text> = [
+  "article ",
+  "Articles\u{a0}",
+  "art.",
+  "l'",
+  "12",
+  "8",
+  "1er",
+  " bis",
+  "\u{202f}",
+  " ",
+  "\n",
+  ", ",
+  " à ",
+  " et ",
+  " ou ",
+  " du ",
+  "code",
+  "présent",
+  " alinéa ",
+  "(",
+  ")",
+  "[",
+  " supprimé]",
+  "-",
+  " %",
+  ".",
+  "é",
+  "A",
+  "son ",
+  "[à vérifier] ",
+]
+
+test "the masks find the same references as a plain scan" (choices: List<u8>, noise: Text) {
+  phrase = choices.map(choice => pieces[Int(choice) % pieces.size]).join("")
+  text = "articles {phrase}{noise} art. 3{phrase}".repeat(3)
+  found = found_by(:masks, text)
+  expect found == found_by(:plain, text)
+  for i in 1..found.size { expect found[i - 1].end <= found[i].start }
+}
