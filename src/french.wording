@@ -30,5 +30,6 @@ unit: heure, heures, jour, jours, semaine, semaines, mois, an, ans, année, ann�
 unit: janvier, février, mars, avril, mai, juin, juillet, août, septembre, octobre, novembre, décembre
 unit: °, º, e, è, ème, eme, re, ère, nd, nde
 
-# A line that starts with one of these and a numeral is a title, which belongs to no article.
+# A line that starts with one of these, alone or with a numeral, is a title and ends an article.
 division: partie, livre, titre, sous-titre, chapitre, section, sous-section, annexe
+division: première partie, deuxième partie, troisième partie, article liminaire, article unique

@@ -11,6 +11,11 @@ pub data Token { role: Role, start: Size, end: Size, rank: Rank = 0 }
 // A label, and where it stands in the text.
 pub data Written { label: Label, start: Size, end: Size }
 
+// Returns a lexer that sees nothing from `end` on.
+pub fn Lexer.up_to(self, end: Size) -> Lexer {
+  Lexer { text: @text[..end], wording: @wording, method: @method }
+}
+
 // Returns the next token, after any spaces and at most one line break.
 pub fn Lexer.token_after(self, from: Size) -> Token { @token_at(@gap_end(from)) }
 
@@ -39,35 +44,22 @@ pub fn Lexer.token_at(self, start: Size) -> Token {
 
 // Reads the label that starts with this token, whatever may follow it.
 pub fn Lexer.label_from(self, token: Token) -> Written? {
-  bare = try @number_from(token)
-  with_suffix(bare, @token_after(bare.end))
-}
-
-// Like `label_from`, but doesn't look for a suffix on the next line.
-pub fn Lexer.label_in_line(self, token: Token) -> Written? {
-  bare = try @number_from(token)
-  with_suffix(bare, @token_at(@spaces_end(bare.end)))
-}
-
-fn Lexer.number_from(self, token: Token) -> Written? {
   number = match token.role {
     :number => try @text[token.start..token.end].parse_digits(10)
     :first => 1
     else => return none
   }
 
-  Written { label: Label { number }, start: token.start, end: @ordinal_end(token) }
+  number_end = @ordinal_end(token)
+  next = @token_after(number_end)
+  (rank, end) = if next.role is :suffix { (next.rank, next.end) } else { (u8(0), number_end) }
+  Written { label: Label { number, rank }, start: token.start, end }
 }
 
 // Returns where the "er" of "1er" ends, or else where the token does.
 pub fn Lexer.ordinal_end(self, token: Token) -> Size {
   if @text[token.start..token.end] is not ['1'] { return token.end }
   @phrase_end(token.end, "er") else @phrase_end(token.end, "ᵉʳ") else token.end
-}
-
-fn with_suffix(bare: Written, next: Token) -> Written {
-  if next.role is not :suffix { return bare }
-  Written { label: Label { ..bare.label, rank: next.rank }, start: bare.start, end: next.end }
 }
 
 pub fn Lexer.spaces_end(self, from: Size) -> Size { @method.spaces_end(@text, from) }

@@ -17,7 +17,7 @@ pub data Reference {
 pub fn find(whole: Lexer, from: Size, to: Size) -> List<Reference> {
   require from <= to <= whole.text.size
 
-  lexer = Lexer { text: whole.text[..to], wording: whole.wording, method: whole.method }
+  lexer = whole.up_to(to)
   var found = List<Reference>(), done = from
   for candidate in whole.method.candidates(whole.text, from, to, whole.wording.openings) {
     if candidate < done { continue }

@@ -1,0 +1,75 @@
+import ./wording { Wording }
+
+const french = Wording.french()
+
+fn articles_in(text: Str) -> List<Article> {
+  read_articles(Lexer { text, wording: french, method: :masks })
+}
+
+fn shown(text: Str) -> List<Text> {
+  articles_in(text).map(one => "{one.line} {one.heading.label}: {text[one.start..one.end]}")
+}
+
+test "an article runs to the next heading or division" {
+  expect shown("Code\nArticle 1er\nA\n\nChapitre II\nB\nSection 1\nArticle 8 bis\nC")
+    == ["2 1er: Article 1er\nA\n\n", "8 8 bis: Article 8 bis\nC"]
+}
+
+test "the forms of a heading" {
+  heading = each(
+    "Article 12",
+    "Article\u{a0}12\r\n",
+    "\u{feff}ARTICLE 12",
+    "  ## Article 12",
+    "Art. 12. – Le",
+    "Article 12 : Taux",
+    "Article 12 - Du règlement des taxes",
+    "Article 12 (abrogé)",
+    "Article 12 Échéances",
+    "Article 12 DÉLAIS",
+    "Article 12\nBis",
+    "Article 12\ndu code civil",
+  )
+
+  expect articles_in(heading).map(one => "{one.heading.label}") == ["12"]
+}
+
+test "the forms of a division's title" {
+  title = each(
+    "Chapitre Ier",
+    "TITRE II bis : Taux",
+    "# Section 3 Délais",
+    "Livre premier",
+    "ANNEXE\r",
+    "Première partie",
+    "Chapitre 1er - Champ",
+    "Article unique",
+    "Section 2 A",
+  )
+
+  expect shown("Article 1\n{title}\n") == ["1 1er: Article 1\n"]
+}
+
+test "lines that only look like headings or titles" {
+  line = each(
+    "article 12.",
+    "Article 12 du code civil",
+    "Article 12-1 du code civil",
+    "Articles 12 et 13",
+    "Article 12, alinéa 2",
+    "Article de luxe",
+    "Titre exécutoire : acte",
+    "section 2",
+    "Section 3 du formulaire",
+  )
+
+  expect shown("Article 1\n{line}\n") == ["1 1er: Article 1\n{line}\n"]
+}
+
+test "a rulebook whose articles can't be told is refused" {
+  expect articles_in(each("", "Voir l'article 3.")) fails :no_articles
+  expect articles_in("Article 8\n\nArticle {each("8", "7 bis")}") fails :out_of_order(3, 1)
+  expect articles_in(
+    "Article 8\nArticle {each("8 A", "8-1", "8.1", "8-A", "8 quadragies")}"
+  ) fails :odd_heading(2)
+}
