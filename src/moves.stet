@@ -1,0 +1,68 @@
+// Reads a list of moves. Each line is one of these, and # starts a comment.
+//
+//   insert 8 bis
+//   remove 14             remove 14..16
+//   move 13 to 20 bis     move 13..15 to 40
+//   renumber 9 to 10      renumber 9..400 to 10
+import ./labels { Label }
+import ./wording
+
+// Every article from one label to another, both included.
+pub data Block { first: Label, last: Label }
+
+pub type Action =
+  | insert(Label)
+  | remove(Block)
+  | move(Block, to: Label)      // The articles go wherever their new labels put them.
+  | renumber(Block, to: Label)  // They stay where they are.
+
+pub data Move { line: Int, action: Action }
+
+pub data BadMove { line: Int, reason: Text }
+
+pub fn parse(text: Str) -> List<Move> {
+  var moves = List<Move>()
+  for index, whole_line in text.trim_prefix("\u{feff}").lines() {
+    line = wording.with_plain_spaces(whole_line.cut('#').0)
+    if not line.is_empty() {
+      moves.push(Move { line: index + 1, action: parse_action(line, index + 1) })
+    }
+  }
+
+  moves
+}
+
+fn parse_action(text: Str, line: Int) -> Action {
+  (verb, after) = text.cut(' ')
+  rest = after else ""
+  match verb {
+    "insert" => :insert(parse_label(rest, line))
+    "remove" => :remove(parse_block(rest, line))
+    "move" | "renumber" => {
+      (source, some(target)) = rest.cut_text(" to ")
+        else fail BadMove { line, reason: "expected \"{verb} OLD to NEW\"" }
+      (block, to) = (parse_block(source, line), parse_label(target, line))
+      if block.first != block.last and block.first.rank != to.rank {
+        fail BadMove {
+          line,
+          reason: "a range keeps its suffixes, so {block.first} can't become {to}",
+        }
+      }
+
+      if verb == "move" { :move(block, to) } else { :renumber(block, to) }
+    }
+    else => fail BadMove { line, reason: "expected insert, move, renumber or remove" }
+  }
+}
+
+fn parse_block(text: Str, line: Int) -> Block {
+  (first, last) = text.cut_text("..")
+  block = Block { first: parse_label(first, line), last: parse_label(last else first, line) }
+  if block.first > block.last { fail BadMove { line, reason: "the range runs backward" } }
+  block
+}
+
+fn parse_label(text: Str, line: Int) -> Label {
+  labels.parse(text)
+    else fail BadMove { line, reason: "\"{text.trim()}\" isn't a number like 12 or 12 bis" }
+}
