@@ -1,0 +1,70 @@
+import ./lexer { Lexer }
+import ./wording { Wording }
+import ./moves
+
+const french = Wording.french()
+
+// The rulebook has articles 1 to 20, and 8 bis. A flag's note follows the reference.
+fn revised(text: Str, moves_text: Str) -> Text {
+  old_labels =
+    (List.filled_by(20, i => Label { number: i + 1 }) + [Label { number: 8, rank: 1 }]).sorted()
+  plan = Plan(old_labels, moves.parse(moves_text)) catch e { return e.reason }
+  [reference] = references.find(Lexer { text, wording: french, method: :masks }, 0, text.size)
+    else return "not one reference"
+  var output = ""
+  if write(text, reference, plan, edit output) is some(flag) { output.add(" ! {flag.note()}") }
+  output
+}
+
+expect revised("article 12", "move 12 to 8 ter") == "article 8 ter"
+expect revised("article\u{a0}12", "move 12 to 8 ter") == "article\u{a0}8\u{a0}ter"
+expect revised("art. 2", "move 2 to 1\nmove 1 to 2") == "art. 1er"
+
+expect revised("Articles premier, 8BIS et\n12  à 15", "renumber 9..20 to 10")
+  == "Articles premier, 8BIS et\n13  à 16"
+
+test "a range becomes a list when it must" {
+  expect revised("articles 12 à 15", "insert 13 bis") == "articles 12, 13, 14 et 15"
+  expect revised("articles 12 à 13", "insert 12 bis") == "articles 12 et 13"
+  expect revised("articles 7 à 15", "move 10 to 30\ninsert 10") == "articles 7 à 9, 11 à 15 et 30"
+  expect revised("articles 12 à 15", "move 3 to 14 bis") == "articles 12 à 14 et 15"
+  expect revised("articles 7 à 9", "move 8 bis to 21") == "articles 7 à 9 et 21"
+}
+
+test "a range stays a range when it can" {
+  expect revised("articles 12 à 15", "insert 15 bis\ninsert 11 bis") == "articles 12 à 15"
+  expect revised("articles 12 à 15", "move 12 to 15 bis") == "articles 13 à 15 bis"
+  expect revised("articles 12 à 15", "move 12..15 to 40") == "articles 40 à 43"
+}
+
+test "the parts of a range fit into the list around it" {
+  change = "move 13 to 30"
+  expect revised("articles 5 et 12 à 14", change) == "articles 5, 12, 14 et 30"
+  expect revised("articles 12 à 14 et 5", change) == "articles 12, 14, 30 et 5"
+  expect revised("articles 12 à 14 ou 5", change) == "articles 12, 14 et 30 ou 5"
+}
+
+test "a removed article is struck, even if another takes its number" {
+  note = " ! it names a removed article"
+  change = "remove 14\nrenumber 15..20 to 14"
+  expect revised("article 14", change) == "article [14 supprimé]{note}"
+  expect revised("articles 14 et 15", change) == "articles [14 supprimé] et 14{note}"
+  expect revised("articles 12 à 15", change) == "articles 12 à 14 et [14 supprimé]{note}"
+  expect revised("articles 12 à 15", "remove 11..16") == "articles [12 à 15 supprimés]{note}"
+}
+
+test "a later revision leaves what was struck or marked" {
+  expect revised("articles [14 supprimé] et 14", "move 14 to 30")
+    == "articles [14 supprimé] et 30 ! it names an article that was removed earlier"
+  expect revised("article [à vérifier] 14", "move 14 to 30")
+    == "article [à vérifier] 14 ! {Doubt.marked.reason}"
+}
+
+test "a reference that can't be resolved is marked, and keeps all its numbers" {
+  change = "move 12 to 99"
+  expect revised("articles 12 et 99", change)
+    == "articles [à vérifier] 12 et 99 ! there's no article 99"
+  expect revised("articles 15 à 12", change)
+    == "articles [à vérifier] 15 à 12 ! the range from 15 to 12 doesn't rise"
+  expect revised("article 12-1", change) == "article [à vérifier] 12-1 ! {Doubt.odd_number.reason}"
+}
