@@ -1,0 +1,77 @@
+const french = Wording.french()
+
+fn revised(rulebook: Str, moves_text: Str) -> Revision {
+  revise(rulebook, moves.parse(moves_text), french, :masks)
+}
+
+const chapters = """
+  Voir l'article 3.
+
+  Chapitre Ier
+
+  Article 1er
+  Les articles 2 à
+  4 et non l'article 2 du code civil.
+
+  Article 2 : Taux
+  Voir l'article 9.
+
+  Chapitre II (article 4)
+
+  Article 3
+  Voir l'article 1er.
+
+  Article 4
+  Fin.
+  """
+
+test "articles are rearranged around the titles, and each change has a row" {
+  revision = revised(chapters, "move 4 to 1 bis\nremove 2\nrenumber 3 to 4\ninsert 5")
+  expect revision.text == """
+    Voir l'article 4.
+
+    Chapitre Ier
+
+    Article 1er
+    Les articles 1er bis, 4 et [2 supprimé] et non l'article 2 du code civil.
+
+    Article 1er bis
+    Fin.
+
+    Chapitre II (article 1er bis)
+
+    Article 4
+    Voir l'article 1er.
+
+    Article 5
+
+    """
+  expect revision.changes.text.replace("\t", "|") == """
+    old line|new line|change|before|after|note
+    1|1|rewritten|article 3|article 4|
+    6|6|flagged|articles 2 à 4|articles 1er bis, 4 et [2 supprimé]|it names a removed article
+    17|8|moved|article 4|article 1er bis|
+    9||removed|article 2||
+    12|11|rewritten|article 4|article 1er bis|
+    14|13|renumbered|article 3|article 4|
+    |16|inserted||article 5|
+
+    """
+  expect (revision.own_references, revision.other_references) == (4, 1)
+}
+
+test "with no moves, only what can't be resolved is touched" {
+  expect revised(chapters, "").text == chapters.replace("l'article 9", "l'article [à vérifier] 9")
+}
+
+test "what's added matches the rulebook's headings and line breaks" {
+  rulebook = "\u{feff}## Art.\u{a0}2\r\nA\r\n## Art.\u{a0}3\r\nB"
+  expect revised(rulebook, "move 3 to 1\ninsert 2 bis").text
+    == "\u{feff}## Art.\u{a0}1er\r\nB\r\n## Art.\u{a0}2\r\nA\r\n## Art.\u{a0}2\u{a0}bis\r\n"
+}
+
+test "every article may go" {
+  expect revised("Article 1\nA\nArticle 2\nB\n", "remove 1..2").text == ""
+  expect revised("Article 1\nA\nArticle 2\nB\n", "move 1 to 2\nmove 2 to 1").text
+    == "Article 1er\nB\nArticle 2\nA\n"
+}
