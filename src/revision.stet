@@ -147,14 +147,8 @@ fn Writer.start_block(edit self, style: Style, old_start: Size?) {
 }
 
 // Copies a stretch of the old text, with its references rewritten.
-fn Writer.write_prose(
-  edit self,
-  source: Source,
-  take old_lines: LineCounter,
-  from: Size,
-  to: Size,
-) {
-  var done = from
+fn Writer.write_prose(edit self, source: Source, known_line: LineCounter, from: Size, to: Size) {
+  var done = from, old_lines = known_line
   for reference in references.find(source.lexer, from, to) {
     if reference.verdict is :other {
       @revision.other_references += 1
