@@ -1,0 +1,167 @@
+// Revises generated rulebooks several times over, and checks each text with a slow reader of its
+// own, written from the rules. Each article carries a name that never changes, so the reader can
+// tell which articles a reference means, whatever their numbers are.
+import sim
+import ./moves
+import ./revision
+import ./wording { Wording }
+
+const french = Wording.french()
+
+// Every label that a rulebook here may use, in order.
+const slots: List<Text> = [
+  "1er", "1er bis", "2", "3", "3 bis", "3 ter", "3 quater", "4", "9", "9 decies", "10", "11", "100",
+]
+
+const foreign = "Sauf les articles 2 à 4 et 9 du code civil ; 3 bis, 10 à 11."
+
+// Returns a rulebook whose articles each have a name, a reference, and text that must not change.
+fn any_rulebook() -> Text {
+  var present = slots.filter(_ => Sim.below(4) > 0)
+  if present.size < 2 { present = copy slots }
+  var text = "Chapitre 1\n"
+  for index, label in present {
+    text.add("Article {label}\nNom {index}\n{any_reference(present)}\n{foreign}\n")
+    if Sim.below(5) == 0 { text.add("Chapitre {index + 2}\n") }
+  }
+
+  text
+}
+
+fn any_reference(present: [Text]) -> Text {
+  space = sim.one_of([" ", "\u{a0}", "\u{202f}"])
+  count = 1 + Sim.below(3)
+  var list = ""
+  for index in 0..count {
+    if index > 0 {
+      list.add(if index < count - 1 { ", " } else { sim.one_of([" et ", " ou "]) })
+    }
+
+    first = Sim.below(present.size)
+    last = if Sim.below(3) == 0 { first } else { first + Sim.below(present.size - first) }
+    list.add(if last == first { present[first] } else { "{present[first]} à {present[last]}" })
+  }
+
+  keyword = if count == 1 and not list.contains("à") { "l'article" } else { "les articles" }
+  "Voir {keyword}{space}{list.replace(" ", space)}."
+}
+
+data Article { label: Text, name: Text, reference: Text, rest: Text }
+
+// Each article's label is on its heading, and its next three lines are as `any_rulebook` made them.
+fn articles_in(text: Str) -> List<Article> {
+  lines = text.lines()
+  var articles = List<Article>()
+  for at, line in lines {
+    label = line.strip_prefix("Article ") else continue
+    if (lines.get(at + 1) else "").starts_with("Nom ") {
+      articles.push(Article {
+        label,
+        name: lines[at + 1],
+        reference: lines[at + 2],
+        rest: lines[at + 3],
+      })
+    } else {
+      articles.push(Article { label, name: "new", reference: "", rest: "" })
+    }
+  }
+
+  articles
+}
+
+// The names that a reference's live items mean, and how its struck ones are written.
+data Meaning { names: List<Text>, struck: List<Text> }
+
+fn meaning_of(reference: Str, articles: [Article]) -> Meaning {
+  plain = reference.replace("\u{a0}", " ").replace("\u{202f}", " ")
+  list = plain.trim_prefix("Voir l'article ").trim_prefix("Voir les articles ").trim_suffix(".")
+  var names = List<Text>(), struck = List<Text>()
+  for item in list.replace(" et ", ", ").replace(" ou ", ", ").split_text(", ") {
+    if item.starts_with("[") {
+      struck.push(item)
+    } else {
+      for article in between(item, articles) { names.push(article.name) }
+    }
+  }
+
+  Meaning { names: names.sorted(), struck }
+}
+
+fn between(item: Str, articles: [Article]) -> List<Article> {
+  (first, last) = item.cut_text(" à ")
+  from = articles.find_where(one => one.label == first) else panic("no article {first}")
+  to = articles.find_where(one => one.label == (last else first)) else panic("no article in {item}")
+  copy articles[from..to + 1]
+}
+
+// Returns a list of moves, and the articles that it should leave, in order.
+fn any_moves(articles: [Article]) -> (Text, List<(Text, Text)>) {
+  var text = "", kept = Map<Text, Text>(), moving = List<Article>()
+  for article in articles {
+    match Sim.below(8) {
+      0 if not kept.is_empty() => text.add("remove {article.label}\n")
+      1 | 2 => moving.push(article)
+      else => kept[article.label] = article.name
+    }
+  }
+
+  for article in moving {
+    label = sim.one_of(slots.filter(slot => not kept.has(slot)))
+    kept[label] = article.name
+    text.add("move {article.label} to {label}\n")
+  }
+
+  for slot in slots {
+    if not kept.has(slot) and Sim.below(3) == 0 {
+      kept[slot] = "new"
+      text.add("insert {slot}\n")
+    }
+  }
+
+  (text, slots.filter_map(slot => kept.get(slot).map(name => (copy slot, copy name))))
+}
+
+fn titles_in(text: Str) -> List<Str> { text.lines().filter(line => line.starts_with("Chapitre")) }
+
+// Returns the revised text.
+fn check_revision(text: Str) -> Text {
+  before = articles_in(text)
+  (moves_text, expected) = any_moves(before)
+  trace((text, moves_text))
+  revised = revision.revise(text, moves.parse(moves_text), french, :masks)
+  after = articles_in(revised.text)
+  expect after.map(one => (one.label, one.name)) == expected
+  expect titles_in(revised.text) == titles_in(text)
+
+  var flags = 0
+  for article in after {
+    if article.name == "new" { continue }
+    original = before.first_where(one => one.name == article.name) else panic("a name is kept")
+    (was, now) = (meaning_of(original.reference, before), meaning_of(article.reference, after))
+    survives = was.names.filter(name => after.any(one => one.name == name))
+    expect now.names == survives
+    expect article.rest == foreign
+
+    // What was struck before still is, and what's newly struck is just what was removed.
+    var newly_struck = copy now.struck
+    for item in was.struck {
+      _ = newly_struck.remove(newly_struck.find(item) else panic("{item} is lost"))
+    }
+
+    lost = newly_struck.flat_map(item => {
+      inside = item.trim_prefix("[").trim_suffix(" supprimé]").trim_suffix(" supprimés]")
+      between(inside, before).map(one => one.name)
+    })
+
+    expect (lost + survives).sorted() == was.names
+    if not now.struck.is_empty() { flags += 1 }
+  }
+
+  expect revised.changes.flagged == flags
+  take revised.text
+}
+
+test "references keep their meaning through one revision after another" (rounds: u8) {
+  var text = any_rulebook()
+  for _ in 0..=rounds % 3 { text = check_revision(text) }
+}
