@@ -2,7 +2,7 @@
 // are ever read.
 import ./labels { Label, Rank }
 import ./search { Method }
-import ./wording { Role, Wording, small_byte }
+import ./wording { Role, Wording, head_at, small_byte }
 
 pub data Lexer { text: [u8], wording: read Wording, method: Method }
 
@@ -22,8 +22,9 @@ pub fn Lexer.token_after(self, from: Size) -> Token { @token_at(@gap_end(from)) 
 pub fn Lexer.token_at(self, start: Size) -> Token {
   byte = @text.get(start) else return Token { role: :stop, start, end: start }
   if byte.is_digit() { return @numeral_at(start) }
+  head = head_at(@text, start)
   for phrase in @wording.phrases_from(byte) {
-    if @phrase_end(start, phrase.spelling) is some(end) {
+    if phrase.may_match(head) and @phrase_end(start, phrase.spelling) is some(end) {
       return Token { role: phrase.role, start, end, rank: phrase.rank }
     }
   }

@@ -3,6 +3,7 @@
 import ./lexer { Lexer, Token, Written }
 import ./lists
 import ./context
+import ./wording
 
 pub data Article {
   line: Int,
@@ -83,8 +84,10 @@ fn classify(lexer: Lexer, line_start: Size) -> LineKind {
 }
 
 fn is_division(lexer: Lexer, start: Size) -> Bool {
+  head = wording.head_at(lexer.text, start)
   lexer.wording.divisions.any(division => {
-    name_end = lexer.phrase_end(start, division) else return false
+    if not division.may_match(head) { return false }
+    name_end = lexer.phrase_end(start, division.spelling) else return false
     if lexer.text[lexer.spaces_end(name_end)..] is [] | ['\r'] { return true }
     numeral = lexer.token_after(name_end)
     if not is_numeral(lexer, numeral) { return false }

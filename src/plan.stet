@@ -11,6 +11,7 @@ pub type Plan {
   pub readonly new_labels: List<Label>,  // rising
   pub readonly fates: List<Fate>,        // by old position
   pub readonly concordance: Concordance,
+  old_positions: Map<Label, Size>,
 }
 
 // An article's part in the plan. `line` is that of the move that names it, or 0 if none does.
@@ -36,10 +37,12 @@ pub fn Plan.new(take old_labels: List<Label>, all_moves: [Move]) -> Plan {
 
   new_labels = kept.map(entry => entry.label)
   concordance = Concordance(kept.map(entry => entry.source), old_labels.size)
-  Plan { old_labels, new_labels, fates, concordance }
+  var old_positions = Map<Label, Size>()
+  for at, label in old_labels { old_positions[label] = at }
+  Plan { old_labels, new_labels, fates, concordance, old_positions }
 }
 
-pub fn Plan.old_position(self, label: Label) -> Size? { position_in(@old_labels, label) }
+pub fn Plan.old_position(self, label: Label) -> Size? { @old_positions.get(label) }
 
 fn position_in(rising: [Label], label: Label) -> Size? {
   at = rising.partition_point(known => known < label)

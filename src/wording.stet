@@ -56,13 +56,36 @@ const grammar: List<(Role, List<Text>)> = [
   (:marker, [marker]),
 ]
 
-// `spelling` is in small letters, with single plain spaces and straight apostrophes.
-pub data Phrase { spelling: List<u8>, role: Role, rank: Rank = 0 }
+pub type Phrase {
+  pub readonly spelling: List<u8>,  // in small letters, with plain spaces and straight apostrophes
+  pub readonly role: Role,
+  pub readonly rank: Rank,
+
+  // The bytes of `head_at` that any match has: those before the first space or apostrophe.
+  head: u64,
+  head_mask: u64,
+}
+
+fn Phrase.new(text: Str, role: Role, rank: Rank = 0) -> Phrase {
+  straight = text.replace("’", "'")
+  spelling = List.filled_by(straight.size, at => small_byte(straight, at))
+  head_size = min(spelling.find_where(byte => byte is ' ' | '\'') else spelling.size, 8)
+  head_mask = List.filled(head_size, u8(0xff)).load_le64_padded()
+  Phrase { spelling, role, rank, head: head_at(spelling, 0) & head_mask, head_mask }
+}
+
+// Returns the eight bytes from `start`, each with `case_bit` set.
+pub inline fn head_at(text: [u8], start: Size) -> u64 {
+  text[start..].load_le64_padded() | (u64(case_bit) * 0x0101_0101_0101_0101)
+}
+
+// Rules out nearly all the phrases that don't stand at a place, by one comparison.
+pub inline fn Phrase.may_match(self, head: u64) -> Bool { (head & @head_mask) == @head }
 
 pub type Wording {
   buckets: List<List<Phrase>>,  // by `bucket_of` a phrase's first byte, and then longest first
   pub readonly openings: List<Opening> = [],  // of the keywords
-  pub readonly divisions: List<List<u8>> = [],  // spelled as phrases are
+  pub readonly divisions: List<Phrase> = [],
 }
 
 pub data BadWording { line: Int, reason: Text }
@@ -72,20 +95,14 @@ const french_lines: [u8] = embed "french.wording"
 pub fn Wording.french() -> Wording {
   var wording = Wording { buckets: List.filled(256, List<Phrase>()) }
   for (role, phrases) in grammar {
-    for phrase in phrases { wording.put(Phrase { spelling: spelling_of(phrase), role }) }
+    for phrase in phrases { wording.put(Phrase(phrase, role)) }
   }
 
   for rank in 1..labels.suffixes.size {
-    wording.put(Phrase {
-      spelling: spelling_of(labels.suffixes[rank]),
-      role: :suffix,
-      rank: u8(rank),
-    })
+    wording.put(Phrase(labels.suffixes[rank], :suffix, u8(rank)))
   }
 
-  for (suffix, rank) in labels.other_spellings {
-    wording.put(Phrase { spelling: spelling_of(suffix), role: :suffix, rank })
-  }
+  for (suffix, rank) in labels.other_spellings { wording.put(Phrase(suffix, :suffix, rank)) }
 
   wording.add_lines(french_lines.utf8_lossy()) catch _ { panic("french.wording is well formed") }
   wording
@@ -108,11 +125,12 @@ pub fn Wording.add_lines(edit self, lines: Str) {
 
 // Returns the reason if the phrase can't be added.
 fn Wording.add(edit self, role_name: Str, phrase: Str) -> Text? {
-  spelling = spelling_of(phrase)
+  plain = Phrase(phrase, :ordinary)
+  spelling = plain.spelling
   first = spelling.first() else return "a phrase is empty"
   if first is '0'..='9' | '[' { return "\"{phrase}\" can't start with a digit or a bracket" }
   if role_name == "division" {
-    @divisions.push(spelling)
+    @divisions.push(plain)
     return none
   }
 
@@ -128,7 +146,7 @@ fn Wording.add(edit self, role_name: Str, phrase: Str) -> Text? {
     @openings.push_unique(Opening { first: first | case_bit, second: second | case_bit })
   }
 
-  @put(Phrase { spelling, role })
+  @put(Phrase(phrase, role))
   none
 }
 
@@ -153,11 +171,6 @@ pub inline fn small_byte(text: [u8], at: Size) -> u8 {
   byte = text[at]
   is_capital = byte is 'A'..='Z' or (byte is 0x80..=0x9e and at > 0 and text[at - 1] == 0xc3)
   if is_capital { byte | case_bit } else { byte }
-}
-
-fn spelling_of(phrase: Str) -> List<u8> {
-  straight = phrase.replace("’", "'")
-  List.filled_by(straight.size, at => small_byte(straight, at))
 }
 
 // Trims a line, and makes each run of spaces of any kind into one plain space.
