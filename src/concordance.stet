@@ -12,6 +12,29 @@ pub type Concordance {
   // removed. With it, following a range takes a step for each break in it, and not each article.
   run_last: List<Size>,
 }
+  claim are_inverse(@old_of, @new_of), are_inverse(@new_of, @old_of)
+  claim @run_last.size == @new_of.size
+  claim every at in 0..@new_of.size { is_run(@new_of, at, @run_last[at]) }
+
+spec fn are_inverse(there: [Size?], back: [Size?]) -> Bool {
+  every from in 0..there.size {
+    if there[from] is some(to) { to < back.size and back[to] is some(again) and again == from }
+  }
+}
+
+spec fn is_run(new_of: [Size?], first: Int, last: Int) -> Bool {
+  0 <= first <= last < new_of.size and every at in first..last + 1 {
+    if new_of[first] is some(start) {
+      new_of[at] is some(position) and position == start + (at - first)
+    } else {
+      new_of[at] is none
+    }
+  }
+}
+
+pub spec fn covers(spans: [Span], at: Int) -> Bool {
+  any span in spans { span.first <= at <= span.last }
+}
 
 pub data Followed {
   kept: List<Span>,     // new positions, rising, in as few spans as possible
@@ -20,9 +43,14 @@ pub data Followed {
 
 // No old position may be listed twice.
 pub fn Concordance.new(take old_of: List<Size?>, old_count: Size) -> Concordance {
+  claim result.old_of == old old_of and result.new_of.size == old_count
+
   var new_of = List<Size?>()
   new_of.grow_to(old_count, none)
   for position, source in old_of {
+    invariant new_of.size == old_count
+    invariant are_inverse(old_of[..position], new_of), are_inverse(new_of, old_of[..position])
+
     if source is some(at) {
       if new_of[at] is not none { panic("an article has only one new position") }
       new_of[at] = position
@@ -34,8 +62,14 @@ pub fn Concordance.new(take old_of: List<Size?>, old_count: Size) -> Concordance
 }
 
 fn runs_in(new_of: [Size?]) -> List<Size> {
+  claim result.size == new_of.size
+  claim every at in 0..new_of.size { is_run(new_of, at, result[at]) }
+
   var run_last = List.filled(new_of.size, Size(0))
   for at in reverse 0..new_of.size {
+    invariant run_last.size == new_of.size
+    invariant every done in at..new_of.size { is_run(new_of, done, run_last[done]) }
+
     goes_on = at + 1 < new_of.size and match (new_of[at], new_of[at + 1]) {
       (some(here), some(next)) => next == here + 1
       (none, none) => true
@@ -52,11 +86,39 @@ fn runs_in(new_of: [Size?]) -> List<Size> {
 pub fn Concordance.follow(self, range: Span) -> Followed {
   require range.first <= range.last < @new_of.size
 
+  // No article slips in: each new position that's named holds one of the range's articles.
+  claim every span in result.kept { @holds_only(span, range) }
+
+  // Only removed articles of the range are reported as removed.
+  claim every span in result.removed { @lost_all(span, range) }
+
+  // None is lost: each is named at its new position, or else reported as removed.
+  claim every at in range.first..range.last + 1 {
+    if @new_of[at] is some(position) {
+      covers(result.kept, position)
+    } else {
+      covers(result.removed, at)
+    }
+  }
+
   var kept = List<Span>(), removed = List<Span>(), at = range.first
   while at <= range.last {
+    invariant range.first <= at <= range.last + 1
+    invariant every span in kept { @holds_only(span, range) }
+    invariant every span in removed { @lost_all(span, range) }
+    invariant every done in range.first..at {
+      if @new_of[done] is some(position) { covers(kept, position) } else { covers(removed, done) }
+    }
+
     last = min(@run_last[at], range.last)
     if @new_of[at] is some(position) {
-      kept.push(Span { first: position, last: position + (last - at) })
+      span = Span { first: position, last: position + (last - at) }
+      prove every there in span.first..span.last + 1 {
+        @new_of[at + (there - position)] is some(again) and again == there
+      }
+
+      prove @holds_only(span, range)
+      kept.push(span)
     } else {
       removed.push(Span { first: at, last })
     }
@@ -67,12 +129,33 @@ pub fn Concordance.follow(self, range: Span) -> Followed {
   Followed { kept: joined(kept), removed }
 }
 
+pub spec fn Concordance.holds_only(self, span: Span, range: Span) -> Bool {
+  span.first <= span.last < @old_of.size and every position in span.first..span.last + 1 {
+    @old_of[position] is some(at) and range.first <= at <= range.last
+  }
+}
+
+pub spec fn Concordance.lost_all(self, span: Span, range: Span) -> Bool {
+  range.first <= span.first <= span.last <= range.last < @new_of.size
+    and every at in span.first..span.last + 1 { @new_of[at] is none }
+}
+
 // Sorts spans, and joins those that touch.
 fn joined(take spans: List<Span>) -> List<Span> {
+  proved require every span in spans { span.first <= span.last }
+  claim every span in result { span.first <= span.last }
+  claim every at: Int { covers(result, at) == covers(old spans, at) }
+
   if spans.size <= 1 { return spans }
   spans.sort_by(span => span.first)
   var output = List<Span>(), current = spans[0]
-  for span in spans[1..] {
+  for next in 1..spans.size {
+    invariant current.first <= current.last, every span in output { span.first <= span.last }
+    invariant every at: Int {
+      (covers(output, at) or current.first <= at <= current.last) == covers(spans[..next], at)
+    }
+
+    span = spans[next]
     if span.first == current.last + 1 {
       current.last = span.last
     } else {

@@ -51,9 +51,12 @@ pub inline fn Method.spaces_end(self, text: [u8], from: Size) -> Size {
 
 fn plain_candidates(text: [u8], from: Size, to: Size, openings: [Opening]) -> List<Size> {
   require from <= to <= text.size
+  claim result == candidates_in(text, from, to, openings)
 
   var found = List<Size>()
   for at in from..to {
+    invariant found == candidates_in(text, from, at, openings)
+
     if is_candidate(text, at, openings) { found.push(at) }
   }
 
@@ -77,9 +80,12 @@ fn plain_digits_end(text: [u8], from: Size) -> Size {
 
 fn plain_spaces_end(text: [u8], from: Size) -> Size {
   require from <= text.size
+  claim result == end_of_spaces(text, from)
 
   var at = from
   loop {
+    invariant end_of_spaces(text, at) == end_of_spaces(text, from)
+
     match text[at..] {
       [' ' | '\t', ..] => at += 1
       [0xc2, 0xa0, ..] => at += 2
@@ -91,31 +97,68 @@ fn plain_spaces_end(text: [u8], from: Size) -> Size {
 
 simd fn masked_candidates(text: [u8], from: Size, to: Size, openings: [Opening]) -> List<Size> {
   require from <= to <= text.size
-  tested claim same as plain_candidates
+  claim same as plain_candidates
 
   // A block looks one byte back and one ahead, so the text's two ends are left to the plain search.
   var at = if from == 0 { min(1, to) } else { from }
   var found = plain_candidates(text, from, at, openings)
   while at < to and at + 65 <= text.size {
-    var mask = candidate_mask(text, at, openings)
-    while mask != 0 {
-      candidate = at + masks.first_set_bit(mask)
-      if candidate < to { found.push(candidate) }
-      mask = masks.clear_first_set_bit(mask)
-    }
+    invariant from <= at <= to and found == candidates_in(text, from, at, openings)
 
+    add_block(text, from, at, to, openings, edit found)
     at = min(at + 64, to)
   }
 
+  proof stretches_join(text, from, at, to, openings)
   if at < to { found.append(plain_candidates(text, at, to, openings)) }
   found
 }
 
+inline fn add_block(
+  text: [u8],
+  from: Size,
+  at: Size,
+  to: Size,
+  openings: [Opening],
+  edit found: List<Size>,
+) {
+  proved require from <= at < to <= text.size, at >= 1, at + 65 <= text.size
+  proved require found == candidates_in(text, from, at, openings)
+  claim found == candidates_in(text, from, min(at + 64, to), openings)
+
+  var mask = candidate_mask(text, at, openings)
+  spec var next = 0
+  while mask != 0 {
+    invariant 0 <= next <= 64
+    invariant every k in 0..64 {
+      has_bit(mask, k) == (k >= next and is_candidate(text, at + k, openings))
+    }
+
+    invariant found == candidates_in(text, from, min(at + next, to), openings)
+
+    candidate = at + masks.first_set_bit(mask)
+    proof none_between(text, from, min(at + next, to), min(candidate, to), openings)
+    if candidate < to { found.push(candidate) }
+    spec next = candidate - at + 1
+    mask = masks.clear_first_set_bit(mask)
+  }
+
+  proof none_between(text, from, min(at + next, to), min(at + 64, to), openings)
+}
+
 inline fn candidate_mask(text: [u8], at: Size, openings: [Opening]) -> u64 {
   require at >= 1, at + 65 <= text.size
+  claim every k in 0..64 { has_bit(result, k) == is_candidate(text, at + k, openings) }
 
   var openers: u64 = 0
-  for opening in openings {
+  for index, opening in openings {
+    invariant every k in 0..64 {
+      has_bit(openers, k) == openings[..index].has(Opening {
+        first: text[at + k] | case_bit,
+        second: text[at + k + 1] | case_bit,
+      })
+    }
+
     openers |= masks.bitmask_x64(k => {
       ((text[at + k] | case_bit) == opening.first)
         & ((text[at + k + 1] | case_bit) == opening.second)
@@ -128,7 +171,7 @@ inline fn candidate_mask(text: [u8], at: Size, openings: [Opening]) -> u64 {
 
 fn masked_digits_end(text: [u8], from: Size) -> Size {
   require from <= text.size
-  tested claim same as plain_digits_end
+  claim same as plain_digits_end
 
   var at = from
   while at + 16 <= text.size {
@@ -142,11 +185,14 @@ fn masked_digits_end(text: [u8], from: Size) -> Size {
 
 fn masked_spaces_end(text: [u8], from: Size) -> Size {
   require from <= text.size
-  tested claim same as plain_spaces_end
+  claim same as plain_spaces_end
 
   var at = from
   while at + 18 <= text.size {
+    invariant end_of_spaces(text, at) == end_of_spaces(text, from)
+
     length = masks.first_set_bit(~space_mask(text, at))
+    proof run_is_whole_spaces(text, at, 0, length)
     if length < 16 { return at + length }
     at += length
   }
@@ -157,6 +203,7 @@ fn masked_spaces_end(text: [u8], from: Size) -> Size {
 // Has a bit for every byte of each space that starts in the 16 bytes from `at`.
 inline fn space_mask(text: [u8], at: Size) -> u64 {
   require at + 18 <= text.size
+  claim every k in 0..64 { has_bit(result, k) == is_in_space(text, at, k) }
 
   one: u64 = masks.bitmask_x16(k => (text[at + k] == ' ') | (text[at + k] == '\t'))
   two: u64 = masks.bitmask_x16(k => (text[at + k] == 0xc2) & (text[at + k + 1] == 0xa0))
@@ -167,4 +214,76 @@ inline fn space_mask(text: [u8], at: Size) -> u64 {
   })
 
   one | two | (two << 1) | three | (three << 1) | (three << 2)
+}
+
+// The rest of this file is only for the proofs that the masks agree with the plain searches.
+
+spec fn candidates_in(text: [u8], from: Int, to: Int, openings: [Opening]) -> [Int] {
+  decreases to - from
+
+  if to <= from or to <= 0 or to > text.size { return [] }
+  before = candidates_in(text, from, to - 1, openings)
+  if is_candidate(text, to - 1, openings) { before + [to - 1] } else { before }
+}
+
+proof fn none_between(text: [u8], from: Int, a: Int, b: Int, openings: [Opening]) {
+  require 0 <= from <= a <= b <= text.size
+  require every at in a..b { not is_candidate(text, at, openings) }
+  claim candidates_in(text, from, b, openings) == candidates_in(text, from, a, openings)
+  decreases b - a
+
+  if a < b { none_between(text, from, a, b - 1, openings) }
+}
+
+proof fn stretches_join(text: [u8], a: Int, b: Int, c: Int, openings: [Opening]) {
+  require 0 <= a <= b <= c <= text.size
+  claim candidates_in(text, a, c, openings)
+    == candidates_in(text, a, b, openings) + candidates_in(text, b, c, openings)
+  decreases c - b
+
+  if b < c { stretches_join(text, a, b, c - 1, openings) }
+}
+
+// The size of the space that starts at `at`, or 0.
+spec fn space_size(text: [u8], at: Int) -> Int {
+  if at < 0 or at >= text.size { return 0 }
+  if text[at] is ' ' | '\t' { return 1 }
+  if at + 1 < text.size and text[at] == 0xc2 and text[at + 1] == 0xa0 { return 2 }
+  if at + 2 < text.size
+      and text[at] == 0xe2
+      and text[at + 1] == 0x80
+      and text[at + 2] is 0xaf | 0x89 {
+    3
+  } else {
+    0
+  }
+}
+
+spec fn end_of_spaces(text: [u8], at: Int) -> Int {
+  decreases text.size - at
+
+  if space_size(text, at) == 0 { at } else { end_of_spaces(text, at + space_size(text, at)) }
+}
+
+// Whether byte k of the block at `at` belongs to a space that starts in the block.
+spec fn is_in_space(text: [u8], at: Int, k: Int) -> Bool {
+  (0 <= k < 16 and space_size(text, at + k) >= 1) or continues_space(text, at, k)
+}
+
+spec fn continues_space(text: [u8], at: Int, k: Int) -> Bool {
+  (1 <= k < 17 and space_size(text, at + k - 1) >= 2)
+    or (2 <= k < 18 and space_size(text, at + k - 2) == 3)
+}
+
+// No space starts inside another, so an unbroken run of the mask's bits is a run of whole spaces.
+proof fn run_is_whole_spaces(text: [u8], at: Int, k: Int, length: Int) {
+  require 0 <= k <= length, not continues_space(text, at, k), not is_in_space(text, at, length)
+  require every i in 0..length { is_in_space(text, at, i) }
+  claim end_of_spaces(text, at + k) == end_of_spaces(text, at + length)
+  decreases length - k
+
+  if k < length {
+    prove is_in_space(text, at, k)
+    run_is_whole_spaces(text, at, k + space_size(text, at + k), length)
+  }
 }
