@@ -18,6 +18,7 @@ pub type Verdict = own | other | doubtful(Doubt)
 pub data Tail {
   verdict: Verdict,
   next_keyword: Size? = none,  // where one follows in the same phrase, as in "… et à l'article"
+  recalled: Token? = none,     // the noun of "du même code", whose owner `Mentions` has to confirm
 }
 
 // What has been passed over since the end of a list.
@@ -49,8 +50,12 @@ pub fn read_tail(lexer: Lexer, keyword: Role, items: [Item], from: Size) -> Tail
       :singular | :plural | :abbreviation => {
         return Tail { verdict: walk.verdict(), next_keyword: token.start }
       }
-      :link => if walk.verdict_at_link(lexer.token_after(token.end).role) is some(verdict) {
-        return Tail { verdict }
+      :link | :back_link => {
+        target = lexer.token_after(token.end)
+        if walk.verdict_at_link(target.role) is some(verdict) {
+          is_recalled = token.role is :back_link and verdict is :other
+          return Tail { verdict, recalled: if is_recalled { target } else { none } }
+        }
       }
       :vague => walk.doubt = :vague
       :document if walk.passed == 0 => return Tail { verdict: :doubtful(:unclear_owner) }
@@ -124,7 +129,7 @@ fn Walk.verdict_at_link(self, target: Role) -> Verdict? {
 
 fn Walk.pass(edit self, role: Role) {
   match role {
-    :determiner | :link => @has_moved_on = true
+    :determiner | :link | :back_link => @has_moved_on = true
     :close_round if not @is_in_brackets => @has_moved_on = true
     :open_round | :close_round => @is_in_brackets = role is :open_round
     :also | :otherwise | :through if @passed == 0 => @is_joined_on = true
@@ -196,4 +201,31 @@ fn names_document(lexer: Lexer, from: Size, to: Size) -> Bool {
   }
 
   is_named
+}
+
+// The kinds of document, such as "code", whose latest mention in an article was of another one.
+pub type Mentions { read_to: Size, others: Set<List<u8>> = Set() }
+
+pub fn Mentions.new(from: Size) -> Mentions { Mentions { read_to: from } }
+
+// Whether "du même code" recalls another document, and not "le présent code". Each call has to be
+// for a later noun than the last.
+pub fn Mentions.recalls_other(edit self, lexer: Lexer, noun: Token) -> Bool {
+  var previous = Role.stop, token = lexer.token_after(@read_to)
+  while token.start < noun.start {
+    if token.role is :own | :document and previous is not :back_link {
+      name = lexer.text[token.start..token.end].lower_ascii()
+      if token.role is :own or previous is :own {
+        @others.retain(other => not name.starts_with(other))
+      } else {
+        _ = @others.add(name)
+      }
+    }
+
+    previous = token.role
+    token = lexer.token_after(token.end)
+  }
+
+  @read_to = noun.end
+  @others.has(lexer.text[noun.start..noun.end].lower_ascii())
 }

@@ -7,8 +7,11 @@ plural: articles
 abbreviation: art., arts., art
 
 # What leads from a reference to the document that it's in.
-link: du, de la, de l', des, de ce, de cet, de cette, de ces, dudit, de ladite, desdits, desdites
-link: du même, de la même, des mêmes, de ce même, de cette même, de son, de sa, de ses
+link: du, de la, de l', des, de son, de sa, de ses
+
+# Links to a document that was named earlier, which may be the rulebook itself.
+back_link: de ce, de cet, de cette, de ces, dudit, de ladite, desdits, desdites
+back_link: du même, de la même, des mêmes, de ce même, de cette même
 
 # After a link, these name the rulebook itself,
 own: présent, présente, présents, présentes

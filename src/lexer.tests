@@ -24,7 +24,7 @@ expect tokens("art.8bis, artisan")
   == "abbreviation(art.) number(8) suffix(bis) comma(,) ordinary(artisan)"
 
 expect tokens("de l’ARRÊTÉ") == "link(de l’) document(ARRÊTÉ)"
-expect tokens("de\r\n  la même loi") == "link(de\r\n  la même) document(loi)"
+expect tokens("de\r\n  la même loi") == "back_link(de\r\n  la même) document(loi)"
 expect tokens("et état étés etœ") == "also(et) ordinary(état) ordinary(étés) ordinary(etœ)"
 
 expect tokens("12-1 5,5 1\u{202f}000 4 56")

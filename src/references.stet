@@ -1,5 +1,5 @@
 // Finds the references in a stretch of text.
-import ./context { Verdict }
+import ./context { Mentions, Verdict }
 import ./lexer { Lexer, Token }
 import ./lists { Item }
 
@@ -18,10 +18,10 @@ pub fn find(whole: Lexer, from: Size, to: Size) -> List<Reference> {
   require from <= to <= whole.text.size
 
   lexer = whole.up_to(to)
-  var found = List<Reference>(), done = from
+  var found = List<Reference>(), done = from, mentions = Mentions(from)
   for candidate in whole.method.candidates(whole.text, from, to, whole.wording.openings) {
     if candidate < done { continue }
-    reference = reference_at(lexer, candidate) else continue
+    reference = reference_at(lexer, candidate, edit mentions) else continue
     done = reference.end
     found.push(reference)
   }
@@ -30,7 +30,7 @@ pub fn find(whole: Lexer, from: Size, to: Size) -> List<Reference> {
   found
 }
 
-fn reference_at(lexer: Lexer, start: Size) -> Reference? {
+fn reference_at(lexer: Lexer, start: Size, edit mentions: Mentions) -> Reference? {
   keyword = try keyword_at(lexer, start)
   var token = lexer.token_after(keyword.end)
   is_marked = token.role is :marker
@@ -41,7 +41,10 @@ fn reference_at(lexer: Lexer, start: Size) -> Reference? {
   end = items.last()?.end else token.end
   tail = context.read_tail(lexer, keyword.role, items, end)
 
-  verdict: Verdict = if tail.verdict is :other {
+  is_owner_unknown = tail.recalled is some(noun) and not mentions.recalls_other(lexer, noun)
+  verdict: Verdict = if is_owner_unknown {
+    :doubtful(:unclear_owner)
+  } else if tail.verdict is :other {
     :other
   } else if is_marked {
     :doubtful(:marked)

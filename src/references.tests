@@ -47,6 +47,15 @@ test "the drafters' own keywords and names are used" {
   expect found_in("RÈGLE 3 du code des taxes ; § 4 du Pacte", wording) == "RÈGLE 3: own; § 4: other"
 }
 
+test "\"du même code\" is skipped only if the last code that was named is another one" {
+  text = "l'article 1 du même code ; article 2 dudit code"
+  expect found_in("Le Code civil et le présent article ; {text}")
+    == "article 1: other; article 2: other"
+  lead = each("", "Le code civil, le présent code et la loi ; ", "La loi ; ")
+  expect found_in("{lead}{text}")
+    == "article 1: doubtful(unclear_owner); article 2: doubtful(unclear_owner)"
+}
+
 test "a reference stops at the end of its stretch" {
   text = "articles 1 et 2 et 3"
   expect find(Lexer { text, wording: french, method: :masks }, 0, 15).map(one => one.end) == [15]
@@ -71,6 +80,7 @@ const pieces: List<Text> = [
   " du ",
   "code",
   "présent",
+  " du même ",
   " alinéa ",
   "(",
   ")",

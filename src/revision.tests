@@ -1,3 +1,5 @@
+import ./outline { BadRulebook }
+
 const french = Wording.french()
 
 fn revised(rulebook: Str, moves_text: Str) -> Revision {
@@ -74,4 +76,50 @@ test "every article may go" {
   expect revised("Article 1\nA\nArticle 2\nB\n", "remove 1..2").text == ""
   expect revised("Article 1\nA\nArticle 2\nB\n", "move 1 to 2\nmove 2 to 1").text
     == "Article 1er\nB\nArticle 2\nA\n"
+}
+
+const scraps: List<Text> = [
+  "article ",
+  "les articles\u{a0}",
+  "art.",
+  "l'",
+  "1",
+  "2",
+  "3",
+  "1er",
+  " bis",
+  "\u{202f}",
+  " ",
+  "\n",
+  "\r\n",
+  ", ",
+  " à ",
+  " et ",
+  " ou ",
+  " du ",
+  " du même ",
+  "code",
+  " alinéa ",
+  "(",
+  "[",
+  " supprimé]",
+  "–",
+  ".",
+  "é",
+  "Chapitre ",
+  "[à vérifier] ",
+]
+
+test "any wording is safe to revise, and both scans agree on it" (choices: List<u8>, noise: Text) {
+  prose = choices.map(choice => scraps[Int(choice) % scraps.size]).join("")
+  rulebook = "Article 1\narticles {prose}\nArticle 2\n{prose}{noise}\nArticle 3\nart. 2{prose}"
+  all_moves = moves.parse("move 1 to 4\nremove 2\ninsert 1 bis")
+  fast = revise(rulebook, all_moves, french, :masks) catch BadRulebook(_) { return }
+  plain = revise(rulebook, all_moves, french, :plain)
+  expect (fast.text, fast.changes.text) == (plain.text, plain.changes.text)
+
+  // With no moves, all that may change is that markers are added, and only once.
+  checked = revised(rulebook, "").text
+  expect checked.replace(" [à vérifier]", "") == rulebook.replace(" [à vérifier]", "")
+  expect revised(checked, "").text == checked
 }

@@ -8,6 +8,7 @@ pub table Role | is_open: Bool {
   plural       | true
   abbreviation | true
   link         | true
+  back_link    | true
   own          | true
   document     | true
   aside        | true
