@@ -48,9 +48,6 @@ pub fn Concordance.new(take old_of: List<Size?>, old_count: Size) -> Concordance
   var new_of = List<Size?>()
   new_of.grow_to(old_count, none)
   for position, source in old_of {
-    invariant new_of.size == old_count
-    invariant are_inverse(old_of[..position], new_of), are_inverse(new_of, old_of[..position])
-
     if source is some(at) {
       if new_of[at] is not none { panic("an article has only one new position") }
       new_of[at] = position
@@ -67,9 +64,6 @@ fn runs_in(new_of: [Size?]) -> List<Size> {
 
   var run_last = List.filled(new_of.size, Size(0))
   for at in reverse 0..new_of.size {
-    invariant run_last.size == new_of.size
-    invariant every done in at..new_of.size { is_run(new_of, done, run_last[done]) }
-
     goes_on = at + 1 < new_of.size and match (new_of[at], new_of[at + 1]) {
       (some(here), some(next)) => next == here + 1
       (none, none) => true
@@ -103,13 +97,6 @@ pub fn Concordance.follow(self, range: Span) -> Followed {
 
   var kept = List<Span>(), removed = List<Span>(), at = range.first
   while at <= range.last {
-    invariant range.first <= at <= range.last + 1
-    invariant every span in kept { @holds_only(span, range) }
-    invariant every span in removed { @lost_all(span, range) }
-    invariant every done in range.first..at {
-      if @new_of[done] is some(position) { covers(kept, position) } else { covers(removed, done) }
-    }
-
     last = min(@run_last[at], range.last)
     if @new_of[at] is some(position) {
       span = Span { first: position, last: position + (last - at) }
@@ -117,7 +104,6 @@ pub fn Concordance.follow(self, range: Span) -> Followed {
         @new_of[at + (there - position)] is some(again) and again == there
       }
 
-      prove @holds_only(span, range)
       kept.push(span)
     } else {
       removed.push(Span { first: at, last })

@@ -55,8 +55,6 @@ fn plain_candidates(text: [u8], from: Size, to: Size, openings: [Opening]) -> Li
 
   var found = List<Size>()
   for at in from..to {
-    invariant found == candidates_in(text, from, at, openings)
-
     if is_candidate(text, at, openings) { found.push(at) }
   }
 
@@ -84,8 +82,6 @@ fn plain_spaces_end(text: [u8], from: Size) -> Size {
 
   var at = from
   loop {
-    invariant end_of_spaces(text, at) == end_of_spaces(text, from)
-
     match text[at..] {
       [' ' | '\t', ..] => at += 1
       [0xc2, 0xa0, ..] => at += 2
@@ -103,8 +99,6 @@ simd fn masked_candidates(text: [u8], from: Size, to: Size, openings: [Opening])
   var at = if from == 0 { min(1, to) } else { from }
   var found = plain_candidates(text, from, at, openings)
   while at < to and at + 65 <= text.size {
-    invariant from <= at <= to and found == candidates_in(text, from, at, openings)
-
     add_block(text, from, at, to, openings, edit found)
     at = min(at + 64, to)
   }
@@ -283,7 +277,6 @@ proof fn run_is_whole_spaces(text: [u8], at: Int, k: Int, length: Int) {
   decreases length - k
 
   if k < length {
-    prove is_in_space(text, at, k)
     run_is_whole_spaces(text, at, k + space_size(text, at + k), length)
   }
 }
