@@ -88,6 +88,8 @@ fn doubt_about_list(keyword: Role, items: [Item]) -> Doubt? {
 fn Walk.doubt_about(self, lexer: Lexer, token: Token, is_attached: Bool) -> Doubt? {
   is_next = @passed == 0
   match token.role {
+    :initials if not is_attached and is_short_word(lexer, token) => none
+    :stop if is_next and @takes_many and is_semicolon_in_list(lexer, token) => :unclear_list
     :initials | :latin | :unit | :suffix if is_next => :odd_number         // 8 A, 2e or 8 bis ter
     :dash | :ordinary if is_next and is_attached => :odd_number            // 8-A or 8abc
     :latin | :suffix if @passed == 1 and @is_after_joint() => :odd_number  // 8 bis et ter
@@ -97,6 +99,19 @@ fn Walk.doubt_about(self, lexer: Lexer, token: Token, is_attached: Bool) -> Doub
     :number | :figure if @could_be_article(lexer, token) => :unclear_list
     else => none
   }
+}
+
+// "a" and "y" are words in "a pour objet" and "y pourvoit", and not parts of a label.
+fn is_short_word(lexer: Lexer, token: Token) -> Bool {
+  lexer.text[token.start..token.end] is ['a' | 'y']
+    and lexer.token_after(token.end).role is :ordinary | :determiner
+}
+
+// As in "articles 12, 13 ; 14", but not before a numbered paragraph on the next line, or "2°".
+fn is_semicolon_in_list(lexer: Lexer, token: Token) -> Bool {
+  if lexer.text[token.start..token.end] is not [';'] { return false }
+  next = lexer.token_at(lexer.spaces_end(token.end))
+  next.role is :number and lexer.token_after(next.end).role is not :unit
 }
 
 // Whether a number that the list didn't take could still have been meant as one of its items.

@@ -30,6 +30,10 @@ test "references to the rulebook" {
     "articles 12 et 13, 30 jours après",
     "articles 12 et 13 et le 2 du tarif",
     "article 12 de manière",
+    "article 12 a pour objet",
+    "article n° 12 y pourvoit",
+    "articles 12 et 13 ; 2° les",
+    "articles 12 et 13 ;\n2. Les",
     "article 12 à la date",
     "article 12.\nDu code civil",
     "article 12\n\ndu code civil",
@@ -51,6 +55,7 @@ test "references to other documents" {
     "article 12, 1er alinéa, du code",
     "article 12 modifié de la loi",
     "article 1382 A du code",
+    "articles 12 et 13 ci-après du code pénal",
     "articles 12 et suivants du code civil",
     "articles 12-1 et 12-2 du code civil",
     "articles 12 et L. 15 du livre des procédures fiscales",
@@ -102,6 +107,7 @@ test "a list that may be longer or shorter than it was read is in doubt" {
     "articles 12 et 13, 3 exemplaires",
     "articles 5 et 12 au 15",
     "art. 12 – 15",
+    "articles 12, 13 ; 14",
     "articles 4 à 6 et 1er alinéa 2",
     "articles 3 et 4 et 12-1",
     "articles 11, 12 et 13 mois par mois",

@@ -2,8 +2,8 @@
 # A phrase matches in any case, with any spaces and with either apostrophe. The longest one wins.
 
 # Keywords that start a reference: to one article, to several, or to either.
-singular: article
-plural: articles
+singular: article, article n°
+plural: articles, articles n°, articles nos
 abbreviation: art., arts., art
 
 # What leads from a reference to the document that it's in.
@@ -25,7 +25,7 @@ document: livre des procédures fiscales, CGI, LPF, C. civ., C. com.
 aside: alinéa, alinéas, al., paragraphe, paragraphes, §, §§, point, points, phrase, in fine
 aside: première, second, seconde, deuxième, troisième, quatrième, cinquième, sixième, septième
 aside: huitième, neuvième, dixième, dernier, dernière, avant-dernier, inclus, modifié, modifiés
-aside: précité, précités, susvisé, susvisés, nouveau, nouveaux, er, ᵉʳ
+aside: précité, précités, susvisé, susvisés, nouveau, nouveaux, ci-dessus, ci-dessous, ci-après, er, ᵉʳ
 
 # A number before one of these is a quantity, a date or an ordinal, and not an article.
 unit: %, €, euro, euros, pour cent, million, millions, milliard, milliards, fois
