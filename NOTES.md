@@ -20,3 +20,27 @@
 4. The fast scan finds the same references as a plain one.
 5. The rest of my wording is kept byte for byte, and my input files are never overwritten.
 6. No two articles end up with the same number.
+
+## Other rules that a user would notice
+- A range names every article between its ends, so `8 à 9` includes 8 bis, and `7 à 8` doesn't.
+- A range may span a gap in the numbers. It becomes a list only if it would otherwise name the wrong
+  articles. Its parts then go in their new order, with removed ones last, and two neighbors are listed.
+- The items of a list keep their order, and aren't merged with each other.
+- A number that doesn't change keeps its spelling. A new 1 is written `1er`, and a new suffix follows a
+  nonbreaking space if the reference or heading began with one. Suffixes go up to `tricies`.
+- A reference may wrap onto the next line, but not past a blank one.
+- `article` in the singular takes one number. `article 12 et 13` and `de l'article 12 à l'article 15`
+  are flagged.
+- A number before a unit or a month, as in `30 jours`, ends a list.
+- `son article 12`, `ancien article 12`, `code civil, article 12` and the first reference of
+  `l'article 12 et l'article 13 du code civil` are flagged.
+- `du même code` is skipped only if the last code that the article named is another one. Otherwise
+  it's flagged.
+- `article L. 12` is never taken for one of the rulebook's own, as a reference or as a heading.
+- A reference is resolved in the old rulebook, so one to an article that's only now inserted is flagged.
+- Markers are added even if there are no moves, so an empty list of moves checks a rulebook.
+- A heading starts its line with a capital. One numbered like `8 A` or `8-1` makes the rulebook be refused.
+- Text under the last article belongs to it, and moves or goes with it, unless a title such as `Annexe`
+  comes first.
+- The references inside a removed article go with it, and have no rows in the table.
+- A moved or inserted article never opens a chapter, unless it's now the first in the rulebook.
