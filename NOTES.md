@@ -1,16 +1,5 @@
 # Notes
 
-## Open questions about the spec
-- **What is "the reference wording"?** It could be the text that holds the references, or the words
-  that references are made of. The command takes both: a rulebook, and an optional file of words
-  that adds to the usual French ones.
-- **Which articles exist?** A range can't be resolved without knowing, so they're read from the
-  rulebook's own headings. A text with no headings is refused.
-- **Does "the revised text" have its articles rearranged too?** Here it does, so that it can be the
-  input of the next revision.
-- **Does a range promise an order, as with "respectivement"?** Here it names a set. If two articles
-  inside it trade places, it stays a range.
-
 ## Rules that must always hold
 1. A rewritten reference names exactly the articles that it named before: none is lost, and none
    slips in.
@@ -22,6 +11,12 @@
 6. No two articles end up with the same number.
 
 ## Other rules that a user would notice
+- The spec's "reference wording" is both a rulebook, and an optional file of words that adds to the
+  usual French ones.
+- The articles that exist are those with a heading in the rulebook. A text with no headings is refused.
+- The revised text has its articles rearranged too, so that it can be the input of the next revision.
+- A range names a set, and promises no order, even with "respectivement". If two articles inside it
+  trade places, it stays a range.
 - A range names every article between its ends, so `8 à 9` includes 8 bis, and `7 à 8` doesn't.
 - A range may span a gap in the numbers. It becomes a list only if it would otherwise name the wrong
   articles. Its parts then go in their new order, with removed ones last, and two neighbors are listed.
