@@ -72,3 +72,69 @@ test "text that can't be saved gives exit code 3, and no table" with scenarios {
 test "whatever fails, the output is whole or absent" with scenarios {
   with_tool(() => check_all_or_nothing("book insert out"))
 }
+
+const unclear_owner = "it isn't clear which document is meant"
+const renumber_12 = "renumber 12 to 13\n"
+
+fn book_with(prose: Str, last_label: Int = 12) -> Text {
+  "Article 1\n{prose}\n\nArticle {last_label}\nLes chapeaux.\n"
+}
+
+// Revises `book_with(prose)`, and returns how the command ended and the text that it saved.
+fn run_on(prose: Str, moves_text: Str, options: Str = "") -> (CommandResult, Text?) {
+  scenarios.write_file("book", book_with(prose))
+  scenarios.write_file("moves", moves_text)
+  scenarios.write_file("words", "document: tarif douanier\n")
+  (run_command("book moves out{options}"), read_file("out"))
+}
+
+test "a bare keyword after another document's name is flagged" with scenarios {
+  (before, keyword, after) = each(
+    ("Modifié par LOI n°2020-1721 du 29 décembre 2020 - ", "art.", " (V)"),
+    ("Le code civil (", "article", ") est réservé."),
+    ("Source : CGI ", "art.", "."),
+  )
+
+  marked = "{keyword} [à vérifier] 12"
+  with_tool(() => {
+    (result, saved) = run_on("{before}{keyword} 12{after}", renumber_12)
+    expect saved == book_with("{before}{marked}{after}", 13)
+    expect result == CommandResult {
+      exit_code: 1,
+      stdout: "{header}2\t2\tflagged\t{keyword} 12\t{marked}\t{unclear_owner}\n4\t4\trenumbered\tarticle 12\tarticle 13\t\n",
+      stderr: "1 reference: 0 rewritten, 1 flagged; skipped 0 to other documents\n",
+    }
+  })
+}
+
+test "a document from the wording file counts, though our own article is removed" with scenarios {
+  with_tool(() => {
+    prose = "Le tarif douanier (voir article 12) est réservé."
+    (result, saved) = run_on(prose, "remove 12\n", " --wording words")
+    expect saved == "Article 1\nLe tarif douanier (voir article [à vérifier] 12) est réservé.\n\n"
+    expect result.exit_code == 1
+    expect result.stdout
+      == "{header}2\t2\tflagged\tarticle 12\tarticle [à vérifier] 12\t{unclear_owner}\n4\t\tremoved\tarticle 12\t\t\n"
+  })
+}
+
+test "our own references are revised, though a document is named before them" with scenarios {
+  prose = """
+    Sans préjudice du code civil, l'article 12 s'applique.
+    Le présent code (art. 12) le prévoit.
+    Le code civil est réservé. Voir art. 12.
+    """
+  with_tool(() => {
+    (result, saved) = run_on(prose, renumber_12)
+    expect saved == book_with(prose.replace("12", "13"), 13)
+    expect result.exit_code == 0
+    expect result.stdout.replace("\t", "|") == """
+      old line|new line|change|before|after|note
+      2|2|rewritten|article 12|article 13|
+      3|3|rewritten|art. 12|art. 13|
+      4|4|rewritten|art. 12|art. 13|
+      6|6|renumbered|article 12|article 13|
+
+      """
+  })
+}
