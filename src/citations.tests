@@ -1,0 +1,112 @@
+// Draws sentences whose owner is known from how they're put together, and checks the whole revised
+// text and table under moves of every kind. Another document's numbers must never change, and ours
+// must follow their articles.
+import sim
+import ./moves
+import ./revision
+import ./search { Method }
+import ./wording { Wording }
+
+const words = with_tariff()
+
+fn with_tariff() -> Wording {
+  var wording = Wording.french()
+  wording.add_lines("document: tarif douanier") catch _ { panic("the line is well formed") }
+  wording
+}
+
+// What becomes of a reference to our own article 12.
+table Edit | moves: Str                     | label: Str {
+  nothing  | ""                             | "12"
+  renumber | "renumber 12 to 13"            | "13"
+  swap     | "move 12 to 20\nmove 20 to 12" | "20"
+  replace  | "renumber 12 to 14\ninsert 12" | "14"
+  remove   | "remove 12\nrenumber 20 to 12" | "[12 supprimé]"
+}
+
+type Owner = ours | in_doubt
+
+// The reference is `keyword` and the number 12, between `before` and `after`.
+data Sentence { before: Text, keyword: Text, after: Text, owner: Owner }
+
+fn book_with(prose: Str) -> Text { "Article 1\n{prose}\n\nArticle 12\nA\n\nArticle 20\nB\n" }
+
+fn check(sentence: Sentence, change: Edit, method: Method) {
+  Sentence { before, keyword, after, owner } = sentence
+  prose = "{before}{keyword} 12{after}"
+  trace(prose)
+  all_moves = moves.parse(change.moves)
+  revised = revision.revise(book_with(prose), all_moves, words, method)
+  (label, note): (Str, Str) = match owner {
+    :ours => (change.label, if change is :remove { "it names a removed article" } else { "" })
+    :in_doubt => ("[à vérifier] 12", "it isn't clear which document is meant")
+  }
+
+  // The rest of the text is as it would be if the sentence had no reference.
+  rest = revision.revise(book_with("PROSE"), all_moves, words, method).text
+  expect revised.text == rest.replace("PROSE", "{before}{keyword} {label}{after}")
+
+  line = 2 + before.count("\n")
+  kind = if note == "" { "rewritten" } else { "flagged" }
+  row = "{line}\t{line}\t{kind}\t{keyword} 12\t{keyword} {label}\t{note}"
+  rows = revised.changes.text.lines().filter(one => one.contains("\t{keyword} 12\t{keyword} "))
+  expect rows.filter(one => one.starts_with("{line}\t")).join("\n")
+    == if label == "12" { "" } else { row }
+  expect revised.changes.flagged == if note == "" { 0 } else { 1 }
+}
+
+fn any_of(choices: List<Text>) -> Text { sim.one_of(choices) }
+
+fn any_space() -> Text { any_of([" ", " ", "\u{a0}", "\u{202f}", "\n", "\r\n"]) }
+
+fn any_keyword() -> Text { any_of(["article", "art.", "art", "article n°"]) }
+
+fn any_name() -> Text {
+  any_of([
+    "Le code civil",
+    "CGI",
+    "Modifié par LOI n°2020-1721",
+    "L’arrêté",
+    "C. civ.",
+    "Le tarif douanier",
+    "Vu la directive 2006/112/CE",
+    "Le livre des procédures fiscales",
+    "Le règlement (UE)",
+  ])
+}
+
+// Some words and marks that leave a sentence unfinished.
+fn any_middle() -> Text {
+  var text = ""
+  for _ in 0..Sim.below(4) {
+    text.add(any_of([
+      ",", " -", " –", " :", " ;", " (", " «", " est réservé", " notamment", ", modèles", " (voir",
+      " du 29 déc. 2020", " du 11.12.2006", ", cf.", ", ann. III", " (v. aussi", ", J.O. du 3 mai",
+    ]))
+    text.add(any_space())
+  }
+
+  if text.is_empty() { any_space() } else { text }
+}
+
+test "a bare keyword after another document's name keeps its number" (
+  change: Edit,
+  method: Method,
+) {
+  before = any_name() + any_middle()
+  after = any_of([".", " (V)", ") est réservé.", ", alinéa 2."])
+  check(Sentence { before, keyword: any_keyword(), after, owner: :in_doubt }, change, method)
+}
+
+test "any other keyword after a document's name is ours" (change: Edit, method: Method) {
+  before = match Sim.below(3) {
+    0 => {
+      determiner = any_of(["l'", "L’", "de l'", "à l’", "cet ", "ledit ", "le présent\u{a0}"])
+      any_name() + any_middle() + determiner
+    }
+    1 => any_name() + any_of([" vaut. ", " vaut.\n", " ? ", " ! ", "\n\n"]) + "Voir" + any_middle()
+    else => any_of(["Le présent code", "La présente loi", "Le taux"]) + any_middle()
+  }
+
+  check(Sentence { before, keyword: any_keyword(), after: ".", owner: :ours }, change, method)
+}
