@@ -1,11 +1,16 @@
 # Notes
 
+## Open questions about the spec
+- **Does a semicolon end a sentence?** Here it doesn't, since a name counts "whatever stands between".
+  So `CGI, art. 12 ; art. 13` has two flags, and `Le code civil est réservé ; voir art. 12` has one.
+
 ## Rules that must always hold
 1. A rewritten reference names exactly the articles that it named before: none is lost, and none
    slips in.
 2. A reference to a removed article is flagged, and never comes to name another article, in this
    revision or a later one.
-3. A reference to another document is never changed. One that's in doubt is flagged, not guessed at.
+3. A reference to another document is never changed, whatever the moves, even if our own article of
+   that number is removed. One that's in doubt is flagged, not guessed at, and keeps its numbers.
 4. The fast scan finds the same references as a plain one.
 5. The rest of my wording is kept byte for byte, and my input files are never overwritten.
 6. No two articles end up with the same number.
@@ -27,8 +32,11 @@
 - `article` in the singular takes one number. `article 12 et 13` and `de l'article 12 à l'article 15`
   are flagged.
 - A number before a unit or a month, as in `30 jours`, ends a list.
-- `son article 12`, `ancien article 12`, `code civil, article 12` and the first reference of
-  `l'article 12 et l'article 13 du code civil` are flagged.
+- `son article 12`, `ancien article 12` and the first reference of `l'article 12 et l'article 13 du
+  code civil` are flagged. So are both of `code civil, l'article 12 et art. 13`.
+- A keyword after `cet`, `ledit`, `un` or `présent` isn't bare. One after `par` or `même` is.
+- A bare keyword after another document's name is flagged even before `du présent code`, and skipped
+  before `du code pénal`.
 - `du même code` is skipped only if the last code that the article named is another one. Otherwise
   it's flagged.
 - `article L. 12` is never taken for one of the rulebook's own, as a reference or as a heading.

@@ -45,6 +45,19 @@ both in the table and in the text, and stay flagged in later revisions until you
   suivants`. So does one to an article that doesn't exist, a number such as `12-1` or `8 A`, or a
   document that isn't known.
 
+### A document that's named first
+A keyword is *bare* unless it comes straight after a word such as `l'`, `les`, `aux`, `des` or `cet`.
+A bare keyword that follows the name of another document in the same sentence is in doubt, whatever
+stands between them: `CGI art. 12`, `le code civil (article 12)`, `LOI n°2020-1721 - art. 12 (V)`.
+Documents from `--wording` count too. If the article is ours, write `l'article 12`. The rule has limits:
+- The name has to start within the 120 bytes before the keyword, leaving out the spaces just before
+  it. An accented letter takes two. A name that's further back isn't seen, and the number is revised.
+- `Dans le code civil, l'article 12 prévoit` is taken for ours, and is revised without a flag.
+- A sentence ends at `?` or `!`, at a period before a capital or a line break, at a blank line unless
+  a comma or a colon comes before it, and where an article starts or ends. A semicolon or one line
+  break doesn't end it, nor does a listed abbreviation such as `ann.`. Add others as `ordinary: préc.`.
+
+### Your own words
 `--wording FILE` adds to the words in [src/french.wording](src/french.wording), in the same form:
 
     own: code des taxes de Bordurie

@@ -165,26 +165,47 @@ fn Walk.verdict(self) -> Verdict {
 // How far back a citation such as "loi n° 2020-1721 du 29 décembre 2020, art. 12" may start.
 const citation_bytes = 120
 
-// Looks before the keyword at `start`, for "son article", "ancien article" or "code civil,
-// article".
-pub fn doubt_before(lexer: Lexer, start: Size) -> Doubt? {
+// Looks before the keyword at `start`, for "son article", "ancien article" or "code civil
+// (article". What stands before `from` is in another article or title.
+pub fn doubt_before(lexer: Lexer, from: Size, start: Size) -> Doubt? {
   end = gap_start(lexer.text, start)
-  if lexer.text[..end].ends_with(",") {
-    return if names_document(lexer, max(end - citation_bytes, 0), end) {
-      :unclear_owner
-    } else {
-      none
-    }
-  }
+  if is_bare(lexer, end) and follows_name(lexer, from, end) { return :unclear_owner }
 
-  var word = end
-  while word > 0 and lexer.text[word - 1].is_letter() { word -= 1 }
-  if word == end or lexer.is_letter_before(word) { return none }
+  word = word_start(lexer, end) else return none
   match lexer.token_at(word).role {
     :possessive => :unclear_owner
     :vague => :vague
     else => none
   }
+}
+
+// A keyword is bare unless it comes straight after one of these, or after l' or d'.
+const determiners: List<Text> = [
+  "les", "aux", "des", "le", "la", "au", "du", "un", "une", "ce", "cet", "cette", "ces", "ledit",
+  "ladite", "lesdits", "lesdites", "audit", "auxdits", "auxdites", "dudit", "desdits", "desdites",
+  "présent", "présente", "présents", "présentes",
+]
+
+// `end` is where the spaces before the keyword start.
+fn is_bare(lexer: Lexer, end: Size) -> Bool {
+  before = lexer.text[..end]
+  elided = before.strip_suffix("'") else before.strip_suffix("’")
+  word_end = elided?.size else end
+  word = before[(word_start(lexer, word_end) else return true)..word_end]
+  if elided is not none { return word is not ['l' | 'L' | 'd' | 'D'] }
+
+  // The end of "directive 2006/112/CE" isn't "ce".
+  word is ['C', 'E'] or not determiners.any(known => word.equals_no_case_ascii(known))
+}
+
+// Returns where the word that ends at `end` starts, if one does.
+fn word_start(lexer: Lexer, end: Size) -> Size? {
+  var at = end
+  while lexer.is_letter_before(at) {
+    at -= if lexer.text[at - 1] < 0x80 { 1 } else { 2 }
+  }
+
+  if at < end { at } else { none }
 }
 
 fn gap_start(text: [u8], end: Size) -> Size {
@@ -199,15 +220,25 @@ fn gap_start(text: [u8], end: Size) -> Size {
   }
 }
 
-// Whether the last clause in `from..to` names another document.
-fn names_document(lexer: Lexer, from: Size, to: Size) -> Bool {
+// Whether the sentence that goes on after `end` has named another document, near enough to count.
+fn follows_name(lexer: Lexer, from: Size, end: Size) -> Bool {
+  first = max(end - citation_bytes, from)
+
+  // The limit may cut "présent code" in two, so a name is confirmed by reading from further back.
+  names_document(lexer, first, first, end)
+    and (first == from or names_document(lexer, max(first - citation_bytes, from), first, end))
+}
+
+// Reads from `from`, and counts the names that start in `first..end`.
+fn names_document(lexer: Lexer, from: Size, first: Size, end: Size) -> Bool {
   var is_named = false, previous = Role.stop, token = lexer.token_after(from)
-  while token.start < to {
+  while token.start < end {
     if token.role is :document
+        and token.start >= first
         and previous is not :own
         and not lexer.is_letter_before(token.start) {
       is_named = true
-    } else if token.role is :stop and lexer.text[token.start] is '.' | ';' | '\r' | '\n' {
+    } else if is_named and ends_sentence(lexer, token) {
       is_named = false
     }
 
@@ -215,7 +246,29 @@ fn names_document(lexer: Lexer, from: Size, to: Size) -> Bool {
     token = lexer.token_after(token.end)
   }
 
-  is_named
+  is_named and not ends_sentence(lexer, token)
+}
+
+fn ends_sentence(lexer: Lexer, token: Token) -> Bool {
+  match lexer.text[token.start..token.end] {
+    [] | ['?' | '!'] => true
+    ['\r' | '\n'] => lexer.text[..gap_start(lexer.text, token.start)] is not [.., ',' | ':']
+    ['.'] => is_full_stop(lexer, token.end)
+    else => false
+  }
+}
+
+// Whether the period that ends at `end` is the last of its line or comes before a capital, unlike
+// those of "v. art. 12", "p. 5" and "J.O".
+fn is_full_stop(lexer: Lexer, end: Size) -> Bool {
+  var at = end
+  while lexer.text[at..] is not [] | ['\n', ..] {
+    if lexer.text[at..] is ['A'..='Z', ..] | [0xc3, 0x80..=0x9e, ..] { return at > end }
+    if lexer.is_letter_at(at) or lexer.is_digit_at(at) { return false }
+    at += 1
+  }
+
+  true
 }
 
 // The kinds of document, such as "code", whose latest mention in an article was of another one.

@@ -13,7 +13,7 @@ fn verdict_on(text: Str) -> Verdict {
 
 fn doubt_after(lead: Str) -> Doubt? {
   text = "{lead}article 12"
-  doubt_before(Lexer { text, wording: french, method: :masks }, lead.size)
+  doubt_before(Lexer { text, wording: french, method: :masks }, 0, lead.size)
 }
 
 test "references to the rulebook" {
@@ -135,4 +135,44 @@ test "what comes before the keyword may cast doubt" {
       "l'emploi, ",
     )
   ) is none
+}
+
+test "a name casts doubt on a bare keyword until its sentence ends" {
+  lead = each(
+    "CGI ",
+    "la directive 2006/112/CE ",
+    "la loi, modifiée par ",
+    "la loi et ses modèles ",
+    "la loi veut qu'",
+    "la loi ; ",
+    "la loi, p. 5, ",
+    "Code gén. (",
+    "CGI, chap. II, cf.\n",
+    "la loi,\n\n",
+    "la loi :\r\n\r\n- ",
+  )
+
+  expect doubt_after(lead) == :unclear_owner
+}
+
+test "it casts none after that, or on a keyword that isn't bare" {
+  lead = each(
+    "la loi\n\n",
+    "la loi.\n2° ",
+    "(la loi.) À voir : ",
+    "l'annexe V. Voir ",
+    "la loi ? ",
+    "la loi et AUX\u{a0}",
+    "la loi et des\n",
+    "la loi et l’ ",
+  )
+
+  expect doubt_after(lead) is none
+}
+
+test "a name may start 120 bytes back, and that limit doesn't make our own code another" {
+  back = each(105..125)
+  lead = "code".pad_end(back, '-') + " "
+  expect (doubt_after("le {lead}") is not none) == (back <= 120)
+  expect doubt_after("le présent {lead}") is none
 }

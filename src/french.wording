@@ -33,6 +33,10 @@ unit: heure, heures, jour, jours, semaine, semaines, mois, an, ans, année, ann�
 unit: janvier, février, mars, avril, mai, juin, juillet, août, septembre, octobre, novembre, décembre
 unit: °, º, e, è, ème, eme, re, ère, nd, nde
 
+# Abbreviations whose period doesn't end a sentence, even before a capital or a line break.
+ordinary: cf., ann., liv., tit., chap., sect., civ., com., pén.
+ordinary: janv., févr., avr., juill., sept., oct., nov., déc.
+
 # A line that starts with one of these, alone or with a numeral, is a title and ends an article.
 division: partie, livre, titre, sous-titre, chapitre, section, sous-section, annexe
 division: première partie, deuxième partie, troisième partie, article liminaire, article unique

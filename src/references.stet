@@ -21,7 +21,7 @@ pub fn find(whole: Lexer, from: Size, to: Size) -> List<Reference> {
   var found = List<Reference>(), done = from, mentions = Mentions(from)
   for candidate in whole.method.candidates(whole.text, from, to, whole.wording.openings) {
     if candidate < done { continue }
-    reference = reference_at(lexer, candidate, edit mentions) else continue
+    reference = reference_at(lexer, from, candidate, edit mentions) else continue
     done = reference.end
     found.push(reference)
   }
@@ -30,7 +30,7 @@ pub fn find(whole: Lexer, from: Size, to: Size) -> List<Reference> {
   found
 }
 
-fn reference_at(lexer: Lexer, start: Size, edit mentions: Mentions) -> Reference? {
+fn reference_at(lexer: Lexer, from: Size, start: Size, edit mentions: Mentions) -> Reference? {
   keyword = try keyword_at(lexer, start)
   var token = lexer.token_after(keyword.end)
   is_marked = token.role is :marker
@@ -48,7 +48,7 @@ fn reference_at(lexer: Lexer, start: Size, edit mentions: Mentions) -> Reference
     :other
   } else if is_marked {
     :doubtful(:marked)
-  } else if context.doubt_before(lexer, start) is some(doubt) {
+  } else if context.doubt_before(lexer, from, start) is some(doubt) {
     :doubtful(doubt)
   } else if keyword.role is :abbreviation and lexer.text[keyword.end..token.start].has('\n') {
     :doubtful(:unclear_list)  // It may be "les règles de l'art." above a numbered paragraph.

@@ -78,6 +78,11 @@ test "every article may go" {
     == "Article 1er\nB\nArticle 2\nA\n"
 }
 
+test "a name in one article casts no doubt on the next, or on its heading" {
+  rulebook = "Article 1\nSource : CGI\nArt. 2\nVoir art. 2"
+  expect revised(rulebook, "renumber 2 to 3").text == rulebook.replace("2", "3")
+}
+
 const scraps: List<Text> = [
   "article ",
   "les articles\u{a0}",
