@@ -138,3 +138,47 @@ test "our own references are revised, though a document is named before them" wi
       """
   })
 }
+
+test "another document's lettered point is skipped" with scenarios {
+  prose = each(
+    "Sont exonérés les biens visés à l'article 12, paragraphe 2, sous a), de la directive 2006/112/CE.",
+    "Voir l'article 12, paragraphe 2, point b), du règlement (UE) n° 651/2014.",
+    "Voir l'article 12, sous a) et b), de la directive 2006/112/CE.",
+    "Voir l'article 12, paragraphe 1, sous c), ii), de la directive 2011/16/UE.",
+  )
+
+  stderr = "0 references: 0 rewritten, 0 flagged; skipped 1 to other documents\n"
+  with_tool(() => {
+    expect run_on(prose, renumber_12)
+      == (
+        CommandResult { stdout: "{header}4\t4\trenumbered\tarticle 12\tarticle 13\t\n", stderr },
+        book_with(prose, 13),
+      )
+    expect run_on(prose, "remove 12\n", " --plain")
+      == (
+        CommandResult { stdout: "{header}4\t\tremoved\tarticle 12\t\t\n", stderr },
+        "Article 1\n{prose}\n\n",
+      )
+  })
+}
+
+test "our own lettered point is revised" with scenarios {
+  prose = """
+    Voir l'article 12, paragraphe 2, sous a), du présent code.
+    L'article 12, paragraphe 2, sous a), s'applique.
+    Voir l'article 12, sous réserve de la loi.
+    """
+  with_tool(() => {
+    (result, saved) = run_on(prose, renumber_12)
+    expect saved == book_with(prose.replace("12", "13"), 13)
+    expect result.exit_code == 0
+    expect result.stdout.replace("\t", "|") == """
+      old line|new line|change|before|after|note
+      2|2|rewritten|article 12|article 13|
+      3|3|rewritten|article 12|article 13|
+      4|4|rewritten|article 12|article 13|
+      6|6|renumbered|article 12|article 13|
+
+      """
+  })
+}
