@@ -24,7 +24,7 @@ table Edit | moves: Str                     | label: Str {
   remove   | "remove 12\nrenumber 20 to 12" | "[12 supprimé]"
 }
 
-type Owner = ours | in_doubt
+type Owner = ours | theirs | in_doubt
 
 // The reference is `keyword` and the number 12, between `before` and `after`.
 data Sentence { before: Text, keyword: Text, after: Text, owner: Owner }
@@ -39,6 +39,7 @@ fn check(sentence: Sentence, change: Edit, method: Method) {
   revised = revision.revise(book_with(prose), all_moves, words, method)
   (label, note): (Str, Str) = match owner {
     :ours => (change.label, if change is :remove { "it names a removed article" } else { "" })
+    :theirs => ("12", "")
     :in_doubt => ("[à vérifier] 12", "it isn't clear which document is meant")
   }
 
@@ -52,6 +53,7 @@ fn check(sentence: Sentence, change: Edit, method: Method) {
   rows = revised.changes.text.lines().filter(one => one.contains("\t{keyword} 12\t{keyword} "))
   expect rows.filter(one => one.starts_with("{line}\t")).join("\n")
     == if label == "12" { "" } else { row }
+  expect revised.other_references == if owner is :theirs { 1 } else { 0 }
   expect revised.changes.flagged == if note == "" { 0 } else { 1 }
 }
 
@@ -109,4 +111,35 @@ test "any other keyword after a document's name is ours" (change: Edit, method: 
   }
 
   check(Sentence { before, keyword: any_keyword(), after: ".", owner: :ours }, change, method)
+}
+
+// Any letter, including those that are also words or units, or another usual name for a point.
+fn any_point() -> Text {
+  if Sim.below(2) == 0 { return "{Char(u8('a' + Sim.below(26)))})" }
+  any_of(["ii)", "iv)", "xviii)", "aa)", "c bis)", "B)", "(b)", "(iii)"])
+}
+
+// Parts of an article, such as ", paragraphe 2, sous a) et b), ii),".
+fn any_parts() -> Text {
+  var text = any_of([",", "", ", paragraphe 2,", ", § 1, premier alinéa,", ", point 5),"])
+  text.add(any_space() + any_of(["sous", "Sous", "point", "points", "lettre"]))
+  text.add(any_space() + any_point())
+  for _ in 0..Sim.below(4) {
+    text.add(any_of([", ", " et ", " et\n", " ou ", " à ", " ", ", et sous ", ", point "]))
+    text.add(any_point())
+  }
+
+  text + any_of([",", ",", "", ", deuxième tiret,"])
+}
+
+test "an article's parts don't change whose it is" (owner: Owner, change: Edit, method: Method) {
+  ending = any_of(match owner {
+    :ours => ["du présent code", "s'applique", "sous réserve de la loi", "et du code civil"]
+    :theirs => ["de la directive 2006/112/CE", "du règlement (UE) n° 651/2014", "du tarif douanier"]
+    :in_doubt => ["du Pacte", "de la même loi"]
+  })
+
+  (before, end) = sim.one_of([("Voir l'", "."), ("Le taux (voir l’", ") est dû.")])
+  after = any_parts() + any_space() + ending + end
+  check(Sentence { before, keyword: any_keyword(), after, owner }, change, method)
 }
