@@ -37,6 +37,10 @@
 - A keyword after `cet`, `ledit`, `un` or `présent` isn't bare. One after `par` or `même` is.
 - A bare keyword after another document's name is flagged even before `du présent code`, and skipped
   before `du code pénal`.
+- `sous a`, `lettre a)`, `point 5)`, `(ii)` and `deuxième tiret` are read like `sous a)`. After any of
+  them, `du Pacte` or another unknown document is flagged, as it is after `alinéa 2`.
+- A `b)` that may not be a point of the article is flagged before a document: the next item of `a) de
+  l'article 12, b) du code`, or the end of the brackets in `le taux (voir l'article 12, point b) du code`.
 - `du même code` is skipped only if the last code that the article named is another one. Otherwise
   it's flagged.
 - `article L. 12` is never taken for one of the rulebook's own, as a reference or as a heading.

@@ -2,6 +2,7 @@
 // and whether its list was read in full. Where the words could mean either, it says so.
 import ./lexer { Lexer, Token }
 import ./lists { Item }
+import ./points { Point }
 import ./wording { Role }
 
 pub table Doubt | reason: Str {
@@ -28,14 +29,22 @@ type Walk {
   previous: Role? = none,
   passed: Int = 0,
   has_aside: Bool = false,
+  has_point: Bool = false,
   is_in_brackets: Bool = false,
   has_moved_on: Bool = false,  // The sentence has turned to something else, as in "… et le".
   is_joined_on: Bool = false,  // The first token was one such as "et".
   doubt: Doubt? = none,
 }
 
-// Reads on from `from`, the end of a list, through asides such as ", alinéa 2,".
-pub fn read_tail(lexer: Lexer, keyword: Role, items: [Item], from: Size) -> Tail {
+// Reads on from `from`, the end of a list, through asides such as ", alinéa 2," and points such as
+// ", sous a),".
+pub fn read_tail(
+  lexer: Lexer,
+  keyword: Role,
+  items: [Item],
+  from: Size,
+  reads_points: Bool = true,
+) -> Tail {
   var walk = Walk {
     takes_many: keyword is not :singular,
     is_list_open: items.last()?.joint == :comma,
@@ -46,6 +55,17 @@ pub fn read_tail(lexer: Lexer, keyword: Role, items: [Item], from: Size) -> Tail
   loop {
     token = lexer.token_after(at)
     walk.doubt = walk.doubt else walk.doubt_about(lexer, token, is_attached: token.start == at)
+    if reads_points and points.point_at(lexer, token) is some(point) {
+      starts_line = lexer.text[at..token.start].has('\n')
+      is_whole = not point.has_lone_bracket
+        or (walk.is_surely_point(lexer, point, starts_line)
+          and not closes_bracket(lexer, from, point.end))
+      walk.pass(:aside)
+      if is_whole { walk.has_point = true } else { walk.pass(:close_round) }
+      at = point.end
+      continue
+    }
+
     match token.role {
       :singular | :plural | :abbreviation => {
         return Tail { verdict: walk.verdict(), next_keyword: token.start }
@@ -125,6 +145,40 @@ fn Walk.could_be_article(self, lexer: Lexer, number: Token) -> Bool {
 
   if @previous is some(:aside | :open_round) { return false }
   @passed <= 1 or (@takes_many and (@is_after_joint() or @previous is some(:dash | :initials)))
+}
+
+// A "b)" with no lead may instead be the next item of "a) de l'article 12, b) du code civil", or
+// the end of "(a et b)".
+fn Walk.is_surely_point(self, lexer: Lexer, point: Point, starts_line: Bool) -> Bool {
+  if point.has_lead { return true }
+  if @has_point and (not starts_line or @previous is some(:also | :otherwise | :through)) {
+    return true
+  }
+
+  follower = lexer.token_after(point.end).role
+  not @is_in_brackets and follower is :comma | :also | :otherwise | :through
+}
+
+// Whether a bracket is open at `from`, and is left for the ")" before `end` to close, as in "le
+// taux (voir l'article 12, point b) du règlement".
+fn closes_bracket(lexer: Lexer, from: Size, end: Size) -> Bool {
+  before = lexer.text[..from].last_items(citation_bytes)
+  if before.last_where(byte => byte is '(' | ')') is not some('(') { return false }
+
+  var depth = 0, token = lexer.token_after(end)
+  while not ends_sentence(lexer, token) {
+    match token.role {
+      :open_round => depth += 1
+      :close_round if depth == 0 => return false
+      :close_round => depth -= 1
+      // A reference in brackets of its own is left to do its own search.
+      else => if depth > 0 and token.role.is_keyword() { return true }
+    }
+
+    token = lexer.token_after(token.end)
+  }
+
+  lexer.token_after(token.end).role is not :close_round
 }
 
 // Returns none if the link starts another part of the sentence, as in "… et du tarif".

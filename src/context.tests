@@ -30,6 +30,8 @@ test "references to the rulebook" {
     "articles 12 et 13, 30 jours après",
     "articles 12 et 13 et le 2 du tarif",
     "article 12 de manière",
+    "article 12, sous l'empire de la loi",
+    "article 12, sous 8 jours de la loi",
     "article 12 a pour objet",
     "article n° 12 y pourvoit",
     "articles 12 et 13 ; 2° les",
@@ -61,6 +63,12 @@ test "references to other documents" {
     "articles 12 et L. 15 du livre des procédures fiscales",
     "article 12 et 13 du\u{a0}CGI",
     "articles 12, alinéa 2, et 15 du code civil",
+    "articles 12, sous a), et 15, sous e), de la directive",
+    "article 12, sous a, de la directive",
+    "article 12, paragraphe 2, ii), de la directive",
+    "article 12, sous a),\nb) et c), de la directive",
+    "article 12 (sous a) et b)) de la directive",
+    "article 12 (a et b) du code",
   )
 
   expect verdict_on(text) == :other
@@ -74,6 +82,8 @@ test "a document that's unknown or loosely attached is in doubt" {
     "article 12 CGI",
     "article 12 et 30 % du règlement",
     "article 12) du code",
+    "article 12, b) du code",
+    "article 12, sous a),\nb) du code",
     "article 12 et le 3 de l'annexe II",
   )
 
@@ -85,6 +95,7 @@ test "a number of another form is in doubt" {
     "article 12-1",
     "article 8 A",
     "article 8-A",
+    "article 8 a) s'applique",
     "articles 5 et 12 a 15",
     "article 8abc",
     "article 8 quadragies",
@@ -104,6 +115,7 @@ test "a list that may be longer or shorter than it was read is in doubt" {
     "article 12 à 15",
     "articles 12",
     "articles 11, 12 (2°) et 15",
+    "articles 11 et 12, sous a), et 15",
     "articles 12 et 13, 3 exemplaires",
     "articles 5 et 12 au 15",
     "art. 12 – 15",

@@ -22,7 +22,7 @@ document: constitution, annexe, charte, protocole, accord, statuts, circulaire, 
 document: livre des procédures fiscales, CGI, LPF, C. civ., C. com.
 
 # What may stand between a reference and its link, as in "article 12, alinéa 2, du code civil".
-aside: alinéa, alinéas, al., paragraphe, paragraphes, §, §§, point, points, phrase, in fine
+aside: alinéa, alinéas, al., paragraphe, paragraphes, §, §§, point, points, phrase, tiret, tirets, in fine
 aside: première, second, seconde, deuxième, troisième, quatrième, cinquième, sixième, septième
 aside: huitième, neuvième, dixième, dernier, dernière, avant-dernier, inclus, modifié, modifiés
 aside: précité, précités, susvisé, susvisés, nouveau, nouveaux, ci-dessus, ci-dessous, ci-après, er, ᵉʳ

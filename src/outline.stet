@@ -76,11 +76,18 @@ fn classify(lexer: Lexer, line_start: Size) -> LineKind {
   written = lexer.label_from(token)
   if written is some(heading) and is_set_apart(lexer, heading.end) { return :heading(heading) }
 
+  // A title may look like a point, as in "Article 8 A) Des revenus", so points are read last.
   items = lists.read_list(lexer, :singular, token)
-  verdict = context.read_tail(lexer, :singular, items, written?.end else token.end).verdict
+  end = written?.end else token.end
+  verdict = context.read_tail(lexer, :singular, items, end, reads_points: false).verdict
   if verdict is :other { return :body }
   if written is some(heading) and is_title_next(lexer, heading.end) { return :heading(heading) }
-  if verdict is :doubtful(:odd_number) { :odd_heading } else { :body }
+  if verdict is not :doubtful(:odd_number) { return :body }
+  if context.read_tail(lexer, :singular, items, end).verdict is :other {
+    :body
+  } else {
+    :odd_heading
+  }
 }
 
 fn is_division(lexer: Lexer, start: Size) -> Bool {

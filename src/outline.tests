@@ -27,6 +27,7 @@ test "the forms of a heading" {
     "Article 12 (abrogé)",
     "Article 12 Échéances",
     "Article 12 DÉLAIS",
+    "Article 12 Point b) du règlement",
     "Article 12\nBis",
     "Article 12\ndu code civil",
   )
@@ -55,6 +56,7 @@ test "lines that only look like headings or titles" {
     "article 12.",
     "Article 12 du code civil",
     "Article 12-1 du code civil",
+    "Article 12-1, sous a), de la directive",
     "Articles 12 et 13",
     "Article 12, alinéa 2",
     "Article de luxe",
@@ -70,6 +72,6 @@ test "a rulebook whose articles can't be told is refused" {
   expect articles_in(each("", "Voir l'article 3.")) fails :no_articles
   expect articles_in("Article 8\n\nArticle {each("8", "7 bis")}") fails :out_of_order(3, 1)
   expect articles_in(
-    "Article 8\nArticle {each("8 A", "8-1", "8.1", "8-A", "8 quadragies")}"
+    "Article 8\nArticle {each("8 A", "8-1", "8.1", "8-A", "8 quadragies", "8 A) Des revenus")}"
   ) fails :odd_heading(2)
 }

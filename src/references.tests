@@ -43,7 +43,8 @@ test "a keyword alone, or inside a word, isn't a reference" {
 
 test "the drafters' own keywords and names are used" {
   var wording = Wording.french()
-  wording.add_lines("singular: règle, §\nown: code des taxes\ndocument: pacte")
+  wording.add_lines("singular: règle, §\nown: code des taxes\ndocument: pacte, CC")
+  expect found_in("(l'art. 3 CC)", wording) == "art. 3: doubtful(unclear_owner)"
   expect found_in("RÈGLE 3 du code des taxes ; § 4 du Pacte", wording) == "RÈGLE 3: own; § 4: other"
 }
 
@@ -54,6 +55,12 @@ test "\"du même code\" is skipped only if the last code that was named is anoth
   lead = each("", "Le code civil, le présent code et la loi ; ", "La loi ; ")
   expect found_in("{lead}{text}")
     == "article 1: doubtful(unclear_owner); article 2: doubtful(unclear_owner)"
+}
+
+test "a point's bracket ends the phrase if it's the only one to close an open one" {
+  text = "le taux (voir l'article 12, point b) du règlement"
+  expect found_in(text + each("", " (UE).", ". Voir a)")) == "article 12: doubtful(unclear_owner)"
+  expect found_in(text + each(")", " (UE) n° 1) est dû", ".)")) == "article 12: other"
 }
 
 test "a reference stops at the end of its stretch" {
@@ -82,6 +89,8 @@ const pieces: List<Text> = [
   "présent",
   " du même ",
   " alinéa ",
+  " sous ",
+  "b)",
   "(",
   ")",
   "[",

@@ -105,6 +105,8 @@ const scraps: List<Text> = [
   " du même ",
   "code",
   " alinéa ",
+  " sous ",
+  "b)",
   "(",
   "[",
   " supprimé]",
