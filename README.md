@@ -83,6 +83,8 @@ Documents from `--wording` count too. If the article is ours, write `l'article 1
 - That the written references mean what they did, that removed articles are struck, and that other
   wording is kept. Independent readers check this on generated rulebooks, over several revisions,
   and on one of 50,000 articles.
+- That another document's article keeps its number behind lettered points, or after that document's
+  name. Generated sentences with a known owner check this, under each kind of move.
 - Reading French. It goes by listed words, so it can be fooled: it takes the 3 of `articles 1 et 2 et
   3 exemplaires` for an article, and misses the 14 of `articles 12 et 13, et notamment 14`. Read the table.
 
