@@ -313,12 +313,12 @@ fn ends_sentence(lexer: Lexer, token: Token) -> Bool {
 }
 
 // Whether the period that ends at `end` is the last of its line or comes before a capital, unlike
-// those of "v. art. 12", "p. 5" and "J.O".
+// those of "v. art. 12", "p. 5", "rur., Livre II" and "J.O".
 fn is_full_stop(lexer: Lexer, end: Size) -> Bool {
   var at = end
   while lexer.text[at..] is not [] | ['\n', ..] {
     if lexer.text[at..] is ['A'..='Z', ..] | [0xc3, 0x80..=0x9e, ..] { return at > end }
-    if lexer.is_letter_at(at) or lexer.is_digit_at(at) { return false }
+    if lexer.is_letter_at(at) or lexer.text[at] is '0'..='9' | ',' | ';' | ':' { return false }
     at += 1
   }
 

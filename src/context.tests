@@ -159,6 +159,7 @@ test "a name casts doubt on a bare keyword until its sentence ends" {
     "la loi ; ",
     "la loi, p. 5, ",
     "Code gén. (",
+    "Code rur., Livre II, ",
     "CGI, chap. II, cf.\n",
     "la loi,\n\n",
     "la loi :\r\n\r\n- ",
