@@ -4,7 +4,7 @@ const french = Wording.french()
 
 // The text has to start with its keyword.
 fn verdict_on(text: Str) -> Verdict {
-  lexer = Lexer { text, wording: french, method: :masks }
+  lexer = Lexer(text, french, :masks)
   keyword = lexer.token_at(0)
   token = lexer.token_after(keyword.end)
   items = lists.read_list(lexer, keyword.role, token)
@@ -13,7 +13,7 @@ fn verdict_on(text: Str) -> Verdict {
 
 fn doubt_after(lead: Str) -> Doubt? {
   text = "{lead}article 12"
-  doubt_before(Lexer { text, wording: french, method: :masks }, 0, lead.size)
+  doubt_before(Lexer(text, french, :masks), 0, lead.size)
 }
 
 test "references to the rulebook" {

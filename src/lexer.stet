@@ -1,19 +1,30 @@
 // Reads tokens and labels at any position in a UTF-8 text. Only the few tokens around each keyword
 // are ever read.
+import hint
 import ./labels { Label, Rank }
 import ./search { Method }
-import ./wording { Role, Wording, head_at, small_byte }
+import ./phrases { Phrase, block_size, head_at, small_byte }
+import ./wording { Role, Wording }
 
-pub data Lexer { text: [u8], wording: read Wording, method: Method }
+pub type Lexer {
+  pub readonly text: [u8],
+  pub readonly wording: read Wording,
+  pub readonly method: Method,
+  whole: [u8],  // `text` and what follows it, so that a mask can be used up to its end
+}
+
+pub fn Lexer.new(text: [u8], wording: Wording, method: Method) -> Lexer {
+  Lexer { text, wording, method, whole: text }
+}
 
 pub data Token { role: Role, start: Size, end: Size, rank: Rank = 0 }
 
 // A label, and where it stands in the text.
 pub data Written { label: Label, start: Size, end: Size }
 
-// Returns a lexer that sees nothing from `end` on.
+// Returns a lexer that sees nothing from `end` on, which can't be inside a character.
 pub fn Lexer.up_to(self, end: Size) -> Lexer {
-  Lexer { text: @text[..end], wording: @wording, method: @method }
+  Lexer { text: @text[..end], wording: @wording, method: @method, whole: @whole }
 }
 
 // Returns the next token, after any spaces and at most one line break.
@@ -22,14 +33,57 @@ pub fn Lexer.token_after(self, from: Size) -> Token { @token_at(@gap_end(from)) 
 pub fn Lexer.token_at(self, start: Size) -> Token {
   byte = @text.get(start) else return Token { role: :stop, start, end: start }
   if byte.is_digit() { return @numeral_at(start) }
+  if @method is :plain or start + block_size > @whole.size { return @plain_token_at(start) }
+
+  // Only the phrases with the same first word are tried, and most words start none.
+  block = @whole[start..start + block_size]
+  size = phrases.word_size(block)
+  if size == 16 or start + size > @text.size { return @plain_token_at(start) }
+  candidates = @wording.phrases_in(phrases.slot_of(block.load_le64(0), size))
+  if not candidates.is_empty() {
+    next_head = head_at(@whole, @gap_end(start + size))
+    for phrase in candidates {
+      if phrase.may_go_on(next_head) and @match_end(start, block, phrase) is some(end) {
+        return Token { role: phrase.role, start, end, rank: phrase.rank }
+      }
+    }
+  }
+
+  if size > 0 { @unknown_word(start, start + size) } else { @punctuation_at(start) }
+}
+
+inline fn Lexer.match_end(self, start: Size, block: [u8], phrase: Phrase) -> Size? {
+  require block.size == block_size
+
+  end = start + phrase.spelling.size
+  if phrase.is_spelled_out(block) and end <= @text.size {
+    if @is_inside_word(end) { none } else { end }
+  } else if phrase.has_other_forms {
+    @phrase_end(start, phrase.spelling)
+  } else {
+    none
+  }
+}
+
+// Tries each phrase that has the right first byte, a byte at a time.
+fn Lexer.plain_token_at(self, start: Size) -> Token {
+  hint.no_inline()
   head = head_at(@text, start)
-  for phrase in @wording.phrases_from(byte) {
+  for phrase in @wording.phrases_from(@text[start]) {
     if phrase.may_match(head) and @phrase_end(start, phrase.spelling) is some(end) {
       return Token { role: phrase.role, start, end, rank: phrase.rank }
     }
   }
 
-  if @is_letter_at(start) { return @unknown_word_at(start) }
+  var end = start
+  while @is_letter_at(end) {
+    end += if @text[end] < 0x80 { 1 } else { 2 }
+  }
+
+  if end > start { @unknown_word(start, end) } else { @punctuation_at(start) }
+}
+
+inline fn Lexer.punctuation_at(self, start: Size) -> Token {
   (role, size): (Role, Size) = match @text[start..] {
     [',', ..] => (:comma, 1)
     ['(', ..] => (:open_round, 1)
@@ -63,10 +117,27 @@ pub fn Lexer.ordinal_end(self, token: Token) -> Size {
   @phrase_end(token.end, "er") else @phrase_end(token.end, "ᵉʳ") else token.end
 }
 
-pub fn Lexer.spaces_end(self, from: Size) -> Size { @method.spaces_end(@text, from) }
+pub inline fn Lexer.spaces_end(self, from: Size) -> Size {
+  min(@method.spaces_end(@whole, from), @text.size)
+}
+
+inline fn Lexer.digits_end(self, from: Size) -> Size {
+  min(@method.digits_end(@whole, from), @text.size)
+}
 
 // A reference may be wrapped onto the next line, but a blank line ends it.
-fn Lexer.gap_end(self, from: Size) -> Size {
+pub inline fn Lexer.gap_end(self, from: Size) -> Size {
+  if from + 2 <= @text.size {
+    at = from + Int(@text[from] == ' ')
+    if not may_start_gap[@text[at]] { return at }
+  }
+
+  @long_gap_end(from)
+}
+
+const may_start_gap = List.filled_by(256, byte => byte is ' ' | '\t' | '\r' | '\n' | 0xc2 | 0xe2)
+
+fn Lexer.long_gap_end(self, from: Size) -> Size {
   at = @spaces_end(from)
   match @text[at..] {
     ['\n', ..] => @spaces_end(at + 1)
@@ -93,33 +164,31 @@ pub fn Lexer.phrase_end(self, start: Size, spelling: [u8]) -> Size? {
     }
   }
 
-  if @is_letter_at(at) and @is_letter_before(at) { none } else { at }
+  if @is_inside_word(at) { none } else { at }
+}
+
+inline fn Lexer.is_inside_word(self, at: Size) -> Bool {
+  @is_letter_at(at) and @is_letter_before(at)
 }
 
 // Digits that are joined to more digits, as in 12-1, 5,5 or 1 000, make a figure.
 fn Lexer.numeral_at(self, start: Size) -> Token {
-  var end = @method.digits_end(@text, start), role = Role.number
+  var end = @digits_end(start), role = Role.number
   while @next_group_end(end) is some(group_end) { (end, role) = (group_end, :figure) }
   Token { role, start, end }
 }
 
 fn Lexer.next_group_end(self, at: Size) -> Size? {
-  if @text[at..] is ['-' | '.' | ',' | '/', '0'..='9', ..] {
-    return @method.digits_end(@text, at + 1)
-  }
+  if @text[at..] is ['-' | '.' | ',' | '/', '0'..='9', ..] { return @digits_end(at + 1) }
 
+  if not @is_digit_at(@gap_end(at)) { return none }
   group = @spaces_end(at)
   if not @is_digit_at(group) { return none }
-  end = @method.digits_end(@text, group)
+  end = @digits_end(group)
   if end - group == 3 { end } else { none }
 }
 
-fn Lexer.unknown_word_at(self, start: Size) -> Token {
-  var end = start
-  while @is_letter_at(end) {
-    end += if @text[end] < 0x80 { 1 } else { 2 }
-  }
-
+inline fn Lexer.unknown_word(self, start: Size, end: Size) -> Token {
   word = @text[start..end]
   rest = @text[end..]
 
@@ -130,7 +199,7 @@ fn Lexer.unknown_word_at(self, start: Size) -> Token {
 
   role: Role = if rest.starts_with("'") or rest.starts_with("’") {
     :ordinary
-  } else if word.ends_with_no_case_ascii("cies") or word.ends_with_no_case_ascii("agies") {
+  } else if is_latin(word) {
     :latin
   } else if word.size == 1 or word.all(letter => letter is 'A'..='Z') {
     :initials
@@ -139,6 +208,11 @@ fn Lexer.unknown_word_at(self, start: Size) -> Token {
   }
 
   Token { role, start, end }
+}
+
+inline fn is_latin(word: [u8]) -> Bool {
+  word is [.., 'i' | 'I', 'e' | 'E', _]
+    and (word.ends_with_no_case_ascii("cies") or word.ends_with_no_case_ascii("agies"))
 }
 
 pub fn Lexer.is_digit_at(self, at: Size) -> Bool { at < @text.size and @text[at].is_digit() }

@@ -1,8 +1,10 @@
+import ./samples
+
 const french = Wording.french()
 
 // Lists the tokens up to the first stop.
 fn tokens(text: Str) -> Text {
-  lexer = Lexer { text, wording: french, method: :masks }
+  lexer = Lexer(text, french, :masks)
   var found = List<Text>(), token = lexer.token_after(0)
   while token.role is not :stop {
     found.push("{token.role.name}({text[token.start..token.end]})")
@@ -13,7 +15,7 @@ fn tokens(text: Str) -> Text {
 }
 
 fn label_in(text: Str) -> Text? {
-  lexer = Lexer { text, wording: french, method: :masks }
+  lexer = Lexer(text, french, :masks)
   written = try lexer.label_from(lexer.token_at(0))
   "{written.label}|{text[written.end..]}"
 }
@@ -45,6 +47,28 @@ expect label_in("12-1") is none
 expect label_in("99999999999999999999") is none
 
 test "a token always moves forward" (text: Text) {
-  lexer = Lexer { text, wording: french, method: :masks }
+  lexer = Lexer(text, french, :masks)
   for at in 0..text.size { expect at < lexer.token_at(at).end <= text.size }
+}
+
+test "the masks read the same token as a plain scan, from any byte" (count: u8, noise: Text) {
+  wording = samples.any_wording()
+  start = samples.any_prose(count % 40) + noise
+  text = start + samples.any_prose(10)
+  trace(text)
+  masked = Lexer(text, wording, :masks).up_to(start.size)
+  plain = Lexer(start, wording, :plain)
+  for at in 0..=start.size { expect masked.token_after(at) == plain.token_after(at) }
+}
+
+test "every phrase is found by its first word, in either case" {
+  wording = samples.odd
+  for byte in 0..256 {
+    for phrase in wording.phrases_from(u8(byte)) {
+      for spelling in [copy phrase.spelling, phrase.spelling.upper_ascii()] {
+        token = Lexer(concat([spelling, "!".repeat(20)]), wording, :masks).token_at(0)
+        expect (token.role, token.end) == (phrase.role, spelling.size)
+      }
+    }
+  }
 }

@@ -4,7 +4,7 @@ const french = Wording.french()
 
 // Shows the items that were read, and then the text that was left.
 fn listed(text: Str) -> Text {
-  lexer = Lexer { text, wording: french, method: :masks }
+  lexer = Lexer(text, french, :masks)
   keyword = lexer.token_at(0)
   items = read_list(lexer, keyword.role, lexer.token_after(keyword.end))
   shown = items.map(item => {

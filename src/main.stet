@@ -22,6 +22,8 @@ Options is cli.Cli {
   rulebook as "RULEBOOK", moves as "MOVES", out as "OUT", wording as "--wording FILE"
 }
 
+const french = Wording.french()
+
 const exit_flagged: u8 = 1
 const exit_refused: u8 = 2
 const exit_output_lost: u8 = 3
@@ -53,12 +55,14 @@ fn run(options: Options) -> u8 {
 }
 
 fn revise_files(options: Options) -> Revision {
-  var words = Wording.french()
-  if options.wording is some(file) {
-    lines = read_input(file, options.out)
-    words.add_lines(lines) catch e { fail refusal("{file.path()}: line {e.line}: {e.reason}") }
-  }
+  file = options.wording else return revise_with(french, options)
+  var words = copy french
+  lines = read_input(file, options.out)
+  words.add_lines(lines) catch e { fail refusal("{file.path()}: line {e.line}: {e.reason}") }
+  revise_with(words, options)
+}
 
+fn revise_with(words: Wording, options: Options) -> Revision {
   moves_text = read_input(options.moves, options.out)
   rulebook = read_input(options.rulebook, options.out)
   method: Method = if options.plain { :plain } else { :masks }

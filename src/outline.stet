@@ -3,7 +3,7 @@
 import ./lexer { Lexer, Token, Written }
 import ./lists
 import ./context
-import ./wording
+import ./phrases
 
 pub data Article {
   line: Int,
@@ -91,7 +91,7 @@ fn classify(lexer: Lexer, line_start: Size) -> LineKind {
 }
 
 fn is_division(lexer: Lexer, start: Size) -> Bool {
-  head = wording.head_at(lexer.text, start)
+  head = phrases.head_at(lexer.text, start)
   lexer.wording.divisions.any(division => {
     if not division.may_match(head) { return false }
     name_end = lexer.phrase_end(start, division.spelling) else return false

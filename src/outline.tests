@@ -2,9 +2,7 @@ import ./wording { Wording }
 
 const french = Wording.french()
 
-fn articles_in(text: Str) -> List<Article> {
-  read_articles(Lexer { text, wording: french, method: :masks })
-}
+fn articles_in(text: Str) -> List<Article> { read_articles(Lexer(text, french, :masks)) }
 
 fn shown(text: Str) -> List<Text> {
   articles_in(text).map(one => "{one.line} {one.heading.label}: {text[one.start..one.end]}")

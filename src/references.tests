@@ -4,7 +4,7 @@ import ./wording { Wording }
 const french = Wording.french()
 
 fn found_by(method: Method, text: Str, wording: Wording = french) -> List<Reference> {
-  find(Lexer { text, wording, method }, 0, text.size)
+  find(Lexer(text, wording, method), 0, text.size)
 }
 
 fn found_in(text: Str, wording: Wording = french) -> Text {
@@ -65,7 +65,7 @@ test "a point's bracket ends the phrase if it's the only one to close an open on
 
 test "a reference stops at the end of its stretch" {
   text = "articles 1 et 2 et 3"
-  expect find(Lexer { text, wording: french, method: :masks }, 0, 15).map(one => one.end) == [15]
+  expect find(Lexer(text, french, :masks), 0, 15).map(one => one.end) == [15]
 }
 
 const pieces: List<Text> = [

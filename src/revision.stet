@@ -18,7 +18,7 @@ pub data Revision {
 }
 
 pub fn revise(rulebook: Str, all_moves: [Move], wording: Wording, method: Method) -> Revision {
-  lexer = Lexer { text: rulebook, wording, method }
+  lexer = Lexer(rulebook, wording, method)
   articles = outline.read_articles(lexer)
   plan = Plan(articles.map(article => article.heading.label), all_moves)
   source = Source { text: rulebook, lexer, articles, plan, style: style_of(rulebook, articles) }

@@ -1,5 +1,6 @@
 // The words that references are made of, and the role of each.
 import ./labels { Rank }
+import ./phrases { Phrase, slot_count }
 import ./search { Opening, case_bit }
 
 // A wording file may give phrases the open roles, which french.wording explains.
@@ -57,34 +58,9 @@ const grammar: List<(Role, List<Text>)> = [
   (:marker, [marker]),
 ]
 
-pub type Phrase {
-  pub readonly spelling: List<u8>,  // in small letters, with plain spaces and straight apostrophes
-  pub readonly role: Role,
-  pub readonly rank: Rank,
-
-  // The bytes of `head_at` that any match has: those before the first space or apostrophe.
-  head: u64,
-  head_mask: u64,
-}
-
-fn Phrase.new(text: Str, role: Role, rank: Rank = 0) -> Phrase {
-  straight = text.replace("’", "'")
-  spelling = List.filled_by(straight.size, at => small_byte(straight, at))
-  head_size = min(spelling.find_where(byte => byte is ' ' | '\'') else spelling.size, 8)
-  head_mask = List.filled(head_size, u8(0xff)).load_le64_padded()
-  Phrase { spelling, role, rank, head: head_at(spelling, 0) & head_mask, head_mask }
-}
-
-// Returns the eight bytes from `start`, each with `case_bit` set.
-pub inline fn head_at(text: [u8], start: Size) -> u64 {
-  text[start..].load_le64_padded() | (u64(case_bit) * 0x0101_0101_0101_0101)
-}
-
-// Rules out nearly all the phrases that don't stand at a place, by one comparison.
-pub inline fn Phrase.may_match(self, head: u64) -> Bool { (head & @head_mask) == @head }
-
 pub type Wording {
   buckets: List<List<Phrase>>,  // by `bucket_of` a phrase's first byte, and then longest first
+  slots: List<List<Phrase>>,  // the same phrases, by a hash of their first words
   pub readonly openings: List<Opening> = [],  // of the keywords
   pub readonly divisions: List<Phrase> = [],
 }
@@ -94,9 +70,13 @@ pub data BadWording { line: Int, reason: Text }
 const french_lines: [u8] = embed "french.wording"
 
 pub fn Wording.french() -> Wording {
-  var wording = Wording { buckets: List.filled(256, List<Phrase>()) }
-  for (role, phrases) in grammar {
-    for phrase in phrases { wording.put(Phrase(phrase, role)) }
+  var wording = Wording {
+    buckets: List.filled(256, List<Phrase>()),
+    slots: List.filled(slot_count, List<Phrase>()),
+  }
+
+  for (role, spellings) in grammar {
+    for phrase in spellings { wording.put(Phrase(phrase, role)) }
   }
 
   for rank in 1..labels.suffixes.size {
@@ -114,9 +94,9 @@ pub fn Wording.add_lines(edit self, lines: Str) {
   for index, whole_line in lines.trim_prefix("\u{feff}").lines() {
     line = with_plain_spaces(whole_line.cut('#').0)
     if line.is_empty() { continue }
-    (name, some(phrases)) = line.cut(':')
+    (name, some(spellings)) = line.cut(':')
       else fail BadWording { line: index + 1, reason: "expected ROLE: PHRASE, PHRASE…" }
-    for phrase in phrases.split(',') {
+    for phrase in spellings.split(',') {
       if @add(name.trim(), phrase.trim()) is some(reason) {
         fail BadWording { line: index + 1, reason }
       }
@@ -151,8 +131,12 @@ fn Wording.add(edit self, role_name: Str, phrase: Str) -> Text? {
   none
 }
 
-fn Wording.put(edit self, take phrase: Phrase) {
-  edit bucket = @buckets[bucket_of(phrase.spelling[0])]
+fn Wording.put(edit self, phrase: Phrase) {
+  put_in(edit @buckets[bucket_of(phrase.spelling[0])], phrase)
+  put_in(edit @slots[phrase.slot()], phrase)
+}
+
+fn put_in(edit bucket: List<Phrase>, take phrase: Phrase) {
   bucket.retain(known => known.spelling != phrase.spelling)
   bucket.push(phrase)
   bucket.sort_by(known => -known.spelling.size)
@@ -161,18 +145,12 @@ fn Wording.put(edit self, take phrase: Phrase) {
 // Returns the phrases that could start with this byte, longest first.
 pub fn Wording.phrases_from(self, byte: u8) -> [Phrase] { @buckets[bucket_of(byte)] }
 
+// Returns the phrases whose first words have this hash, longest first.
+pub inline fn Wording.phrases_in(self, slot: Size) -> [Phrase] { @slots[slot] }
+
 fn bucket_of(byte: u8) -> u8 { byte.lower_ascii() }
 
 pub fn Role.is_keyword(self) -> Bool { self is :singular | :plural | :abbreviation }
-
-// Returns the byte at `at` as it would be in small letters, for ASCII and for À to Þ.
-pub inline fn small_byte(text: [u8], at: Size) -> u8 {
-  require at < text.size
-
-  byte = text[at]
-  is_capital = byte is 'A'..='Z' or (byte is 0x80..=0x9e and at > 0 and text[at - 1] == 0xc3)
-  if is_capital { byte | case_bit } else { byte }
-}
 
 // Trims a line, and makes each run of spaces of any kind into one plain space.
 pub fn with_plain_spaces(line: Str) -> Text {
