@@ -1,28 +1,31 @@
 // Where each article goes. Articles are known here by their positions in the old rulebook and in
 // the new one, so a range is just a span of positions.
 
+// The largest u32 is left out, so that a `Position?` takes only four bytes too.
+pub type Position = u32 where it < 0xffff_ffff
+
 // Both ends are included.
 pub data Span { first: Size, last: Size }
 
 pub type Concordance {
-  pub readonly old_of: List<Size?>,  // by new position, and none for an inserted article
-  pub readonly new_of: List<Size?>,  // by old position, and none for a removed article
+  pub readonly old_of: List<Position?>,  // by new position, and none for an inserted article
+  pub readonly new_of: List<Position?>,  // by old position, and none for a removed article
 
   // By old position: the last of the articles from there on that stay side by side, or that are all
   // removed. With it, following a range takes a step for each break in it, and not each article.
-  run_last: List<Size>,
+  run_last: List<Position>,
 }
   claim are_inverse(@old_of, @new_of), are_inverse(@new_of, @old_of)
   claim @run_last.size == @new_of.size
   claim every at in 0..@new_of.size { is_run(@new_of, at, @run_last[at]) }
 
-spec fn are_inverse(there: [Size?], back: [Size?]) -> Bool {
+spec fn are_inverse(there: [Position?], back: [Position?]) -> Bool {
   every from in 0..there.size {
     if there[from] is some(to) { to < back.size and back[to] is some(again) and again == from }
   }
 }
 
-spec fn is_run(new_of: [Size?], first: Int, last: Int) -> Bool {
+spec fn is_run(new_of: [Position?], first: Int, last: Int) -> Bool {
   0 <= first <= last < new_of.size and every at in first..last + 1 {
     if new_of[first] is some(start) {
       new_of[at] is some(position) and position == start + (at - first)
@@ -42,15 +45,15 @@ pub data Followed {
 }
 
 // No old position may be listed twice.
-pub fn Concordance.new(take old_of: List<Size?>, old_count: Size) -> Concordance {
+pub fn Concordance.new(take old_of: List<Position?>, old_count: Size) -> Concordance {
   claim result.old_of == old old_of and result.new_of.size == old_count
 
-  var new_of = List<Size?>()
+  var new_of = List<Position?>()
   new_of.grow_to(old_count, none)
   for position, source in old_of {
     if source is some(at) {
       if new_of[at] is not none { panic("an article has only one new position") }
-      new_of[at] = position
+      new_of[at] = Position(position)
     }
   }
 
@@ -58,22 +61,38 @@ pub fn Concordance.new(take old_of: List<Size?>, old_count: Size) -> Concordance
   Concordance { old_of, new_of, run_last }
 }
 
-fn runs_in(new_of: [Size?]) -> List<Size> {
+fn runs_in(new_of: [Position?]) -> List<Position> {
   claim result.size == new_of.size
   claim every at in 0..new_of.size { is_run(new_of, at, result[at]) }
 
-  var run_last = List.filled(new_of.size, Size(0))
+  var run_last = List.filled(new_of.size, Position(0))
   for at in reverse 0..new_of.size {
     goes_on = at + 1 < new_of.size and match (new_of[at], new_of[at + 1]) {
-      (some(here), some(next)) => next == here + 1
+      (some(here), some(next)) => next == Int(here) + 1
       (none, none) => true
       else => false
     }
 
-    run_last[at] = if goes_on { run_last[at + 1] } else { at }
+    run_last[at] = if goes_on { run_last[at + 1] } else { Position(at) }
   }
 
   run_last
+}
+
+// Returns the new position of a range's first article, if the others all still follow it. Most
+// ranges do stay whole, and this needs none of `follow`'s lists.
+pub inline fn Concordance.follow_whole(self, range: Span) -> Size? {
+  require range.first <= range.last < @new_of.size
+
+  // The span from there holds all of the range's articles, and no other.
+  claim if result is some(first) {
+    every at in range.first..range.last + 1 {
+      @new_of[at] is some(position) and position == first + (at - range.first)
+    }
+  }
+
+  first = try @new_of[range.first]
+  if range.first == range.last or range.last <= @run_last[range.first] { Size(first) } else { none }
 }
 
 // Returns what has become of the articles in a span of old positions.
@@ -97,9 +116,9 @@ pub fn Concordance.follow(self, range: Span) -> Followed {
 
   var kept = List<Span>(), removed = List<Span>(), at = range.first
   while at <= range.last {
-    last = min(@run_last[at], range.last)
+    last = min(Int(@run_last[at]), range.last)
     if @new_of[at] is some(position) {
-      span = Span { first: position, last: position + (last - at) }
+      span = Span { first: position, last: Int(position) + (last - at) }
       prove every there in span.first..span.last + 1 {
         @new_of[at + (there - position)] is some(again) and again == there
       }

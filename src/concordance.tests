@@ -18,9 +18,9 @@ fn positions(spans: [Span]) -> List<Int> {
 }
 
 test "every range is followed as it would be an article at a time" (sources: List<Small?>) {
-  var old_of = List<Size?>()
+  var old_of = List<Position?>()
   for source in sources {
-    if source is some(at) { old_of.push_unique(Size(at)) } else { old_of.push(none) }
+    if source is some(at) { old_of.push_unique(Position(at)) } else { old_of.push(none) }
   }
 
   concordance = Concordance(old_of, 10)
@@ -28,12 +28,20 @@ test "every range is followed as it would be an article at a time" (sources: Lis
     for last in first..10 {
       var kept = List<Int>(), removed = List<Int>()
       for at in first..=last {
-        if old_of.find(Size(at)) is some(position) { kept.push(position) } else { removed.push(at) }
+        if old_of.find(Position(at)) is some(position) {
+          kept.push(position)
+        } else {
+          removed.push(at)
+        }
       }
 
       followed = concordance.follow(span(first, last))
       expect positions(followed.kept) == kept.sorted()
       expect positions(followed.removed) == removed
+      if concordance.follow_whole(span(first, last)) is some(start) {
+        expect followed == Followed { kept: [span(start, start + last - first)], removed: [] }
+      }
+
       for i in 1..followed.kept.size {
         expect followed.kept[i - 1].last + 1 < followed.kept[i].first
       }

@@ -1,11 +1,14 @@
+import sim
+import ./plain_plan { PlainPlan }
+
 // Shows each new label with the old one, or the reason why the moves are refused.
 fn planned(moves_text: Str) -> Text {
   old_labels = ["1", "2", "2 bis", "3", "5"].filter_map(text => labels.parse(text))
-  plan = Plan(old_labels, moves.parse(moves_text)) catch e { return "{e.line}: {e.reason}" }
+  plan = Plan(Labels(old_labels), moves.parse(moves_text)) catch e { return "{e.line}: {e.reason}" }
   List
-    .filled_by(plan.new_labels.size, position => {
-      source = plan.concordance.old_of[position].map(at => "{plan.old_labels[at]}") else "new"
-      "{plan.new_labels[position]}={source}"
+    .filled_by(plan.new_labels.size(), position => {
+      source = plan.concordance.old_of[position].map(at => "{plan.old_label(at)}") else "new"
+      "{plan.new_labels.at(position)}={source}"
     })
     .join(", ")
 }
@@ -27,4 +30,45 @@ test "moves that don't fit the rulebook are refused" {
     == "1: article 4 would stand above article 2 bis; use move for that"
   expect planned("move 3..5 to 9223372036854775807")
     == "1: the new number of article 5 is too large"
+}
+
+fn any_label() -> Label {
+  base = if Sim.below(12) == 0 { sim.one_of([1 << 27, Int.max_value() - 30]) } else { 0 }
+  Label { number: base + Sim.below(30), rank: u8(Sim.below(3)) }
+}
+
+fn any_move(old_labels: [Label], line: Int) -> Move {
+  first = Sim.below(old_labels.size)
+  last = if Sim.below(30) == 0 { none } else { old_labels.get(first + Sim.below(2) * Sim.below(4)) }
+  block = Block { first: old_labels[first], last: last else max(any_label(), old_labels[first]) }
+  near = Label { ..block.first, number: block.first.number + Sim.below(2) }
+  action: moves.Action = match Sim.below(4) {
+    0 => :insert(any_label())
+    1 => :remove(block)
+    2 => :move(block, any_label())
+    else => :renumber(block, near)
+  }
+
+  Move { line, action }
+}
+
+test "a plan is the same as the plain one, or is refused for the same reason" (size: u8) {
+  var old_labels = List.filled_by(1 + size % 20, _ => any_label()).sorted()
+  old_labels.dedup()
+  all_moves = List.filled_by(Sim.below(5), at => any_move(old_labels, at + 1))
+  trace((old_labels, all_moves))
+  plain = PlainPlan(old_labels, all_moves) catch e {
+    refused = "{e.line}: {e.reason}"
+    _ = Plan(Labels(old_labels), all_moves) catch also {
+      expect "{also.line}: {also.reason}" == refused
+      return
+    }
+
+    panic("it should be refused: {refused}")
+  }
+
+  plan = Plan(Labels(old_labels), all_moves)
+  expect List.filled_by(plan.new_labels.size(), at => plan.new_labels.at(at)) == plain.new_labels
+  expect plan.concordance.old_of.map(source => source.map(at => Size(at))) == plain.old_of
+  expect plan.fates == plain.fates
 }

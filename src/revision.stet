@@ -4,6 +4,7 @@ import ./labels { Label }
 import ./lexer { Lexer }
 import ./moves { Move }
 import ./outline { Article }
+import ./packed { Labels }
 import ./plan { Plan }
 import ./references { Reference }
 import ./search { Method }
@@ -20,7 +21,7 @@ pub data Revision {
 pub fn revise(rulebook: Str, all_moves: [Move], wording: Wording, method: Method) -> Revision {
   lexer = Lexer(rulebook, wording, method)
   articles = outline.read_articles(lexer)
-  plan = Plan(articles.map(article => article.heading.label), all_moves)
+  plan = Plan(Labels(articles.map(article => article.heading.label)), all_moves)
   source = Source { text: rulebook, lexer, articles, plan, style: style_of(rulebook, articles) }
 
   // The articles that stay, and the titles between them, keep their places. Each of the others
@@ -32,8 +33,8 @@ pub fn revise(rulebook: Str, all_moves: [Move], wording: Wording, method: Method
   for at, article in articles {
     if plan.concordance.new_of[at] is some(position) {
       if plan.fates[at] is :stays {
-        writer.write_article(source, article, plan.new_labels[position], :renumbered)
-        writer.write_arrivals(source, position + 1)
+        writer.write_article(source, article, plan.new_labels.at(position), :renumbered)
+        writer.write_arrivals(source, Int(position) + 1)
       }
     } else {
       before = "article {article.heading.label}"
@@ -93,8 +94,8 @@ type Writer {
 
 // Writes the moved and inserted articles from a new position on, up to the next one that stays.
 fn Writer.write_arrivals(edit self, source: Source, from: Size) {
-  for position in from..source.plan.new_labels.size {
-    label = source.plan.new_labels[position]
+  for position in from..source.plan.new_labels.size() {
+    label = source.plan.new_labels.at(position)
     match source.plan.concordance.old_of[position] {
       some(at) if source.plan.fates[at] is :stays => return
       some(at) => @write_article(source, source.articles[at], label, :moved)

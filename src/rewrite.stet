@@ -4,6 +4,7 @@ import ./context { Doubt }
 import ./labels { Label }
 import ./lexer { Written }
 import ./lists { Item, Joint }
+import ./packed { Labels }
 import ./plan { Plan }
 import ./references { Reference }
 import ./wording
@@ -61,8 +62,8 @@ fn write_list(text: Str, reference: Reference, plan: Plan, edit output: Text) ->
       write_in_place(
         text,
         item,
-        plan.new_labels[span.first],
-        plan.new_labels[span.last],
+        plan.new_labels.at(span.first),
+        plan.new_labels.at(span.last),
         space,
         edit output,
       )
@@ -82,9 +83,9 @@ fn write_list(text: Str, reference: Reference, plan: Plan, edit output: Text) ->
 }
 
 fn old_span(plan: Plan, item: Item) -> Span {
-  first = plan.old_position(item.first.label) else fail Flag.unknown(item.first.label)
+  first = plan.old_index.find(item.first.label) else fail Flag.unknown(item.first.label)
   if not item.is_range() { return Span { first, last: first } }
-  last = plan.old_position(item.last.label) else fail Flag.unknown(item.last.label)
+  last = plan.old_index.find(item.last.label) else fail Flag.unknown(item.last.label)
   if first >= last { fail Flag.backward(item.first.label, item.last.label) }
   Span { first, last }
 }
@@ -119,18 +120,18 @@ fn parts_of(followed: Followed, plan: Plan, space: Str) -> List<Text> {
 
   for span in followed.removed {
     word = if span.first == span.last { "supprimé" } else { "supprimés" }
-    parts.push("[{spelled(plan.old_labels, span.first, span.last, space)} {word}]")
+    parts.push("[{spelled(plan.old_index.labels, span.first, span.last, space)} {word}]")
   }
 
   parts
 }
 
-fn spelled(all_labels: [Label], first: Size, last: Size, space: Str) -> Text {
+fn spelled(all_labels: Labels, first: Size, last: Size, space: Str) -> Text {
   var text = ""
-  all_labels[first].write(space, edit text)
+  all_labels.at(first).write(space, edit text)
   if last > first {
     text.add(" à ")
-    all_labels[last].write(space, edit text)
+    all_labels.at(last).write(space, edit text)
   }
 
   text

@@ -8,7 +8,7 @@ const french = Wording.french()
 fn revised(text: Str, moves_text: Str) -> Text {
   old_labels =
     (List.filled_by(20, i => Label { number: i + 1 }) + [Label { number: 8, rank: 1 }]).sorted()
-  plan = Plan(old_labels, moves.parse(moves_text)) catch e { return e.reason }
+  plan = Plan(Labels(old_labels), moves.parse(moves_text)) catch e { return e.reason }
   [reference] =
     references.find(Lexer(text, french, :masks), 0, text.size) else return "not one reference"
   var output = ""

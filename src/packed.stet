@@ -1,0 +1,39 @@
+// Lists that take four bytes an item while their items are small, as nearly all are, and that can
+// still hold any.
+import ./labels { Label }
+
+// `highs` stays empty until an item needs more than its low bits.
+pub type Labels { lows: List<u32> = [], highs: List<Int> = [] }
+
+const rank_bits = 5
+const low_number_bits = 32 - rank_bits
+
+pub fn Labels.new(labels: [Label] = []) -> Labels {
+  var packed = Labels {}
+  for label in labels { packed.push(label) }
+  packed
+}
+
+pub inline fn Labels.size(self) -> Size { @lows.size }
+
+pub fn Labels.reserve(edit self, more: Size) { @lows.reserve_exact(more) }
+
+pub inline fn Labels.push(edit self, label: Label) {
+  push_high(edit @highs, @lows.size, label.number >> low_number_bits)
+  @lows.push((u32.wrap(label.number) <<% rank_bits) | u32(label.rank))
+}
+
+pub inline fn Labels.at(self, position: Size) -> Label {
+  low = @lows[position]
+  high = if @highs.is_empty() { 0 } else { @highs[position] << low_number_bits }
+  Label { number: high | Int(low >> rank_bits), rank: u8(low & ((1 << rank_bits) - 1)) }
+}
+
+pub inline fn Labels.prefetch(self, position: Int) { @lows.prefetch(position) }
+
+inline fn push_high(edit highs: List<Int>, count: Size, high: Int) {
+  if high != 0 or not highs.is_empty() {
+    highs.grow_to(count, 0)
+    highs.push(high)
+  }
+}
