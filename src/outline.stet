@@ -3,13 +3,17 @@
 import ./lexer { Lexer, Token, Written }
 import ./lists
 import ./context
+import ./packed { Labels, Numbers }
 import ./phrases
 
+// An offset in the rulebook, and the number of its line.
+pub data Place { at: Size, line: Int }
+
 pub data Article {
-  line: Int,
-  start: Size,  // of the heading's line
-  heading: Written,
-  end: Size,
+  start: Place,         // of the heading's line
+  heading_start: Size,  // of its label
+  heading_end: Size,
+  end: Place,
 }
 
 pub type BadRulebook = no_articles | odd_heading(line: Int) | out_of_order(line: Int, earlier: Int)
@@ -29,42 +33,161 @@ BadRulebook is Shown {
 const byte_order_mark = "\u{feff}"
 const heading_marks = ascii_set("#")
 
-// There's at least one article, and their labels rise.
-pub fn read_articles(whole: Lexer) -> List<Article> {
-  text = whole.text
-  var articles = List<Article>(), line = 1
-  var start: Size = if text.starts_with(byte_order_mark) { byte_order_mark.size } else { 0 }
-  while start < text.size {
-    end = start + text[start..].find_or_end('\n')
-    kind = classify(whole.up_to(end), start)
-    if kind is not :body and articles.last() is some(last) and last.end > start {
-      articles[articles.size - 1].end = start
-    }
-
-    match kind {
-      :heading(heading) => {
-        if articles.last() is some(last) and last.heading.label >= heading.label {
-          fail BadRulebook.out_of_order(line, last.line)
-        }
-
-        articles.push(Article { line, start, heading, end: text.size })
-      }
-      // To pass over it would leave that article out of ranges, and remove it with its neighbor.
-      :odd_heading => fail BadRulebook.odd_heading(line)
-      :division | :body => {}
-    }
-
-    (start, line) = (end + 1, line + 1)
-  }
-
-  if articles.is_empty() { fail BadRulebook.no_articles }
-  articles
+// What a run of whole lines holds. Its lines count from 0, and its offsets are the rulebook's.
+pub data Piece {
+  marks: List<Mark>,
+  line_breaks: Int,
+  end: Size,
+  has_crlf: Bool,  // Its first line ends with a carriage return.
 }
 
-type LineKind = heading(Written) | odd_heading | division | body
+// A line that isn't part of a body.
+pub data Mark { line: Int, start: Size, kind: LineKind }
+
+// Reads the lines of a lexer's text from `from` on. That text stands at `offset` in the rulebook.
+pub fn read_piece(lexer: Lexer, from: Size, offset: Size) -> Piece {
+  text = lexer.text
+  var ends = lexer.method.line_ends(text, from)
+  line_breaks = ends.size
+  ends.push(text.size)
+  has_mark = offset + from == 0 and text.starts_with(byte_order_mark)
+  first_start = if has_mark { byte_order_mark.size } else { from }
+
+  // Most lines are ruled out by their first bytes, with no branch to mispredict.
+  var lines = List.filled(ends.size, 0), count = 1
+  for line in 1..ends.size {
+    lines[count] = line
+    count += Int(may_be_marked(lexer, ends[line - 1] + 1))
+  }
+
+  var marks = List<Mark>()
+  marks.reserve(count)
+  for line in lines[..count] {
+    start = if line == 0 { first_start } else { ends[line - 1] + 1 }
+    kind: LineKind = match classify(lexer.up_to(ends[line]), start) {
+      :body => continue
+      :heading(at) => :heading(Written { ..at, start: offset + at.start, end: offset + at.end })
+      :odd_heading => :odd_heading
+      :division => :division
+    }
+
+    marks.push(Mark { line, start: offset + start, kind })
+  }
+
+  has_crlf = text[from..ends[0]].ends_with("\r")
+  Piece { marks, line_breaks, end: offset + text.size, has_crlf }
+}
+
+const may_indent = List.filled_by(256, byte => byte is ' ' | '\t' | '#' | 0xc2 | 0xe2)
+
+inline fn may_be_marked(lexer: Lexer, start: Size) -> Bool {
+  head = phrases.head_at(lexer.text, start)
+  may_indent[u8.wrap(head)] | lexer.wording.line_openings.may_match(head) | (lexer.method is :plain)
+}
+
+// The articles of a rulebook, in a few bytes each.
+pub type Outline {
+  pub readonly has_crlf: Bool = false,
+  starts: Numbers = Numbers(),  // and then where the rulebook ends
+  lines: Numbers = Numbers(),   // likewise
+  headings: List<Extent> = [],
+  unusual: Map<Size, Unusual> = Map(),  // the articles whose extents are `see_unusual`
+}
+
+// Where a heading's label stands in its line.
+data Extent { start: u8, end: u8 }
+
+const see_unusual = Extent { start: 0, end: 0 }
+
+// An article that ends at a title, or whose heading is too long for an Extent.
+data Unusual { heading_start: Size, heading_end: Size, title: Place? = none }
+
+pub inline fn Outline.count(self) -> Size { @headings.size }
+
+// Where an article starts. The one after the last starts where the rulebook ends.
+pub inline fn Outline.place(self, at: Size) -> Place {
+  Place { at: @starts.at(at), line: @lines.at(at) }
+}
+
+pub inline fn Outline.article(self, at: Size) -> Article {
+  (start, next, extent) = (@place(at), @place(at + 1), @headings[at])
+  if extent != see_unusual {
+    (heading_start, heading_end) = (start.at + extent.start, start.at + extent.end)
+    return Article { start, heading_start, heading_end, end: next }
+  }
+
+  Unusual { heading_start, heading_end, title } = @unusual.get(at) else panic("it was put there")
+  Article { start, heading_start, heading_end, end: title else next }
+}
+
+// Joins the pieces of a rulebook, in order.
+pub type Joiner {
+  outline: Outline = Outline {},
+  labels: Labels = Labels(),
+  end: Place = Place { at: 0, line: 1 },
+  problem: BadRulebook? = none,  // the first, which waits in case a later piece can't be read
+}
+
+pub fn Joiner.new() -> Joiner { Joiner {} }
+
+pub fn Joiner.add(edit self, piece: Piece) {
+  if @end.at == 0 { @outline.has_crlf = piece.has_crlf }
+  for mark in piece.marks {
+    if @problem is not none { break }
+    place = Place { at: mark.start, line: @end.line + mark.line }
+    match mark.kind {
+      :heading(heading) => @add_article(place, heading)
+      // To pass over it would leave that article out of ranges, and remove it with its neighbor.
+      :odd_heading => @problem = :odd_heading(place.line)
+      :division => @add_title(place)
+      :body => {}
+    }
+  }
+
+  @end = Place { at: piece.end, line: @end.line + piece.line_breaks }
+}
+
+inline fn Joiner.add_article(edit self, place: Place, heading: Written) {
+  count = @labels.size()
+  if count > 0 and @labels.at(count - 1) >= heading.label {
+    @problem = :out_of_order(place.line, @outline.lines.at(count - 1))
+    return
+  }
+
+  @labels.push(heading.label)
+  @outline.starts.push(place.at)
+  @outline.lines.push(place.line)
+  if u8.of(heading.end - place.at) is some(end) {
+    @outline.headings.push(Extent { start: u8(heading.start - place.at), end })
+  } else {
+    @outline.headings.push(see_unusual)
+    @outline.unusual[count] = Unusual { heading_start: heading.start, heading_end: heading.end }
+  }
+}
+
+// The first title after an article ends it.
+fn Joiner.add_title(edit self, place: Place) {
+  last = Size.of(@labels.size() - 1) else return
+  extent = replace(edit @outline.headings[last], see_unusual)
+  start = @outline.starts.at(last)
+  usual = Unusual { heading_start: start + extent.start, heading_end: start + extent.end }
+  edit article = @outline.unusual.get_or_insert(last, usual)
+  article.title = article.title else place
+}
+
+// Returns the outline and its articles' labels. There's at least one, and they rise.
+pub fn Joiner.finish(take self) -> (Outline, Labels) {
+  if @problem is some(problem) { fail problem }
+  if @labels.size() == 0 { fail BadRulebook.no_articles }
+  @outline.starts.push(@end.at)
+  @outline.lines.push(@end.line)
+  (take @outline, take @labels)
+}
+
+pub type LineKind = heading(Written) | odd_heading | division | body
 
 // The lexer ends where the line does.
-fn classify(lexer: Lexer, line_start: Size) -> LineKind {
+pub fn classify(lexer: Lexer, line_start: Size) -> LineKind {
   start = lexer.spaces_end(lexer.text.skip(lexer.spaces_end(line_start), heading_marks))
   if start == lexer.text.size or is_small_letter(lexer.text[start..]) { return :body }
   if is_division(lexer, start) { return :division }

@@ -1,8 +1,32 @@
+import sim
+import ./plain_outline
+import ./samples { french }
 import ./wording { Wording }
 
-const french = Wording.french()
+// Joins pieces that end where the text does, and after each line for which `is_cut` says so.
+fn read_in_pieces(text: Str, words: Wording, is_cut: fn() -> Bool) -> List<plain_outline.Article> {
+  var joiner = Joiner(), from = 0
+  for end in 1..=text.size {
+    if end == text.size or (text[end - 1] == '\n' and is_cut()) {
+      offset = max(from - 1, 0)
+      lexer = Lexer(text.bytes[offset..], words, :masks).up_to(end - offset)
+      joiner.add(read_piece(lexer, from - offset, offset))
+      from = end
+    }
+  }
 
-fn articles_in(text: Str) -> List<Article> { read_articles(Lexer(text, french, :masks)) }
+  (joined, all_labels) = joiner.finish()
+  List.filled_by(joined.count(), at => {
+    Article { start, heading_start, heading_end, end } = joined.article(at)
+    expect end.line == 1 + text[..end.at].count("\n")
+    heading = Written { label: all_labels.at(at), start: heading_start, end: heading_end }
+    plain_outline.Article { line: start.line, start: start.at, heading, end: end.at }
+  })
+}
+
+fn articles_in(text: Str) -> List<plain_outline.Article> {
+  read_in_pieces(text, french, () => false)
+}
 
 fn shown(text: Str) -> List<Text> {
   articles_in(text).map(one => "{one.line} {one.heading.label}: {text[one.start..one.end]}")
@@ -72,4 +96,20 @@ test "a rulebook whose articles can't be told is refused" {
   expect articles_in(
     "Article 8\nArticle {each("8 A", "8-1", "8.1", "8-A", "8 quadragies", "8 A) Des revenus")}"
   ) fails :odd_heading(2)
+}
+
+test "an outline that's read in pieces is the same as the plain one" (size: u8) {
+  words = samples.any_wording()
+  text = samples.any_rulebook(size % 12, prose_words: 6)
+  trace(text)
+  plain = plain_outline.read_articles(Lexer(text, words, :plain)) catch e {
+    _ = read_in_pieces(text, words, () => Sim.below(3) == 0) catch also {
+      expect also == e
+      return
+    }
+
+    panic("it should be refused: {e}")
+  }
+
+  expect read_in_pieces(text, words, () => Sim.below(3) == 0) == plain
 }

@@ -31,6 +31,21 @@ pub inline fn Labels.at(self, position: Size) -> Label {
 
 pub inline fn Labels.prefetch(self, position: Int) { @lows.prefetch(position) }
 
+// Numbers that aren't negative, such as offsets.
+pub type Numbers { lows: List<u32> = [], highs: List<Int> = [] }
+
+pub fn Numbers.new() -> Numbers { Numbers {} }
+
+pub inline fn Numbers.push(edit self, number: Size) {
+  push_high(edit @highs, @lows.size, number >> 32)
+  @lows.push(u32.wrap(number))
+}
+
+pub inline fn Numbers.at(self, position: Size) -> Size {
+  low: Int = @lows[position]
+  if @highs.is_empty() { low } else { (@highs[position] << 32) | low }
+}
+
 inline fn push_high(edit highs: List<Int>, count: Size, high: Int) {
   if high != 0 or not highs.is_empty() {
     highs.grow_to(count, 0)

@@ -9,3 +9,10 @@ test "a large label may come among small ones" {
   packed = Labels(labels)
   for at, label in labels { expect packed.at(at) == label }
 }
+
+test "numbers come back as they were pushed" (given: List<Size>) {
+  numbers: List<Size> = [1, 0xffff_ffff] + given + [0x1_0000_0000, 2]
+  var packed = Numbers()
+  for number in numbers { packed.push(number) }
+  expect List.filled_by(numbers.size, at => packed.at(at)) == numbers
+}

@@ -127,3 +127,27 @@ pub inline fn slot_of(head: u64, size: Size) -> Size {
 }
 
 pub fn Phrase.slot(self) -> Size { slot_of(head_at(@spelling, 0), first_word_size(@spelling)) }
+
+// A filter on the first three bytes of many spellings. It keeps five bits of each, which leaves out
+// the case.
+pub type Prefixes { thirds: List<u32> }  // by the first two bytes, with a bit for each third
+  where thirds.size == 1024
+
+pub fn Prefixes.new() -> Prefixes { Prefixes { thirds: List.filled(1024, u32(0)) } }
+
+pub fn Prefixes.add(edit self, spelling: [u8]) {
+  fixed = fixed_part(spelling).first_items(3).map(byte => Int(byte & 31))
+  thirds = if fixed is [_, _, third] { u32(1) << third } else { u32.max_value() }
+  (from, count) = match fixed {
+    [] => (0, 1024)
+    [first] => (first * 32, 32)
+    [first, second, ..] => (first * 32 + second, 1)
+  }
+
+  for at in from..from + count { @thirds[at] |= thirds }
+}
+
+// False only if none of the spellings stands at the place that has this head.
+pub inline fn Prefixes.may_match(self, head: u64) -> Bool {
+  (@thirds[Int(((head & 31) << 5) | ((head >> 8) & 31))] >> Int((head >> 16) & 31)) & 1 != 0
+}

@@ -1,10 +1,9 @@
 // Revises a whole rulebook: puts its articles in their new order, and rewrites its references.
 import ./changes { Change, Row, Table }
 import ./labels { Label }
-import ./lexer { Lexer }
+import ./lexer { Lexer, Written }
 import ./moves { Move }
-import ./outline { Article }
-import ./packed { Labels }
+import ./outline
 import ./plan { Plan }
 import ./references { Reference }
 import ./search { Method }
@@ -20,8 +19,16 @@ pub data Revision {
 
 pub fn revise(rulebook: Str, all_moves: [Move], wording: Wording, method: Method) -> Revision {
   lexer = Lexer(rulebook, wording, method)
-  articles = outline.read_articles(lexer)
-  plan = Plan(Labels(articles.map(article => article.heading.label)), all_moves)
+  var joiner = outline.Joiner()
+  joiner.add(outline.read_piece(lexer, 0, 0))
+  (joined, old_labels) = joiner.finish()
+  plan = Plan(old_labels, all_moves)
+  articles = List.filled_by(joined.count(), at => {
+    one = joined.article(at)
+    heading = Written { label: plan.old_label(at), start: one.heading_start, end: one.heading_end }
+    Article { line: one.start.line, start: one.start.at, heading, end: one.end.at }
+  })
+
   source = Source { text: rulebook, lexer, articles, plan, style: style_of(rulebook, articles) }
 
   // The articles that stay, and the titles between them, keep their places. Each of the others
@@ -55,6 +62,8 @@ pub fn revise(rulebook: Str, all_moves: [Move], wording: Wording, method: Method
 
   take writer.revision
 }
+
+data Article { line: Int, start: Size, heading: Written, end: Size }
 
 data Source { text: Str, lexer: Lexer, articles: [Article], plan: read Plan, style: Style }
 

@@ -50,3 +50,42 @@ pub fn any_prose(count: Int) -> Text {
   for _ in 0..count { text.add(any_word() + any_gap()) }
   text
 }
+
+// The articles are numbered from 1 to `count`, unless the prose happens to make a heading too.
+pub fn any_rulebook(count: Int, prose_words: Int) -> Text {
+  line_break = sim.one_of(["\n", "\n", "\r\n"])
+  var text: Text = sim.one_of(["", "", "\u{feff}", "\n", "Voir l'article 2.\n"])
+  for number in 1..=count {
+    while Sim.below(4) == 0 {
+      text.add(sim.one_of(["Chapitre 2", "# TITRE II : art. 1", "Annexe", "Z 1", "* bloc"]))
+      text.add(line_break)
+    }
+
+    text.add(sim.one_of(["", "", "", "## ", "\u{a0}", " ".repeat(250)]))
+    text.add(sim.one_of(["Article ", "Article ", "ART.\u{a0}", "Art"]) + "{number}")
+    text.add(sim.one_of([line_break, line_break, ". ", " : "]))
+    for _ in 0..Sim.below(4) { text.add(any_sentence(count, prose_words)) }
+    if number < count or Sim.below(2) == 0 { text.add(line_break.repeat(1 + Sim.below(2))) }
+  }
+
+  text
+}
+
+// Has a reference, which most often can be resolved.
+fn any_sentence(article_count: Int, prose_words: Int) -> Text {
+  keyword = sim.one_of(["l'article", "aux articles", "aux articles", "(art."])
+  var text = any_prose(Sim.below(prose_words + 1)) + keyword
+  for index in 0..=Sim.below(if keyword == "l'article" { 1 } else { 3 }) {
+    first = 1 + Sim.below(article_count)
+    text.add("{if index > 0 { sim.one_of([",", " et", " ou"]) } else { "" }}{any_space()}{first}")
+    if keyword != "l'article" and Sim.below(2) == 0 {
+      text.add("{any_space()}à{any_space()}{first + Sim.below(article_count - first + 2)}")
+    }
+  }
+
+  text + sim.one_of([". ", ". ", ") ", " du code ", " ", ", "])
+}
+
+fn any_space() -> Text {
+  sim.one_of([" ", " ", " ", "\u{a0}", "\u{202f}", "\n", "\t"])
+}

@@ -28,6 +28,16 @@ pub fn Method.candidates(
   }
 }
 
+// Lists the line feeds from `from` on.
+pub fn Method.line_ends(self, text: [u8], from: Size) -> List<Size> {
+  require from <= text.size
+
+  match self {
+    :masks => masked_line_ends(text, from)
+    :plain => plain_line_ends(text, from)
+  }
+}
+
 // Returns where the digits that start at `from` end.
 pub inline fn Method.digits_end(self, text: [u8], from: Size) -> Size {
   require from <= text.size
@@ -66,6 +76,17 @@ fn is_candidate(text: [u8], at: Size, openings: [Opening]) -> Bool {
 
   if at + 1 == text.size or (at > 0 and text[at - 1].is_letter()) { return false }
   openings.has(Opening { first: text[at] | case_bit, second: text[at + 1] | case_bit })
+}
+
+fn plain_line_ends(text: [u8], from: Size) -> List<Size> {
+  require from <= text.size
+
+  var found = List<Size>()
+  for at in from..text.size {
+    if text[at] == '\n' { found.push(at) }
+  }
+
+  found
 }
 
 fn plain_digits_end(text: [u8], from: Size) -> Size {
@@ -161,6 +182,53 @@ inline fn candidate_mask(text: [u8], at: Size, openings: [Opening]) -> u64 {
 
   after_letter = masks.bitmask_x64(k => (text[at + k - 1] | case_bit) -% 'a' < 26)
   openers & ~after_letter
+}
+
+simd fn masked_line_ends(text: [u8], from: Size) -> List<Size> {
+  require from <= text.size
+  tested claim same as plain_line_ends
+
+  var found = List<Size>()
+  end = add_set_bits(from, (text.size - from) / 64, edit found, at => {
+    block = text[at..at + 64]
+    masks.bitmask_x64(k => block[k] == '\n')
+  })
+
+  found.append(plain_line_ends(text, end))
+  found
+}
+
+const group_size = 64
+
+// Adds the position of each bit in the masks of `count` blocks, and returns where those end. How
+// many bits a block has can't be predicted, so no branch depends on it.
+inline fn add_set_bits(
+  from: Size,
+  count: Size,
+  edit found: List<Size>,
+  mask_at: fn(Size) -> u64,
+) -> Size {
+  var bits = [u64(0); group_size], starts = [Size(0); group_size]
+  for first in 0..count by group_size {
+    var kept = 0, total = 0
+    for block in first..min(first + group_size, count) {
+      at = from + 64 * block
+      mask = mask_at(at)
+      (bits[kept], starts[kept]) = (mask, at)
+      kept += Int(mask != 0)
+      total += mask.count_ones()
+    }
+
+    var next = 0
+    for _ in 0..total {
+      mask = bits[next]
+      found.push(starts[next] + masks.first_set_bit(mask))
+      bits[next] = masks.clear_first_set_bit(mask)
+      next += Int(bits[next] == 0)
+    }
+  }
+
+  from + 64 * count
 }
 
 fn masked_digits_end(text: [u8], from: Size) -> Size {

@@ -64,10 +64,17 @@ test "the masks agree with the plain searches" (choices: List<u8>, cut: u8) {
   for (from, to) in [(0, middle), (middle, text.size)] {
     expect Method.masks.candidates(text, from, to, openings)
       == Method.plain.candidates(text, from, to, openings)
+    expect Method.masks.line_ends(text, from) == Method.plain.line_ends(text, from)
   }
 
   for at in 0..=min(text.size, 64) {
     expect Method.masks.digits_end(text, at) == Method.plain.digits_end(text, at)
     expect Method.masks.spaces_end(text, at) == Method.plain.spaces_end(text, at)
   }
+}
+
+test "line ends are found however thick they lie, over several groups of blocks" {
+  step = each(1, 7, 64, 65, 4097)
+  text = List.filled_by(9000, at => if at % step == 0 { u8('\n') } else { u8('.') })
+  expect Method.masks.line_ends(text, 0) == List.filled_by(9000.ceil_div(step), i => Size(i * step))
 }

@@ -1,6 +1,6 @@
 // The words that references are made of, and the role of each.
 import ./labels { Rank }
-import ./phrases { Phrase, slot_count }
+import ./phrases { Phrase, Prefixes, slot_count }
 import ./search { Opening, case_bit }
 
 // A wording file may give phrases the open roles, which french.wording explains.
@@ -63,6 +63,7 @@ pub type Wording {
   slots: List<List<Phrase>>,  // the same phrases, by a hash of their first words
   pub readonly openings: List<Opening> = [],  // of the keywords
   pub readonly divisions: List<Phrase> = [],
+  pub readonly line_openings: Prefixes = Prefixes(),  // of the keywords and the divisions
 }
 
 pub data BadWording { line: Int, reason: Text }
@@ -111,6 +112,7 @@ fn Wording.add(edit self, role_name: Str, phrase: Str) -> Text? {
   first = spelling.first() else return "a phrase is empty"
   if first is '0'..='9' | '[' { return "\"{phrase}\" can't start with a digit or a bracket" }
   if role_name == "division" {
+    @line_openings.add(spelling)
     @divisions.push(plain)
     return none
   }
@@ -124,6 +126,7 @@ fn Wording.add(edit self, role_name: Str, phrase: Str) -> Text? {
   if role.is_keyword() {
     second = spelling.get(1) else return "\"{phrase}\" is too short for a keyword"
     if second is ' ' | '\'' or first == '\'' { return "\"{phrase}\" is too short for a keyword" }
+    @line_openings.add(spelling)
     @openings.push_unique(Opening { first: first | case_bit, second: second | case_bit })
   }
 
