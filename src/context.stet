@@ -37,12 +37,13 @@ type Walk {
 }
 
 // Reads on from `from`, the end of a list, through asides such as ", alinéa 2," and points such as
-// ", sous a),".
+// ", sous a),". `first` is the token after `from`.
 pub fn read_tail(
   lexer: Lexer,
   keyword: Role,
   items: [Item],
   from: Size,
+  first: Token,
   reads_points: Bool = true,
 ) -> Tail {
   var walk = Walk {
@@ -51,9 +52,8 @@ pub fn read_tail(
     doubt: doubt_about_list(keyword, items),
   }
 
-  var at = from
+  var at = from, token = first
   loop {
-    token = lexer.token_after(at)
     walk.doubt = walk.doubt else walk.doubt_about(lexer, token, is_attached: token.start == at)
     if reads_points and points.point_at(lexer, token) is some(point) {
       starts_line = lexer.text[at..token.start].has('\n')
@@ -62,7 +62,7 @@ pub fn read_tail(
           and not closes_bracket(lexer, from, point.end))
       walk.pass(:aside)
       if is_whole { walk.has_point = true } else { walk.pass(:close_round) }
-      at = point.end
+      (at, token) = (point.end, lexer.token_after(point.end))
       continue
     }
 
@@ -86,7 +86,7 @@ pub fn read_tail(
     }
 
     walk.pass(token.role)
-    at = token.end
+    (at, token) = (token.end, lexer.token_after(token.end))
   }
 }
 

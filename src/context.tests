@@ -7,8 +7,9 @@ fn verdict_on(text: Str) -> Verdict {
   lexer = Lexer(text, french, :masks)
   keyword = lexer.token_at(0)
   token = lexer.token_after(keyword.end)
-  items = lists.read_list(lexer, keyword.role, token)
-  read_tail(lexer, keyword.role, items, items.last()?.end else token.end).verdict
+  var items = List<Item>()
+  next = lists.read_list(lexer, keyword.role, token, edit items) else lexer.token_after(token.end)
+  read_tail(lexer, keyword.role, items, items.last()?.end else token.end, next).verdict
 }
 
 fn doubt_after(lead: Str) -> Doubt? {

@@ -3,7 +3,7 @@
 import hint
 import ./labels { Label, Rank }
 import ./search { Method }
-import ./phrases { Phrase, block_size, head_at, small_byte }
+import ./phrases { Phrase, block_size, small_byte }
 import ./wording { Role, Wording }
 
 pub type Lexer {
@@ -41,7 +41,7 @@ pub fn Lexer.token_at(self, start: Size) -> Token {
   if size == 16 or start + size > @text.size { return @plain_token_at(start) }
   candidates = @wording.phrases_in(phrases.slot_of(block.load_le64(0), size))
   if not candidates.is_empty() {
-    next_head = head_at(@whole, @gap_end(start + size))
+    next_head = @head_at(@gap_end(start + size))
     for phrase in candidates {
       if phrase.may_go_on(next_head) and @match_end(start, block, phrase) is some(end) {
         return Token { role: phrase.role, start, end, rank: phrase.rank }
@@ -68,7 +68,7 @@ inline fn Lexer.match_end(self, start: Size, block: [u8], phrase: Phrase) -> Siz
 // Tries each phrase that has the right first byte, a byte at a time.
 fn Lexer.plain_token_at(self, start: Size) -> Token {
   hint.no_inline()
-  head = head_at(@text, start)
+  head = phrases.head_at(@text, start)
   for phrase in @wording.phrases_from(@text[start]) {
     if phrase.may_match(head) and @phrase_end(start, phrase.spelling) is some(end) {
       return Token { role: phrase.role, start, end, rank: phrase.rank }
@@ -97,18 +97,20 @@ inline fn Lexer.punctuation_at(self, start: Size) -> Token {
   Token { role, start, end: start + size }
 }
 
-// Reads the label that starts with this token, whatever may follow it.
-pub fn Lexer.label_from(self, token: Token) -> Written? {
+// Reads the label that starts with this token, whatever may follow it. Also returns the next token.
+pub inline fn Lexer.label_from(self, token: Token) -> (Written, Token)? {
   number = match token.role {
     :number => try @text[token.start..token.end].parse_digits(10)
     :first => 1
     else => return none
   }
 
-  number_end = @ordinal_end(token)
-  next = @token_after(number_end)
-  (rank, end) = if next.role is :suffix { (next.rank, next.end) } else { (u8(0), number_end) }
-  Written { label: Label { number, rank }, start: token.start, end }
+  var end = @ordinal_end(token), next = @token_after(end), rank: Rank = 0
+  if next.role is :suffix {
+    (rank, end, next) = (next.rank, next.end, @token_after(next.end))
+  }
+
+  (Written { label: Label { number, rank }, start: token.start, end }, next)
 }
 
 // Returns where the "er" of "1er" ends, or else where the token does.
@@ -116,6 +118,9 @@ pub fn Lexer.ordinal_end(self, token: Token) -> Size {
   if @text[token.start..token.end] is not ['1'] { return token.end }
   @phrase_end(token.end, "er") else @phrase_end(token.end, "ᵉʳ") else token.end
 }
+
+// Returns the eight bytes from `start`, for a filter. Some may be past the text's end.
+pub inline fn Lexer.head_at(self, start: Size) -> u64 { phrases.head_at(@whole, start) }
 
 pub inline fn Lexer.spaces_end(self, from: Size) -> Size {
   min(@method.spaces_end(@whole, from), @text.size)

@@ -16,7 +16,7 @@ fn tokens(text: Str) -> Text {
 
 fn label_in(text: Str) -> Text? {
   lexer = Lexer(text, french, :masks)
-  written = try lexer.label_from(lexer.token_at(0))
+  (written, _) = try lexer.label_from(lexer.token_at(0))
   "{written.label}|{text[written.end..]}"
 }
 

@@ -16,24 +16,23 @@ pub data Item {
 
 pub fn Item.is_range(self) -> Bool { @first.start != @last.start }
 
-// Returns as many items as can be read, from `token` on. A singular keyword takes only one label,
-// so that "de l'article 12 à 500 euros" isn't a range.
-pub fn read_list(lexer: Lexer, keyword: Role, token: Token) -> List<Item> {
+// Adds as many items as can be read from `first` on, and returns the token after the last of them.
+// A singular keyword takes only one label, so that "de l'article 12 à 500 euros" isn't a range.
+pub fn read_list(lexer: Lexer, keyword: Role, first: Token, edit items: List<Item>) -> Token? {
   takes_many = keyword is not :singular
-  var item = read_item(lexer, :leading, token, takes_many) else return []
-  var items: List<Item> = [item]
-  while takes_many {
-    (joint, next) = read_joint(lexer, item.end) else break
-    item = read_item(lexer, joint, next, takes_many) else break
+  var joint = Joint.leading, token = first, after: Token? = none
+  loop {
+    (item, next) = read_item(lexer, joint, token, takes_many) else return after
     items.push(item)
+    after = next
+    if not takes_many { return after }
+    (joint, token) = read_joint(lexer, next) else return after
   }
-
-  items
 }
 
-// Also returns the token after the joint.
-fn read_joint(lexer: Lexer, from: Size) -> (Joint, Token)? {
-  var token = lexer.token_after(from)
+// Each of these also returns the token after what it has read.
+inline fn read_joint(lexer: Lexer, first: Token) -> (Joint, Token)? {
+  var token = first
   if token.role is :comma {
     token = lexer.token_after(token.end)
     if token.role is not :also | :otherwise { return (:comma, token) }
@@ -46,36 +45,49 @@ fn read_joint(lexer: Lexer, from: Size) -> (Joint, Token)? {
   }
 }
 
-fn read_item(lexer: Lexer, joint: Joint, token: Token, may_be_range: Bool) -> Item? {
-  if token.role is :open_square {
-    inside = try read_live_item(lexer, joint, lexer.token_after(token.end), true)
-    closing = lexer.token_after(inside.end)
-    if closing.role is not :struck { return none }
-    return Item { ..inside, start: token.start, end: closing.end, is_struck: true }
-  }
-
+inline fn read_item(
+  lexer: Lexer,
+  joint: Joint,
+  token: Token,
+  may_be_range: Bool,
+) -> (Item, Token)? {
+  if token.role is :open_square { return read_struck_item(lexer, joint, token) }
   read_live_item(lexer, joint, token, may_be_range)
 }
 
-fn read_live_item(lexer: Lexer, joint: Joint, token: Token, may_be_range: Bool) -> Item? {
-  first = try if joint is :leading { lexer.label_from(token) } else { later_label(lexer, token) }
-  var last = first
-  if may_be_range {
-    next = lexer.token_after(first.end)
-    if next.role is :through {
-      last = later_label(lexer, lexer.token_after(next.end)) else first
-    }
+fn read_struck_item(lexer: Lexer, joint: Joint, bracket: Token) -> (Item, Token)? {
+  (inside, closing) = try read_live_item(lexer, joint, lexer.token_after(bracket.end), true)
+  if closing.role is not :struck { return none }
+  item = Item { ..inside, start: bracket.start, end: closing.end, is_struck: true }
+  (item, lexer.token_after(closing.end))
+}
+
+inline fn read_live_item(
+  lexer: Lexer,
+  joint: Joint,
+  token: Token,
+  may_be_range: Bool,
+) -> (Item, Token)? {
+  (first, after) = try if joint is :leading {
+    lexer.label_from(token)
+  } else {
+    later_label(lexer, token)
   }
 
-  Item { joint, start: first.start, end: last.end, first, last }
+  (last, next) = if may_be_range and after.role is :through {
+    later_label(lexer, lexer.token_after(after.end)) else (first, after)
+  } else {
+    (first, after)
+  }
+
+  (Item { joint, start: first.start, end: last.end, first, last }, next)
 }
 
 // Only the first number after a keyword is sure to be meant as a label. A later one may be a
 // quantity or an ordinal, as in "30 jours", "2°" and "1er alinéa".
-fn later_label(lexer: Lexer, token: Token) -> Written? {
+inline fn later_label(lexer: Lexer, token: Token) -> (Written, Token)? {
   if token.role is not :number { return none }
-  written = try lexer.label_from(token)
-  follower = lexer.token_after(written.end).role
+  (written, next) = try lexer.label_from(token)
   is_ordinal = written.label.rank == 0 and written.end > token.end
-  if follower is :unit or (is_ordinal and follower is :aside) { none } else { written }
+  if next.role is :unit or (is_ordinal and next.role is :aside) { none } else { (written, next) }
 }

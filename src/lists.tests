@@ -6,7 +6,9 @@ const french = Wording.french()
 fn listed(text: Str) -> Text {
   lexer = Lexer(text, french, :masks)
   keyword = lexer.token_at(0)
-  items = read_list(lexer, keyword.role, lexer.token_after(keyword.end))
+  var items = List<Item>()
+  next = read_list(lexer, keyword.role, lexer.token_after(keyword.end), edit items)
+  expect next == items.last().map(item => lexer.token_after(item.end))
   shown = items.map(item => {
     range = if item.is_range() { "..{item.last.label}" } else { "" }
     "{item.joint.name} {if item.is_struck { "struck " } else { "" }}{item.first.label}{range}"

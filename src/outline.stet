@@ -4,7 +4,6 @@ import ./lexer { Lexer, Token, Written }
 import ./lists
 import ./context
 import ./packed { Labels, Numbers }
-import ./phrases
 
 // An offset in the rulebook, and the number of its line.
 pub data Place { at: Size, line: Int }
@@ -81,7 +80,7 @@ pub fn read_piece(lexer: Lexer, from: Size, offset: Size) -> Piece {
 const may_indent = List.filled_by(256, byte => byte is ' ' | '\t' | '#' | 0xc2 | 0xe2)
 
 inline fn may_be_marked(lexer: Lexer, start: Size) -> Bool {
-  head = phrases.head_at(lexer.text, start)
+  head = lexer.head_at(start)
   may_indent[u8.wrap(head)] | lexer.wording.line_openings.may_match(head) | (lexer.method is :plain)
 }
 
@@ -196,17 +195,18 @@ pub fn classify(lexer: Lexer, line_start: Size) -> LineKind {
   if keyword.role is not :singular | :abbreviation { return :body }
   token = lexer.token_after(keyword.end)
   if token.role is not :number | :figure | :first { return :body }
-  written = lexer.label_from(token)
+  written = lexer.label_from(token)?.0
   if written is some(heading) and is_set_apart(lexer, heading.end) { return :heading(heading) }
 
   // A title may look like a point, as in "Article 8 A) Des revenus", so points are read last.
-  items = lists.read_list(lexer, :singular, token)
+  var items = List<lists.Item>()
   end = written?.end else token.end
-  verdict = context.read_tail(lexer, :singular, items, end, reads_points: false).verdict
+  next = lists.read_list(lexer, :singular, token, edit items) else lexer.token_after(end)
+  verdict = context.read_tail(lexer, :singular, items, end, next, reads_points: false).verdict
   if verdict is :other { return :body }
   if written is some(heading) and is_title_next(lexer, heading.end) { return :heading(heading) }
   if verdict is not :doubtful(:odd_number) { return :body }
-  if context.read_tail(lexer, :singular, items, end).verdict is :other {
+  if context.read_tail(lexer, :singular, items, end, next).verdict is :other {
     :body
   } else {
     :odd_heading
@@ -214,7 +214,7 @@ pub fn classify(lexer: Lexer, line_start: Size) -> LineKind {
 }
 
 fn is_division(lexer: Lexer, start: Size) -> Bool {
-  head = phrases.head_at(lexer.text, start)
+  head = lexer.head_at(start)
   lexer.wording.divisions.any(division => {
     if not division.may_match(head) { return false }
     name_end = lexer.phrase_end(start, division.spelling) else return false

@@ -133,7 +133,11 @@ pub fn Phrase.slot(self) -> Size { slot_of(head_at(@spelling, 0), first_word_siz
 pub type Prefixes { thirds: List<u32> }  // by the first two bytes, with a bit for each third
   where thirds.size == 1024
 
-pub fn Prefixes.new() -> Prefixes { Prefixes { thirds: List.filled(1024, u32(0)) } }
+pub fn Prefixes.new(spellings: [Text] = []) -> Prefixes {
+  var prefixes = Prefixes { thirds: List.filled(1024, u32(0)) }
+  for spelling in spellings { prefixes.add(spelling) }
+  prefixes
+}
 
 pub fn Prefixes.add(edit self, spelling: [u8]) {
   fixed = fixed_part(spelling).first_items(3).map(byte => Int(byte & 31))

@@ -1,5 +1,6 @@
 // Reads the name of a point inside an article, such as "sous a)", "point 5)", "ii)" or "(b)".
 import ./lexer { Lexer, Token }
+import ./phrases { Prefixes }
 
 pub data Point {
   end: Size,
@@ -9,14 +10,26 @@ pub data Point {
 
 const leads: List<Text> = ["sous", "sous le", "sous-point", "point", "points", "lettre", "lettres"]
 
+const lead_prefixes = Prefixes(leads)
+
 // Returns the point that starts with this token, if one does.
-pub fn point_at(lexer: Lexer, token: Token) -> Point? {
+pub inline fn point_at(lexer: Lexer, token: Token) -> Point? {
+  if lead_prefixes.may_match(lexer.head_at(token.start))
+      and led_point_at(lexer, token) is some(point) {
+    return point
+  }
+
+  may_be_mark = token.role is :open_round | :initials | :ordinary | :unit
+  if may_be_mark { mark_at(lexer, token, has_lead: false) } else { none }
+}
+
+fn led_point_at(lexer: Lexer, token: Token) -> Point? {
   for lead in leads {
     lead_end = lexer.phrase_end(token.start, lead) else continue
     if mark_at(lexer, lexer.token_after(lead_end), has_lead: true) is some(point) { return point }
   }
 
-  mark_at(lexer, token, has_lead: false)
+  none
 }
 
 // Only a lead makes a point of a number, or of one letter with no bracket.

@@ -6,40 +6,77 @@ import ./lists { Item }
 pub data Reference {
   start: Size,  // of the keyword
   keyword_end: Size,
-  end: Size,          // of the last item
-  items: List<Item>,  // empty only if the first number can't be read
+  end: Size,         // of the last item
+  items_from: Size,  // in `Found.items`. It has none only if the first number can't be read.
+  items_to: Size,
   verdict: Verdict,
   is_marked: Bool,      // An earlier revision's marker follows the keyword.
   next_keyword: Size?,  // where one follows in the same phrase
 }
 
-// Returns the references in `from..to`, in order. None of them reaches past `to`.
-pub fn find(whole: Lexer, from: Size, to: Size) -> List<Reference> {
+// References, in order. They share one list of items, so that finding them needn't allocate.
+pub type Found {
+  pub readonly references: List<Reference> = [],
+  pub readonly items: List<Item> = [],
+}
+
+pub fn Found.new() -> Found { Found {} }
+
+pub fn Found.clear(edit self) {
+  @references.clear()
+  @items.clear()
+}
+
+pub inline fn Found.items_of(self, reference: Reference) -> [Item] {
+  @items[reference.items_from..reference.items_to]
+}
+
+// Returns the references in `from..to`. None of them reaches past `to`.
+pub fn find(whole: Lexer, from: Size, to: Size) -> Found {
   require from <= to <= whole.text.size
 
-  lexer = whole.up_to(to)
-  var found = List<Reference>(), done = from, mentions = Mentions(from)
-  for candidate in whole.method.candidates(whole.text, from, to, whole.wording.openings) {
-    if candidate < done { continue }
-    reference = reference_at(lexer, from, candidate, edit mentions) else continue
-    done = reference.end
-    found.push(reference)
-  }
-
-  share_doubts(edit found)
+  var found = Found()
+  candidates = whole.method.candidates(whole.text, from, to, whole.wording.openings)
+  _ = found.add(whole.up_to(to), from, candidates)
   found
 }
 
-fn reference_at(lexer: Lexer, from: Size, start: Size, edit mentions: Mentions) -> Reference? {
+// Adds the references from `from` to the end of the lexer's text. `candidates` may begin sooner and
+// go on further, and the result is how many of them were passed.
+pub fn Found.add(edit self, lexer: Lexer, from: Size, candidates: [Size]) -> Size {
+  first = @references.size
+  var done = from, mentions = Mentions(from), passed: Size = 0
+  while passed < candidates.size and candidates[passed] < lexer.text.size {
+    candidate = candidates[passed]
+    passed += 1
+    if candidate < done { continue }
+    reference = reference_at(lexer, from, candidate, edit mentions, edit @items) else continue
+    done = reference.end
+    @references.push(reference)
+  }
+
+  share_doubts(edit @references[first..])
+  passed
+}
+
+inline fn reference_at(
+  lexer: Lexer,
+  from: Size,
+  start: Size,
+  edit mentions: Mentions,
+  edit all_items: List<Item>,
+) -> Reference? {
   keyword = try keyword_at(lexer, start)
   var token = lexer.token_after(keyword.end)
   is_marked = token.role is :marker
   if is_marked { token = lexer.token_after(token.end) }
 
-  items = lists.read_list(lexer, keyword.role, token)
-  if items.is_empty() and token.role is not :number | :figure { return none }
+  items_from = all_items.size
+  after = lists.read_list(lexer, keyword.role, token, edit all_items)
+  if after is none and token.role is not :number | :figure { return none }
+  items = all_items[items_from..]
   end = items.last()?.end else token.end
-  tail = context.read_tail(lexer, keyword.role, items, end)
+  tail = context.read_tail(lexer, keyword.role, items, end, after else lexer.token_after(end))
 
   is_owner_unknown = tail.recalled is some(noun) and not mentions.recalls_other(lexer, noun)
   verdict: Verdict = if is_owner_unknown {
@@ -56,11 +93,19 @@ fn reference_at(lexer: Lexer, from: Size, start: Size, edit mentions: Mentions) 
     tail.verdict
   }
 
-  next_keyword = tail.next_keyword
-  Reference { start, keyword_end: keyword.end, end, items, verdict, is_marked, next_keyword }
+  Reference {
+    start,
+    keyword_end: keyword.end,
+    end,
+    items_from,
+    items_to: all_items.size,
+    verdict,
+    is_marked,
+    next_keyword: tail.next_keyword,
+  }
 }
 
-fn keyword_at(lexer: Lexer, start: Size) -> Token? {
+inline fn keyword_at(lexer: Lexer, start: Size) -> Token? {
   if lexer.is_letter_before(start) { return none }
   token = lexer.token_at(start)
   if not token.role.is_keyword() { return none }

@@ -3,12 +3,14 @@ import ./wording { Wording }
 
 const french = Wording.french()
 
-fn found_by(method: Method, text: Str, wording: Wording = french) -> List<Reference> {
+fn found_by(method: Method, text: Str, wording: Wording = french) -> Found {
   find(Lexer(text, wording, method), 0, text.size)
 }
 
 fn found_in(text: Str, wording: Wording = french) -> Text {
-  found_by(:masks, text, wording).map(one => "{text[one.start..one.end]}: {one.verdict}").join("; ")
+  found_by(:masks, text, wording).references
+    .map(one => "{text[one.start..one.end]}: {one.verdict}")
+    .join("; ")
 }
 
 expect found_in("L'article 8 bis, les ARTICLES 12 À 15 ; l'art. 3 de la loi.")
@@ -65,7 +67,7 @@ test "a point's bracket ends the phrase if it's the only one to close an open on
 
 test "a reference stops at the end of its stretch" {
   text = "articles 1 et 2 et 3"
-  expect find(Lexer(text, french, :masks), 0, 15).map(one => one.end) == [15]
+  expect find(Lexer(text, french, :masks), 0, 15).references.map(one => one.end) == [15]
 }
 
 const pieces: List<Text> = [
@@ -109,5 +111,6 @@ test "the masks find the same references as a plain scan" (choices: List<u8>, no
   text = "articles {phrase}{noise} art. 3{phrase}".repeat(3)
   found = found_by(:masks, text)
   expect found == found_by(:plain, text)
-  for i in 1..found.size { expect found[i - 1].end <= found[i].start }
+  in_order = found.references
+  for i in 1..in_order.size { expect in_order[i - 1].end <= in_order[i].start }
 }

@@ -2,6 +2,7 @@
 import ./changes { Change, Row, Table }
 import ./labels { Label }
 import ./lexer { Lexer, Written }
+import ./lists
 import ./moves { Move }
 import ./outline
 import ./plan { Plan }
@@ -159,14 +160,15 @@ fn Writer.start_block(edit self, style: Style, old_start: Size?) {
 // Copies a stretch of the old text, with its references rewritten.
 fn Writer.write_prose(edit self, source: Source, known_line: LineCounter, from: Size, to: Size) {
   var done = from, old_lines = known_line
-  for reference in references.find(source.lexer, from, to) {
+  found = references.find(source.lexer, from, to)
+  for reference in found.references {
     if reference.verdict is :other {
       @revision.other_references += 1
       continue
     }
 
     @revision.text.add(source.text[done..reference.start])
-    @write_reference(source, reference, edit old_lines)
+    @write_reference(source, reference, found.items_of(reference), edit old_lines)
     done = reference.end
   }
 
@@ -178,11 +180,12 @@ fn Writer.write_reference(
   edit self,
   source: Source,
   reference: Reference,
+  items: [lists.Item],
   edit old_lines: LineCounter,
 ) {
   @revision.own_references += 1
   start = @revision.text.size
-  flag = rewrite.write(source.text, reference, source.plan, edit @revision.text)
+  flag = rewrite.write(source.text, reference, items, source.plan, edit @revision.text)
   before = source.text[reference.start..reference.end]
   after = @revision.text[start..]
   if flag is none and before == after { return }

@@ -29,10 +29,16 @@ pub fn Flag.note(self) -> Text {
 
 // Appends what replaces the reference, from its keyword to its last item. If any part can't be
 // resolved, no number is changed, and a marker keeps later revisions from trusting them.
-pub fn write(text: Str, reference: Reference, plan: Plan, edit output: Text) -> Flag? {
+pub fn write(
+  text: Str,
+  reference: Reference,
+  items: [Item],
+  plan: Plan,
+  edit output: Text,
+) -> Flag? {
   output.add(text[reference.start..reference.keyword_end])
   list_start = output.size
-  flag = write_list(text, reference, plan, edit output) catch Flag(problem) {
+  flag = write_list(text, reference, items, plan, edit output) catch Flag(problem) {
     output.truncate(list_start)
     if not reference.is_marked { output.add(" {wording.marker}") }
     output.add(text[reference.keyword_end..reference.end])
@@ -42,11 +48,17 @@ pub fn write(text: Str, reference: Reference, plan: Plan, edit output: Text) -> 
   flag
 }
 
-fn write_list(text: Str, reference: Reference, plan: Plan, edit output: Text) -> Flag? {
+fn write_list(
+  text: Str,
+  reference: Reference,
+  items: [Item],
+  plan: Plan,
+  edit output: Text,
+) -> Flag? {
   if reference.verdict is :doubtful(doubt) { fail Flag.doubtful(doubt) }
-  space = space_before(text, reference.items[0].start)
+  space = space_before(text, items[0].start)
   var flag: Flag? = none, done = reference.keyword_end
-  for index, item in reference.items {
+  for index, item in items {
     joint = text[done..item.start]
     done = item.end
     if item.is_struck {
@@ -72,7 +84,7 @@ fn write_list(text: Str, reference: Reference, plan: Plan, edit output: Text) ->
 
     if not followed.removed.is_empty() { flag = :removed }
     parts = parts_of(followed, plan, space)
-    next = reference.items.get(index + 1)?.joint
+    next = items.get(index + 1)?.joint
 
     // "5 et 12 à 15" becomes "5, 12, 13 et 20", with only its last "et".
     output.add(if item.joint is :also and next is none and parts.size > 1 { ", " } else { joint })

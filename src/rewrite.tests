@@ -9,10 +9,13 @@ fn revised(text: Str, moves_text: Str) -> Text {
   old_labels =
     (List.filled_by(20, i => Label { number: i + 1 }) + [Label { number: 8, rank: 1 }]).sorted()
   plan = Plan(Labels(old_labels), moves.parse(moves_text)) catch e { return e.reason }
-  [reference] =
-    references.find(Lexer(text, french, :masks), 0, text.size) else return "not one reference"
+  found = references.find(Lexer(text, french, :masks), 0, text.size)
+  [reference] = found.references else return "not one reference"
   var output = ""
-  if write(text, reference, plan, edit output) is some(flag) { output.add(" ! {flag.note()}") }
+  if write(text, reference, found.items, plan, edit output) is some(flag) {
+    output.add(" ! {flag.note()}")
+  }
+
   output
 }
 
