@@ -3,6 +3,7 @@
 import ./lexer { Lexer, Token }
 import ./lists { Item }
 import ./points { Point }
+import ./sentences { citation_bytes, ends_sentence, follows_name, gap_start }
 import ./wording { Role }
 
 pub table Doubt | reason: Str {
@@ -216,14 +217,11 @@ fn Walk.verdict(self) -> Verdict {
   if @doubt is some(doubt) { :doubtful(doubt) } else { :own }
 }
 
-// How far back a citation such as "loi n° 2020-1721 du 29 décembre 2020, art. 12" may start.
-const citation_bytes = 120
-
 // Looks before the keyword at `start`, for "son article", "ancien article" or "code civil
 // (article". What stands before `from` is in another article or title.
 pub fn doubt_before(lexer: Lexer, from: Size, start: Size) -> Doubt? {
   end = gap_start(lexer.text, start)
-  if is_bare(lexer, end) and follows_name(lexer, from, end) { return :unclear_owner }
+  if is_bare(lexer, end) and follows_name(lexer, from, end, start) { return :unclear_owner }
 
   word = word_start(lexer, end) else return none
   match lexer.token_at(word).role {
@@ -260,69 +258,6 @@ fn word_start(lexer: Lexer, end: Size) -> Size? {
   }
 
   if at < end { at } else { none }
-}
-
-fn gap_start(text: [u8], end: Size) -> Size {
-  var at = end
-  loop {
-    match text[..at] {
-      [.., ' ' | '\t' | '\r' | '\n'] => at -= 1
-      [.., 0xc2, 0xa0] => at -= 2
-      [.., 0xe2, 0x80, 0xaf | 0x89] => at -= 3
-      else => return at
-    }
-  }
-}
-
-// Whether the sentence that goes on after `end` has named another document, near enough to count.
-fn follows_name(lexer: Lexer, from: Size, end: Size) -> Bool {
-  first = max(end - citation_bytes, from)
-
-  // The limit may cut "présent code" in two, so a name is confirmed by reading from further back.
-  names_document(lexer, first, first, end)
-    and (first == from or names_document(lexer, max(first - citation_bytes, from), first, end))
-}
-
-// Reads from `from`, and counts the names that start in `first..end`.
-fn names_document(lexer: Lexer, from: Size, first: Size, end: Size) -> Bool {
-  var is_named = false, previous = Role.stop, token = lexer.token_after(from)
-  while token.start < end {
-    if token.role is :document
-        and token.start >= first
-        and previous is not :own
-        and not lexer.is_letter_before(token.start) {
-      is_named = true
-    } else if is_named and ends_sentence(lexer, token) {
-      is_named = false
-    }
-
-    previous = token.role
-    token = lexer.token_after(token.end)
-  }
-
-  is_named and not ends_sentence(lexer, token)
-}
-
-fn ends_sentence(lexer: Lexer, token: Token) -> Bool {
-  match lexer.text[token.start..token.end] {
-    [] | ['?' | '!'] => true
-    ['\r' | '\n'] => lexer.text[..gap_start(lexer.text, token.start)] is not [.., ',' | ':']
-    ['.'] => is_full_stop(lexer, token.end)
-    else => false
-  }
-}
-
-// Whether the period that ends at `end` is the last of its line or comes before a capital, unlike
-// those of "v. art. 12", "p. 5", "rur., Livre II" and "J.O".
-fn is_full_stop(lexer: Lexer, end: Size) -> Bool {
-  var at = end
-  while lexer.text[at..] is not [] | ['\n', ..] {
-    if lexer.text[at..] is ['A'..='Z', ..] | [0xc3, 0x80..=0x9e, ..] { return at > end }
-    if lexer.is_letter_at(at) or lexer.text[at] is '0'..='9' | ',' | ';' | ':' { return false }
-    at += 1
-  }
-
-  true
 }
 
 // The kinds of document, such as "code", whose latest mention in an article was of another one.

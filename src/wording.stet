@@ -63,7 +63,9 @@ pub type Wording {
   slots: List<List<Phrase>>,  // the same phrases, by a hash of their first words
   pub readonly openings: List<Opening> = [],  // of the keywords
   pub readonly divisions: List<Phrase> = [],
-  pub readonly line_openings: Prefixes = Prefixes(),  // of the keywords and the divisions
+  pub readonly line_openings: Prefixes = Prefixes(),   // of the keywords and the divisions
+  pub readonly name_openings: Prefixes = Prefixes(),   // of other documents' names
+  pub readonly inner_openings: Prefixes = Prefixes(),  // of the words that don't start a phrase
 }
 
 pub data BadWording { line: Int, reason: Text }
@@ -135,6 +137,14 @@ fn Wording.add(edit self, role_name: Str, phrase: Str) -> Text? {
 }
 
 fn Wording.put(edit self, phrase: Phrase) {
+  spelling = phrase.spelling
+  if phrase.role is :document { @name_openings.add(spelling) }
+  for at in 1..spelling.size {
+    if spelling[at].is_letter() and not spelling[at - 1].is_letter() {
+      @inner_openings.add(spelling[at..])
+    }
+  }
+
   put_in(edit @buckets[bucket_of(phrase.spelling[0])], phrase)
   put_in(edit @slots[phrase.slot()], phrase)
 }
