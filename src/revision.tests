@@ -1,4 +1,8 @@
+import sim
+import ./moves { BadMove }
 import ./outline { BadRulebook }
+import ./plain_revision
+import ./samples
 
 const french = Wording.french()
 
@@ -129,4 +133,37 @@ test "any wording is safe to revise, and both scans agree on it" (choices: List<
   checked = revised(rulebook, "").text
   expect checked.replace(" [à vérifier]", "") == rulebook.replace(" [à vérifier]", "")
   expect revised(checked, "").text == checked
+}
+
+fn check_against_plain(rulebook: Str, moves_text: Str, words: Wording) {
+  trace((rulebook, moves_text))
+  all_moves = moves.parse(moves_text)
+  plain = plain_revision.revise(rulebook, all_moves, words) catch _ {
+    expect revise(rulebook, all_moves, words, :masks) fails _
+    return
+  }
+
+  fast = revise(rulebook, all_moves, words, :masks)
+  expect fast.text == plain.text
+  expect fast.changes.text == plain.changes.text
+  expect (fast.changes.rewritten, fast.changes.flagged, fast.own_references, fast.other_references)
+    == (
+      plain.changes.rewritten,
+      plain.changes.flagged,
+      plain.own_references,
+      plain.other_references,
+    )
+}
+
+test "a generated revision is the same as the plain one" (size: u8) {
+  count = 1 + size % 16
+  rulebook = samples.any_rulebook(count, prose_words: Sim.below(10))
+  check_against_plain(rulebook, samples.any_moves(count), samples.any_wording())
+}
+
+const example_rulebook: [u8] = embed "../example/rulebook.txt"
+const example_moves: [u8] = embed "../example/moves.txt"
+
+test "the example's revision is the same as the plain one" {
+  check_against_plain(example_rulebook.utf8_lossy(), example_moves.utf8_lossy(), french)
 }

@@ -1,5 +1,6 @@
 // Wordings and texts for the tests that compare fast code with its plain version.
 import sim
+import ./labels
 import ./wording { Wording }
 
 pub const french = Wording.french()
@@ -88,4 +89,25 @@ fn any_sentence(article_count: Int, prose_words: Int) -> Text {
 
 fn any_space() -> Text {
   sim.one_of([" ", " ", " ", "\u{a0}", "\u{202f}", "\n", "\t"])
+}
+
+// Moves of every kind for articles 1 to `count`, singly and in blocks. They seldom clash.
+pub fn any_moves(count: Int) -> Text {
+  var text = "", first = 1, shift = 0
+  while first <= count {
+    last = min(first + Sim.below(2) * Sim.below(4), count)
+    match Sim.below(8) {
+      0 => text.add("remove {first}..{last}\n")
+      1 => text.add("move {first}..{last} to {sim.one_of([100, 1 << 40]) * (count + 1 - first)}\n")
+      2 if first == last =>
+        text.add("move {first} to {Sim.below(count)} {labels.suffixes[first]}\n")
+      else => if shift > 0 { text.add("renumber {first}..{last} to {first + shift}\n") }
+    }
+
+    if Sim.below(5) == 0 { text.add("insert {first - 1 + shift} vicies\n") }
+    if Sim.below(6) == 0 { shift += 1 }
+    first = last + 1
+  }
+
+  text
 }
