@@ -2,8 +2,8 @@
 // text and table under moves of every kind. Another document's numbers must never change, and ours
 // must follow their articles.
 import sim
+import ./in_memory
 import ./moves
-import ./revision
 import ./search { Method }
 import ./wording { Wording }
 
@@ -36,7 +36,7 @@ fn check(sentence: Sentence, change: Edit, method: Method) {
   prose = "{before}{keyword} 12{after}"
   trace(prose)
   all_moves = moves.parse(change.moves)
-  revised = revision.revise(book_with(prose), all_moves, words, method)
+  revised = in_memory.revise(book_with(prose), all_moves, words, method)
   (label, note): (Str, Str) = match owner {
     :ours => (change.label, if change is :remove { "it names a removed article" } else { "" })
     :theirs => ("12", "")
@@ -44,7 +44,7 @@ fn check(sentence: Sentence, change: Edit, method: Method) {
   }
 
   // The rest of the text is as it would be if the sentence had no reference.
-  rest = revision.revise(book_with("PROSE"), all_moves, words, method).text
+  rest = in_memory.revise(book_with("PROSE"), all_moves, words, method).text
   expect revised.text == rest.replace("PROSE", "{before}{keyword} {label}{after}")
 
   line = 2 + before.count("\n")

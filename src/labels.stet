@@ -28,6 +28,15 @@ pub fn Label.write(self, space: Str, edit output: Text) {
   }
 }
 
+pub inline fn Label.write_bytes(self, space: [u8], edit output: List<u8>) {
+  output.extend_number(@number, 10)
+  if @number == 1 { output.extend("er") }
+  if @rank > 0 {
+    output.extend(space)
+    output.extend(suffixes[@rank])
+  }
+}
+
 Label is Shown {
   fn text(self) -> Text {
     var text = ""

@@ -2,6 +2,7 @@
 import cli
 import io
 import system
+import ./changes
 import ./moves { BadMove }
 import ./outline { BadRulebook }
 import ./revision { Revision }
@@ -45,13 +46,13 @@ fn run(options: Options) -> u8 {
     fail Failure { exit_code: exit_output_lost, message: e.unquoted() }
   }
 
-  io.write_stdout(revised.changes.text) catch e {
+  io.write_stdout(concat([changes.header, revised.rows.text(0)])) catch e {
     message = "the text was saved, but the table is incomplete: {e.unquoted()}"
     fail Failure { exit_code: exit_output_lost, message }
   }
 
   io.print_error(summary(revised))
-  if revised.changes.flagged > 0 { exit_flagged } else { 0 }
+  if revised.tally.flagged > 0 { exit_flagged } else { 0 }
 }
 
 fn revise_files(options: Options) -> Revision {
@@ -86,7 +87,7 @@ fn read_input(file: cli.File, out: cli.File) -> Text {
 }
 
 fn summary(revised: Revision) -> Text {
-  found = revised.own_references.with_noun("reference", "references")
-  counts = "{revised.changes.rewritten} rewritten, {revised.changes.flagged} flagged"
-  "{found}: {counts}; skipped {revised.other_references} to other documents"
+  found = revised.tally.own.with_noun("reference", "references")
+  counts = "{revised.tally.rewritten} rewritten, {revised.tally.flagged} flagged"
+  "{found}: {counts}; skipped {revised.tally.others} to other documents"
 }

@@ -2,8 +2,8 @@
 // own, written from the rules. Each article carries a name that never changes, so the reader can
 // tell which articles a reference means, whatever their numbers are.
 import sim
+import ./in_memory
 import ./moves
-import ./revision
 import ./wording { Wording }
 
 const french = Wording.french()
@@ -128,7 +128,7 @@ fn check_revision(text: Str) -> Text {
   before = articles_in(text)
   (moves_text, expected) = any_moves(before)
   trace((text, moves_text))
-  revised = revision.revise(text, moves.parse(moves_text), french, :masks)
+  revised = in_memory.revise(text, moves.parse(moves_text), french, :masks)
   after = articles_in(revised.text)
   expect after.map(one => (one.label, one.name)) == expected
   expect titles_in(revised.text) == titles_in(text)

@@ -1,5 +1,5 @@
 // Revises a whole rulebook: puts its articles in their new order, and rewrites its references.
-import ./changes { Change, Row, Table }
+import ./changes { Change, Lines, Rows }
 import ./labels { Label }
 import ./lexer { Lexer, Written }
 import ./lists
@@ -11,11 +11,14 @@ import ./search { Method }
 import ./wording { Wording }
 import ./rewrite
 
-pub data Revision {
-  text: Text = "",
-  changes: Table = Table(),
-  own_references: Int = 0,  // including doubtful ones
-  other_references: Int = 0,
+pub data Revision { text: List<u8> = [], rows: Rows = Rows(), tally: Tally = Tally {} }
+
+// Counts of references.
+pub data Tally {
+  own: Int = 0,  // including doubtful ones
+  rewritten: Int = 0,
+  flagged: Int = 0,
+  others: Int = 0,
 }
 
 pub fn revise(rulebook: Str, all_moves: [Move], wording: Wording, method: Method) -> Revision {
@@ -45,13 +48,8 @@ pub fn revise(rulebook: Str, all_moves: [Move], wording: Wording, method: Method
         writer.write_arrivals(source, Int(position) + 1)
       }
     } else {
-      before = "article {article.heading.label}"
-      writer.revision.changes.add(Row {
-        old_line: article.line,
-        new_line: none,
-        change: :removed,
-        before,
-      })
+      (lines, label) = (Lines { old_line: article.line, new_line: 0 }, article.heading.label)
+      writer.revision.rows.add_article(:removed, lines, label, label)
     }
 
     next_start = articles.get(at + 1)?.start else rulebook.size
@@ -117,44 +115,38 @@ fn Writer.write_arrivals(edit self, source: Source, from: Size) {
 fn Writer.write_new_heading(edit self, source: Source, label: Label) {
   style = source.style
   @start_block(style, none)
-  new_line = @new_line()
-  @revision.changes.add(Row {
-    old_line: none,
-    new_line,
-    change: :inserted,
-    after: "article {label}",
-  })
-
-  @revision.text.add(style.heading_start)
-  label.write(
-    rewrite.space_before(style.heading_start, style.heading_start.size),
-    edit @revision.text,
-  )
-  @revision.text.add(style.line_break)
+  @revision.rows.add_article(:inserted, Lines { old_line: 0, new_line: @new_line() }, label, label)
+  @revision.text.extend(style.heading_start)
+  space = rewrite.space_before(style.heading_start, style.heading_start.size)
+  label.write_bytes(space, edit @revision.text)
+  @revision.text.extend(style.line_break)
   @copied_to = none
 }
 
 fn Writer.write_article(edit self, source: Source, article: Article, label: Label, change: Change) {
   heading = article.heading
   @start_block(source.style, article.start)
-  if label != heading.label {
-    (before, after) = ("article {heading.label}", "article {label}")
-    new_line = @new_line()
-    @revision.changes.add(Row { old_line: article.line, new_line, change, before, after })
+  lines = Lines { old_line: article.line, new_line: @new_line() }
+  @revision.text.extend(source.text[article.start..heading.start])
+  if label == heading.label {
+    @revision.text.extend(source.text[heading.start..heading.end])
+  } else {
+    @revision.rows.add_article(change, lines, heading.label, label)
+    label.write_bytes(rewrite.space_before(source.text, heading.start), edit @revision.text)
   }
 
-  @revision.text.add(source.text[article.start..heading.start])
-  space = rewrite.space_before(source.text, heading.start)
-  rewrite.write_label(source.text, heading, label, space, edit @revision.text)
   @write_prose(source, lines_from(article), heading.end, article.end)
 }
 
 // A block that has a new neighbor above starts on a line of its own, spaced as the others are.
 fn Writer.start_block(edit self, style: Style, old_start: Size?) {
   edit text = @revision.text
-  if (old_start is not none and old_start == @copied_to) or text is "" | "\u{feff}" { return }
-  if not text.ends_with("\n") { text.add(style.line_break) }
-  if style.blank_line is some(blank) and not text.ends_with(blank) { text.add(style.line_break) }
+  if (old_start is not none and old_start == @copied_to) or text is [] | [0xef, 0xbb, 0xbf] {
+    return
+  }
+
+  if not text.ends_with("\n") { text.extend(style.line_break) }
+  if style.blank_line is some(blank) and not text.ends_with(blank) { text.extend(style.line_break) }
 }
 
 // Copies a stretch of the old text, with its references rewritten.
@@ -163,16 +155,16 @@ fn Writer.write_prose(edit self, source: Source, known_line: LineCounter, from: 
   found = references.find(source.lexer, from, to)
   for reference in found.references {
     if reference.verdict is :other {
-      @revision.other_references += 1
+      @revision.tally.others += 1
       continue
     }
 
-    @revision.text.add(source.text[done..reference.start])
+    @revision.text.extend(source.text[done..reference.start])
     @write_reference(source, reference, found.items_of(reference), edit old_lines)
     done = reference.end
   }
 
-  @revision.text.add(source.text[done..to])
+  @revision.text.extend(source.text[done..to])
   @copied_to = to
 }
 
@@ -183,22 +175,28 @@ fn Writer.write_reference(
   items: [lists.Item],
   edit old_lines: LineCounter,
 ) {
-  @revision.own_references += 1
+  @revision.tally.own += 1
   start = @revision.text.size
+  @revision.text.extend(source.text[reference.start..reference.keyword_end])
   flag = rewrite.write(source.text, reference, items, source.plan, edit @revision.text)
-  before = source.text[reference.start..reference.end]
+  before = source.text.bytes[reference.start..reference.end]
   after = @revision.text[start..]
   if flag is none and before == after { return }
 
-  note = flag?.note() else ""
-  @revision.changes.add(Row {
+  if flag is none { @revision.tally.rewritten += 1 } else { @revision.tally.flagged += 1 }
+  lines = Lines {
     old_line: old_lines.line_at(source.text, reference.start),
     new_line: @new_lines.line_at(@revision.text, start),
-    change: if flag is none { :rewritten } else { :flagged },
-    before,
-    after,
-    note,
-  })
+  }
+
+  @revision.rows.add_reference(lines, on_one_line(before), on_one_line(after), flag)
+}
+
+const separators = ascii_set("\t\r\n")
+
+fn on_one_line(cell: [u8]) -> List<u8> {
+  if cell.find_in(separators) is none { return copy cell }
+  cell.utf8_lossy().words().list().join(" ").into_bytes()
 }
 
 fn Writer.new_line(edit self) -> Int { @new_lines.line_at(@revision.text, @revision.text.size) }

@@ -1,4 +1,5 @@
 import sim
+import ./in_memory
 import ./moves { BadMove }
 import ./outline { BadRulebook }
 import ./plain_revision
@@ -6,8 +7,8 @@ import ./samples
 
 const french = Wording.french()
 
-fn revised(rulebook: Str, moves_text: Str) -> Revision {
-  revise(rulebook, moves.parse(moves_text), french, :masks)
+fn revised(rulebook: Str, moves_text: Str) -> plain_revision.Revision {
+  in_memory.revise(rulebook, moves.parse(moves_text), french, :masks)
 }
 
 const chapters = """
@@ -125,8 +126,8 @@ test "any wording is safe to revise, and both scans agree on it" (choices: List<
   prose = choices.map(choice => scraps[Int(choice) % scraps.size]).join("")
   rulebook = "Article 1\narticles {prose}\nArticle 2\n{prose}{noise}\nArticle 3\nart. 2{prose}"
   all_moves = moves.parse("move 1 to 4\nremove 2\ninsert 1 bis")
-  fast = revise(rulebook, all_moves, french, :masks) catch BadRulebook(_) { return }
-  plain = revise(rulebook, all_moves, french, :plain)
+  fast = in_memory.revise(rulebook, all_moves, french, :masks) catch BadRulebook(_) { return }
+  plain = in_memory.revise(rulebook, all_moves, french, :plain)
   expect (fast.text, fast.changes.text) == (plain.text, plain.changes.text)
 
   // With no moves, all that may change is that markers are added, and only once.
@@ -136,14 +137,13 @@ test "any wording is safe to revise, and both scans agree on it" (choices: List<
 }
 
 fn check_against_plain(rulebook: Str, moves_text: Str, words: Wording) {
-  trace((rulebook, moves_text))
   all_moves = moves.parse(moves_text)
   plain = plain_revision.revise(rulebook, all_moves, words) catch _ {
-    expect revise(rulebook, all_moves, words, :masks) fails _
+    expect in_memory.revise(rulebook, all_moves, words, :masks) fails _
     return
   }
 
-  fast = revise(rulebook, all_moves, words, :masks)
+  fast = in_memory.revise(rulebook, all_moves, words, :masks)
   expect fast.text == plain.text
   expect fast.changes.text == plain.changes.text
   expect (fast.changes.rewritten, fast.changes.flagged, fast.own_references, fast.other_references)
@@ -158,7 +158,9 @@ fn check_against_plain(rulebook: Str, moves_text: Str, words: Wording) {
 test "a generated revision is the same as the plain one" (size: u8) {
   count = 1 + size % 16
   rulebook = samples.any_rulebook(count, prose_words: Sim.below(10))
-  check_against_plain(rulebook, samples.any_moves(count), samples.any_wording())
+  moves_text = samples.any_moves(count)
+  trace((rulebook, moves_text))
+  check_against_plain(rulebook, moves_text, samples.any_wording())
 }
 
 const example_rulebook: [u8] = embed "../example/rulebook.txt"

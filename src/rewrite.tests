@@ -11,12 +11,12 @@ fn revised(text: Str, moves_text: Str) -> Text {
   plan = Plan(Labels(old_labels), moves.parse(moves_text)) catch e { return e.reason }
   found = references.find(Lexer(text, french, :masks), 0, text.size)
   [reference] = found.references else return "not one reference"
-  var output = ""
+  var output = copy text.bytes[..reference.keyword_end]
   if write(text, reference, found.items, plan, edit output) is some(flag) {
-    output.add(" ! {flag.note()}")
+    output.extend(" ! {flag.note()}")
   }
 
-  output
+  output.into_text_lossy()
 }
 
 expect revised("article 12", "move 12 to 8 ter") == "article 8 ter"
