@@ -25,7 +25,8 @@ const stem = "article"
 
 pub fn Rows.new() -> Rows { Rows {} }
 
-pub fn Rows.is_empty(self) -> Bool { @bytes.is_empty() }
+// Gives back the room for more rows.
+pub fn Rows.shrink(edit self) { @bytes = copy @bytes[..] }
 
 pub fn Rows.add_article(edit self, change: Change, lines: Lines, before: Label, after: Label) {
   @start_row(u8(Int(change)), lines)

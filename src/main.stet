@@ -2,10 +2,9 @@
 import cli
 import io
 import system
-import ./changes
 import ./moves { BadMove }
 import ./outline { BadRulebook }
-import ./revision { Revision }
+import ./pipeline { Revision }
 import ./search { Method }
 import ./wording { Wording }
 
@@ -46,7 +45,7 @@ fn run(options: Options) -> u8 {
     fail Failure { exit_code: exit_output_lost, message: e.unquoted() }
   }
 
-  io.write_stdout(concat([changes.header, revised.rows.text(0)])) catch e {
+  io.write_stdout(revised.table_text()) catch e {
     message = "the text was saved, but the table is incomplete: {e.unquoted()}"
     fail Failure { exit_code: exit_output_lost, message }
   }
@@ -67,7 +66,13 @@ fn revise_with(words: Wording, options: Options) -> Revision {
   moves_text = read_input(options.moves, options.out)
   rulebook = read_input(options.rulebook, options.out)
   method: Method = if options.plain { :plain } else { :masks }
-  revision.revise(rulebook, moves.parse(moves_text), words, method) catch e {
+  pipeline.revise(
+    rulebook,
+    moves.parse(moves_text),
+    words,
+    method,
+    pipeline.usual_batch_bytes,
+  ) catch e {
     fail refusal(match e {
       BadMove(bad) => "{options.moves.path()}: line {bad.line}: {bad.reason}"
       BadRulebook(bad) => "{options.rulebook.path()}: {bad}"

@@ -1,17 +1,33 @@
-// Revises a whole rulebook: puts its articles in their new order, and rewrites its references.
+// Writes a batch of the revised text: its articles in their new order, with their references
+// rewritten. Batches don't depend on each other, and a Seam joins what they give.
 import ./changes { Change, Lines, Rows }
-import ./labels { Label }
-import ./lexer { Lexer, Written }
-import ./lists
-import ./moves { Move }
-import ./outline
+import ./layout { Stretch }
+import ./lexer { Lexer }
+import ./outline { Outline, Place }
 import ./plan { Plan }
-import ./references { Reference }
+import ./references { Found, Reference }
+import ./rewrite { Copier }
 import ./search { Method }
+import ./sentences { citation_bytes }
 import ./wording { Wording }
-import ./rewrite
 
-pub data Revision { text: List<u8> = [], rows: Rows = Rows(), tally: Tally = Tally {} }
+// All that's known of a rulebook before its text is revised.
+pub data Book { outline: Outline, plan: Plan, style: Style, wording: read Wording, method: Method }
+
+// How the rulebook is laid out, so that what's added to it can match.
+pub data Style { heading_start: List<u8>, line_break: Text, is_spaced: Bool }
+
+// `read_bytes` returns the rulebook's bytes between two offsets, here and below.
+pub fn style_of<E>(outline: Outline, read_bytes: fn(Size, Size) -> List<u8> fails E) -> Style {
+  first = outline.article(0)
+  last_start = outline.place(outline.count() - 1).at
+  line_break = if outline.has_crlf { "\r\n" } else { "\n" }
+  Style {
+    heading_start: read_bytes(first.start.at, first.heading_start),
+    line_break,
+    is_spaced: read_bytes(max(last_start - 4, 0), last_start).ends_with(line_break.repeat(2)),
+  }
+}
 
 // Counts of references.
 pub data Tally {
@@ -21,182 +37,291 @@ pub data Tally {
   others: Int = 0,
 }
 
-pub fn revise(rulebook: Str, all_moves: [Move], wording: Wording, method: Method) -> Revision {
-  lexer = Lexer(rulebook, wording, method)
-  var joiner = outline.Joiner()
-  joiner.add(outline.read_piece(lexer, 0, 0))
-  (joined, old_labels) = joiner.finish()
-  plan = Plan(old_labels, all_moves)
-  articles = List.filled_by(joined.count(), at => {
-    one = joined.article(at)
-    heading = Written { label: plan.old_label(at), start: one.heading_start, end: one.heading_end }
-    Article { line: one.start.line, start: one.start.at, heading, end: one.end.at }
+// What a batch gives. Its new lines count from 1.
+pub type Part {
+  pub text: List<u8> = [],
+  pub rows: Rows = Rows(),
+  tally: Tally = Tally {},
+  line: Int = 1,  // where the text has got to
+  // where the first block started in the old text, unless it's a new one
+  copied_from: Size? = none,
+  copied_to: Size? = none,  // where the last block ended, likewise
+}
+
+pub fn write_batch<E>(
+  book: Book,
+  batch: [Stretch],
+  read_bytes: fn(Size, Size) -> List<u8> fails E,
+) -> Part {
+  var part = Part {}, found = Found()
+  old_size = batch.sum(stretch => extent_of(book, stretch).size())
+  part.text.reserve_exact(old_size + old_size / 16)
+  for stretch in batch {
+    if stretch.kind is :inserted {
+      for position in stretch.first..stretch.end { part.write_new_heading(book, position) }
+    } else {
+      extent = extent_of(book, stretch)
+      part.write_stretch(
+        book,
+        stretch,
+        extent,
+        read_bytes(extent.read_from, extent.read_to),
+        edit found,
+      )
+    }
+  }
+
+  part.rows.shrink()
+  part
+}
+
+// A stretch is `from..to` in the old text, and the grammar may look at `read_from..read_to`.
+data Extent { from: Size, to: Size, read_from: Size, read_to: Size }
+
+fn Extent.size(self) -> Size { @to - @from }
+
+fn extent_of(book: Book, stretch: Stretch) -> Extent {
+  outline = book.outline
+  (from, to): (Size, Size) = match stretch.kind {
+    :preamble => (0, outline.place(0).at)
+    :in_place => (end_above(outline, stretch.first).at, end_above(outline, stretch.end).at)
+    :moved => (outline.place(stretch.first).at, end_above(outline, stretch.end).at)
+    :inserted => (0, 0)
+  }
+
+  // A keyword at the start of a title looks back for a word, over any number of blank lines.
+  has_title = stretch.kind is :in_place and from < outline.place(stretch.first).at
+  context_from = if has_title { outline.place(stretch.first - 1).at } else { from }
+  Extent {
+    from,
+    to,
+    read_from: max(context_from - citation_bytes, 0),
+    read_to: min(to + mask_margin, outline.place(outline.count()).at),
+  }
+}
+
+// With this much more to read, the masks can be used up to the end of a stretch.
+const mask_margin = 66
+
+// Where the contents of the positions before `at` end, and so where any title at `at` starts.
+inline fn end_above(outline: Outline, at: Size) -> Place {
+  if at == 0 or at > outline.count() {
+    outline.place(min(at, outline.count()))
+  } else {
+    outline.article(at - 1).end
+  }
+}
+
+// Some lines of the old text that go together. Its references are after `prose_from`.
+data Block { kind: BlockKind, start: Place, prose_from: Size, end: Place }
+
+type BlockKind = title | article(at: Size, heading_start: Size) | removed(at: Size)
+
+inline fn each_block(book: Book, stretch: Stretch, visit: fn(Block)) {
+  outline = book.outline
+  var above = if stretch.kind is :preamble {
+    Place { at: 0, line: 1 }
+  } else {
+    end_above(outline, stretch.first)
+  }
+
+  for at in stretch.first..stretch.end {
+    start = outline.place(at)
+    if stretch.kind is not :moved and above.at < start.at {
+      visit(Block { kind: :title, start: above, prose_from: above.at, end: start })
+    }
+
+    if stretch.kind is :preamble or at == outline.count() { return }
+    article = outline.article(at)
+    above = article.end
+    kind: BlockKind = match book.plan.fates[at] {
+      :removed => :removed(at)
+      :moves if stretch.kind is :in_place => continue
+      :moves | :stays => :article(at, article.heading_start)
+    }
+
+    visit(Block { kind, start, prose_from: article.heading_end, end: article.end })
+  }
+}
+
+// `text` is what was read for the stretch.
+fn Part.write_stretch(
+  edit self,
+  book: Book,
+  stretch: Stretch,
+  extent: Extent,
+  text: [u8],
+  edit found: Found,
+) {
+  offset = extent.read_from
+  lexer = Lexer(text, book.wording, book.method)
+  candidates =
+    book.method.candidates(text, extent.from - offset, extent.to - offset, book.wording.openings)
+  var passed: Size = 0
+  found.clear()
+  each_block(book, stretch, block => {
+    if block.kind is :removed(_) { return }
+    passed += found.add(
+      lexer.up_to(block.end.at - offset),
+      block.prose_from - offset,
+      candidates[passed..],
+    )
   })
 
-  source = Source { text: rulebook, lexer, articles, plan, style: style_of(rulebook, articles) }
-
-  // The articles that stay, and the titles between them, keep their places. Each of the others
-  // goes straight after the article that now comes before it.
-  var writer = Writer {}
-  writer.revision.text.reserve(rulebook.size)
-  writer.write_prose(source, LineCounter {}, 0, articles[0].start)
-  writer.write_arrivals(source, 0)
-  for at, article in articles {
-    if plan.concordance.new_of[at] is some(position) {
-      if plan.fates[at] is :stays {
-        writer.write_article(source, article, plan.new_labels.at(position), :renumbered)
-        writer.write_arrivals(source, Int(position) + 1)
-      }
-    } else {
-      (lines, label) = (Lines { old_line: article.line, new_line: 0 }, article.heading.label)
-      writer.revision.rows.add_article(:removed, lines, label, label)
-    }
-
-    next_start = articles.get(at + 1)?.start else rulebook.size
-    if article.end < next_start {
-      writer.start_block(source.style, article.end)
-      writer.write_prose(source, lines_from(article), article.end, next_start)
-    }
-  }
-
-  take writer.revision
-}
-
-data Article { line: Int, start: Size, heading: Written, end: Size }
-
-data Source { text: Str, lexer: Lexer, articles: [Article], plan: read Plan, style: Style }
-
-// How the rulebook is laid out, so that what's added to it can match.
-data Style { heading_start: Str, line_break: Str, blank_line: Text? }
-
-fn style_of(text: Str, articles: [Article]) -> Style {
-  first = articles[0]
-  line_break = if text.cut('\n').0.ends_with("\r") { "\r\n" } else { "\n" }
-  blank_line = line_break.repeat(2)
-  is_spaced = text[..articles[articles.size - 1].start].ends_with(blank_line)
-  Style {
-    heading_start: text[first.start..first.heading.start],
-    line_break,
-    blank_line: if is_spaced { blank_line } else { none },
-  }
-}
-
-// Gives the line numbers of rising positions in a text.
-type LineCounter { at: Size = 0, line: Int = 1 }
-
-fn lines_from(article: Article) -> LineCounter {
-  LineCounter { at: article.start, line: article.line }
-}
-
-fn LineCounter.line_at(edit self, text: [u8], at: Size) -> Int {
-  @line += text[@at..at].count(byte => byte == '\n')
-  @at = at
-  @line
+  var writer = Writer { copier: Copier(text), offset, found }
+  each_block(book, stretch, block => writer.write_block(book, block, edit self))
+  writer.copier.flush(edit @text)
 }
 
 type Writer {
-  revision: Revision = Revision {},
-  new_lines: LineCounter = LineCounter {},
-  copied_to: Size? = none,  // where the last block ended in the old text, unless it was a new one
+  copier: Copier,
+  offset: Size,  // of the copier's text in the rulebook
+  found: read Found,
+  next_reference: Size = 0,
 }
 
-// Writes the moved and inserted articles from a new position on, up to the next one that stays.
-fn Writer.write_arrivals(edit self, source: Source, from: Size) {
-  for position in from..source.plan.new_labels.size() {
-    label = source.plan.new_labels.at(position)
-    match source.plan.concordance.old_of[position] {
-      some(at) if source.plan.fates[at] is :stays => return
-      some(at) => @write_article(source, source.articles[at], label, :moved)
-      none => @write_new_heading(source, label)
-    }
-  }
-}
-
-fn Writer.write_new_heading(edit self, source: Source, label: Label) {
-  style = source.style
-  @start_block(style, none)
-  @revision.rows.add_article(:inserted, Lines { old_line: 0, new_line: @new_line() }, label, label)
-  @revision.text.extend(style.heading_start)
-  space = rewrite.space_before(style.heading_start, style.heading_start.size)
-  label.write_bytes(space, edit @revision.text)
-  @revision.text.extend(style.line_break)
-  @copied_to = none
-}
-
-fn Writer.write_article(edit self, source: Source, article: Article, label: Label, change: Change) {
-  heading = article.heading
-  @start_block(source.style, article.start)
-  lines = Lines { old_line: article.line, new_line: @new_line() }
-  @revision.text.extend(source.text[article.start..heading.start])
-  if label == heading.label {
-    @revision.text.extend(source.text[heading.start..heading.end])
-  } else {
-    @revision.rows.add_article(change, lines, heading.label, label)
-    label.write_bytes(rewrite.space_before(source.text, heading.start), edit @revision.text)
-  }
-
-  @write_prose(source, lines_from(article), heading.end, article.end)
-}
-
-// A block that has a new neighbor above starts on a line of its own, spaced as the others are.
-fn Writer.start_block(edit self, style: Style, old_start: Size?) {
-  edit text = @revision.text
-  if (old_start is not none and old_start == @copied_to) or text is [] | [0xef, 0xbb, 0xbf] {
+fn Writer.write_block(edit self, book: Book, block: Block, edit part: Part) {
+  if block.kind is :removed(at) {
+    label = book.plan.old_label(at)
+    part.rows.add_article(
+      :removed,
+      Lines { old_line: block.start.line, new_line: part.line },
+      label,
+      label,
+    )
     return
   }
 
-  if not text.ends_with("\n") { text.extend(style.line_break) }
-  if style.blank_line is some(blank) and not text.ends_with(blank) { text.extend(style.line_break) }
-}
-
-// Copies a stretch of the old text, with its references rewritten.
-fn Writer.write_prose(edit self, source: Source, known_line: LineCounter, from: Size, to: Size) {
-  var done = from, old_lines = known_line
-  found = references.find(source.lexer, from, to)
-  for reference in found.references {
-    if reference.verdict is :other {
-      @revision.tally.others += 1
-      continue
-    }
-
-    @revision.text.extend(source.text[done..reference.start])
-    @write_reference(source, reference, found.items_of(reference), edit old_lines)
-    done = reference.end
+  (start, end) = (block.start.at - @offset, block.end.at - @offset)
+  if part.copied_to != block.start.at or @copier.end != start {
+    @copier.jump_to(start, edit part.text)
+    part.start_block(book.style, block.start.at)
   }
 
-  @revision.text.extend(source.text[done..to])
-  @copied_to = to
+  var lines = Lines { old_line: block.start.line, new_line: part.line }
+  if block.kind is :article(at, heading_start) {
+    position = book.plan.concordance.new_of[at] else panic("the article is kept")
+    (was, label) = (book.plan.old_label(at), book.plan.new_labels.at(position))
+    if label != was {
+      change: Change = if book.plan.fates[at] is :stays { :renumbered } else { :moved }
+      part.rows.add_article(change, lines, was, label)
+      from = heading_start - @offset
+      @copier.put_label(from, block.prose_from - @offset, label, from, edit part.text)
+    }
+  }
+
+  var counted_to: Size = start
+  references = @found.references
+  while @next_reference < references.size and references[@next_reference].start < end {
+    @write_reference(book.plan, references[@next_reference], edit lines, edit counted_to, edit part)
+    @next_reference += 1
+  }
+
+  @copier.end = end
+  part.line = lines.new_line + (block.end.line - lines.old_line)
+  part.copied_to = block.end.at
 }
 
-fn Writer.write_reference(
+// `lines` are those of the place `counted_to`.
+inline fn Writer.write_reference(
   edit self,
-  source: Source,
+  plan: Plan,
   reference: Reference,
-  items: [lists.Item],
-  edit old_lines: LineCounter,
+  edit lines: Lines,
+  edit counted_to: Size,
+  edit part: Part,
 ) {
-  @revision.tally.own += 1
-  start = @revision.text.size
-  @revision.text.extend(source.text[reference.start..reference.keyword_end])
-  flag = rewrite.write(source.text, reference, items, source.plan, edit @revision.text)
-  before = source.text.bytes[reference.start..reference.end]
-  after = @revision.text[start..]
+  if reference.verdict is :other {
+    part.tally.others += 1
+    return
+  }
+
+  part.tally.own += 1
+  start = part.text.size + (reference.start - @copier.done)
+  flag = rewrite.write(edit @copier, reference, @found.items_of(reference), plan, edit part.text)
+  if flag is none and @copier.done <= reference.start { return }
+
+  @copier.copy_to(reference.end, edit part.text)
+  (before, after) = (@copier.text[reference.start..reference.end], part.text[start..])
   if flag is none and before == after { return }
 
-  if flag is none { @revision.tally.rewritten += 1 } else { @revision.tally.flagged += 1 }
-  lines = Lines {
-    old_line: old_lines.line_at(source.text, reference.start),
-    new_line: @new_lines.line_at(@revision.text, start),
+  if flag is none { part.tally.rewritten += 1 } else { part.tally.flagged += 1 }
+  passed = count_lines(@copier.text[counted_to..reference.start])
+  lines = Lines { old_line: lines.old_line + passed, new_line: lines.new_line + passed }
+  counted_to = reference.end
+  if before.find_in(separators) is none {
+    part.rows.add_reference(lines, before, after, flag)
+  } else {
+    part.rows.add_reference(lines, on_one_line(before), on_one_line(after), flag)
+    lines.old_line += count_lines(before)
+    lines.new_line += count_lines(after)
   }
-
-  @revision.rows.add_reference(lines, on_one_line(before), on_one_line(after), flag)
 }
 
 const separators = ascii_set("\t\r\n")
 
-fn on_one_line(cell: [u8]) -> List<u8> {
-  if cell.find_in(separators) is none { return copy cell }
-  cell.utf8_lossy().words().list().join(" ").into_bytes()
+fn on_one_line(cell: [u8]) -> List<u8> { cell.utf8_lossy().words().list().join(" ").into_bytes() }
+
+fn count_lines(text: [u8]) -> Int { text.count(byte => byte == '\n') }
+
+fn Part.write_new_heading(edit self, book: Book, position: Size) {
+  (style, label) = (book.style, book.plan.new_labels.at(position))
+  @start_block(style, none)
+  @rows.add_article(:inserted, Lines { old_line: 0, new_line: @line }, label, label)
+  @text.extend(style.heading_start)
+  label.write_bytes(rewrite.space_before(style.heading_start, style.heading_start.size), edit @text)
+  @text.extend(style.line_break)
+  @line += 1
+  @copied_to = none
 }
 
-fn Writer.new_line(edit self) -> Int { @new_lines.line_at(@revision.text, @revision.text.size) }
+// What goes above the first block is left to the Seam.
+fn Part.start_block(edit self, style: Style, old_start: Size?) {
+  if @text.is_empty() {
+    @copied_from = old_start
+  } else if old_start is none or old_start != @copied_to {
+    @line += set_apart(style, edit @text)
+  }
+}
+
+// A block that has a new neighbor above starts on a line of its own, spaced as the others are.
+// Returns how many line breaks that took.
+fn set_apart(style: Style, edit text: List<u8>) -> Int {
+  if text is [] | [0xef, 0xbb, 0xbf] { return 0 }
+  size = text.size
+  if not text.ends_with("\n") { text.extend(style.line_break) }
+  is_blank = text.strip_suffix(style.line_break) is some(rest) and rest.ends_with(style.line_break)
+  if style.is_spaced and not is_blank { text.extend(style.line_break) }
+  count_lines(text[size..])
+}
+
+// The end of the text that the parts so far have made.
+pub type Seam {
+  pub readonly tally: Tally = Tally {},
+  last_bytes: List<u8> = [],  // enough to hold a blank line
+  lines: Int = 0,
+  copied_to: Size? = none,
+}
+
+pub fn Seam.new() -> Seam { Seam {} }
+
+// Returns the line breaks that go above the next part's text, and how many lines are then above it.
+pub fn Seam.join(edit self, style: Style, part: Part) -> (List<u8>, Int) {
+  size = @last_bytes.size
+  if not part.text.is_empty() {
+    if part.copied_from is none or part.copied_from != @copied_to {
+      @lines += set_apart(style, edit @last_bytes)
+    }
+
+    @copied_to = part.copied_to
+  }
+
+  (breaks, lines_above) = (copy @last_bytes[size..], @lines)
+  @last_bytes = concat([@last_bytes, part.text.last_items(4)]).last_items(4).list()
+  @lines += part.line - 1
+  @tally.own += part.tally.own
+  @tally.rewritten += part.tally.rewritten
+  @tally.flagged += part.tally.flagged
+  @tally.others += part.tally.others
+  (breaks, lines_above)
+}

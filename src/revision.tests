@@ -136,14 +136,14 @@ test "any wording is safe to revise, and both scans agree on it" (choices: List<
   expect revised(checked, "").text == checked
 }
 
-fn check_against_plain(rulebook: Str, moves_text: Str, words: Wording) {
+fn check_against_plain(rulebook: Str, moves_text: Str, words: Wording, batch_bytes: Size) {
   all_moves = moves.parse(moves_text)
   plain = plain_revision.revise(rulebook, all_moves, words) catch _ {
-    expect in_memory.revise(rulebook, all_moves, words, :masks) fails _
+    expect in_memory.revise(rulebook, all_moves, words, :masks, batch_bytes) fails _
     return
   }
 
-  fast = in_memory.revise(rulebook, all_moves, words, :masks)
+  fast = in_memory.revise(rulebook, all_moves, words, :masks, batch_bytes)
   expect fast.text == plain.text
   expect fast.changes.text == plain.changes.text
   expect (fast.changes.rewritten, fast.changes.flagged, fast.own_references, fast.other_references)
@@ -160,12 +160,26 @@ test "a generated revision is the same as the plain one" (size: u8) {
   rulebook = samples.any_rulebook(count, prose_words: Sim.below(10))
   moves_text = samples.any_moves(count)
   trace((rulebook, moves_text))
-  check_against_plain(rulebook, moves_text, samples.any_wording())
+  check_against_plain(rulebook, moves_text, samples.any_wording(), sim.one_of([1, 40, 300, 10_000]))
 }
 
 const example_rulebook: [u8] = embed "../example/rulebook.txt"
 const example_moves: [u8] = embed "../example/moves.txt"
 
 test "the example's revision is the same as the plain one" {
-  check_against_plain(example_rulebook.utf8_lossy(), example_moves.utf8_lossy(), french)
+  check_against_plain(
+    example_rulebook.utf8_lossy(),
+    example_moves.utf8_lossy(),
+    french,
+    each(1, 100, 1000),
+  )
+}
+
+test "a batch sees as far back as the grammar looks" {
+  rulebook = each(
+    "Article 1\nVoir son{"\n".repeat(300)}Chapitre 2\nArticle 2\n",
+    "Article 1\nLe taux (\nArticle 2\nVoir l'article 1, point b) du règlement.\n",
+  )
+
+  check_against_plain(rulebook, each("", "move 1 to 3", "move 2 to 0", "remove 1"), samples.odd, 1)
 }

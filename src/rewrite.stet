@@ -2,7 +2,6 @@
 import ./concordance { Followed, Span }
 import ./context { Doubt }
 import ./labels { Label }
-import ./lexer { Written }
 import ./lists { Item }
 import ./packed { Labels }
 import ./plan { Plan }
@@ -27,20 +26,56 @@ pub fn Flag.note(self) -> Text {
   }
 }
 
-// Appends what replaces the reference, from its keyword's end to its last item. If any part can't
-// be resolved, no number is changed, and a marker keeps later revisions from trusting them.
+// Copies an old text to an output, in as few pieces as what changes in it allows.
+pub type Copier {
+  pub readonly text: [u8],
+  pub readonly done: Size = 0,
+  pub end: Size = 0,  // of what's still to be copied before a jump
+}
+
+pub fn Copier.new(text: [u8]) -> Copier { Copier { text } }
+
+pub inline fn Copier.copy_to(edit self, end: Size, edit output: List<u8>) {
+  if @done < end { output.extend(@text[@done..end]) }
+  @done = end
+}
+
+pub fn Copier.flush(edit self, edit output: List<u8>) { @copy_to(@end, edit output) }
+
+pub fn Copier.jump_to(edit self, start: Size, edit output: List<u8>) {
+  @flush(edit output)
+  (@done, @end) = (start, start)
+}
+
+// Writes a label in place of `from..to`, with the kind of space that comes before `first_label`.
+pub inline fn Copier.put_label(
+  edit self,
+  from: Size,
+  to: Size,
+  label: Label,
+  first_label: Size,
+  edit output: List<u8>,
+) {
+  @copy_to(from, edit output)
+  label.write_bytes(if label.rank > 0 { space_before(@text, first_label) } else { "" }, edit output)
+  @done = to
+}
+
+// Takes the copier as far as the reference's last change, if it has one. If any part can't be
+// resolved, no number is changed, and a marker keeps later revisions from trusting them.
 pub inline fn write(
-  text: [u8],
+  edit copier: Copier,
   reference: Reference,
   items: [Item],
   plan: Plan,
   edit output: List<u8>,
 ) -> Flag? {
-  list_start = output.size
-  flag = write_list(text, reference, items, plan, edit output) catch Flag(problem) {
-    output.truncate(list_start)
+  (done, size) = (copier.done, output.size)
+  flag = write_list(edit copier, reference, items, plan, edit output) catch Flag(problem) {
+    output.truncate(size)
+    copier.done = done
+    copier.copy_to(reference.keyword_end, edit output)
     if not reference.is_marked { output.extend(spaced_marker) }
-    output.extend(text[reference.keyword_end..reference.end])
     return problem
   }
 
@@ -50,7 +85,7 @@ pub inline fn write(
 const spaced_marker: Text = " " + wording.marker
 
 inline fn write_list(
-  text: [u8],
+  edit copier: Copier,
   reference: Reference,
   items: [Item],
   plan: Plan,
@@ -58,7 +93,6 @@ inline fn write_list(
 ) -> Flag? {
   if reference.verdict is :doubtful(doubt) { fail Flag.doubtful(doubt) }
   var flag: Flag? = none
-  var copier = Copier { text, done: reference.keyword_end, first_label: items[0].start }
   for index, item in items {
     if item.is_struck {
       flag = flag else :struck
@@ -67,13 +101,13 @@ inline fn write_list(
 
     range = old_span(plan, item)
     if plan.concordance.follow_whole(range) is some(first) {
-      copier.relabel_item(item, plan, first, first + (range.last - range.first), edit output)
+      span = Span { first, last: first + (range.last - range.first) }
+      copier.relabel(item, plan, span, items[0].start, edit output)
     } else if copier.follow_item(items, index, plan, range, edit output) {
       flag = :removed
     }
   }
 
-  copier.copy_to(reference.end, edit output)
   flag
 }
 
@@ -85,35 +119,25 @@ inline fn old_span(plan: Plan, item: Item) -> Span {
   Span { first, last }
 }
 
-// Copies the old text between the things that change.
-type Copier { text: [u8], done: Size, first_label: Size }
-
-inline fn Copier.copy_to(edit self, end: Size, edit output: List<u8>) {
-  if @done < end { output.extend(@text[@done..end]) }
-  @done = end
-}
-
 // An item that keeps its shape also keeps its spaces, and the spelling of any unchanged label.
-inline fn Copier.relabel_item(
+inline fn Copier.relabel(
   edit self,
   item: Item,
   plan: Plan,
-  first: Size,
-  last: Size,
+  span: Span,
+  first_label: Size,
   edit output: List<u8>,
 ) {
-  @relabel(item.first, plan.new_labels.at(first), edit output)
-  if item.is_range() { @relabel(item.last, plan.new_labels.at(last), edit output) }
-}
+  first = plan.new_labels.at(span.first)
+  if first != item.first.label {
+    @put_label(item.first.start, item.first.end, first, first_label, edit output)
+  }
 
-inline fn Copier.relabel(edit self, was: Written, label: Label, edit output: List<u8>) {
-  if label == was.label { return }
-  @copy_to(was.start, edit output)
-  label.write_bytes(
-    if label.rank > 0 { space_before(@text, @first_label) } else { "" },
-    edit output,
-  )
-  @done = was.end
+  if not item.is_range() { return }
+  last = plan.new_labels.at(span.last)
+  if last != item.last.label {
+    @put_label(item.last.start, item.last.end, last, first_label, edit output)
+  }
 }
 
 // Writes an item whose articles may no longer be side by side. Returns whether one is removed.
@@ -128,7 +152,7 @@ fn Copier.follow_item(
   (item, next) = (items[index], items.get(index + 1)?.joint)
   followed = plan.concordance.follow(range)
   if followed.removed.is_empty() and followed.kept is [span] {
-    @relabel_item(item, plan, span.first, span.last, edit output)
+    @relabel(item, plan, span, items[0].start, edit output)
     return false
   }
 
@@ -143,7 +167,7 @@ fn Copier.follow_item(
 
   // The parts end with "et", unless the list that they're in carries on with a comma or its own.
   last_joint = if next is some(:comma | :also) { ", " } else { " et " }
-  var parts = Parts { left: count, last_joint, space: space_before(@text, @first_label) }
+  var parts = Parts { left: count, last_joint, space: space_before(@text, items[0].start) }
   parts.write_all(followed, plan, edit output)
   @done = item.end
   not followed.removed.is_empty()
