@@ -1,8 +1,9 @@
 // Revises a rulebook that's in memory, and returns its whole text and table.
 import ./moves { Move }
-import ./pipeline
+import ./pipeline { Pipeline }
 import ./plain_revision { Revision, Table }
 import ./search { Method }
+import ./source { Source, SourceError }
 import ./wording { Wording }
 
 pub fn revise(
@@ -10,15 +11,26 @@ pub fn revise(
   all_moves: [Move],
   wording: Wording,
   method: Method,
-  batch_bytes: Size = pipeline.usual_batch_bytes,
+  piece_bytes: Size = pipeline.usual_piece_bytes,
 ) -> Revision {
-  revised = pipeline.revise(rulebook, all_moves, wording, method, batch_bytes)
-  tally = revised.tally
-  table_text = revised.table_text().utf8_lossy()
-  Revision {
-    text: revised.text.utf8_lossy(),
-    changes: Table { text: table_text, rewritten: tally.rewritten, flagged: tally.flagged },
-    own_references: tally.own,
-    other_references: tally.others,
+  bytes = Source.memory(copy rulebook.bytes)
+  stages = Pipeline { source: bytes, wording, method, piece_bytes }
+  {
+    book = stages.plan(stages.scan(), all_moves)
+    (text, report) = stages.write_text(book, List<u8>(), (edit all, more) => all.extend(more))
+    rows = report.write_table(List<u8>(), (edit all, more) => all.extend(more))
+    tally = report.tally
+    Revision {
+      text: text.utf8_lossy(),
+      changes: Table {
+        text: rows.utf8_lossy(),
+        rewritten: tally.rewritten,
+        flagged: tally.flagged,
+      },
+      own_references: tally.own,
+      other_references: tally.others,
+    }
+  } catch SourceError(e) {
+    panic("text in memory can be read: {e}")
   }
 }

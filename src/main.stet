@@ -4,8 +4,10 @@ import io
 import system
 import ./moves { BadMove }
 import ./outline { BadRulebook }
-import ./pipeline { Revision }
+import ./pipeline { Pipeline, Report }
+import ./revision { Tally }
 import ./search { Method }
+import ./source { SourceError }
 import ./wording { Wording }
 
 // Applies a list of moves to a French rulebook, and keeps its references pointing at the same
@@ -40,59 +42,82 @@ fn main() -> u8 {
 }
 
 fn run(options: Options) -> u8 {
-  revised = revise_files(options)
-  io.save(options.out.path(), revised.text) catch e {
-    fail Failure { exit_code: exit_output_lost, message: e.unquoted() }
+  report = if options.wording is some(file) {
+    revise_files(options, read_wording(file, options.out))
+  } else {
+    revise_files(options, french)
   }
 
-  io.write_stdout(revised.table_text()) catch e {
+  report.write_table((), (edit _, text) => io.write_stdout(text)) catch e {
     message = "the text was saved, but the table is incomplete: {e.unquoted()}"
     fail Failure { exit_code: exit_output_lost, message }
   }
 
-  io.print_error(summary(revised))
-  if revised.tally.flagged > 0 { exit_flagged } else { 0 }
+  io.print_error(summary(report.tally))
+  if report.tally.flagged > 0 { exit_flagged } else { 0 }
 }
 
-fn revise_files(options: Options) -> Revision {
-  file = options.wording else return revise_with(french, options)
+fn read_wording(file: cli.File, out: cli.File) -> Wording {
   var words = copy french
-  lines = read_input(file, options.out)
+  lines = read_input(file, out)
   words.add_lines(lines) catch e { fail refusal("{file.path()}: line {e.line}: {e.reason}") }
-  revise_with(words, options)
+  words
 }
 
-fn revise_with(words: Wording, options: Options) -> Revision {
+fn revise_files(options: Options, words: Wording) -> Report {
   moves_text = read_input(options.moves, options.out)
-  rulebook = read_input(options.rulebook, options.out)
-  method: Method = if options.plain { :plain } else { :masks }
-  pipeline.revise(
-    rulebook,
-    moves.parse(moves_text),
-    words,
-    method,
-    pipeline.usual_batch_bytes,
-  ) catch e {
-    fail refusal(match e {
-      BadMove(bad) => "{options.moves.path()}: line {bad.line}: {bad.reason}"
-      BadRulebook(bad) => "{options.rulebook.path()}: {bad}"
-    })
+  check_is_not_output(options.rulebook, options.out)
+  path = options.rulebook.path()
+  {
+    // If the rulebook changes under us, nothing has been saved yet. It's then read whole, just
+    // once.
+    revise(
+      options,
+      words,
+      moves_text,
+      max_held: pipeline.usual_piece_bytes,
+    ) catch SourceError.changed {
+      revise(options, words, moves_text, max_held: system.no_limit)
+    }
+  } catch e {
+    fail match e {
+      SourceError(:unreadable(why)) => refusal(why.unquoted())
+      SourceError(:not_utf8) => refusal(io.error(path, :not_utf8).unquoted())
+      SourceError(:changed) => refusal(io.error(path, :changed).unquoted())
+      BadMove(bad) => refusal("{options.moves.path()}: line {bad.line}: {bad.reason}")
+      BadRulebook(bad) => refusal("{path}: {bad}")
+      io.Error(why) => Failure { exit_code: exit_output_lost, message: why.unquoted() }
+    }
   }
+}
+
+fn revise(options: Options, words: Wording, moves_text: Str, max_held: Size) -> Report {
+  rulebook = source.open(options.rulebook.path(), max_held)
+  method: Method = if options.plain { :plain } else { :masks }
+  stages = Pipeline { source: rulebook, wording: words, method }
+  joiner = stages.scan()
+  book = stages.plan(joiner, moves.parse(moves_text))
+  (text, report) = stages.write_text(book, List<u8>(), (edit all, more) => all.extend(more))
+  io.save(options.out.path(), text)
+  report
+}
+
+fn read_input(file: cli.File, out: cli.File) -> Text {
+  check_is_not_output(file, out)
+  io.read_text(file.path()) catch e { fail refusal(e.unquoted()) }
 }
 
 // Saving over the rulebook would lose its removed articles, and a second run would move the rest
 // again.
-fn read_input(file: cli.File, out: cli.File) -> Text {
+fn check_is_not_output(file: cli.File, out: cli.File) {
   is_output = io.is_same_file(file.path(), out.path()) catch e { fail refusal(e.unquoted()) }
   if is_output {
     fail refusal("{file.path()}: OUT can't be one of the inputs")
   }
-
-  io.read_text(file.path()) catch e { fail refusal(e.unquoted()) }
 }
 
-fn summary(revised: Revision) -> Text {
-  found = revised.tally.own.with_noun("reference", "references")
-  counts = "{revised.tally.rewritten} rewritten, {revised.tally.flagged} flagged"
-  "{found}: {counts}; skipped {revised.tally.others} to other documents"
+fn summary(tally: Tally) -> Text {
+  found = tally.own.with_noun("reference", "references")
+  counts = "{tally.rewritten} rewritten, {tally.flagged} flagged"
+  "{found}: {counts}; skipped {tally.others} to other documents"
 }

@@ -1,4 +1,5 @@
 // These tests run the real main on a simulated machine.
+import sim
 import server/scenarios { CommandResult, check_all_or_nothing, read_file, run_command }
 
 const book =
@@ -182,3 +183,47 @@ test "our own lettered point is revised" with scenarios {
       """
   })
 }
+
+// Too large to be held whole, so it's read in pieces.
+fn large_book(prose: Str) -> Text { book_with("{prose}{"\nSans objet.".repeat(25_000)}") }
+
+test "a large rulebook is revised in pieces" with scenarios {
+  with_tool(() => {
+    scenarios.write_file("book", large_book("Voir l'article 12."))
+    scenarios.write_file("moves", renumber_12)
+    expect run_command("book moves out").stdout
+      == "{header}2\t2\trewritten\tarticle 12\tarticle 13\t\n25004\t25004\trenumbered\tarticle 12\tarticle 13\t\n"
+    expect read_file("out") == large_book("Voir l'article 12.").replace("12", "13")
+  })
+}
+
+test "a rulebook that isn't text is refused for that, wherever it shows" with scenarios {
+  with_tool(() => {
+    scenarios.write_file("book", concat([large_book("Article 1"), [0xe0]]))
+    expect run_command("book words out")
+      == CommandResult { exit_code: 2, stderr: "renumber: book: it isn't UTF-8 text\n" }
+  })
+}
+
+test "a rulebook that's rewritten during a run isn't mixed with its old text" with scenarios {
+  set_time_limit(120s)
+  (first, second) = (large_book("Voir l'article 12."), large_book("Les articles 1 et 12."))
+  operation = each(1..=last_operation)
+  with_tool(() => {
+    scenarios.write_file("book", first)
+    scenarios.write_file("moves", renumber_12)
+    (result, rewrite) = sim.pause_at_file_operation(
+      operation,
+      1m,
+      () => run_command("book moves out"),
+      _ => scenarios.write_file("book", second),
+    )
+
+    if operation == last_operation { expect rewrite is none }
+    expect result.exit_code == 0
+    saved = read_file("out") else ""
+    expect saved == first.replace("12", "13") or saved == second.replace("12", "13")
+  })
+}
+
+const last_operation = 45

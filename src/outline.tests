@@ -1,6 +1,7 @@
 import sim
 import ./plain_outline
 import ./samples { french }
+import ./sentences
 import ./wording { Wording }
 
 // Joins pieces that end where the text does, and after each line for which `is_cut` says so.
@@ -8,7 +9,7 @@ fn read_in_pieces(text: Str, words: Wording, is_cut: fn() -> Bool) -> List<plain
   var joiner = Joiner(), from = 0
   for end in 1..=text.size {
     if end == text.size or (text[end - 1] == '\n' and is_cut()) {
-      offset = max(from - 1, 0)
+      offset = max(from - sentences.citation_bytes, 0)
       lexer = Lexer(text.bytes[offset..], words, :masks).up_to(end - offset)
       joiner.add(read_piece(lexer, from - offset, offset))
       from = end

@@ -1,47 +1,120 @@
-// Takes a rulebook through its stages.
+// Takes a rulebook through its stages. Each works on pieces of it, on all cores, and joins what
+// they give in order.
+import cores
 import ./changes { Rows }
 import ./layout
 import ./lexer { Lexer }
 import ./moves { Move }
-import ./outline { Joiner }
+import ./outline { Joiner, Piece }
 import ./plan { Plan }
 import ./revision { Book, Seam, Tally }
 import ./search { Method }
+import ./sentences { citation_bytes }
+import ./source { Source, SourceError }
 import ./wording { Wording }
 
-pub const usual_batch_bytes = 256 * 1024
+// A piece and what it's turned into should fit in a core's own cache.
+pub const usual_piece_bytes = 256 * 1024
 
-// Each batch's rows are kept with the number of new lines above it.
-pub data Revision { text: List<u8>, rows: List<(Rows, Int)>, tally: Tally }
-
-pub fn revise(
-  rulebook: [u8],
-  all_moves: [Move],
-  wording: Wording,
+pub data Pipeline {
+  source: read Source,
+  wording: read Wording,
   method: Method,
-  batch_bytes: Size,
-) -> Revision {
-  var joiner = Joiner()
-  joiner.add(outline.read_piece(Lexer(rulebook, wording, method), 0, 0))
-  (articles, old_labels) = joiner.finish()
-  plan = Plan(old_labels, all_moves)
-  style = revision.style_of(articles, (from, to) => copy rulebook[from..to])
-  book = Book { outline: articles, plan, style, wording, method }
-
-  var seam = Seam(), text = List<u8>(), rows = List<(Rows, Int)>()
-  for batch in layout.batches(book.outline, book.plan, batch_bytes) {
-    part = revision.write_batch(book, batch, (from, to) => copy rulebook[from..to])
-    (breaks, lines_above) = seam.join(book.style, part)
-    text.extend(breaks)
-    text.extend(part.text)
-    rows.push((take part.rows, lines_above))
-  }
-
-  Revision { text, rows, tally: seam.tally }
+  piece_bytes: Size = usual_piece_bytes,
 }
 
-pub fn Revision.table_text(self) -> List<u8> {
-  var text = copy changes.header.bytes
-  for (rows, lines_above) in @rows { text.extend(rows.text(lines_above)) }
-  text
+// Reads the whole rulebook once, to check that it's text and to find its headings and titles.
+pub fn Pipeline.scan(self) -> Joiner {
+  starts = List.filled_by(@source.size().ceil_div(@piece_bytes), index => index * @piece_bytes)
+  joiner = cores.fold(
+    starts,
+    :in_order,
+    Joiner(),
+    start => @read_piece(start),
+    (edit joined, take piece) => if piece is some(lines) { joined.add(lines) },
+  ) catch e {
+    @source.check_unchanged()
+    fail e
+  }
+
+  @source.check_unchanged()
+  joiner
+}
+
+// Most lines end within this many bytes.
+const line_margin = 4096
+
+// Reads the lines that start in the piece at `start`, if any do.
+fn Pipeline.read_piece(self, start: Size) -> Piece? {
+  (size, offset) = (@source.size(), max(start - citation_bytes, 0))
+  end = min(start + @piece_bytes, size)
+  var text = @source.read(offset, min(end + line_margin, size))
+  from = if start == 0 { 0 } else { line_after(text, start - offset) }
+  if offset + from >= end { return none }
+
+  var to = line_after(text, end - offset)
+  while to == text.size and offset + to < size {
+    text.append(@source.read(offset + to, min(offset + 2 * to, size)))
+    to = line_after(text, to)
+  }
+
+  if text[from..to].utf8() is none { fail SourceError.not_utf8 }
+  outline.read_piece(Lexer(text, @wording, @method).up_to(to), from, offset)
+}
+
+// Returns where the first line from `at` on starts, or else where the text ends.
+fn line_after(text: [u8], at: Size) -> Size {
+  min(at + text[at - 1..].find_or_end('\n'), text.size)
+}
+
+pub fn Pipeline.plan(self, take joiner: Joiner, all_moves: [Move]) -> Book {
+  (articles, old_labels) = joiner.finish()
+  plan = Plan(old_labels, all_moves)
+  style = revision.style_of(articles, (from, to) => @source.read(from, to))
+  Book { outline: articles, plan, style, wording: @wording, method: @method }
+}
+
+// Each batch's rows are kept with the number of new lines above it.
+pub data Report { rows: List<(Rows, Int)>, tally: Tally }
+
+type Output<S> { sink: S, seam: Seam = Seam(), rows: List<(Rows, Int)> = [] }
+
+// Reads the rulebook again, and passes the revised text to `add` in order.
+pub fn Pipeline.write_text<S: Owned, E: Copy>(
+  self,
+  book: Book,
+  take sink: S,
+  add: concurrent fn(edit S, [u8]) fails E,
+) -> (S, Report) {
+  var output = cores.fold(
+    layout.batches(book.outline, book.plan, @piece_bytes),
+    :in_order,
+    Output { sink },
+    batch => revision.write_batch(book, batch, (from, to) => @source.read(from, to)),
+    (edit joined, take part) => {
+      (breaks, lines_above) = joined.seam.join(book.style, part)
+      if not breaks.is_empty() { add(edit joined.sink, breaks) }
+      add(edit joined.sink, part.text)
+      joined.rows.push((take part.rows, lines_above))
+    },
+  )
+
+  @source.check_unchanged()
+  (take output.sink, Report { rows: take output.rows, tally: output.seam.tally })
+}
+
+// Passes the table to `add` in order.
+pub fn Report.write_table<S: Owned, E: Copy>(
+  self,
+  take sink: S,
+  add: concurrent fn(edit S, [u8]) fails E,
+) -> S {
+  add(edit sink, changes.header)
+  cores.fold(
+    @rows,
+    :in_order,
+    sink,
+    ((rows, lines_above)) => rows.text(lines_above),
+    (edit joined, take text) => add(edit joined, text),
+  )
 }

@@ -136,14 +136,14 @@ test "any wording is safe to revise, and both scans agree on it" (choices: List<
   expect revised(checked, "").text == checked
 }
 
-fn check_against_plain(rulebook: Str, moves_text: Str, words: Wording, batch_bytes: Size) {
+fn check_against_plain(rulebook: Str, moves_text: Str, words: Wording, piece_bytes: Size) {
   all_moves = moves.parse(moves_text)
   plain = plain_revision.revise(rulebook, all_moves, words) catch _ {
-    expect in_memory.revise(rulebook, all_moves, words, :masks, batch_bytes) fails _
+    expect in_memory.revise(rulebook, all_moves, words, :masks, piece_bytes) fails _
     return
   }
 
-  fast = in_memory.revise(rulebook, all_moves, words, :masks, batch_bytes)
+  fast = in_memory.revise(rulebook, all_moves, words, :masks, piece_bytes)
   expect fast.text == plain.text
   expect fast.changes.text == plain.changes.text
   expect (fast.changes.rewritten, fast.changes.flagged, fast.own_references, fast.other_references)
@@ -175,11 +175,18 @@ test "the example's revision is the same as the plain one" {
   )
 }
 
-test "a batch sees as far back as the grammar looks" {
+test "a piece sees as far as the grammar looks" {
   rulebook = each(
     "Article 1\nVoir son{"\n".repeat(300)}Chapitre 2\nArticle 2\n",
+    "Article 1\nLe taux (\nArticle 2-1, point b) du règlement\nArticle 2\n",
+    "Article 1\n{"é".repeat(5000)} (art. 2)\nArticle 2\n",
     "Article 1\nLe taux (\nArticle 2\nVoir l'article 1, point b) du règlement.\n",
   )
 
-  check_against_plain(rulebook, each("", "move 1 to 3", "move 2 to 0", "remove 1"), samples.odd, 1)
+  check_against_plain(
+    rulebook,
+    each("", "move 1 to 3", "move 2 to 0", "remove 1"),
+    samples.odd,
+    each(7, 1000),
+  )
 }

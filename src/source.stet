@@ -1,0 +1,48 @@
+// The rulebook's bytes. A large file is never held whole: it's read twice, a piece at a time.
+import io
+
+pub type Source = file(io.File, opened: io.Stat) | memory(List<u8>)
+
+pub type SourceError =
+  | unreadable(io.Error)
+  | not_utf8
+  | changed  // The file isn't as it was when it was opened.
+
+// A pipe can't be read twice, so it's held whole, and so is a file of up to `max_held` bytes.
+pub fn open(path: Path, max_held: Size) -> Source {
+  {
+    if io.stat(path) is some(stat) and stat.kind is :file and stat.size > max_held {
+      file = io.open(path)
+      opened = file.stat()
+      Source.file(file, opened)
+    } else {
+      Source.memory(io.read(path))
+    }
+  } catch e {
+    fail SourceError.unreadable(e)
+  }
+}
+
+pub fn Source.size(self) -> Size {
+  match self {
+    :file(_, opened) => opened.size
+    :memory(bytes) => bytes.size
+  }
+}
+
+pub fn Source.read(self, from: Size, to: Size) -> List<u8> {
+  match self {
+    :file(file, _) => {
+      bytes = file.read_exact(from, to - from) catch e { fail SourceError.unreadable(e) }
+      bytes else fail SourceError.changed
+    }
+    :memory(bytes) => copy bytes[from..to]
+  }
+}
+
+// Fails unless all that has been read so far is of one version of the file.
+pub fn Source.check_unchanged(self) {
+  :file(file, opened) = self else return
+  now = file.stat() catch e { fail SourceError.unreadable(e) }
+  if now != opened { fail SourceError.changed }
+}
