@@ -6,6 +6,7 @@ import ./moves { BadMove }
 import ./outline { BadRulebook }
 import ./pipeline { Pipeline, Report }
 import ./revision { Tally }
+import ./saving { Sink }
 import ./search { Method }
 import ./source { SourceError }
 import ./wording { Wording }
@@ -97,9 +98,7 @@ fn revise(options: Options, words: Wording, moves_text: Str, max_held: Size) -> 
   stages = Pipeline { source: rulebook, wording: words, method }
   joiner = stages.scan()
   book = stages.plan(joiner, moves.parse(moves_text))
-  (text, report) = stages.write_text(book, List<u8>(), (edit all, more) => all.extend(more))
-  io.save(options.out.path(), text)
-  report
+  saving.save(options.out.path(), sink => stages.write_text(book, sink, Sink.add))
 }
 
 fn read_input(file: cli.File, out: cli.File) -> Text {

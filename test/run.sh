@@ -33,5 +33,22 @@ ln -s rulebook.txt link.txt
 expect_exit 2 "$PROGRAM" rulebook.txt moves.txt link.txt
 expect_text err "OUT can't be one of the inputs"
 
+# An output keeps its permissions, a link to it stays a link, and a device stays a device.
+chmod 640 again.txt
+expect_exit 1 "$PROGRAM" rulebook.txt moves.txt again.txt
+ls -l again.txt > listing
+expect_text listing '-rw-r-----'
+ln -s linked.txt out-link.txt
+expect_exit 1 "$PROGRAM" rulebook.txt moves.txt out-link.txt
+test -L out-link.txt
+cmp linked.txt revised.txt
+expect_exit 1 "$PROGRAM" rulebook.txt moves.txt /dev/null
+test -c /dev/null
+
+mkfifo pipe
+cat rulebook.txt > pipe &
+expect_exit 1 "$PROGRAM" pipe moves.txt piped.txt
+cmp piped.txt revised.txt
+
 expect_exit 0 "$PROGRAM" --help
 expect_text table usage
