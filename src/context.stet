@@ -72,7 +72,7 @@ pub fn read_tail(
         return Tail { verdict: walk.verdict(), next_keyword: token.start }
       }
       :link | :back_link => {
-        target = lexer.token_after(token.end)
+        target = lexer.after(token)
         if walk.verdict_at_link(target.role) is some(verdict) {
           is_recalled = token.role is :back_link and verdict is :other
           return Tail { verdict, recalled: if is_recalled { target } else { none } }
@@ -87,7 +87,7 @@ pub fn read_tail(
     }
 
     walk.pass(token.role)
-    (at, token) = (token.end, lexer.token_after(token.end))
+    (at, token) = (token.end, lexer.after(token))
   }
 }
 
@@ -115,7 +115,7 @@ fn Walk.doubt_about(self, lexer: Lexer, token: Token, is_attached: Bool) -> Doub
     :dash | :ordinary if is_next and is_attached => :odd_number            // 8-A or 8abc
     :latin | :suffix if @passed == 1 and @is_after_joint() => :odd_number  // 8 bis et ter
     :determiner if @passed == 1 and @previous == :through => {
-      if lexer.token_after(token.end).role is :singular { :spelled_range } else { none }
+      if lexer.after(token).role is :singular { :spelled_range } else { none }
     }
     :number | :figure if @could_be_article(lexer, token) => :unclear_list
     else => none
@@ -125,14 +125,14 @@ fn Walk.doubt_about(self, lexer: Lexer, token: Token, is_attached: Bool) -> Doub
 // "a" and "y" are words in "a pour objet" and "y pourvoit", and not parts of a label.
 fn is_short_word(lexer: Lexer, token: Token) -> Bool {
   lexer.text[token.start..token.end] is ['a' | 'y']
-    and lexer.token_after(token.end).role is :ordinary | :determiner
+    and lexer.after(token).role is :ordinary | :determiner
 }
 
 // As in "articles 12, 13 ; 14", but not before a numbered paragraph on the next line, or "2°".
 fn is_semicolon_in_list(lexer: Lexer, token: Token) -> Bool {
   if lexer.text[token.start..token.end] is not [';'] { return false }
   next = lexer.token_at(lexer.spaces_end(token.end))
-  next.role is :number and lexer.token_after(next.end).role is not :unit
+  next.role is :number and lexer.after(next).role is not :unit
 }
 
 // Whether a number that the list didn't take could still have been meant as one of its items.
@@ -176,10 +176,10 @@ fn closes_bracket(lexer: Lexer, from: Size, end: Size) -> Bool {
       else => if depth > 0 and token.role.is_keyword() { return true }
     }
 
-    token = lexer.token_after(token.end)
+    token = lexer.after(token)
   }
 
-  lexer.token_after(token.end).role is not :close_round
+  lexer.after(token).role is not :close_round
 }
 
 // Returns none if the link starts another part of the sentence, as in "… et du tarif".
@@ -280,7 +280,7 @@ pub fn Mentions.recalls_other(edit self, lexer: Lexer, noun: Token) -> Bool {
     }
 
     previous = token.role
-    token = lexer.token_after(token.end)
+    token = lexer.after(token)
   }
 
   @read_to = noun.end

@@ -10,27 +10,64 @@ pub type Lexer {
   pub readonly text: [u8],
   pub readonly wording: read Wording,
   pub readonly method: Method,
-  whole: [u8],  // `text` and what follows it, so that a mask can be used up to its end
+  whole: [u8],      // `text` and what follows it, so that a mask can be used up to its end
+  glance_end: Int,  // No block is glanced at from here on.
 }
 
 pub fn Lexer.new(text: [u8], wording: Wording, method: Method) -> Lexer {
-  Lexer { text, wording, method, whole: text }
+  glance_end = if method is :masks { text.size - block_size + 1 } else { 0 }
+  Lexer { text, wording, method, whole: text, glance_end }
 }
 
-pub data Token { role: Role, start: Size, end: Size, rank: Rank = 0 }
+pub data Token {
+  role: Role,
+  start: Size,
+  end: Size,
+  rank: Rank = 0,
+  next: Size = 0,  // past some or all of the spaces after it, if a glance saw them
+}
 
 // A label, and where it stands in the text.
 pub data Written { label: Label, start: Size, end: Size }
 
 // Returns a lexer that sees nothing from `end` on, which can't be inside a character.
 pub fn Lexer.up_to(self, end: Size) -> Lexer {
-  Lexer { text: @text[..end], wording: @wording, method: @method, whole: @whole }
+  Lexer {
+    text: @text[..end],
+    wording: @wording,
+    method: @method,
+    whole: @whole,
+    glance_end: @glance_end,
+  }
 }
 
 // Returns the next token, after any spaces and at most one line break.
-pub fn Lexer.token_after(self, from: Size) -> Token { @token_at(@gap_end(from)) }
+pub inline fn Lexer.token_after(self, from: Size) -> Token { @token_at(@gap_end(from)) }
 
-pub fn Lexer.token_at(self, start: Size) -> Token {
+// Returns `@token_after(token.end)`. A glance gives up at any space, so if it reads a token at
+// `next`, that's the one.
+pub inline fn Lexer.after(self, token: Token) -> Token {
+  @glance_at(max(token.next, token.end)) else @slow_token_after(token.end)
+}
+
+fn Lexer.slow_token_after(self, from: Size) -> Token {
+  hint.no_inline()
+  @token_after(from)
+}
+
+pub inline fn Lexer.token_at(self, start: Size) -> Token {
+  @glance_at(start) else @read_token(start)
+}
+
+inline fn Lexer.glance_at(self, start: Size) -> Token? {
+  if start >= @glance_end { return none }
+  glance = try @wording.glancer.token_in(@whole[start..start + block_size])
+  next = start + glance.next
+  if next > @text.size { return none }
+  Token { role: glance.role, start, end: start + glance.size, rank: glance.rank, next }
+}
+
+simd fn Lexer.read_token(self, start: Size) -> Token {
   byte = @text.get(start) else return Token { role: :stop, start, end: start }
   if byte.is_digit() { return @numeral_at(start) }
   if @method is :plain or start + block_size > @whole.size { return @plain_token_at(start) }
@@ -100,21 +137,33 @@ inline fn Lexer.punctuation_at(self, start: Size) -> Token {
 // Reads the label that starts with this token, whatever may follow it. Also returns the next token.
 pub inline fn Lexer.label_from(self, token: Token) -> (Written, Token)? {
   number = match token.role {
-    :number => try @text[token.start..token.end].parse_digits(10)
+    :number => try @value_of(token)
     :first => 1
     else => return none
   }
 
-  var end = @ordinal_end(token), next = @token_after(end), rank: Rank = 0
-  if next.role is :suffix {
-    (rank, end, next) = (next.rank, next.end, @token_after(next.end))
-  }
+  var end = @ordinal_end(token), rank: Rank = 0
+  var next = @after(Token { ..token, end })
+  if next.role is :suffix { (rank, end, next) = (next.rank, next.end, @after(next)) }
 
   (Written { label: Label { number, rank }, start: token.start, end }, next)
 }
 
+// Up to eight digits are added up at once: in pairs, then in fours, and then all together.
+inline fn Lexer.value_of(self, number: Token) -> Int? {
+  size = number.end - number.start
+  if not (0 < size <= 8 and number.start < @glance_end) {
+    return @text[number.start..number.end].parse_digits(10)
+  }
+
+  digits = (@whole.load_le64(number.start) & 0x0f0f_0f0f_0f0f_0f0f) <<% (64 - 8 * size)
+  pairs = ((digits *% (10 * 0x100 + 1)) >> 8) & 0x00ff_00ff_00ff_00ff
+  fours = ((pairs *% (100 * 0x1_0000 + 1)) >> 16) & 0x0000_ffff_0000_ffff
+  Int((fours *% (10_000 * 0x1_0000_0000 + 1)) >> 32)
+}
+
 // Returns where the "er" of "1er" ends, or else where the token does.
-pub fn Lexer.ordinal_end(self, token: Token) -> Size {
+pub inline fn Lexer.ordinal_end(self, token: Token) -> Size {
   if @text[token.start..token.end] is not ['1'] { return token.end }
   @phrase_end(token.end, "er") else @phrase_end(token.end, "ᵉʳ") else token.end
 }

@@ -58,7 +58,12 @@ test "the masks read the same token as a plain scan, from any byte" (count: u8, 
   trace(text)
   masked = Lexer(text, wording, :masks).up_to(start.size)
   plain = Lexer(start, wording, :plain)
-  for at in 0..=start.size { expect masked.token_after(at) == plain.token_after(at) }
+  for at in 0..=start.size {
+    (token, expected) = (masked.token_after(at), plain.token_after(at))
+    expect Token { ..token, next: 0 } == expected
+    expect Token { ..masked.after(token), next: 0 } == plain.token_after(token.end)
+    expect masked.label_from(token)?.0 == plain.label_from(expected)?.0
+  }
 }
 
 test "every phrase is found by its first word, in either case" {
@@ -71,4 +76,9 @@ test "every phrase is found by its first word, in either case" {
       }
     }
   }
+}
+
+test "a number of any length has its value" (number: Size, zeros: u8) {
+  text = "{"0".repeat(zeros % 4)}{number}{" ".repeat(20)}"
+  expect label_in(text) == "{Label { number }}|{" ".repeat(20)}"
 }

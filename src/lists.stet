@@ -34,13 +34,13 @@ pub fn read_list(lexer: Lexer, keyword: Role, first: Token, edit items: List<Ite
 inline fn read_joint(lexer: Lexer, first: Token) -> (Joint, Token)? {
   var token = first
   if token.role is :comma {
-    token = lexer.token_after(token.end)
+    token = lexer.after(token)
     if token.role is not :also | :otherwise { return (:comma, token) }
   }
 
   match token.role {
-    :also => (:also, lexer.token_after(token.end))
-    :otherwise => (:otherwise, lexer.token_after(token.end))
+    :also => (:also, lexer.after(token))
+    :otherwise => (:otherwise, lexer.after(token))
     else => none
   }
 }
@@ -56,10 +56,10 @@ inline fn read_item(
 }
 
 fn read_struck_item(lexer: Lexer, joint: Joint, bracket: Token) -> (Item, Token)? {
-  (inside, closing) = try read_live_item(lexer, joint, lexer.token_after(bracket.end), true)
+  (inside, closing) = try read_live_item(lexer, joint, lexer.after(bracket), true)
   if closing.role is not :struck { return none }
   item = Item { ..inside, start: bracket.start, end: closing.end, is_struck: true }
-  (item, lexer.token_after(closing.end))
+  (item, lexer.after(closing))
 }
 
 inline fn read_live_item(
@@ -75,7 +75,7 @@ inline fn read_live_item(
   }
 
   (last, next) = if may_be_range and after.role is :through {
-    later_label(lexer, lexer.token_after(after.end)) else (first, after)
+    later_label(lexer, lexer.after(after)) else (first, after)
   } else {
     (first, after)
   }

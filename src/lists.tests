@@ -8,7 +8,7 @@ fn listed(text: Str) -> Text {
   keyword = lexer.token_at(0)
   var items = List<Item>()
   next = read_list(lexer, keyword.role, lexer.token_after(keyword.end), edit items)
-  expect next == items.last().map(item => lexer.token_after(item.end))
+  expect next?.start == items.last().map(item => lexer.token_after(item.end).start)
   shown = items.map(item => {
     range = if item.is_range() { "..{item.last.label}" } else { "" }
     "{item.joint.name} {if item.is_struck { "struck " } else { "" }}{item.first.label}{range}"

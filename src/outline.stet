@@ -193,7 +193,7 @@ pub fn classify(lexer: Lexer, line_start: Size) -> LineKind {
 
   keyword = lexer.token_at(start)
   if keyword.role is not :singular | :abbreviation { return :body }
-  token = lexer.token_after(keyword.end)
+  token = lexer.after(keyword)
   if token.role is not :number | :figure | :first { return :body }
   written = lexer.label_from(token)?.0
   if written is some(heading) and is_set_apart(lexer, heading.end) { return :heading(heading) }

@@ -12,40 +12,31 @@ pub type Phrase {
   // Whether it may match where `is_spelled_out` is false, as it does with another kind of space.
   pub readonly has_other_forms: Bool,
 
-  head: Pattern,        // what any match starts with
-  sequel: Pattern,      // what follows any match's first word, and the spaces after that
-  exact: [Pattern; 2],  // the first 16 bytes of the spelling
+  head: Pattern,  // what any match starts with
+  sequel: Pattern,  // what follows any match's first word, and the spaces after that
+  pub readonly exact: [Pattern; 2],  // the first 16 bytes of the spelling
 }
 
-// Eight bytes match if those under `mask` equal `bytes`, once the bits of `ignored` are set.
-data Pattern { bytes: u64, mask: u64, ignored: u64 }
+// Eight bytes match if they equal `bytes` once the bits of `ignored` are set.
+pub data Pattern { bytes: u64, ignored: u64 }
 
-inline fn Pattern.matches(self, bytes: u64) -> Bool { ((bytes | @ignored) & @mask) == @bytes }
+pub inline fn Pattern.matches(self, bytes: u64) -> Bool { (bytes | @ignored) == @bytes }
 
 const case_bits = u64(case_bit) * 0x0101_0101_0101_0101
 
-// Matches the first eight bytes of `part` in either case, and nothing else.
-fn exact_pattern(part: [u8], ignored: [u8]) -> Pattern {
-  Pattern {
-    bytes: part.load_le64_padded(),
-    mask: low_bytes(part.size),
-    ignored: ignored.load_le64_padded(),
+fn pattern_of(part: [u8], loose_bits: u64) -> Pattern {
+  ignored = if part.size >= 8 {
+    loose_bits
+  } else {
+    loose_bits | (u64.max_value() <<% (8 * part.size))
   }
-}
 
-// Matches wherever the rest of a spelling may, and in a few other places.
-fn loose_pattern(rest: [u8]) -> Pattern {
-  mask = low_bytes(fixed_part(rest).size)
-  Pattern { bytes: (rest.load_le64_padded() | case_bits) & mask, mask, ignored: case_bits }
+  Pattern { bytes: part.load_le64_padded() | ignored, ignored }
 }
 
 // The bytes before the first space or apostrophe, which may be written in several ways.
 fn fixed_part(spelling: [u8]) -> [u8] {
   spelling[..(spelling.find_where(byte => byte is ' ' | '\'') else spelling.size)]
-}
-
-inline fn low_bytes(count: Size) -> u64 {
-  if count >= 8 { u64.max_value() } else { (u64(1) << (8 * count)) - 1 }
 }
 
 pub fn Phrase.new(text: Str, role: Role, rank: Rank = 0) -> Phrase {
@@ -58,9 +49,12 @@ pub fn Phrase.new(text: Str, role: Role, rank: Rank = 0) -> Phrase {
     role,
     rank,
     has_other_forms: fixed_part(spelling).size < spelling.size or spelling.size > 16,
-    head: loose_pattern(spelling),
-    sequel: loose_pattern(spelling[first_word_size(spelling)..].trim_start()),
-    exact: [exact_pattern(spelling, ignored), exact_pattern(spelling[middle..], ignored[middle..])],
+    head: pattern_of(fixed_part(spelling), case_bits),
+    sequel: pattern_of(fixed_part(spelling[first_word_size(spelling)..].trim_start()), case_bits),
+    exact: [
+      pattern_of(spelling, ignored.load_le64_padded()),
+      pattern_of(spelling[middle..], ignored[middle..].load_le64_padded()),
+    ],
     spelling,
   }
 }
@@ -97,7 +91,7 @@ pub inline fn Phrase.is_spelled_out(self, block: [u8]) -> Bool {
 }
 
 // The masks read this many bytes from the start of a token.
-pub const block_size = 17
+pub const block_size = 18
 
 // Returns the size of the word that a block starts with, or 16 if it may be longer. The letters are
 // those of `Lexer.is_letter_at`.
@@ -114,16 +108,16 @@ pub inline fn word_size(block: [u8]) -> Size {
   min(masks.first_set_bit(~(ascii | accented | (accented << 1))), 16)
 }
 
-fn first_word_size(spelling: [u8]) -> Size {
+pub fn first_word_size(spelling: [u8]) -> Size {
   word_size(concat([spelling, [u8(0); block_size]])[..block_size])
 }
 
-pub const slot_count = 2048
+pub const slot_count = 4096
 
 // Hashes a token's first word in any case, or its first byte if that isn't a letter.
 pub inline fn slot_of(head: u64, size: Size) -> Size {
-  key = (head | case_bits) & (u64.max_value() >> (64 - 8 * size.clamp(1, 8)))
-  Size((key *% 0x9e37_79b9_7f4a_7c15) >> 53)
+  key = ((head | case_bits) <<% (64 - 8 * size.clamp(1, 8))) +% u64(size)
+  Size((key *% 0x9e37_79b9_7f4a_7c15) >> 52)
 }
 
 pub fn Phrase.slot(self) -> Size { slot_of(head_at(@spelling, 0), first_word_size(@spelling)) }

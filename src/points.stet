@@ -35,7 +35,7 @@ fn led_point_at(lexer: Lexer, token: Token) -> Point? {
 // Only a lead makes a point of a number, or of one letter with no bracket.
 fn mark_at(lexer: Lexer, token: Token, has_lead: Bool) -> Point? {
   is_opened = token.role is :open_round
-  mark = if is_opened { lexer.token_after(token.end) } else { token }
+  mark = if is_opened { lexer.after(token) } else { token }
   spelling = lexer.text[mark.start..mark.end]
   is_mark = match mark.role {
     :initials | :ordinary | :unit => is_lettering(spelling)  // "e" is a unit, as in "2e".
@@ -45,8 +45,8 @@ fn mark_at(lexer: Lexer, token: Token, has_lead: Bool) -> Point? {
 
   if not is_mark { return none }
 
-  var next = lexer.token_after(mark.end)
-  if next.role is :suffix { next = lexer.token_after(next.end) }
+  var next = lexer.after(mark)
+  if next.role is :suffix { next = lexer.after(next) }
   if next.role is :close_round {
     Point { end: next.end, has_lead, has_lone_bracket: not is_opened }
   } else if has_lead and not is_opened and spelling.size == 1 and mark.role is :initials | :unit {

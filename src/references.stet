@@ -67,9 +67,9 @@ inline fn reference_at(
   edit all_items: List<Item>,
 ) -> Reference? {
   keyword = try keyword_at(lexer, start)
-  var token = lexer.token_after(keyword.end)
+  var token = lexer.after(keyword)
   is_marked = token.role is :marker
-  if is_marked { token = lexer.token_after(token.end) }
+  if is_marked { token = lexer.after(token) }
 
   items_from = all_items.size
   after = lists.read_list(lexer, keyword.role, token, edit all_items)

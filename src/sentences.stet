@@ -76,7 +76,7 @@ fn counts_as_name(lexer: Lexer, first: Size, name: Token) -> Bool? {
   var token = lexer.token_at(at)
   while token.end <= name.start {
     if lexer.gap_end(token.end) == name.start { return token.role is not :own }
-    token = lexer.token_after(token.end)
+    token = lexer.after(token)
   }
 
   false
@@ -100,7 +100,7 @@ fn is_in_sentence(lexer: Lexer, name: Token, end: Size, start: Size) -> Bool {
 
   var token = name
   while token.start < end {
-    token = lexer.token_after(token.end)
+    token = lexer.after(token)
     if ends_sentence(lexer, token) { return false }
   }
 
@@ -129,7 +129,7 @@ fn names_document(lexer: Lexer, from: Size, first: Size, end: Size) -> Bool {
     }
 
     previous = token.role
-    token = lexer.token_after(token.end)
+    token = lexer.after(token)
   }
 
   is_named and not ends_sentence(lexer, token)

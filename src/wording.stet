@@ -1,4 +1,5 @@
 // The words that references are made of, and the role of each.
+import ./glance { Glancer }
 import ./labels { Rank }
 import ./phrases { Phrase, Prefixes, slot_count }
 import ./search { Opening, case_bit }
@@ -60,7 +61,8 @@ const grammar: List<(Role, List<Text>)> = [
 
 pub type Wording {
   buckets: List<List<Phrase>>,  // by `bucket_of` a phrase's first byte, and then longest first
-  slots: List<List<Phrase>>,  // the same phrases, by a hash of their first words
+  slots: List<List<Phrase>>,    // the same phrases, by a hash of their first words
+  pub readonly glancer: Glancer = Glancer(),
   pub readonly openings: List<Opening> = [],  // of the keywords
   pub readonly divisions: List<Phrase> = [],
   pub readonly line_openings: Prefixes = Prefixes(),   // of the keywords and the divisions
@@ -145,6 +147,7 @@ fn Wording.put(edit self, phrase: Phrase) {
     }
   }
 
+  @glancer.put(phrase)
   put_in(edit @buckets[bucket_of(phrase.spelling[0])], phrase)
   put_in(edit @slots[phrase.slot()], phrase)
 }
