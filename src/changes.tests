@@ -10,7 +10,8 @@ test "packed rows are printed as they were given" (given: List<Row>, lines_above
     (before, after) = (ending + "article {one}", "article {other}" + ending)
     flag: Flag? = if change is :flagged { :unknown(other) } else { none }
     if change is :rewritten | :flagged {
-      rows.add_reference(lines, before, after, flag)
+      common = min(before.common_prefix(after).size, numbers.0)
+      rows.add_reference(lines, Cell(before), Cell(after), common, flag)
     } else {
       rows.add_article(change, lines, one, other)
     }
@@ -26,5 +27,5 @@ test "packed rows are printed as they were given" (given: List<Row>, lines_above
     })
   }
 
-  expect rows.text(lines_above).utf8_lossy() == expected
+  expect rows.finish().text(lines_above).bytes().utf8_lossy() == expected
 }

@@ -79,6 +79,11 @@ fn runs_in(new_of: [Position?]) -> List<Position> {
   run_last
 }
 
+pub inline fn Concordance.prefetch(self, at: Size) {
+  @new_of.prefetch(at)
+  @run_last.prefetch(at)
+}
+
 // Returns the new position of a range's first article, if the others all still follow it. Most
 // ranges do stay whole, and this needs none of `follow`'s lists.
 pub inline fn Concordance.follow_whole(self, range: Span) -> Size? {

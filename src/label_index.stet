@@ -39,6 +39,13 @@ pub inline fn LabelIndex.find(self, label: Label) -> Size? {
   if guess < @labels.size() and @labels.at(guess) == label { guess } else { @search(bucket, label) }
 }
 
+pub inline fn LabelIndex.prefetch(self, label: Label) {
+  @firsts.prefetch((label.number - @lowest) >> @shift)
+}
+
+// Returns a position near the label's, if it may have one.
+pub inline fn LabelIndex.estimate(self, label: Label) -> Size? { @firsts[try @bucket_of(label)] }
+
 fn LabelIndex.search(self, bucket: Size, label: Label) -> Size? {
   var low: Size = @firsts[bucket], high: Size = @firsts[bucket + 1]
   while low < high {

@@ -1,4 +1,5 @@
 // Articles' numbers, such as 1er, 8 and 8 bis. They're called labels, to tell them from positions.
+import ./buffer { Buffer }
 
 // The Latin suffixes, in order. Rank 0 is a label with no suffix.
 pub const suffixes: List<Text> = [
@@ -28,8 +29,8 @@ pub fn Label.write(self, space: Str, edit output: Text) {
   }
 }
 
-pub inline fn Label.write_bytes(self, space: [u8], edit output: List<u8>) {
-  output.extend_number(@number, 10)
+pub inline fn Label.write_bytes(self, space: [u8], edit output: Buffer) {
+  output.add_number(@number)
   if @number == 1 { output.extend("er") }
   if @rank > 0 {
     output.extend(space)

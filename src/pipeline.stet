@@ -1,7 +1,7 @@
 // Takes a rulebook through its stages. Each works on pieces of it, on all cores, and joins what
 // they give in order.
 import cores
-import ./changes { Rows }
+import ./changes { PackedRows }
 import ./layout
 import ./lexer { Lexer }
 import ./moves { Move }
@@ -75,9 +75,9 @@ pub fn Pipeline.plan(self, take joiner: Joiner, all_moves: [Move]) -> Book {
 }
 
 // Each batch's rows are kept with the number of new lines above it.
-pub data Report { rows: List<(Rows, Int)>, tally: Tally }
+pub data Report { rows: List<(PackedRows, Int)>, tally: Tally }
 
-type Output<S> { sink: S, seam: Seam = Seam(), rows: List<(Rows, Int)> = [] }
+type Output<S> { sink: S, seam: Seam = Seam(), rows: List<(PackedRows, Int)> = [] }
 
 // Reads the rulebook again, and passes the revised text to `add` in order.
 pub fn Pipeline.write_text<S: Owned, E: Copy>(
@@ -94,8 +94,8 @@ pub fn Pipeline.write_text<S: Owned, E: Copy>(
     (edit joined, take part) => {
       (breaks, lines_above) = joined.seam.join(book.style, part)
       if not breaks.is_empty() { add(edit joined.sink, breaks) }
-      add(edit joined.sink, part.text)
-      joined.rows.push((take part.rows, lines_above))
+      add(edit joined.sink, part.text.bytes())
+      joined.rows.push((part.rows.finish(), lines_above))
     },
   )
 
@@ -115,6 +115,6 @@ pub fn Report.write_table<S: Owned, E: Copy>(
     :in_order,
     sink,
     ((rows, lines_above)) => rows.text(lines_above),
-    (edit joined, take text) => add(edit joined, text),
+    (edit joined, take text) => add(edit joined, text.bytes()),
   )
 }

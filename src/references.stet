@@ -7,7 +7,7 @@ pub data Reference {
   start: Size,  // of the keyword
   keyword_end: Size,
   end: Size,         // of the last item
-  items_from: Size,  // in `Found.items`. It has none only if the first number can't be read.
+  items_from: Size,  // in `Found.items`. Only a reference that's ours has any.
   items_to: Size,
   verdict: Verdict,
   is_marked: Bool,      // An earlier revision's marker follows the keyword.
@@ -93,6 +93,7 @@ inline fn reference_at(
     tail.verdict
   }
 
+  if verdict is not :own { all_items.truncate(items_from) }
   Reference {
     start,
     keyword_end: keyword.end,

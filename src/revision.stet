@@ -1,6 +1,8 @@
 // Writes a batch of the revised text: its articles in their new order, with their references
 // rewritten. Batches don't depend on each other, and a Seam joins what they give.
-import ./changes { Change, Lines, Rows }
+import masks
+import ./buffer { Buffer }
+import ./changes { Cell, Change, Lines, Rows }
 import ./layout { Stretch }
 import ./lexer { Lexer }
 import ./outline { Outline, Place }
@@ -39,8 +41,8 @@ pub data Tally {
 
 // What a batch gives. Its new lines count from 1.
 pub type Part {
-  pub text: List<u8> = [],
-  pub rows: Rows = Rows(),
+  pub text: Buffer,
+  pub rows: Rows,
   tally: Tally = Tally {},
   line: Int = 1,  // where the text has got to
   // where the first block started in the old text, unless it's a new one
@@ -53,9 +55,9 @@ pub fn write_batch<E>(
   batch: [Stretch],
   read_bytes: fn(Size, Size) -> List<u8> fails E,
 ) -> Part {
-  var part = Part {}, found = Found()
   old_size = batch.sum(stretch => extent_of(book, stretch).size())
-  part.text.reserve_exact(old_size + old_size / 16)
+  var part = Part { text: Buffer(old_size + old_size / 16), rows: Rows(old_size / 8) }
+  var found = Found()
   for stretch in batch {
     if stretch.kind is :inserted {
       for position in stretch.first..stretch.end { part.write_new_heading(book, position) }
@@ -71,7 +73,6 @@ pub fn write_batch<E>(
     }
   }
 
-  part.rows.shrink()
   part
 }
 
@@ -168,6 +169,7 @@ fn Part.write_stretch(
     )
   })
 
+  rewrite.prefetch(book.plan, found.items)
   var writer = Writer { copier: Copier(text), offset, found }
   each_block(book, stretch, block => writer.write_block(book, block, edit self))
   writer.copier.flush(edit @text)
@@ -180,7 +182,7 @@ type Writer {
   next_reference: Size = 0,
 }
 
-fn Writer.write_block(edit self, book: Book, block: Block, edit part: Part) {
+simd fn Writer.write_block(edit self, book: Book, block: Block, edit part: Part) {
   if block.kind is :removed(at) {
     label = book.plan.old_label(at)
     part.rows.add_article(
@@ -242,27 +244,70 @@ inline fn Writer.write_reference(
   if flag is none and @copier.done <= reference.start { return }
 
   @copier.copy_to(reference.end, edit part.text)
-  (before, after) = (@copier.text[reference.start..reference.end], part.text[start..])
-  if flag is none and before == after { return }
+  before = Cell { text: @copier.text, from: reference.start, to: reference.end }
+  after = Cell { text: part.text.with_room(), from: start, to: part.text.size }
+  common = common_size(before, after)
+  if flag is none and common == before.to - before.from and common == after.to - after.from {
+    return
+  }
 
   if flag is none { part.tally.rewritten += 1 } else { part.tally.flagged += 1 }
-  passed = count_lines(@copier.text[counted_to..reference.start])
+  passed = count_lines_in(@copier.text, counted_to, reference.start)
   lines = Lines { old_line: lines.old_line + passed, new_line: lines.new_line + passed }
   counted_to = reference.end
-  if before.find_in(separators) is none {
-    part.rows.add_reference(lines, before, after, flag)
+  if not has_separator(@copier.text, reference.start, reference.end) {
+    part.rows.add_reference(lines, before, after, common, flag)
   } else {
-    part.rows.add_reference(lines, on_one_line(before), on_one_line(after), flag)
-    lines.old_line += count_lines(before)
-    lines.new_line += count_lines(after)
+    (old_text, new_text) = (on_one_line(before.bytes()), on_one_line(after.bytes()))
+    part.rows.add_reference(lines, Cell(old_text), Cell(new_text), 0, flag)
+    lines.old_line += count_lines(before.bytes())
+    lines.new_line += count_lines(after.bytes())
   }
+}
+
+// How many bytes two cells start with that are the same.
+inline fn common_size(one: Cell, other: Cell) -> Size {
+  if one.from + 32 <= one.text.size and other.from + 32 <= other.text.size {
+    (a, b) = (one.text[one.from..one.from + 32], other.text[other.from..other.from + 32])
+    differences = masks.bitmask_x32(k => a[k] != b[k])
+    if differences != 0 {
+      return min(differences.trailing_zeros(), min(one.to - one.from, other.to - other.from))
+    }
+  }
+
+  one.bytes().common_prefix(other.bytes()).size
 }
 
 const separators = ascii_set("\t\r\n")
 
+inline fn has_separator(text: [u8], from: Size, to: Size) -> Bool {
+  if to - from >= 64 or from + 64 > text.size {
+    return text[from..to].find_in(separators) is not none
+  }
+
+  block = text[from..from + 64]
+  masks.first_set_bit(masks.bitmask_x64(k => block[k] <= '\r')) < to - from
+    and text[from..to].find_in(separators) is not none
+}
+
 fn on_one_line(cell: [u8]) -> List<u8> { cell.utf8_lossy().words().list().join(" ").into_bytes() }
 
 fn count_lines(text: [u8]) -> Int { text.count(byte => byte == '\n') }
+
+inline fn count_lines_in(text: [u8], from: Size, to: Size) -> Int {
+  if to + 64 > text.size { return count_lines(text[from..to]) }
+  var count = 0, at = from
+  loop {
+    block = text[at..at + 64]
+    breaks = masks.bitmask_x64(k => block[k] == '\n')
+    if to - at < 64 {
+      return count + (breaks & ((u64(1) << (to - at)) - 1)).count_ones()
+    }
+
+    count += breaks.count_ones()
+    at += 64
+  }
+}
 
 fn Part.write_new_heading(edit self, book: Book, position: Size) {
   (style, label) = (book.style, book.plan.new_labels.at(position))
@@ -277,22 +322,24 @@ fn Part.write_new_heading(edit self, book: Book, position: Size) {
 
 // What goes above the first block is left to the Seam.
 fn Part.start_block(edit self, style: Style, old_start: Size?) {
-  if @text.is_empty() {
+  if @text.size == 0 {
     @copied_from = old_start
   } else if old_start is none or old_start != @copied_to {
-    @line += set_apart(style, edit @text)
+    breaks = breaks_after(style, @text.bytes())
+    @text.extend(breaks)
+    @line += count_lines(breaks)
   }
 }
 
 // A block that has a new neighbor above starts on a line of its own, spaced as the others are.
-// Returns how many line breaks that took.
-fn set_apart(style: Style, edit text: List<u8>) -> Int {
-  if text is [] | [0xef, 0xbb, 0xbf] { return 0 }
-  size = text.size
-  if not text.ends_with("\n") { text.extend(style.line_break) }
-  is_blank = text.strip_suffix(style.line_break) is some(rest) and rest.ends_with(style.line_break)
-  if style.is_spaced and not is_blank { text.extend(style.line_break) }
-  count_lines(text[size..])
+// Returns the line breaks that it takes.
+fn breaks_after(style: Style, text: [u8]) -> List<u8> {
+  if text is [] | [0xef, 0xbb, 0xbf] { return [] }
+  line_break = style.line_break
+  is_blank = text.strip_suffix(line_break) is some(rest) and rest.ends_with(line_break)
+  var count = Int(style.is_spaced and not is_blank)
+  if not text.ends_with("\n") { count += 1 }
+  line_break.bytes.repeat(count)
 }
 
 // The end of the text that the parts so far have made.
@@ -307,18 +354,12 @@ pub fn Seam.new() -> Seam { Seam {} }
 
 // Returns the line breaks that go above the next part's text, and how many lines are then above it.
 pub fn Seam.join(edit self, style: Style, part: Part) -> (List<u8>, Int) {
-  size = @last_bytes.size
-  if not part.text.is_empty() {
-    if part.copied_from is none or part.copied_from != @copied_to {
-      @lines += set_apart(style, edit @last_bytes)
-    }
-
-    @copied_to = part.copied_to
-  }
-
-  (breaks, lines_above) = (copy @last_bytes[size..], @lines)
-  @last_bytes = concat([@last_bytes, part.text.last_items(4)]).last_items(4).list()
-  @lines += part.line - 1
+  is_neighbor = part.copied_from is not none and part.copied_from == @copied_to
+  breaks = if is_neighbor or part.text.size == 0 { [] } else { breaks_after(style, @last_bytes) }
+  if part.text.size > 0 { @copied_to = part.copied_to }
+  lines_above = @lines + count_lines(breaks)
+  @last_bytes = concat([@last_bytes, breaks, part.text.bytes().last_items(4)]).last_items(4).list()
+  @lines = lines_above + part.line - 1
   @tally.own += part.tally.own
   @tally.rewritten += part.tally.rewritten
   @tally.flagged += part.tally.flagged

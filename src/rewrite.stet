@@ -1,4 +1,5 @@
 // Writes one reference to the rulebook anew, so that it names the same articles under a plan.
+import ./buffer { Buffer }
 import ./concordance { Followed, Span }
 import ./context { Doubt }
 import ./labels { Label }
@@ -35,14 +36,14 @@ pub type Copier {
 
 pub fn Copier.new(text: [u8]) -> Copier { Copier { text } }
 
-pub inline fn Copier.copy_to(edit self, end: Size, edit output: List<u8>) {
-  if @done < end { output.extend(@text[@done..end]) }
+pub inline fn Copier.copy_to(edit self, end: Size, edit output: Buffer) {
+  output.extend_from(@text, @done, end)
   @done = end
 }
 
-pub fn Copier.flush(edit self, edit output: List<u8>) { @copy_to(@end, edit output) }
+pub fn Copier.flush(edit self, edit output: Buffer) { @copy_to(@end, edit output) }
 
-pub fn Copier.jump_to(edit self, start: Size, edit output: List<u8>) {
+pub fn Copier.jump_to(edit self, start: Size, edit output: Buffer) {
   @flush(edit output)
   (@done, @end) = (start, start)
 }
@@ -54,11 +55,28 @@ pub inline fn Copier.put_label(
   to: Size,
   label: Label,
   first_label: Size,
-  edit output: List<u8>,
+  edit output: Buffer,
 ) {
   @copy_to(from, edit output)
   label.write_bytes(if label.rank > 0 { space_before(@text, first_label) } else { "" }, edit output)
   @done = to
+}
+
+// Following an item takes three lookups in turn, each of which may miss the cache. Starting each
+// for many items at once overlaps their waits.
+pub fn prefetch(plan: Plan, items: [Item]) {
+  index = plan.old_index
+  for item in items { index.prefetch(item.first.label) }
+  for item in items {
+    at = index.estimate(item.first.label) else continue
+    index.labels.prefetch(at)
+    plan.concordance.prefetch(at)
+  }
+
+  for item in items {
+    at = index.estimate(item.first.label) else continue
+    if plan.concordance.new_of[at] is some(position) { plan.new_labels.prefetch(position) }
+  }
 }
 
 // Takes the copier as far as the reference's last change, if it has one. If any part can't be
@@ -68,7 +86,7 @@ pub inline fn write(
   reference: Reference,
   items: [Item],
   plan: Plan,
-  edit output: List<u8>,
+  edit output: Buffer,
 ) -> Flag? {
   (done, size) = (copier.done, output.size)
   flag = write_list(edit copier, reference, items, plan, edit output) catch Flag(problem) {
@@ -89,7 +107,7 @@ inline fn write_list(
   reference: Reference,
   items: [Item],
   plan: Plan,
-  edit output: List<u8>,
+  edit output: Buffer,
 ) -> Flag? {
   if reference.verdict is :doubtful(doubt) { fail Flag.doubtful(doubt) }
   var flag: Flag? = none
@@ -126,7 +144,7 @@ inline fn Copier.relabel(
   plan: Plan,
   span: Span,
   first_label: Size,
-  edit output: List<u8>,
+  edit output: Buffer,
 ) {
   first = plan.new_labels.at(span.first)
   if first != item.first.label {
@@ -147,7 +165,7 @@ fn Copier.follow_item(
   index: Size,
   plan: Plan,
   range: Span,
-  edit output: List<u8>,
+  edit output: Buffer,
 ) -> Bool {
   (item, next) = (items[index], items.get(index + 1)?.joint)
   followed = plan.concordance.follow(range)
@@ -180,7 +198,7 @@ fn is_pair(span: Span) -> Bool { span.last == span.first + 1 }
 type Parts { left: Int, last_joint: Str, space: Str }
 
 // Removed articles go last, in brackets and under their old labels, which others may now have.
-fn Parts.write_all(edit self, followed: Followed, plan: Plan, edit output: List<u8>) {
+fn Parts.write_all(edit self, followed: Followed, plan: Plan, edit output: Buffer) {
   for span in followed.kept {
     if is_pair(span) {
       @spell(plan.new_labels, span.first, span.first, edit output)
@@ -204,7 +222,7 @@ fn Parts.write_all(edit self, followed: Followed, plan: Plan, edit output: List<
   }
 }
 
-fn Parts.spell(self, all_labels: Labels, first: Size, last: Size, edit output: List<u8>) {
+fn Parts.spell(self, all_labels: Labels, first: Size, last: Size, edit output: Buffer) {
   all_labels.at(first).write_bytes(@space, edit output)
   if last > first {
     output.extend(" à ")
@@ -212,7 +230,7 @@ fn Parts.spell(self, all_labels: Labels, first: Size, last: Size, edit output: L
   }
 }
 
-fn Parts.end_part(edit self, edit output: List<u8>) {
+fn Parts.end_part(edit self, edit output: Buffer) {
   @left -= 1
   if @left > 0 {
     output.extend(if @left == 1 { @last_joint } else { ", " })

@@ -11,11 +11,11 @@ fn revised(text: Str, moves_text: Str) -> Text {
   plan = Plan(Labels(old_labels), moves.parse(moves_text)) catch e { return e.reason }
   found = references.find(Lexer(text, french, :masks), 0, text.size)
   [reference] = found.references else return "not one reference"
-  var copier = Copier(text), output = List<u8>()
+  var copier = Copier(text), output = Buffer()
   flag = write(edit copier, reference, found.items, plan, edit output)
   copier.copy_to(reference.end, edit output)
   if flag is some(reason) { output.extend(" ! {reason.note()}") }
-  output.into_text_lossy()
+  output.bytes().utf8_lossy()
 }
 
 expect revised("article 12", "move 12 to 8 ter") == "article 8 ter"
