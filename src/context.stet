@@ -39,13 +39,51 @@ type Walk {
 
 // Reads on from `from`, the end of a list, through asides such as ", alinéa 2," and points such as
 // ", sous a),". `first` is the token after `from`.
-pub fn read_tail(
+pub inline fn read_tail(
   lexer: Lexer,
   keyword: Role,
   items: [Item],
   from: Size,
   first: Token,
   reads_points: Bool = true,
+) -> Tail {
+  if lexer.method is :masks and usual_verdict(lexer, keyword, items, from, first) is some(verdict) {
+    return Tail { verdict }
+  }
+
+  walk_tail(lexer, keyword, items, from, first, reads_points)
+}
+
+// What `walk_tail` would decide, where the first token or two settle it.
+inline fn usual_verdict(
+  lexer: Lexer,
+  keyword: Role,
+  items: [Item],
+  from: Size,
+  first: Token,
+) -> Verdict? {
+  if points.may_start_point(lexer, first) { return none }
+  match first.role {
+    :stop => if lexer.text.get(first.start) == ';' { return none }
+    :ordinary => if first.start == from { return none }
+    :link => match lexer.after(first).role {
+      :document => return :other
+      :own => {}
+      else => return none
+    }
+    else => return none
+  }
+
+  if doubt_about_list(keyword, items) is some(doubt) { :doubtful(doubt) } else { :own }
+}
+
+simd fn walk_tail(
+  lexer: Lexer,
+  keyword: Role,
+  items: [Item],
+  from: Size,
+  first: Token,
+  reads_points: Bool,
 ) -> Tail {
   var walk = Walk {
     takes_many: keyword is not :singular,
@@ -91,7 +129,7 @@ pub fn read_tail(
   }
 }
 
-fn doubt_about_list(keyword: Role, items: [Item]) -> Doubt? {
+inline fn doubt_about_list(keyword: Role, items: [Item]) -> Doubt? {
   last = items.last() else return :odd_number
   if last.is_range() or last.is_struck { return none }
 
@@ -164,7 +202,8 @@ fn Walk.is_surely_point(self, lexer: Lexer, point: Point, starts_line: Bool) -> 
 // taux (voir l'article 12, point b) du règlement".
 fn closes_bracket(lexer: Lexer, from: Size, end: Size) -> Bool {
   before = lexer.text[..from].last_items(citation_bytes)
-  if before.last_where(byte => byte is '(' | ')') is not some('(') { return false }
+  opening = before.find_last('(') else return false
+  if before[opening..].has(')') { return false }
 
   var depth = 0, token = lexer.token_after(end)
   while not ends_sentence(lexer, token) {
@@ -219,7 +258,25 @@ fn Walk.verdict(self) -> Verdict {
 
 // Looks before the keyword at `start`, for "son article", "ancien article" or "code civil
 // (article". What stands before `from` is in another article or title.
-pub fn doubt_before(lexer: Lexer, from: Size, start: Size) -> Doubt? {
+pub inline fn doubt_before(lexer: Lexer, from: Size, start: Size) -> Doubt? {
+  if lexer.method is :masks and has_usual_determiner(lexer.text, start) { return none }
+  any_doubt_before(lexer, from, start)
+}
+
+// Most keywords come straight after one of these, which leave no doubt.
+const usual_determiners = [" l'", " l’", " L'", " L’", " aux ", " les ", " des ", " Les "].map(
+  word => (concat([List.filled(8 - word.size, u8(0)), word]).load_le64(0), 64 - 8 * word.size)
+)
+
+inline fn has_usual_determiner(text: [u8], start: Size) -> Bool {
+  if start < 8 { return false }
+  before = text.load_le64(start - 8)
+  var is_found = false
+  for (bytes, unused_bits) in usual_determiners { is_found |= (before ^ bytes) >> unused_bits == 0 }
+  is_found
+}
+
+fn any_doubt_before(lexer: Lexer, from: Size, start: Size) -> Doubt? {
   end = gap_start(lexer.text, start)
   if is_bare(lexer, end) and follows_name(lexer, from, end, start) { return :unclear_owner }
 

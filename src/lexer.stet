@@ -2,7 +2,7 @@
 // are ever read.
 import hint
 import ./labels { Label, Rank }
-import ./search { Method }
+import ./search { Method, case_bit }
 import ./phrases { Phrase, block_size, small_byte }
 import ./wording { Role, Wording }
 
@@ -271,17 +271,26 @@ inline fn is_latin(word: [u8]) -> Bool {
 
 pub fn Lexer.is_digit_at(self, at: Size) -> Bool { at < @text.size and @text[at].is_digit() }
 
+pub inline fn Lexer.is_letter_at(self, at: Size) -> Bool { starts_with_letter(@text[at..]) }
+
+pub inline fn Lexer.is_letter_before(self, at: Size) -> Bool { ends_with_letter(@text[..at]) }
+
 // The letters are those of ASCII, U+00C0 to U+017F apart from × and ÷, and combining accents.
-pub fn Lexer.is_letter_at(self, at: Size) -> Bool {
-  match @text[at..] {
-    ['a'..='z' | 'A'..='Z', ..] => true
+inline fn starts_with_letter(text: [u8]) -> Bool {
+  match text {
+    [first, ..] if first < 0x80 => is_ascii_letter(first)
     [0xc3, second, ..] => second is not 0x97 | 0xb7
     [0xc4 | 0xc5 | 0xcc, _, ..] => true
     else => false
   }
 }
 
-pub fn Lexer.is_letter_before(self, at: Size) -> Bool {
-  if at == 0 { return false }
-  if @text[at - 1] < 0x80 { @text[at - 1].is_letter() } else { at >= 2 and @is_letter_at(at - 2) }
+pub inline fn ends_with_letter(text: [u8]) -> Bool {
+  match text {
+    [.., last] if last < 0x80 => is_ascii_letter(last)
+    [.., _, _] => starts_with_letter(text.last_items(2))
+    else => false
+  }
 }
+
+inline fn is_ascii_letter(byte: u8) -> Bool { (byte | case_bit) -% 'a' < 26 }

@@ -18,7 +18,12 @@ pub fn Item.is_range(self) -> Bool { @first.start != @last.start }
 
 // Adds as many items as can be read from `first` on, and returns the token after the last of them.
 // A singular keyword takes only one label, so that "de l'article 12 à 500 euros" isn't a range.
-pub fn read_list(lexer: Lexer, keyword: Role, first: Token, edit items: List<Item>) -> Token? {
+pub inline fn read_list(
+  lexer: Lexer,
+  keyword: Role,
+  first: Token,
+  edit items: List<Item>,
+) -> Token? {
   takes_many = keyword is not :singular
   var joint = Joint.leading, token = first, after: Token? = none
   loop {

@@ -1,6 +1,6 @@
 // Reads the name of a point inside an article, such as "sous a)", "point 5)", "ii)" or "(b)".
 import ./lexer { Lexer, Token }
-import ./phrases { Prefixes }
+import ./phrases { Phrase, Prefixes }
 
 pub data Point {
   end: Size,
@@ -10,26 +10,35 @@ pub data Point {
 
 const leads: List<Text> = ["sous", "sous le", "sous-point", "point", "points", "lettre", "lettres"]
 
+const lead_phrases = leads.map(lead => Phrase(lead, :aside))
 const lead_prefixes = Prefixes(leads)
+
+// False only if no point starts with this token.
+pub inline fn may_start_point(lexer: Lexer, token: Token) -> Bool {
+  head = lexer.head_at(token.start)
+  may_be_lettering = token.end - token.start <= 2 or roman_digits.has(u8.wrap(head))
+  lead_prefixes.may_match(head)
+    | (token.role is :open_round)
+    | (may_be_lettering & (token.role is :initials | :ordinary | :unit))
+}
+
+const roman_digits = ascii_set("ivxIVX")
 
 // Returns the point that starts with this token, if one does.
 pub inline fn point_at(lexer: Lexer, token: Token) -> Point? {
-  if lead_prefixes.may_match(lexer.head_at(token.start))
-      and led_point_at(lexer, token) is some(point) {
-    return point
-  }
-
-  may_be_mark = token.role is :open_round | :initials | :ordinary | :unit
-  if may_be_mark { mark_at(lexer, token, has_lead: false) } else { none }
+  if lexer.method is :masks and not may_start_point(lexer, token) { return none }
+  any_point_at(lexer, token)
 }
 
-fn led_point_at(lexer: Lexer, token: Token) -> Point? {
-  for lead in leads {
-    lead_end = lexer.phrase_end(token.start, lead) else continue
+fn any_point_at(lexer: Lexer, token: Token) -> Point? {
+  head = lexer.head_at(token.start)
+  for lead in lead_phrases {
+    if not lead.may_match(head) { continue }
+    lead_end = lexer.phrase_end(token.start, lead.spelling) else continue
     if mark_at(lexer, lexer.token_after(lead_end), has_lead: true) is some(point) { return point }
   }
 
-  none
+  mark_at(lexer, token, has_lead: false)
 }
 
 // Only a lead makes a point of a number, or of one letter with no bracket.

@@ -43,7 +43,7 @@ pub fn find(whole: Lexer, from: Size, to: Size) -> Found {
 
 // Adds the references from `from` to the end of the lexer's text. `candidates` may begin sooner and
 // go on further, and the result is how many of them were passed.
-pub fn Found.add(edit self, lexer: Lexer, from: Size, candidates: [Size]) -> Size {
+pub simd fn Found.add(edit self, lexer: Lexer, from: Size, candidates: [Size]) -> Size {
   first = @references.size
   var done = from, mentions = Mentions(from), passed: Size = 0
   while passed < candidates.size and candidates[passed] < lexer.text.size {
@@ -107,6 +107,7 @@ inline fn reference_at(
 }
 
 inline fn keyword_at(lexer: Lexer, start: Size) -> Token? {
+  if not lexer.wording.keyword_openings.may_match(lexer.head_at(start)) { return none }
   if lexer.is_letter_before(start) { return none }
   token = lexer.token_at(start)
   if not token.role.is_keyword() { return none }

@@ -1,3 +1,4 @@
+import ./samples
 import ./search { Method }
 import ./wording { Wording }
 
@@ -113,4 +114,11 @@ test "the masks find the same references as a plain scan" (choices: List<u8>, no
   expect found == found_by(:plain, text)
   in_order = found.references
   for i in 1..in_order.size { expect in_order[i - 1].end <= in_order[i].start }
+}
+
+test "the shortcuts find the same references as a plain scan" (size: u8) {
+  wording = samples.any_wording()
+  text = samples.any_rulebook(1 + size % 4, prose_words: 12)
+  trace(text)
+  expect found_by(:masks, text, wording) == found_by(:plain, text, wording)
 }

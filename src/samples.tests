@@ -74,7 +74,7 @@ pub fn any_rulebook(count: Int, prose_words: Int) -> Text {
 
 // Has a reference, which most often can be resolved.
 fn any_sentence(article_count: Int, prose_words: Int) -> Text {
-  keyword = sim.one_of(["l'article", "aux articles", "aux articles", "(art."])
+  keyword = sim.one_of(["l'article", "aux articles", "aux articles", "(art.", "L’art.", "des art"])
   var text = any_prose(Sim.below(prose_words + 1)) + keyword
   for index in 0..=Sim.below(if keyword == "l'article" { 1 } else { 3 }) {
     first = 1 + Sim.below(article_count)
@@ -84,7 +84,8 @@ fn any_sentence(article_count: Int, prose_words: Int) -> Text {
     }
   }
 
-  text + sim.one_of([". ", ". ", ") ", " du code ", " ", ", "])
+  if Sim.below(3) == 0 { return text + any_gap() + any_prose(3) }
+  text + sim.one_of([". ", ". ", ") ", " du code ", " du présent ", " ", ", "])
 }
 
 fn any_space() -> Text {

@@ -1,6 +1,7 @@
 // The words that references are made of, and the role of each.
 import ./glance { Glancer }
 import ./labels { Rank }
+import ./lexer
 import ./phrases { Phrase, Prefixes, slot_count }
 import ./search { Opening, case_bit }
 
@@ -65,7 +66,8 @@ pub type Wording {
   pub readonly glancer: Glancer = Glancer(),
   pub readonly openings: List<Opening> = [],  // of the keywords
   pub readonly divisions: List<Phrase> = [],
-  pub readonly line_openings: Prefixes = Prefixes(),   // of the keywords and the divisions
+  pub readonly line_openings: Prefixes = Prefixes(),  // of the keywords and the divisions
+  pub readonly keyword_openings: Prefixes = Prefixes(),
   pub readonly name_openings: Prefixes = Prefixes(),   // of other documents' names
   pub readonly inner_openings: Prefixes = Prefixes(),  // of the words that don't start a phrase
 }
@@ -131,6 +133,7 @@ fn Wording.add(edit self, role_name: Str, phrase: Str) -> Text? {
     second = spelling.get(1) else return "\"{phrase}\" is too short for a keyword"
     if second is ' ' | '\'' or first == '\'' { return "\"{phrase}\" is too short for a keyword" }
     @line_openings.add(spelling)
+    @keyword_openings.add(spelling)
     @openings.push_unique(Opening { first: first | case_bit, second: second | case_bit })
   }
 
@@ -142,7 +145,7 @@ fn Wording.put(edit self, phrase: Phrase) {
   spelling = phrase.spelling
   if phrase.role is :document { @name_openings.add(spelling) }
   for at in 1..spelling.size {
-    if spelling[at].is_letter() and not spelling[at - 1].is_letter() {
+    if spelling[at].is_letter() and not lexer.ends_with_letter(spelling[..at]) {
       @inner_openings.add(spelling[at..])
     }
   }
