@@ -54,7 +54,8 @@ pub inline fn read_tail(
   walk_tail(lexer, keyword, items, from, first, reads_points)
 }
 
-// What `walk_tail` would decide, where the first token or two settle it.
+// What `walk_tail` would decide, where only joints and determiners come before the token that
+// settles it.
 inline fn usual_verdict(
   lexer: Lexer,
   keyword: Role,
@@ -62,11 +63,18 @@ inline fn usual_verdict(
   from: Size,
   first: Token,
 ) -> Verdict? {
-  if points.may_start_point(lexer, first) { return none }
-  match first.role {
-    :stop => if lexer.text.get(first.start) == ';' { return none }
-    :ordinary => if first.start == from { return none }
-    :link => match lexer.after(first).role {
+  var token = first
+  while token.role is :comma | :also | :otherwise | :determiner | :close_round {
+    if points.may_start_point(lexer, token) { return none }
+    token = lexer.after(token)
+  }
+
+  if points.may_start_point(lexer, token) { return none }
+  is_next = token.start == first.start
+  match token.role {
+    :stop => if is_next and lexer.text.get(token.start) == ';' { return none }
+    :ordinary => if token.start == from { return none }
+    :link if is_next => match lexer.after(token).role {
       :document => return :other
       :own => {}
       else => return none

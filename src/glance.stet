@@ -137,5 +137,5 @@ inline fn number_in(block: [u8], solid: u32) -> Glance? {
   Glance { role: :number, size: u8(size), next: u8(next) }
 }
 
-const may_continue_number =
+pub const may_continue_number =
   List.filled_by(256, byte => byte is '0'..='9' | ' ' | '\t' | 0xc2 | 0xe2)

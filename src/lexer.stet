@@ -10,13 +10,12 @@ pub type Lexer {
   pub readonly text: [u8],
   pub readonly wording: read Wording,
   pub readonly method: Method,
-  whole: [u8],      // `text` and what follows it, so that a mask can be used up to its end
-  glance_end: Int,  // No block is glanced at from here on.
+  whole: [u8],     // `text` and what follows it, so that a mask can be used up to its end
+  maskable: [u8],  // the same, or nothing for a plain scan
 }
 
 pub fn Lexer.new(text: [u8], wording: Wording, method: Method) -> Lexer {
-  glance_end = if method is :masks { text.size - block_size + 1 } else { 0 }
-  Lexer { text, wording, method, whole: text, glance_end }
+  Lexer { text, wording, method, whole: text, maskable: if method is :masks { text } else { [] } }
 }
 
 pub data Token {
@@ -37,7 +36,7 @@ pub fn Lexer.up_to(self, end: Size) -> Lexer {
     wording: @wording,
     method: @method,
     whole: @whole,
-    glance_end: @glance_end,
+    maskable: @maskable,
   }
 }
 
@@ -59,9 +58,13 @@ pub inline fn Lexer.token_at(self, start: Size) -> Token {
   @glance_at(start) else @read_token(start)
 }
 
+// Returns bytes for masks to test, if there are so many. Some may be past the text's end.
+pub inline fn Lexer.window_at(self, start: Size, size: Size) -> [u8]? {
+  if start + size <= @maskable.size { @maskable[start..start + size] } else { none }
+}
+
 inline fn Lexer.glance_at(self, start: Size) -> Token? {
-  if start >= @glance_end { return none }
-  glance = try @wording.glancer.token_in(@whole[start..start + block_size])
+  glance = try @wording.glancer.token_in(try @window_at(start, block_size))
   next = start + glance.next
   if next > @text.size { return none }
   Token { role: glance.role, start, end: start + glance.size, rank: glance.rank, next }
@@ -149,14 +152,20 @@ pub inline fn Lexer.label_from(self, token: Token) -> (Written, Token)? {
   (Written { label: Label { number, rank }, start: token.start, end }, next)
 }
 
-// Up to eight digits are added up at once: in pairs, then in fours, and then all together.
 inline fn Lexer.value_of(self, number: Token) -> Int? {
   size = number.end - number.start
-  if not (0 < size <= 8 and number.start < @glance_end) {
-    return @text[number.start..number.end].parse_digits(10)
+  if 0 < size <= 8 and @window_at(number.start, 8) is some(window) {
+    return short_value(window.load_le64(0), size)
   }
 
-  digits = (@whole.load_le64(number.start) & 0x0f0f_0f0f_0f0f_0f0f) <<% (64 - 8 * size)
+  @text[number.start..number.end].parse_digits(10)
+}
+
+// Adds up the digits that a word starts with: in pairs, then in fours, and then all together.
+pub inline fn short_value(word: u64, size: Size) -> Int {
+  require 0 < size <= 8
+
+  digits = (word & 0x0f0f_0f0f_0f0f_0f0f) <<% (64 - 8 * size)
   pairs = ((digits *% (10 * 0x100 + 1)) >> 8) & 0x00ff_00ff_00ff_00ff
   fours = ((pairs *% (100 * 0x1_0000 + 1)) >> 16) & 0x0000_ffff_0000_ffff
   Int((fours *% (10_000 * 0x1_0000_0000 + 1)) >> 32)
@@ -169,7 +178,9 @@ pub inline fn Lexer.ordinal_end(self, token: Token) -> Size {
 }
 
 // Returns the eight bytes from `start`, for a filter. Some may be past the text's end.
-pub inline fn Lexer.head_at(self, start: Size) -> u64 { phrases.head_at(@whole, start) }
+pub inline fn Lexer.head_at(self, start: Size) -> u64 {
+  if start + 8 <= @whole.size { @whole.load_le64(start) } else { phrases.head_at(@whole, start) }
+}
 
 pub inline fn Lexer.spaces_end(self, from: Size) -> Size {
   min(@method.spaces_end(@whole, from), @text.size)
@@ -269,7 +280,7 @@ inline fn is_latin(word: [u8]) -> Bool {
     and (word.ends_with_no_case_ascii("cies") or word.ends_with_no_case_ascii("agies"))
 }
 
-pub fn Lexer.is_digit_at(self, at: Size) -> Bool { at < @text.size and @text[at].is_digit() }
+pub inline fn Lexer.is_digit_at(self, at: Size) -> Bool { at < @text.size and @text[at].is_digit() }
 
 pub inline fn Lexer.is_letter_at(self, at: Size) -> Bool { starts_with_letter(@text[at..]) }
 

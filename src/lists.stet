@@ -18,20 +18,21 @@ pub fn Item.is_range(self) -> Bool { @first.start != @last.start }
 
 // Adds as many items as can be read from `first` on, and returns the token after the last of them.
 // A singular keyword takes only one label, so that "de l'article 12 à 500 euros" isn't a range.
-pub inline fn read_list(
-  lexer: Lexer,
-  keyword: Role,
-  first: Token,
-  edit items: List<Item>,
-) -> Token? {
+pub fn read_list(lexer: Lexer, keyword: Role, first: Token, edit items: List<Item>) -> Token? {
   takes_many = keyword is not :singular
-  var joint = Joint.leading, token = first, after: Token? = none
+  (item, next) = try read_item(lexer, :leading, first, takes_many)
+  items.push(item)
+  if takes_many { read_rest(lexer, next, edit items) } else { next }
+}
+
+// Does the same from the token after an item.
+pub fn read_rest(lexer: Lexer, first: Token, edit items: List<Item>) -> Token {
+  var after = first
   loop {
-    (item, next) = read_item(lexer, joint, token, takes_many) else return after
+    (joint, token) = read_joint(lexer, after) else return after
+    (item, next) = read_item(lexer, joint, token, true) else return after
     items.push(item)
     after = next
-    if not takes_many { return after }
-    (joint, token) = read_joint(lexer, next) else return after
   }
 }
 

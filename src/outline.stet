@@ -3,6 +3,7 @@
 import ./lexer { Lexer, Token, Written }
 import ./lists
 import ./context
+import ./usual
 import ./packed { Labels, Numbers }
 
 // An offset in the rulebook, and the number of its line.
@@ -186,12 +187,13 @@ pub fn Joiner.finish(take self) -> (Outline, Labels) {
 pub type LineKind = heading(Written) | odd_heading | division | body
 
 // The lexer ends where the line does.
-pub fn classify(lexer: Lexer, line_start: Size) -> LineKind {
+pub simd fn classify(lexer: Lexer, line_start: Size) -> LineKind {
   start = lexer.spaces_end(lexer.text.skip(lexer.spaces_end(line_start), heading_marks))
   if start == lexer.text.size or is_small_letter(lexer.text[start..]) { return :body }
-  if is_division(lexer, start) { return :division }
+  short_keyword = usual.keyword_at(lexer, start)
+  if short_keyword is none and is_division(lexer, start) { return :division }
 
-  keyword = lexer.token_at(start)
+  keyword = short_keyword else lexer.token_at(start)
   if keyword.role is not :singular | :abbreviation { return :body }
   token = lexer.after(keyword)
   if token.role is not :number | :figure | :first { return :body }

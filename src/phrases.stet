@@ -1,4 +1,5 @@
 // A phrase of the wording, with the masks that compare it with a text eight bytes at a time.
+import hint
 import masks
 import ./labels { Rank }
 import ./search { case_bit }
@@ -73,7 +74,10 @@ pub inline fn small_byte(text: [u8], at: Size) -> u8 {
 }
 
 // Returns the eight bytes from `start`.
-pub inline fn head_at(text: [u8], start: Size) -> u64 { text[start..].load_le64_padded() }
+pub fn head_at(text: [u8], start: Size) -> u64 {
+  hint.no_inline()
+  text[start..].load_le64_padded()
+}
 
 // Rules out nearly all the phrases that don't stand at a place, by one comparison.
 pub inline fn Phrase.may_match(self, head: u64) -> Bool { @head.matches(head) }
@@ -124,11 +128,10 @@ pub fn Phrase.slot(self) -> Size { slot_of(head_at(@spelling, 0), first_word_siz
 
 // A filter on the first three bytes of many spellings. It keeps five bits of each, which leaves out
 // the case.
-pub type Prefixes { thirds: List<u32> }  // by the first two bytes, with a bit for each third
-  where thirds.size == 1024
+pub type Prefixes { thirds: [u32; 1024] }  // by the first two bytes, with a bit for each third
 
 pub fn Prefixes.new(spellings: [Text] = []) -> Prefixes {
-  var prefixes = Prefixes { thirds: List.filled(1024, u32(0)) }
+  var prefixes = Prefixes { thirds: [0; 1024] }
   for spelling in spellings { prefixes.add(spelling) }
   prefixes
 }

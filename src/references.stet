@@ -1,7 +1,9 @@
 // Finds the references in a stretch of text.
+import hint
 import ./context { Mentions, Verdict }
 import ./lexer { Lexer, Token }
 import ./lists { Item }
+import ./usual
 
 pub data Reference {
   start: Size,  // of the keyword
@@ -66,17 +68,13 @@ inline fn reference_at(
   edit mentions: Mentions,
   edit all_items: List<Item>,
 ) -> Reference? {
-  keyword = try keyword_at(lexer, start)
-  var token = lexer.after(keyword)
-  is_marked = token.role is :marker
-  if is_marked { token = lexer.after(token) }
-
+  if not lexer.wording.keyword_openings.may_match(lexer.head_at(start)) { return none }
+  if lexer.is_letter_before(start) { return none }
   items_from = all_items.size
-  after = lists.read_list(lexer, keyword.role, token, edit all_items)
-  if after is none and token.role is not :number | :figure { return none }
-  items = all_items[items_from..]
-  end = items.last()?.end else token.end
-  tail = context.read_tail(lexer, keyword.role, items, end, after else lexer.token_after(end))
+  listed = try (usual_list_at(lexer, start, edit all_items)
+    else list_at(lexer, start, items_from, edit all_items))
+  Listed { keyword, first_start, end, next, is_marked } = listed
+  tail = context.read_tail(lexer, keyword.role, all_items[items_from..], end, next)
 
   is_owner_unknown = tail.recalled is some(noun) and not mentions.recalls_other(lexer, noun)
   verdict: Verdict = if is_owner_unknown {
@@ -87,7 +85,7 @@ inline fn reference_at(
     :doubtful(:marked)
   } else if context.doubt_before(lexer, from, start) is some(doubt) {
     :doubtful(doubt)
-  } else if keyword.role is :abbreviation and lexer.text[keyword.end..token.start].has('\n') {
+  } else if keyword.role is :abbreviation and lexer.text[keyword.end..first_start].has('\n') {
     :doubtful(:unclear_list)  // It may be "les règles de l'art." above a numbered paragraph.
   } else {
     tail.verdict
@@ -106,19 +104,45 @@ inline fn reference_at(
   }
 }
 
-inline fn keyword_at(lexer: Lexer, start: Size) -> Token? {
-  if not lexer.wording.keyword_openings.may_match(lexer.head_at(start)) { return none }
-  if lexer.is_letter_before(start) { return none }
-  token = lexer.token_at(start)
-  if not token.role.is_keyword() { return none }
+// A keyword and its numbers. `next` is the token after `end`.
+data Listed { keyword: Token, first_start: Size, end: Size, next: Token, is_marked: Bool = false }
 
-  // "les œuvres d'art." ends a sentence.
-  before = lexer.text[..start]
-  if token.role is :abbreviation and (before.ends_with("d'") or before.ends_with("d’")) {
-    return none
+inline fn usual_list_at(lexer: Lexer, start: Size, edit items: List<Item>) -> Listed? {
+  keyword = try usual.keyword_at(lexer, start)
+  if ends_sentence(lexer, keyword) { return none }
+  next = try usual.read_list(lexer, keyword, edit items)
+  Listed { keyword, first_start: keyword.next, end: items[items.size - 1].end, next }
+}
+
+// Its items replace any from `items_from` on.
+fn list_at(lexer: Lexer, start: Size, items_from: Size, edit items: List<Item>) -> Listed? {
+  hint.no_inline()
+  items.truncate(items_from)
+  keyword = lexer.token_at(start)
+  if not keyword.role.is_keyword() or ends_sentence(lexer, keyword) { return none }
+  var token = lexer.after(keyword)
+  is_marked = token.role is :marker
+  if is_marked { token = lexer.after(token) }
+
+  if lists.read_list(lexer, keyword.role, token, edit items) is some(next) {
+    Listed { keyword, first_start: token.start, end: items[items.size - 1].end, next, is_marked }
+  } else if token.role is :number | :figure {
+    Listed {
+      keyword,
+      first_start: token.start,
+      end: token.end,
+      next: lexer.after(token),
+      is_marked,
+    }
+  } else {
+    none
   }
+}
 
-  token
+// As in "les œuvres d'art."
+inline fn ends_sentence(lexer: Lexer, keyword: Token) -> Bool {
+  before = lexer.text[..keyword.start]
+  keyword.role is :abbreviation and (before.ends_with("d'") or before.ends_with("d’"))
 }
 
 // References in one phrase depend on each other. In "de l'article 12 à l'article 15" neither stands

@@ -6,25 +6,27 @@ import ./wording { Wording }
 pub const french = Wording.french()
 
 // Has phrases that are long, that overlap, or that start or end with something other than a letter.
-pub const odd = with_odd_phrases()
+pub const odd = with_lines(french, """
+  singular: règle, §, chapitre
+  own: code des taxes de Bordurie, notre
+  document: CC, j, *v, l'acte, 'acte', loi d'État, anticonstitutionnellement, œuvre×, t. b.
+  ordinary: dernier article, voir art., loi. Voir, décret-loi, arts., et le
+  division: * bloc, z
+  """)
 
-fn with_odd_phrases() -> Wording {
-  var wording = Wording.french()
-  wording.add_lines("""
-    singular: règle, §, chapitre
-    own: code des taxes de Bordurie, notre
-    document: CC, j, *5, l'acte, 'acte', loi d'État, anticonstitutionnellement, œuvre×, t. b.
-    ordinary: dernier article 2, voir art., loi. Voir, décret-loi
-    division: * bloc, z
-    """) catch _ {
-    panic("the lines are well formed")
-  }
-
+fn with_lines(take wording: Wording, lines: Str) -> Wording {
+  wording.add_lines(lines) catch _ { panic("the lines are well formed") }
   wording
 }
 
+const with_digits = with_lines(odd, "ordinary: dernier article 2, et 3\ndivision: art. 4")
+
 pub fn any_wording() -> read Wording {
-  if Sim.below(2) == 0 { french } else { odd }
+  match Sim.below(5) {
+    0 | 1 => french
+    2 | 3 => odd
+    else => with_digits
+  }
 }
 
 const words = choices("""
@@ -32,7 +34,7 @@ const words = choices("""
   000|bis|ter|quadragies|à|À|a\u{300}|et|ou|et/ou|et suivants|et s.|du|de|de la|de\tl’|de l'|du même
   de cette même|l'|L’|les|aux|son|ancien|par|voir|Voir|présent|notre|code|Code|loi|LOI|loi d’état
   code des taxes de Bordurie|DÉCRET|décret-loi|arrêté|arrête|livre des procédures fiscales|C. civ.
-  CC|j|*5|acte|'acte'|t. b.|anticonstitutionnellement|œuvre|×|÷|é|ÿ|ß|alinéa|dernier|sous|point
+  CC|j|*v|acte|'acte'|t. b.|anticonstitutionnellement|œuvre|×|÷|é|ÿ|ß|alinéa|dernier|sous|point
   lettre|a|b)|(ii)|A|IV|L.|jours|%|€|°|déc.|cf.|[|supprimé]|[à vérifier]|,|,|.|.|;|:|?|(|)|-|–|😀
   """)
 

@@ -32,12 +32,12 @@ pub fn follows_name(lexer: Lexer, from: Size, end: Size, start: Size) -> Bool {
 
 // Goes back to the nearest name, and reads only the tokens around it. Returns none if it can't be
 // sure that those are the tokens that `plain_follows_name` would read.
-fn answer_from_nearest(lexer: Lexer, from: Size, end: Size, start: Size) -> Bool? {
+simd fn answer_from_nearest(lexer: Lexer, from: Size, end: Size, start: Size) -> Bool? {
   first = max(end - citation_bytes, from)
   var to = end
   while to > first {
     block_start = try Size.of(to - 32)
-    var places = possible_names(lexer, try Size.of(block_start - 1))
+    var places = try possible_names(lexer, try Size.of(block_start - 1))
     while places != 0 {
       last = places.bit_width() - 1
       places ^= u32(1) << last
@@ -54,13 +54,16 @@ fn answer_from_nearest(lexer: Lexer, from: Size, end: Size, start: Size) -> Bool
 }
 
 // Has a bit for each of the 32 bytes after `before` where a document's name may start.
-inline fn possible_names(lexer: Lexer, before: Size) -> u32 {
-  block = lexer.text[before..before + 33]
-  var starts = masks.bitmask_x32(k => ((block[k] | case_bit) -% 'a' >= 26) & (block[k + 1] != ' '))
+inline fn possible_names(lexer: Lexer, before: Size) -> u32? {
+  block = try lexer.window_at(before, 40)
+  var starts = masks.bitmask_x32(k => {
+    ((block[k] | case_bit) -% 'a' >= 26) & (block[k + 1] != ' ') & (block[k + 1] -% '0' > 9)
+  })
+
   var found: u32 = 0
   while starts != 0 {
     k = starts.trailing_zeros()
-    found |= u32(lexer.wording.name_openings.may_match(lexer.head_at(before + 1 + k))) << k
+    found |= u32(lexer.wording.name_openings.may_match(block.load_le64(k + 1))) << k
     starts &= starts - 1
   }
 

@@ -15,6 +15,6 @@ test "the nearest name gives the same answer as reading every token" (count: u8,
 test "a usual line of history is settled by its nearest name" {
   lead =
     "Le taux est fixé à 20 % du prix de vente.\nModifié par LOI n°2020-1721 du 29 décembre 2020 -"
-  lexer = Lexer("{lead} art. 12", samples.french, :masks)
+  lexer = Lexer("{lead} art. 12 (V)\n\nArticle 13", samples.french, :masks)
   expect answer_from_nearest(lexer, 0, lead.size, lead.size + 1) == true
 }

@@ -2,7 +2,7 @@
 import ./glance { Glancer }
 import ./labels { Rank }
 import ./lexer
-import ./phrases { Phrase, Prefixes, slot_count }
+import ./phrases { Pattern, Phrase, Prefixes, slot_count }
 import ./search { Opening, case_bit }
 
 // A wording file may give phrases the open roles, which french.wording explains.
@@ -64,13 +64,20 @@ pub type Wording {
   buckets: List<List<Phrase>>,  // by `bucket_of` a phrase's first byte, and then longest first
   slots: List<List<Phrase>>,    // the same phrases, by a hash of their first words
   pub readonly glancer: Glancer = Glancer(),
-  pub readonly openings: List<Opening> = [],  // of the keywords
+  pub readonly short_keywords: List<ShortKeyword> = [],  // longest first
+  pub readonly openings: List<Opening> = [],             // of the keywords
   pub readonly divisions: List<Phrase> = [],
   pub readonly line_openings: Prefixes = Prefixes(),  // of the keywords and the divisions
   pub readonly keyword_openings: Prefixes = Prefixes(),
   pub readonly name_openings: Prefixes = Prefixes(),   // of other documents' names
   pub readonly inner_openings: Prefixes = Prefixes(),  // of the words that don't start a phrase
 }
+
+pub type ShortSize = u8 where it <= 8
+
+// A keyword of up to eight bytes, which is surely the token wherever digits follow it, and starts
+// no division's title there.
+pub data ShortKeyword { pattern: Pattern, size: ShortSize, role: Role }
 
 pub data BadWording { line: Int, reason: Text }
 
@@ -109,6 +116,26 @@ pub fn Wording.add_lines(edit self, lines: Str) {
       }
     }
   }
+
+  @short_keywords = @find_short_keywords()
+}
+
+fn Wording.find_short_keywords(self) -> List<ShortKeyword> {
+  all = @buckets.flatten()
+  if (all + @divisions).any(phrase => phrase.spelling.any(byte => byte.is_digit())) { return [] }
+  all
+    .filter(phrase => {
+      phrase.role.is_keyword()
+        and phrase.spelling.size <= 8
+        and not phrase.has_other_forms
+        and not @divisions.any(division => phrase.spelling.starts_with(division.spelling))
+    })
+    .map(phrase => ShortKeyword {
+      pattern: phrase.exact[0],
+      size: u8(phrase.spelling.size),
+      role: phrase.role,
+    })
+    .sorted_by(keyword => -Int(keyword.size))
 }
 
 // Returns the reason if the phrase can't be added.
