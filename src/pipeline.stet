@@ -11,6 +11,7 @@ import ./revision { Book, Seam, Tally }
 import ./search { Method }
 import ./sentences { citation_bytes }
 import ./source { Source, SourceError }
+import ./utf8
 import ./wording { Wording }
 
 // A piece and what it's turned into should fit in a core's own cache.
@@ -27,11 +28,14 @@ pub data Pipeline {
 pub fn Pipeline.scan(self) -> Joiner {
   starts = List.filled_by(@source.size().ceil_div(@piece_bytes), index => index * @piece_bytes)
   joiner = cores.fold(
-    starts,
+    starts.chunks(pieces_at_once).list(),
     :in_order,
     Joiner(),
-    start => @read_piece(start),
-    (edit joined, take piece) => if piece is some(lines) { joined.add(lines) },
+    some_starts => {
+      var room = List<u8>()
+      some_starts.filter_map(start => @read_piece(start, edit room))
+    },
+    (edit joined, take pieces) => for piece in pieces { joined.add(piece) },
   ) catch e {
     @source.check_unchanged()
     fail e
@@ -41,25 +45,30 @@ pub fn Pipeline.scan(self) -> Joiner {
   joiner
 }
 
+// These share the room that they're read into.
+const pieces_at_once = 4
+
 // Most lines end within this many bytes.
 const line_margin = 4096
 
 // Reads the lines that start in the piece at `start`, if any do.
-fn Pipeline.read_piece(self, start: Size) -> Piece? {
+fn Pipeline.read_piece(self, start: Size, edit room: List<u8>) -> Piece? {
   (size, offset) = (@source.size(), max(start - citation_bytes, 0))
   end = min(start + @piece_bytes, size)
-  var text = @source.read(offset, min(end + line_margin, size))
-  from = if start == 0 { 0 } else { line_after(text, start - offset) }
-  if offset + from >= end { return none }
+  var read_to = min(end + line_margin, size)
+  loop {
+    @source.read_into(offset, read_to, edit room)
+    text = room[..read_to - offset]
+    from = if start == 0 { 0 } else { line_after(text, start - offset) }
+    if offset + from >= end { return none }
+    to = line_after(text, end - offset)
+    if to < text.size or read_to == size {
+      if not utf8.is_valid(text[from..to]) { fail SourceError.not_utf8 }
+      return outline.read_piece(Lexer(text, @wording, @method).up_to(to), from, offset)
+    }
 
-  var to = line_after(text, end - offset)
-  while to == text.size and offset + to < size {
-    text.append(@source.read(offset + to, min(offset + 2 * to, size)))
-    to = line_after(text, to)
+    read_to = min(read_to + text.size, size)
   }
-
-  if text[from..to].utf8() is none { fail SourceError.not_utf8 }
-  outline.read_piece(Lexer(text, @wording, @method).up_to(to), from, offset)
 }
 
 // Returns where the first line from `at` on starts, or else where the text ends.
@@ -90,7 +99,11 @@ pub fn Pipeline.write_text<S: Owned, E: Copy>(
     layout.batches(book.outline, book.plan, @piece_bytes),
     :in_order,
     Output { sink },
-    batch => revision.write_batch(book, batch, (from, to) => @source.read(from, to)),
+    batch => revision.write_batch(
+      book,
+      batch,
+      (from, to, edit room) => @source.read_into(from, to, edit room),
+    ),
     (edit joined, take part) => {
       (breaks, lines_above) = joined.seam.join(book.style, part)
       if not breaks.is_empty() { add(edit joined.sink, breaks) }

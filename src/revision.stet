@@ -19,7 +19,7 @@ pub data Book { outline: Outline, plan: Plan, style: Style, wording: read Wordin
 // How the rulebook is laid out, so that what's added to it can match.
 pub data Style { heading_start: List<u8>, line_break: Text, is_spaced: Bool }
 
-// `read_bytes` returns the rulebook's bytes between two offsets, here and below.
+// `read_bytes` returns the rulebook's bytes between two offsets.
 pub fn style_of<E>(outline: Outline, read_bytes: fn(Size, Size) -> List<u8> fails E) -> Style {
   first = outline.article(0)
   last_start = outline.place(outline.count() - 1).at
@@ -50,24 +50,27 @@ pub type Part {
   copied_to: Size? = none,  // where the last block ended, likewise
 }
 
+// `read_into` puts the rulebook's bytes between two offsets at the start of a list.
 pub fn write_batch<E>(
   book: Book,
   batch: [Stretch],
-  read_bytes: fn(Size, Size) -> List<u8> fails E,
+  read_into: fn(Size, Size, edit List<u8>) fails E,
 ) -> Part {
   old_size = batch.sum(stretch => extent_of(book, stretch).size())
   var part = Part { text: Buffer(old_size + old_size / 16), rows: Rows(old_size / 8) }
   var found = Found()
+  var room = List<u8>()
   for stretch in batch {
     if stretch.kind is :inserted {
       for position in stretch.first..stretch.end { part.write_new_heading(book, position) }
     } else {
       extent = extent_of(book, stretch)
+      read_into(extent.read_from, extent.read_to, edit room)
       part.write_stretch(
         book,
         stretch,
         extent,
-        read_bytes(extent.read_from, extent.read_to),
+        room[..extent.read_to - extent.read_from],
         edit found,
       )
     }

@@ -114,51 +114,17 @@ fn plain_spaces_end(text: [u8], from: Size) -> Size {
 
 simd fn masked_candidates(text: [u8], from: Size, to: Size, openings: [Opening]) -> List<Size> {
   require from <= to <= text.size
-  claim same as plain_candidates
+  tested claim same as plain_candidates
 
   // A block looks one byte back and one ahead, so the text's two ends are left to the plain search.
-  var at = if from == 0 { min(1, to) } else { from }
-  var found = plain_candidates(text, from, at, openings)
-  while at < to and at + 65 <= text.size {
-    add_block(text, from, at, to, openings, edit found)
-    at = min(at + 64, to)
-  }
-
-  proof stretches_join(text, from, at, to, openings)
-  if at < to { found.append(plain_candidates(text, at, to, openings)) }
+  start = if from == 0 { min(1, to) } else { from }
+  var found = plain_candidates(text, from, start, openings)
+  found.reserve((to - from) / 128)
+  count = max(min((to - start).ceil_div(64), (text.size - 1 - start) / 64), 0)
+  end = add_set_bits(start, count, edit found, at => candidate_mask(text, at, openings))
+  while found.last() is some(last) and last >= to { found.pop() }
+  if end < to { found.append(plain_candidates(text, end, to, openings)) }
   found
-}
-
-inline fn add_block(
-  text: [u8],
-  from: Size,
-  at: Size,
-  to: Size,
-  openings: [Opening],
-  edit found: List<Size>,
-) {
-  proved require from <= at < to <= text.size, at >= 1, at + 65 <= text.size
-  proved require found == candidates_in(text, from, at, openings)
-  claim found == candidates_in(text, from, min(at + 64, to), openings)
-
-  var mask = candidate_mask(text, at, openings)
-  spec var next = 0
-  while mask != 0 {
-    invariant 0 <= next <= 64
-    invariant every k in 0..64 {
-      has_bit(mask, k) == (k >= next and is_candidate(text, at + k, openings))
-    }
-
-    invariant found == candidates_in(text, from, min(at + next, to), openings)
-
-    candidate = at + masks.first_set_bit(mask)
-    proof none_between(text, from, min(at + next, to), min(candidate, to), openings)
-    if candidate < to { found.push(candidate) }
-    spec next = candidate - at + 1
-    mask = masks.clear_first_set_bit(mask)
-  }
-
-  proof none_between(text, from, min(at + next, to), min(at + 64, to), openings)
 }
 
 inline fn candidate_mask(text: [u8], at: Size, openings: [Opening]) -> u64 {
@@ -286,24 +252,6 @@ spec fn candidates_in(text: [u8], from: Int, to: Int, openings: [Opening]) -> [I
   if to <= from or to <= 0 or to > text.size { return [] }
   before = candidates_in(text, from, to - 1, openings)
   if is_candidate(text, to - 1, openings) { before + [to - 1] } else { before }
-}
-
-proof fn none_between(text: [u8], from: Int, a: Int, b: Int, openings: [Opening]) {
-  require 0 <= from <= a <= b <= text.size
-  require every at in a..b { not is_candidate(text, at, openings) }
-  claim candidates_in(text, from, b, openings) == candidates_in(text, from, a, openings)
-  decreases b - a
-
-  if a < b { none_between(text, from, a, b - 1, openings) }
-}
-
-proof fn stretches_join(text: [u8], a: Int, b: Int, c: Int, openings: [Opening]) {
-  require 0 <= a <= b <= c <= text.size
-  claim candidates_in(text, a, c, openings)
-    == candidates_in(text, a, b, openings) + candidates_in(text, b, c, openings)
-  decreases c - b
-
-  if b < c { stretches_join(text, a, b, c - 1, openings) }
 }
 
 // The size of the space that starts at `at`, or 0.

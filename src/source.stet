@@ -31,12 +31,21 @@ pub fn Source.size(self) -> Size {
 }
 
 pub fn Source.read(self, from: Size, to: Size) -> List<u8> {
+  var bytes = List<u8>()
+  @read_into(from, to, edit bytes)
+  bytes
+}
+
+// Reads into the start of `room`, which grows if it's too small.
+pub fn Source.read_into(self, from: Size, to: Size, edit room: List<u8>) {
+  size = to - from
+  room.grow_to(size, 0)
   match self {
     :file(file, _) => {
-      bytes = file.read_exact(from, to - from) catch e { fail SourceError.unreadable(e) }
-      bytes else fail SourceError.changed
+      count = file.read_at(from, edit room[..size]) catch e { fail SourceError.unreadable(e) }
+      if count < size { fail SourceError.changed }
     }
-    :memory(bytes) => copy bytes[from..to]
+    :memory(bytes) => room[..size].copy_from(bytes[from..to])
   }
 }
 
