@@ -1,36 +1,48 @@
 // Where each article goes. Articles are known here by their positions in the old rulebook and in
 // the new one, so a range is just a span of positions.
-
-// The largest u32 is left out, so that a `Position?` takes only four bytes too.
-pub type Position = u32 where it < 0xffff_ffff
+import ./cuts { Cuts, Position }
 
 // Both ends are included.
 pub data Span { first: Size, last: Size }
 
+// The old positions are cut into segments, each of which goes somewhere whole, or is removed.
 pub type Concordance {
-  pub readonly old_of: List<Position?>,  // by new position, and none for an inserted article
-  pub readonly new_of: List<Position?>,  // by old position, and none for a removed article
+  pub readonly cuts: Cuts,
+  pub readonly targets: List<Position?>,  // by segment, the new position of its first article
 
-  // By old position: the last of the articles from there on that stay side by side, or that are all
+  // By segment: where the articles from there on end that stay side by side, or that are all
   // removed. With it, following a range takes a step for each break in it, and not each article.
-  run_last: List<Position>,
+  run_ends: List<Position>,
 }
-  claim are_inverse(@old_of, @new_of), are_inverse(@new_of, @old_of)
-  claim @run_last.size == @new_of.size
-  claim every at in 0..@new_of.size { is_run(@new_of, at, @run_last[at]) }
+  claim @targets.size == @cuts.count(), @run_ends.size == @cuts.count()
+  claim are_apart(@cuts.starts, @targets)
+  claim every segment in 0..@targets.size { is_run(@cuts, @targets, segment, @run_ends[segment]) }
 
-spec fn are_inverse(there: [Position?], back: [Position?]) -> Bool {
-  every from in 0..there.size {
-    if there[from] is some(to) { to < back.size and back[to] is some(again) and again == from }
+// No two articles have the same new position.
+spec fn are_apart(starts: [Position], targets: [Position?]) -> Bool {
+  every one in 0..targets.size {
+    every other in 0..one {
+      if targets[one] is some(a) and targets[other] is some(b) {
+        a + (starts[one + 1] - starts[one]) <= b or b + (starts[other + 1] - starts[other]) <= a
+      }
+    }
   }
 }
 
-spec fn is_run(new_of: [Position?], first: Int, last: Int) -> Bool {
-  0 <= first <= last < new_of.size and every at in first..last + 1 {
-    if new_of[first] is some(start) {
-      new_of[at] is some(position) and position == start + (at - first)
+// An article's new position, or none if it's removed.
+spec fn position_of(cuts: Cuts, targets: [Position?], at: Int) -> Int? {
+  segment = cuts.segment_of(at)
+  if targets[segment] is some(target) { Int(target) + (at - cuts.starts[segment]) } else { none }
+}
+
+pub spec fn Concordance.new_of(self, at: Int) -> Int? { position_of(@cuts, @targets, at) }
+
+spec fn is_run(cuts: Cuts, targets: [Position?], segment: Int, end: Int) -> Bool {
+  cuts.starts[segment + 1] <= end <= cuts.end() and every at in cuts.starts[segment]..end {
+    if targets[segment] is some(target) {
+      position_of(cuts, targets, at) == Int(target) + (at - cuts.starts[segment])
     } else {
-      new_of[at] is none
+      position_of(cuts, targets, at) is none
     }
   }
 }
@@ -44,75 +56,75 @@ pub data Followed {
   removed: List<Span>,  // old positions
 }
 
-// No old position may be listed twice.
-pub fn Concordance.new(take old_of: List<Position?>, old_count: Size) -> Concordance {
-  claim result.old_of == old old_of and result.new_of.size == old_count
+// `order` lists the new rulebook's segments, with none for each inserted article. No segment may be
+// listed twice.
+pub fn Concordance.new(take cuts: Cuts, order: [Position?]) -> Concordance {
+  claim result.cuts == old cuts
 
-  var new_of = List<Position?>()
-  new_of.grow_to(old_count, none)
-  for position, source in old_of {
-    if source is some(at) {
-      if new_of[at] is not none { panic("an article has only one new position") }
-      new_of[at] = Position(position)
+  var targets = List<Position?>(), next = 0
+  targets.grow_to(cuts.count(), none)
+  for placed in order {
+    if placed is some(segment) {
+      if targets[segment] is not none { panic("an article has only one new position") }
+      targets[segment] = Position(next)
+      next += cuts.starts[Int(segment) + 1] - cuts.starts[segment]
+    } else {
+      next += 1
     }
   }
 
-  run_last = runs_in(new_of)
-  Concordance { old_of, new_of, run_last }
+  run_ends = runs_in(cuts, targets)
+  Concordance { cuts, targets, run_ends }
 }
 
-fn runs_in(new_of: [Position?]) -> List<Position> {
-  claim result.size == new_of.size
-  claim every at in 0..new_of.size { is_run(new_of, at, result[at]) }
+fn runs_in(cuts: Cuts, targets: [Position?]) -> List<Position> {
+  require targets.size == cuts.count()
+  claim result.size == targets.size
+  claim every segment in 0..targets.size { is_run(cuts, targets, segment, result[segment]) }
 
-  var run_last = List.filled(new_of.size, Position(0))
-  for at in reverse 0..new_of.size {
-    goes_on = at + 1 < new_of.size and match (new_of[at], new_of[at + 1]) {
-      (some(here), some(next)) => next == Int(here) + 1
+  var run_ends = List.filled(targets.size, Position(0))
+  for segment in reverse 0..targets.size {
+    (start, end) = (cuts.starts[segment], cuts.starts[segment + 1])
+    goes_on = segment + 1 < targets.size and match (targets[segment], targets[segment + 1]) {
+      (some(here), some(next)) => next == Int(here) + (end - start)
       (none, none) => true
       else => false
     }
 
-    run_last[at] = if goes_on { run_last[at + 1] } else { Position(at) }
+    run_ends[segment] = if goes_on { run_ends[segment + 1] } else { end }
   }
 
-  run_last
+  run_ends
 }
 
-pub inline fn Concordance.prefetch(self, at: Size) {
-  @new_of.prefetch(at)
-  @run_last.prefetch(at)
-}
-
-// Returns the new position of a range's first article, if the others all still follow it. Most
-// ranges do stay whole, and this needs none of `follow`'s lists.
-pub inline fn Concordance.follow_whole(self, range: Span) -> Size? {
-  require range.first <= range.last < @new_of.size
-
-  // The span from there holds all of the range's articles, and no other.
-  claim if result is some(first) {
-    every at in range.first..range.last + 1 {
-      @new_of[at] is some(position) and position == first + (at - range.first)
-    }
+// Whether a range's articles are all kept, side by side and in their order. Most ranges are, and
+// this needs none of `follow`'s lists.
+pub inline fn Concordance.stays_whole(self, range: Span) -> Bool {
+  require range.first <= range.last < @cuts.end()
+  claim if result {
+    @new_of(range.first) is some(first)
+      and every at in range.first..range.last + 1 { @new_of(at) == first + (at - range.first) }
   }
 
-  first = try @new_of[range.first]
-  if range.first == range.last or range.last <= @run_last[range.first] { Size(first) } else { none }
+  segment = @cuts.segment_of(range.first)
+  @targets[segment] is not none and range.last < @run_ends[segment]
 }
 
 // Returns what has become of the articles in a span of old positions.
 pub fn Concordance.follow(self, range: Span) -> Followed {
-  require range.first <= range.last < @new_of.size
+  require range.first <= range.last < @cuts.end()
 
   // No article slips in: each new position that's named holds one of the range's articles.
-  claim every span in result.kept { @holds_only(span, range) }
+  claim every position: Int {
+    if covers(result.kept, position) { @comes_from(position, range) }
+  }
 
   // Only removed articles of the range are reported as removed.
   claim every span in result.removed { @lost_all(span, range) }
 
   // None is lost: each is named at its new position, or else reported as removed.
   claim every at in range.first..range.last + 1 {
-    if @new_of[at] is some(position) {
+    if @new_of(at) is some(position) {
       covers(result.kept, position)
     } else {
       covers(result.removed, at)
@@ -121,14 +133,11 @@ pub fn Concordance.follow(self, range: Span) -> Followed {
 
   var kept = List<Span>(), removed = List<Span>(), at = range.first
   while at <= range.last {
-    last = min(Int(@run_last[at]), range.last)
-    if @new_of[at] is some(position) {
-      span = Span { first: position, last: Int(position) + (last - at) }
-      prove every there in span.first..span.last + 1 {
-        @new_of[at + (there - position)] is some(again) and again == there
-      }
-
-      kept.push(span)
+    segment = @cuts.segment_of(at)
+    last = min(Int(@run_ends[segment]) - 1, range.last)
+    if @targets[segment] is some(target) {
+      first = Int(target) + (at - @cuts.starts[segment])
+      kept.push(Span { first, last: first + (last - at) })
     } else {
       removed.push(Span { first: at, last })
     }
@@ -139,15 +148,13 @@ pub fn Concordance.follow(self, range: Span) -> Followed {
   Followed { kept: joined(kept), removed }
 }
 
-pub spec fn Concordance.holds_only(self, span: Span, range: Span) -> Bool {
-  span.first <= span.last < @old_of.size and every position in span.first..span.last + 1 {
-    @old_of[position] is some(at) and range.first <= at <= range.last
-  }
+pub spec fn Concordance.comes_from(self, position: Int, range: Span) -> Bool {
+  any at in range.first..range.last + 1 { @new_of(at) == position }
 }
 
 pub spec fn Concordance.lost_all(self, span: Span, range: Span) -> Bool {
-  range.first <= span.first <= span.last <= range.last < @new_of.size
-    and every at in span.first..span.last + 1 { @new_of[at] is none }
+  range.first <= span.first <= span.last <= range.last
+    and every at in span.first..span.last + 1 { @new_of(at) is none }
 }
 
 // Sorts spans, and joins those that touch.

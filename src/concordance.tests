@@ -1,14 +1,16 @@
 fn span(first: Size, last: Size) -> Span { Span { first, last } }
 
+fn singles(count: Size) -> Cuts { Cuts(List.filled_by(count + 1, at => Position(at))) }
+
 test "a range breaks where an article is inserted, moved away or removed" {
-  concordance = Concordance([0, none, 1, 4, 5, 2], 6)
+  concordance = Concordance(singles(6), [0, none, 1, 4, 5, 2])
   expect concordance.follow(span(0, 4))
     == Followed { kept: [span(0, 0), span(2, 3), span(5, 5)], removed: [span(3, 3)] }
   expect concordance.follow(span(3, 3)) == Followed { kept: [], removed: [span(3, 3)] }
 }
 
 test "articles that trade places are still one span" {
-  expect Concordance([0, 2, 1, 3], 4).follow(span(0, 3)).kept == [span(0, 3)]
+  expect Concordance(singles(4), [0, 2, 1, 3]).follow(span(0, 3)).kept == [span(0, 3)]
 }
 
 type Small = Int where 0 <= it < 10
@@ -17,13 +19,25 @@ fn positions(spans: [Span]) -> List<Int> {
   spans.flat_map(one => List.filled_by(one.last - one.first + 1, i => one.first + i))
 }
 
-test "every range is followed as it would be an article at a time" (sources: List<Small?>) {
-  var old_of = List<Position?>()
+test "every range is followed as it would be an article at a time" (
+  sources: List<Small?>,
+  joins: List<Small>,
+) {
+  starts =
+    List.filled_by(11, at => Position(at)).filter(at => at == 0 or not joins.any(one => one == at))
+  var order = List<Position?>(), old_of = List<Position?>()
   for source in sources {
-    if source is some(at) { old_of.push_unique(Position(at)) } else { old_of.push(none) }
+    segment = Position((source else 0) % (starts.size - 1))
+    if source is none {
+      order.push(none)
+      old_of.push(none)
+    } else if not order.has(segment) {
+      order.push(segment)
+      for at in starts[segment]..starts[segment + 1] { old_of.push(Position(at)) }
+    }
   }
 
-  concordance = Concordance(old_of, 10)
+  concordance = Concordance(Cuts(starts), order)
   for first in 0..10 {
     for last in first..10 {
       var kept = List<Int>(), removed = List<Int>()
@@ -38,10 +52,8 @@ test "every range is followed as it would be an article at a time" (sources: Lis
       followed = concordance.follow(span(first, last))
       expect positions(followed.kept) == kept.sorted()
       expect positions(followed.removed) == removed
-      if concordance.follow_whole(span(first, last)) is some(start) {
-        expect followed == Followed { kept: [span(start, start + last - first)], removed: [] }
-      }
-
+      is_whole = removed.is_empty() and kept == List.filled_by(kept.size, i => kept[0] + i)
+      expect concordance.stays_whole(span(first, last)) == is_whole
       for i in 1..followed.kept.size {
         expect followed.kept[i - 1].last + 1 < followed.kept[i].first
       }

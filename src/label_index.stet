@@ -1,6 +1,6 @@
 // Finds a label's position among rising ones. The numbers are divided evenly into buckets, about
 // one for each label, so in a rulebook with few gaps the first guess is right.
-import ./concordance { Position }
+import ./cuts { Position }
 import ./labels { Label }
 import ./packed { Labels }
 

@@ -3,7 +3,7 @@
 import ./outline { Outline }
 import ./plan { Plan }
 
-// `first..end` are old positions, or new ones for inserted articles.
+// `first..end` are old positions, or for inserted articles, places in the plan's order.
 pub data Stretch { kind: Kind, first: Size, end: Size }
 
 pub type Kind =
@@ -17,22 +17,29 @@ pub type Kind =
 // the article that now comes before it.
 pub fn batches(outline: Outline, plan: Plan, batch_bytes: Size) -> List<List<Stretch>> {
   var layout = Layout { batch_bytes }
-  layout.add(:preamble, 0, outline.place(0).at)
-  layout.add_arrivals(outline, plan, 0)
-  for at, fate in plan.fates {
-    layout.add(:in_place, at, old_size(outline, at))
-    if fate is :stays and plan.concordance.new_of[at] is some(position) {
-      layout.add_arrivals(outline, plan, Int(position) + 1)
+  layout.add(Stretch { kind: :preamble, first: 0, end: 1 }, outline.place(0).at)
+  starts = plan.concordance.cuts.starts
+  var done: Size = 0
+  for index, placed in plan.order {
+    :segment(segment) = placed else {
+      layout.add(Stretch { kind: :inserted, first: index, end: index + 1 }, heading_bytes)
+      continue
+    }
+
+    (first, end) = (starts[segment], starts[Int(segment) + 1])
+    if plan.changes[segment].fate is :stays {
+      layout.add_old(outline, :in_place, done, end)
+      done = end
+    } else {
+      layout.add_old(outline, :moved, first, end)
     }
   }
 
-  layout.add(:in_place, outline.count(), 0)
-  layout.end_batch()
+  count = outline.count()
+  layout.add_old(outline, :in_place, done, count)
+  layout.add(Stretch { kind: :in_place, first: count, end: count + 1 }, 0)
+  layout.batches.push(take layout.batch)
   take layout.batches
-}
-
-inline fn old_size(outline: Outline, at: Size) -> Size {
-  outline.place(at + 1).at - outline.place(at).at
 }
 
 // About the size of a new heading and its row.
@@ -42,39 +49,32 @@ type Layout {
   batch_bytes: Size,
   batches: List<List<Stretch>> = [],
   batch: List<Stretch> = [],
-  stretch: Stretch = Stretch { kind: :preamble, first: 0, end: 0 },  // not yet in `batch`
   size: Int = 0,
 }
 
-// Adds the moved and inserted articles from a new position on, up to the next one that stays.
-inline fn Layout.add_arrivals(edit self, outline: Outline, plan: Plan, from: Size) {
-  for position in from..plan.concordance.old_of.size {
-    match plan.concordance.old_of[position] {
-      some(at) if plan.fates[at] is :stays => return
-      some(at) => @add(:moved, at, old_size(outline, at))
-      none => @add(:inserted, position, heading_bytes)
-    }
+// Adds old articles, and cuts them wherever a batch is full.
+fn Layout.add_old(edit self, outline: Outline, kind: Kind, from: Size, to: Size) {
+  var first = from
+  while first < to {
+    room = if @size < @batch_bytes { @batch_bytes - @size } else { @batch_bytes }
+    start = outline.place(first).at
+    var end = to
+    if outline.place(to).at - start > room { end = outline.first_from(start + room) }
+    @add(Stretch { kind, first, end }, outline.place(end).at - start)
+    first = end
   }
 }
 
-inline fn Layout.add(edit self, kind: Kind, at: Size, size: Size) {
-  if @size >= @batch_bytes { @end_batch() }
-  if kind != @stretch.kind or at != @stretch.end {
-    @end_stretch()
-    @stretch = Stretch { kind, first: at, end: at }
+fn Layout.add(edit self, stretch: Stretch, size: Size) {
+  if @size >= @batch_bytes {
+    @batches.push(@batch.take())
+    @size = 0
   }
 
-  @stretch.end += 1
   @size += size
-}
-
-fn Layout.end_stretch(edit self) {
-  if @stretch.first < @stretch.end { @batch.push(@stretch) }
-  @stretch.first = @stretch.end
-}
-
-fn Layout.end_batch(edit self) {
-  @end_stretch()
-  @batches.push(@batch.take())
-  @size = 0
+  if edit @batch.last() is some(last) and last.kind == stretch.kind and last.end == stretch.first {
+    last.end = stretch.end
+  } else {
+    @batch.push(stretch)
+  }
 }

@@ -109,6 +109,17 @@ pub inline fn Outline.place(self, at: Size) -> Place {
   Place { at: @starts.at(at), line: @lines.at(at) }
 }
 
+// Returns the first position that starts at this offset or after it.
+pub fn Outline.first_from(self, offset: Size) -> Size {
+  var low: Size = 0, high = @count()
+  while low < high {
+    middle = (low + high) / 2
+    if @starts.at(middle) < offset { low = middle + 1 } else { high = middle }
+  }
+
+  low
+}
+
 pub inline fn Outline.article(self, at: Size) -> Article {
   (start, next, extent) = (@place(at), @place(at + 1), @headings[at])
   if extent != see_unusual {

@@ -16,8 +16,6 @@ pub fn Labels.new(labels: [Label] = []) -> Labels {
 
 pub inline fn Labels.size(self) -> Size { @lows.size }
 
-pub fn Labels.reserve(edit self, more: Size) { @lows.reserve_exact(more) }
-
 pub inline fn Labels.push(edit self, label: Label) {
   push_high(edit @highs, @lows.size, label.number >> low_number_bits)
   @lows.push((u32.wrap(label.number) <<% rank_bits) | u32(label.rank))

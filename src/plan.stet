@@ -1,95 +1,172 @@
 // Works out the new rulebook's articles from a list of moves. The moves all happen at once, so each
 // names old articles by their old labels, and their order doesn't matter.
-import ./concordance { Concordance, Position }
+import ./concordance { Concordance }
+import ./cuts { Cuts, Position }
 import ./label_index { LabelIndex }
-import ./labels { Label }
+import ./labels { Label, Rank }
 import ./moves { BadMove, Block, Move }
 import ./packed { Labels }
 
 pub type Fate = stays | moves | removed
 
+// Its size goes by the number of moves, apart from the old labels.
 pub type Plan {
   pub readonly old_index: LabelIndex,
-  pub readonly new_labels: Labels,  // rising
-  pub readonly fates: List<Fate>,   // by old position
   pub readonly concordance: Concordance,
+  pub readonly changes: List<Change>,  // by the concordance's segments
+  pub readonly order: List<Placed>,    // the new rulebook, whose labels rise
+  new_cuts: Cuts,                      // with a segment for each of `order`
 }
 
-// An article's part in the plan. `line` is that of the move that names it, or 0 if none does.
-data Entry { label: Label, source: Position?, line: Int = 0 }
+pub type Placed = segment(Position) | inserted(Label)
 
-// Old articles from `first` up to `end`, that one move deals with. The first gets the label `to`,
-// and the others' numbers shift by as much.
-data Run { first: Size, end: Size, to: Label, fate: Fate, line: Int }
+// What happens to some old articles. Only one that's by itself gets a new rank.
+pub data Change { fate: Fate, shift: Int = 0, rank: Rank? = none }
 
-// `old_labels` have to be rising, and there has to be one.
-pub fn Plan.new(take old_labels: Labels, all_moves: [Move]) -> Plan {
-  old_index = LabelIndex(old_labels)
-  old_count = old_index.labels.size()
-  (runs, insertions) = runs_of(old_index, all_moves)
-  var fates = List.filled(old_count, Fate.stays), arrivals = List<Entry>()
-  for run in runs {
-    fates[run.first..run.end].fill(run.fate)
-    if run.fate is :moves {
-      run.each_entry(old_index.labels, entry => arrivals.push(entry))
-    }
-  }
-
-  arrivals.extend(insertions)
-  arrivals.sort_by(entry => entry.label)
-
-  // The articles that stay should be in order already, so only the arrivals are sorted.
-  var merged = Merged {}, next = 0
-  merged.labels.reserve(old_count + insertions.size)
-  merged.old_of.reserve_exact(old_count + insertions.size)
-  for run in runs {
-    if run.fate is not :stays { continue }
-    run.each_entry(old_index.labels, entry => {
-      while next < arrivals.size and arrivals[next].label < entry.label {
-        merged.push(arrivals[next])
-        next += 1
-      }
-
-      merged.push(entry)
-    })
-  }
-
-  for entry in arrivals[next..] { merged.push(entry) }
-  if not merged.is_rising { refuse(old_index.labels, runs, insertions) }
-  concordance = Concordance(take merged.old_of, old_count)
-  Plan { old_index, new_labels: take merged.labels, fates, concordance }
+pub inline fn Change.relabel(self, was: Label) -> Label {
+  Label { number: was.number + @shift, rank: @rank else was.rank }
 }
 
 pub inline fn Plan.old_label(self, at: Size) -> Label { @old_index.labels.at(at) }
 
-type Merged {
-  labels: Labels = Labels(),
-  old_of: List<Position?> = [],
-  last: Label = Label { number: -1 },
-  is_rising: Bool = true,
+pub inline fn Plan.change_at(self, at: Size) -> Change {
+  @changes[@concordance.cuts.segment_of(at)]
 }
 
-inline fn Merged.push(edit self, entry: Entry) {
-  if entry.label <= @last { @is_rising = false }
-  @last = entry.label
-  @labels.push(entry.label)
-  @old_of.push(entry.source)
-}
-
-inline fn Run.each_entry(self, old_labels: Labels, visit: fn(Entry)) {
-  first_number = old_labels.at(@first).number
-  for at in @first..@end {
-    was = old_labels.at(at)
-    rank = if at == @first { @to.rank } else { was.rank }
-    label = Label { number: @to.number + (was.number - first_number), rank }
-    visit(Entry { label, source: Position(at), line: @line })
+pub fn Plan.new_label(self, position: Size) -> Label {
+  index = @new_cuts.segment_of(position)
+  match @order[index] {
+    :inserted(label) => label
+    :segment(segment) => {
+      at = Int(@concordance.cuts.starts[segment]) + (position - @new_cuts.starts[index])
+      @changes[segment].relabel(@old_label(at))
+    }
   }
+}
+
+// Old articles from `first` up to `end`. `line` is that of the move that names them, or 0.
+data Run { first: Position, end: Position, change: Change, line: Int = 0 }
+
+// An article's part in the plan: its new label, and its old position in one of the runs.
+data Entry { label: Label, source: Source?, line: Int }
+data Source { run: Position, at: Position }
+
+// `old_labels` have to be rising, and there has to be one.
+pub fn Plan.new(take old_labels: Labels, all_moves: [Move]) -> Plan {
+  old_index = LabelIndex(old_labels)
+  (runs, insertions) = runs_of(old_index, all_moves)
+  merged = merge(old_index.labels, runs, insertions)
+  if not merged.is_rising { refuse(old_index.labels, runs, insertions) }
+
+  // Each segment is a part of a run that nothing has come into, or a run that's removed.
+  var starts = merged.parts.filter_map(part => part.source?.at)
+  for run in runs {
+    if run.change.fate is :removed { starts.push(run.first) }
+  }
+
+  starts.sort_by_int(start => start)
+  starts.push(Position(old_index.labels.size()))
+  cuts = Cuts(starts)
+  var changes = List.filled(cuts.count(), Change { fate: :removed })
+  var order = List<Placed>(), new_starts: List<Position> = [0]
+  for part in merged.parts {
+    new_starts.push(new_starts[new_starts.size - 1] + part.count)
+    if part.source is some(source) {
+      segment = cuts.segment_of(source.at)
+      changes[segment] = runs[source.run].change
+      order.push(:segment(Position(segment)))
+    } else {
+      order.push(:inserted(part.last))
+    }
+  }
+
+  segments = order.map(placed => if placed is :segment(segment) { segment } else { none })
+  concordance = Concordance(cuts, segments)
+  Plan { old_index, concordance, changes, order, new_cuts: Cuts(new_starts) }
+}
+
+// The new rulebook, in parts that are side by side in the old one too.
+type Merged { parts: List<Part> = [], is_rising: Bool = true }
+
+data Part { source: Source?, count: Position, last: Label }
+
+// The articles that stay should be in order already, so only those that arrive among them are
+// sorted.
+fn merge(old_labels: Labels, runs: [Run], insertions: [Entry]) -> Merged {
+  var arrivals = entries_of(old_labels, runs, fate => fate is :moves) + insertions
+  arrivals.sort_by(entry => entry.label)
+  var merged = Merged {}, next = 0
+  for index, run in runs {
+    var at: Size = run.first
+    while run.change.fate is :stays and at < run.end {
+      first = run.change.relabel(old_labels.at(at))
+      while next < arrivals.size and arrivals[next].label < first {
+        merged.add_entry(arrivals[next])
+        next += 1
+      }
+
+      end = if arrivals.get(next) is some(arrival) {
+        first_above(old_labels, run, at + 1, arrival.label)
+      } else {
+        run.end
+      }
+
+      source = Source { run: Position(index), at: Position(at) }
+      last = run.change.relabel(old_labels.at(end - 1))
+      merged.add(first, Part { source, count: Position(end - at), last })
+      at = end
+    }
+  }
+
+  for entry in arrivals[next..] { merged.add_entry(entry) }
+  merged
+}
+
+// Returns the run's first position from `from` on whose new label is above this one, or else its
+// end.
+fn first_above(old_labels: Labels, run: Run, from: Size, label: Label) -> Size {
+  var low = from, high: Size = run.end
+  while low < high {
+    middle = (low + high) / 2
+    if run.change.relabel(old_labels.at(middle)) > label { high = middle } else { low = middle + 1 }
+  }
+
+  low
+}
+
+fn Merged.add_entry(edit self, entry: Entry) {
+  @add(entry.label, Part { source: entry.source, count: 1, last: entry.label })
+}
+
+// `first` is the label of the part's first article.
+fn Merged.add(edit self, first: Label, part: Part) {
+  edit above = @parts.last() else return @parts.push(part)
+  if first <= above.last { @is_rising = false }
+  if above.source is some(source)
+      and part.source == Source { ..source, at: source.at + above.count } {
+    (above.count, above.last) = (above.count + part.count, part.last)
+  } else {
+    @parts.push(part)
+  }
+}
+
+fn entries_of(old_labels: Labels, runs: [Run], is_wanted: fn(Fate) -> Bool) -> List<Entry> {
+  var entries = List<Entry>()
+  for index, run in runs {
+    if not is_wanted(run.change.fate) { continue }
+    for at in run.first..run.end {
+      source = Source { run: Position(index), at: Position(at) }
+      entries.push(Entry { label: run.change.relabel(old_labels.at(at)), source, line: run.line })
+    }
+  }
+
+  entries
 }
 
 // Returns runs that cover the old articles in order, and the inserted articles.
 fn runs_of(old_index: LabelIndex, all_moves: [Move]) -> (List<Run>, List<Entry>) {
-  old_labels = old_index.labels
-  var named = Named { is_taken: List.filled(old_labels.size(), false) }, insertions = List<Entry>()
+  count = Position(old_index.labels.size())
+  var named = Named { is_taken: List.filled(count, u8(0)) }, insertions = List<Entry>()
   for move in all_moves {
     match move.action {
       :insert(label) => insertions.push(Entry { label, source: none, line: move.line })
@@ -100,58 +177,70 @@ fn runs_of(old_index: LabelIndex, all_moves: [Move]) -> (List<Run>, List<Entry>)
   }
 
   named.runs.sort_by_int(run => run.first)
-  var runs = List<Run>(), done: Size = 0
+  untouched = Change { fate: :stays }
+  var runs = List<Run>(), done: Position = 0
   for run in named.runs {
-    if done < run.first { runs.push(untouched(old_labels, done, run.first)) }
+    if done < run.first {
+      runs.push(Run { first: done, end: run.first, change: untouched })
+    }
+
     runs.push(run)
     done = run.end
   }
 
-  if done < old_labels.size() { runs.push(untouched(old_labels, done, old_labels.size())) }
+  if done < count {
+    runs.push(Run { first: done, end: count, change: untouched })
+  }
+
   (runs, insertions)
 }
 
-fn untouched(old_labels: Labels, first: Size, end: Size) -> Run {
-  Run { first, end, to: old_labels.at(first), fate: :stays, line: 0 }
-}
+// The articles that the moves so far have named, each with a 1.
+type Named { is_taken: List<u8>, runs: List<Run> = [] }
 
-// The articles that the moves so far have named.
-type Named { is_taken: List<Bool>, runs: List<Run> = [] }
-
+// The block's first article gets the label `to`, and the others' numbers shift by as much.
 fn Named.add(edit self, old_index: LabelIndex, block: Block, to: Label, fate: Fate, line: Int) {
   first = old_index.find(block.first)
     else fail BadMove { line, reason: "there's no article {block.first}" }
   last = old_index.find(block.last)
     else fail BadMove { line, reason: "there's no article {block.last}" }
-  for at in first..=last {
-    label = old_index.labels.at(at)
-    if @is_taken[at] {
-      earlier = @runs.first_where(run => run.first <= at < run.end) else panic("a run took it")
-      fail BadMove { line, reason: "line {earlier.line} already deals with article {label}" }
-    }
-
-    if to.number.checked_add(label.number - block.first.number) is none {
-      fail BadMove { line, reason: "the new number of article {label} is too large" }
-    }
-
-    @is_taken[at] = true
+  shift = to.number - block.first.number
+  if @is_taken[first..last + 1].has(1) or block.last.number.checked_add(shift) is none {
+    for at in first..=last { @check(old_index.labels.at(at), at, shift, line) }
   }
 
-  @runs.push(Run { first, end: last + 1, to, fate, line })
+  @is_taken[first..last + 1].fill(1)
+  var run = Run {
+    first: Position(first),
+    end: Position(last + 1),
+    change: Change { fate, shift },
+    line,
+  }
+
+  if to.rank != block.first.rank {
+    @runs.push(Run { ..run, end: run.first + 1, change: Change { fate, shift, rank: to.rank } })
+    run.first += 1
+  }
+
+  if run.first < run.end { @runs.push(run) }
+}
+
+fn Named.check(self, label: Label, at: Size, shift: Int, line: Int) {
+  if @is_taken[at] == 1 {
+    earlier = @runs.first_where(run => run.first <= at < run.end) else panic("a run took it")
+    fail BadMove { line, reason: "line {earlier.line} already deals with article {label}" }
+  }
+
+  if label.number.checked_add(shift) is none {
+    fail BadMove { line, reason: "the new number of article {label} is too large" }
+  }
 }
 
 // Fails with the reason why the new labels don't rise.
 fn refuse(old_labels: Labels, runs: [Run], insertions: [Entry]) {
-  var kept = List<Entry>(), staying = List<Entry>()
-  for run in runs {
-    if run.fate is not :removed { run.each_entry(old_labels, entry => kept.push(entry)) }
-    if run.fate is :stays { run.each_entry(old_labels, entry => staying.push(entry)) }
-  }
-
-  kept.extend(insertions)
-  kept.sort_by(entry => entry.label)
-  check_no_label_is_shared(kept)
-  check_order(staying)
+  kept = entries_of(old_labels, runs, fate => fate is not :removed) + insertions
+  check_no_label_is_shared(kept.sorted_by(entry => entry.label))
+  check_order(entries_of(old_labels, runs, fate => fate is :stays))
   panic("labels that don't rise are shared or out of order")
 }
 

@@ -1,16 +1,29 @@
 import sim
+import ./concordance { Span }
 import ./plain_plan { PlainPlan }
 
 // Shows each new label with the old one, or the reason why the moves are refused.
 fn planned(moves_text: Str) -> Text {
   old_labels = ["1", "2", "2 bis", "3", "5"].filter_map(text => labels.parse(text))
   plan = Plan(Labels(old_labels), moves.parse(moves_text)) catch e { return "{e.line}: {e.reason}" }
+  old_of = plan.old_of()
   List
-    .filled_by(plan.new_labels.size(), position => {
-      source = plan.concordance.old_of[position].map(at => "{plan.old_label(at)}") else "new"
-      "{plan.new_labels.at(position)}={source}"
+    .filled_by(old_of.size, position => {
+      source = old_of[position].map(at => "{plan.old_label(at)}") else "new"
+      "{plan.new_label(position)}={source}"
     })
     .join(", ")
+}
+
+// Each new position's old one, as the concordance has it.
+fn Plan.old_of(self) -> List<Size?> {
+  var old_of = List<Size?>()
+  old_of.grow_to(@new_cuts.end(), none)
+  for at in 0..@old_index.labels.size() {
+    for span in @concordance.follow(Span { first: at, last: at }).kept { old_of[span.first] = at }
+  }
+
+  old_of
 }
 
 expect planned("") == "1er=1er, 2=2, 2 bis=2 bis, 3=3, 5=5"
@@ -68,7 +81,7 @@ test "a plan is the same as the plain one, or is refused for the same reason" (s
   }
 
   plan = Plan(Labels(old_labels), all_moves)
-  expect List.filled_by(plan.new_labels.size(), at => plan.new_labels.at(at)) == plain.new_labels
-  expect plan.concordance.old_of.map(source => source.map(at => Size(at))) == plain.old_of
-  expect plan.fates == plain.fates
+  expect plan.old_of() == plain.old_of
+  expect List.filled_by(plain.old_of.size, at => plan.new_label(at)) == plain.new_labels
+  expect List.filled_by(old_labels.size, at => plan.change_at(at).fate) == plain.fates
 }

@@ -3,6 +3,7 @@
 import masks
 import ./buffer { Buffer }
 import ./changes { Cell, Change, Lines, Rows }
+import ./labels { Label }
 import ./layout { Stretch }
 import ./lexer { Lexer }
 import ./outline { Outline, Place }
@@ -62,7 +63,9 @@ pub fn write_batch<E>(
   var room = List<u8>()
   for stretch in batch {
     if stretch.kind is :inserted {
-      for position in stretch.first..stretch.end { part.write_new_heading(book, position) }
+      for placed in book.plan.order[stretch.first..stretch.end] {
+        if placed is :inserted(label) { part.write_new_heading(book.style, label) }
+      }
     } else {
       extent = extent_of(book, stretch)
       read_into(extent.read_from, extent.read_to, edit room)
@@ -138,7 +141,7 @@ inline fn each_block(book: Book, stretch: Stretch, visit: fn(Block)) {
     if stretch.kind is :preamble or at == outline.count() { return }
     article = outline.article(at)
     above = article.end
-    kind: BlockKind = match book.plan.fates[at] {
+    kind: BlockKind = match book.plan.change_at(at).fate {
       :removed => :removed(at)
       :moves if stretch.kind is :in_place => continue
       :moves | :stays => :article(at, article.heading_start)
@@ -205,10 +208,10 @@ simd fn Writer.write_block(edit self, book: Book, block: Block, edit part: Part)
 
   var lines = Lines { old_line: block.start.line, new_line: part.line }
   if block.kind is :article(at, heading_start) {
-    position = book.plan.concordance.new_of[at] else panic("the article is kept")
-    (was, label) = (book.plan.old_label(at), book.plan.new_labels.at(position))
+    (was, planned) = (book.plan.old_label(at), book.plan.change_at(at))
+    label = planned.relabel(was)
     if label != was {
-      change: Change = if book.plan.fates[at] is :stays { :renumbered } else { :moved }
+      change: Change = if planned.fate is :stays { :renumbered } else { :moved }
       part.rows.add_article(change, lines, was, label)
       from = heading_start - @offset
       @copier.put_label(from, block.prose_from - @offset, label, from, edit part.text)
@@ -312,8 +315,7 @@ inline fn count_lines_in(text: [u8], from: Size, to: Size) -> Int {
   }
 }
 
-fn Part.write_new_heading(edit self, book: Book, position: Size) {
-  (style, label) = (book.style, book.plan.new_labels.at(position))
+fn Part.write_new_heading(edit self, style: Style, label: Label) {
   @start_block(style, none)
   @rows.add_article(:inserted, Lines { old_line: 0, new_line: @line }, label, label)
   @text.extend(style.heading_start)

@@ -3,8 +3,8 @@ import ./buffer { Buffer }
 import ./concordance { Followed, Span }
 import ./context { Doubt }
 import ./labels { Label }
+import ./lexer { Written }
 import ./lists { Item }
-import ./packed { Labels }
 import ./plan { Plan }
 import ./references { Reference }
 import ./wording
@@ -62,20 +62,15 @@ pub inline fn Copier.put_label(
   @done = to
 }
 
-// Following an item takes three lookups in turn, each of which may miss the cache. Starting each
-// for many items at once overlaps their waits.
+// Following an item takes lookups in turn, each of which may miss the cache. Starting each for many
+// items at once overlaps their waits.
 pub fn prefetch(plan: Plan, items: [Item]) {
   index = plan.old_index
   for item in items { index.prefetch(item.first.label) }
   for item in items {
     at = index.estimate(item.first.label) else continue
     index.labels.prefetch(at)
-    plan.concordance.prefetch(at)
-  }
-
-  for item in items {
-    at = index.estimate(item.first.label) else continue
-    if plan.concordance.new_of[at] is some(position) { plan.new_labels.prefetch(position) }
+    plan.concordance.cuts.prefetch(at)
   }
 }
 
@@ -118,9 +113,14 @@ inline fn write_list(
     }
 
     range = old_span(plan, item)
-    if plan.concordance.follow_whole(range) is some(first) {
-      span = Span { first, last: first + (range.last - range.first) }
-      copier.relabel(item, plan, span, items[0].start, edit output)
+    change = plan.change_at(range.first)
+    if change.fate is not :removed
+        and (not item.is_range() or plan.concordance.stays_whole(range)) {
+      copier.relabel(item.first, change.relabel(item.first.label), items[0].start, edit output)
+      if item.is_range() {
+        last = plan.change_at(range.last).relabel(item.last.label)
+        copier.relabel(item.last, last, items[0].start, edit output)
+      }
     } else if copier.follow_item(items, index, plan, range, edit output) {
       flag = :removed
     }
@@ -140,25 +140,17 @@ inline fn old_span(plan: Plan, item: Item) -> Span {
 // An item that keeps its shape also keeps its spaces, and the spelling of any unchanged label.
 inline fn Copier.relabel(
   edit self,
-  item: Item,
-  plan: Plan,
-  span: Span,
+  was: Written,
+  label: Label,
   first_label: Size,
   edit output: Buffer,
 ) {
-  first = plan.new_labels.at(span.first)
-  if first != item.first.label {
-    @put_label(item.first.start, item.first.end, first, first_label, edit output)
-  }
-
-  if not item.is_range() { return }
-  last = plan.new_labels.at(span.last)
-  if last != item.last.label {
-    @put_label(item.last.start, item.last.end, last, first_label, edit output)
+  if label != was.label {
+    @put_label(was.start, was.end, label, first_label, edit output)
   }
 }
 
-// Writes an item whose articles may no longer be side by side. Returns whether one is removed.
+// Writes a removed article, or a range that doesn't stay whole. Returns whether one is removed.
 fn Copier.follow_item(
   edit self,
   items: [Item],
@@ -170,7 +162,8 @@ fn Copier.follow_item(
   (item, next) = (items[index], items.get(index + 1)?.joint)
   followed = plan.concordance.follow(range)
   if followed.removed.is_empty() and followed.kept is [span] {
-    @relabel(item, plan, span, items[0].start, edit output)
+    @relabel(item.first, plan.new_label(span.first), items[0].start, edit output)
+    @relabel(item.last, plan.new_label(span.last), items[0].start, edit output)
     return false
   }
 
@@ -200,33 +193,25 @@ type Parts { left: Int, last_joint: Str, space: Str }
 // Removed articles go last, in brackets and under their old labels, which others may now have.
 fn Parts.write_all(edit self, followed: Followed, plan: Plan, edit output: Buffer) {
   for span in followed.kept {
-    if is_pair(span) {
-      @spell(plan.new_labels, span.first, span.first, edit output)
-      @end_part(edit output)
+    plan.new_label(span.first).write_bytes(@space, edit output)
+    if span.last > span.first {
+      if is_pair(span) { @end_part(edit output) } else { output.extend(" à ") }
+      plan.new_label(span.last).write_bytes(@space, edit output)
     }
 
-    @spell(
-      plan.new_labels,
-      if is_pair(span) { span.last } else { span.first },
-      span.last,
-      edit output,
-    )
     @end_part(edit output)
   }
 
   for span in followed.removed {
     output.push('[')
-    @spell(plan.old_index.labels, span.first, span.last, edit output)
+    plan.old_label(span.first).write_bytes(@space, edit output)
+    if span.last > span.first {
+      output.extend(" à ")
+      plan.old_label(span.last).write_bytes(@space, edit output)
+    }
+
     output.extend(if span.first == span.last { " supprimé]" } else { " supprimés]" })
     @end_part(edit output)
-  }
-}
-
-fn Parts.spell(self, all_labels: Labels, first: Size, last: Size, edit output: Buffer) {
-  all_labels.at(first).write_bytes(@space, edit output)
-  if last > first {
-    output.extend(" à ")
-    all_labels.at(last).write_bytes(@space, edit output)
   }
 }
 

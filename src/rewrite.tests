@@ -1,4 +1,5 @@
 import ./lexer { Lexer }
+import ./packed { Labels }
 import ./wording { Wording }
 import ./moves
 
