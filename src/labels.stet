@@ -48,6 +48,7 @@ Label is Shown {
 
 // Reads a label that stands by itself, as in a list of moves.
 pub fn parse(text: Str) -> Label? {
+  if text.parse_digits(10) is some(number) { return Label { number } }
   written = text.trim().lower_ascii()
   if written.strip_prefix("1er") is some(rest) { return with_suffix(1, rest) }
   if written.strip_prefix("premier") is some(rest) { return with_suffix(1, rest) }

@@ -4,6 +4,7 @@
 //   remove 14             remove 14..16
 //   move 13 to 20 bis     move 13..15 to 40
 //   renumber 9 to 10      renumber 9..400 to 10
+import parallel
 import ./labels { Label }
 import ./wording
 
@@ -21,11 +22,22 @@ pub data Move { line: Int, action: Action }
 pub data BadMove { line: Int, reason: Text }
 
 pub fn parse(text: Str) -> List<Move> {
+  lines = text.trim_prefix("\u{feff}").lines()
+  parallel
+    .filled_by(lines.size.ceil_div(lines_at_once), group => {
+      parse_lines(lines.chunk_up_to(group, lines_at_once), 1 + group * lines_at_once)
+    })
+    .flatten()
+}
+
+const lines_at_once = 1000
+
+fn parse_lines(lines: [Str], first_line: Int) -> List<Move> {
   var moves = List<Move>()
-  for index, whole_line in text.trim_prefix("\u{feff}").lines() {
-    line = wording.with_plain_spaces(whole_line.cut('#').0)
-    if not line.is_empty() {
-      moves.push(Move { line: index + 1, action: parse_action(line, index + 1) })
+  for index, whole_line in lines {
+    (content, line) = (wording.with_plain_spaces(whole_line.cut('#').0), first_line + index)
+    if not content.is_empty() {
+      moves.push(Move { line, action: parse_action(content, line) })
     }
   }
 

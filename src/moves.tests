@@ -28,3 +28,9 @@ test "a mistake is reported with its line" {
   expect reason_for("move 3..4 to 9 bis")
     == "1: a range keeps its suffixes, so 3 can't become 9 bis"
 }
+
+test "a long list keeps its lines' numbers, and its first mistake is the one reported" {
+  text = "insert  3\n\n".repeat(1200)
+  expect parse(text).map(move => move.line) == List.filled_by(1200, at => 2 * at + 1)
+  expect reason_for("{text}move 3\n{text}delete 3") == "2401: expected \"move OLD to NEW\""
+}

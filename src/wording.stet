@@ -200,6 +200,8 @@ pub fn Role.is_keyword(self) -> Bool { self is :singular | :plural | :abbreviati
 
 // Trims a line, and makes each run of spaces of any kind into one plain space.
 pub fn with_plain_spaces(line: Str) -> Text {
+  is_plain = line.bytes.all(byte => byte is ' '..='~') and not line.contains("  ")
+  if is_plain { return line.trim() }
   plain = line.replace("\u{a0}", " ").replace("\u{202f}", " ").replace("\u{2009}", " ")
   plain.words().list().join(" ")
 }
