@@ -185,14 +185,14 @@ test "our own lettered point is revised" with scenarios {
 }
 
 // Too large to be held whole, so it's read in pieces.
-fn large_book(prose: Str) -> Text { book_with("{prose}{"\nSans objet.".repeat(25_000)}") }
+fn large_book(prose: Str) -> Text { book_with("{prose}{"\nSans objet.".repeat(50_000)}") }
 
 test "a large rulebook is revised in pieces" with scenarios {
   with_tool(() => {
     scenarios.write_file("book", large_book("Voir l'article 12."))
     scenarios.write_file("moves", renumber_12)
     expect run_command("book moves out").stdout
-      == "{header}2\t2\trewritten\tarticle 12\tarticle 13\t\n25004\t25004\trenumbered\tarticle 12\tarticle 13\t\n"
+      == "{header}2\t2\trewritten\tarticle 12\tarticle 13\t\n50004\t50004\trenumbered\tarticle 12\tarticle 13\t\n"
     expect read_file("out") == large_book("Voir l'article 12.").replace("12", "13")
   })
 }

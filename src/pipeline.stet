@@ -15,7 +15,7 @@ import ./utf8
 import ./wording { Wording }
 
 // A piece and what it's turned into should fit in a core's own cache.
-pub const usual_piece_bytes = 256 * 1024
+pub const usual_piece_bytes = 512 * 1024
 
 pub data Pipeline {
   source: read Source,
@@ -46,7 +46,7 @@ pub fn Pipeline.scan(self) -> Joiner {
 }
 
 // These share the room that they're read into.
-const pieces_at_once = 4
+const pieces_at_once = 2
 
 // Most lines end within this many bytes.
 const line_margin = 4096
