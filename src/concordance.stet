@@ -1,6 +1,6 @@
 // Where each article goes. Articles are known here by their positions in the old rulebook and in
 // the new one, so a range is just a span of positions.
-import ./cuts { Cuts, Position }
+import ./cuts { Cuts, Position, segment_at, segments_hold_their_positions }
 
 // Both ends are included.
 pub data Span { first: Size, last: Size }
@@ -31,7 +31,8 @@ spec fn are_apart(starts: [Position], targets: [Position?]) -> Bool {
 
 // An article's new position, or none if it's removed.
 spec fn position_of(cuts: Cuts, targets: [Position?], at: Int) -> Int? {
-  segment = cuts.segment_of(at)
+  segment = segment_at(cuts.starts, at)
+  if segment < 0 or segment >= targets.size or segment >= cuts.starts.size { return none }
   if targets[segment] is some(target) { Int(target) + (at - cuts.starts[segment]) } else { none }
 }
 
@@ -64,6 +65,13 @@ pub fn Concordance.new(take cuts: Cuts, order: [Position?]) -> Concordance {
   var targets = List<Position?>(), next = 0
   targets.grow_to(cuts.count(), none)
   for placed in order {
+    invariant targets.size == cuts.count(), next >= 0, are_apart(cuts.starts, targets)
+    invariant every segment in 0..targets.size {
+      if targets[segment] is some(target) {
+        target + (cuts.starts[segment + 1] - cuts.starts[segment]) <= next
+      }
+    }
+
     if placed is some(segment) {
       if targets[segment] is not none { panic("an article has only one new position") }
       targets[segment] = Position(next)
@@ -83,7 +91,10 @@ fn runs_in(cuts: Cuts, targets: [Position?]) -> List<Position> {
   claim every segment in 0..targets.size { is_run(cuts, targets, segment, result[segment]) }
 
   var run_ends = List.filled(targets.size, Position(0))
+  proof segments_hold_their_positions(cuts.starts)
   for segment in reverse 0..targets.size {
+    invariant every later in segment..targets.size { is_run(cuts, targets, later, run_ends[later]) }
+
     (start, end) = (cuts.starts[segment], cuts.starts[segment + 1])
     goes_on = segment + 1 < targets.size and match (targets[segment], targets[segment + 1]) {
       (some(here), some(next)) => next == Int(here) + (end - start)
@@ -133,11 +144,28 @@ pub fn Concordance.follow(self, range: Span) -> Followed {
 
   var kept = List<Span>(), removed = List<Span>(), at = range.first
   while at <= range.last {
+    invariant range.first <= at <= range.last + 1
+    invariant every span in kept { span.first <= span.last }
+    invariant every position: Int {
+      if covers(kept, position) { @comes_from(position, range) }
+    }
+
+    invariant every span in removed { @lost_all(span, range) }
+    invariant every done in range.first..at {
+      if @new_of(done) is some(position) { covers(kept, position) } else { covers(removed, done) }
+    }
+
     segment = @cuts.segment_of(at)
     last = min(Int(@run_ends[segment]) - 1, range.last)
     if @targets[segment] is some(target) {
       first = Int(target) + (at - @cuts.starts[segment])
-      kept.push(Span { first, last: first + (last - at) })
+      span = Span { first, last: first + (last - at) }
+      prove every done in at..last + 1 { @new_of(done) == first + (done - at) }
+      prove every position in span.first..span.last + 1 { @comes_from(position, range) } by {
+        prove @new_of(at + (position - first)) == position
+      }
+
+      kept.push(span)
     } else {
       removed.push(Span { first: at, last })
     }

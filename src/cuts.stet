@@ -28,11 +28,53 @@ pub inline fn Cuts.end(self) -> Size { @starts[@starts.size - 1] }
 
 pub inline fn Cuts.segment_of(self, at: Size) -> Size {
   claim result < @count(), @starts[result] <= at < @starts[result + 1]
+  claim result == segment_at(@starts, at)
 
   var segment: Size = @hints[at / 4]
   if @starts[segment] > at { panic("a hint isn't past its positions") }
   while @starts[segment + 1] <= at { segment += 1 }
+  proof segments_hold_their_positions(@starts)
   segment
 }
 
 pub inline fn Cuts.prefetch(self, at: Size) { @hints.prefetch(at / 4) }
+
+// The last segment that starts at this position or before it.
+pub spec fn segment_at(starts: [Position], at: Int) -> Int {
+  last_up_to(starts, starts.size - 1, at)
+}
+
+spec fn last_up_to(starts: [Position], index: Int, at: Int) -> Int {
+  decreases index
+
+  if index <= 0 or index >= starts.size { return 0 }
+  if starts[index] <= at { index } else { last_up_to(starts, index - 1, at) }
+}
+
+pub proof fn segments_hold_their_positions(starts: [Position]) {
+  require starts.size > 0, starts[0] == 0, starts.is_sorted()
+  claim every at in 0..starts[starts.size - 1] {
+    segment = segment_at(starts, at)
+    0 <= segment < starts.size - 1 and starts[segment] <= at < starts[segment + 1]
+  }
+
+  claim every segment in 0..starts.size - 1 {
+    every at in starts[segment]..starts[segment + 1] { segment_at(starts, at) == segment }
+  }
+
+  prove every at in 0..starts[starts.size - 1] {
+    segment = segment_at(starts, at)
+    0 <= segment < starts.size - 1 and starts[segment] <= at < starts[segment + 1]
+  } by {
+    last_is_found(starts, starts.size - 1, at)
+  }
+}
+
+proof fn last_is_found(starts: [Position], index: Int, at: Int) {
+  require 0 <= index < starts.size, starts[0] <= at < starts[index]
+  claim 0 <= last_up_to(starts, index, at) < index
+  claim starts[last_up_to(starts, index, at)] <= at < starts[last_up_to(starts, index, at) + 1]
+  decreases index
+
+  if starts[index - 1] > at { last_is_found(starts, index - 1, at) }
+}
