@@ -59,16 +59,40 @@ pub inline fn Method.spaces_end(self, text: [u8], from: Size) -> Size {
   }
 }
 
+// What a search lists.
+type Target = candidate([Opening]) | line_end
+
 fn plain_candidates(text: [u8], from: Size, to: Size, openings: [Opening]) -> List<Size> {
   require from <= to <= text.size
-  claim result == candidates_in(text, from, to, openings)
+
+  plain_hits(text, from, to, :candidate(openings))
+}
+
+fn plain_line_ends(text: [u8], from: Size) -> List<Size> {
+  require from <= text.size
+
+  plain_hits(text, from, text.size, :line_end)
+}
+
+inline fn plain_hits(text: [u8], from: Size, to: Size, target: Target) -> List<Size> {
+  require from <= to <= text.size
+  claim result == hits_in(text, from, to, target)
 
   var found = List<Size>()
   for at in from..to {
-    if is_candidate(text, at, openings) { found.push(at) }
+    if is_hit(text, at, target) { found.push(at) }
   }
 
   found
+}
+
+inline fn is_hit(text: [u8], at: Size, target: Target) -> Bool {
+  require at < text.size
+
+  match target {
+    :candidate(openings) => is_candidate(text, at, openings)
+    :line_end => text[at] == '\n'
+  }
 }
 
 fn is_candidate(text: [u8], at: Size, openings: [Opening]) -> Bool {
@@ -76,17 +100,6 @@ fn is_candidate(text: [u8], at: Size, openings: [Opening]) -> Bool {
 
   if at + 1 == text.size or (at > 0 and text[at - 1].is_letter()) { return false }
   openings.has(Opening { first: text[at] | case_bit, second: text[at + 1] | case_bit })
-}
-
-fn plain_line_ends(text: [u8], from: Size) -> List<Size> {
-  require from <= text.size
-
-  var found = List<Size>()
-  for at in from..text.size {
-    if text[at] == '\n' { found.push(at) }
-  }
-
-  found
 }
 
 fn plain_digits_end(text: [u8], from: Size) -> Size {
@@ -114,17 +127,122 @@ fn plain_spaces_end(text: [u8], from: Size) -> Size {
 
 simd fn masked_candidates(text: [u8], from: Size, to: Size, openings: [Opening]) -> List<Size> {
   require from <= to <= text.size
-  tested claim same as plain_candidates
+  claim same as plain_candidates
+
+  masked_hits(text, from, to, :candidate(openings))
+}
+
+simd fn masked_line_ends(text: [u8], from: Size) -> List<Size> {
+  require from <= text.size
+  claim same as plain_line_ends
+
+  masked_hits(text, from, text.size, :line_end)
+}
+
+// How many blocks are tested before any of their hits are listed.
+const group_size = 64
+
+inline fn masked_hits(text: [u8], from: Size, to: Size, target: Target) -> List<Size> {
+  require from <= to <= text.size
+  claim result == hits_in(text, from, to, target)
 
   // A block looks one byte back and one ahead, so the text's two ends are left to the plain search.
-  start = if from == 0 { min(1, to) } else { from }
-  var found = plain_candidates(text, from, start, openings)
+  var at: Size = if from == 0 { min(1, to) } else { from }
+  var found = plain_hits(text, from, at, target)
   found.reserve((to - from) / 128)
-  count = max(min((to - start).ceil_div(64), (text.size - 1 - start) / 64), 0)
-  end = add_set_bits(start, count, edit found, at => candidate_mask(text, at, openings))
-  while found.last() is some(last) and last >= to { found.pop() }
-  if end < to { found.append(plain_candidates(text, end, to, openings)) }
+  while at + 65 <= to {
+    invariant from <= at <= to, at >= 1 or at == to, found == hits_in(text, from, at, target)
+
+    count = min((to - 1 - at) / 64, group_size)
+    add_group(text, from, at, count, target, edit found)
+    at += 64 * count
+  }
+
+  proof stretches_join(text, from, at, to, target)
+  found.append(plain_hits(text, at, to, target))
   found
+}
+
+// How many hits a block has can't be predicted, so no branch depends on it. The masks that have any
+// are kept, and then one loop takes a bit at a time from them all.
+inline fn add_group(
+  text: [u8],
+  from: Size,
+  start: Size,
+  count: Size,
+  target: Target,
+  edit found: List<Size>,
+) {
+  require start >= 1, count <= group_size, start + 64 * count < text.size
+  proved require from <= start, found == hits_in(text, from, start, target)
+  claim found == hits_in(text, from, start + 64 * count, target)
+
+  var bits = [u64(0); group_size], starts = [Size(0); group_size], kept: Size = 0
+  for block in 0..count {
+    invariant kept <= block
+    invariant every i in 0..kept { is_kept(text, target, start, starts, i, bits[i]) }
+    invariant start <= end_of(start, starts, kept) <= start + 64 * block
+    invariant every i in 0..kept { starts[i] + 64 <= start + 64 * block }
+    invariant has_no_hit(text, end_of(start, starts, kept), start + 64 * block, target)
+
+    at = start + 64 * block
+    mask = hit_mask(text, at, target)
+    proof mask_shows_hits(text, at, target, mask)
+    (bits[kept], starts[kept]) = (mask, at)
+    kept += Int(mask != 0)
+  }
+
+  var next: Size = 0
+  spec var done = start
+  while next < kept {
+    invariant next <= kept, start <= done <= start + 64 * count
+    invariant found == hits_in(text, from, done, target)
+    invariant every i in next + 1..kept { is_kept(text, target, start, starts, i, bits[i]) }
+    invariant if next < kept {
+      bits[next] != 0 and done <= starts[next] + 64 and has_no_hit(text, done, starts[next], target)
+    } else {
+      has_no_hit(text, done, start + 64 * count, target)
+    }
+
+    invariant if next < kept {
+      every k in 0..64 {
+        has_bit(bits[next], k)
+          == (starts[next] + k >= done and is_hit(text, starts[next] + k, target))
+      }
+    }
+
+    hit = starts[next] + masks.first_set_bit(bits[next])
+    prove every at in done..hit { not is_hit(text, at, target) } by {
+      prove if at >= starts[next] { not has_bit(bits[next], at - starts[next]) }
+    }
+
+    proof none_between(text, from, done, hit, target)
+    found.push(hit)
+    spec done = hit + 1
+    rest = masks.clear_first_set_bit(bits[next])
+    prove if rest == 0 {
+      every at in done..starts[next] + 64 { not is_hit(text, at, target) }
+    } by {
+      prove every at in done..starts[next] + 64 { not is_hit(text, at, target) } by {
+        prove not has_bit(rest, at - starts[next])
+      }
+    }
+
+    bits[next] = rest
+    next += Int(rest == 0)
+  }
+
+  proof none_between(text, from, done, start + 64 * count, target)
+}
+
+inline fn hit_mask(text: [u8], at: Size, target: Target) -> u64 {
+  require at >= 1, at + 65 <= text.size
+  claim every k in 0..64 { has_bit(result, k) == is_hit(text, at + k, target) }
+
+  match target {
+    :candidate(openings) => candidate_mask(text, at, openings)
+    :line_end => masks.bitmask_x64(k => text[at + k] == '\n')
+  }
 }
 
 inline fn candidate_mask(text: [u8], at: Size, openings: [Opening]) -> u64 {
@@ -148,53 +266,6 @@ inline fn candidate_mask(text: [u8], at: Size, openings: [Opening]) -> u64 {
 
   after_letter = masks.bitmask_x64(k => (text[at + k - 1] | case_bit) -% 'a' < 26)
   openers & ~after_letter
-}
-
-simd fn masked_line_ends(text: [u8], from: Size) -> List<Size> {
-  require from <= text.size
-  tested claim same as plain_line_ends
-
-  var found = List<Size>()
-  end = add_set_bits(from, (text.size - from) / 64, edit found, at => {
-    block = text[at..at + 64]
-    masks.bitmask_x64(k => block[k] == '\n')
-  })
-
-  found.append(plain_line_ends(text, end))
-  found
-}
-
-const group_size = 64
-
-// Adds the position of each bit in the masks of `count` blocks, and returns where those end. How
-// many bits a block has can't be predicted, so no branch depends on it.
-inline fn add_set_bits(
-  from: Size,
-  count: Size,
-  edit found: List<Size>,
-  mask_at: fn(Size) -> u64,
-) -> Size {
-  var bits = [u64(0); group_size], starts = [Size(0); group_size]
-  for first in 0..count by group_size {
-    var kept = 0, total = 0
-    for block in first..min(first + group_size, count) {
-      at = from + 64 * block
-      mask = mask_at(at)
-      (bits[kept], starts[kept]) = (mask, at)
-      kept += Int(mask != 0)
-      total += mask.count_ones()
-    }
-
-    var next = 0
-    for _ in 0..total {
-      mask = bits[next]
-      found.push(starts[next] + masks.first_set_bit(mask))
-      bits[next] = masks.clear_first_set_bit(mask)
-      next += Int(bits[next] == 0)
-    }
-  }
-
-  from + 64 * count
 }
 
 fn masked_digits_end(text: [u8], from: Size) -> Size {
@@ -246,12 +317,59 @@ inline fn space_mask(text: [u8], at: Size) -> u64 {
 
 // The rest of this file is only for the proofs that the masks agree with the plain searches.
 
-spec fn candidates_in(text: [u8], from: Int, to: Int, openings: [Opening]) -> [Int] {
+spec fn hits_in(text: [u8], from: Int, to: Int, target: Target) -> [Int] {
   decreases to - from
 
   if to <= from or to <= 0 or to > text.size { return [] }
-  before = candidates_in(text, from, to - 1, openings)
-  if is_candidate(text, to - 1, openings) { before + [to - 1] } else { before }
+  before = hits_in(text, from, to - 1, target)
+  if is_hit(text, to - 1, target) { before + [to - 1] } else { before }
+}
+
+spec fn has_no_hit(text: [u8], from: Int, to: Int, target: Target) -> Bool {
+  0 <= from and to <= text.size and every at in from..to { not is_hit(text, at, target) }
+}
+
+// Where the first `count` kept blocks of the group at `start` end.
+spec fn end_of(start: Int, starts: [Size], count: Int) -> Int {
+  if 0 < count <= starts.size { starts[count - 1] + 64 } else { start }
+}
+
+// Whether kept block i is the next that has hits, and `mask` shows them.
+spec fn is_kept(text: [u8], target: Target, start: Int, starts: [Size], i: Int, mask: u64) -> Bool {
+  0 <= i < starts.size
+    and mask != 0
+    and start <= end_of(start, starts, i) <= starts[i]
+    and starts[i] + 64 <= text.size
+    and has_no_hit(text, end_of(start, starts, i), starts[i], target)
+    and every k in 0..64 { has_bit(mask, k) == is_hit(text, starts[i] + k, target) }
+}
+
+proof fn mask_shows_hits(text: [u8], start: Int, target: Target, mask: u64) {
+  require 0 <= start, start + 64 <= text.size
+  require every k in 0..64 { has_bit(mask, k) == is_hit(text, start + k, target) }
+  claim if mask == 0 { has_no_hit(text, start, start + 64, target) }
+
+  if mask == 0 {
+    prove every at in start..start + 64 { not is_hit(text, at, target) } by {
+      prove not has_bit(mask, at - start)
+    }
+  }
+}
+
+proof fn none_between(text: [u8], from: Int, a: Int, b: Int, target: Target) {
+  require 0 <= from <= a <= b, has_no_hit(text, a, b, target)
+  claim hits_in(text, from, b, target) == hits_in(text, from, a, target)
+  decreases b - a
+
+  if a < b { none_between(text, from, a, b - 1, target) }
+}
+
+proof fn stretches_join(text: [u8], a: Int, b: Int, c: Int, target: Target) {
+  require 0 <= a <= b <= c <= text.size
+  claim hits_in(text, a, c, target) == hits_in(text, a, b, target) + hits_in(text, b, c, target)
+  decreases c - b
+
+  if b < c { stretches_join(text, a, b, c - 1, target) }
 }
 
 // The size of the space that starts at `at`, or 0.
