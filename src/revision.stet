@@ -296,7 +296,10 @@ inline fn has_separator(text: [u8], from: Size, to: Size) -> Bool {
     and text[from..to].find_in(separators) is not none
 }
 
-fn on_one_line(cell: [u8]) -> List<u8> { cell.utf8_lossy().words().list().join(" ").into_bytes() }
+fn on_one_line(cell: [u8]) -> List<u8> {
+  if cell.find_in(separators) is none { return copy cell }
+  cell.utf8_lossy().words().list().join(" ").into_bytes()
+}
 
 fn count_lines(text: [u8]) -> Int { text.count(byte => byte == '\n') }
 

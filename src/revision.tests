@@ -190,3 +190,9 @@ test "a piece sees as far as the grammar looks" {
     each(7, 1000),
   )
 }
+
+test "a cell's spaces are only made plain if it has a line break itself" {
+  table_text =
+    revised("Article 1\nVoir art.  2\nbis.\nArticle 2 bis\n", "renumber 2 bis to 3").changes.text
+  expect table_text.lines()[1] == "2\t2\trewritten\tart. 2 bis\tart.  3\t"
+}

@@ -91,7 +91,7 @@ fn any_sentence(article_count: Int, prose_words: Int) -> Text {
 }
 
 fn any_space() -> Text {
-  sim.one_of([" ", " ", " ", "\u{a0}", "\u{202f}", "\n", "\t"])
+  sim.one_of([" ", " ", " ", "\u{a0}", "\u{202f}", "  ", "\n", "\t"])
 }
 
 // Moves of every kind for articles 1 to `count`, singly and in blocks. They seldom clash.
