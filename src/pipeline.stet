@@ -48,27 +48,40 @@ pub fn Pipeline.scan(self) -> Joiner {
 // These share the room that they're read into.
 const pieces_at_once = 2
 
-// Most lines end within this many bytes.
+// Most lines end within this many bytes. A longer one's end is sought in larger steps.
 const line_margin = 4096
+const long_line_step = 64 * 1024
 
 // Reads the lines that start in the piece at `start`, if any do.
 fn Pipeline.read_piece(self, start: Size, edit room: List<u8>) -> Piece? {
   (size, offset) = (@source.size(), max(start - citation_bytes, 0))
   end = min(start + @piece_bytes, size)
   var read_to = min(end + line_margin, size)
-  loop {
-    @source.read_into(offset, read_to, edit room)
-    text = room[..read_to - offset]
-    from = if start == 0 { 0 } else { line_after(text, start - offset) }
-    if offset + from >= end { return none }
-    to = line_after(text, end - offset)
-    if to < text.size or read_to == size {
-      if not utf8.is_valid(text[from..to]) { fail SourceError.not_utf8 }
-      return outline.read_piece(Lexer(text, @wording, @method).up_to(to), from, offset)
-    }
+  @source.read_into(offset, read_to, edit room)
+  from = if start == 0 { 0 } else { line_after(room[..read_to - offset], start - offset) }
+  if offset + from >= end { return none }
 
-    read_to = min(read_to + text.size, size)
+  var to = line_after(room[..read_to - offset], end - offset)
+  if offset + to == read_to < size {
+    read_to = @long_line_end(read_to, edit room)
+    @source.read_into(offset, read_to, edit room)
+    to = read_to - offset
   }
+
+  text = room[..read_to - offset]
+  if not utf8.is_valid(text[from..to]) { fail SourceError.not_utf8 }
+  outline.read_piece(Lexer(text, @wording, @method).up_to(to), from, offset)
+}
+
+// Returns where the first line from `from` on starts, or else where the rulebook ends.
+fn Pipeline.long_line_end(self, from: Size, edit room: List<u8>) -> Size {
+  for at in from - 1..@source.size() by long_line_step {
+    to = min(at + long_line_step, @source.size())
+    @source.read_into(at, to, edit room)
+    if room[..to - at].find('\n') is some(found) { return at + found + 1 }
+  }
+
+  @source.size()
 }
 
 // Returns where the first line from `at` on starts, or else where the text ends.

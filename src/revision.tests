@@ -196,3 +196,9 @@ test "a cell's spaces are only made plain if it has a line break itself" {
     revised("Article 1\nVoir art.  2\nbis.\nArticle 2 bis\n", "renumber 2 bis to 3").changes.text
   expect table_text.lines()[1] == "2\t2\trewritten\tart. 2 bis\tart.  3\t"
 }
+
+test "a line may end just before, at or after the end of what's read for its piece" {
+  rulebook =
+    "Article 1\n{"x".repeat(each(5084..5088))}\nArticle 2\nVoir l'article 1.{each("", "\n")}"
+  check_against_plain(rulebook, "move 1 to 3", french, 1000)
+}
