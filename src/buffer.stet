@@ -1,8 +1,6 @@
 // Bytes that are built up from many short pieces. There's always room past their end, so a piece
 // can be copied in whole blocks, with few branches on its size.
 
-import hint
-
 pub type Buffer { room: List<u8>, pub readonly size: Size = 0 }
 
 const block = 32
@@ -22,10 +20,7 @@ inline fn Buffer.make_room(edit self, more: Size) {
   if @size + more + block > @room.size { @grow(more) }
 }
 
-fn Buffer.grow(edit self, more: Size) {
-  hint.no_inline()
-  @room.grow_to(@size + more + block + @room.size / 2, 0)
-}
+fn Buffer.grow(edit self, more: Size) { @room.grow_to(@size + more + block + @room.size / 2, 0) }
 
 pub inline fn Buffer.push(edit self, byte: u8) {
   if @size == @room.size { @grow(1) }
@@ -60,7 +55,7 @@ pub inline fn Buffer.extend_from(edit self, text: [u8], from: Size, to: Size) {
 
 // Adds a number that isn't negative, in decimal.
 pub inline fn Buffer.add_number(edit self, number: Int) {
-  if not 0 < number < 100_000_000 { return @add_any_number(number) }
+  if not 0 < number < 100_000_000 { return @extend("{number}") }
 
   // It's split into fours, pairs and then digits, which stand side by side in a word.
   fours = u64(number / 10_000) | (u64(number % 10_000) << 32)
@@ -70,11 +65,6 @@ pub inline fn Buffer.add_number(edit self, number: Int) {
   digits = tens | ((pairs -% (tens *% 10)) <<% 8)
   zeros = min(digits.trailing_zeros() / 8, 7)
   @add_word((digits | 0x3030_3030_3030_3030) >> (8 * zeros), 8 - zeros)
-}
-
-fn Buffer.add_any_number(edit self, number: Int) {
-  hint.no_inline()
-  @extend("{number}")
 }
 
 // Adds the first `size` bytes of a word, from the lowest.

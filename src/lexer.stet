@@ -1,6 +1,5 @@
 // Reads tokens and labels at any position in a UTF-8 text. Only the few tokens around each keyword
 // are ever read.
-import hint
 import ./labels { Label, Rank }
 import ./search { Method, case_bit }
 import ./phrases { Phrase, block_size, small_byte }
@@ -46,12 +45,7 @@ pub inline fn Lexer.token_after(self, from: Size) -> Token { @token_at(@gap_end(
 // Returns `@token_after(token.end)`. A glance gives up at any space, so if it reads a token at
 // `next`, that's the one.
 pub inline fn Lexer.after(self, token: Token) -> Token {
-  @glance_at(max(token.next, token.end)) else @slow_token_after(token.end)
-}
-
-fn Lexer.slow_token_after(self, from: Size) -> Token {
-  hint.no_inline()
-  @token_after(from)
+  @glance_at(max(token.next, token.end)) else @token_after(token.end)
 }
 
 pub inline fn Lexer.token_at(self, start: Size) -> Token {
@@ -107,7 +101,6 @@ inline fn Lexer.match_end(self, start: Size, block: [u8], phrase: Phrase) -> Siz
 
 // Tries each phrase that has the right first byte, a byte at a time.
 fn Lexer.plain_token_at(self, start: Size) -> Token {
-  hint.no_inline()
   head = phrases.head_at(@text, start)
   for phrase in @wording.phrases_from(@text[start]) {
     if phrase.may_match(head) and @phrase_end(start, phrase.spelling) is some(end) {

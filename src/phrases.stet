@@ -1,5 +1,4 @@
 // A phrase of the wording, with the masks that compare it with a text eight bytes at a time.
-import hint
 import masks
 import ./labels { Rank }
 import ./search { case_bit }
@@ -74,10 +73,7 @@ pub inline fn small_byte(text: [u8], at: Size) -> u8 {
 }
 
 // Returns the eight bytes from `start`.
-pub fn head_at(text: [u8], start: Size) -> u64 {
-  hint.no_inline()
-  text[start..].load_le64_padded()
-}
+pub fn head_at(text: [u8], start: Size) -> u64 { text[start..].load_le64_padded() }
 
 // Rules out nearly all the phrases that don't stand at a place, by one comparison.
 pub inline fn Phrase.may_match(self, head: u64) -> Bool { @head.matches(head) }

@@ -1,5 +1,4 @@
 // Finds the references in a stretch of text.
-import hint
 import ./context { Mentions, Verdict }
 import ./lexer { Lexer, Token }
 import ./lists { Item }
@@ -116,7 +115,6 @@ inline fn usual_list_at(lexer: Lexer, start: Size, edit items: List<Item>) -> Li
 
 // Its items replace any from `items_from` on.
 fn list_at(lexer: Lexer, start: Size, items_from: Size, edit items: List<Item>) -> Listed? {
-  hint.no_inline()
   items.truncate(items_from)
   keyword = lexer.token_at(start)
   if not keyword.role.is_keyword() or ends_sentence(lexer, keyword) { return none }
