@@ -1,6 +1,7 @@
 // The table of changes, with tabs between its columns. It's printed only once the text is saved, so
 // its rows wait in a packed form.
 import ./buffer { Buffer }
+import ./cells { Cell }
 import ./labels { Label }
 import ./rewrite { Flag }
 
@@ -39,14 +40,7 @@ pub fn Rows.add_article(edit self, change: Change, lines: Lines, before: Label, 
   put_label(edit @packed, after)
 }
 
-// A cell of a reference's row is `text[from..to]`. It may have no tab or line break.
-pub data Cell { text: [u8], from: Size, to: Size }
-
-pub fn Cell.new(text: [u8]) -> Cell { Cell { text, from: 0, to: text.size } }
-
-pub inline fn Cell.bytes(self) -> [u8] { @text[@from..@to] }
-
-// `common` is how many bytes the cells start with that are the same.
+// `common` is how many bytes the cells start with that are the same. Neither may have a separator.
 pub inline fn Rows.add_reference(
   edit self,
   lines: Lines,

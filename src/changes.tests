@@ -1,3 +1,5 @@
+import ./cells { Cell }
+
 type Line = u32
 
 data Row { change: Change, old_line: Line, new_line: Line, numbers: (Size, Size), ending: Text }

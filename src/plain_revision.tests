@@ -1,4 +1,5 @@
 // The plain version of a revision. It holds the whole text and table, and writes them in order.
+import ./all_references
 import ./labels { Label }
 import ./lexer { Lexer }
 import ./lists { Item }
@@ -147,7 +148,7 @@ fn Writer.start_block(edit self, style: Style, old_start: Size?) {
 // Copies a stretch of the old text, with its references rewritten.
 fn Writer.write_prose(edit self, source: Source, known_line: LineCounter, from: Size, to: Size) {
   var done = from, old_lines = known_line
-  found = references.find(source.lexer, from, to)
+  found = all_references.find(source.lexer, from, to)
   for reference in found.references {
     if reference.verdict is :other {
       @revision.other_references += 1

@@ -32,16 +32,6 @@ pub inline fn Found.items_of(self, reference: Reference) -> [Item] {
   @items[reference.items_from..reference.items_to]
 }
 
-// Returns the references in `from..to`. None of them reaches past `to`.
-pub fn find(whole: Lexer, from: Size, to: Size) -> Found {
-  require from <= to <= whole.text.size
-
-  var found = Found()
-  candidates = whole.method.candidates(whole.text, from, to, whole.wording.openings)
-  _ = found.add(whole.up_to(to), from, candidates)
-  found
-}
-
 // Adds the references from `from` to the end of the lexer's text. `candidates` may begin sooner and
 // go on further, and the result is how many of them were passed.
 pub simd fn Found.add(edit self, lexer: Lexer, from: Size, candidates: [Size]) -> Size {

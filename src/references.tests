@@ -1,3 +1,4 @@
+import ./all_references
 import ./samples
 import ./search { Method }
 import ./wording { Wording }
@@ -5,7 +6,7 @@ import ./wording { Wording }
 const french = Wording.french()
 
 fn found_by(method: Method, text: Str, wording: Wording = french) -> Found {
-  find(Lexer(text, wording, method), 0, text.size)
+  all_references.find(Lexer(text, wording, method), 0, text.size)
 }
 
 fn found_in(text: Str, wording: Wording = french) -> Text {
@@ -68,7 +69,8 @@ test "a point's bracket ends the phrase if it's the only one to close an open on
 
 test "a reference stops at the end of its stretch" {
   text = "articles 1 et 2 et 3"
-  expect find(Lexer(text, french, :masks), 0, 15).references.map(one => one.end) == [15]
+  expect all_references.find(Lexer(text, french, :masks), 0, 15).references.map(one => one.end)
+    == [15]
 }
 
 const pieces: List<Text> = [

@@ -1,8 +1,8 @@
 // Writes a batch of the revised text: its articles in their new order, with their references
 // rewritten. Batches don't depend on each other, and a Seam joins what they give.
-import masks
 import ./buffer { Buffer }
-import ./changes { Cell, Change, Lines, Rows }
+import ./cells { Cell }
+import ./changes { Change, Lines, Rows }
 import ./labels { Label }
 import ./layout { Stretch }
 import ./lexer { Lexer }
@@ -45,10 +45,9 @@ pub type Part {
   pub text: Buffer,
   pub rows: Rows,
   tally: Tally = Tally {},
-  line: Int = 1,  // where the text has got to
-  // where the first block started in the old text, unless it's a new one
-  copied_from: Size? = none,
-  copied_to: Size? = none,  // where the last block ended, likewise
+  line: Int = 1,              // where the text has got to
+  copied_from: Size? = none,  // the first block's old start, unless it's new
+  copied_to: Size? = none,    // the last block's old end, likewise
 }
 
 // `read_into` puts the rulebook's bytes between two offsets at the start of a list.
@@ -252,69 +251,22 @@ inline fn Writer.write_reference(
   @copier.copy_to(reference.end, edit part.text)
   before = Cell { text: @copier.text, from: reference.start, to: reference.end }
   after = Cell { text: part.text.with_room(), from: start, to: part.text.size }
-  common = common_size(before, after)
+  common = before.common_size(after)
   if flag is none and common == before.to - before.from and common == after.to - after.from {
     return
   }
 
   if flag is none { part.tally.rewritten += 1 } else { part.tally.flagged += 1 }
-  passed = count_lines_in(@copier.text, counted_to, reference.start)
+  passed = Cell { text: @copier.text, from: counted_to, to: reference.start }.count_lines()
   lines = Lines { old_line: lines.old_line + passed, new_line: lines.new_line + passed }
   counted_to = reference.end
-  if not has_separator(@copier.text, reference.start, reference.end) {
+  if not before.has_separator() {
     part.rows.add_reference(lines, before, after, common, flag)
   } else {
-    (old_text, new_text) = (on_one_line(before.bytes()), on_one_line(after.bytes()))
+    (old_text, new_text) = (before.on_one_line(), after.on_one_line())
     part.rows.add_reference(lines, Cell(old_text), Cell(new_text), 0, flag)
-    lines.old_line += count_lines(before.bytes())
-    lines.new_line += count_lines(after.bytes())
-  }
-}
-
-// How many bytes two cells start with that are the same.
-inline fn common_size(one: Cell, other: Cell) -> Size {
-  if one.from + 32 <= one.text.size and other.from + 32 <= other.text.size {
-    (a, b) = (one.text[one.from..one.from + 32], other.text[other.from..other.from + 32])
-    differences = masks.bitmask_x32(k => a[k] != b[k])
-    if differences != 0 {
-      return min(differences.trailing_zeros(), min(one.to - one.from, other.to - other.from))
-    }
-  }
-
-  one.bytes().common_prefix(other.bytes()).size
-}
-
-const separators = ascii_set("\t\r\n")
-
-inline fn has_separator(text: [u8], from: Size, to: Size) -> Bool {
-  if to - from >= 64 or from + 64 > text.size {
-    return text[from..to].find_in(separators) is not none
-  }
-
-  block = text[from..from + 64]
-  masks.first_set_bit(masks.bitmask_x64(k => block[k] <= '\r')) < to - from
-    and text[from..to].find_in(separators) is not none
-}
-
-fn on_one_line(cell: [u8]) -> List<u8> {
-  if cell.find_in(separators) is none { return copy cell }
-  cell.utf8_lossy().words().list().join(" ").into_bytes()
-}
-
-fn count_lines(text: [u8]) -> Int { text.count(byte => byte == '\n') }
-
-inline fn count_lines_in(text: [u8], from: Size, to: Size) -> Int {
-  if to + 64 > text.size { return count_lines(text[from..to]) }
-  var count = 0, at = from
-  loop {
-    block = text[at..at + 64]
-    breaks = masks.bitmask_x64(k => block[k] == '\n')
-    if to - at < 64 {
-      return count + (breaks & ((u64(1) << (to - at)) - 1)).count_ones()
-    }
-
-    count += breaks.count_ones()
-    at += 64
+    lines.old_line += before.count_lines()
+    lines.new_line += after.count_lines()
   }
 }
 
@@ -335,7 +287,7 @@ fn Part.start_block(edit self, style: Style, old_start: Size?) {
   } else if old_start is none or old_start != @copied_to {
     breaks = breaks_after(style, @text.bytes())
     @text.extend(breaks)
-    @line += count_lines(breaks)
+    @line += Cell(breaks).count_lines()
   }
 }
 
@@ -365,7 +317,7 @@ pub fn Seam.join(edit self, style: Style, part: Part) -> (List<u8>, Int) {
   is_neighbor = part.copied_from is not none and part.copied_from == @copied_to
   breaks = if is_neighbor or part.text.size == 0 { [] } else { breaks_after(style, @last_bytes) }
   if part.text.size > 0 { @copied_to = part.copied_to }
-  lines_above = @lines + count_lines(breaks)
+  lines_above = @lines + Cell(breaks).count_lines()
   @last_bytes = concat([@last_bytes, breaks, part.text.bytes().last_items(4)]).last_items(4).list()
   @lines = lines_above + part.line - 1
   @tally.own += part.tally.own

@@ -1,3 +1,4 @@
+import ./all_references
 import ./lexer { Lexer }
 import ./packed { Labels }
 import ./wording { Wording }
@@ -10,7 +11,7 @@ fn revised(text: Str, moves_text: Str) -> Text {
   old_labels =
     (List.filled_by(20, i => Label { number: i + 1 }) + [Label { number: 8, rank: 1 }]).sorted()
   plan = Plan(Labels(old_labels), moves.parse(moves_text)) catch e { return e.reason }
-  found = references.find(Lexer(text, french, :masks), 0, text.size)
+  found = all_references.find(Lexer(text, french, :masks), 0, text.size)
   [reference] = found.references else return "not one reference"
   var copier = Copier(text), output = Buffer()
   flag = write(edit copier, reference, found.items, plan, edit output)
