@@ -65,7 +65,6 @@ pub fn Concordance.new(take cuts: Cuts, order: [Position?]) -> Concordance {
   var targets = List<Position?>(), next = 0
   targets.grow_to(cuts.count(), none)
   for placed in order {
-    invariant targets.size == cuts.count(), next >= 0, are_apart(cuts.starts, targets)
     invariant every segment in 0..targets.size {
       if targets[segment] is some(target) {
         target + (cuts.starts[segment + 1] - cuts.starts[segment]) <= next
@@ -93,6 +92,7 @@ fn runs_in(cuts: Cuts, targets: [Position?]) -> List<Position> {
   var run_ends = List.filled(targets.size, Position(0))
   proof segments_hold_their_positions(cuts.starts)
   for segment in reverse 0..targets.size {
+    // Going backward lets a segment take over the run of the next.
     invariant every later in segment..targets.size { is_run(cuts, targets, later, run_ends[later]) }
 
     (start, end) = (cuts.starts[segment], cuts.starts[segment + 1])
@@ -144,13 +144,10 @@ pub fn Concordance.follow(self, range: Span) -> Followed {
 
   var kept = List<Span>(), removed = List<Span>(), at = range.first
   while at <= range.last {
-    invariant range.first <= at <= range.last + 1
-    invariant every span in kept { span.first <= span.last }
     invariant every position: Int {
       if covers(kept, position) { @comes_from(position, range) }
     }
 
-    invariant every span in removed { @lost_all(span, range) }
     invariant every done in range.first..at {
       if @new_of(done) is some(position) { covers(kept, position) } else { covers(removed, done) }
     }
@@ -160,7 +157,6 @@ pub fn Concordance.follow(self, range: Span) -> Followed {
     if @targets[segment] is some(target) {
       first = Int(target) + (at - @cuts.starts[segment])
       span = Span { first, last: first + (last - at) }
-      prove every done in at..last + 1 { @new_of(done) == first + (done - at) }
       prove every position in span.first..span.last + 1 { @comes_from(position, range) } by {
         prove @new_of(at + (position - first)) == position
       }

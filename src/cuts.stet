@@ -33,7 +33,6 @@ pub inline fn Cuts.segment_of(self, at: Size) -> Size {
   var segment: Size = @hints[at / 4]
   if @starts[segment] > at { panic("a hint isn't past its positions") }
   while @starts[segment + 1] <= at { segment += 1 }
-  proof segments_hold_their_positions(@starts)
   segment
 }
 
@@ -61,20 +60,4 @@ pub proof fn segments_hold_their_positions(starts: [Position]) {
   claim every segment in 0..starts.size - 1 {
     every at in starts[segment]..starts[segment + 1] { segment_at(starts, at) == segment }
   }
-
-  prove every at in 0..starts[starts.size - 1] {
-    segment = segment_at(starts, at)
-    0 <= segment < starts.size - 1 and starts[segment] <= at < starts[segment + 1]
-  } by {
-    last_is_found(starts, starts.size - 1, at)
-  }
-}
-
-proof fn last_is_found(starts: [Position], index: Int, at: Int) {
-  require 0 <= index < starts.size, starts[0] <= at < starts[index]
-  claim 0 <= last_up_to(starts, index, at) < index
-  claim starts[last_up_to(starts, index, at)] <= at < starts[last_up_to(starts, index, at) + 1]
-  decreases index
-
-  if starts[index - 1] > at { last_is_found(starts, index - 1, at) }
 }

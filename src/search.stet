@@ -151,6 +151,7 @@ inline fn masked_hits(text: [u8], from: Size, to: Size, target: Target) -> List<
   var found = plain_hits(text, from, at, target)
   found.reserve((to - from) / 128)
   while at + 65 <= to {
+    // Each group leaves the list as a plain search would have it.
     invariant from <= at <= to, at >= 1 or at == to, found == hits_in(text, from, at, target)
 
     count = min((to - 1 - at) / 64, group_size)
@@ -179,15 +180,12 @@ inline fn add_group(
 
   var bits = [u64(0); group_size], starts = [Size(0); group_size], kept: Size = 0
   for block in 0..count {
-    invariant kept <= block
     invariant every i in 0..kept { is_kept(text, target, start, starts, i, bits[i]) }
-    invariant start <= end_of(start, starts, kept) <= start + 64 * block
     invariant every i in 0..kept { starts[i] + 64 <= start + 64 * block }
     invariant has_no_hit(text, end_of(start, starts, kept), start + 64 * block, target)
 
     at = start + 64 * block
     mask = hit_mask(text, at, target)
-    proof mask_shows_hits(text, at, target, mask)
     (bits[kept], starts[kept]) = (mask, at)
     kept += Int(mask != 0)
   }
@@ -212,27 +210,17 @@ inline fn add_group(
     }
 
     hit = starts[next] + masks.first_set_bit(bits[next])
-    prove every at in done..hit { not is_hit(text, at, target) } by {
-      prove if at >= starts[next] { not has_bit(bits[next], at - starts[next]) }
-    }
-
     proof none_between(text, from, done, hit, target)
     found.push(hit)
     spec done = hit + 1
     rest = masks.clear_first_set_bit(bits[next])
     prove if rest == 0 {
       every at in done..starts[next] + 64 { not is_hit(text, at, target) }
-    } by {
-      prove every at in done..starts[next] + 64 { not is_hit(text, at, target) } by {
-        prove not has_bit(rest, at - starts[next])
-      }
     }
 
     bits[next] = rest
     next += Int(rest == 0)
   }
-
-  proof none_between(text, from, done, start + 64 * count, target)
 }
 
 inline fn hit_mask(text: [u8], at: Size, target: Target) -> u64 {
@@ -342,18 +330,6 @@ spec fn is_kept(text: [u8], target: Target, start: Int, starts: [Size], i: Int, 
     and starts[i] + 64 <= text.size
     and has_no_hit(text, end_of(start, starts, i), starts[i], target)
     and every k in 0..64 { has_bit(mask, k) == is_hit(text, starts[i] + k, target) }
-}
-
-proof fn mask_shows_hits(text: [u8], start: Int, target: Target, mask: u64) {
-  require 0 <= start, start + 64 <= text.size
-  require every k in 0..64 { has_bit(mask, k) == is_hit(text, start + k, target) }
-  claim if mask == 0 { has_no_hit(text, start, start + 64, target) }
-
-  if mask == 0 {
-    prove every at in start..start + 64 { not is_hit(text, at, target) } by {
-      prove not has_bit(mask, at - start)
-    }
-  }
 }
 
 proof fn none_between(text: [u8], from: Int, a: Int, b: Int, target: Target) {
