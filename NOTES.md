@@ -51,3 +51,8 @@
   comes first.
 - The references inside a removed article go with it, and have no rows in the table.
 - A moved or inserted article never opens a chapter, unless it's now the first in the rulebook.
+- The revised text is saved whole or not at all, and the table is printed only after that.
+- A rulebook of over 512 KB is read twice. If its file changes meanwhile, the run starts again from one
+  whole copy.
+- A rulebook from a pipe is held in memory, and so is a text that's saved through a link or to a device.
+  So is any one line or article, however long.

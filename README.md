@@ -67,15 +67,17 @@ Documents from `--wording` count too. If the article is ours, write `l'article 1
     singular: règle
     plural: règles
 
-`--plain` scans a byte at a time, without the SIMD masks, and gives the same output.
+`--plain` looks for references a byte at a time, with no SIMD masks or shortcuts, and gives the same
+output.
 
 ## How sure it is
 **Proved**
 - When a range of positions is followed into the new rulebook, no article slips in, each surviving
-  one is at a position that's named, and exactly the removed ones are reported as removed. Turning
-  numbers into positions, and positions back into words, is only tested.
-- The masks find the same keyword candidates, digit spans and spaces as the plain searches, in any
-  text. Both scans share the grammar that's built on those.
+  one is at a position that's named, and exactly the removed ones are reported as removed. Working
+  out the new order from the moves, and turning numbers into positions and positions back into words,
+  are only tested.
+- The masked searches find the same keyword candidates, line ends, digit spans and spaces as the plain
+  ones, in any text. Reading a reference from its keyword on is only tested.
 
 **Checked on every run:** no two articles get the same number, and the output isn't one of the inputs.
 
@@ -85,7 +87,18 @@ Documents from `--wording` count too. If the article is ours, write `l'article 1
   and on one of 50,000 articles.
 - That another document's article keeps its number behind lettered points, or after that document's
   name. Generated sentences with a known owner check this, under each kind of move.
+- That the fast scan finds the same references as `--plain`. It reads the usual words and lists
+  straight from masks, and takes shortcuts to judge whose they are. Generated texts compare the two.
+- That working in pieces, on all cores, gives the same text and table as a plain version that holds
+  everything, and that the quick check of UTF-8 agrees with the library's.
+- That the text is saved whole or not at all, under simulated faults of the disk.
 - Reading French. It goes by listed words, so it can be fooled: it takes the 3 of `articles 1 et 2 et
   3 exemplaires` for an article, and misses the 14 of `articles 12 et 13, et notamment 14`. Read the table.
 
-A rulebook of 144 MB, with 200,000 articles and 800,000 references, takes about 1.4 s and 400 MB.
+## Speed
+A rulebook of 300 MB, with 400,000 articles and half of them renumbered, takes about 0.45 s and 52 MB
+on four cores. `bench/make_load.py` writes it. The file is read in pieces, so the memory goes to
+the outline and to the table, which waits in a packed form until the text is saved.
+
+Builds are guided by the counts in `src/main.counts`. After a large change, take them again as
+`bench/train.sh` says.
