@@ -62,12 +62,43 @@ pub data Followed {
 pub fn Concordance.new(take cuts: Cuts, order: [Position?]) -> Concordance {
   claim result.cuts == old cuts
 
+  // It has the order that it was given: each listed segment starts where those above it end,
+  claim every index, placed in order {
+    if placed is some(segment) {
+      segment < result.targets.size
+        and result.targets[segment] is some(target)
+        and target == size_above(result.cuts.starts, order, index)
+    }
+  }
+
+  // and only the others are removed.
+  claim every segment, target in result.targets {
+    if target is not none {
+      any placed in order { placed is some(listed) and listed == segment }
+    }
+  }
+
   var targets = List<Position?>(), next = 0
   targets.grow_to(cuts.count(), none)
-  for placed in order {
+  for index, placed in order {
+    invariant next == size_above(cuts.starts, order, index)
     invariant every segment in 0..targets.size {
       if targets[segment] is some(target) {
         target + (cuts.starts[segment + 1] - cuts.starts[segment]) <= next
+      }
+    }
+
+    invariant every done in 0..index {
+      if order[done] is some(segment) {
+        segment < targets.size
+          and targets[segment] is some(target)
+          and target == size_above(cuts.starts, order, done)
+      }
+    }
+
+    invariant every segment, target in targets {
+      if target is not none {
+        any done in 0..index { order[done] is some(listed) and listed == segment }
       }
     }
 
@@ -82,6 +113,16 @@ pub fn Concordance.new(take cuts: Cuts, order: [Position?]) -> Concordance {
 
   run_ends = runs_in(cuts, targets)
   Concordance { cuts, targets, run_ends }
+}
+
+// How many articles the first `count` of an order hold.
+pub spec fn size_above(starts: [Position], order: [Position?], count: Int) -> Int {
+  decreases count
+
+  if count <= 0 or count > order.size { return 0 }
+  above = size_above(starts, order, count - 1)
+  segment = order[count - 1] else return above + 1
+  if segment + 1 < starts.size { above + (starts[segment + 1] - starts[segment]) } else { above }
 }
 
 fn runs_in(cuts: Cuts, targets: [Position?]) -> List<Position> {
@@ -129,6 +170,9 @@ pub fn Concordance.follow(self, range: Span) -> Followed {
   claim every position: Int {
     if covers(result.kept, position) { @comes_from(position, range) }
   }
+
+  // Each span runs forward.
+  claim every span in result.kept { span.first <= span.last }
 
   // Only removed articles of the range are reported as removed.
   claim every span in result.removed { @lost_all(span, range) }
