@@ -19,6 +19,12 @@ pub data Label { number: Int, rank: Rank = 0 }
 
 Label is Ordered
 
+pub spec fn are_rising(labels: [Label]) -> Bool {
+  every later in 0..labels.size {
+    every earlier in 0..later { labels[earlier] < labels[later] }
+  }
+}
+
 // `space` goes between the number and its suffix.
 pub fn Label.write(self, space: Str, edit output: Text) {
   output.add_int(@number)

@@ -1,5 +1,6 @@
 // Finds a rulebook's articles by their headings. An article runs from its heading to the next one,
 // or to a division's title such as "Chapitre II".
+import ./labels { are_rising }
 import ./lexer { Lexer, Token, Written }
 import ./lists
 import ./context
@@ -138,6 +139,7 @@ pub type Joiner {
   end: Place = Place { at: 0, line: 1 },
   problem: BadRulebook? = none,  // the first, which waits in case a later piece can't be read
 }
+  claim are_rising(@labels.all)
 
 pub fn Joiner.new() -> Joiner { Joiner {} }
 
@@ -188,6 +190,8 @@ fn Joiner.add_title(edit self, place: Place) {
 
 // Returns the outline and its articles' labels. There's at least one, and they rise.
 pub fn Joiner.finish(take self) -> (Outline, Labels) {
+  claim if succeeds { are_rising(result.1.all) }
+
   if @problem is some(problem) { fail problem }
   if @labels.size() == 0 { fail BadRulebook.no_articles }
   @outline.starts.push(@end.at)

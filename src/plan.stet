@@ -3,7 +3,7 @@
 import ./concordance { Concordance }
 import ./cuts { Cuts, Position }
 import ./label_index { LabelIndex }
-import ./labels { Label, Rank }
+import ./labels { Label, Rank, are_rising }
 import ./moves { BadMove, Block, Move }
 import ./packed { Labels }
 
@@ -51,8 +51,10 @@ data Run { first: Position, end: Position, change: Change, line: Int = 0 }
 data Entry { label: Label, source: Source?, line: Int }
 data Source { run: Position, at: Position }
 
-// `old_labels` have to be rising, and there has to be one.
+// There has to be at least one old label.
 pub fn Plan.new(take old_labels: Labels, all_moves: [Move]) -> Plan {
+  proved require are_rising(old_labels.all)
+
   old_index = LabelIndex(old_labels)
   (runs, insertions) = runs_of(old_index, all_moves)
   merged = merge(old_index.labels, runs, insertions)
