@@ -19,6 +19,10 @@ pub data Label { number: Int, rank: Rank = 0 }
 
 Label is Ordered
 
+// A number of its own for each label, in the same order. Claims use it where a label might
+// overflow.
+pub spec fn Label.key(self) -> Int { 32 * @number + @rank }
+
 pub spec fn are_rising(labels: [Label]) -> Bool {
   every later in 0..labels.size {
     every earlier in 0..later { labels[earlier] < labels[later] }

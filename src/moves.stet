@@ -9,7 +9,7 @@ import ./labels { Label }
 import ./wording
 
 // Every article from one label to another, both included.
-pub data Block { first: Label, last: Label }
+pub data Block { first: Label, last: Label } where first <= last
 
 pub type Action =
   | insert(Label)
@@ -69,9 +69,9 @@ fn parse_action(text: Str, line: Int) -> Action {
 
 fn parse_block(text: Str, line: Int) -> Block {
   (first, last) = text.cut_text("..")
-  block = Block { first: parse_label(first, line), last: parse_label(last else first, line) }
-  if block.first > block.last { fail BadMove { line, reason: "the range runs backward" } }
-  block
+  (from, to) = (parse_label(first, line), parse_label(last else first, line))
+  if from > to { fail BadMove { line, reason: "the range runs backward" } }
+  Block { first: from, last: to }
 }
 
 fn parse_label(text: Str, line: Int) -> Label {

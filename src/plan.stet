@@ -1,7 +1,9 @@
 // Works out the new rulebook's articles from a list of moves. The moves all happen at once, so each
 // names old articles by their old labels, and their order doesn't matter.
-import ./concordance { Concordance }
-import ./cuts { Cuts, Position }
+part proofs/plan
+
+import ./concordance { Concordance, size_above }
+import ./cuts { Cuts, Position, segment_at, segments_hold_their_positions }
 import ./label_index { LabelIndex }
 import ./labels { Label, Rank, are_rising }
 import ./moves { BadMove, Block, Move }
@@ -17,23 +19,105 @@ pub type Plan {
   pub readonly order: List<Placed>,    // the new rulebook, whose labels rise
   new_cuts: Cuts,                      // with a segment for each of `order`
 }
+  claim @concordance.cuts.end() == @old_index.labels.all.size
+  claim @changes.size == @concordance.targets.size, @new_cuts.starts.size == @order.size + 1
+
+  // The changes, the concordance and the order agree on what's removed and on where the rest goes.
+  claim every segment, change in @changes {
+    (change.fate is :removed) == (@concordance.targets[segment] is none)
+      and (change.fate is :removed or lists(@order, segment))
+  }
+
+  claim every index, placed in @order {
+    is_at(placed, @concordance, @changes, @new_cuts.starts[index], @new_cuts.starts[index + 1])
+  }
+
+  // The labels rise from each place in the order to the next.
+  claim every later in 0..@order.size {
+    every earlier in 0..later {
+      end_keys(@order[earlier], @old_index.labels.all, @concordance.cuts.starts, @changes).1
+        < end_keys(@order[later], @old_index.labels.all, @concordance.cuts.starts, @changes).0
+    }
+  }
 
 pub type Placed = segment(Position) | inserted(Label)
 
 // What happens to some old articles. Only one that's by itself gets a new rank.
 pub data Change { fate: Fate, shift: Int = 0, rank: Rank? = none }
 
+pub spec fn Change.key_for(self, was: Label) -> Int {
+  32 * (was.number + @shift) + (@rank else was.rank)
+}
+
 pub inline fn Change.relabel(self, was: Label) -> Label {
+  claim result.key() == @key_for(was)
+
   Label { number: was.number + @shift, rank: @rank else was.rank }
 }
 
-pub inline fn Plan.old_label(self, at: Size) -> Label { @old_index.labels.at(at) }
+pub spec fn Plan.old_labels(self) -> [Label] { @old_index.labels.all }
+
+pub spec fn Plan.change_of(self, at: Int) -> Change {
+  @changes.get(segment_at(@concordance.cuts.starts, at)) else Change { fate: :removed }
+}
+
+pub spec fn Plan.new_count(self) -> Int { @new_cuts.starts.last() else 0 }
+
+// The key of the label at a position in the new rulebook.
+pub spec fn Plan.new_key(self, position: Int) -> Int {
+  index = segment_at(@new_cuts.starts, position)
+  match @order.get(index) {
+    some(:inserted(label)) => label.key()
+    some(:segment(segment)) => {
+      at = @concordance.cuts.starts[segment] + (position - @new_cuts.starts[index])
+      key_under(@changes[segment], @old_labels(), at)
+    }
+    none => 0
+  }
+}
+
+// An article's change gives it the very label that its new position has. It has no new position
+// just if its change removes it.
+pub proof fn labels_agree(plan: Plan, at: Int) {
+  require 0 <= at < plan.old_labels().size
+  claim (plan.concordance.new_of(at) is none) == (plan.change_of(at).fate is :removed)
+  claim if plan.concordance.new_of(at) is some(position) {
+    0 <= position < plan.new_count()
+      and plan.new_key(position) == plan.change_of(at).key_for(plan.old_labels()[at])
+  }
+
+  segments_hold_their_positions(plan.concordance.cuts.starts)
+  segments_hold_their_positions(plan.new_cuts.starts)
+}
+
+// The new labels rise, so no two articles have the same one.
+pub proof fn new_labels_rise(plan: Plan, earlier: Int, later: Int) {
+  require 0 <= earlier < later < plan.new_count()
+  claim plan.new_key(earlier) < plan.new_key(later)
+
+  segments_hold_their_positions(plan.new_cuts.starts)
+  prove every position in [earlier, later] {
+    placed = plan.order[segment_at(plan.new_cuts.starts, position)]
+    (first, last) = end_keys(placed, plan.old_labels(), plan.concordance.cuts.starts, plan.changes)
+    first <= plan.new_key(position) <= last
+  }
+}
+
+pub inline fn Plan.old_label(self, at: Size) -> Label {
+  claim at < @old_labels().size, result == @old_labels()[at]
+
+  @old_index.labels.at(at)
+}
 
 pub inline fn Plan.change_at(self, at: Size) -> Change {
+  claim result == @change_of(at)
+
   @changes[@concordance.cuts.segment_of(at)]
 }
 
 pub fn Plan.new_label(self, position: Size) -> Label {
+  claim position < @new_count(), result.key() == @new_key(position)
+
   index = @new_cuts.segment_of(position)
   match @order[index] {
     :inserted(label) => label
@@ -54,55 +138,121 @@ data Source { run: Position, at: Position }
 // There has to be at least one old label.
 pub fn Plan.new(take old_labels: Labels, all_moves: [Move]) -> Plan {
   proved require are_rising(old_labels.all)
+  claim if succeeds { result.old_labels() == old old_labels.all }
 
   old_index = LabelIndex(old_labels)
   (runs, insertions) = runs_of(old_index, all_moves)
   merged = merge(old_index.labels, runs, insertions)
   if not merged.is_rising { refuse(old_index.labels, runs, insertions) }
+  assemble(old_index, runs, merged.parts)
+}
 
-  // Each segment is a part of a run that nothing has come into, or a run that's removed.
-  var starts = merged.parts.filter_map(part => part.source?.at)
-  for run in runs {
-    if run.change.fate is :removed { starts.push(run.first) }
-  }
+fn assemble(take old_index: LabelIndex, runs: [Run], parts: [Part]) -> Plan {
+  proved require is_merge(parts, old_index.labels.all, runs)
+  claim result.old_labels() == old old_index.labels.all
 
-  starts.sort_by_int(start => start)
-  starts.push(Position(old_index.labels.size()))
-  cuts = Cuts(starts)
+  cuts = cuts_of(runs, parts, old_index.labels)
   var changes = List.filled(cuts.count(), Change { fate: :removed })
   var order = List<Placed>(), new_starts: List<Position> = [0]
-  for part in merged.parts {
-    new_starts.push(new_starts[new_starts.size - 1] + part.count)
-    if part.source is some(source) {
+  for index, one in parts {
+    invariant order.size == index, new_starts.size == index + 1, new_starts[0] == 0
+    invariant every done in 0..index {
+      stands_for(order[done], parts[done], cuts.starts, changes, runs)
+        and new_starts[done + 1] == new_starts[done] + parts[done].count
+    }
+
+    invariant every segment, change in changes { change.fate is :removed or lists(order, segment) }
+
+    new_starts.push(new_starts[new_starts.size - 1] + one.count)
+    if one.source is some(source) {
       segment = cuts.segment_of(source.at)
+      proof part_is_segment(cuts.starts, parts, old_index.labels.all, runs, index, source, segment)
       changes[segment] = runs[source.run].change
       order.push(:segment(Position(segment)))
     } else {
-      order.push(:inserted(part.last))
+      order.push(:inserted(one.last))
     }
   }
 
   segments = order.map(placed => if placed is :segment(segment) { segment } else { none })
+  prove every index in 0..order.size + 1 {
+    new_starts[index] == size_above(cuts.starts, segments, index)
+  }
+
   concordance = Concordance(cuts, segments)
   Plan { old_index, concordance, changes, order, new_cuts: Cuts(new_starts) }
 }
 
+// Each segment is a part of a run that nothing has come into, or a run that's removed.
+fn cuts_of(runs: [Run], parts: [Part], old_labels: Labels) -> Cuts {
+  proved require is_merge(parts, old_labels.all, runs)
+  claim are_cuts(result.starts, parts, runs, old_labels.all.size)
+
+  var starts = parts.filter_map(one => one.source?.at)
+  for index, run in runs {
+    invariant every start in starts { is_start(parts, runs, start) }
+    invariant every at: Int {
+      if is_start(parts, runs[..index], at) {
+        any start in starts { start == at }
+      }
+    }
+
+    if run.change.fate is :removed { starts.push(run.first) }
+  }
+
+  starts.sort_by_int(start => start)
+  starts.push(Position(old_labels.size()))
+  Cuts(starts)
+}
+
 // The new rulebook, in parts that are side by side in the old one too.
-type Merged { parts: List<Part> = [], is_rising: Bool = true }
+type Merged {
+  parts: List<Part> = [],
+  is_rising: Bool = true,
+  was: ProofOnly<List<Label>>,
+  runs: ProofOnly<List<Run>>,
+}
+  claim are_rising(@was), tile(@runs, @was.size), every one in @parts { one.fits(@was, @runs) }
+  claim if @is_rising { parts_rise(@parts, @was, @runs) }
 
 data Part { source: Source?, count: Position, last: Label }
 
 // The articles that stay should be in order already, so only those that arrive among them are
 // sorted.
 fn merge(old_labels: Labels, runs: [Run], insertions: [Entry]) -> Merged {
-  var arrivals = entries_of(old_labels, runs, fate => fate is :moves) + insertions
+  proved require are_rising(old_labels.all), tile(runs, old_labels.all.size)
+  proved require every entry in insertions { entry.source is none }
+  claim if result.is_rising { is_merge(result.parts, old_labels.all, runs) }
+
+  var arrivals = entries_of(old_labels, runs, [:moves]) + insertions
   arrivals.sort_by(entry => entry.label)
-  var merged = Merged {}, next = 0
+  prove every entry in arrivals { entry.to_part().fits(old_labels.all, runs) }
+  prove every run in runs {
+    if run.change.fate is :moves {
+      every at in run.first..run.end { any_entry_is(arrivals, at) }
+    }
+  }
+
+  var merged = Merged { was: proof_only(old_labels.all), runs: proof_only(runs) }, next = 0
   for index, run in runs {
+    invariant merged.was == old_labels.all, merged.runs == runs, 0 <= next <= arrivals.size
+    invariant every done in 0..next { merged.has(arrivals[done]) }
+    invariant every done in 0..index { merged.has_staying(runs[done], runs[done].end) }
+
     var at: Size = run.first
     while run.change.fate is :stays and at < run.end {
+      invariant merged.was == old_labels.all, merged.runs == runs, 0 <= next <= arrivals.size
+      invariant every done in 0..next { merged.has(arrivals[done]) }
+      invariant every done in 0..index { merged.has_staying(runs[done], runs[done].end) }
+      invariant run.first <= at, merged.has_staying(run, at)
+
       first = run.change.relabel(old_labels.at(at))
       while next < arrivals.size and arrivals[next].label < first {
+        invariant merged.was == old_labels.all, merged.runs == runs, 0 <= next <= arrivals.size
+        invariant every done in 0..next { merged.has(arrivals[done]) }
+        invariant every done in 0..index { merged.has_staying(runs[done], runs[done].end) }
+        invariant merged.has_staying(run, at)
+
         merged.add_entry(arrivals[next])
         next += 1
       }
@@ -120,13 +270,22 @@ fn merge(old_labels: Labels, runs: [Run], insertions: [Entry]) -> Merged {
     }
   }
 
-  for entry in arrivals[next..] { merged.add_entry(entry) }
+  for rest in next..arrivals.size {
+    invariant merged.was == old_labels.all, merged.runs == runs
+    invariant every done in 0..rest { merged.has(arrivals[done]) }
+    invariant every run in runs { merged.has_staying(run, run.end) }
+
+    merged.add_entry(arrivals[rest])
+  }
+
   merged
 }
 
 // Returns the run's first position from `from` on whose new label is above this one, or else its
 // end.
 fn first_above(old_labels: Labels, run: Run, from: Size, label: Label) -> Size {
+  claim from <= result <= max(from, run.end)
+
   var low = from, high: Size = run.end
   while low < high {
     middle = (low + high) / 2
@@ -137,11 +296,25 @@ fn first_above(old_labels: Labels, run: Run, from: Size, label: Label) -> Size {
 }
 
 fn Merged.add_entry(edit self, entry: Entry) {
+  proved require entry.to_part().fits(@was, @runs)
+
   @add(entry.label, Part { source: entry.source, count: 1, last: entry.label })
 }
 
 // `first` is the label of the part's first article.
 fn Merged.add(edit self, first: Label, part: Part) {
+  proved require part.fits(@was, @runs), first.key() == part.first_key(@was, @runs)
+  claim @was == old @was, @runs == old @runs
+  claim every at: Int {
+    if any_part_holds(old @parts, at) or part.holds(at) { any_part_holds(@parts, at) }
+  }
+
+  prove every one in @parts { one.first_key(@was, @runs) <= one.last.key() } by {
+    if one.source is some(source) {
+      run_rises(@was, @runs[source.run], source.at, source.at + one.count - 1)
+    }
+  }
+
   edit above = @parts.last() else return @parts.push(part)
   if first <= above.last { @is_rising = false }
   if above.source is some(source)
@@ -152,10 +325,22 @@ fn Merged.add(edit self, first: Label, part: Part) {
   }
 }
 
-fn entries_of(old_labels: Labels, runs: [Run], is_wanted: fn(Fate) -> Bool) -> List<Entry> {
+fn entries_of(old_labels: Labels, runs: [Run], fates: [Fate]) -> List<Entry> {
+  claim if not fates.has(:removed) {
+    every entry in result {
+      entry.source is not none and entry.to_part().fits(old_labels.all, runs)
+    }
+  }
+
+  claim every run in runs {
+    if fates.has(run.change.fate) {
+      every at in run.first..run.end { any_entry_is(result, at) }
+    }
+  }
+
   var entries = List<Entry>()
   for index, run in runs {
-    if not is_wanted(run.change.fate) { continue }
+    if not fates.has(run.change.fate) { continue }
     for at in run.first..run.end {
       source = Source { run: Position(index), at: Position(at) }
       entries.push(Entry { label: run.change.relabel(old_labels.at(at)), source, line: run.line })
@@ -167,9 +352,15 @@ fn entries_of(old_labels: Labels, runs: [Run], is_wanted: fn(Fate) -> Bool) -> L
 
 // Returns runs that cover the old articles in order, and the inserted articles.
 fn runs_of(old_index: LabelIndex, all_moves: [Move]) -> (List<Run>, List<Entry>) {
+  claim if succeeds {
+    tile(result.0, old_index.labels.all.size) and every entry in result.1 { entry.source is none }
+  }
+
   count = Position(old_index.labels.size())
   var named = Named { is_taken: List.filled(count, u8(0)) }, insertions = List<Entry>()
   for move in all_moves {
+    invariant named.is_taken.size == count, every entry in insertions { entry.source is none }
+
     match move.action {
       :insert(label) => insertions.push(Entry { label, source: none, line: move.line })
       :remove(block) => named.add(old_index, block, block.first, :removed, move.line)
@@ -178,10 +369,21 @@ fn runs_of(old_index: LabelIndex, all_moves: [Move]) -> (List<Run>, List<Entry>)
     }
   }
 
-  named.runs.sort_by_int(run => run.first)
+  (with_gaps_filled(take named.runs, count), insertions)
+}
+
+fn with_gaps_filled(take named: List<Run>, count: Position) -> List<Run> {
+  proved require are_disjoint(named), every run in named { run.fits(count) }
+  claim tile(result, count)
+
+  named.sort_by_int(run => run.first)
   untouched = Change { fate: :stays }
   var runs = List<Run>(), done: Position = 0
-  for run in named.runs {
+  for index, run in named {
+    invariant done <= count,
+      tile(runs, done),
+      every later in index..named.size { done <= named[later].first }
+
     if done < run.first {
       runs.push(Run { first: done, end: run.first, change: untouched })
     }
@@ -194,21 +396,34 @@ fn runs_of(old_index: LabelIndex, all_moves: [Move]) -> (List<Run>, List<Entry>)
     runs.push(Run { first: done, end: count, change: untouched })
   }
 
-  (runs, insertions)
+  runs
 }
 
 // The articles that the moves so far have named, each with a 1.
 type Named { is_taken: List<u8>, runs: List<Run> = [] }
+  claim are_disjoint(@runs), every run in @runs { run.fits(@is_taken.size) }
+  claim every at, mark in @is_taken { (mark == 1) == any_run_holds(@runs, at) }
 
 // The block's first article gets the label `to`, and the others' numbers shift by as much.
 fn Named.add(edit self, old_index: LabelIndex, block: Block, to: Label, fate: Fate, line: Int) {
+  claim @is_taken.size == old @is_taken.size
+
   first = old_index.find(block.first)
     else fail BadMove { line, reason: "there's no article {block.first}" }
   last = old_index.find(block.last)
     else fail BadMove { line, reason: "there's no article {block.last}" }
   shift = to.number - block.first.number
   if @is_taken[first..last + 1].has(1) or block.last.number.checked_add(shift) is none {
-    for at in first..=last { @check(old_index.labels.at(at), at, shift, line) }
+    for at in first..last + 1 {
+      invariant every done in first..at { @is_taken[done] != 1 }
+
+      @check(old_index.labels.at(at), at, shift, line)
+    }
+  }
+
+  prove first <= last, every at in first..last + 1 { not any_run_holds(@runs, at) }
+  prove every earlier in @runs { earlier.end <= first or last < earlier.first } by {
+    prove not (earlier.holds(max(first, earlier.first)) and max(first, earlier.first) <= last)
   }
 
   @is_taken[first..last + 1].fill(1)
@@ -239,10 +454,10 @@ fn Named.check(self, label: Label, at: Size, shift: Int, line: Int) {
 }
 
 // Fails with the reason why the new labels don't rise.
-fn refuse(old_labels: Labels, runs: [Run], insertions: [Entry]) {
-  kept = entries_of(old_labels, runs, fate => fate is not :removed) + insertions
+fn refuse(old_labels: Labels, runs: [Run], insertions: [Entry]) -> never {
+  kept = entries_of(old_labels, runs, [:stays, :moves]) + insertions
   check_no_label_is_shared(kept.sorted_by(entry => entry.label))
-  check_order(entries_of(old_labels, runs, fate => fate is :stays))
+  check_order(entries_of(old_labels, runs, [:stays]))
   panic("labels that don't rise are shared or out of order")
 }
 
