@@ -19,6 +19,25 @@ pub type Action =
 
 pub data Move { line: Int, action: Action }
 
+pub spec fn Block.has(self, label: Label) -> Bool { @first <= label <= @last }
+
+// The key of the label that an article of the block gets, if the block's first becomes `to`.
+pub spec fn Block.key_for(self, label: Label, to: Label) -> Int {
+  if label == @first { to.key() } else { label.key() + 32 * (to.number - @first.number) }
+}
+
+// Whether a move is about the old article that has this label.
+pub spec fn Move.names(self, label: Label) -> Bool {
+  match @action {
+    :insert(_) => false
+    :remove(block) | :move(block, _) | :renumber(block, _) => block.has(label)
+  }
+}
+
+pub spec fn any_inserts(moves: [Move], label: Label) -> Bool {
+  any move in moves { move.action == :insert(label) }
+}
+
 pub data BadMove { line: Int, reason: Text }
 
 pub fn parse(text: Str) -> List<Move> {

@@ -6,7 +6,7 @@ import ./concordance { Concordance, size_above }
 import ./cuts { Cuts, Position, segment_at, segments_hold_their_positions }
 import ./label_index { LabelIndex }
 import ./labels { Label, Rank, are_rising }
-import ./moves { BadMove, Block, Move }
+import ./moves { BadMove, Block, Move, any_inserts }
 import ./packed { Labels }
 
 pub type Fate = stays | moves | removed
@@ -140,6 +140,18 @@ pub fn Plan.new(take old_labels: Labels, all_moves: [Move]) -> Plan {
   proved require are_rising(old_labels.all)
   claim if succeeds { result.old_labels() == old old_labels.all }
 
+  // Each old article gets the fate and the label that the moves ask for.
+  claim if succeeds {
+    every at, was in result.old_labels() { is_as_asked(all_moves, was, result.change_of(at)) }
+  }
+
+  // Just the articles that they insert are new.
+  claim if succeeds {
+    every label: Label {
+      result.order.has(:inserted(label)) == any_inserts(all_moves, label)
+    }
+  }
+
   old_index = LabelIndex(old_labels)
   (runs, insertions) = runs_of(old_index, all_moves)
   merged = merge(old_index.labels, runs, insertions)
@@ -147,9 +159,36 @@ pub fn Plan.new(take old_labels: Labels, all_moves: [Move]) -> Plan {
   assemble(old_index, runs, merged.parts)
 }
 
+// An article that no move names stays as it is.
+spec fn is_as_asked(all_moves: [Move], was: Label, change: Change) -> Bool {
+  (every move in all_moves {
+    if move.names(was) { obeys(change, was, move) }
+  }) and (any_names(all_moves, was) or change == Change { fate: :stays })
+}
+
+spec fn any_names(all_moves: [Move], was: Label) -> Bool {
+  any move in all_moves { move.names(was) }
+}
+
+spec fn obeys(change: Change, was: Label, move: Move) -> Bool {
+  match move.action {
+    :insert(_) => false
+    :remove(_) => change.fate is :removed
+    :move(block, to) => change.fate is :moves and change.key_for(was) == block.key_for(was, to)
+    :renumber(block, to) => change.fate is :stays and change.key_for(was) == block.key_for(was, to)
+  }
+}
+
 fn assemble(take old_index: LabelIndex, runs: [Run], parts: [Part]) -> Plan {
   proved require is_merge(parts, old_index.labels.all, runs)
   claim result.old_labels() == old old_index.labels.all
+  claim every run in runs {
+    every at in run.first..run.end { run.has_change(result.change_of(at)) }
+  }
+
+  claim every label: Label {
+    result.order.has(:inserted(label)) == any_part_inserts(parts, label)
+  }
 
   cuts = cuts_of(runs, parts, old_index.labels)
   var changes = List.filled(cuts.count(), Change { fate: :removed })
@@ -177,6 +216,13 @@ fn assemble(take old_index: LabelIndex, runs: [Run], parts: [Part]) -> Plan {
   segments = order.map(placed => if placed is :segment(segment) { segment } else { none })
   prove every index in 0..order.size + 1 {
     new_starts[index] == size_above(cuts.starts, segments, index)
+  }
+
+  proof segments_hold_their_positions(cuts.starts)
+  prove every index, run in runs {
+    every at in run.first..run.end { run.has_change(changes[segment_at(cuts.starts, at)]) }
+  } by {
+    change_is_kept(cuts.starts, parts, old_index.labels.all, runs, order, changes, index, at)
   }
 
   concordance = Concordance(cuts, segments)
@@ -223,6 +269,9 @@ fn merge(old_labels: Labels, runs: [Run], insertions: [Entry]) -> Merged {
   proved require are_rising(old_labels.all), tile(runs, old_labels.all.size)
   proved require every entry in insertions { entry.source is none }
   claim if result.is_rising { is_merge(result.parts, old_labels.all, runs) }
+  claim every label: Label {
+    any_part_inserts(result.parts, label) == any_entry_inserts(insertions, label)
+  }
 
   var arrivals = entries_of(old_labels, runs, [:moves]) + insertions
   arrivals.sort_by(entry => entry.label)
@@ -233,23 +282,24 @@ fn merge(old_labels: Labels, runs: [Run], insertions: [Entry]) -> Merged {
     }
   }
 
+  prove every label: Label {
+    any_entry_inserts(arrivals, label) == any_entry_inserts(insertions, label)
+  }
+
   var merged = Merged { was: proof_only(old_labels.all), runs: proof_only(runs) }, next = 0
   for index, run in runs {
-    invariant merged.was == old_labels.all, merged.runs == runs, 0 <= next <= arrivals.size
-    invariant every done in 0..next { merged.has(arrivals[done]) }
+    invariant merged.is_of(old_labels.all, runs), merged.has_arrivals(arrivals, next)
     invariant every done in 0..index { merged.has_staying(runs[done], runs[done].end) }
 
     var at: Size = run.first
     while run.change.fate is :stays and at < run.end {
-      invariant merged.was == old_labels.all, merged.runs == runs, 0 <= next <= arrivals.size
-      invariant every done in 0..next { merged.has(arrivals[done]) }
+      invariant merged.is_of(old_labels.all, runs), merged.has_arrivals(arrivals, next)
       invariant every done in 0..index { merged.has_staying(runs[done], runs[done].end) }
       invariant run.first <= at, merged.has_staying(run, at)
 
       first = run.change.relabel(old_labels.at(at))
       while next < arrivals.size and arrivals[next].label < first {
-        invariant merged.was == old_labels.all, merged.runs == runs, 0 <= next <= arrivals.size
-        invariant every done in 0..next { merged.has(arrivals[done]) }
+        invariant merged.is_of(old_labels.all, runs), merged.has_arrivals(arrivals, next)
         invariant every done in 0..index { merged.has_staying(runs[done], runs[done].end) }
         invariant merged.has_staying(run, at)
 
@@ -271,8 +321,7 @@ fn merge(old_labels: Labels, runs: [Run], insertions: [Entry]) -> Merged {
   }
 
   for rest in next..arrivals.size {
-    invariant merged.was == old_labels.all, merged.runs == runs
-    invariant every done in 0..rest { merged.has(arrivals[done]) }
+    invariant merged.is_of(old_labels.all, runs), merged.has_arrivals(arrivals, rest)
     invariant every run in runs { merged.has_staying(run, run.end) }
 
     merged.add_entry(arrivals[rest])
@@ -307,6 +356,10 @@ fn Merged.add(edit self, first: Label, part: Part) {
   claim @was == old @was, @runs == old @runs
   claim every at: Int {
     if any_part_holds(old @parts, at) or part.holds(at) { any_part_holds(@parts, at) }
+  }
+
+  claim every label: Label {
+    any_part_inserts(@parts, label) == (any_part_inserts(old @parts, label) or part.inserts(label))
   }
 
   prove every one in @parts { one.first_key(@was, @runs) <= one.last.key() } by {
@@ -356,10 +409,28 @@ fn runs_of(old_index: LabelIndex, all_moves: [Move]) -> (List<Run>, List<Entry>)
     tile(result.0, old_index.labels.all.size) and every entry in result.1 { entry.source is none }
   }
 
+  claim if succeeds {
+    every run in result.0 { run.is_as_asked(all_moves, old_index.labels.all) }
+  }
+
+  claim if succeeds {
+    every label: Label {
+      any_entry_inserts(result.1, label) == any_inserts(all_moves, label)
+    }
+  }
+
   count = Position(old_index.labels.size())
   var named = Named { is_taken: List.filled(count, u8(0)) }, insertions = List<Entry>()
-  for move in all_moves {
+  for index, move in all_moves {
     invariant named.is_taken.size == count, every entry in insertions { entry.source is none }
+    invariant every run in named.runs { run.is_as_asked(all_moves[..index], old_index.labels.all) }
+    invariant every at, was in old_index.labels.all {
+      (named.is_taken[at] == 1) == any_names(all_moves[..index], was)
+    }
+
+    invariant every label: Label {
+      any_entry_inserts(insertions, label) == any_inserts(all_moves[..index], label)
+    }
 
     match move.action {
       :insert(label) => insertions.push(Entry { label, source: none, line: move.line })
@@ -375,6 +446,7 @@ fn runs_of(old_index: LabelIndex, all_moves: [Move]) -> (List<Run>, List<Entry>)
 fn with_gaps_filled(take named: List<Run>, count: Position) -> List<Run> {
   proved require are_disjoint(named), every run in named { run.fits(count) }
   claim tile(result, count)
+  claim every run in result { (old named).has(run) or run.is_gap_in(old named) }
 
   named.sort_by_int(run => run.first)
   untouched = Change { fate: :stays }
@@ -383,6 +455,9 @@ fn with_gaps_filled(take named: List<Run>, count: Position) -> List<Run> {
     invariant done <= count,
       tile(runs, done),
       every later in index..named.size { done <= named[later].first }
+
+    invariant every earlier in 0..index { named[earlier].end <= done }
+    invariant every added in runs { named.has(added) or added.is_gap_in(named) }
 
     if done < run.first {
       runs.push(Run { first: done, end: run.first, change: untouched })
@@ -406,7 +481,24 @@ type Named { is_taken: List<u8>, runs: List<Run> = [] }
 
 // The block's first article gets the label `to`, and the others' numbers shift by as much.
 fn Named.add(edit self, old_index: LabelIndex, block: Block, to: Label, fate: Fate, line: Int) {
+  proved require @is_taken.size == old_index.labels.all.size
   claim @is_taken.size == old @is_taken.size
+  claim if succeeds {
+    every at, was in old_index.labels.all {
+      was_taken = (old @is_taken)[at] == 1
+      if block.has(was) {
+        not was_taken and @is_taken[at] == 1
+      } else {
+        was_taken == (@is_taken[at] == 1)
+      }
+    }
+  }
+
+  claim if succeeds {
+    every run in @runs {
+      (old @runs).has(run) or run.is_for(block, to, fate, old_index.labels.all)
+    }
+  }
 
   first = old_index.find(block.first)
     else fail BadMove { line, reason: "there's no article {block.first}" }
@@ -421,6 +513,7 @@ fn Named.add(edit self, old_index: LabelIndex, block: Block, to: Label, fate: Fa
     }
   }
 
+  prove every at, was in old_index.labels.all { block.has(was) == (first <= at <= last) }
   prove first <= last, every at in first..last + 1 { not any_run_holds(@runs, at) }
   prove every earlier in @runs { earlier.end <= first or last < earlier.first } by {
     prove not (earlier.holds(max(first, earlier.first)) and max(first, earlier.first) <= last)

@@ -186,6 +186,41 @@ spec fn stands_for(
   }
 }
 
+spec fn Run.has_change(self, change: Change) -> Bool {
+  if @change.fate is :removed { change.fate is :removed } else { change == @change }
+}
+
+// An article's segment has the change of its run.
+proof fn change_is_kept(
+  starts: [Position],
+  parts: [Part],
+  was: [Label],
+  runs: [Run],
+  order: [Placed],
+  changes: [Change],
+  index: Int,
+  at: Int,
+) {
+  require is_merge(parts, was, runs), 0 <= index < runs.size, runs[index].holds(at)
+  require starts.size == changes.size + 1, starts[0] == 0, starts.is_sorted()
+  require starts[changes.size] == was.size, order.size == parts.size
+  require every i in 0..parts.size { stands_for(order[i], parts[i], starts, changes, runs) }
+  require every segment, change in changes { change.fate is :removed or lists(order, segment) }
+  claim runs[index].has_change(changes[segment_at(starts, at)])
+
+  segments_hold_their_positions(starts)
+  segment = segment_at(starts, at)
+  prove every i in 0..parts.size {
+    if parts[i].holds(at) {
+      changes[segment] == runs[index].change and runs[index].change.fate is not :removed
+    }
+  } by {
+    prove parts[i].source is some(source) and source.run == index
+  }
+
+  prove if lists(order, segment) { any_part_holds(parts, at) }
+}
+
 // The keys of the first and the last label at a place in the order.
 spec fn end_keys(
   placed: Placed,
@@ -226,11 +261,45 @@ spec fn lists(order: [Placed], segment: Int) -> Bool {
   any placed in order { placed is :segment(listed) and listed == segment }
 }
 
-spec fn Merged.has(self, entry: Entry) -> Bool {
-  if entry.source is some(source) { any_part_holds(@parts, source.at) } else { true }
+spec fn Merged.is_of(self, was: [Label], runs: [Run]) -> Bool { @was == was and @runs == runs }
+
+// Whether it has the first `count` arrivals, and no new articles but theirs.
+spec fn Merged.has_arrivals(self, arrivals: [Entry], count: Int) -> Bool {
+  0 <= count <= arrivals.size
+    and (every done in 0..count {
+      if arrivals[done].source is some(source) { any_part_holds(@parts, source.at) }
+    })
+    and every label: Label {
+      any_part_inserts(@parts, label) == any_entry_inserts(arrivals[..count], label)
+    }
 }
 
 // Whether it has a run's articles up to `end`, if they stay.
 spec fn Merged.has_staying(self, run: Run, end: Int) -> Bool {
   run.change.fate is not :stays or every at in run.first..end { any_part_holds(@parts, at) }
+}
+
+spec fn Part.inserts(self, label: Label) -> Bool { @source is none and @last == label }
+
+spec fn any_part_inserts(parts: [Part], label: Label) -> Bool {
+  any one in parts { one.inserts(label) }
+}
+
+spec fn any_entry_inserts(entries: [Entry], label: Label) -> Bool {
+  any entry in entries { entry.source is none and entry.label == label }
+}
+
+spec fn Run.is_as_asked(self, all_moves: [Move], was: [Label]) -> Bool {
+  @end <= was.size and every at in @first..@end { is_as_asked(all_moves, was[at], @change) }
+}
+
+// Whether a run does to each of its articles what one move asks.
+spec fn Run.is_for(self, block: Block, to: Label, fate: Fate, was: [Label]) -> Bool {
+  @change.fate == fate and @end <= was.size and every at in @first..@end {
+    block.has(was[at]) and @change.key_for(was[at]) == block.key_for(was[at], to)
+  }
+}
+
+spec fn Run.is_gap_in(self, named: [Run]) -> Bool {
+  @change == Change { fate: :stays } and every at in @first..@end { not any_run_holds(named, at) }
 }
