@@ -39,7 +39,16 @@ pub fn Label.write(self, space: Str, edit output: Text) {
   }
 }
 
+// How the label that has this key is written.
+pub spec fn spelled(key: Int, space: [u8]) -> [u8] {
+  (number, rank) = (key.floor_div(32), key.floor_mod(32))
+  digits = if number == 1 { "1er".bytes } else { signed_decimal(number) }
+  if 0 < rank < suffixes.size { digits + space + suffixes[rank].bytes } else { digits }
+}
+
 pub inline fn Label.write_bytes(self, space: [u8], edit output: Buffer) {
+  claim output.held() == (old output).held() + spelled(@key(), space)
+
   output.add_number(@number)
   if @number == 1 { output.extend("er") }
   if @rank > 0 {
