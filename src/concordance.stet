@@ -38,6 +38,13 @@ spec fn position_of(cuts: Cuts, targets: [Position?], at: Int) -> Int? {
 
 pub spec fn Concordance.new_of(self, at: Int) -> Int? { position_of(@cuts, @targets, at) }
 
+pub proof fn no_position_is_shared(concordance: Concordance, one: Int, other: Int) {
+  require 0 <= one < other < concordance.cuts.end()
+  claim concordance.new_of(one) is none or concordance.new_of(one) != concordance.new_of(other)
+
+  segments_hold_their_positions(concordance.cuts.starts)
+}
+
 spec fn is_run(cuts: Cuts, targets: [Position?], segment: Int, end: Int) -> Bool {
   cuts.starts[segment + 1] <= end <= cuts.end() and every at in cuts.starts[segment]..end {
     if targets[segment] is some(target) {

@@ -57,6 +57,8 @@ pub inline fn Change.relabel(self, was: Label) -> Label {
 
 pub spec fn Plan.old_labels(self) -> [Label] { @old_index.labels.all }
 
+pub spec fn Plan.old_key(self, at: Int) -> Int { @old_labels().get(at)?.key() else 0 }
+
 pub spec fn Plan.change_of(self, at: Int) -> Change {
   @changes.get(segment_at(@concordance.cuts.starts, at)) else Change { fate: :removed }
 }
