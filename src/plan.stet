@@ -92,6 +92,38 @@ pub proof fn labels_agree(plan: Plan, at: Int) {
   segments_hold_their_positions(plan.new_cuts.starts)
 }
 
+// Each new position holds an old article, or else one that's inserted, under its own label.
+pub proof fn no_position_is_empty(plan: Plan, position: Int) {
+  require 0 <= position < plan.new_count()
+  claim (any at in 0..plan.old_labels().size { plan.concordance.new_of(at) == position })
+    or any placed in plan.order {
+      placed is :inserted(label) and label.key() == plan.new_key(position)
+    }
+
+  segments_hold_their_positions(plan.concordance.cuts.starts)
+  segments_hold_their_positions(plan.new_cuts.starts)
+  index = segment_at(plan.new_cuts.starts, position)
+  if plan.order[index] is :segment(segment) {
+    at = plan.concordance.cuts.starts[segment] + (position - plan.new_cuts.starts[index])
+    prove plan.concordance.new_of(at) == position
+  }
+}
+
+// An inserted article has a position that no old one has, so no reference can come to name it.
+pub proof fn insertion_has_own_position(plan: Plan, index: Int, label: Label) {
+  require 0 <= index < plan.order.size, plan.order[index] == :inserted(label)
+  claim any position in 0..plan.new_count() {
+    plan.new_key(position) == label.key()
+      and every at in 0..plan.old_labels().size { plan.concordance.new_of(at) != position }
+  }
+
+  segments_hold_their_positions(plan.concordance.cuts.starts)
+  segments_hold_their_positions(plan.new_cuts.starts)
+  position = Int(plan.new_cuts.starts[index])
+  prove plan.new_key(position) == label.key()
+  prove every at in 0..plan.old_labels().size { plan.concordance.new_of(at) != position }
+}
+
 // The new labels rise, so no two articles have the same one.
 pub proof fn new_labels_rise(plan: Plan, earlier: Int, later: Int) {
   require 0 <= earlier < later < plan.new_count()

@@ -3,13 +3,13 @@
 import ./buffer { Buffer }
 import ./cells { Cell }
 import ./changes { Change, Lines, Rows }
-import ./labels { Label }
+import ./labels { Label, spelled }
 import ./layout { Stretch }
 import ./lexer { Lexer }
 import ./outline { Outline, Place }
-import ./plan { Plan }
+import ./plan { Plan, labels_agree }
 import ./references { Found, Reference }
-import ./rewrite { Copier }
+import ./rewrite { Copier, space_at }
 import ./search { Method }
 import ./sentences { citation_bytes }
 import ./wording { Wording }
@@ -207,14 +207,8 @@ simd fn Writer.write_block(edit self, book: Book, block: Block, edit part: Part)
 
   var lines = Lines { old_line: block.start.line, new_line: part.line }
   if block.kind is :article(at, heading_start) {
-    (was, planned) = (book.plan.old_label(at), book.plan.change_at(at))
-    label = planned.relabel(was)
-    if label != was {
-      change: Change = if planned.fate is :stays { :renumbered } else { :moved }
-      part.rows.add_article(change, lines, was, label)
-      from = heading_start - @offset
-      @copier.put_label(from, block.prose_from - @offset, label, from, edit part.text)
-    }
+    (from, to) = (heading_start - @offset, block.prose_from - @offset)
+    write_heading(edit @copier, from, to, book.plan, at, lines, edit part)
   }
 
   var counted_to: Size = start
@@ -227,6 +221,38 @@ simd fn Writer.write_block(edit self, book: Book, block: Block, edit part: Part)
   @copier.end = end
   part.line = lines.new_line + (block.end.line - lines.old_line)
   part.copied_to = block.end.at
+}
+
+// The label of the article at `at` is `from..to` in the copier's text.
+inline fn write_heading(
+  edit copier: Copier,
+  from: Size,
+  to: Size,
+  plan: Plan,
+  at: Size,
+  lines: Lines,
+  edit part: Part,
+) {
+  // A heading gets the label of its new position, which is the one that references to it get.
+  claim if plan.concordance.new_of(at) is some(position) {
+    key = plan.new_key(position)
+    if key == plan.old_key(at) {
+      copier.done == old copier.done and part.text.held() == (old part).text.held()
+    } else {
+      copier.done == to
+        and part.text.held()
+          == (old copier).made(old part.text, from) + spelled(key, space_at(copier.text, from))
+    }
+  }
+
+  (was, planned) = (plan.old_label(at), plan.change_at(at))
+  proof labels_agree(plan, at)
+  label = planned.relabel(was)
+  if label != was {
+    change: Change = if planned.fate is :stays { :renumbered } else { :moved }
+    part.rows.add_article(change, lines, was, label)
+    copier.put_label(from, to, label, from, edit part.text)
+  }
 }
 
 // `lines` are those of the place `counted_to`.
@@ -271,6 +297,10 @@ inline fn Writer.write_reference(
 }
 
 fn Part.write_new_heading(edit self, style: Style, label: Label) {
+  spec lead = style.heading_start
+  claim @text.held()
+    .ends_with(lead + spelled(label.key(), space_at(lead, lead.size)) + style.line_break.bytes)
+
   @start_block(style, none)
   @rows.add_article(:inserted, Lines { old_line: 0, new_line: @line }, label, label)
   @text.extend(style.heading_start)
