@@ -52,8 +52,15 @@ test "a token always moves forward" (text: Text) {
 }
 
 test "the masks read the same token as a plain scan, from any byte" (count: u8, noise: Text) {
-  wording = samples.any_wording()
-  start = samples.any_prose(count % 40) + noise
+  check_tokens(samples.any_prose(count % 40) + noise, samples.any_wording())
+}
+
+test "they do under a wording of the user's own too" (count: u8, noise: Text) {
+  start = samples.any_prose(count % 12) + noise
+  check_tokens(start, samples.any_wording_for(start))
+}
+
+fn check_tokens(start: Str, wording: Wording) {
   text = start + samples.any_prose(10)
   trace(text)
   masked = Lexer(text, wording, :masks).up_to(start.size)

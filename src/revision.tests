@@ -163,6 +163,19 @@ test "a generated revision is the same as the plain one" (size: u8) {
   check_against_plain(rulebook, moves_text, samples.any_wording(), sim.one_of([1, 40, 300, 10_000]))
 }
 
+test "it is under a wording of the user's own too" (size: u8) {
+  count = 1 + size % 6
+  rulebook = samples.any_rulebook(count, prose_words: Sim.below(6))
+  moves_text = samples.any_moves(count)
+  trace((rulebook, moves_text))
+  check_against_plain(
+    rulebook,
+    moves_text,
+    samples.any_wording_for(rulebook),
+    sim.one_of([40, 10_000]),
+  )
+}
+
 const example_rulebook: [u8] = embed "../example/rulebook.txt"
 const example_moves: [u8] = embed "../example/moves.txt"
 

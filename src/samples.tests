@@ -29,6 +29,48 @@ pub fn any_wording() -> read Wording {
   }
 }
 
+const roles = choices("""
+  singular|plural|abbreviation|link|back_link|own|document|document|aside|unit|ordinary|division
+  """)
+
+// A wording of a user's own, whose phrases are cut from the text so that they stand in it. They may
+// start or end anywhere, even inside a word. A line that's refused is left out.
+pub fn any_wording_for(text: Str) -> Wording {
+  var wording = copy french
+  characters = text.char_list()
+  for _ in 0..Sim.below(7) {
+    var from = Sim.below(characters.size + 1), to = from + 1 + Sim.below(sim.one_of([3, 9, 24]))
+    if Sim.below(4) > 0 { from = word_edge(characters, from) }
+    if Sim.below(4) > 0 { to = word_edge(characters, max(to, from + 1)) }
+    var phrase = ""
+    for character in characters.first_items(max(from, to))[from..] {
+      phrase.push_char(if character is '\n' | '\r' { ' ' } else { character })
+    }
+
+    // A digit in any phrase turns some shortcuts off, so most are cut short at one.
+    if Sim.below(8) > 0 {
+      phrase.truncate(phrase.bytes.find_where(u8.is_digit) else phrase.size)
+    }
+
+    line = "{sim.one_of(roles)}: {phrase.cut(',').0}"
+    trace(line)
+    wording.add_lines(line) catch _ {}
+  }
+
+  wording
+}
+
+// Returns the first place from `from` on that's next to a space or a mark.
+fn word_edge(characters: [Char], from: Size) -> Size {
+  for at in max(from, 1)..characters.size {
+    if [characters[at - 1], characters[at]].any(one => one is ' ' | '\n' | '\'' | '.' | '(') {
+      return at
+    }
+  }
+
+  characters.size
+}
+
 const words = choices("""
   article|Article|articles|ARTICLES|art.|art|arts.|article n°|règle|§|1|2|3|4|12|1er|1ᵉʳ|premier|2-1
   000|bis|ter|quadragies|à|À|a\u{300}|et|ou|et/ou|et suivants|et s.|du|de|de la|de\tl’|de l'|du même

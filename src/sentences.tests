@@ -1,9 +1,17 @@
 import ./samples
 
 test "the nearest name gives the same answer as reading every token" (count: u8, cut: u8) {
-  text = samples.any_prose(10 + count % 60)
+  check_names(samples.any_prose(10 + count % 60), samples.any_wording(), cut)
+}
+
+test "it does under a wording of the user's own too" (count: u8, cut: u8) {
+  text = samples.any_prose(20 + count % 30)
+  check_names(text, samples.any_wording_for(text), cut)
+}
+
+fn check_names(text: Str, words: wording.Wording, cut: u8) {
   trace(text)
-  lexer = Lexer(text, samples.any_wording(), :masks)
+  lexer = Lexer(text, words, :masks)
   from = text.first_bytes(cut % 64).size
   for start in from..text.size {
     if lexer.is_letter_before(start) or not lexer.is_letter_at(start) { continue }
