@@ -28,6 +28,8 @@
 - The items of a list keep their order, and aren't merged with each other.
 - A number that doesn't change keeps its spelling. A new 1 is written `1er`, and a new suffix follows a
   nonbreaking space if the reference or heading began with one. Suffixes go up to `tricies`.
+- A space follows a new number that would run into what's next: `12à15` becomes `8 ter à15`, and
+  `8 bis,9` becomes `7 ,9`. A comma follows a list's new `1er` before an aside: `3 et 1er, alinéa 2`.
 - A reference may wrap onto the next line, but not past a blank one.
 - `article` in the singular takes one number. `article 12 et 13` and `de l'article 12 à l'article 15`
   are flagged.

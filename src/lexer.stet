@@ -3,6 +3,7 @@
 import ./labels { Label, Rank }
 import ./search { Method, case_bit }
 import ./phrases { Phrase, block_size, small_byte }
+import ./reading { letter_at }
 import ./wording { Role, Wording }
 
 pub type Lexer {
@@ -280,7 +281,9 @@ pub inline fn Lexer.is_letter_at(self, at: Size) -> Bool { starts_with_letter(@t
 pub inline fn Lexer.is_letter_before(self, at: Size) -> Bool { ends_with_letter(@text[..at]) }
 
 // The letters are those of ASCII, U+00C0 to U+017F apart from × and ÷, and combining accents.
-inline fn starts_with_letter(text: [u8]) -> Bool {
+pub inline fn starts_with_letter(text: [u8]) -> Bool {
+  claim result == letter_at(text, 0)
+
   match text {
     [first, ..] if first < 0x80 => is_ascii_letter(first)
     [0xc3, second, ..] => second is not 0x97 | 0xb7

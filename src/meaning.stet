@@ -4,6 +4,7 @@ import ./labels { Label, spelled }
 import ./lexer { Written }
 import ./lists { Item }
 import ./plan { Plan }
+import ./reading { byte_at, letter_at }
 
 // An item names each old article from its first label to its last.
 pub spec fn names(item: Item, label: Label) -> Bool {
@@ -109,11 +110,28 @@ pub spec fn OldList.words_for(self, plan: Plan, index: Int, parts: Followed) -> 
   last_joint = if next is some(:comma | :also) { ", ".bytes } else { " et ".bytes }
   (if item.joint is :also and next is none and all.size > 1 { ", ".bytes } else { joint })
     + punctuated(all, all.size, last_joint)
+    + if parts.removed.size == 0 and parts.kept.last() is some(span) {
+      gap_after(plan.new_key(span.last), @text, item.end)
+    } else {
+      []
+    }
 }
 
 // A label that doesn't change keeps its spelling.
 pub spec fn OldList.relabeled(self, was: Written, key: Int) -> [u8] {
-  if key == was.label.key() { @cut(was.start, was.end) } else { spelled(key, @space) }
+  if key == was.label.key() {
+    @cut(was.start, was.end)
+  } else {
+    spelled(key, @space) + gap_after(key, @text, was.end)
+  }
+}
+
+// A new label is kept apart from what stands at `end`, if they'd make one word or one figure.
+pub spec fn gap_after(key: Int, text: [u8], end: Int) -> [u8] {
+  ends_with_letter = key.floor_mod(32) > 0 or key.floor_div(32) == 1
+  makes_figure = byte_at(text, end) is ',' | '-' | '.' | '/' and byte_at(text, end + 1) is '0'..='9'
+  runs_on = if ends_with_letter { letter_at(text, end) } else { makes_figure }
+  if runs_on { " ".bytes } else { [] }
 }
 
 pub spec fn kept_words(plan: Plan, spans: [Span], space: [u8]) -> [[u8]] {

@@ -26,6 +26,10 @@ pub fn write(
     return problem
   }
 
+  if reference.is_before_aside and items.size > 1 and output.trim_end().ends_with("1er") {
+    output.add(",")
+  }
+
   flag
 }
 
@@ -70,6 +74,7 @@ fn write_list(
     // "5 et 12 à 15" becomes "5, 12, 13 et 20", with only its last "et".
     output.add(if item.joint is :also and next is none and parts.size > 1 { ", " } else { joint })
     write_parts(parts, next, edit output)
+    keep_apart(text, item.end, edit output)
   }
 
   flag
@@ -97,7 +102,15 @@ pub fn write_label(text: Str, was: Written, label: Label, space: Str, edit outpu
     output.add(text[was.start..was.end])
   } else {
     label.write(space, edit output)
+    keep_apart(text, was.end, edit output)
   }
+}
+
+fn keep_apart(text: Str, end: Size, edit output: Text) {
+  rest = text.bytes[end..]
+  is_one_word = lexer.ends_with_letter(output) and lexer.starts_with_letter(rest)
+  is_one_figure = output.bytes is [.., '0'..='9'] and rest is [','..='/', '0'..='9', ..]
+  if is_one_word or is_one_figure { output.add(" ") }
 }
 
 // Removed articles go last, in brackets and under their old labels, which others may now have.

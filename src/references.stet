@@ -11,8 +11,9 @@ pub data Reference {
   items_from: Size,  // in `Found.items`. Only a reference that's ours has any.
   items_to: Size,
   verdict: Verdict,
-  is_marked: Bool,      // An earlier revision's marker follows the keyword.
-  next_keyword: Size?,  // where one follows in the same phrase
+  is_marked: Bool,        // An earlier revision's marker follows the keyword.
+  is_before_aside: Bool,  // A word such as "alinéa" comes straight after the list.
+  next_keyword: Size?,    // where one follows in the same phrase
 }
 
 // References, in order. They share one list of items, so that finding them needn't allocate.
@@ -89,6 +90,7 @@ inline fn reference_at(
     items_to: all_items.size,
     verdict,
     is_marked,
+    is_before_aside: next.role is :aside,
     next_keyword: tail.next_keyword,
   }
 }

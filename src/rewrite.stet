@@ -5,11 +5,11 @@ import ./buffer { Buffer }
 import ./concordance { Followed, Span, covers, no_position_is_shared }
 import ./context { Doubt }
 import ./labels { Label, spelled }
-import ./lexer { Written }
+import ./lexer { Written, starts_with_letter }
 import ./lists { Item }
 import ./meaning {
-  OldList, is_resolved, joint_before, kept_words, name_the_same, names, names_removed, punctuated,
-  struck_words,
+  OldList, gap_after, is_resolved, joint_before, kept_words, name_the_same, names, names_removed,
+  punctuated, struck_words,
 }
 import ./plan { Plan, labels_agree, new_labels_rise }
 import ./references { Reference }
@@ -108,13 +108,12 @@ pub inline fn write(
   // Each item of a clear reference names the same articles as before, and its removed ones are
   // struck. Nothing before the list is changed.
   claim if is_clear and items.size > 0 and list.is_in_order(old copier.done) {
-    has_list(
-      copier.made(output, list.start_of(items.size)),
-      (old copier).made(old output, list.start_of(0)),
-      list,
-      plan,
-      items.size,
-    )
+    lead = (old copier).made(old output, list.start_of(0))
+    now = copier.made(output, list.start_of(items.size))
+    has_list(now, lead, list, plan, items.size)
+      or (reference.is_before_aside
+        and now.ends_with(",")
+        and has_list(now[..now.size - 1], lead, list, plan, items.size))
   }
 
   // It's flagged just if it names a removed article.
@@ -136,6 +135,14 @@ pub inline fn write(
     copier.copy_to(reference.keyword_end, edit output)
     if not reference.is_marked { output.extend(spaced_marker) }
     return problem
+  }
+
+  // "3, 12 alinéa 2" mustn't become "3, 1er alinéa 2", which would be read as a part of article 3.
+  if reference.is_before_aside
+      and items.size > 1
+      and copier.done == items[items.size - 1].end
+      and output.bytes().trim_end().ends_with("1er") {
+    output.push(',')
   }
 
   flag
@@ -266,12 +273,28 @@ inline fn Copier.relabel(
             @text[was.start..was.end]
           } else {
             spelled(label.key(), space_at(@text, first_label))
+              + gap_after(label.key(), @text, was.end)
           }
   }
 
   if label != was.label {
     @put_label(was.start, was.end, label, first_label, edit output)
+    @end_label(label, edit output)
   }
+}
+
+// "12à15" mustn't become "8 terà15", which would be read as article 8, nor "8 bis,9" become "7,9".
+inline fn Copier.end_label(self, label: Label, edit output: Buffer) {
+  claim output.held() == (old output).held() + gap_after(label.key(), @text, @done)
+
+  rest = @text[@done..]
+  runs_on = if label.rank > 0 or label.number == 1 {
+    starts_with_letter(rest)
+  } else {
+    rest is [',' | '-' | '.' | '/', '0'..='9', ..]
+  }
+
+  if runs_on { output.push(' ') }
 }
 
 // Writes a removed article, or a range that doesn't stay whole. Returns whether one is removed.
@@ -323,6 +346,10 @@ fn Copier.follow_item(
   var parts = Parts { left: count, last_joint, space: space_before(@text, items[0].start) }
   parts.write_all(followed, plan, edit output)
   @done = item.end
+  if followed.removed.is_empty() and followed.kept.last() is some(span) {
+    @end_label(plan.new_label(span.last), edit output)
+  }
+
   prove if is_in_order {
     @made(output, item.end) == before + list.words_for(plan, index, followed)
   }

@@ -1,8 +1,10 @@
+import sim
 import ./all_references
 import ./lexer { Lexer }
 import ./packed { Labels }
 import ./wording { Wording }
 import ./moves
+import ./samples
 
 const french = Wording.french()
 
@@ -71,4 +73,82 @@ test "a reference that can't be resolved is marked, and keeps all its numbers" {
   expect revised("articles 15 à 12", change)
     == "articles [à vérifier] 15 à 12 ! the range from 15 to 12 doesn't rise"
   expect revised("article 12-1", change) == "article [à vérifier] 12-1 ! {Doubt.odd_number.reason}"
+}
+
+test "a new label doesn't run into what comes after it" {
+  expect revised("articles 3, 12et13", "move 12 to 8 ter") == "articles 3, 8 ter et13"
+  expect revised("articles 12à15", "move 12 to 1\nremove 1..11") == "articles 1er à15"
+  expect revised("articles 12à15ou 3", "move 13 to 30 bis") == "articles 12 à 15 et 30 bis ou 3"
+  expect revised("articles 12à15", "renumber 12..20 to 13") == "articles 13à16"
+  expect revised("articles 8 bis,9 et 3", "move 8 bis to 30") == "articles 30 ,9 et 3"
+  expect revised("art. 7à", "move 7 to 7 bis") == "art. 7 bis "
+}
+
+test "a new 1er doesn't become the ordinal of an aside" {
+  change = "move 12 to 1\nremove 1"
+  expect revised("art. 3, 12 alinéa 2", change) == "art. 3, 1er,"
+  expect revised("articles 3 et 12 alinéa 2", change) == "articles 3 et 1er,"
+  expect revised("art. 3, 12alinéa 2", change) == "art. 3, 1er ,"
+  expect revised("art. 12 alinéa 2", change) == "art. 1er"
+}
+
+// A list whose parts may have any gap between them, or none.
+fn any_reference() -> Text {
+  var text: Text = sim.one_of(["articles", "art.", "article"])
+  for index in 0..=Sim.below(3) {
+    if index > 0 { text.add(samples.any_gap() + sim.one_of([",", "et", "ou"])) }
+    text.add(samples.any_gap() + any_old_label())
+    if Sim.below(2) == 0 {
+      text.add("{samples.any_gap()}à{samples.any_gap()}{any_old_label()}")
+    }
+  }
+
+  text + samples.any_gap() + sim.one_of([
+    ".", "", "est dû", "alinéa 2", "ci-dessus", "(2°)", "et la loi", "du présent code",
+  ])
+}
+
+fn any_old_label() -> Text {
+  sim.one_of(["1er", "1", "2", "3", "4", "4{samples.any_gap()}bis", "5", "6", "7"])
+}
+
+// The positions that a reference's live items name.
+fn named_by(items: [Item], all_labels: [Label]) -> List<Int> {
+  List.filled_by(all_labels.size, at => at).filter(at => {
+    items.any(item => not item.is_struck and item.first.label <= all_labels[at] <= item.last.label)
+  })
+}
+
+test "a rewritten reference reads back as the same articles, however it's spaced" (_seed: u8) {
+  text = any_reference()
+  moves_text = sim.one_of(["", "move 4 bis to 100\n", "remove 4 bis\n"]) + sim.one_of([
+    "move 2 to 8 ter",
+    "move 3 to 1\nmove 1 to 3",
+    "remove 3\ninsert 5 bis",
+    "move 1 to 200",
+    "move 5..7 to 300",
+    "renumber 7 to 7 bis",
+  ])
+  trace((text, moves_text))
+  old_labels = ["1", "2", "3", "4", "4 bis", "5", "6", "7"].filter_map(one => labels.parse(one))
+  plan = Plan(Labels(old_labels), moves.parse(moves_text))
+  found = all_references.find(Lexer(text, french, :masks), 0, text.size)
+  [reference] = found.references else return
+  var copier = Copier(text), output = Buffer()
+  if write(edit copier, reference, found.items, plan, edit output) is not none | some(:removed) {
+    return
+  }
+
+  copier.copy_to(text.size, edit output)
+  trace(output.bytes().utf8_lossy())
+
+  again = all_references.find(Lexer(output.bytes(), french, :masks), 0, output.size)
+  expect again.references.map(one => one.verdict) == [:own]
+  new_count = 8 + moves_text.count("insert") - moves_text.count("remove")
+  expected = named_by(found.items, old_labels).flat_map(at => {
+    plan.concordance.follow(Span { first: at, last: at }).kept.map(span => Int(span.first))
+  })
+
+  expect named_by(again.items, List.filled_by(new_count, at => plan.new_label(at)))
+    == expected.sorted()
 }
