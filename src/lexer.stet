@@ -1,9 +1,14 @@
 // Reads tokens and labels at any position in a UTF-8 text. Only the few tokens around each keyword
 // are ever read.
+part proofs/lexer
+
 import ./labels { Label, Rank }
-import ./search { Method, case_bit }
+import ./search { Method, case_bit, end_of_digits, end_of_spaces, space_size }
 import ./phrases { Phrase, block_size, small_byte }
-import ./reading { letter_at }
+import ./reading {
+  end_of_gap, end_of_part, end_of_phrase, has_whole_characters, letter_at, letter_before,
+}
+import ./spellings { start_stands }
 import ./wording { Role, Wording }
 
 pub type Lexer {
@@ -13,6 +18,10 @@ pub type Lexer {
   whole: [u8],     // `text` and what follows it, so that a mask can be used up to its end
   maskable: [u8],  // the same, or nothing for a plain scan
 }
+  claim @text.is_prefix_of(@whole), @maskable.size == 0 or @maskable == @whole
+
+// The claims on how a text is read are for one that isn't cut inside a character.
+pub spec fn Lexer.is_whole(self) -> Bool { has_whole_characters(@text) }
 
 pub fn Lexer.new(text: [u8], wording: Wording, method: Method) -> Lexer {
   Lexer { text, wording, method, whole: text, maskable: if method is :masks { text } else { [] } }
@@ -177,15 +186,27 @@ pub inline fn Lexer.head_at(self, start: Size) -> u64 {
 }
 
 pub inline fn Lexer.spaces_end(self, from: Size) -> Size {
+  claim if @is_whole() and from <= @text.size { result == end_of_spaces(@text, from) }
+
+  prove if @is_whole() and from <= @text.size {
+    min(end_of_spaces(@whole, from), @text.size) == end_of_spaces(@text, from)
+  } by {
+    spaces_are_cut_whole(@text, @whole, from)
+  }
+
   min(@method.spaces_end(@whole, from), @text.size)
 }
 
 inline fn Lexer.digits_end(self, from: Size) -> Size {
+  claim if from <= @text.size { result == end_of_digits(@text, from) }
+
   min(@method.digits_end(@whole, from), @text.size)
 }
 
 // A reference may be wrapped onto the next line, but a blank line ends it.
 pub inline fn Lexer.gap_end(self, from: Size) -> Size {
+  claim if @is_whole() and from <= @text.size { result == end_of_gap(@text, from) }
+
   if from + 2 <= @text.size {
     at = from + Int(@text[from] == ' ')
     if not may_start_gap[@text[at]] { return at }
@@ -207,8 +228,20 @@ fn Lexer.long_gap_end(self, from: Size) -> Size {
 
 // Returns where the phrase ends, if it stands at `start` and doesn't end inside a word.
 pub fn Lexer.phrase_end(self, start: Size, spelling: [u8]) -> Size? {
+  claim if @is_whole() and start <= @text.size { result == end_of_phrase(@text, start, spelling) }
+
   var at = start
-  for wanted in spelling {
+  for index, wanted in spelling {
+    invariant if @is_whole() and start <= @text.size {
+      at <= @text.size and end_of_part(@text, start, spelling, index) == at
+    }
+
+    prove if end_of_phrase(@text, start, spelling) is not none {
+      end_of_part(@text, start, spelling, index + 1) is not none
+    } by {
+      start_stands(@text, start, spelling, index + 1, spelling.size)
+    }
+
     if at == @text.size { return none }
     if wanted == ' ' {
       end = @gap_end(at)
@@ -276,9 +309,17 @@ inline fn is_latin(word: [u8]) -> Bool {
 
 pub inline fn Lexer.is_digit_at(self, at: Size) -> Bool { at < @text.size and @text[at].is_digit() }
 
-pub inline fn Lexer.is_letter_at(self, at: Size) -> Bool { starts_with_letter(@text[at..]) }
+pub inline fn Lexer.is_letter_at(self, at: Size) -> Bool {
+  claim at <= @text.size, result == letter_at(@text, at)
 
-pub inline fn Lexer.is_letter_before(self, at: Size) -> Bool { ends_with_letter(@text[..at]) }
+  starts_with_letter(@text[at..])
+}
+
+pub inline fn Lexer.is_letter_before(self, at: Size) -> Bool {
+  claim at <= @text.size, result == letter_before(@text, at)
+
+  ends_with_letter(@text[..at])
+}
 
 // The letters are those of ASCII, U+00C0 to U+017F apart from × and ÷, and combining accents.
 pub inline fn starts_with_letter(text: [u8]) -> Bool {

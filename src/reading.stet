@@ -1,7 +1,21 @@
 // How a text is read, a byte at a time. All of this is for claims, which hold both scans to it.
+import ./search { end_of_spaces }
 
 // The byte at a place, or 0 outside the text.
 pub spec fn byte_at(text: [u8], at: Int) -> u8 { text.get(at) else 0 }
+
+// Whether no character is cut short. That's so of UTF-8, even if it starts inside a character.
+pub spec fn has_whole_characters(text: [u8]) -> Bool {
+  every at in 0..text.size {
+    (text[at] < 0xc0 or is_continuation_byte(text, at + 1))
+      and (text[at] < 0xe0 or is_continuation_byte(text, at + 2))
+  }
+}
+
+pub proof fn utf8_has_whole_characters(text: [u8], from: Int) {
+  require is_utf8(text), 0 <= from <= text.size
+  claim has_whole_characters(text[from..])
+}
 
 pub spec fn letter_at(text: [u8], at: Int) -> Bool {
   match byte_at(text, at) {
@@ -10,4 +24,67 @@ pub spec fn letter_at(text: [u8], at: Int) -> Bool {
     0xc4 | 0xc5 | 0xcc => at + 1 < text.size
     else => false
   }
+}
+
+pub spec fn letter_before(text: [u8], at: Int) -> Bool {
+  letter_at(text, if byte_at(text, at - 1) < 0x80 { at - 1 } else { at - 2 })
+}
+
+pub spec fn end_of_word(text: [u8], at: Int) -> Int {
+  claim at <= result <= max(at, text.size), not letter_at(text, result)
+  decreases text.size - at
+
+  if not letter_at(text, at) { return at }
+  end_of_word(text, at + if text[at] < 0x80 { 1 } else { 2 })
+}
+
+// Spaces, with at most one line break among them.
+pub spec fn end_of_gap(text: [u8], from: Int) -> Int {
+  claim from <= result <= max(from, text.size)
+
+  at = end_of_spaces(text, from)
+  if byte_at(text, at) == '\n' { return end_of_spaces(text, at + 1) }
+  if byte_at(text, at) == '\r' and byte_at(text, at + 1) == '\n' {
+    end_of_spaces(text, at + 2)
+  } else {
+    at
+  }
+}
+
+// The byte at a place, as it would be in small letters.
+pub spec fn small_at(text: [u8], at: Int) -> u8 {
+  byte = byte_at(text, at)
+  is_capital = byte is 'A'..='Z' or (byte is 0x80..=0x9e and byte_at(text, at - 1) == 0xc3)
+  if is_capital { byte + 0x20 } else { byte }
+}
+
+pub spec fn curly_apostrophe_at(text: [u8], at: Int) -> Bool {
+  byte_at(text, at) == 0xe2 and byte_at(text, at + 1) == 0x80 and byte_at(text, at + 2) == 0x99
+}
+
+// Where the first `count` bytes of a spelling end, if they stand at `start`.
+pub spec fn end_of_part(text: [u8], start: Int, spelling: [u8], count: Int) -> Int? {
+  claim if result is some(end) and count > 0 { start + count <= end <= text.size }
+  decreases count
+
+  if count <= 0 { return start }
+  at = try end_of_part(text, start, spelling, count - 1)
+  wanted = byte_at(spelling, count - 1)
+  if at >= text.size { return none }
+  if wanted == ' ' {
+    return if end_of_gap(text, at) > at { end_of_gap(text, at) } else { none }
+  }
+
+  if small_at(text, at) == wanted { return at + 1 }
+  if wanted == '\'' and curly_apostrophe_at(text, at) { at + 3 } else { none }
+}
+
+// A phrase stands in any case, with any gaps and either apostrophe, but can't end inside a word.
+pub spec fn end_of_phrase(text: [u8], start: Int, spelling: [u8]) -> Int? {
+  end = try end_of_part(text, start, spelling, spelling.size)
+  if letter_at(text, end) and letter_before(text, end) { none } else { end }
+}
+
+pub spec fn stands_at(text: [u8], start: Int, spelling: [u8]) -> Bool {
+  0 <= start and end_of_phrase(text, start, spelling) is not none
 }

@@ -41,6 +41,7 @@ pub fn Method.line_ends(self, text: [u8], from: Size) -> List<Size> {
 // Returns where the digits that start at `from` end.
 pub inline fn Method.digits_end(self, text: [u8], from: Size) -> Size {
   require from <= text.size
+  claim result == end_of_digits(text, from)
 
   match self {
     :masks => masked_digits_end(text, from)
@@ -52,6 +53,7 @@ pub inline fn Method.digits_end(self, text: [u8], from: Size) -> Size {
 // narrow no-break spaces (U+202F) and thin spaces (U+2009), but not line breaks.
 pub inline fn Method.spaces_end(self, text: [u8], from: Size) -> Size {
   require from <= text.size
+  claim result == end_of_spaces(text, from)
 
   match self {
     :masks => masked_spaces_end(text, from)
@@ -349,7 +351,7 @@ proof fn stretches_join(text: [u8], a: Int, b: Int, c: Int, target: Target) {
 }
 
 // The size of the space that starts at `at`, or 0.
-spec fn space_size(text: [u8], at: Int) -> Int {
+pub spec fn space_size(text: [u8], at: Int) -> Int {
   if at < 0 or at >= text.size { return 0 }
   if text[at] is ' ' | '\t' { return 1 }
   if at + 1 < text.size and text[at] == 0xc2 and text[at + 1] == 0xa0 { return 2 }
@@ -363,7 +365,17 @@ spec fn space_size(text: [u8], at: Int) -> Int {
   }
 }
 
-spec fn end_of_spaces(text: [u8], at: Int) -> Int {
+pub spec fn end_of_digits(text: [u8], at: Int) -> Int {
+  claim at <= result <= max(at, text.size)
+  claim every digit in at..result { 0 <= digit < text.size and text[digit] is '0'..='9' }
+  claim not (0 <= result < text.size and text[result] is '0'..='9')
+  decreases text.size - at
+
+  if 0 <= at < text.size and text[at] is '0'..='9' { end_of_digits(text, at + 1) } else { at }
+}
+
+pub spec fn end_of_spaces(text: [u8], at: Int) -> Int {
+  claim at <= result <= max(at, text.size), space_size(text, result) == 0
   decreases text.size - at
 
   if space_size(text, at) == 0 { at } else { end_of_spaces(text, at + space_size(text, at)) }
