@@ -53,18 +53,18 @@ pub fn Glancer.new() -> Glancer {
 
 pub fn Glancer.put(edit self, phrase: Phrase) {
   spelling = phrase.spelling
-  size = phrases.first_word_size(spelling)
+  size = Int(phrase.word_size)
   if size == 0 {
     if @kinds[spelling[0]] is :mark(_) { @kinds[spelling[0]] = :unsure }
     return
   }
 
-  if @slots[phrase.slot()] == 0 {
-    @slots[phrase.slot()] = u32(@words.size)
+  if @slots[phrase.slot] == 0 {
+    @slots[phrase.slot] = u32(@words.size)
     @words.push(Word { first_word: copy spelling[..size] })
   }
 
-  edit word = @words[@slots[phrase.slot()]]
+  edit word = @words[@slots[phrase.slot]]
   if word.first_word != spelling[..size] or size == 16 {
     word.followers = u64.max_value()  // Two words share the slot.
   } else if size == spelling.size {
@@ -72,7 +72,7 @@ pub fn Glancer.put(edit self, phrase: Phrase) {
       (u8(size), phrase.role, phrase.rank, phrase.exact)
   } else {
     // A space or an apostrophe may be written in another way, which starts as one of the gaps does.
-    word.followers |= follower_bit(spelling[size..].trim_start()[0])
+    word.followers |= follower_bit(spelling[phrase.sequel_start()])
     for bit in gap_bits { word.followers |= bit }
   }
 }

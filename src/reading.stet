@@ -4,6 +4,31 @@ import ./search { end_of_spaces }
 // The byte at a place, or 0 outside the text.
 pub spec fn byte_at(text: [u8], at: Int) -> u8 { text.get(at) else 0 }
 
+pub spec fn lane(word: u64, k: Int) -> u8 {
+  if 0 <= k < 8 { u8.wrap(word >> (8 * k)) } else { 0 }
+}
+
+// Whether a word has the eight bytes from `start`, as far as the text goes.
+pub spec fn shows(word: u64, text: [u8], start: Int) -> Bool {
+  0 <= start and every k in 0..8 {
+    if start + k < text.size { lane(word, k) == text[start + k] }
+  }
+}
+
+// Likewise for a block of any size.
+pub spec fn is_block_at(block: [u8], text: [u8], start: Int) -> Bool {
+  0 <= start <= text.size and every k in 0..block.size {
+    if start + k < text.size { block[k] == text[start + k] }
+  }
+}
+
+pub proof fn load_shows(block: [u8], text: [u8], start: Int, at: Int) {
+  require is_block_at(block, text, start), 0 <= at, at + 8 <= block.size
+  claim shows(block.load_le64(at), text, start + at)
+
+  prove every k in 0..8 { lane(block.load_le64(at), k) == block[at + k] }
+}
+
 // Whether no character is cut short. That's so of UTF-8, even if it starts inside a character.
 pub spec fn has_whole_characters(text: [u8]) -> Bool {
   every at in 0..text.size {

@@ -179,7 +179,7 @@ fn Wording.put(edit self, phrase: Phrase) {
 
   @glancer.put(phrase)
   put_in(edit @buckets[bucket_of(phrase.spelling[0])], phrase)
-  put_in(edit @slots[phrase.slot()], phrase)
+  put_in(edit @slots[phrase.slot], phrase)
 }
 
 fn put_in(edit bucket: List<Phrase>, take phrase: Phrase) {
