@@ -6,9 +6,11 @@ import ./labels { Label, Rank }
 import ./search { Method, case_bit, end_of_digits, end_of_spaces, space_size }
 import ./phrases { Phrase, block_size, small_byte }
 import ./reading {
-  end_of_gap, end_of_part, end_of_phrase, has_whole_characters, letter_at, letter_before,
+  Seen, byte_at, end_of_figure, end_of_gap, end_of_group, end_of_part, end_of_phrase, end_of_word,
+  has_whole_characters, is_block_at, letter_at, letter_before, load_shows, mark_of, numeral_of,
+  shows, stands_at, token_of, word_of,
 }
-import ./spellings { start_stands }
+import ./spellings { fixed_bytes_stand, spelled_part_stands, spells, start_alike, start_stands }
 import ./wording { Role, Wording }
 
 pub type Lexer {
@@ -34,6 +36,8 @@ pub data Token {
   rank: Rank = 0,
   next: Size = 0,  // past some or all of the spaces after it, if a glance saw them
 }
+
+pub spec fn Token.seen(self) -> Seen { Seen { role: @role, start: @start, end: @end, rank: @rank } }
 
 // A label, and where it stands in the text.
 pub data Written { label: Label, start: Size, end: Size }
@@ -75,6 +79,8 @@ inline fn Lexer.glance_at(self, start: Size) -> Token? {
 }
 
 simd fn Lexer.read_token(self, start: Size) -> Token {
+  claim result.next == 0, if @is_whole() { result.seen() == token_of(@text, @wording, start) }
+
   byte = @text.get(start) else return Token { role: :stop, start, end: start }
   if byte.is_digit() { return @numeral_at(start) }
   if @method is :plain or start + block_size > @whole.size { return @plain_token_at(start) }
@@ -83,11 +89,36 @@ simd fn Lexer.read_token(self, start: Size) -> Token {
   block = @whole[start..start + block_size]
   size = phrases.word_size(block)
   if size == 16 or start + size > @text.size { return @plain_token_at(start) }
-  candidates = @wording.phrases_in(phrases.slot_of(block.load_le64(0), size))
+  head = block.load_le64(0)
+  proof load_shows(block, @text, start, 0)
+  prove if @is_whole() { end_of_word(@text, start) == start + size } by {
+    phrases.word_in_block(@text, start, block, size, 0)
+  }
+
+  candidates = @wording.phrases_in(phrases.slot_of(head, size))
+  prove if @is_whole() { are_candidates(candidates, @text, @wording, start) } by {
+    slot_has_candidates(@text, @wording, start, head, size)
+  }
+
   if not candidates.is_empty() {
     next_head = @head_at(@gap_end(start + size))
-    for phrase in candidates {
+    for index, phrase in candidates {
+      invariant if @is_whole() { none_stands(candidates[..index], @text, start) }
+
+      prove if @is_whole() and stands_at(@text, start, phrase.spelling) {
+        phrase.may_go_on(next_head)
+      } by {
+        spellings.first_word_stands(@text, start, phrase.spelling)
+        phrases.sequel_matches(phrase, @text, start, next_head)
+      }
+
       if phrase.may_go_on(next_head) and @match_end(start, block, phrase) is some(end) {
+        prove if @is_whole() {
+          token_of(@text, @wording, start) == phrase_token(phrase, @text, start)
+        } by {
+          first_candidate_wins(candidates, @text, @wording, start, index)
+        }
+
         return Token { role: phrase.role, start, end, rank: phrase.rank }
       }
     }
@@ -98,7 +129,10 @@ simd fn Lexer.read_token(self, start: Size) -> Token {
 
 inline fn Lexer.match_end(self, start: Size, block: [u8], phrase: Phrase) -> Size? {
   require block.size == block_size
+  proved require is_block_at(block, @text, start), phrase.spelling.size > 0
+  claim if @is_whole() { result == end_of_phrase(@text, start, phrase.spelling) }
 
+  proof spelled_out_or_other(phrase, @text, start, block)
   end = start + phrase.spelling.size
   if phrase.is_spelled_out(block) and end <= @text.size {
     if @is_inside_word(end) { none } else { end }
@@ -111,8 +145,18 @@ inline fn Lexer.match_end(self, start: Size, block: [u8], phrase: Phrase) -> Siz
 
 // Tries each phrase that has the right first byte, a byte at a time.
 fn Lexer.plain_token_at(self, start: Size) -> Token {
+  proved require start < @text.size, not @text[start].is_digit()
+  claim result.next == 0, if @is_whole() { result.seen() == token_of(@text, @wording, start) }
+
   head = phrases.head_at(@text, start)
-  for phrase in @wording.phrases_from(@text[start]) {
+  candidates = @wording.phrases_from(@text[start])
+  for index, phrase in candidates {
+    invariant if @is_whole() { none_stands(candidates[..index], @text, start) }
+
+    prove if stands_at(@text, start, phrase.spelling) { phrase.may_match(head) } by {
+      phrases.head_matches(phrase, @text, start, head)
+    }
+
     if phrase.may_match(head) and @phrase_end(start, phrase.spelling) is some(end) {
       return Token { role: phrase.role, start, end, rank: phrase.rank }
     }
@@ -120,6 +164,8 @@ fn Lexer.plain_token_at(self, start: Size) -> Token {
 
   var end = start
   while @is_letter_at(end) {
+    invariant start <= end, end_of_word(@text, end) == end_of_word(@text, start)
+
     end += if @text[end] < 0x80 { 1 } else { 2 }
   }
 
@@ -127,6 +173,8 @@ fn Lexer.plain_token_at(self, start: Size) -> Token {
 }
 
 inline fn Lexer.punctuation_at(self, start: Size) -> Token {
+  claim result.next == 0, result.seen() == mark_of(@text, start)
+
   (role, size): (Role, Size) = match @text[start..] {
     [',', ..] => (:comma, 1)
     ['(', ..] => (:open_round, 1)
@@ -182,6 +230,12 @@ pub inline fn Lexer.ordinal_end(self, token: Token) -> Size {
 
 // Returns the eight bytes from `start`, for a filter. Some may be past the text's end.
 pub inline fn Lexer.head_at(self, start: Size) -> u64 {
+  claim shows(result, @text, start)
+
+  prove if start + 8 <= @whole.size { shows(@whole.load_le64(start), @text, start) } by {
+    load_shows(@whole, @text, 0, start)
+  }
+
   if start + 8 <= @whole.size { @whole.load_le64(start) } else { phrases.head_at(@whole, start) }
 }
 
@@ -265,12 +319,27 @@ inline fn Lexer.is_inside_word(self, at: Size) -> Bool {
 
 // Digits that are joined to more digits, as in 12-1, 5,5 or 1 000, make a figure.
 fn Lexer.numeral_at(self, start: Size) -> Token {
+  proved require start <= @text.size
+  claim result.next == 0, if @is_whole() { result.seen() == numeral_of(@text, start) }
+
   var end = @digits_end(start), role = Role.number
-  while @next_group_end(end) is some(group_end) { (end, role) = (group_end, :figure) }
+  while @next_group_end(end) is some(group_end) {
+    invariant if @is_whole() {
+      digits_end = end_of_digits(@text, start)
+      digits_end <= end <= @text.size
+        and end_of_figure(@text, end) == end_of_figure(@text, digits_end)
+        and role == if end == digits_end { Role.number } else { Role.figure }
+    }
+
+    (end, role) = (group_end, :figure)
+  }
+
   Token { role, start, end }
 }
 
 fn Lexer.next_group_end(self, at: Size) -> Size? {
+  claim if @is_whole() { result == end_of_group(@text, at) }
+
   if @text[at..] is ['-' | '.' | ',' | '/', '0'..='9', ..] { return @digits_end(at + 1) }
 
   if not @is_digit_at(@gap_end(at)) { return none }
@@ -281,6 +350,8 @@ fn Lexer.next_group_end(self, at: Size) -> Size? {
 }
 
 inline fn Lexer.unknown_word(self, start: Size, end: Size) -> Token {
+  claim result.next == 0, result.seen() == word_of(@text, start, end)
+
   word = @text[start..end]
   rest = @text[end..]
 

@@ -1,5 +1,7 @@
 // How a text is read, a byte at a time. All of this is for claims, which hold both scans to it.
-import ./search { end_of_spaces }
+import ./labels { Rank }
+import ./search { end_of_digits, end_of_spaces }
+import ./wording { Role, Wording }
 
 // The byte at a place, or 0 outside the text.
 pub spec fn byte_at(text: [u8], at: Int) -> u8 { text.get(at) else 0 }
@@ -112,4 +114,97 @@ pub spec fn end_of_phrase(text: [u8], start: Int, spelling: [u8]) -> Int? {
 
 pub spec fn stands_at(text: [u8], start: Int, spelling: [u8]) -> Bool {
   0 <= start and end_of_phrase(text, start, spelling) is not none
+}
+
+// A token, without what the fast scan notes about the spaces after it.
+pub spec data Seen { role: Role, start: Int, end: Int, rank: Rank = 0 }
+
+// Where no digit stands, it's the longest phrase that does, or else a word or a mark.
+pub spec fn token_of(text: [u8], wording: Wording, start: Int) -> Seen {
+  claim result.start == start
+  claim if 0 <= start < text.size { start < result.end <= text.size } else { result.end == start }
+
+  if start < 0 or start >= text.size { return Seen { role: :stop, start, end: start } }
+  if text[start] is '0'..='9' { return numeral_of(text, start) }
+  phrases = wording.bucket_for(text[start])
+  if phrases.find_where(phrase => stands_at(text, start, phrase.spelling)) is some(index) {
+    end = end_of_phrase(text, start, phrases[index].spelling) else start
+    return Seen { role: phrases[index].role, start, end, rank: phrases[index].rank }
+  }
+
+  if letter_at(text, start) {
+    word_of(text, start, end_of_word(text, start))
+  } else {
+    mark_of(text, start)
+  }
+}
+
+pub spec fn token_following(text: [u8], wording: Wording, end: Int) -> Seen {
+  token_of(text, wording, end_of_gap(text, end))
+}
+
+pub spec fn numeral_of(text: [u8], start: Int) -> Seen {
+  digits_end = end_of_digits(text, start)
+  end = end_of_figure(text, digits_end)
+  Seen { role: if end == digits_end { :number } else { :figure }, start, end }
+}
+
+pub spec fn end_of_figure(text: [u8], at: Int) -> Int {
+  claim at <= result <= max(at, text.size)
+  decreases text.size - at
+
+  if end_of_group(text, at) is some(end) { end_of_figure(text, end) } else { at }
+}
+
+// More digits may follow a mark, and three more may follow spaces.
+pub spec fn end_of_group(text: [u8], at: Int) -> Int? {
+  claim if result is some(end) { at < end <= text.size }
+
+  if byte_at(text, at) is ',' | '-' | '.' | '/' and byte_at(text, at + 1) is '0'..='9' {
+    return end_of_digits(text, at + 1)
+  }
+
+  group = end_of_spaces(text, at)
+  if end_of_digits(text, group) == group + 3 { group + 3 } else { none }
+}
+
+// A word that's no phrase.
+pub spec fn word_of(text: [u8], start: Int, end: Int) -> Seen {
+  if end == start + 1 and byte_at(text, start) is 'L' | 'R' | 'D' and byte_at(text, end) == '.' {
+    return Seen { role: :initials, start, end: end + 1 }
+  }
+
+  role: Role = if byte_at(text, end) == '\'' or curly_apostrophe_at(text, end) {
+    :ordinary
+  } else if ends_in(text, start, end, "cies") or ends_in(text, start, end, "agies") {
+    :latin
+  } else if end == start + 1 or every at in start..end { byte_at(text, at) is 'A'..='Z' } {
+    :initials
+  } else {
+    :ordinary
+  }
+
+  Seen { role, start, end }
+}
+
+pub spec fn ends_in(text: [u8], start: Int, end: Int, ending: [u8]) -> Bool {
+  from = end - ending.size
+  start <= from and every k in 0..ending.size { byte_at(text, from + k).lower_ascii() == ending[k] }
+}
+
+pub spec fn mark_of(text: [u8], start: Int) -> Seen {
+  is_long_dash = byte_at(text, start) == 0xe2
+    and byte_at(text, start + 1) == 0x80
+    and byte_at(text, start + 2) is 0x90..=0x94
+  if is_long_dash { return Seen { role: :dash, start, end: start + 3 } }
+  role: Role = match byte_at(text, start) {
+    ',' => :comma
+    '(' => :open_round
+    ')' => :close_round
+    '[' => :open_square
+    '-' => :dash
+    else => :stop
+  }
+
+  Seen { role, start, end: start + 1 }
 }

@@ -2,7 +2,7 @@
 import ./glance { Glancer }
 import ./labels { Rank }
 import ./lexer
-import ./phrases { Pattern, Phrase, Prefixes, slot_count }
+import ./phrases { Pattern, Phrase, Prefixes, same_spelling_same_slot, slot_count }
 import ./search { Opening, case_bit }
 
 // A wording file may give phrases the open roles, which french.wording explains.
@@ -71,6 +71,39 @@ pub type Wording {
   pub readonly keyword_openings: Prefixes = Prefixes(),
   pub readonly name_openings: Prefixes = Prefixes(),   // of other documents' names
   pub readonly inner_openings: Prefixes = Prefixes(),  // of the words that don't start a phrase
+}
+  claim @buckets.size == 256, @slots.size == slot_count
+
+  // The buckets and the slots have the same phrases.
+  claim every byte, bucket in @buckets {
+    is_longest_first(bucket) and every phrase in bucket {
+      phrase.spelling.first() is some(first)
+        and first == byte
+        and phrase.slot < slot_count
+        and @slots[phrase.slot].has(phrase)
+    }
+  }
+
+  claim every slot, listed in @slots {
+    is_longest_first(listed) and every phrase in listed {
+      phrase.slot == slot and phrase.spelling.first() is some(first) and @buckets[first].has(phrase)
+    }
+  }
+
+// No spelling is listed twice, either.
+pub spec fn is_longest_first(phrases: [Phrase]) -> Bool {
+  every later in 0..phrases.size {
+    every earlier in 0..later {
+      phrases[earlier].spelling.size >= phrases[later].spelling.size
+        and phrases[earlier].spelling != phrases[later].spelling
+    }
+  }
+}
+
+pub spec fn Wording.bucket_for(self, byte: u8) -> [Phrase] { @buckets[byte.lower_ascii()] }
+
+pub spec fn Wording.listed_in(self, slot: Int) -> [Phrase] {
+  if 0 <= slot < slot_count { @slots[slot] } else { [] }
 }
 
 pub type ShortSize = u8 where it <= 8
@@ -169,6 +202,8 @@ fn Wording.add(edit self, role_name: Str, phrase: Str) -> Text? {
 }
 
 fn Wording.put(edit self, phrase: Phrase) {
+  require phrase.spelling.size > 0
+
   spelling = phrase.spelling
   if phrase.role is :document { @name_openings.add(spelling) }
   for at in 1..spelling.size {
@@ -177,22 +212,44 @@ fn Wording.put(edit self, phrase: Phrase) {
     }
   }
 
+  prove every known in @buckets[spelling[0]] {
+    if known.spelling == spelling { known.slot == phrase.slot }
+  } by {
+    same_spelling_same_slot(known, phrase)
+  }
+
   @glancer.put(phrase)
   put_in(edit @buckets[bucket_of(phrase.spelling[0])], phrase)
   put_in(edit @slots[phrase.slot], phrase)
 }
 
 fn put_in(edit bucket: List<Phrase>, take phrase: Phrase) {
+  proved require is_longest_first(bucket)
+  claim is_longest_first(bucket), bucket.has(old phrase)
+  claim every known in bucket {
+    known == old phrase or ((old bucket).has(known) and known.spelling != old phrase.spelling)
+  }
+
+  claim every known in old bucket { known.spelling == old phrase.spelling or bucket.has(known) }
+
   bucket.retain(known => known.spelling != phrase.spelling)
   bucket.push(phrase)
   bucket.sort_by(known => -known.spelling.size)
 }
 
 // Returns the phrases that could start with this byte, longest first.
-pub fn Wording.phrases_from(self, byte: u8) -> [Phrase] { @buckets[bucket_of(byte)] }
+pub fn Wording.phrases_from(self, byte: u8) -> [Phrase] {
+  claim result == @bucket_for(byte)
+
+  @buckets[bucket_of(byte)]
+}
 
 // Returns the phrases whose first words have this hash, longest first.
-pub inline fn Wording.phrases_in(self, slot: Size) -> [Phrase] { @slots[slot] }
+pub inline fn Wording.phrases_in(self, slot: Size) -> [Phrase] {
+  claim result == @listed_in(slot)
+
+  @slots[slot]
+}
 
 fn bucket_of(byte: u8) -> u8 { byte.lower_ascii() }
 

@@ -193,3 +193,27 @@ pub proof fn word_in_block(text: [u8], start: Int, block: [u8], size: Int, done:
     }
   }
 }
+
+pub proof fn same_spelling_same_slot(one: Phrase, other: Phrase) {
+  require one.spelling == other.spelling, one.spelling.size > 0
+  claim one.slot == other.slot
+
+  same_word_same_key(one.first_bytes, other.first_bytes, one.word_size)
+}
+
+// A phrase that starts with an apostrophe isn't sought where a curly one stands.
+pub proof fn slot_tells_first_byte(phrase: Phrase, text: [u8], start: Int, head: u64) {
+  require stands_at(text, start, phrase.spelling),
+    phrase.spelling.size > 0,
+    shows(head, text, start)
+  require phrase.slot == slot_of(head, phrase.word_size)
+  claim phrase.spelling[0] == text[start].lower_ascii()
+
+  next_byte(text, start, phrase.spelling, 0, start)
+  prove is_plain_at(phrase.spelling, 0)
+  if reading.curly_apostrophe_at(text, start) {
+    prove phrase.word_size == 0, lane(head, 0) == 0xe2, lane(phrase.first_bytes, 0) == '\''
+    same_word_same_key(head, 0xe2, 0)
+    same_word_same_key(phrase.first_bytes, 0x27, 0)
+  }
+}
