@@ -2,6 +2,7 @@
 // are ever read.
 part proofs/lexer
 
+import ./glance { Glance, glance_is_token }
 import ./labels { Label, Rank }
 import ./search { Method, case_bit, end_of_digits, end_of_spaces, space_size }
 import ./phrases { Phrase, block_size, small_byte }
@@ -39,6 +40,15 @@ pub data Token {
 
 pub spec fn Token.seen(self) -> Seen { Seen { role: @role, start: @start, end: @end, rank: @rank } }
 
+// Whether it's the token that a plain reading gives at `start`, with only spaces before its `next`.
+pub spec fn Lexer.reads(self, token: Token, start: Int) -> Bool {
+  token.seen() == token_of(@text, @wording, start) and @has_fair_next(token)
+}
+
+pub spec fn Lexer.has_fair_next(self, token: Token) -> Bool {
+  token.next <= token.end or end_of_spaces(@text, token.end) == end_of_spaces(@text, token.next)
+}
+
 // A label, and where it stands in the text.
 pub data Written { label: Label, start: Size, end: Size }
 
@@ -54,27 +64,47 @@ pub fn Lexer.up_to(self, end: Size) -> Lexer {
 }
 
 // Returns the next token, after any spaces and at most one line break.
-pub inline fn Lexer.token_after(self, from: Size) -> Token { @token_at(@gap_end(from)) }
+pub inline fn Lexer.token_after(self, from: Size) -> Token {
+  claim if @is_whole() and from <= @text.size { @reads(result, end_of_gap(@text, from)) }
+
+  @token_at(@gap_end(from))
+}
 
 // Returns `@token_after(token.end)`. A glance gives up at any space, so if it reads a token at
 // `next`, that's the one.
 pub inline fn Lexer.after(self, token: Token) -> Token {
+  claim if @is_whole() and token.end <= @text.size and @has_fair_next(token) {
+    @reads(result, end_of_gap(@text, token.end))
+  }
+
   @glance_at(max(token.next, token.end)) else @token_after(token.end)
 }
 
 pub inline fn Lexer.token_at(self, start: Size) -> Token {
+  claim if @is_whole() { @reads(result, start) }
+
   @glance_at(start) else @read_token(start)
 }
 
 // Returns bytes for masks to test, if there are so many. Some may be past the text's end.
 pub inline fn Lexer.window_at(self, start: Size, size: Size) -> [u8]? {
+  claim if result is some(window) {
+    window.size == size and (start > @text.size or is_block_at(window, @text, start))
+  }
+
   if start + size <= @maskable.size { @maskable[start..start + size] } else { none }
 }
 
 inline fn Lexer.glance_at(self, start: Size) -> Token? {
-  glance = try @wording.glancer.token_in(try @window_at(start, block_size))
+  claim if @is_whole() and result is some(token) {
+    @reads(token, start) and end_of_gap(@text, start) == start
+  }
+
+  block = try @window_at(start, block_size)
+  glance = try @wording.glancer.token_in(block)
   next = start + glance.next
   if next > @text.size { return none }
+  proof glance_is_right(self, start, block, glance)
   Token { role: glance.role, start, end: start + glance.size, rank: glance.rank, next }
 }
 

@@ -44,7 +44,7 @@ pub inline fn Phrase.sequel_start(self) -> Size {
 
 inline fn skip_space(spelling: [u8], at: Size) -> Size { at + Int(spelling.get(at) == ' ') }
 
-spec fn after_word(spelling: [u8], size: Int) -> Int {
+pub spec fn after_word(spelling: [u8], size: Int) -> Int {
   if byte_at(spelling, size) == ' ' { size + 1 } else { size }
 }
 

@@ -1,5 +1,5 @@
 // The words that references are made of, and the role of each.
-import ./glance { Glancer }
+import ./glance { Glancer, is_one_word }
 import ./labels { Rank }
 import ./lexer
 import ./phrases { Pattern, Phrase, Prefixes, same_spelling_same_slot, slot_count }
@@ -88,6 +88,12 @@ pub type Wording {
     is_longest_first(listed) and every phrase in listed {
       phrase.slot == slot and phrase.spelling.first() is some(first) and @buckets[first].has(phrase)
     }
+  }
+
+  // The glancer knows of every phrase, and of no other.
+  claim every slot, listed in @slots {
+    (every phrase in listed { @glancer.knows(phrase) })
+      and (not @glancer.has_word_in(slot) or any phrase in listed { is_one_word(phrase) })
   }
 
 // No spelling is listed twice, either.

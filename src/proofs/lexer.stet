@@ -119,3 +119,18 @@ proof fn spelled_out_or_other(phrase: Phrase, text: [u8], start: Int, block: [u8
     prove spells(text, start, phrase.spelling, size)
   }
 }
+
+proof fn glance_is_right(lexer: Lexer, start: Int, block: [u8], glance: Glance) {
+  require is_block_at(block, lexer.text, start), start + glance.next <= lexer.text.size
+  require lexer.wording.glancer.allows(block, glance)
+  claim if lexer.is_whole() {
+    token_of(lexer.text, lexer.wording, start) == glance.seen_at(start)
+      and end_of_gap(lexer.text, start) == start
+      and end_of_spaces(lexer.text, start + glance.size)
+        == end_of_spaces(lexer.text, start + glance.next)
+  }
+
+  if lexer.is_whole() {
+    glance_is_token(lexer.text, lexer.wording, start, block, glance)
+  }
+}
