@@ -1,4 +1,5 @@
 // Numbers of up to eight digits, which stand side by side in a word.
+import ./reading { lane, shows }
 
 // From the lowest.
 pub spec fn bytes_of(word: u64) -> [u8] {
@@ -39,6 +40,79 @@ inline fn split_fours(high: u64, low: u64) -> u64 {
   pairs = hundreds | ((fours -% (hundreds *% 100)) <<% 16)
   tens = ((pairs *% 103) >> 10) & 0x000f_000f_000f_000f
   tens | ((pairs -% (tens *% 10)) <<% 8)
+}
+
+// Adds up the digits that a word starts with: in pairs, then in fours, and then all together.
+pub inline fn short_value(word: u64, size: Size) -> Int {
+  require 0 < size <= 8
+  claim if every k in 0..size { lane(word, k) is '0'..='9' } {
+    result == value_of_digits(bytes_of(word)[..size], 10)
+  }
+
+  digits = (word & 0x0f0f_0f0f_0f0f_0f0f) <<% (64 - 8 * size)
+  prove if every k in 0..size { lane(word, k) is '0'..='9' } {
+    are_digits(digits)
+      and value_of_digits(bytes_of(word)[..size], 10)
+        == 10_000 * four_at(digits, 0) + four_at(digits, 32)
+  } by {
+    pads_with_zeros(word, size, digits)
+  }
+
+  fours = join_fours(digits)
+  join_halves(fours)
+}
+
+inline fn join_fours(digits: u64) -> u64 {
+  claim if are_digits(digits) {
+    result & 0xffff_ffff == four_at(digits, 0) and result >> 32 == four_at(digits, 32)
+  } by bits
+
+  pairs = ((digits *% (10 * 0x100 + 1)) >> 8) & 0x00ff_00ff_00ff_00ff
+  ((pairs *% (100 * 0x1_0000 + 1)) >> 16) & 0x0000_ffff_0000_ffff
+}
+
+inline fn join_halves(fours: u64) -> Int {
+  claim if fours & 0xffff_ffff < 10_000 and fours >> 32 < 10_000 {
+    result == 10_000 * (fours & 0xffff_ffff) + (fours >> 32)
+  }
+
+  Int((fours *% (10_000 * 0x1_0000_0000 + 1)) >> 32)
+}
+
+// A word that shows a text's digits has the value that they're parsed as.
+pub proof fn shown_digits_parse(word: u64, text: [u8], start: Int, size: Int) {
+  require shows(word, text, start), 0 < size <= 8, start + size <= text.size
+  require every at in start..start + size { text[at] is '0'..='9' }
+  claim every k in 0..size { lane(word, k) is '0'..='9' }
+  claim text[start..start + size].parse_digits(10) == value_of_digits(bytes_of(word)[..size], 10)
+
+  prove every k in 0..8 { bytes_of(word)[k] == lane(word, k) }
+  prove bytes_of(word)[..size] == text[start..start + size]
+
+  value_by_places(bytes_of(word), size)
+}
+
+proof fn pads_with_zeros(word: u64, size: Int, digits: u64) {
+  require 0 < size <= 8, every k in 0..size { lane(word, k) is '0'..='9' }
+  require digits == (word & 0x0f0f_0f0f_0f0f_0f0f) <<% (64 - 8 * size)
+  claim are_digits(digits)
+  claim value_of_digits(bytes_of(word)[..size], 10)
+    == 10_000 * four_at(digits, 0) + four_at(digits, 32)
+
+  prove every k in 0..8 { k >= size or lane(word, k) is '0'..='9' }
+  prove every k in 0..8 {
+    byte_at(digits, 8 * k) == if k < 8 - size { 0 } else { byte_at(word, 8 * (k + size - 8)) - 48 }
+  } by bits
+
+  prove every k in 0..8 {
+    bytes_of(word)[k] == byte_at(word, 8 * k) and lane(word, k) == byte_at(word, 8 * k)
+  }
+
+  value_by_places(bytes_of(word), size)
+  prove value_of_digits(bytes_of(word)[..size], 10)
+      == 10_000 * four_at(digits, 0) + four_at(digits, 32) by {
+    cases size
+  }
 }
 
 spec fn byte_at(word: u64, bit: Int) -> Int {

@@ -2,6 +2,8 @@
 // are ever read.
 part proofs/lexer
 
+import ./digits { short_value, shown_digits_parse }
+import ./list_reading { Prose, SeenLabel }
 import ./glance { Glance, glance_is_token }
 import ./labels { Label, Rank }
 import ./search { Method, case_bit, end_of_digits, end_of_spaces, space_size }
@@ -42,7 +44,9 @@ pub spec fn Token.seen(self) -> Seen { Seen { role: @role, start: @start, end: @
 
 // Whether it's the token that a plain reading gives at `start`, with only spaces before its `next`.
 pub spec fn Lexer.reads(self, token: Token, start: Int) -> Bool {
-  token.seen() == token_of(@text, @wording, start) and @has_fair_next(token)
+  token.seen() == token_of(@text, @wording, start)
+    and @has_fair_next(token)
+    and (token.next == 0 or token.next >= token.end)
 }
 
 pub spec fn Lexer.has_fair_next(self, token: Token) -> Bool {
@@ -51,6 +55,27 @@ pub spec fn Lexer.has_fair_next(self, token: Token) -> Bool {
 
 // A label, and where it stands in the text.
 pub data Written { label: Label, start: Size, end: Size }
+
+pub spec fn Written.seen(self) -> SeenLabel {
+  SeenLabel { key: @label.key(), start: @start, end: @end }
+}
+
+pub spec fn Lexer.prose(self) -> Prose { Prose { text: @text, wording: @wording } }
+
+// Whether a token was read from this text, and the text is whole.
+pub spec fn Lexer.has_read(self, token: Token) -> Bool {
+  @is_whole() and token.start <= @text.size and @reads(token, token.start)
+}
+
+pub spec fn Lexer.is_after(self, token: Token, end: Int) -> Bool {
+  0 <= end <= @text.size and @reads(token, end_of_gap(@text, end))
+}
+
+// Whether this is the label that's expected, or none as expected, with the token after it.
+pub spec fn Lexer.is_label(self, found: (Written, Token)?, expected: SeenLabel?) -> Bool {
+  (written, next) = found else return expected is none
+  expected == written.seen() and @is_after(next, written.end)
+}
 
 // Returns a lexer that sees nothing from `end` on, which can't be inside a character.
 pub fn Lexer.up_to(self, end: Size) -> Lexer {
@@ -220,6 +245,8 @@ inline fn Lexer.punctuation_at(self, start: Size) -> Token {
 
 // Reads the label that starts with this token, whatever may follow it. Also returns the next token.
 pub inline fn Lexer.label_from(self, token: Token) -> (Written, Token)? {
+  claim if @has_read(token) { @is_label(result, @prose().label(token.seen())) }
+
   number = match token.role {
     :number => try @value_of(token)
     :first => 1
@@ -227,6 +254,10 @@ pub inline fn Lexer.label_from(self, token: Token) -> (Written, Token)? {
   }
 
   var end = @ordinal_end(token), rank: Rank = 0
+  prove if @has_read(token) { @has_fair_next(Token { ..token, end }) } by {
+    ordinal_has_no_space(@text, token.end)
+  }
+
   var next = @after(Token { ..token, end })
   if next.role is :suffix { (rank, end, next) = (next.rank, next.end, @after(next)) }
 
@@ -234,26 +265,23 @@ pub inline fn Lexer.label_from(self, token: Token) -> (Written, Token)? {
 }
 
 inline fn Lexer.value_of(self, number: Token) -> Int? {
+  claim if @has_read(number) and number.role is :number {
+    result == @text[number.start..number.end].parse_digits(10)
+  }
+
   size = number.end - number.start
   if 0 < size <= 8 and @window_at(number.start, 8) is some(window) {
+    proof number_has_value(self, number, window)
     return short_value(window.load_le64(0), size)
   }
 
   @text[number.start..number.end].parse_digits(10)
 }
 
-// Adds up the digits that a word starts with: in pairs, then in fours, and then all together.
-pub inline fn short_value(word: u64, size: Size) -> Int {
-  require 0 < size <= 8
-
-  digits = (word & 0x0f0f_0f0f_0f0f_0f0f) <<% (64 - 8 * size)
-  pairs = ((digits *% (10 * 0x100 + 1)) >> 8) & 0x00ff_00ff_00ff_00ff
-  fours = ((pairs *% (100 * 0x1_0000 + 1)) >> 16) & 0x0000_ffff_0000_ffff
-  Int((fours *% (10_000 * 0x1_0000_0000 + 1)) >> 32)
-}
-
 // Returns where the "er" of "1er" ends, or else where the token does.
 pub inline fn Lexer.ordinal_end(self, token: Token) -> Size {
+  claim if @is_whole() { result == @prose().ordinal_end(token.seen()) }
+
   if @text[token.start..token.end] is not ['1'] { return token.end }
   @phrase_end(token.end, "er") else @phrase_end(token.end, "ᵉʳ") else token.end
 }

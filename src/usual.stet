@@ -5,9 +5,10 @@
 // A word is known here by the digit that follows it, since no longer phrase could go on from there.
 // So a wording in which a phrase has a digit has no short keywords, and none of this is used.
 import masks
+import ./digits { short_value }
 import ./glance { may_continue_number }
 import ./labels { Label }
-import ./lexer { Lexer, Token, Written, short_value }
+import ./lexer { Lexer, Token, Written }
 import ./lists { Item, Joint }
 import ./wording { Role }
 

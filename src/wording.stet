@@ -90,11 +90,24 @@ pub type Wording {
     }
   }
 
+  claim every bucket in @buckets {
+    every phrase in bucket { is_fit(phrase) }
+  }
+
   // The glancer knows of every phrase, and of no other.
   claim every slot, listed in @slots {
     (every phrase in listed { @glancer.knows(phrase) })
       and (not @glancer.has_word_in(slot) or any phrase in listed { is_one_word(phrase) })
   }
+
+// What the shortcuts take for granted of the roles that a wording file can't give.
+pub fn is_fit(phrase: Phrase) -> Bool {
+  match phrase.role {
+    :number => false
+    :suffix => phrase.rank > 0
+    else => true
+  }
+}
 
 // No spelling is listed twice, either.
 pub spec fn is_longest_first(phrases: [Phrase]) -> Bool {
@@ -208,7 +221,7 @@ fn Wording.add(edit self, role_name: Str, phrase: Str) -> Text? {
 }
 
 fn Wording.put(edit self, phrase: Phrase) {
-  require phrase.spelling.size > 0
+  require phrase.spelling.size > 0, is_fit(phrase)
 
   spelling = phrase.spelling
   if phrase.role is :document { @name_openings.add(spelling) }

@@ -134,3 +134,31 @@ proof fn glance_is_right(lexer: Lexer, start: Int, block: [u8], glance: Glance) 
     glance_is_token(lexer.text, lexer.wording, start, block, glance)
   }
 }
+
+proof fn number_has_value(lexer: Lexer, number: Token, window: [u8]) {
+  require window.size == 8,
+    number.start > lexer.text.size or is_block_at(window, lexer.text, number.start)
+  require 0 < number.end - number.start <= 8
+
+  spec word = window.load_le64(0)
+  spec size = number.end - number.start
+  claim if lexer.has_read(number) and number.role is :number {
+    (every k in 0..size { reading.lane(word, k) is '0'..='9' })
+      and lexer.text[number.start..number.end].parse_digits(10)
+        == value_of_digits(digits.bytes_of(word)[..size], 10)
+  }
+
+  if lexer.has_read(number) and number.role is :number {
+    prove number.end == end_of_digits(lexer.text, number.start)
+    load_shows(window, lexer.text, number.start, 0)
+    shown_digits_parse(word, lexer.text, number.start, size)
+  }
+}
+
+proof fn ordinal_has_no_space(text: [u8], at: Int) {
+  claim space_size(text, at) == 0
+    or (end_of_phrase(text, at, "er") is none and end_of_phrase(text, at, "ᵉʳ") is none)
+
+  if end_of_phrase(text, at, "er") is not none { start_stands(text, at, "er", 1, 2) }
+  if end_of_phrase(text, at, "ᵉʳ") is not none { start_stands(text, at, "ᵉʳ", 1, 5) }
+}
