@@ -169,6 +169,10 @@ pub fn head_at(text: [u8], start: Size) -> u64 {
   text[start..].load_le64_padded()
 }
 
+pub fn Phrase.is_word(self, spelling: [u8], role: Role) -> Bool {
+  @spelling == spelling and @role == role and @rank == 0
+}
+
 // Rules out nearly all the phrases that don't stand at a place, by one comparison.
 pub inline fn Phrase.may_match(self, head: u64) -> Bool { @head.matches(head) }
 

@@ -1,7 +1,8 @@
 // Finds the references in a stretch of text.
 import ./context { Mentions, Verdict }
 import ./lexer { Lexer, Token }
-import ./lists { Item }
+import ./lists { Item, seen }
+import ./reading
 import ./usual
 
 pub data Reference {
@@ -61,8 +62,7 @@ inline fn reference_at(
   if not lexer.wording.keyword_openings.may_match(lexer.head_at(start)) { return none }
   if lexer.is_letter_before(start) { return none }
   items_from = all_items.size
-  listed = try (usual_list_at(lexer, start, edit all_items)
-    else list_at(lexer, start, items_from, edit all_items))
+  listed = try read_listed(lexer, start, edit all_items)
   Listed { keyword, first_start, end, next, is_marked } = listed
   tail = context.read_tail(lexer, keyword.role, all_items[items_from..], end, next)
 
@@ -98,7 +98,49 @@ inline fn reference_at(
 // A keyword and its numbers. `next` is the token after `end`.
 data Listed { keyword: Token, first_start: Size, end: Size, next: Token, is_marked: Bool = false }
 
+// Whichever way it goes, it finds the keyword and the items that a plain reading does.
+inline fn read_listed(lexer: Lexer, start: Size, edit items: List<Item>) -> Listed? {
+  claim if lexer.is_whole() { is_listed_at(lexer, start, old items, items, result) }
+
+  items_from = items.size
+  usual_list_at(lexer, start, edit items) else list_at(lexer, start, items_from, edit items)
+}
+
+// What's found depends only on the text and the wording.
+spec fn is_listed_at(
+  lexer: Lexer,
+  start: Int,
+  before: [Item],
+  now: [Item],
+  found: Listed?,
+) -> Bool {
+  prose = lexer.prose()
+  keyword = reading.token_of(lexer.text, lexer.wording, start)
+  follower = prose.after(keyword.end)
+  first = if follower.role is :marker { prose.after(follower.end) } else { follower }
+  expected = prose.list(:leading, first, keyword.role is not :singular)
+  is_art = keyword.role is :abbreviation
+    and (appears_at(lexer.text, "d'", start - 2) or appears_at(lexer.text, "d’", start - 4))
+  is_reference = keyword.role.is_keyword()
+    and not is_art
+    and (expected.size > 0 or first.role is :number | :figure)
+
+  listed = found else return not is_reference and now == before
+  is_reference
+    and listed.keyword.seen() == keyword
+    and listed.is_marked == (follower.role is :marker)
+    and listed.first_start == first.start
+    and listed.end == (expected.last()?.end else first.end)
+    and lexer.is_after(listed.next, listed.end)
+    and seen(now) == seen(before) + expected
+}
+
 inline fn usual_list_at(lexer: Lexer, start: Size, edit items: List<Item>) -> Listed? {
+  claim (old items).is_prefix_of(items)
+  claim if lexer.is_whole() and result is not none {
+    is_listed_at(lexer, start, old items, items, result)
+  }
+
   keyword = try usual.keyword_at(lexer, start)
   if ends_sentence(lexer, keyword) { return none }
   next = try usual.read_list(lexer, keyword, edit items)
@@ -107,6 +149,11 @@ inline fn usual_list_at(lexer: Lexer, start: Size, edit items: List<Item>) -> Li
 
 // Its items replace any from `items_from` on.
 fn list_at(lexer: Lexer, start: Size, items_from: Size, edit items: List<Item>) -> Listed? {
+  proved require items_from <= items.size
+  claim if lexer.is_whole() {
+    is_listed_at(lexer, start, (old items)[..items_from], items, result)
+  }
+
   items.truncate(items_from)
   keyword = lexer.token_at(start)
   if not keyword.role.is_keyword() or ends_sentence(lexer, keyword) { return none }

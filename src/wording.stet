@@ -100,11 +100,52 @@ pub type Wording {
       and (not @glancer.has_word_in(slot) or any phrase in listed { is_one_word(phrase) })
   }
 
+  // The short keywords are among the phrases, and there are none unless the rest suit them.
+  claim @short_keywords.size == 0 or suit_usual_lists(@buckets)
+  claim every keyword in @short_keywords { is_keyword_in(@buckets, keyword) }
+
+spec fn is_keyword_in(buckets: [List<Phrase>], keyword: ShortKeyword) -> Bool {
+  any bucket in buckets {
+    any phrase in bucket { keyword.is_for(phrase) }
+  }
+}
+
+pub spec fn ShortKeyword.is_for(self, phrase: Phrase) -> Bool {
+  @role == phrase.role
+    and @role.is_keyword()
+    and phrase.rank == 0
+    and @size == phrase.spelling.size
+    and @pattern == phrase.exact[0]
+}
+
+// No phrase has a digit or starts with a comma, and "et" and "à" are the joints that they should
+// be.
+spec fn suit_usual_lists(buckets: [List<Phrase>]) -> Bool {
+  buckets.size == 256
+    and (every bucket in buckets {
+      every phrase in bucket {
+        every byte in phrase.spelling { byte is not '0'..='9' }
+      }
+    })
+    and buckets[','].size == 0
+    and (any phrase in buckets['e'] { phrase.is_word("et", :also) })
+    and any phrase in buckets[0xc3] { phrase.is_word("à", :through) }
+}
+
+pub spec fn Wording.suits_usual_lists(self) -> Bool { suit_usual_lists(@buckets) }
+
+pub spec fn Wording.all_buckets(self) -> [List<Phrase>] { @buckets }
+
+pub spec fn Wording.has(self, phrase: Phrase) -> Bool {
+  phrase.spelling.first() is some(first) and @buckets[first].has(phrase)
+}
+
 // What the shortcuts take for granted of the roles that a wording file can't give.
 pub fn is_fit(phrase: Phrase) -> Bool {
   match phrase.role {
     :number => false
     :suffix => phrase.rank > 0
+    :singular | :plural | :abbreviation => phrase.rank == 0
     else => true
   }
 }
@@ -173,8 +214,15 @@ pub fn Wording.add_lines(edit self, lines: Str) {
 }
 
 fn Wording.find_short_keywords(self) -> List<ShortKeyword> {
+  claim result.size == 0 or @suits_usual_lists()
+  claim every keyword in result { is_keyword_in(@buckets, keyword) }
+
   all = @buckets.flatten()
   if (all + @divisions).any(phrase => phrase.spelling.any(byte => byte.is_digit())) { return [] }
+  has_joints = @buckets[','].is_empty()
+    and @buckets['e'].any(phrase => phrase.is_word("et", :also))
+    and @buckets[0xc3].any(phrase => phrase.is_word("à", :through))
+  if not has_joints { panic("a wording file can't change the joints") }
   all
     .filter(phrase => {
       phrase.role.is_keyword()
@@ -237,6 +285,7 @@ fn Wording.put(edit self, phrase: Phrase) {
     same_spelling_same_slot(known, phrase)
   }
 
+  @short_keywords.clear()  // `add_lines` finds them again.
   @glancer.put(phrase)
   put_in(edit @buckets[bucket_of(phrase.spelling[0])], phrase)
   put_in(edit @slots[phrase.slot], phrase)
