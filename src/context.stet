@@ -1,8 +1,11 @@
 // Decides from the words around a reference whether it's to the rulebook or to another document,
 // and whether its list was read in full. Where the words could mean either, it says so.
+part proofs/context
+
 import ./lexer { Lexer, Token }
 import ./lists { Item }
 import ./points { Point }
+import ./reading { byte_at, letter_before, token_of }
 import ./sentences { citation_bytes, ends_sentence, follows_name, gap_start }
 import ./wording { Role }
 
@@ -47,6 +50,10 @@ pub inline fn read_tail(
   first: Token,
   reads_points: Bool = true,
 ) -> Tail {
+  claim if lexer.has_read(first) {
+    if walk_tail(lexer, keyword, items, from, first, reads_points) returns tail { result == tail }
+  }
+
   if lexer.method is :masks and usual_verdict(lexer, keyword, items, from, first) is some(verdict) {
     return Tail { verdict }
   }
@@ -63,8 +70,19 @@ inline fn usual_verdict(
   from: Size,
   first: Token,
 ) -> Verdict? {
+  spec settled = settled_at(lexer, from, first.start, true)
+  claim if lexer.has_read(first) and result is some(verdict) {
+    settled is some(how) and verdict == how.verdict(doubt_about_list(keyword, items))
+  }
+
   var token = first
   while token.role is :comma | :also | :otherwise | :determiner | :close_round {
+    invariant if lexer.has_read(first) {
+      lexer.has_read(token)
+        and token.start >= first.start
+        and settled_at(lexer, from, token.start, token.start == first.start) == settled
+    }
+
     if points.may_start_point(lexer, token) { return none }
     token = lexer.after(token)
   }
@@ -93,6 +111,11 @@ simd fn walk_tail(
   first: Token,
   reads_points: Bool,
 ) -> Tail {
+  spec settled = settled_at(lexer, from, first.start, true)
+  claim if lexer.has_read(first) and settled is some(how) {
+    result == Tail { verdict: how.verdict(doubt_about_list(keyword, items)) }
+  }
+
   var walk = Walk {
     takes_many: keyword is not :singular,
     is_list_open: items.last()?.joint == :comma,
@@ -101,6 +124,13 @@ simd fn walk_tail(
 
   var at = from, token = first
   loop {
+    invariant if lexer.has_read(first) and settled is not none {
+      lexer.has_read(token)
+        and walk.is_usual(doubt_about_list(keyword, items))
+        and (walk.passed > 0 or at == from)
+        and settled_at(lexer, from, token.start, walk.passed == 0) == settled
+    }
+
     walk.doubt = walk.doubt else walk.doubt_about(lexer, token, is_attached: token.start == at)
     if reads_points and points.point_at(lexer, token) is some(point) {
       starts_line = lexer.text[at..token.start].has('\n')
@@ -267,6 +297,8 @@ fn Walk.verdict(self) -> Verdict {
 // Looks before the keyword at `start`, for "son article", "ancien article" or "code civil
 // (article". What stands before `from` is in another article or title.
 pub inline fn doubt_before(lexer: Lexer, from: Size, start: Size) -> Doubt? {
+  claim if lexer.is_whole() { result == any_doubt_before(lexer, from, start) }
+
   if lexer.method is :masks and has_usual_determiner(lexer.text, start) { return none }
   any_doubt_before(lexer, from, start)
 }
@@ -277,15 +309,30 @@ const usual_determiners = [" l'", " l’", " L'", " L’", " aux ", " les ", " d
 )
 
 inline fn has_usual_determiner(text: [u8], start: Size) -> Bool {
+  claim if result { follows_elision(text, start) or follows_plural(text, start) }
+
   if start < 8 { return false }
   before = text.load_le64(start - 8)
+  proof reading.load_shows(text, text, 0, start - 8)
   var is_found = false
   for (bytes, unused_bits) in usual_determiners { is_found |= (before ^ bytes) >> unused_bits == 0 }
   is_found
 }
 
 fn any_doubt_before(lexer: Lexer, from: Size, start: Size) -> Doubt? {
+  claim if lexer.is_whole()
+      and (follows_elision(lexer.text, start) or follows_plural(lexer.text, start)) {
+    result is none
+  }
+
   end = gap_start(lexer.text, start)
+  prove if follows_plural(lexer.text, start) {
+    start_of_word(lexer.text, start - 1) == start - 4
+      and token_of(lexer.text, lexer.wording, start - 4).role is not :possessive | :vague
+  } by {
+    plural_casts_no_doubt(lexer.text, lexer.wording, start)
+  }
+
   if is_bare(lexer, end) and follows_name(lexer, from, end, start) { return :unclear_owner }
 
   word = word_start(lexer, end) else return none
@@ -305,6 +352,12 @@ const determiners: List<Text> = [
 
 // `end` is where the spaces before the keyword start.
 fn is_bare(lexer: Lexer, end: Size) -> Bool {
+  claim if follows_elision(lexer.text, end) or follows_plural(lexer.text, end + 1) { not result }
+
+  prove if follows_plural(lexer.text, end + 1) { start_of_word(lexer.text, end) == end - 3 } by {
+    plural_casts_no_doubt(lexer.text, lexer.wording, end + 1)
+  }
+
   before = lexer.text[..end]
   elided = before.strip_suffix("'") else before.strip_suffix("’")
   word_end = elided?.size else end
@@ -317,8 +370,12 @@ fn is_bare(lexer: Lexer, end: Size) -> Bool {
 
 // Returns where the word that ends at `end` starts, if one does.
 fn word_start(lexer: Lexer, end: Size) -> Size? {
+  claim (result else end) == start_of_word(lexer.text, end), result != end
+
   var at = end
   while lexer.is_letter_before(at) {
+    invariant at <= end, start_of_word(lexer.text, at) == start_of_word(lexer.text, end)
+
     at -= if lexer.text[at - 1] < 0x80 { 1 } else { 2 }
   }
 

@@ -268,3 +268,10 @@ pub fn Prefixes.add(edit self, spelling: [u8]) {
 pub inline fn Prefixes.may_match(self, head: u64) -> Bool {
   (@thirds[Int(((head & 31) << 5) | ((head >> 8) & 31))] >> Int((head >> 16) & 31)) & 1 != 0
 }
+
+// Whether a spelling starts with three bytes that have no other forms, and pass the filter.
+pub spec fn Prefixes.lets_through(self, spelling: [u8]) -> Bool {
+  [a, b, c, ..] = spelling else return false
+  [a, b, c].all(byte => byte is not ' ' | '\'')
+    and @may_match(u64(a) | (u64(b) << 8) | (u64(c) << 16))
+}

@@ -1,6 +1,7 @@
 // Reads the name of a point inside an article, such as "sous a)", "point 5)", "ii)" or "(b)".
 import ./lexer { Lexer, Token }
-import ./phrases { Phrase, Prefixes }
+import ./phrases { Prefixes }
+import ./reading { Seen, byte_at, stands_at }
 
 pub data Point {
   end: Size,
@@ -10,12 +11,33 @@ pub data Point {
 
 const leads: List<Text> = ["sous", "sous le", "sous-point", "point", "points", "lettre", "lettres"]
 
-const lead_phrases = leads.map(lead => Phrase(lead, :aside))
 const lead_prefixes = Prefixes(leads)
+
+// Whether a token is neither a lead nor a mark, nor the bracket before one.
+pub spec fn is_no_point(text: [u8], token: Seen) -> Bool {
+  may_be_lettering =
+    token.end - token.start <= 2 or byte_at(text, token.start).lower_ascii() is 'i' | 'v' | 'x'
+  token.role is not :open_round
+    and not (may_be_lettering and token.role is :initials | :ordinary | :unit)
+    and every lead in leads { not stands_at(text, token.start, lead) }
+}
 
 // False only if no point starts with this token.
 pub inline fn may_start_point(lexer: Lexer, token: Token) -> Bool {
+  claim result or is_no_point(lexer.text, token.seen())
+
   head = lexer.head_at(token.start)
+  prove every lead in leads { lead_prefixes.lets_through(lead) }
+  prove if token.start < lexer.text.size { u8.wrap(head) == lexer.text[token.start] } by {
+    prove reading.lane(head, 0) == u8.wrap(head)
+  }
+
+  prove every lead in leads {
+    if stands_at(lexer.text, token.start, lead) { lead_prefixes.may_match(head) }
+  } by {
+    phrases.prefix_matches(lead_prefixes, lead, lexer.text, token.start, head)
+  }
+
   may_be_lettering = token.end - token.start <= 2 or roman_digits.has(u8.wrap(head))
   lead_prefixes.may_match(head)
     | (token.role is :open_round)
@@ -26,15 +48,20 @@ const roman_digits = ascii_set("ivxIVX")
 
 // Returns the point that starts with this token, if one does.
 pub inline fn point_at(lexer: Lexer, token: Token) -> Point? {
+  claim if lexer.has_read(token) { result == any_point_at(lexer, token) }
+  claim if lexer.has_read(token) and is_no_point(lexer.text, token.seen()) { result is none }
+
   if lexer.method is :masks and not may_start_point(lexer, token) { return none }
   any_point_at(lexer, token)
 }
 
 fn any_point_at(lexer: Lexer, token: Token) -> Point? {
+  claim if lexer.has_read(token) and is_no_point(lexer.text, token.seen()) { result is none }
+
   head = lexer.head_at(token.start)
-  for lead in lead_phrases {
-    if not lead.may_match(head) { continue }
-    lead_end = lexer.phrase_end(token.start, lead.spelling) else continue
+  for lead in leads {
+    if lead[0] != u8.wrap(head).lower_ascii() { continue }
+    lead_end = lexer.phrase_end(token.start, lead) else continue
     if mark_at(lexer, lexer.token_after(lead_end), has_lead: true) is some(point) { return point }
   }
 

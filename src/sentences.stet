@@ -9,6 +9,9 @@ pub const citation_bytes = 120
 
 // Returns where the spaces and line breaks before `end` start.
 pub inline fn gap_start(text: [u8], end: Size) -> Size {
+  claim if end <= text.size and text[..end] is [.., '\''] | [.., 0x99] { result == end }
+  claim if end <= text.size and text[..end] is [.., 'a'..='z', ' '] { result == end - 1 }
+
   var at = end
   loop {
     match text[..at] {

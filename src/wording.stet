@@ -146,6 +146,7 @@ pub fn is_fit(phrase: Phrase) -> Bool {
     :number => false
     :suffix => phrase.rank > 0
     :singular | :plural | :abbreviation => phrase.rank == 0
+    :possessive | :vague => phrase.spelling is not ['a', 'u', 'x', ..] | ['l' | 'd', 'e', 's', ..]
     else => true
   }
 }

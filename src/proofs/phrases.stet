@@ -217,3 +217,18 @@ pub proof fn slot_tells_first_byte(phrase: Phrase, text: [u8], start: Int, head:
     same_word_same_key(phrase.first_bytes, 0x27, 0)
   }
 }
+
+pub proof fn prefix_matches(prefixes: Prefixes, spelling: [u8], text: [u8], start: Int, head: u64) {
+  require prefixes.lets_through(spelling),
+    stands_at(text, start, spelling),
+    shows(head, text, start)
+  claim prefixes.may_match(head)
+
+  fixed_bytes_stand(text, start, spelling, 0, 3, start)
+  prove every k in 0..3 { lane(head, k) & 31 == spelling[k] & 31 } by {
+    prove small_at(text, start + k) == spelling[k], lane(head, k) == text[start + k]
+  }
+
+  first = u64(spelling[0]) | (u64(spelling[1]) << 8) | (u64(spelling[2]) << 16)
+  prove head & 0x1f_1f1f == first & 0x1f_1f1f
+}
