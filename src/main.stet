@@ -43,6 +43,16 @@ fn main() -> u8 {
 }
 
 fn run(options: Options) -> u8 {
+  // Nothing is saved but OUT, and only once each input is known to be another file.
+  claim before saving.save(path, _) {
+    path == options.out.path()
+      and check_is_not_output(options.rulebook, options.out) returned _
+      and check_is_not_output(options.moves, options.out) returned _
+      and if options.wording is some(file) { check_is_not_output(file, options.out) returned _ }
+  }
+
+  claim never uses files except [files.read, saving.save, Sink.add]
+
   report = if options.wording is some(file) {
     revise_files(options, read_wording(file, options.out))
   } else {
@@ -109,6 +119,8 @@ fn read_input(file: cli.File, out: cli.File) -> Text {
 // Saving over the rulebook would lose its removed articles, and a second run would move the rest
 // again.
 fn check_is_not_output(file: cli.File, out: cli.File) {
+  claim if succeeds { io.is_same_file(file.path(), out.path()) returned false }
+
   is_output = io.is_same_file(file.path(), out.path()) catch e { fail refusal(e.unquoted()) }
   if is_output {
     fail refusal("{file.path()}: OUT can't be one of the inputs")

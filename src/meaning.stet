@@ -2,9 +2,10 @@
 import ./concordance { Followed, Span }
 import ./labels { Label, spelled }
 import ./lexer { Written }
+import ./list_reading { Prose }
 import ./lists { Item }
 import ./plan { Plan }
-import ./reading { byte_at, letter_at }
+import ./reading { Seen, byte_at, letter_at }
 
 // An item names each old article from its first label to its last.
 pub spec fn names(item: Item, label: Label) -> Bool {
@@ -63,6 +64,16 @@ pub spec fn OldList.is_in_order(self, from: Int) -> Bool {
             item.first.end == item.end
           })))
   }
+}
+
+// That's so of any list that a scan reads.
+pub proof fn read_list_is_in_order(list: OldList, prose: Prose, first: Seen, takes_many: Bool) {
+  require list.text == prose.text, 0 <= first.start <= first.end
+  require lists.seen(list.items) == prose.list(:leading, first, takes_many)
+  claim list.is_in_order(first.start)
+
+  prove list_reading.stand_in_order(lists.seen(list.items), first.start, prose.text.size)
+  prove every index, item in list.items { lists.seen(list.items)[index] == item.seen() }
 }
 
 // Where the item before this one ends, or else where the list starts.

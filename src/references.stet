@@ -185,7 +185,12 @@ inline fn ends_sentence(lexer: Lexer, keyword: Token) -> Bool {
 // References in one phrase depend on each other. In "de l'article 12 à l'article 15" neither stands
 // alone, and in "l'article 12 et l'article 13 du code civil" the first may be the code's too.
 fn share_doubts(edit found: [Reference]) {
+  // It only casts doubt on our own, so no reference becomes ours here.
+  claim every at, was in old found { is_same_or_doubted(was, found[at]) }
+
   for i in reverse 1..found.size {
+    invariant every at, was in old found { is_same_or_doubted(was, found[at]) }
+
     if found[i - 1].next_keyword != found[i].start { continue }
     if found[i - 1].verdict is :doubtful(:spelled_range) and found[i].verdict is :own {
       found[i].verdict = :doubtful(:spelled_range)
@@ -194,4 +199,11 @@ fn share_doubts(edit found: [Reference]) {
       found[i - 1].verdict = :doubtful(:unclear_owner)
     }
   }
+}
+
+spec fn is_same_or_doubted(was: Reference, now: Reference) -> Bool {
+  now == was
+    or (was.verdict is :own
+      and now.verdict is :doubtful(_)
+      and now == Reference { ..was, verdict: now.verdict })
 }

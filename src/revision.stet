@@ -9,7 +9,7 @@ import ./lexer { Lexer }
 import ./outline { Outline, Place }
 import ./plan { Plan, labels_agree }
 import ./references { Found, Reference }
-import ./rewrite { Copier, space_at }
+import ./rewrite { Copier, needs_flag, space_at }
 import ./search { Method }
 import ./sentences { citation_bytes }
 import ./wording { Wording }
@@ -264,6 +264,18 @@ inline fn Writer.write_reference(
   edit counted_to: Size,
   edit part: Part,
 ) {
+  // A reference to another document is left as it is, whatever the plan.
+  claim if reference.verdict is :other {
+    @copier.done == old @copier.done and part.text.held() == (old part).text.held()
+  }
+
+  // One that's in doubt or names a removed article is counted as flagged, and no other is.
+  claim part.tally.flagged
+    == old part.tally.flagged + Int(
+      reference.verdict is not :other
+        and needs_flag(reference, (old @found).items_of(reference), plan)
+    )
+
   if reference.verdict is :other {
     part.tally.others += 1
     return

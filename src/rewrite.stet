@@ -102,8 +102,7 @@ pub inline fn write(
   edit output: Buffer,
 ) -> Flag? {
   spec list = old_list((old copier).text, items)
-  spec is_clear = reference.verdict is not :doubtful(_)
-    and every item in items { item.is_struck or is_resolved(plan, item) }
+  spec is_clear = can_resolve(reference, items, plan)
 
   // Each item of a clear reference names the same articles as before, and its removed ones are
   // struck. Nothing before the list is changed.
@@ -161,9 +160,7 @@ inline fn write_list(
   spec is_in_order = items.size > 0 and list.is_in_order((old copier).done)
   spec lead = (old copier).made(old output, list.start_of(0))
   claim copier.text == old copier.text, (old output).held().is_prefix_of(output.held())
-  claim succeeds
-    == (reference.verdict is not :doubtful(_)
-      and every item in items { item.is_struck or is_resolved(plan, item) })
+  claim succeeds == can_resolve(reference, items, plan)
   claim if fails Flag(problem) { problem is :doubtful(_) | :unknown(_) | :backward(_, _) }
   claim if succeeds and is_in_order {
     has_list(copier.made(output, list.start_of(items.size)), lead, list, plan, items.size)
@@ -447,6 +444,15 @@ spec fn old_list(text: [u8], items: [Item]) -> OldList {
 // Whether `now` is `lead` and then the first `count` items, rewritten.
 spec fn has_list(now: [u8], lead: [u8], list: OldList, plan: Plan, count: Int) -> Bool {
   lead.is_prefix_of(now) and list.becomes(plan, count, now[lead.size..])
+}
+
+spec fn can_resolve(reference: Reference, items: [Item], plan: Plan) -> Bool {
+  reference.verdict is not :doubtful(_)
+    and every item in items { item.is_struck or is_resolved(plan, item) }
+}
+
+pub spec fn needs_flag(reference: Reference, items: [Item], plan: Plan) -> Bool {
+  not can_resolve(reference, items, plan) or flag_for(plan, items) is not none
 }
 
 spec fn flag_for(plan: Plan, items: [Item]) -> Flag? {
