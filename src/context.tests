@@ -190,3 +190,14 @@ test "a name may start 120 bytes back, and that limit doesn't make our own code 
   expect (doubt_after("le {lead}") is not none) == (back <= 120)
   expect doubt_after("le présent {lead}") is none
 }
+
+// A shortcut that always gave up would meet its claims too.
+test "the usual words around a reference are settled at once" {
+  (tail, verdict) = each((".", Verdict.own), (", le cas échéant", :own), (" du code civil", :other))
+  text = "Selon l'article 12{tail}"
+  lexer = Lexer(text, french, :masks)
+  var items = List<Item>()
+  next = lists.read_list(lexer, :singular, lexer.token_at(16), edit items) else panic("it has 12")
+  expect has_usual_determiner(text, 8)
+  expect usual_verdict(lexer, :singular, items, 18, next) == verdict
+}

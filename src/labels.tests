@@ -21,3 +21,18 @@ test "a label reads back as it was written" (number: Size, rank: Rank) {
   label = Label { number, rank }
   expect parse("{label}") == label
 }
+
+// The claims on what's written take their suffixes from the same list as the code.
+test "each suffix is the Latin one for its rank" {
+  units = ["un", "duo", "ter", "quater", "quin", "sex", "sept", "octo", "novo"]
+  first = ["", "bis", "ter", "quater", "quinquies", "sexies", "septies", "octies", "nonies"]
+  expect suffixes.join(" ")
+    == [
+      first.join(" "),
+      "decies",
+      units.map(unit => unit + "decies").join(" "),
+      "vicies",
+      units.map(unit => unit + "vicies").join(" "),
+      "tricies",
+    ].join(" ")
+}

@@ -1,3 +1,4 @@
+import ./buffer { Buffer }
 import ./samples
 
 const french = Wording.french()
@@ -88,4 +89,26 @@ test "every phrase is found by its first word, in either case" {
 test "a number of any length has its value" (number: Size, zeros: u8) {
   text = "{"0".repeat(zeros % 4)}{number}{" ".repeat(20)}"
   expect label_in(text) == "{Label { number }}|{" ".repeat(20)}"
+}
+
+// The proofs of what's written and of what's read meet here.
+test "every label that a revision writes is read back" {
+  (space, method) = (each(" ", "\u{a0}", "\u{202f}"), each(Method.all))
+  for number in [0, 1, 2, 11, 99_999_999, 100_000_000, Int.max_value()] {
+    for rank in 0..labels.suffixes.size {
+      label = Label { number, rank: u8(rank) }
+      var text = Buffer()
+      label.write_bytes(space, edit text)
+      end = text.size
+      text.extend(" et la suite de la phrase.")
+      lexer = Lexer(text.bytes(), french, method)
+      expect lexer.label_from(lexer.token_at(0))?.0 == Written { label, start: 0, end }
+    }
+  }
+}
+
+// A shortcut that always gave up would meet its claims too.
+test "the usual tokens are read at a glance" {
+  text = each("12 et", ", 13", "du code", "alinéa\u{a0}2", "lorsque l'option") + "!".repeat(20)
+  expect Lexer(text, french, :masks).glance_at(0) is not none
 }

@@ -131,3 +131,33 @@ test "they do under a wording of the user's own too" (size: u8) {
   wording = samples.any_wording_for(text)
   expect found_by(:masks, text, wording) == found_by(:plain, text, wording)
 }
+
+// Both scans use these filters, so comparing the scans wouldn't show a keyword that they drop.
+test "no keyword is filtered out, under a wording of the user's own" (count: u8) {
+  text = samples.any_prose(1 + count % 12)
+  trace(text)
+  wording = samples.any_wording_for(text)
+  lexer = Lexer(text, wording, :plain)
+  candidates = Method.plain.candidates(text, 0, text.size, wording.openings)
+  for at in 0..text.size {
+    if lexer.is_letter_before(at) or not lexer.token_at(at).role.is_keyword() { continue }
+    expect candidates.has(at) and wording.keyword_openings.may_match(lexer.head_at(at))
+  }
+}
+
+// The proof of a rewritten reference takes this for granted.
+test "each reference of ours is handed its own items, in order" (size: u8) {
+  text = samples.any_rulebook(1 + size % 4, prose_words: 6)
+  trace(text)
+  found = found_by(:masks, text)
+  for reference in found.references {
+    if reference.verdict is not :own { continue }
+    var done = reference.keyword_end
+    for item in found.items_of(reference) {
+      expect done <= item.start < item.end
+      done = item.end
+    }
+
+    expect done == reference.end and done > reference.keyword_end
+  }
+}

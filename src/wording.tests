@@ -36,3 +36,15 @@ test "a mistake is reported with its line" {
 test "no wording file causes a panic" (role: Role, phrases: Text) {
   expect reason_for("{role.name}: {phrases}").size > 0
 }
+
+test "every kind of gap in a phrase becomes one plain space" {
+  gaps = [" ", "\t", "\r", "\u{c}", "\u{a0}", "\u{202f}", "\u{2009}"]
+  for one in gaps {
+    for other in gaps {
+      gap = one + other
+      expect with_plain_spaces("{gap}tarif{gap}d’État{gap}") == "tarif d’État"
+    }
+
+    expect reason_for("document:{one}tarif{one} d’État{one},{one}pacte") == "accepted"
+  }
+}
