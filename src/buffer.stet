@@ -68,8 +68,6 @@ pub inline fn Buffer.extend_from(edit self, text: [u8], from: Size, to: Size) {
   edit target = @room[@size..@size + size + block]
   var at: Size = 0
   loop {
-    invariant at <= size, every k in 0..at { target[k] == source[k] }
-
     target[at..at + block].copy_from(source[at..at + block])
     at += block
     if at >= size { break }

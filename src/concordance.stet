@@ -95,20 +95,6 @@ pub fn Concordance.new(take cuts: Cuts, order: [Position?]) -> Concordance {
       }
     }
 
-    invariant every done in 0..index {
-      if order[done] is some(segment) {
-        segment < targets.size
-          and targets[segment] is some(target)
-          and target == size_above(cuts.starts, order, done)
-      }
-    }
-
-    invariant every segment, target in targets {
-      if target is not none {
-        any done in 0..index { order[done] is some(listed) and listed == segment }
-      }
-    }
-
     if placed is some(segment) {
       if targets[segment] is not none { panic("an article has only one new position") }
       targets[segment] = Position(next)
@@ -138,7 +124,6 @@ fn runs_in(cuts: Cuts, targets: [Position?]) -> List<Position> {
   claim every segment in 0..targets.size { is_run(cuts, targets, segment, result[segment]) }
 
   var run_ends = List.filled(targets.size, Position(0))
-  proof segments_hold_their_positions(cuts.starts)
   for segment in reverse 0..targets.size {
     // Going backward lets a segment take over the run of the next.
     invariant every later in segment..targets.size { is_run(cuts, targets, later, run_ends[later]) }

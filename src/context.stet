@@ -313,7 +313,6 @@ inline fn has_usual_determiner(text: [u8], start: Size) -> Bool {
 
   if start < 8 { return false }
   before = text.load_le64(start - 8)
-  proof reading.load_shows(text, text, 0, start - 8)
   var is_found = false
   for (bytes, unused_bits) in usual_determiners { is_found |= (before ^ bytes) >> unused_bits == 0 }
   is_found
@@ -353,10 +352,6 @@ const determiners: List<Text> = [
 // `end` is where the spaces before the keyword start.
 fn is_bare(lexer: Lexer, end: Size) -> Bool {
   claim if follows_elision(lexer.text, end) or follows_plural(lexer.text, end + 1) { not result }
-
-  prove if follows_plural(lexer.text, end + 1) { start_of_word(lexer.text, end) == end - 3 } by {
-    plural_casts_no_doubt(lexer.text, lexer.wording, end + 1)
-  }
 
   before = lexer.text[..end]
   elided = before.strip_suffix("'") else before.strip_suffix("’")

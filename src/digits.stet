@@ -86,10 +86,7 @@ pub proof fn shown_digits_parse(word: u64, text: [u8], start: Int, size: Int) {
   claim every k in 0..size { lane(word, k) is '0'..='9' }
   claim text[start..start + size].parse_digits(10) == value_of_digits(bytes_of(word)[..size], 10)
 
-  prove every k in 0..8 { bytes_of(word)[k] == lane(word, k) }
   prove bytes_of(word)[..size] == text[start..start + size]
-
-  value_by_places(bytes_of(word), size)
 }
 
 proof fn pads_with_zeros(word: u64, size: Int, digits: u64) {

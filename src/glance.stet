@@ -9,7 +9,7 @@ import ./reading {
   Seen, byte_at, end_of_gap, end_of_word, has_whole_characters, is_block_at, letter_at, load_shows,
   stands_at, token_of,
 }
-import ./search { end_of_digits, end_of_spaces, space_size }
+import ./search { end_of_spaces, space_size }
 import ./wording { Role, Wording }
 
 // `next` is past some or all of the spaces that follow.
@@ -157,7 +157,6 @@ pub simd fn Glancer.token_in(self, block: [u8]) -> Glance? {
   one: u32 = masks.bitmask_x16(k => block[k] == ' ')
   two: u32 = masks.bitmask_x16(k => (block[k] == 0xc2) & (block[k + 1] == 0xa0))
   solid = ~(one | two | (two << 1))
-  prove every k in 0..18 { has_bit(solid, k) == is_solid(block, k, 16) }
   prove every from in 0..17 { are_usual_spaces(block, from, skip_spaces(solid, from)) } by {
     run_is_spaces(block, solid, 16, from, skip_spaces(solid, from))
   }

@@ -37,8 +37,6 @@ pub fn LabelIndex.new(take labels: Labels) -> LabelIndex {
   spec buckets = labels.all.map(label => (label.number - lowest) >> shift)
   prove every later in 0..count {
     every earlier in 0..later { buckets[earlier] <= buckets[later] }
-  } by {
-    shift_keeps_order(labels.all[earlier].number - lowest, labels.all[later].number - lowest, shift)
   }
 
   for at in reverse 0..count {
@@ -47,9 +45,7 @@ pub fn LabelIndex.new(take labels: Labels) -> LabelIndex {
     firsts[(labels.at(at).number - lowest) >> shift] = Position(at)
   }
 
-  prove every at in 0..count { buckets[at] < firsts.size - 1 }
   for bucket in reverse 1..firsts.size {
-    invariant every empty in 0..bucket - 1 { is_first_in(buckets, 0, empty, firsts[empty]) }
     invariant every done in bucket - 1..firsts.size {
       every at in 0..count { (at < firsts[done]) == (buckets[at] < done) }
     }
@@ -65,11 +61,6 @@ spec fn is_first_in(buckets: [Int], from: Int, bucket: Int, first: Int) -> Bool 
   0 <= from <= first <= buckets.size
     and (first == buckets.size or buckets[first] == bucket)
     and every at in from..first { buckets[at] != bucket }
-}
-
-proof fn shift_keeps_order(low: Int, high: Int, shift: Shift) {
-  require 0 <= low <= high
-  claim low >> shift <= high >> shift
 }
 
 pub inline fn LabelIndex.find(self, label: Label) -> Size? {

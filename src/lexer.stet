@@ -13,7 +13,7 @@ import ./reading {
   has_whole_characters, is_block_at, letter_at, letter_before, load_shows, mark_of, numeral_of,
   shows, stands_at, token_of, word_of,
 }
-import ./spellings { fixed_bytes_stand, spelled_part_stands, spells, start_alike, start_stands }
+import ./spellings { fixed_bytes_stand, spelled_part_stands, start_alike }
 import ./wording { Role, Wording }
 
 pub type Lexer {
@@ -254,9 +254,7 @@ pub inline fn Lexer.label_from(self, token: Token) -> (Written, Token)? {
   }
 
   var end = @ordinal_end(token), rank: Rank = 0
-  prove if @has_read(token) { @has_fair_next(Token { ..token, end }) } by {
-    ordinal_has_no_space(@text, token.end)
-  }
+  prove if @has_read(token) { @has_fair_next(Token { ..token, end }) }
 
   var next = @after(Token { ..token, end })
   if next.role is :suffix { (rank, end, next) = (next.rank, next.end, @after(next)) }
@@ -289,10 +287,6 @@ pub inline fn Lexer.ordinal_end(self, token: Token) -> Size {
 // Returns the eight bytes from `start`, for a filter. Some may be past the text's end.
 pub inline fn Lexer.head_at(self, start: Size) -> u64 {
   claim shows(result, @text, start)
-
-  prove if start + 8 <= @whole.size { shows(@whole.load_le64(start), @text, start) } by {
-    load_shows(@whole, @text, 0, start)
-  }
 
   if start + 8 <= @whole.size { @whole.load_le64(start) } else { phrases.head_at(@whole, start) }
 }
@@ -350,8 +344,6 @@ pub fn Lexer.phrase_end(self, start: Size, spelling: [u8]) -> Size? {
 
     prove if end_of_phrase(@text, start, spelling) is not none {
       end_of_part(@text, start, spelling, index + 1) is not none
-    } by {
-      start_stands(@text, start, spelling, index + 1, spelling.size)
     }
 
     if at == @text.size { return none }

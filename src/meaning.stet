@@ -71,9 +71,6 @@ pub proof fn read_list_is_in_order(list: OldList, prose: Prose, first: Seen, tak
   require list.text == prose.text, 0 <= first.start <= first.end
   require lists.seen(list.items) == prose.list(:leading, first, takes_many)
   claim list.is_in_order(first.start)
-
-  prove list_reading.stand_in_order(lists.seen(list.items), first.start, prose.text.size)
-  prove every index, item in list.items { lists.seen(list.items)[index] == item.seen() }
 }
 
 // Where the item before this one ends, or else where the list starts.

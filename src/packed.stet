@@ -44,7 +44,6 @@ pub inline fn Labels.at(self, position: Size) -> Label {
 
   low = @lows[position]
   high = if @highs.is_empty() { 0 } else { @highs[position] }
-  proof unpacks(@all[position])
   label_of(low, high)
 }
 
@@ -55,10 +54,6 @@ inline fn label_of(low: u32, high: Int) -> Label {
     number: (high << low_number_bits) | Int(low >> rank_bits),
     rank: u8(low & ((1 << rank_bits) - 1)),
   }
-}
-
-proof fn unpacks(label: Label) {
-  claim label_of(low_of(label), label.number >> low_number_bits) == label
 }
 
 spec fn high_at(highs: [Int], position: Int) -> Int { highs.get(position) else 0 }

@@ -126,10 +126,7 @@ fn spelling_of(text: Str) -> List<u8> {
   straight = text.replace("’", "'")
   spelling = List.filled_by(straight.size, at => small_byte(straight, at))
   proof reading.utf8_has_whole_characters(straight, 0)
-  prove has_whole_characters(spelling)
   for at in 0..spelling.size {
-    invariant every done in 0..at { is_plain_at(spelling, done) }
-
     if not is_plain(spelling, at) { panic("a phrase's spaces were made plain") }
   }
 
@@ -205,7 +202,6 @@ pub inline fn word_size(block: [u8]) -> Size {
   })
 
   letters = ascii | accented | (accented << 1)
-  prove every k in 0..16 { has_bit(letters, k) == is_in_letter(block, k) }
   min(masks.first_set_bit(~letters), 16)
 }
 

@@ -100,7 +100,6 @@ pub proof fn no_position_is_empty(plan: Plan, position: Int) {
       placed is :inserted(label) and label.key() == plan.new_key(position)
     }
 
-  segments_hold_their_positions(plan.concordance.cuts.starts)
   segments_hold_their_positions(plan.new_cuts.starts)
   index = segment_at(plan.new_cuts.starts, position)
   if plan.order[index] is :segment(segment) {
@@ -309,26 +308,18 @@ fn merge(old_labels: Labels, runs: [Run], insertions: [Entry]) -> Merged {
 
   var arrivals = entries_of(old_labels, runs, [:moves]) + insertions
   arrivals.sort_by(entry => entry.label)
-  prove every entry in arrivals { entry.to_part().fits(old_labels.all, runs) }
   prove every run in runs {
     if run.change.fate is :moves {
       every at in run.first..run.end { any_entry_is(arrivals, at) }
     }
   }
 
-  prove every label: Label {
-    any_entry_inserts(arrivals, label) == any_entry_inserts(insertions, label)
-  }
-
   var merged = Merged { was: proof_only(old_labels.all), runs: proof_only(runs) }, next = 0
   for index, run in runs {
-    invariant merged.is_of(old_labels.all, runs), merged.has_arrivals(arrivals, next)
     invariant every done in 0..index { merged.has_staying(runs[done], runs[done].end) }
 
     var at: Size = run.first
     while run.change.fate is :stays and at < run.end {
-      invariant merged.is_of(old_labels.all, runs), merged.has_arrivals(arrivals, next)
-      invariant every done in 0..index { merged.has_staying(runs[done], runs[done].end) }
       invariant run.first <= at, merged.has_staying(run, at)
 
       first = run.change.relabel(old_labels.at(at))
@@ -396,12 +387,6 @@ fn Merged.add(edit self, first: Label, part: Part) {
     any_part_inserts(@parts, label) == (any_part_inserts(old @parts, label) or part.inserts(label))
   }
 
-  prove every one in @parts { one.first_key(@was, @runs) <= one.last.key() } by {
-    if one.source is some(source) {
-      run_rises(@was, @runs[source.run], source.at, source.at + one.count - 1)
-    }
-  }
-
   edit above = @parts.last() else return @parts.push(part)
   if first <= above.last { @is_rising = false }
   if above.source is some(source)
@@ -456,14 +441,9 @@ fn runs_of(old_index: LabelIndex, all_moves: [Move]) -> (List<Run>, List<Entry>)
   count = Position(old_index.labels.size())
   var named = Named { is_taken: List.filled(count, u8(0)) }, insertions = List<Entry>()
   for index, move in all_moves {
-    invariant named.is_taken.size == count, every entry in insertions { entry.source is none }
     invariant every run in named.runs { run.is_as_asked(all_moves[..index], old_index.labels.all) }
     invariant every at, was in old_index.labels.all {
       (named.is_taken[at] == 1) == any_names(all_moves[..index], was)
-    }
-
-    invariant every label: Label {
-      any_entry_inserts(insertions, label) == any_inserts(all_moves[..index], label)
     }
 
     match move.action {
@@ -491,7 +471,6 @@ fn with_gaps_filled(take named: List<Run>, count: Position) -> List<Run> {
       every later in index..named.size { done <= named[later].first }
 
     invariant every earlier in 0..index { named[earlier].end <= done }
-    invariant every added in runs { named.has(added) or added.is_gap_in(named) }
 
     if done < run.first {
       runs.push(Run { first: done, end: run.first, change: untouched })
@@ -547,8 +526,6 @@ fn Named.add(edit self, old_index: LabelIndex, block: Block, to: Label, fate: Fa
     }
   }
 
-  prove every at, was in old_index.labels.all { block.has(was) == (first <= at <= last) }
-  prove first <= last, every at in first..last + 1 { not any_run_holds(@runs, at) }
   prove every earlier in @runs { earlier.end <= first or last < earlier.first } by {
     prove not (earlier.holds(max(first, earlier.first)) and max(first, earlier.first) <= last)
   }

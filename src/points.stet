@@ -27,10 +27,6 @@ pub inline fn may_start_point(lexer: Lexer, token: Token) -> Bool {
   claim result or is_no_point(lexer.text, token.seen())
 
   head = lexer.head_at(token.start)
-  prove every lead in leads { lead_prefixes.lets_through(lead) }
-  prove if token.start < lexer.text.size { u8.wrap(head) == lexer.text[token.start] } by {
-    prove reading.lane(head, 0) == u8.wrap(head)
-  }
 
   prove every lead in leads {
     if stands_at(lexer.text, token.start, lead) { lead_prefixes.may_match(head) }

@@ -27,8 +27,6 @@ pub spec fn is_block_at(block: [u8], text: [u8], start: Int) -> Bool {
 pub proof fn load_shows(block: [u8], text: [u8], start: Int, at: Int) {
   require is_block_at(block, text, start), 0 <= at, at + 8 <= block.size
   claim shows(block.load_le64(at), text, start + at)
-
-  prove every k in 0..8 { lane(block.load_le64(at), k) == block[at + k] }
 }
 
 // Whether no character is cut short. That's so of UTF-8, even if it starts inside a character.

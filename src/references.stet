@@ -189,8 +189,6 @@ fn share_doubts(edit found: [Reference]) {
   claim every at, was in old found { is_same_or_doubted(was, found[at]) }
 
   for i in reverse 1..found.size {
-    invariant every at, was in old found { is_same_or_doubted(was, found[at]) }
-
     if found[i - 1].next_keyword != found[i].start { continue }
     if found[i - 1].verdict is :doubtful(:spelled_range) and found[i].verdict is :own {
       found[i].verdict = :doubtful(:spelled_range)

@@ -171,9 +171,6 @@ inline fn write_list(
   if reference.verdict is :doubtful(doubt) { fail Flag.doubtful(doubt) }
   var flag: Flag? = none
   for index, item in items {
-    invariant copier.text == list.text, (old output).held().is_prefix_of(output.held())
-    invariant every done in items[..index] { done.is_struck or is_resolved(plan, done) }
-    invariant flag == flag_for(plan, items[..index])
     invariant if is_in_order {
       copier.done <= list.start_of(index)
         and has_list(copier.made(output, list.start_of(index)), lead, list, plan, index)
@@ -187,7 +184,6 @@ inline fn write_list(
     }
 
     spec now = copier.made(output, item.end)
-    prove if is_in_order { has_item(now, before, list, plan, index) }
     prove if is_in_order { has_list(now, lead, list, plan, index + 1) } by {
       list_goes_on(now, before, lead, list, plan, index)
     }

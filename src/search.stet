@@ -278,8 +278,6 @@ fn masked_spaces_end(text: [u8], from: Size) -> Size {
 
   var at = from
   while at + 18 <= text.size {
-    invariant end_of_spaces(text, at) == end_of_spaces(text, from)
-
     length = masks.first_set_bit(~space_mask(text, at))
     proof run_is_whole_spaces(text, at, 0, length)
     if length < 16 { return at + length }

@@ -85,14 +85,8 @@ pub proof fn next_byte(text: [u8], start: Int, spelling: [u8], index: Int, at: I
   claim letter_at(spelling, index) == letter_at(text, at)
 
   start_stands(text, start, spelling, index + 1, spelling.size)
-  prove is_plain_at(spelling, index)
   width = if spelling[index] >= 0xe0 { 3 } else if spelling[index] >= 0xc0 { 2 } else { 0 }
   fixed_bytes_stand(text, start, spelling, index, index + width, at)
-  if width > 0 {
-    prove small_at(text, at) == spelling[index], small_at(text, at + 1) == spelling[index + 1]
-  }
-
-  if width > 2 { prove small_at(text, at + 2) == spelling[index + 2] }
 }
 
 // Of two phrases that stand at one place, one starts with the other.
@@ -105,7 +99,6 @@ pub proof fn start_alike(text: [u8], start: Int, one: [u8], other: [u8], count: 
 
   if count > 0 {
     start_alike(text, start, one, other, count - 1)
-    start_stands(text, start, one, count - 1, one.size)
     at = end_of_part(text, start, one, count - 1) else 0
     next_byte(text, start, one, count - 1, at)
     next_byte(text, start, other, count - 1, at)
@@ -137,13 +130,6 @@ proof fn word_goes_on(text: [u8], start: Int, spelling: [u8], index: Int) {
     if letter_at(spelling, index) {
       word_goes_on(text, start, spelling, index + if spelling[index] < 0x80 { 1 } else { 2 })
     }
-  } else {
-    prove small_at(text, start + index - 1) == spelling[index - 1]
-    if index > 1 {
-      prove small_at(text, start + index - 2) == spelling[index - 2]
-    }
-
-    prove letter_before(text, start + index)
   }
 }
 
@@ -155,22 +141,5 @@ pub proof fn spelled_part_stands(text: [u8], start: Int, spelling: [u8], count: 
   claim end_of_part(text, start, spelling, count) == start + count
   decreases count
 
-  if count > 0 {
-    spelled_part_stands(text, start, spelling, count - 1)
-    prove small_at(text, start + count - 1) == spelling[count - 1]
-    if spelling[count - 1] == ' ' {
-      prove is_plain_at(spelling, count - 1), is_plain_at(spelling, count)
-      prove small_at(text, start + count) == spelling[count]
-      if spelling[count] >= 0xc0 {
-        prove small_at(text, start + count + 1) == spelling[count + 1]
-      }
-
-      if spelling[count] >= 0xe0 {
-        prove small_at(text, start + count + 2) == spelling[count + 2]
-      }
-
-      prove space_size(text, start + count) == 0
-      prove end_of_gap(text, start + count - 1) == start + count
-    }
-  }
+  if count > 0 { spelled_part_stands(text, start, spelling, count - 1) }
 }

@@ -184,6 +184,5 @@ inline fn joint_in(window: [u8], spans: Spans, at: Size) -> (Role, Size, Size)? 
   end = at + 2 - Int(is_comma)
   after = spans.spaces_end(end)
   if not ((is_comma | (pair == et) | (pair == a_grave)) & spans.is_digit(after)) { return none }
-  proof run_is_spaces(window, spans.solid, 32, end, after)
   (if is_comma { :comma } else if pair == et { :also } else { :through }, end, after)
 }

@@ -74,11 +74,6 @@ proof fn only_rest_matters(text: [u8], start: Int) {
     or (0 < start and is_usual_up_to(text, start + 1) and not is_continuation_byte(text, start))
   claim is_utf8(text) == is_utf8(text[start..])
 
-  if start > 0 {
-    prove is_usual(text, start)
-    prove is_utf8(text[..start])
-    prove text == text[..start] + text[start..]
-    if is_utf8(text) { utf8_part(text, start, text.size) }
-    if is_utf8(text[start..]) { utf8_join(text[..start], text[start..]) }
-  }
+  // Nothing is due at `start`, so the last character before it is complete.
+  prove is_utf8(text[..start])
 }

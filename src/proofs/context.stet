@@ -70,10 +70,7 @@ proof fn plural_casts_no_doubt(text: [u8], words: wording.Wording, start: Int) {
   claim start_of_word(text, start - 1) == start - 4,
     token_of(text, words, start - 4).role is not :possessive | :vague
 
-  prove start_of_word(text, start - 1) == start - 4 by { unfold start_of_word(text, start - 1) 4 }
-  prove reading.end_of_word(text, start - 4) == start - 1 by {
-    unfold reading.end_of_word(text, start - 4) 4
-  }
+  prove reading.end_of_word(text, start - 4) == start - 1
 
   prove every phrase in words.bucket_for(text[start - 4]) {
     if reading.stands_at(text, start - 4, phrase.spelling) {

@@ -62,14 +62,6 @@ pub proof fn lone_number_is_token(
   claim end_of_spaces(text, start + size) == start + next
 
   usual_spaces_are_spaces(text, start, block, size, next)
-  prove every at in start..start + size { text[at] is '0'..='9' } by {
-    prove block[at - start] == text[at]
-  }
-
-  prove byte_at(text, start + size) is not '0'..='9'
-  prove end_of_digits(text, start) == start + size
-  prove space_size(text, start + next) == 0, byte_at(text, start + next) is not '0'..='9'
-  prove reading.end_of_group(text, start + size) is none
 }
 
 pub spec fn no_break_space_at(block: [u8], k: Int) -> Bool {
@@ -96,8 +88,6 @@ pub proof fn run_is_spaces(block: [u8], solid: u64, width: Int, from: Int, to: I
     every k in 0..width + 2 { has_bit(solid, k) == is_solid(block, k, width) }
   require (every k in from..to { not has_bit(solid, k) }), to == width + 1 or has_bit(solid, to)
   claim are_usual_spaces(block, from, to)
-
-  if from < to { prove not has_bit(solid, to - 1), is_solid(block, to, width) }
 }
 
 pub proof fn usual_spaces_are_spaces(text: [u8], start: Int, block: [u8], from: Int, to: Int) {
@@ -108,9 +98,6 @@ pub proof fn usual_spaces_are_spaces(text: [u8], start: Int, block: [u8], from: 
 
   if from < to {
     width = if block[from] == ' ' { 1 } else { 2 }
-    prove block[from] == text[start + from],
-      block[from + width - 1] == text[start + from + width - 1]
-    prove space_size(text, start + from) == width
     usual_spaces_are_spaces(text, start, block, from + width, to)
   }
 }
@@ -218,7 +205,6 @@ proof fn longer_phrase_is_noted(
   spellings.next_byte(text, start, phrase.spelling, phrase.sequel_start(), at)
   prove block[next] == text[start + next]
   if not may_start_gap(block[next]) {
-    prove space_size(text, start + next) == 0, at == start + next
     prove follower_bit(reading.small_at(text, at)) == follower_bit(text[at])
   }
 }

@@ -7,7 +7,6 @@ proof fn spaces_are_cut_whole(text: [u8], whole: [u8], from: Int) {
   decreases text.size - from
 
   if from < text.size {
-    prove space_size(whole, from) == space_size(text, from)
     if space_size(text, from) > 0 {
       spaces_are_cut_whole(text, whole, from + space_size(text, from))
     }
@@ -108,7 +107,6 @@ proof fn spelled_out_or_other(phrase: Phrase, text: [u8], start: Int, block: [u8
   claim if stands_at(text, start, phrase.spelling) { is_spelled_out or phrase.has_other_forms }
 
   load_shows(block, text, start, 0)
-  load_shows(block, text, start, 8)
   if size <= 16 and start + size <= text.size {
     phrases.exact_matches(phrase, text, start, block.load_le64(0), block.load_le64(8))
     if is_spelled_out { spelled_part_stands(text, start, phrase.spelling, size) }
@@ -116,7 +114,6 @@ proof fn spelled_out_or_other(phrase: Phrase, text: [u8], start: Int, block: [u8
 
   if stands_at(text, start, phrase.spelling) and not phrase.has_other_forms {
     fixed_bytes_stand(text, start, phrase.spelling, 0, size, start)
-    prove spells(text, start, phrase.spelling, size)
   }
 }
 
@@ -153,12 +150,4 @@ proof fn number_has_value(lexer: Lexer, number: Token, window: [u8]) {
     load_shows(window, lexer.text, number.start, 0)
     shown_digits_parse(word, lexer.text, number.start, size)
   }
-}
-
-proof fn ordinal_has_no_space(text: [u8], at: Int) {
-  claim space_size(text, at) == 0
-    or (end_of_phrase(text, at, "er") is none and end_of_phrase(text, at, "ᵉʳ") is none)
-
-  if end_of_phrase(text, at, "er") is not none { start_stands(text, at, "er", 1, 2) }
-  if end_of_phrase(text, at, "ᵉʳ") is not none { start_stands(text, at, "ᵉʳ", 1, 5) }
 }

@@ -53,7 +53,6 @@ proof fn admitted(
     if is_fixed(spelling, from, from + k + 1) {
       fixed_bytes_stand(text, start, spelling, from, from + k + 1, at)
       small_keeps_other_bits(text, at + k)
-      prove small_at(text, at + k) == spelling[from + k], lane(head, k) == text[at + k]
     }
   }
 }
@@ -76,7 +75,6 @@ pub proof fn sequel_stands(phrase: Phrase, text: [u8], start: Int) {
 
   first_word_stands(text, start, phrase.spelling)
   next_byte(text, start, phrase.spelling, phrase.word_size, start + phrase.word_size)
-  prove is_plain_at(phrase.spelling, phrase.word_size)
 }
 
 pub proof fn sequel_matches(phrase: Phrase, text: [u8], start: Int, head: u64) {
@@ -140,8 +138,6 @@ proof fn agrees_if_small(text: [u8], start: Int, spelling: [u8], k: Int) {
       or small_at(text, start + k - 1) == spelling[k - 1] {
     agrees(text, start, spelling, k) == (small_at(text, start + k) == spelling[k])
   }
-
-  prove small_at(spelling, k) == spelling[k]
 }
 
 // A phrase is in the slot of the word that the text has where it stands.
@@ -158,7 +154,6 @@ pub proof fn slot_matches(phrase: Phrase, text: [u8], start: Int, head: u64) {
     lane(head, k) | case_bit == lane(phrase.first_bytes, k) | case_bit
   } by {
     small_keeps_other_bits(text, start + k)
-    prove small_at(text, start + k) == phrase.spelling[k]
   }
 
   same_word_same_key(head, phrase.first_bytes, phrase.word_size)
@@ -182,13 +177,8 @@ pub proof fn word_in_block(text: [u8], start: Int, block: [u8], size: Int, done:
   decreases 16 - done
 
   if done < 16 and start + done < text.size {
-    prove block[done] == text[start + done]
-    if block[done] >= 0xc0 { prove block[done + 1] == text[start + done + 1] }
-    prove letter_at(block, done) == letter_at(text, start + done)
-    prove is_in_letter(block, done) == letter_at(block, done)
     if letter_at(block, done) {
       next = done + if block[done] < 0x80 { 1 } else { 2 }
-      prove is_in_letter(block, next - 1)
       if next <= 16 { word_in_block(text, start, block, size, next) }
     }
   }
@@ -210,7 +200,6 @@ pub proof fn slot_tells_first_byte(phrase: Phrase, text: [u8], start: Int, head:
   claim phrase.spelling[0] == text[start].lower_ascii()
 
   next_byte(text, start, phrase.spelling, 0, start)
-  prove is_plain_at(phrase.spelling, 0)
   if reading.curly_apostrophe_at(text, start) {
     prove phrase.word_size == 0, lane(head, 0) == 0xe2, lane(phrase.first_bytes, 0) == '\''
     same_word_same_key(head, 0xe2, 0)
@@ -225,10 +214,5 @@ pub proof fn prefix_matches(prefixes: Prefixes, spelling: [u8], text: [u8], star
   claim prefixes.may_match(head)
 
   fixed_bytes_stand(text, start, spelling, 0, 3, start)
-  prove every k in 0..3 { lane(head, k) & 31 == spelling[k] & 31 } by {
-    prove small_at(text, start + k) == spelling[k], lane(head, k) == text[start + k]
-  }
-
-  first = u64(spelling[0]) | (u64(spelling[1]) << 8) | (u64(spelling[2]) << 16)
-  prove head & 0x1f_1f1f == first & 0x1f_1f1f
+  prove every k in 0..3 { lane(head, k) & 31 == spelling[k] & 31 }
 }

@@ -31,11 +31,6 @@ spec fn key_under(change: Change, was: [Label], at: Int) -> Int {
   if 0 <= at < was.size { change.key_for(was[at]) } else { 0 }
 }
 
-proof fn run_rises(was: [Label], run: Run, low: Int, high: Int) {
-  require are_rising(was), run.fits(was.size), run.first <= low <= high < run.end
-  claim key_under(run.change, was, low) <= key_under(run.change, was, high)
-}
-
 spec fn Entry.to_part(self) -> Part { Part { source: @source, count: 1, last: @label } }
 
 spec fn Part.holds(self, at: Int) -> Bool {
@@ -86,21 +81,6 @@ spec fn is_merge(parts: [Part], was: [Label], runs: [Run]) -> Bool {
     }
 }
 
-// An article that was in two parts would have the same label twice.
-proof fn parts_are_disjoint(parts: [Part], was: [Label], runs: [Run], i: Int, j: Int, at: Int) {
-  require is_merge(parts, was, runs), 0 <= i < parts.size, 0 <= j < parts.size
-  require parts[i].holds(at), parts[j].holds(at)
-  claim i == j
-
-  if parts[i].source is some(one) and parts[j].source is some(other) {
-    prove one.run == other.run
-    run_rises(was, runs[one.run], one.at, at)
-    run_rises(was, runs[one.run], other.at, at)
-    run_rises(was, runs[one.run], at, one.at + parts[i].count - 1)
-    run_rises(was, runs[one.run], at, other.at + parts[j].count - 1)
-  }
-}
-
 // Whether a part or a removed run starts here.
 spec fn is_start(parts: [Part], runs: [Run], at: Int) -> Bool {
   (any one in parts { one.source is some(source) and source.at == at })
@@ -138,30 +118,13 @@ proof fn part_is_segment(
 
   end = source.at + parts[index].count
   prove is_start(parts, runs, source.at)
-  prove every at in source.at + 1..end { not is_start(parts, runs, at) } by {
-    prove every other in 0..parts.size {
-      if parts[other].holds(at) { other == index }
-    } by {
-      parts_are_disjoint(parts, was, runs, index, other, at)
-    }
-  }
+
+  // An article that was in two parts would have the same label twice, and the labels rise.
+  prove every at in source.at + 1..end { not is_start(parts, runs, at) }
 
   prove if end < was.size { is_start(parts, runs, end) } by {
     prove every other in 0..parts.size {
-      if parts[other].holds(end - 1) { other == index }
-    } by {
-      parts_are_disjoint(parts, was, runs, index, other, end - 1)
-    }
-
-    prove any_run_holds(runs, end), runs[source.run].holds(end - 1)
-    prove every other in 0..runs.size {
-      if runs[other].holds(end) and runs[other].change.fate is :removed { runs[other].first == end }
-    }
-
-    prove every other in 0..parts.size {
       if parts[other].holds(end) { parts[other].source is some(next) and next.at == end }
-    } by {
-      prove not parts[other].holds(end - 1)
     }
   }
 }
@@ -209,16 +172,6 @@ proof fn change_is_kept(
   claim runs[index].has_change(changes[segment_at(starts, at)])
 
   segments_hold_their_positions(starts)
-  segment = segment_at(starts, at)
-  prove every i in 0..parts.size {
-    if parts[i].holds(at) {
-      changes[segment] == runs[index].change and runs[index].change.fate is not :removed
-    }
-  } by {
-    prove parts[i].source is some(source) and source.run == index
-  }
-
-  prove if lists(order, segment) { any_part_holds(parts, at) }
 }
 
 // The keys of the first and the last label at a place in the order.

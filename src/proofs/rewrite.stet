@@ -107,7 +107,6 @@ proof fn one_span_has_two_ends(plan: Plan, item: Item, range: Span, parts: Follo
   require parts.removed.size == 0, parts.kept.size == 1
   claim item.is_range(), parts.kept[0].first < parts.kept[0].last
 
-  labels_agree(plan, range.first)
   if range.first < range.last {
     no_position_is_shared(plan.concordance, range.first, range.last)
   }
@@ -140,9 +139,6 @@ proof fn item_is_rewritten(before: [u8], list: OldList, plan: Plan, index: Int, 
   require 0 <= index < list.items.size, not list.items[index].is_struck
   require name_the_same(plan, list.items[index], parts)
   claim has_item(before + list.words_for(plan, index, parts), before, list, plan, index)
-
-  words = list.words_for(plan, index, parts)
-  prove (before + words)[before.size..] == words
 }
 
 proof fn list_goes_on(now: [u8], before: [u8], lead: [u8], list: OldList, plan: Plan, index: Int) {
@@ -150,9 +146,6 @@ proof fn list_goes_on(now: [u8], before: [u8], lead: [u8], list: OldList, plan: 
     has_list(before, lead, list, plan, index),
     has_item(now, before, list, plan, index)
   claim has_list(now, lead, list, plan, index + 1)
-
-  (words, split) = (now[lead.size..], before.size - lead.size)
-  prove words[..split] == before[lead.size..], words[split..] == now[before.size..]
 }
 
 proof fn kept_count(plan: Plan, spans: [Span], space: [u8]) {

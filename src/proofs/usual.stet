@@ -21,7 +21,6 @@ proof fn spaces_lead_to_digits(text: [u8], start: Int, window: [u8], end: Int, d
     end_of_gap(text, start + end) == start + digits
 
   usual_spaces_are_spaces(text, start, window, end, digits)
-  prove text[start + digits] == window[digits], space_size(text, start + digits) == 0
 }
 
 // A phrase that digits follow is the token, since a longer one would have to have a digit.
@@ -37,9 +36,6 @@ proof fn digits_end_phrase(phrase: Phrase, text: [u8], words: Wording, start: In
   claim token_of(text, words, start) == Seen { role: phrase.role, start, end, rank: phrase.rank }
 
   spelled_part_stands(text, start, phrase.spelling, phrase.spelling.size)
-  prove not reading.letter_at(text, end), stands_at(text, start, phrase.spelling)
-  prove reading.small_at(text, start) == phrase.spelling[0],
-    text[start].lower_ascii() == phrase.spelling[0]
   prove every other in words.bucket_for(text[start]) {
     if stands_at(text, start, other.spelling) { other.spelling.size <= phrase.spelling.size }
   } by {
@@ -62,11 +58,7 @@ proof fn longer_has_digit(text: [u8], start: Int, short: [u8], long: [u8], digit
 
   start_alike(text, start, short, long, short.size)
   next_byte(text, start, long, short.size, start + short.size)
-  prove end_of_gap(text, start + short.size) == digits, end_of_gap(text, digits) == digits
-  if digits > start + short.size {
-    prove spellings.is_plain_at(long, short.size)
-    next_byte(text, start, long, short.size + 1, digits)
-  }
+  if digits > start + short.size { next_byte(text, start, long, short.size + 1, digits) }
 }
 
 proof fn keyword_is_token(
@@ -184,9 +176,6 @@ proof fn number_is_label(
 
   lone_number_is_token(lexer.text, lexer.wording, start, window, size, next)
   load_shows(window, lexer.text, start, 0)
-  prove every at in start..start + size { lexer.text[at] is '0'..='9' } by {
-    prove window[at - start] == lexer.text[at]
-  }
 
   digits.shown_digits_parse(window.load_le64(0), lexer.text, start, size)
 }
