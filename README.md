@@ -71,26 +71,52 @@ Documents from `--wording` count too. If the article is ours, write `l'article 1
 output.
 
 ## How sure it is
-**Proved**
-- When a range of positions is followed into the new rulebook, no article slips in, each surviving
-  one is at a position that's named, and exactly the removed ones are reported as removed. Working
-  out the new order from the moves, and turning numbers into positions and positions back into words,
-  are only tested.
-- The masked searches find the same keyword candidates, line ends, digit spans and spaces as the plain
-  ones, in any text. Reading a reference from its keyword on is only tested.
+The proofs are about runs that finish, and don't rule out a panic.
 
-**Checked on every run:** no two articles get the same number, and the output isn't one of the inputs.
+**Proved of the numbers**
+- If the moves are accepted, each article gets the fate and the number that they ask for, the rest
+  keep theirs, and just the inserted ones are new. Reading the file of moves, and that fair moves are
+  accepted, are only tested.
+- Headings' numbers are kept as they were read, and rise. A number is found just if a heading has it.
+- Given a reference's list, the words that are written for each item name exactly the surviving
+  articles that it named, by their new numbers, and strike exactly the removed ones. That covers a
+  single number, a range that stays whole and one that breaks. [src/meaning.stet](src/meaning.stet)
+  says what those words are. That a later revision reads them back the same way is only tested.
+- An old article's heading is rewritten to the same number that references to it get.
+- A reference is counted as flagged just if it's in doubt, can't be resolved or names a removed
+  article. In the first two cases it's marked, and none of its numbers is rewritten. One that's
+  judged to be another document's isn't touched. Judging that is only tested, and so is the table.
+
+**Proved of the fast scan**
+- The masked searches find the same keyword candidates, line ends, digit spans and spaces as the plain
+  ones, and the quick check of UTF-8 agrees with the library's, in any text.
+- Under any wording, yours included, both scans read the same token at each place, and the same
+  keyword and list. [src/reading.stet](src/reading.stet) and
+  [src/list_reading.stet](src/list_reading.stet) say what those are.
+- Under any wording, the shortcuts for the usual words after a list, for lettered points and for `l'`,
+  `les`, `aux` or `des` before a keyword give what the full rules give.
+- Those last two hold for a text that isn't cut inside a character. They're about one step at a time,
+  so that the two scans agree as a whole is only tested.
+
+**Checked on every run**
+- No two articles get the same number. It's proved that no plan passes the check unless its numbers rise.
+- The output isn't one of the inputs. It's proved that this is asked of each input before saving.
+- Each phrase of the wording has single plain spaces, and leaves the fixed words their roles. The
+  proofs of the fast scan rest on that.
 
 **Only tested**
-- That the written references mean what they did, that removed articles are struck, and that other
-  wording is kept. Independent readers check this on generated rulebooks, over several revisions,
-  and on one of 50,000 articles.
+- What joins the proved steps: finding the headings, cutting the text into pieces, handing each
+  reference its items, putting the articles in their new order, and keeping the other wording.
+  Independent readers check the whole on generated rulebooks, over several revisions, and on one of
+  50,000 articles.
 - That another document's article keeps its number behind lettered points, or after that document's
   name. Generated sentences with a known owner check this, under each kind of move.
-- That the fast scan finds the same references as `--plain`. It reads the usual words and lists
-  straight from masks, and takes shortcuts to judge whose they are. Generated texts compare the two.
+- That the fast scan finds the same references as `--plain`. Three shortcuts have no proof: the search
+  for the nearest document's name before a bare keyword, the filter on lines that may be headings,
+  and the rule that a usual keyword starts no title. Generated texts compare the two scans, under
+  generated wordings too, and check that the filter on keywords, which both use, drops none.
 - That working in pieces, on all cores, gives the same text and table as a plain version that holds
-  everything, and that the quick check of UTF-8 agrees with the library's.
+  everything.
 - That the text is saved whole or not at all, under simulated faults of the disk.
 - Reading French. It goes by listed words, so it can be fooled: it takes the 3 of `articles 1 et 2 et
   3 exemplaires` for an article, and misses the 14 of `articles 12 et 13, et notamment 14`. Read the table.
