@@ -99,10 +99,11 @@ The proofs are about runs that finish, and don't rule out a panic.
   so that the two scans agree as a whole is only tested.
 
 **Checked on every run**
-- No two articles get the same number. It's proved that no plan passes the check unless its numbers rise.
+- No two articles get the same number. It's proved that moves are only accepted if the new numbers
+  rise.
 - The output isn't one of the inputs. It's proved that this is asked of each input before saving.
-- Each phrase of the wording has single plain spaces, and leaves the fixed words their roles. The
-  proofs of the fast scan rest on that.
+- Each phrase of the wording has single plain spaces and a role that fits it. The proofs of the fast
+  scan rest on that. The usual French ones are checked when the program is built.
 
 **Only tested**
 - What joins the proved steps: finding the headings, cutting the text into pieces, handing each
