@@ -83,6 +83,16 @@ test "every article may go" {
     == "Article 1er\nB\nArticle 2\nA\n"
 }
 
+test "an article whose title starts like a citation doesn't go with the one above" {
+  kept = "Article 13 De la loi applicable\nB\n"
+  expect revised("Article 12\nA\n{kept}", "remove 12").text == kept
+}
+
+test "a line that may be a missing article's heading makes the rulebook be refused" {
+  heading = each("Article 13 abrogé", "\u{c}Article 13", "**Article 13**")
+  expect revised("Article 12\nA\n{heading}\nB\nArticle 14\n", "remove 12") fails BadRulebook(_)
+}
+
 test "a name in one article casts no doubt on the next, or on its heading" {
   rulebook = "Article 1\nSource : CGI\nArt. 2\nVoir art. 2"
   expect revised(rulebook, "renumber 2 to 3").text == rulebook.replace("2", "3")
