@@ -1,0 +1,63 @@
+// Draws lines that a drafter means as headings, in forms that the program may or may not know. It
+// may refuse such a rulebook, but must never take the line for a part of the article above.
+import sim
+import ./in_memory
+import ./moves
+import ./outline { BadRulebook }
+import ./samples { french }
+import ./search { Method }
+
+fn any_of(choices: List<Text>) -> Text { sim.one_of(choices) }
+
+// A whole line, with any marks around it.
+fn decorated(line: Str) -> Text {
+  (before, after) = sim.one_of([("", ""), ("", ""), ("**", "**"), ("_", "_"), ("## ", " ##")])
+  unseen = any_of(["", "", "", "\u{c}", "\u{feff}", "\u{200b}", "\u{2003}"])
+  "{unseen}{any_of(["", "", "# "])}{before}{line}{after}{any_of(["\n", "\r\n", "\u{c}\n"])}"
+}
+
+fn any_heading() -> Text {
+  number = any_of(["Article 13", "Art. 13", "ARTICLE 12 bis", "Article\u{a0}13"])
+  if Sim.below(4) == 0 { return decorated(number) }
+  gap = any_of([" ", " ", ", ", " : ", ". – ", " / ", " | ", ") ", " ; "])
+  decorated(
+    number + gap + any_of([
+      "Taux",
+      "De la loi applicable",
+      "Du règlement des taxes",
+      "DU DÉCRET",
+      "Des revenus",
+      "abrogé",
+      "« Taux »",
+      "[abrogé]",
+      "1. Le taux",
+      "I. - Le taux",
+      "L'assiette",
+      "Objet de la loi",
+    ])
+  )
+}
+
+test "an article is never removed with the one above" (is_last: Bool, method: Method) {
+  rest = "{any_heading()}B\n{if is_last { "" } else { "Article 14\nC\n" }}"
+  trace(rest)
+  revised = in_memory.revise(
+    "Article 12\nA\n{rest}",
+    moves.parse("remove 12"),
+    french,
+    method,
+  ) catch BadRulebook(_) {
+    return
+  }
+
+  expect revised.text == rest
+}
+
+test "a line that starts with a reference to an article doesn't stop a revision" (method: Method) {
+  cited = any_of(["1", "12", "14", "20"])
+  line = decorated("Article {cited}" + any_of([" s'applique", " modifié", ", et les annexes"]))
+  rulebook = "Article 1\nArticle 12\n{line}Article 14\nArticle 20\n"
+  trace(rulebook)
+  expect in_memory.revise(rulebook, moves.parse("remove 12"), french, method).text
+    == "Article 1\nArticle 14\nArticle 20\n"
+}
