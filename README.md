@@ -22,7 +22,8 @@ The exit code is 0 if all went well, 1 if the text was saved but a reference is 
 ## The rulebook
 It's UTF-8 text. Each article starts with a heading such as `Article 8 bis`, `Art. 12. – Le taux…`
 or `## Article 1er : Champ`, and the numbers have to rise. An article ends at the next heading, or
-at a title such as `Chapitre II`, which stays where it is.
+at a title such as `Chapitre II`, which stays where it is. A line such as `Article 13 abrogé` or
+`**Article 13**` isn't a heading. If it stands where article 13 is missing, the rulebook is refused.
 
 ## The moves
 | Line | What it does |

@@ -1,6 +1,6 @@
 // Finds a rulebook's articles by their headings. An article runs from its heading to the next one,
 // or to a division's title such as "Chapitre II".
-import ./labels { are_rising }
+import ./labels { Label, are_rising }
 import ./lexer { Lexer, Token, Written }
 import ./lists
 import ./context
@@ -17,13 +17,20 @@ pub data Article {
   end: Place,
 }
 
-pub type BadRulebook = no_articles | odd_heading(line: Int) | out_of_order(line: Int, earlier: Int)
+pub type BadRulebook =
+  | no_articles
+  | odd_heading(line: Int)
+  | unclear_heading(line: Int, label: Label)
+  | out_of_order(line: Int, earlier: Int)
 
 BadRulebook is Shown {
   fn text(self) -> Text {
     match self {
       :no_articles => "there's no heading such as \"Article 12\""
       :odd_heading(line) => "line {line}: a heading's number has to be like 12 or 12 bis"
+      :unclear_heading(line, label) => {
+        "line {line}: if this is a heading, start it with just \"Article {label} :\", or else reword it"
+      }
       :out_of_order(line, earlier) => {
         "line {line}: this heading's number isn't above the one on line {earlier}"
       }
@@ -68,6 +75,7 @@ pub fn read_piece(lexer: Lexer, from: Size, offset: Size) -> Piece {
     kind: LineKind = match classify(lexer.up_to(ends[line]), start) {
       :body => continue
       :heading(at) => :heading(Written { ..at, start: offset + at.start, end: offset + at.end })
+      :possible_heading(label) => :possible_heading(label)
       :odd_heading => :odd_heading
       :division => :division
     }
@@ -79,7 +87,8 @@ pub fn read_piece(lexer: Lexer, from: Size, offset: Size) -> Piece {
   Piece { marks, line_breaks, end: offset + text.size, has_crlf }
 }
 
-const may_indent = List.filled_by(256, byte => byte is ' ' | '\t' | '#' | 0xc2 | 0xe2)
+const may_indent =
+  List.filled_by(256, byte => byte is ' ' | '\t' | '#' | '*' | '_' | 0x0c | 0xc2 | 0xe2 | 0xef)
 
 inline fn may_be_marked(lexer: Lexer, start: Size) -> Bool {
   head = lexer.head_at(start)
@@ -138,8 +147,13 @@ pub type Joiner {
   labels: Labels = Labels(),
   end: Place = Place { at: 0, line: 1 },
   problem: BadRulebook? = none,  // the first, which waits in case a later piece can't be read
+  suspect: Suspect? = none,      // the lowest since the last heading that's above its label
 }
   claim are_rising(@labels.all)
+
+// A line that's either a heading or a reference. If no heading has its label, and it stands just
+// where that heading would, to pass over it might remove an article with its neighbor.
+data Suspect { line: Int, label: Label }
 
 pub fn Joiner.new() -> Joiner { Joiner {} }
 
@@ -150,6 +164,7 @@ pub fn Joiner.add(edit self, piece: Piece) {
     place = Place { at: mark.start, line: @end.line + mark.line }
     match mark.kind {
       :heading(heading) => @add_article(place, heading)
+      :possible_heading(label) => @add_suspect(Suspect { line: place.line, label })
       // To pass over it would leave that article out of ranges, and remove it with its neighbor.
       :odd_heading => @problem = :odd_heading(place.line)
       :division => @add_title(place)
@@ -167,6 +182,11 @@ inline fn Joiner.add_article(edit self, place: Place, heading: Written) {
     return
   }
 
+  if @suspect.take() is some(suspect) and suspect.label < heading.label {
+    @problem = :unclear_heading(suspect.line, suspect.label)
+    return
+  }
+
   @labels.push(heading.label)
   @outline.starts.push(place.at)
   @outline.lines.push(place.line)
@@ -176,6 +196,12 @@ inline fn Joiner.add_article(edit self, place: Place, heading: Written) {
     @outline.headings.push(see_unusual)
     @outline.unusual[count] = Unusual { heading_start: heading.start, heading_end: heading.end }
   }
+}
+
+fn Joiner.add_suspect(edit self, suspect: Suspect) {
+  if Size.of(@labels.size() - 1) is some(last) and suspect.label <= @labels.at(last) { return }
+  if @suspect is some(lowest) and lowest.label <= suspect.label { return }
+  @suspect = suspect
 }
 
 // The first title after an article ends it.
@@ -193,17 +219,51 @@ pub fn Joiner.finish(take self) -> (Outline, Labels) {
   claim if succeeds { are_rising(result.1.all) }
 
   if @problem is some(problem) { fail problem }
+  if @suspect is some(suspect) {
+    fail BadRulebook.unclear_heading(suspect.line, suspect.label)
+  }
+
   if @labels.size() == 0 { fail BadRulebook.no_articles }
   @outline.starts.push(@end.at)
   @outline.lines.push(@end.line)
   (take @outline, take @labels)
 }
 
-pub type LineKind = heading(Written) | odd_heading | division | body
+pub type LineKind = heading(Written) | possible_heading(Label) | odd_heading | division | body
 
 // The lexer ends where the line does.
 pub simd fn classify(lexer: Lexer, line_start: Size) -> LineKind {
   start = lexer.spaces_end(lexer.text.skip(lexer.spaces_end(line_start), heading_marks))
+  kind = classify_words(lexer, start)
+  if kind is not :body { return kind }
+  inside = decoration_end(lexer, start)
+  if inside == start { return :body }
+
+  // A new heading couldn't be given the same decoration, so none is taken behind one.
+  match classify_words(lexer, inside) {
+    :heading(heading) => :possible_heading(heading.label)
+    :possible_heading(label) => :possible_heading(label)
+    :odd_heading => :odd_heading
+    :division | :body => :body
+  }
+}
+
+// Passes over Markdown's emphasis, but not its bullets, and over what can't be seen: page breaks,
+// byte-order marks and rare spaces.
+fn decoration_end(lexer: Lexer, from: Size) -> Size {
+  var at = from
+  loop {
+    at = lexer.spaces_end(at)
+    match lexer.text[at..] {
+      ['*', ' ', ..] => return at
+      ['#' | '*' | '_' | 0x0c, ..] => at += 1
+      [0xe2, 0x80, 0x80..=0x8f, ..] | [0xef, 0xbb, 0xbf, ..] => at += 3
+      else => return at
+    }
+  }
+}
+
+simd fn classify_words(lexer: Lexer, start: Size) -> LineKind {
   if start == lexer.text.size or is_small_letter(lexer.text[start..]) { return :body }
   short_keyword = usual.keyword_at(lexer, start)
   if short_keyword is none and is_division(lexer, start) { return :division }
@@ -215,19 +275,31 @@ pub simd fn classify(lexer: Lexer, line_start: Size) -> LineKind {
   written = lexer.label_from(token)?.0
   if written is some(heading) and is_set_apart(lexer, heading.end) { return :heading(heading) }
 
-  // A title may look like a point, as in "Article 8 A) Des revenus", so points are read last.
   var items = List<lists.Item>()
   end = written?.end else token.end
   next = lists.read_list(lexer, :singular, token, edit items) else lexer.token_after(end)
-  verdict = context.read_tail(lexer, :singular, items, end, next, reads_points: false).verdict
-  if verdict is :other { return :body }
-  if written is some(heading) and is_title_next(lexer, heading.end) { return :heading(heading) }
-  if verdict is not :doubtful(:odd_number) { return :body }
-  if context.read_tail(lexer, :singular, items, end, next).verdict is :other {
-    :body
-  } else {
-    :odd_heading
+
+  // "Article 13 De la loi applicable" has a title, while "Article 13 de la loi" is a citation.
+  if next.role is :link and lexer.text[next.start..] is ['A'..='Z', 'a'..='z', ..] {
+    return if written is some(heading) { :heading(heading) } else { :odd_heading }
   }
+
+  // A title may look like a point, as in "Article 8 A) Des revenus", so points are read last.
+  verdict = context.read_tail(lexer, :singular, items, end, next, reads_points: false).verdict
+  if written is some(heading) and is_title_next(lexer, end) {
+    return if verdict is :other { :possible_heading(heading.label) } else { :heading(heading) }
+  }
+
+  if verdict is :doubtful(:odd_number) {
+    is_citation = context.read_tail(lexer, :singular, items, end, next).verdict is :other
+    return if is_citation { :body } else { :odd_heading }
+  }
+
+  label = written?.label else return :body
+  is_reference = verdict is :other
+    or next.role is :link | :back_link                             // Article 12 du Pacte
+    or (next.role is :comma and lexer.after(next).role is :aside)  // Article 12, alinéa 2
+  if is_reference { :body } else { :possible_heading(label) }
 }
 
 fn is_division(lexer: Lexer, start: Size) -> Bool {

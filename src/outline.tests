@@ -51,6 +51,7 @@ test "the forms of a heading" {
     "Article 12 Échéances",
     "Article 12 DÉLAIS",
     "Article 12 Point b) du règlement",
+    "Article 12 De la loi applicable",
     "Article 12\nBis",
     "Article 12\ndu code civil",
   )
@@ -97,6 +98,16 @@ test "a rulebook whose articles can't be told is refused" {
   expect articles_in(
     "Article 8\nArticle {each("8 A", "8-1", "8.1", "8-A", "8 quadragies", "8 A) Des revenus")}"
   ) fails :odd_heading(2)
+}
+
+test "a line is taken for an unclear heading only where its number is missing" {
+  lines = "Article 9 abrogé\n**Article 8 bis**\nArticle 8 s'applique"
+  expect articles_in("Article 8\n{lines}{each("", "\nArticle 9")}") fails :unclear_heading(
+    3,
+    Label { number: 8, rank: 1 },
+  )
+  expect articles_in("{lines}\nArticle 9") fails :unclear_heading(3, Label { number: 8, rank: 0 })
+  expect articles_in("Article 8\n{lines}\nArticle 8 bis").size == 2
 }
 
 test "an outline that's read in pieces is the same as the plain one" (size: u8) {
