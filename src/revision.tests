@@ -93,6 +93,11 @@ test "a line that may be a missing article's heading makes the rulebook be refus
   expect revised("Article 12\nA\n{heading}\nB\nArticle 14\n", "remove 12") fails BadRulebook(_)
 }
 
+test "a title and its text don't go with the article above" {
+  kept = each("Annexe : Tarif", "Deuxième partie : Recouvrement", "Section 1re") + "\nB\n"
+  expect revised("Article 12\nA\n{kept}", "remove 12").text == kept
+}
+
 test "a name in one article casts no doubt on the next, or on its heading" {
   rulebook = "Article 1\nSource : CGI\nArt. 2\nVoir art. 2"
   expect revised(rulebook, "renumber 2 to 3").text == rulebook.replace("2", "3")
