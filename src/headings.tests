@@ -1,6 +1,7 @@
 // Draws lines that a drafter means as headings, in forms that the program may or may not know. It
 // may refuse such a rulebook, but must never take the line for a part of the article above.
 import sim
+import unicode
 import ./in_memory
 import ./moves
 import ./outline { BadRulebook }
@@ -60,4 +61,30 @@ test "a line that starts with a reference to an article doesn't stop a revision"
   trace(rulebook)
   expect in_memory.revise(rulebook, moves.parse("remove 12"), french, method).text
     == "Article 1\nArticle 14\nArticle 20\n"
+}
+
+// A division's name, numeral and words, in any case.
+fn any_title() -> Text {
+  name = if Sim.below(3) == 0 {
+    any_of(["Annexe", "Annexes", "Deuxième partie", "Cinquième partie", "Article liminaire"])
+  } else {
+    any_of(["Chapitre ", "Titre ", "Section ", "Annexe ", "Annexe n° "]) + any_of([
+      "II", "2", "2 bis", "II-1", "A", "Ier", "Iᵉʳ", "Ire", "1er", "1re", "1ère", "2e", "2ème",
+      "premier", "première", "second", "deuxième", "vingtième", "unique", "préliminaire",
+    ])
+  }
+
+  words = any_of(["", "", ".", " : Tarif", " - Tarif", "—Tarif", ". – Étendue", " « Tarif »"])
+  decorated(if Sim.below(3) == 0 { unicode.upper(name + words) } else { name + words })
+}
+
+test "a title stays where it is, with its text, whatever becomes of the article above" (
+  method: Method,
+) {
+  rest = "{any_title()}B\n"
+  trace(rest)
+  (change, above) = sim.one_of([("remove 12", ""), ("move 12 to 1", "Article 1er\nA\n")])
+  revised =
+    in_memory.revise("Article 2\nArticle 12\nA\n{rest}", moves.parse(change), french, method)
+  expect revised.text == "{above}Article 2\n{rest}"
 }
