@@ -51,6 +51,8 @@
 - A heading starts its line with a capital. One numbered like `8 A` or `8-1` makes the rulebook be refused.
 - Text under the last article belongs to it, and moves or goes with it, unless a title such as `Annexe`
   comes first.
+- A title starts its line with a capital and a listed name, such as `Chapitre II`, `Section 1re` or
+  `Annexe : Tarif`. `Partie`, `Livre`, `Titre` and `Section` need a numeral if more words follow.
 - The references inside a removed article go with it, and have no rows in the table.
 - A moved or inserted article never opens a chapter, unless it's now the first in the rulebook.
 - The revised text is saved whole or not at all, and the table is printed only after that.

@@ -37,6 +37,9 @@ unit: °, º, e, è, ème, eme, re, ère, nd, nde
 ordinary: cf., ann., liv., tit., chap., sect., civ., com., pén.
 ordinary: janv., févr., avr., juill., sept., oct., nov., déc.
 
-# A line that starts with one of these, alone or with a numeral, is a title and ends an article.
-division: partie, livre, titre, sous-titre, chapitre, section, sous-section, annexe
-division: première partie, deuxième partie, troisième partie, article liminaire, article unique
+# A line that starts with one of these is a title and ends an article, if the line ends there or
+# goes on with a numeral or a mark such as ":".
+division: partie, livre, titre, sous-titre, chapitre, section, sous-section, annexe, annexes
+division: première partie, deuxième partie, seconde partie, troisième partie, quatrième partie
+division: cinquième partie, sixième partie, septième partie, huitième partie, neuvième partie
+division: dixième partie, partie législative, partie réglementaire, article liminaire, article unique

@@ -235,7 +235,8 @@ pub type LineKind = heading(Written) | possible_heading(Label) | odd_heading | d
 pub simd fn classify(lexer: Lexer, line_start: Size) -> LineKind {
   start = lexer.spaces_end(lexer.text.skip(lexer.spaces_end(line_start), heading_marks))
   kind = classify_words(lexer, start)
-  if kind is not :body { return kind }
+  is_bullet = lexer.text[start..] is ['*', ' ', ..]
+  if kind is not :body or is_bullet { return kind }
   inside = decoration_end(lexer, start)
   if inside == start { return :body }
 
@@ -244,18 +245,18 @@ pub simd fn classify(lexer: Lexer, line_start: Size) -> LineKind {
     :heading(heading) => :possible_heading(heading.label)
     :possible_heading(label) => :possible_heading(label)
     :odd_heading => :odd_heading
-    :division | :body => :body
+    :division => :division
+    :body => :body
   }
 }
 
-// Passes over Markdown's emphasis, but not its bullets, and over what can't be seen: page breaks,
-// byte-order marks and rare spaces.
+// Passes over Markdown's marks, and over what can't be seen: page breaks, byte-order marks and rare
+// spaces.
 fn decoration_end(lexer: Lexer, from: Size) -> Size {
   var at = from
   loop {
     at = lexer.spaces_end(at)
     match lexer.text[at..] {
-      ['*', ' ', ..] => return at
       ['#' | '*' | '_' | 0x0c, ..] => at += 1
       [0xe2, 0x80, 0x80..=0x8f, ..] | [0xef, 0xbb, 0xbf, ..] => at += 3
       else => return at
@@ -307,21 +308,49 @@ fn is_division(lexer: Lexer, start: Size) -> Bool {
   lexer.wording.divisions.any(division => {
     if not division.may_match(head) { return false }
     name_end = lexer.phrase_end(start, division.spelling) else return false
-    if lexer.text[lexer.spaces_end(name_end)..] is [] | ['\r'] { return true }
-    numeral = lexer.token_after(name_end)
-    if not is_numeral(lexer, numeral) { return false }
-    bare_end = lexer.ordinal_end(numeral)
+    if lexer.text[decoration_end(lexer, name_end)..] is [] | ['\r'] { return true }
+    bare_end = numeral_end(lexer, name_end)
+      else return is_title_set_apart(lexer, name_end)
+        and not everyday_words.any(word => word.bytes == division.spelling)
+
     suffix = lexer.token_after(bare_end)
     end = if suffix.role is :suffix | :initials { suffix.end } else { bare_end }
-    is_set_apart(lexer, end) or is_title_next(lexer, bare_end) or is_title_next(lexer, end)
+    is_title_set_apart(lexer, end) or is_title_next(lexer, bare_end) or is_title_next(lexer, end)
   })
 }
 
-const numeral_words: List<Text> = ["Ier", "Ire", "première", "unique", "préliminaire"]
+// Without a numeral, these may start a definition or a field of a form, as in "Section : B".
+const everyday_words: List<Text> = ["partie", "livre", "titre", "section"]
 
-fn is_numeral(lexer: Lexer, token: Token) -> Bool {
-  token.role is :number | :figure | :first | :initials
-    or numeral_words.any(word => word.bytes == lexer.text[token.start..token.end])
+const numeral_words: List<Text> = [
+  "ier", "ire", "première", "second", "seconde", "unique", "préliminaire",
+]
+
+const ordinal_endings: List<Text> = ["er", "ᵉʳ", "re", "ʳᵉ", "ère", "e", "ᵉ", "ème"]
+
+// Returns where the numeral after `from` ends, if there's one such as "II", "1re" or "n° 2".
+fn numeral_end(lexer: Lexer, from: Size) -> Size? {
+  token = lexer.token_after(lexer.phrase_end(lexer.spaces_end(from), "n°") else from)
+  spelling = lexer.text[token.start..token.end]
+  is_numeral = token.role is :number | :figure | :first | :initials
+    or spelling.ends_with("ième")
+    or spelling.ends_with("IÈME")
+    or numeral_words.any(word => lexer.phrase_end(token.start, word) == token.end)
+  if not is_numeral { return none }
+  if lexer.text[token.end..] is ['-', '0'..='9', ..] { return lexer.token_at(token.end + 1).end }
+  for ending in ordinal_endings {
+    if lexer.phrase_end(token.end, ending) is some(end) { return end }
+  }
+
+  token.end
+}
+
+// A title's long dash needs no spaces, since its numeral isn't revised.
+fn is_title_set_apart(lexer: Lexer, end: Size) -> Bool {
+  rest = lexer.text[decoration_end(lexer, end)..]
+  is_set_apart(lexer, end)
+    or rest is [] | ['\r'] | [':', ..]
+    or ["—", "–", "«"].any(mark => rest.starts_with(mark))
 }
 
 // Whether the line ends at `end`, or goes on with punctuation that sets a title or the text apart.

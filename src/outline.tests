@@ -87,6 +87,11 @@ test "lines that only look like headings or titles" {
     "Titre exécutoire : acte",
     "section 2",
     "Section 3 du formulaire",
+    "Section : B",
+    "Partie : toute personne",
+    "Annexe jointe à la demande",
+    "Deuxième partie du formulaire",
+    "* Annexe II",
   )
 
   expect shown("Article 1\n{line}\n") == ["1 1er: Article 1\n{line}\n"]
