@@ -98,6 +98,21 @@ test "a title and its text don't go with the article above" {
   expect revised("Article 12\nA\n{kept}", "remove 12").text == kept
 }
 
+test "another document's article keeps its number behind words that aren't listed" {
+  citation = each(
+    "l'article 12 (Taux réduit) du code civil",
+    "l'article 12 susmentionné du code civil",
+    "l'article 12, par. 2, du règlement",
+    "**l'article 12** du code civil",
+    "l'article 12 d'un décret",
+    "(art. 12, CGI)",
+    "l'article 12 et l'article L. 13 du code civil",
+  )
+
+  text = revised("Article 1\nVoir {citation}.\nArticle 12\n", "renumber 12 to 20").text
+  expect text.replace(" [à vérifier]", "") == "Article 1\nVoir {citation}.\nArticle 20\n"
+}
+
 test "a name in one article casts no doubt on the next, or on its heading" {
   rulebook = "Article 1\nSource : CGI\nArt. 2\nVoir art. 2"
   expect revised(rulebook, "renumber 2 to 3").text == rulebook.replace("2", "3")
