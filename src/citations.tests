@@ -143,3 +143,62 @@ test "an article's parts don't change whose it is" (owner: Owner, change: Edit, 
   after = any_parts() + any_space() + ending + end
   check(Sentence { before, keyword: any_keyword(), after, owner }, change, method)
 }
+
+// A word that no wording lists.
+fn any_unlisted_word() -> Text {
+  var word = any_of(["b", "sus", "é", "re\u{301}"])
+  for _ in 0..=Sim.below(3) { word.add(any_of(["ta", "mo", "né", "qui", "ment"])) }
+  word
+}
+
+fn any_unlisted_words() -> Text {
+  var text = any_of(["", "", "dans la ", "à l'", "sauf "]) + any_unlisted_word()
+  for _ in 0..Sim.below(3) {
+    text.add(any_of([" ", " de ", " d’", " "]) + any_unlisted_word())
+  }
+
+  text
+}
+
+// What a drafter may put after an article's number without turning to anything else.
+fn any_interruption() -> Text {
+  known = any_of(["", "", "", " modifié", " (2°)"])
+  known + match Sim.below(6) {
+    0 => any_space() + any_unlisted_word()
+    1 => ",{any_space()}{any_unlisted_word()} alinéa,"
+    2 => ",{any_space()}{any_unlisted_words()},"
+    3 => any_of(["**", "_", " »", "”", "\"", "¹", "[1]", "](#a)", ", I.,", "\u{200b}"])
+    else => {
+      (open, close) = sim.one_of([("(", ")"), ("[", "]"), ("«\u{a0}", "\u{a0}»"), ("“", "”")])
+      any_space() + open + any_unlisted_words() + close
+    }
+  }
+}
+
+test "words that aren't listed hide no document, and make none of ours another's" (
+  is_ours: Bool,
+  change: Edit,
+  method: Method,
+) {
+  ending = any_of(
+    if is_ours {
+      ["du présent code", "s'applique", "et du code civil", "déroge à la loi", "et ses suites"]
+    } else {
+      ["du code civil", "de la loi n° 2020-1", "de l’arrêté", "du tarif douanier", "d'un décret"]
+    }
+  )
+
+  after = any_interruption() + any_space() + ending + "."
+  owner: Owner = if is_ours { :ours } else { :in_doubt }
+  check(Sentence { before: "Voir l'", keyword: any_keyword(), after, owner }, change, method)
+}
+
+test "a document that's named straight after a reference puts it in doubt" (
+  change: Edit,
+  method: Method,
+) {
+  parts = any_of(["", "", ", al. 2", " § 1", ", sous a)"])
+  after = parts + any_of([" ", ", ", " (", " – "]) + any_of(["CGI", "C. civ.", "code civil"])
+  sentence = Sentence { before: "Voir l'", keyword: any_keyword(), after, owner: :in_doubt }
+  check(sentence, change, method)
+}
