@@ -35,7 +35,11 @@
   are flagged.
 - A number before a unit or a month, as in `30 jours`, ends a list.
 - `son article 12`, `ancien article 12` and the first reference of `l'article 12 et l'article 13 du
-  code civil` are flagged. So are both of `code civil, l'article 12 et art. 13`.
+  code civil` are flagged. So are both of `code civil, l'article 12 et art. 13`, and the 12 of
+  `l'article 12 et l'article L. 13`.
+- Brackets, quotes or a clause of over 200 bytes end the search for the document, and so does a clause
+  that cites something itself. The reference is then ours.
+- `l'article 12 d'un décret` is flagged, and `l'article 12 d'un montant de 5 €` is ours.
 - A keyword after `cet`, `ledit`, `un` or `présent` isn't bare. One after `par` or `même` is.
 - A bare keyword after another document's name is flagged even before `du présent code`, and skipped
   before `du code pénal`.

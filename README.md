@@ -48,6 +48,12 @@ both in the table and in the text, and stay flagged in later revisions until you
   suivants`. So does one to an article that doesn't exist, a number such as `12-1` or `8 A`, or a
   document that isn't known.
 
+Words that aren't listed may hide the document. So a reference is also in doubt if a known document
+comes straight after it, as in `art. 12, CGI`, or after one of these:
+- a word: `l'article 12 susmentionné du code civil`. A few verbs don't count, as in `issu de la loi`.
+- brackets, quotes or Markdown's marks: `l'article 12 (Taux réduit) du code civil`.
+- a clause between commas: `l'article 12, dans sa rédaction initiale, du code civil`.
+
 ### A document that's named first
 A keyword is *bare* unless it comes straight after a word such as `l'`, `les`, `aux`, `des` or `cet`.
 A bare keyword that follows the name of another document in the same sentence is in doubt, whatever

@@ -2,6 +2,7 @@
 // and whether its list was read in full. Where the words could mean either, it says so.
 part proofs/context
 
+import ./interruptions
 import ./lexer { Lexer, Token }
 import ./lists { Item }
 import ./points { Point }
@@ -37,28 +38,34 @@ type Walk {
   is_in_brackets: Bool = false,
   has_moved_on: Bool = false,  // The sentence has turned to something else, as in "… et le".
   is_joined_on: Bool = false,  // The first token was one such as "et".
+  has_comma: Bool = false,
+  is_comma_joined_on: Bool = false,  // The last comma came after a word such as "et".
+  // It has gone past an interruption, so it can't be sure of a document.
+  has_skipped: Bool = false,
+  has_skipped_words: Bool = false,  // One of those may have been a verb.
   doubt: Doubt? = none,
 }
 
 // Reads on from `from`, the end of a list, through asides such as ", alinéa 2," and points such as
-// ", sous a),". `first` is the token after `from`.
+// ", sous a),". `first` is the token after `from`. What may be a heading's title could look like
+// anything, so there only the listed asides are passed.
 pub inline fn read_tail(
   lexer: Lexer,
   keyword: Role,
   items: [Item],
   from: Size,
   first: Token,
-  reads_points: Bool = true,
+  may_be_title: Bool = false,
 ) -> Tail {
   claim if lexer.has_read(first) {
-    if walk_tail(lexer, keyword, items, from, first, reads_points) returns tail { result == tail }
+    if walk_tail(lexer, keyword, items, from, first, may_be_title) returns tail { result == tail }
   }
 
   if lexer.method is :masks and usual_verdict(lexer, keyword, items, from, first) is some(verdict) {
     return Tail { verdict }
   }
 
-  walk_tail(lexer, keyword, items, from, first, reads_points)
+  walk_tail(lexer, keyword, items, from, first, may_be_title)
 }
 
 // What `walk_tail` would decide, where only joints and determiners come before the token that
@@ -75,7 +82,7 @@ inline fn usual_verdict(
     settled is some(how) and verdict == how.verdict(doubt_about_list(keyword, items))
   }
 
-  var token = first
+  var token = first, has_comma = false
   while token.role is :comma | :also | :otherwise | :determiner | :close_round {
     invariant if lexer.has_read(first) {
       lexer.has_read(token)
@@ -84,12 +91,15 @@ inline fn usual_verdict(
     }
 
     if points.may_start_point(lexer, token) { return none }
+    has_comma |= token.role is :comma
     token = lexer.after(token)
   }
 
   if points.may_start_point(lexer, token) { return none }
   is_next = token.start == first.start
   match token.role {
+    :stop | :ordinary if interruptions.may_start(lexer, token.start, token.end, has_comma) =>
+      return none
     :stop => if is_next and lexer.text.get(token.start) == ';' { return none }
     :ordinary => if token.start == from { return none }
     :link if is_next => match lexer.after(token).role {
@@ -109,7 +119,7 @@ simd fn walk_tail(
   items: [Item],
   from: Size,
   first: Token,
-  reads_points: Bool,
+  may_be_title: Bool,
 ) -> Tail {
   spec settled = settled_at(lexer, from, first.start, true)
   claim if lexer.has_read(first) and settled is some(how) {
@@ -132,7 +142,7 @@ simd fn walk_tail(
     }
 
     walk.doubt = walk.doubt else walk.doubt_about(lexer, token, is_attached: token.start == at)
-    if reads_points and points.point_at(lexer, token) is some(point) {
+    if not may_be_title and points.point_at(lexer, token) is some(point) {
       starts_line = lexer.text[at..token.start].has('\n')
       is_whole = not point.has_lone_bracket
         or (walk.is_surely_point(lexer, point, starts_line)
@@ -145,6 +155,11 @@ simd fn walk_tail(
 
     match token.role {
       :singular | :plural | :abbreviation => {
+        if walk.has_skipped_words { return Tail { verdict: walk.verdict() } }
+        if not may_be_title and is_lettered_citation(lexer, token) {
+          walk.doubt = walk.doubt else :unclear_owner
+        }
+
         return Tail { verdict: walk.verdict(), next_keyword: token.start }
       }
       :link | :back_link => {
@@ -155,9 +170,17 @@ simd fn walk_tail(
         }
       }
       :vague => walk.doubt = :vague
-      :document if walk.passed == 0 => return Tail { verdict: :doubtful(:unclear_owner) }
+      // As in "art. 12 CGI", "art. 12, al. 2, CGI" and "article 12 (code civil)".
+      :document if walk.passed == 0 or not (may_be_title or walk.has_moved_on) => {
+        return Tail { verdict: :doubtful(:unclear_owner) }
+      }
       :document | :own | :ordinary | :possessive | :struck | :marker | :open_square | :stop => {
-        return Tail { verdict: walk.verdict() }
+        may_skip = not may_be_title and token.start - from < interruptions.reach_bytes
+        end = (if may_skip { walk.skip(lexer, token) } else { none })
+          else return Tail { verdict: walk.verdict() }
+        walk.has_skipped = true
+        (at, token) = (end, lexer.token_after(end))
+        continue
       }
       else => {}
     }
@@ -165,6 +188,48 @@ simd fn walk_tail(
     walk.pass(token.role)
     (at, token) = (token.end, lexer.after(token))
   }
+}
+
+// "article L. 13" is never ours, so a reference in the same phrase may not be either.
+fn is_lettered_citation(lexer: Lexer, keyword: Token) -> Bool {
+  letter = lexer.after(keyword)
+  letter.role is :initials and lexer.after(letter).role is :number | :figure
+}
+
+// Goes past an interruption that starts with this token, and returns where it ends.
+fn Walk.skip(edit self, lexer: Lexer, token: Token) -> Size? {
+  if @is_in_brackets {
+    end = try interruptions.closing_end(lexer, token.start, "(", ")")
+    @pass(:close_round)
+    @has_moved_on = false
+    return end
+  }
+
+  if interruptions.group_end(lexer, token.start) is some(end) {
+    @pass(:aside)
+    return end
+  }
+
+  if interruptions.mark_end(lexer, token.start) is some(end) { return end }
+
+  // The period of "article 12, I. du code".
+  if @previous is some(:initials | :number) and lexer.text[token.start..token.end] is ['.'] {
+    return if ends_sentence(lexer, token) { none } else { token.end }
+  }
+
+  end = try @words_end(lexer, token)
+  (@has_skipped_words, @has_moved_on) = (true, false)
+  end
+}
+
+// After "et", a link starts another part of the sentence, as in "… et, en outre, du code civil".
+fn Walk.words_end(self, lexer: Lexer, token: Token) -> Size? {
+  if token.role is :ordinary and not @has_moved_on and not @is_after_conjunction() {
+    if interruptions.word_end(lexer, token.start, token.end) is some(end) { return end }
+  }
+
+  if not @has_comma or @is_comma_joined_on { return none }
+  interruptions.clause_end(lexer, token.start)
 }
 
 inline fn doubt_about_list(keyword: Role, items: [Item]) -> Doubt? {
@@ -228,9 +293,7 @@ fn Walk.could_be_article(self, lexer: Lexer, number: Token) -> Bool {
 // the end of "(a et b)".
 fn Walk.is_surely_point(self, lexer: Lexer, point: Point, starts_line: Bool) -> Bool {
   if point.has_lead { return true }
-  if @has_point and (not starts_line or @previous is some(:also | :otherwise | :through)) {
-    return true
-  }
+  if @has_point and (not starts_line or @is_after_conjunction()) { return true }
 
   follower = lexer.token_after(point.end).role
   not @is_in_brackets and follower is :comma | :also | :otherwise | :through
@@ -261,15 +324,15 @@ fn closes_bracket(lexer: Lexer, from: Size, end: Size) -> Bool {
 
 // Returns none if the link starts another part of the sentence, as in "… et du tarif".
 fn Walk.verdict_at_link(self, target: Role) -> Verdict? {
-  if @previous is some(:also | :otherwise | :through) { return none }
-  is_after_bare_comma = @previous == :comma and not @has_aside
+  if @is_after_conjunction() { return none }
+  is_after_bare_comma = @previous == :comma and (@has_skipped or not @has_aside)
 
   // "12 et 30 % du règlement" has turned to a payment, while "12 et 13-1 du code" is still a list.
-  has_turned = @has_moved_on or (@is_joined_on and @doubt is none)
+  has_turned = @has_moved_on or @has_skipped_words or (@is_joined_on and @doubt is none)
   is_firm = not has_turned and not is_after_bare_comma
   match target {
     :own => @verdict()
-    :document => if is_firm { :other } else { :doubtful(:unclear_owner) }
+    :document => if is_firm and not @has_skipped { :other } else { :doubtful(:unclear_owner) }
     else => if is_firm { :doubtful(:unclear_owner) } else { none }
   }
 }
@@ -280,7 +343,8 @@ fn Walk.pass(edit self, role: Role) {
     :close_round if not @is_in_brackets => @has_moved_on = true
     :open_round | :close_round => @is_in_brackets = role is :open_round
     :also | :otherwise | :through if @passed == 0 => @is_joined_on = true
-    :comma | :also | :otherwise | :through | :dash => {}
+    :comma => (@has_comma, @is_comma_joined_on) = (true, @is_after_conjunction())
+    :also | :otherwise | :through | :dash => {}
     else => @has_aside = true
   }
 
@@ -288,7 +352,9 @@ fn Walk.pass(edit self, role: Role) {
   @passed += 1
 }
 
-fn Walk.is_after_joint(self) -> Bool { @previous is some(:comma | :also | :otherwise | :through) }
+fn Walk.is_after_conjunction(self) -> Bool { @previous is some(:also | :otherwise | :through) }
+
+fn Walk.is_after_joint(self) -> Bool { @previous == :comma or @is_after_conjunction() }
 
 fn Walk.verdict(self) -> Verdict {
   if @doubt is some(doubt) { :doubtful(doubt) } else { :own }

@@ -40,6 +40,17 @@ test "references to the rulebook" {
     "article 12 à la date",
     "article 12.\nDu code civil",
     "article 12\n\ndu code civil",
+    "article 12 issu de la loi",
+    "article 12 relevant du code rural",
+    "article 12 dispense du paiement",
+    "article 12 d'un montant de 5 €",
+    "article 12 et d'un décret",
+    "article 12 et, le cas échéant, du code civil",
+    "article 12, les règles du code civil, du code pénal",
+    "article 12 (modifié par la loi du 3 mai)",
+    "article 12 (taux), des revenus",
+    "article 12, I. De la loi",
+    "article 12 est modifié par la loi",
   )
 
   expect verdict_on(text) == :own
@@ -70,6 +81,8 @@ test "references to other documents" {
     "article 12, sous a),\nb) et c), de la directive",
     "article 12 (sous a) et b)) de la directive",
     "article 12 (a et b) du code",
+    "article 12 par. 2 du règlement",
+    "article 12 de leur convention",
   )
 
   expect verdict_on(text) == :other
@@ -86,6 +99,11 @@ test "a document that's unknown or loosely attached is in doubt" {
     "article 12, b) du code",
     "article 12, sous a),\nb) du code",
     "article 12 et le 3 de l'annexe II",
+    "article 12, I. du code civil",
+    "article 12 (taux) du Pacte",
+    "article 12 (voir le règlement (UE) n° 1) du code",
+    "article 12 \"Taux\" du code",
+    "article 12, à l'exception de son alinéa 2 et du taux, du code",
   )
 
   expect verdict_on(text) == :doubtful(:unclear_owner)

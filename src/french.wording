@@ -7,7 +7,7 @@ plural: articles, articles n°, articles nos
 abbreviation: art., arts., art
 
 # What leads from a reference to the document that it's in.
-link: du, de la, de l', des, de son, de sa, de ses
+link: du, de la, de l', des, de son, de sa, de ses, de leur, de leurs
 
 # Links to a document that was named earlier, which may be the rulebook itself.
 back_link: de ce, de cet, de cette, de ces, dudit, de ladite, desdits, desdites
@@ -22,7 +22,8 @@ document: constitution, annexe, charte, protocole, accord, statuts, circulaire, 
 document: livre des procédures fiscales, CGI, LPF, C. civ., C. com.
 
 # What may stand between a reference and its link, as in "article 12, alinéa 2, du code civil".
-aside: alinéa, alinéas, al., paragraphe, paragraphes, §, §§, point, points, phrase, tiret, tirets, in fine
+aside: alinéa, alinéas, al., paragraphe, paragraphes, par., para., §, §§, point, points
+aside: phrase, tiret, tirets, in fine
 aside: première, second, seconde, deuxième, troisième, quatrième, cinquième, sixième, septième
 aside: huitième, neuvième, dixième, dernier, dernière, avant-dernier, inclus, modifié, modifiés
 aside: précité, précités, susvisé, susvisés, nouveau, nouveaux, ci-dessus, ci-dessous, ci-après, er, ᵉʳ

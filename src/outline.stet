@@ -286,7 +286,7 @@ simd fn classify_words(lexer: Lexer, start: Size) -> LineKind {
   }
 
   // A title may look like a point, as in "Article 8 A) Des revenus", so points are read last.
-  verdict = context.read_tail(lexer, :singular, items, end, next, reads_points: false).verdict
+  verdict = context.read_tail(lexer, :singular, items, end, next, may_be_title: true).verdict
   if written is some(heading) and is_title_next(lexer, end) {
     return if verdict is :other { :possible_heading(heading.label) } else { :heading(heading) }
   }

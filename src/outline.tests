@@ -101,7 +101,7 @@ test "a rulebook whose articles can't be told is refused" {
   expect articles_in(each("", "Voir l'article 3.")) fails :no_articles
   expect articles_in("Article 8\n\nArticle {each("8", "7 bis")}") fails :out_of_order(3, 1)
   expect articles_in(
-    "Article 8\nArticle {each("8 A", "8-1", "8.1", "8-A", "8 quadragies", "8 A) Des revenus")}"
+    "Article 8\nArticle {each("8 A", "8-1", "8.1", "8-A", "8 quadragies", "8 A) Des revenus", "8-1 Objet de la loi")}"
   ) fails :odd_heading(2)
 }
 

@@ -27,6 +27,12 @@ expect found_in("l'article 1, l'article 2 et le II de l'article 3 du code civil"
 expect found_in("l'article 2 déroge à l'article 3 du code civil")
   == "article 2: own; article 3: other"
 
+expect found_in("l'article 2 est modifié par l'article 3 de la loi")
+  == "article 2: own; article 3: other"
+
+expect found_in("l'article 2 (taux) et l'article 3 du code civil")
+  == "article 2: doubtful(unclear_owner); article 3: other"
+
 expect found_in("l'article [à vérifier] 12") == "article [à vérifier] 12: doubtful(marked)"
 expect found_in("l'article 12-1.") == "article 12-1: doubtful(odd_number)"
 expect found_in("règles de l'art.\n2. Les") == "art.\n2: doubtful(unclear_list)"
