@@ -113,6 +113,12 @@ test "another document's article keeps its number behind words that aren't liste
   expect text.replace(" [à vérifier]", "") == "Article 1\nVoir {citation}.\nArticle 20\n"
 }
 
+test "a list isn't revised by halves" {
+  list = each("1 et 12 (taux) et 13", "1 à 12 et, le cas échéant, 13", "1 et 12, et notamment 13")
+  text = revised("Article 1\nVoir les articles {list}.\nArticle 12\nArticle 13\n", "remove 13").text
+  expect text == "Article 1\nVoir les articles [à vérifier] {list}.\nArticle 12\n"
+}
+
 test "a name in one article casts no doubt on the next, or on its heading" {
   rulebook = "Article 1\nSource : CGI\nArt. 2\nVoir art. 2"
   expect revised(rulebook, "renumber 2 to 3").text == rulebook.replace("2", "3")
