@@ -202,3 +202,37 @@ test "a document that's named straight after a reference puts it in doubt" (
   sentence = Sentence { before: "Voir l'", keyword: any_keyword(), after, owner: :in_doubt }
   check(sentence, change, method)
 }
+
+// What may stand between two items of a list.
+fn any_list_interruption() -> Text {
+  joint = any_of([" et ", " ou ", ", ", ", et ", " ainsi que "])
+  match Sim.below(4) {
+    0 => joint + any_unlisted_word() + " "
+    1 => "{any_of([" et", " ou", ""])}, {any_unlisted_words()}, "
+    else => (any_interruption() + joint).replace(",,", ",")
+  }
+}
+
+test "an interrupted list is flagged, and keeps all its numbers" (change: Edit, method: Method) {
+  (keyword, first) = sim.one_of([("articles", "1 et 20"), ("articles", "1 à 20"), ("art.", "20")])
+  list = "{first}{any_list_interruption()}12{any_of([".", " s'appliquent.", " à 20."])}"
+  trace(list)
+  all_moves = moves.parse(change.moves)
+  revised = in_memory.revise(book_with("Les {keyword} {list}"), all_moves, words, method)
+  expect revised.text.contains("Les {keyword} [à vérifier] {list}\n")
+  expect revised.changes.flagged == 1
+}
+
+test "a quantity after a list isn't taken for more of it" {
+  after = each(
+    " fixent 12 taux",
+    ", en 2027, sont",
+    " et pendant 12 exercices",
+    ", le cas échéant, 12 jours après",
+    ", au taux de 5,5 ou 12",
+  )
+
+  rulebook = book_with("Les articles 1 et 20{after}.")
+  expect in_memory.revise(rulebook, moves.parse("renumber 12..20 to 13"), words, :masks).text
+    .contains("Les articles 1 et 21{after}.")
+}
