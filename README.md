@@ -54,6 +54,8 @@ comes straight after it, as in `art. 12, CGI`, or after one of these:
 - brackets, quotes or Markdown's marks: `l'article 12 (Taux réduit) du code civil`.
 - a clause between commas: `l'article 12, dans sa rédaction initiale, du code civil`.
 
+So is a list that goes on after one of those, as in `articles 1 à 5 et, le cas échéant, 13`.
+
 ### A document that's named first
 A keyword is *bare* unless it comes straight after a word such as `l'`, `les`, `aux`, `des` or `cet`.
 A bare keyword that follows the name of another document in the same sentence is in doubt, whatever
@@ -127,7 +129,7 @@ The proofs are about runs that finish, and don't rule out a panic.
   everything.
 - That the text is saved whole or not at all, under simulated faults of the disk.
 - Reading French. It goes by listed words, so it can be fooled: it takes the 3 of `articles 1 et 2 et
-  3 exemplaires` for an article, and misses the 14 of `articles 12 et 13, et notamment 14`. Read the table.
+  3 exemplaires` for an article, and misses the 14 of `articles 12 et 13, en particulier 14`. Read the table.
 
 ## Speed
 A rulebook of 300 MB, with 400,000 articles and half of them renumbered, takes about 0.45 s and 52 MB

@@ -2,7 +2,7 @@
 // and whether its list was read in full. Where the words could mean either, it says so.
 part proofs/context
 
-import ./interruptions
+import ./interruptions { Sequel }
 import ./lexer { Lexer, Token }
 import ./lists { Item }
 import ./points { Point }
@@ -222,14 +222,27 @@ fn Walk.skip(edit self, lexer: Lexer, token: Token) -> Size? {
   end
 }
 
-// After "et", a link starts another part of the sentence, as in "… et, en outre, du code civil".
 fn Walk.words_end(self, lexer: Lexer, token: Token) -> Size? {
-  if token.role is :ordinary and not @has_moved_on and not @is_after_conjunction() {
-    if interruptions.word_end(lexer, token.start, token.end) is some(end) { return end }
+  if token.role is :ordinary
+      and not @has_moved_on
+      and interruptions.word_at(lexer, token.start, token.end) is some(word)
+      and (word.sequel is not :number or @is_after_joint())
+      and @may_go_on(word.sequel, @is_after_conjunction()) {
+    return word.end
   }
 
-  if not @has_comma or @is_comma_joined_on { return none }
-  interruptions.clause_end(lexer, token.start)
+  if not @has_comma { return none }
+  clause = try interruptions.clause_at(lexer, token.start)
+  if @may_go_on(clause.sequel, @is_comma_joined_on) { clause.end } else { none }
+}
+
+// After "et", a link starts another part of the sentence, as in "… et, en outre, du code civil".
+fn Walk.may_go_on(self, sequel: Sequel, is_joined_on: Bool) -> Bool {
+  match sequel {
+    :owner => not is_joined_on
+    :number => @takes_many or is_joined_on
+    :joint => @takes_many
+  }
 }
 
 inline fn doubt_about_list(keyword: Role, items: [Item]) -> Doubt? {
@@ -286,6 +299,7 @@ fn Walk.could_be_article(self, lexer: Lexer, number: Token) -> Bool {
   }
 
   if @previous is some(:aside | :open_round) { return false }
+  if @has_skipped_words and @is_joined_on { return true }  // 12 ou, selon le cas, 13
   @passed <= 1 or (@takes_many and (@is_after_joint() or @previous is some(:dash | :initials)))
 }
 

@@ -142,6 +142,8 @@ test "a list that may be longer or shorter than it was read is in doubt" {
     "articles 4 à 6 et 1er alinéa 2",
     "articles 3 et 4 et 12-1",
     "articles 11, 12 et 13 mois par mois",
+    "article 12 ou, selon le cas, 13",
+    "articles 3 à 15, hormis 12",
   )
 
   expect verdict_on(text) == :doubtful(:unclear_list)

@@ -1,6 +1,7 @@
 // Finds where a reference goes on after something that no wording lists, as in "l'article 12 (Taux
-// réduit) du code civil". Each function returns where that ends, if it starts at `start`.
+// réduit) du code civil" and "articles 1 à 5 et, le cas échéant, 13".
 import ./lexer { Lexer, Token }
+import ./lists
 import ./sentences { ends_sentence, gap_start }
 
 // How long an interruption may be, and how far from its list it may start.
@@ -10,8 +11,8 @@ pub const reach_bytes = 200
 pub fn may_start(lexer: Lexer, start: Size, end: Size, has_comma: Bool) -> Bool {
   group_end(lexer, start) is not none
     or mark_end(lexer, start) is not none
-    or word_end(lexer, start, end) is not none
-    or (has_comma and clause_end(lexer, start) is not none)
+    or word_at(lexer, start, end) is not none
+    or (has_comma and clause_at(lexer, start) is not none)
 }
 
 // Anything in square brackets or in quotes.
@@ -53,27 +54,50 @@ pub fn mark_end(lexer: Lexer, start: Size) -> Size? {
   }
 }
 
+// Words that the reference may go on after, and what it would go on with.
+pub data Words { end: Size, sequel: Sequel }
+
+pub type Sequel =
+  | owner   // a link and a known document, or else a part of the article
+  | number  // which isn't a quantity
+  | joint   // and then such a number
+
 // The usual verbs that take "de". In "l'article 12 issu de la loi", the article isn't the law's.
 const verb_stems: List<Text> = [
   "issu", "relev", "relèv", "résult", "découl", "dépend", "bénéfici", "proven", "provien",
 ]
 
-// One word before a document or a part of the article, as in "susmentionné du code" and "onzième
-// alinéa". The word ends at `end`.
-pub fn word_end(lexer: Lexer, start: Size, end: Size) -> Size? {
+// A number after one of these is a date or a quantity.
+const prepositions: List<Text> = [
+  "en", "sur", "sous", "pour", "avec", "sans", "entre", "vers", "dès", "depuis", "avant", "après",
+  "pendant", "durant",
+]
+
+// The one word at `start..end`, as in "susmentionné du code", "onzième alinéa" and "notamment 14".
+pub fn word_at(lexer: Lexer, start: Size, end: Size) -> Words? {
   if not lexer.is_letter_at(start) { return none }
-  if indefinite_link_end(lexer, start) is some(link_end) { return link_end }
+  if indefinite_link_end(lexer, start) is some(link_end) {
+    return Words { end: link_end, sequel: :owner }
+  }
+
   next = lexer.token_after(end)
-  if next.role is :aside { return end }
-  if not leads_to_document(lexer, next) { return none }
-  if verb_stems.any(stem => lexer.text[start..end].starts_with(stem)) { none } else { end }
+  if next.role is :aside { return Words { end, sequel: :owner } }
+  sequel = try sequel_at(lexer, next)
+  word = lexer.text[start..end]
+  is_usual = match sequel {
+    :owner => verb_stems.any(stem => word.starts_with(stem))
+    :number => prepositions.any(known => word.equals_no_case_ascii(known))
+    :joint => false
+  }
+
+  if is_usual { none } else { Words { end, sequel } }
 }
 
 // The rest of a clause between commas, as in ", dans sa rédaction initiale, du code civil". One
 // that cites anything itself is more likely the start of a list.
-pub fn clause_end(lexer: Lexer, start: Size) -> Size? {
+pub fn clause_at(lexer: Lexer, start: Size) -> Words? {
   comma = start + try lexer.text[start..].first_items(reach_bytes).find(',')
-  if not leads_to_document(lexer, lexer.token_after(comma + 1)) { return none }
+  sequel = try sequel_at(lexer, lexer.token_after(comma + 1))
   var token = lexer.token_at(start)
   while token.start < comma {
     if token.role is :document or token.role.is_keyword() { return none }
@@ -81,12 +105,21 @@ pub fn clause_end(lexer: Lexer, start: Size) -> Size? {
     token = lexer.after(token)
   }
 
-  if token.start == comma { comma } else { none }
+  if token.start == comma { Words { end: comma, sequel } } else { none }
 }
 
-fn leads_to_document(lexer: Lexer, token: Token) -> Bool {
-  if token.role is :link | :back_link { return lexer.after(token).role is :document }
-  indefinite_link_end(lexer, token.start) is not none
+fn sequel_at(lexer: Lexer, token: Token) -> Sequel? {
+  match token.role {
+    :link | :back_link => if lexer.after(token).role is :document { :owner } else { none }
+    :ordinary => if indefinite_link_end(lexer, token.start) is none { none } else { :owner }
+    :number | :figure => if lexer.after(token).role is :unit { none } else { :number }
+    :comma | :also | :otherwise => {
+      (_, next) = try lists.read_joint(lexer, token)
+      is_item = next.role is :number | :figure and lexer.after(next).role is not :unit
+      if is_item { :joint } else { none }
+    }
+    else => none
+  }
 }
 
 // "d'un" is only a link before a known document, since "d'un montant de" is so common.

@@ -96,7 +96,7 @@ pub fn read_rest(lexer: Lexer, first: Token, edit items: List<Item>) -> Token {
 }
 
 // Each of these also returns the token after what it has read.
-inline fn read_joint(lexer: Lexer, first: Token) -> (Joint, Token)? {
+pub inline fn read_joint(lexer: Lexer, first: Token) -> (Joint, Token)? {
   claim if lexer.has_read(first) {
     expected = lexer.prose().joint(first.seen())
     if result is some((joint, token)) {
