@@ -119,6 +119,17 @@ test "a list isn't revised by halves" {
   expect text == "Article 1\nVoir les articles [à vérifier] {list}.\nArticle 12\n"
 }
 
+test "the next item of an enumeration doesn't make our reference another document's" {
+  items = each("- de l'article 12\n- du code civil", "1° de l'article 12\n2° du code civil")
+  expect revised("Article 1\n{items}\nArticle 12\n", "remove 12").changes.flagged == 1
+}
+
+test "the number of the next paragraph isn't revised" {
+  above = each("1. les biens des articles 1 à 2,", "1. Objet du présent article")
+  text = revised("Article 1\n{above}\n2. Le taux\nArticle 2\n", "renumber 2 to 7").text
+  expect text.contains("\n2. Le taux")
+}
+
 test "a name in one article casts no doubt on the next, or on its heading" {
   rulebook = "Article 1\nSource : CGI\nArt. 2\nVoir art. 2"
   expect revised(rulebook, "renumber 2 to 3").text == rulebook.replace("2", "3")
