@@ -236,3 +236,21 @@ test "a quantity after a list isn't taken for more of it" {
   expect in_memory.revise(rulebook, moves.parse("renumber 12..20 to 13"), words, :masks).text
     .contains("Les articles 1 et 21{after}.")
 }
+
+// How the second item of an enumeration starts its line.
+fn any_item_mark() -> Text {
+  mark = any_of(["-", "–", "*", "•", "2.", "2)", "2°", "(2)", "2 -", "b)", "(b)", "II", "B."])
+  any_of(["\n", "\r\n", "\n  "]) + mark + " "
+}
+
+test "an enumeration's next item is no part of a reference" (change: Edit, method: Method) {
+  reference = any_of(["de l'article 12", "de l'art. 12", "des articles 1 à 12"])
+  next_item = any_of(["", ",", " ;"]) + any_item_mark() + any_of(["du code civil", "les biens"])
+  prose = any_of([reference, reference, "du présent article", "de cet article"]) + next_item
+  trace(prose)
+  rulebook = book_with(prose).replace("Article 12\n", "Article 2\nArticle 12\n")
+  all_moves = moves.parse("{change.moves}\nrenumber 2 to 3")
+  revised = in_memory.revise(rulebook, all_moves, words, method)
+  expect revised.text.contains(next_item)
+  expect revised.other_references == 0
+}
