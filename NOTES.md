@@ -30,7 +30,9 @@
   nonbreaking space if the reference or heading began with one. Suffixes go up to `tricies`.
 - A space follows a new number that would run into what's next: `12à15` becomes `8 ter à15`, and
   `8 bis,9` becomes `7 ,9`. A comma follows a list's new `1er` before an aside: `3 et 1er, alinéa 2`.
-- A reference may wrap onto the next line, but not past a blank one.
+- A reference may wrap onto the next line, but not past a blank one. It's flagged if that line may be
+  the next item of an enumeration: `du présent article` above `2. Le taux`, or `- de l'article 12` above
+  `- du code civil`.
 - `article` in the singular takes one number. `article 12 et 13` and `de l'article 12 à l'article 15`
   are flagged.
 - A number before a unit or a month, as in `30 jours`, ends a list.

@@ -40,9 +40,8 @@ type Walk {
   is_joined_on: Bool = false,  // The first token was one such as "et".
   has_comma: Bool = false,
   is_comma_joined_on: Bool = false,  // The last comma came after a word such as "et".
-  // It has gone past an interruption, so it can't be sure of a document.
-  has_skipped: Bool = false,
-  has_skipped_words: Bool = false,  // One of those may have been a verb.
+  is_unsure: Bool = false,           // A document that it finds may belong to something else.
+  has_skipped_words: Bool = false,   // An unlisted word may have been a verb.
   doubt: Doubt? = none,
 }
 
@@ -142,8 +141,9 @@ simd fn walk_tail(
     }
 
     walk.doubt = walk.doubt else walk.doubt_about(lexer, token, is_attached: token.start == at)
+    starts_line = lexer.text[at..token.start].has('\n')
+    if starts_line and walk.may_be_next_item(token) { walk.is_unsure = true }
     if not may_be_title and points.point_at(lexer, token) is some(point) {
-      starts_line = lexer.text[at..token.start].has('\n')
       is_whole = not point.has_lone_bracket
         or (walk.is_surely_point(lexer, point, starts_line)
           and not closes_bracket(lexer, from, point.end))
@@ -178,7 +178,7 @@ simd fn walk_tail(
         may_skip = not may_be_title and token.start - from < interruptions.reach_bytes
         end = (if may_skip { walk.skip(lexer, token) } else { none })
           else return Tail { verdict: walk.verdict() }
-        walk.has_skipped = true
+        (walk.is_unsure, walk.has_aside) = (true, false)
         (at, token) = (end, lexer.token_after(end))
         continue
       }
@@ -303,6 +303,14 @@ fn Walk.could_be_article(self, lexer: Lexer, number: Token) -> Bool {
   @passed <= 1 or (@takes_many and (@is_after_joint() or @previous is some(:dash | :initials)))
 }
 
+// Whether a token that starts a line may be the mark of an enumeration's next item, as in "- de
+// l'article 12" above "- du code civil".
+fn Walk.may_be_next_item(self, token: Token) -> Bool {
+  is_awaited =
+    @previous == :aside or @is_after_conjunction() or (@has_point and @previous == :comma)
+  token.role is :dash | :number | :figure | :initials | :open_round and not is_awaited
+}
+
 // A "b)" with no lead may instead be the next item of "a) de l'article 12, b) du code civil", or
 // the end of "(a et b)".
 fn Walk.is_surely_point(self, lexer: Lexer, point: Point, starts_line: Bool) -> Bool {
@@ -316,9 +324,7 @@ fn Walk.is_surely_point(self, lexer: Lexer, point: Point, starts_line: Bool) -> 
 // Whether a bracket is open at `from`, and is left for the ")" before `end` to close, as in "le
 // taux (voir l'article 12, point b) du règlement".
 fn closes_bracket(lexer: Lexer, from: Size, end: Size) -> Bool {
-  before = lexer.text[..from].last_items(citation_bytes)
-  opening = before.find_last('(') else return false
-  if before[opening..].has(')') { return false }
+  if not is_bracket_open(lexer.text, from) { return false }
 
   var depth = 0, token = lexer.token_after(end)
   while not ends_sentence(lexer, token) {
@@ -336,17 +342,49 @@ fn closes_bracket(lexer: Lexer, from: Size, end: Size) -> Bool {
   lexer.after(token).role is not :close_round
 }
 
+fn is_bracket_open(text: [u8], at: Size) -> Bool {
+  before = text[..at].last_items(citation_bytes)
+  before.find_last('(') is some(opening) and not before[opening..].has(')')
+}
+
+// Whether a list's last number may be the next paragraph's own, as in "du présent article" or "des
+// articles 1 à 5," above "2. Le taux". `start` is that of the keyword.
+pub inline fn may_end_in_paragraph(lexer: Lexer, start: Size, items: [Item], next: Token) -> Bool {
+  last = items.last() else return false
+  last.joint is :leading | :comma
+    and lexer.text[start..last.start].has('\n')
+    and is_paragraph_number(lexer, start, last, next)
+}
+
+fn is_paragraph_number(lexer: Lexer, start: Size, item: Item, next: Token) -> Bool {
+  text = lexer.text
+  if item.is_range() or not text[gap_start(text, item.start)..item.start].has('\n') { return false }
+
+  // After "l'article", a number is awaited.
+  before = text[..gap_start(text, start)]
+  if item.joint is :leading
+      and ["l'", "l’", "les", "aux", "des"].any(word => before.ends_with_no_case_ascii(word)) {
+    return false
+  }
+
+  match next.role {
+    :dash => true
+    :close_round => not is_bracket_open(text, start)
+    else => text[next.start..next.end] is ['.'] | [0xc2, 0xb0 | 0xba]
+  }
+}
+
 // Returns none if the link starts another part of the sentence, as in "… et du tarif".
 fn Walk.verdict_at_link(self, target: Role) -> Verdict? {
   if @is_after_conjunction() { return none }
-  is_after_bare_comma = @previous == :comma and (@has_skipped or not @has_aside)
+  is_after_bare_comma = @previous == :comma and not @has_aside
 
   // "12 et 30 % du règlement" has turned to a payment, while "12 et 13-1 du code" is still a list.
   has_turned = @has_moved_on or @has_skipped_words or (@is_joined_on and @doubt is none)
   is_firm = not has_turned and not is_after_bare_comma
   match target {
     :own => @verdict()
-    :document => if is_firm and not @has_skipped { :other } else { :doubtful(:unclear_owner) }
+    :document => if is_firm and not @is_unsure { :other } else { :doubtful(:unclear_owner) }
     else => if is_firm { :doubtful(:unclear_owner) } else { none }
   }
 }

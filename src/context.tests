@@ -101,6 +101,7 @@ test "a document that's unknown or loosely attached is in doubt" {
     "article 12 et le 3 de l'annexe II",
     "article 12, I. du code civil",
     "article 12 (taux) du Pacte",
+    "article 12,\n2°, du Pacte",
     "article 12 (voir le règlement (UE) n° 1) du code",
     "article 12 \"Taux\" du code",
     "article 12, à l'exception de son alinéa 2 et du taux, du code",

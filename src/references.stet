@@ -64,11 +64,14 @@ inline fn reference_at(
   items_from = all_items.size
   listed = try read_listed(lexer, start, edit all_items)
   Listed { keyword, first_start, end, next, is_marked } = listed
-  tail = context.read_tail(lexer, keyword.role, all_items[items_from..], end, next)
+  items = all_items[items_from..]
+  tail = context.read_tail(lexer, keyword.role, items, end, next)
 
   is_owner_unknown = tail.recalled is some(noun) and not mentions.recalls_other(lexer, noun)
   verdict: Verdict = if is_owner_unknown {
     :doubtful(:unclear_owner)
+  } else if not is_marked and context.may_end_in_paragraph(lexer, start, items, next) {
+    :doubtful(:unclear_list)
   } else if tail.verdict is :other {
     :other
   } else if is_marked {

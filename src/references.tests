@@ -37,6 +37,19 @@ expect found_in("l'article [à vérifier] 12") == "article [à vérifier] 12: do
 expect found_in("l'article 12-1.") == "article 12-1: doubtful(odd_number)"
 expect found_in("règles de l'art.\n2. Les") == "art.\n2: doubtful(unclear_list)"
 
+test "a reference that's only wrapped is read as on one line" {
+  (text, verdict) = each(
+    ("l'article\n2. Le", Verdict.own),
+    ("(voir article\n2)", :own),
+    ("articles 1 et\n2. Le", :own),
+    ("articles 1,\n2 et 3. Le", :own),
+    ("article 1, alinéa\n2, du code", :other),
+    ("article 1\ndu code", :other),
+  )
+
+  expect found_by(:masks, text).references.map(one => one.verdict) == [verdict]
+}
+
 test "a keyword alone, or inside a word, isn't a reference" {
   text = each(
     "le présent article",
