@@ -130,6 +130,11 @@ test "the number of the next paragraph isn't revised" {
   expect text.contains("\n2. Le taux")
 }
 
+test "a range that's spelled out doesn't silently take in a new article" {
+  range = each("de l'art. 1 à l'art. 2", "de l'article 1 inclus à l'article 2", "art. 1 et ss.")
+  expect revised("Article 1\nVoir {range}\nArticle 2\n", "insert 1 bis").changes.flagged > 0
+}
+
 test "a name in one article casts no doubt on the next, or on its heading" {
   rulebook = "Article 1\nSource : CGI\nArt. 2\nVoir art. 2"
   expect revised(rulebook, "renumber 2 to 3").text == rulebook.replace("2", "3")
