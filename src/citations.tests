@@ -254,3 +254,13 @@ test "an enumeration's next item is no part of a reference" (change: Edit, metho
   expect revised.text.contains(next_item)
   expect revised.other_references == 0
 }
+
+test "both ends of a range that repeats its keyword are flagged" (change: Edit, method: Method) {
+  aside = any_of(["", "", " inclus", ", alinéa 2", " (taux)", ", sous a)", "**"])
+  through = any_space() + any_of(["à", "jusqu'à", "jusqu’à"]) + any_of([" l'", " l’", " "])
+  (first, last) = (any_keyword(), any_keyword())
+  rulebook = book_with("De l'{first} 1{aside}{through}{last} 20.")
+  trace(rulebook)
+  revised = in_memory.revise(rulebook, moves.parse(change.moves), words, method)
+  expect revised.text.contains("{first} [à vérifier] 1{aside}{through}{last} [à vérifier] 20.")
+}
