@@ -34,7 +34,7 @@
   the next item of an enumeration: `du présent article` above `2. Le taux`, or `- de l'article 12` above
   `- du code civil`.
 - `article` in the singular takes one number. `article 12 et 13` and `de l'article 12 à l'article 15`
-  are flagged.
+  are flagged, and so is such a range with `art.` or an aside, unless a comma comes before its `à`.
 - A number before a unit or a month, as in `30 jours`, ends a list.
 - `son article 12`, `ancien article 12` and the first reference of `l'article 12 et l'article 13 du
   code civil` are flagged. So are both of `code civil, l'article 12 et art. 13`, and the 12 of

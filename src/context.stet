@@ -268,12 +268,21 @@ fn Walk.doubt_about(self, lexer: Lexer, token: Token, is_attached: Bool) -> Doub
     :initials | :latin | :unit | :suffix if is_next => :odd_number         // 8 A, 2e or 8 bis ter
     :dash | :ordinary if is_next and is_attached => :odd_number            // 8-A or 8abc
     :latin | :suffix if @passed == 1 and @is_after_joint() => :odd_number  // 8 bis et ter
-    :determiner if @passed == 1 and @previous == :through => {
-      if lexer.after(token).role is :singular { :spelled_range } else { none }
-    }
+    :through if @may_start_range() and is_before_one_article(lexer, token) => :spelled_range
     :number | :figure if @could_be_article(lexer, token) => :unclear_list
     else => none
   }
+}
+
+// After a joint, "à" goes on with a list, as in "à l'article 12, à l'article 15 et à l'article 20".
+fn Walk.may_start_range(self) -> Bool {
+  not (@is_after_joint() or @has_moved_on or @has_skipped_words)
+}
+
+fn is_before_one_article(lexer: Lexer, through: Token) -> Bool {
+  next = lexer.after(through)
+  keyword = if next.role is :determiner { lexer.after(next) } else { next }
+  keyword.role is :singular | :abbreviation
 }
 
 // "a" and "y" are words in "a pour objet" and "y pourvoit", and not parts of a label.

@@ -21,6 +21,9 @@ expect found_in("L'article 8 bis, les ARTICLES 12 À 15 ; l'art. 3 de la loi.")
 expect found_in("de l'article 12 à l'article 15")
   == "article 12: doubtful(spelled_range); article 15: doubtful(spelled_range)"
 
+expect found_in("à l'art. 12, alinéa 2, à l'art. 15 et à l'art. 20")
+  == "art. 12: own; art. 15: own; art. 20: own"
+
 expect found_in("l'article 1, l'article 2 et le II de l'article 3 du code civil")
   == "article 1: doubtful(unclear_owner); article 2: doubtful(unclear_owner); article 3: other"
 

@@ -51,10 +51,8 @@ const grammar: List<(Role, List<Text>)> = [
   (:otherwise, ["ou", "et/ou", "ainsi que", "puis", "ni", "sauf"]),
   (:determiner, ["le", "la", "l'", "les", "au", "aux", "de", "par", "dans", "ainsi qu'"]),
   (:possessive, ["son", "ses", "leur", "leurs"]),
-  (
-    :vague,
-    ["et suivant", "et suivants", "et suiv.", "et s.", "exclu", "exclus", "ancien", "anciens"],
-  ),
+  (:vague, ["et suivant", "et suivants", "et les suivants", "et suiv.", "et s.", "et ss", "ss"]),
+  (:vague, ["et seq.", "et sq.", "sq.", "et sqq.", "sqq.", "exclu", "exclus", "ancien", "anciens"]),
   (:first, ["premier"]),
   (:struck, ["supprimé]", "supprimés]"]),
   (:marker, [marker]),
