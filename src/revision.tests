@@ -135,6 +135,12 @@ test "a range that's spelled out doesn't silently take in a new article" {
   expect revised("Article 1\nVoir {range}\nArticle 2\n", "insert 1 bis").changes.flagged > 0
 }
 
+test "a reference is found after a figure space, or any spelling of n°" {
+  rulebook =
+    "Article 1\nVoir l'article{each("\u{2007}", " nº ", " no ", " numéro ")}2.\nArticle 2\n"
+  expect revised(rulebook, "renumber 2 to 3").text == rulebook.replace("2", "3")
+}
+
 test "a name in one article casts no doubt on the next, or on its heading" {
   rulebook = "Article 1\nSource : CGI\nArt. 2\nVoir art. 2"
   expect revised(rulebook, "renumber 2 to 3").text == rulebook.replace("2", "3")
