@@ -264,3 +264,21 @@ test "both ends of a range that repeats its keyword are flagged" (change: Edit, 
   revised = in_memory.revise(rulebook, moves.parse(change.moves), words, method)
   expect revised.text.contains("{first} [à vérifier] 1{aside}{through}{last} [à vérifier] 20.")
 }
+
+// These are the spaces that Unicode gives the property <noBreak>.
+test "a nonbreaking space reads as an ordinary one, and a new suffix doesn't break away" {
+  (space, method) = (each("\u{a0}", "\u{2007}", "\u{202f}"), each(Method.all))
+  rulebook = book_with(
+    each(
+      "Voir les articles 1 à 12 et 20 du présent code, ou l'article 12 de la loi.",
+      "Source : CGI art. 12, et son article 20. L'article 1 000 et l'article 12, alinéa 2.",
+    )
+  )
+
+  change = "move 12 to 20 bis"
+  usual = in_memory.revise(rulebook, moves.parse(change), words, method).text
+  spaced_moves = moves.parse(change.replace(" ", space))
+  revised = in_memory.revise(rulebook.replace(" ", space), spaced_moves, words, method).text
+  expect revised.replace(space, " ") == usual
+  expect not revised.contains(" bis")
+}
