@@ -2,9 +2,9 @@
 # A phrase matches in any case, with any spaces and with either apostrophe. The longest one wins.
 
 # Keywords that start a reference: to one article, to several, or to either.
-singular: article, article n°
-plural: articles, articles n°, articles nos
-abbreviation: art., arts., art
+singular: article, article n°, article nº, article no, article numéro
+plural: articles, articles n°, articles nº, articles nos, articles numéros
+abbreviation: art., arts., art, art. n°, art. nº
 
 # What leads from a reference to the document that it's in.
 link: du, de la, de l', des, de son, de sa, de ses, de leur, de leurs

@@ -139,8 +139,9 @@ fn is_plain(spelling: [u8], at: Size) -> Bool {
 
   match spelling[at..] {
     [' ', next, ..] => at > 0 and next != ' '
-    [' ' | '\t' | '\r' | '\n', ..] | [0xc2, 0xa0, ..] | [0xe2, 0x80, 0x89 | 0x99 | 0xaf, ..] =>
-      false
+    [' ' | '\t' | '\r' | '\n', ..]
+      | [0xc2, 0xa0, ..]
+      | [0xe2, 0x80, 0x87 | 0x89 | 0x99 | 0xaf, ..] => false
     else => true
   }
 }

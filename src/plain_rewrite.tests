@@ -160,6 +160,7 @@ pub fn space_before(text: Str, start: Size) -> Str {
   match text.bytes[..start] {
     [.., 0xc2, 0xa0] => "\u{a0}"
     [.., 0xe2, 0x80, 0xaf] => "\u{202f}"
+    [.., 0xe2, 0x80, 0x87] => "\u{2007}"
     else => " "
   }
 }

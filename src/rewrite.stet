@@ -424,12 +424,14 @@ pub fn space_before(text: [u8], start: Size) -> Str {
   match text[..start] {
     [.., 0xc2, 0xa0] => "\u{a0}"
     [.., 0xe2, 0x80, 0xaf] => "\u{202f}"
+    [.., 0xe2, 0x80, 0x87] => "\u{2007}"
     else => " "
   }
 }
 
 pub spec fn space_at(text: [u8], start: Int) -> [u8] {
   if appears_at(text, "\u{a0}", start - 2) { return "\u{a0}".bytes }
+  if appears_at(text, "\u{2007}", start - 3) { return "\u{2007}".bytes }
   if appears_at(text, "\u{202f}", start - 3) { "\u{202f}".bytes } else { " ".bytes }
 }
 

@@ -87,7 +87,7 @@ pub fn any_word() -> Text { sim.one_of(words) }
 
 pub fn any_gap() -> Text {
   if Sim.below(2) == 0 { return " " }
-  sim.one_of(["", "", "\u{a0}", "\u{202f}", "  ", "\t", "\n", "\r\n", "\n\n"])
+  sim.one_of(["", "", "\u{a0}", "\u{202f}", "\u{2007}", "  ", "\t", "\n", "\r\n", "\n\n"])
 }
 
 // Words that the grammar knows, and near misses, in no order.

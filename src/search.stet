@@ -50,7 +50,7 @@ pub inline fn Method.digits_end(self, text: [u8], from: Size) -> Size {
 }
 
 // Returns where the spaces that start at `from` end. They include tabs, no-break spaces (U+00A0),
-// narrow no-break spaces (U+202F) and thin spaces (U+2009), but not line breaks.
+// narrow ones (U+202F), figure spaces (U+2007) and thin spaces (U+2009), but not line breaks.
 pub inline fn Method.spaces_end(self, text: [u8], from: Size) -> Size {
   require from <= text.size
   claim result == end_of_spaces(text, from)
@@ -121,7 +121,7 @@ fn plain_spaces_end(text: [u8], from: Size) -> Size {
     match text[at..] {
       [' ' | '\t', ..] => at += 1
       [0xc2, 0xa0, ..] => at += 2
-      [0xe2, 0x80, 0xaf | 0x89, ..] => at += 3
+      [0xe2, 0x80, 0xaf | 0x89 | 0x87, ..] => at += 3
       else => return at
     }
   }
@@ -297,7 +297,7 @@ inline fn space_mask(text: [u8], at: Size) -> u64 {
   three: u64 = masks.bitmask_x16(k => {
     (text[at + k] == 0xe2)
       & (text[at + k + 1] == 0x80)
-      & ((text[at + k + 2] == 0xaf) | (text[at + k + 2] == 0x89))
+      & ((text[at + k + 2] == 0xaf) | (text[at + k + 2] == 0x89) | (text[at + k + 2] == 0x87))
   })
 
   one | two | (two << 1) | three | (three << 1) | (three << 2)
@@ -356,7 +356,7 @@ pub spec fn space_size(text: [u8], at: Int) -> Int {
   if at + 2 < text.size
       and text[at] == 0xe2
       and text[at + 1] == 0x80
-      and text[at + 2] is 0xaf | 0x89 {
+      and text[at + 2] is 0xaf | 0x89 | 0x87 {
     3
   } else {
     0

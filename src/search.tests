@@ -22,6 +22,7 @@ const pieces: List<Text> = [
   "\u{a0}",
   "\u{202f}",
   "\u{2009}",
+  "\u{2007}",
   "\u{a1}",
   "\u{2019}",
   "à",

@@ -17,7 +17,7 @@ pub inline fn gap_start(text: [u8], end: Size) -> Size {
     match text[..at] {
       [.., ' ' | '\t' | '\r' | '\n'] => at -= 1
       [.., 0xc2, 0xa0] => at -= 2
-      [.., 0xe2, 0x80, 0xaf | 0x89] => at -= 3
+      [.., 0xe2, 0x80, 0xaf | 0x89 | 0x87] => at -= 3
       else => return at
     }
   }

@@ -326,6 +326,10 @@ pub fn Role.is_keyword(self) -> Bool { self is :singular | :plural | :abbreviati
 pub fn with_plain_spaces(line: Str) -> Text {
   is_plain = line.bytes.all(byte => byte is ' '..='~') and not line.contains("  ")
   if is_plain { return line.trim() }
-  plain = line.replace("\u{a0}", " ").replace("\u{202f}", " ").replace("\u{2009}", " ")
+  plain = line
+    .replace("\u{a0}", " ")
+    .replace("\u{202f}", " ")
+    .replace("\u{2007}", " ")
+    .replace("\u{2009}", " ")
   plain.words().list().join(" ")
 }
