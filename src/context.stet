@@ -76,7 +76,7 @@ inline fn usual_verdict(
   from: Size,
   first: Token,
 ) -> Verdict? {
-  spec settled = settled_at(lexer, from, first.start, true)
+  spec settled = settled_at(lexer, from, first.start, true, false)
   claim if lexer.has_read(first) and result is some(verdict) {
     settled is some(how) and verdict == how.verdict(doubt_about_list(keyword, items))
   }
@@ -86,7 +86,7 @@ inline fn usual_verdict(
     invariant if lexer.has_read(first) {
       lexer.has_read(token)
         and token.start >= first.start
-        and settled_at(lexer, from, token.start, token.start == first.start) == settled
+        and settled_at(lexer, from, token.start, token.start == first.start, has_comma) == settled
     }
 
     if points.may_start_point(lexer, token) { return none }
@@ -97,8 +97,7 @@ inline fn usual_verdict(
   if points.may_start_point(lexer, token) { return none }
   is_next = token.start == first.start
   match token.role {
-    :stop | :ordinary if interruptions.may_start(lexer, token.start, token.end, has_comma) =>
-      return none
+    :stop | :ordinary if interruptions.may_start(lexer, token, has_comma) => return none
     :stop => if is_next and lexer.text.get(token.start) == ';' { return none }
     :ordinary => if token.start == from { return none }
     :link if is_next => match lexer.after(token).role {
@@ -120,7 +119,7 @@ simd fn walk_tail(
   first: Token,
   may_be_title: Bool,
 ) -> Tail {
-  spec settled = settled_at(lexer, from, first.start, true)
+  spec settled = settled_at(lexer, from, first.start, true, false)
   claim if lexer.has_read(first) and settled is some(how) {
     result == Tail { verdict: how.verdict(doubt_about_list(keyword, items)) }
   }
@@ -137,7 +136,7 @@ simd fn walk_tail(
       lexer.has_read(token)
         and walk.is_usual(doubt_about_list(keyword, items))
         and (walk.passed > 0 or at == from)
-        and settled_at(lexer, from, token.start, walk.passed == 0) == settled
+        and settled_at(lexer, from, token.start, walk.passed == 0, walk.has_comma) == settled
     }
 
     walk.doubt = walk.doubt else walk.doubt_about(lexer, token, is_attached: token.start == at)
@@ -198,6 +197,12 @@ fn is_lettered_citation(lexer: Lexer, keyword: Token) -> Bool {
 
 // Goes past an interruption that starts with this token, and returns where it ends.
 fn Walk.skip(edit self, lexer: Lexer, token: Token) -> Size? {
+  claim if (old self).has_only_usual_words()
+      and lexer.has_read(token)
+      and interruptions.is_ruled_out(lexer, token.seen(), old @has_comma) {
+    result is none and @doubt == old @doubt
+  }
+
   if @is_in_brackets {
     end = try interruptions.closing_end(lexer, token.start, "(", ")")
     @pass(:close_round)
@@ -223,9 +228,13 @@ fn Walk.skip(edit self, lexer: Lexer, token: Token) -> Size? {
 }
 
 fn Walk.words_end(self, lexer: Lexer, token: Token) -> Size? {
+  claim if lexer.has_read(token) and interruptions.is_ruled_out(lexer, token.seen(), @has_comma) {
+    result is none
+  }
+
   if token.role is :ordinary
       and not @has_moved_on
-      and interruptions.word_at(lexer, token.start, token.end) is some(word)
+      and interruptions.word_at(lexer, token) is some(word)
       and (word.sequel is not :number or @is_after_joint())
       and @may_go_on(word.sequel, @is_after_conjunction()) {
     return word.end

@@ -2,21 +2,51 @@
 // réduit) du code civil" and "articles 1 à 5 et, le cas échéant, 13".
 import ./lexer { Lexer, Token }
 import ./lists
+import ./reading { Seen, byte_at }
 import ./sentences { ends_sentence, gap_start }
 
 // How long an interruption may be, and how far from its list it may start.
 pub const reach_bytes = 200
 
-// False only if none starts with the token at `start..end`, outside round brackets.
-pub fn may_start(lexer: Lexer, start: Size, end: Size, has_comma: Bool) -> Bool {
-  group_end(lexer, start) is not none
-    or mark_end(lexer, start) is not none
-    or word_at(lexer, start, end) is not none
-    or (has_comma and clause_at(lexer, start) is not none)
+// False only if none starts with this token, outside round brackets.
+pub inline fn may_start(lexer: Lexer, token: Token, has_comma: Bool) -> Bool {
+  claim if lexer.has_read(token) { result == not is_ruled_out(lexer, token.seen(), has_comma) }
+
+  rest = lexer.text[token.start..]
+  if rest is ['[' | ']' | '"' | '*' | '_' | 0xc2 | 0xe2, ..] { return true }
+  if has_comma and rest.first_items(reach_bytes).has(',') { return true }
+  if token.role is not :ordinary { return false }
+  next = lexer.after(token)
+  next.role is not :ordinary | :determiner | :through | :stop
+    or may_be_indefinite(lexer.text, token.start)
+    or may_be_indefinite(lexer.text, next.start)
+}
+
+pub spec fn is_ruled_out(lexer: Lexer, token: Seen, has_comma: Bool) -> Bool {
+  is_no_mark(lexer.text, token.start)
+    and (not has_comma or is_no_clause(lexer.text, token.start))
+    and (token.role is not :ordinary or is_no_word(lexer, token))
+}
+
+spec fn is_no_mark(text: [u8], start: Int) -> Bool {
+  byte_at(text, start) is not '[' | ']' | '"' | '*' | '_' | 0xc2 | 0xe2
+}
+
+spec fn is_no_clause(text: [u8], start: Int) -> Bool {
+  0 <= start <= text.size and not text[start..].first_items(reach_bytes).has(',')
+}
+
+spec fn is_no_word(lexer: Lexer, token: Seen) -> Bool {
+  next = lexer.prose().after(token.end)
+  next.role is :ordinary | :determiner | :through | :stop
+    and not may_be_indefinite(lexer.text, token.start)
+    and not may_be_indefinite(lexer.text, next.start)
 }
 
 // Anything in square brackets or in quotes.
 pub fn group_end(lexer: Lexer, start: Size) -> Size? {
+  claim if is_no_mark(lexer.text, start) { result is none }
+
   (opening, closing): (Str, Str) = match lexer.text[start..] {
     ['[', ..] => ("[", "]")
     [0xc2, 0xab, ..] => ("«", "»")
@@ -45,6 +75,8 @@ pub fn closing_end(lexer: Lexer, start: Size, opening: Str, closing: Str) -> Siz
 
 // Markdown's emphasis, the end of a quotation or a link, a footnote's number, or a rare space.
 pub fn mark_end(lexer: Lexer, start: Size) -> Size? {
+  claim if is_no_mark(lexer.text, start) { result is none }
+
   match lexer.text[start..] {
     ['*', ' ', ..] if gap_start(lexer.text, start) < start => none  // a bullet, or a product
     ['*' | '_' | '"' | ']', ..] => start + 1
@@ -73,14 +105,16 @@ const prepositions: List<Text> = [
   "pendant", "durant",
 ]
 
-// The one word at `start..end`, as in "susmentionné du code", "onzième alinéa" and "notamment 14".
-pub fn word_at(lexer: Lexer, start: Size, end: Size) -> Words? {
-  if not lexer.is_letter_at(start) { return none }
+// One word, as in "susmentionné du code", "onzième alinéa" and "notamment 14".
+pub fn word_at(lexer: Lexer, token: Token) -> Words? {
+  claim if lexer.has_read(token) and is_no_word(lexer, token.seen()) { result is none }
+
+  (start, end) = (token.start, token.end)
   if indefinite_link_end(lexer, start) is some(link_end) {
     return Words { end: link_end, sequel: :owner }
   }
 
-  next = lexer.token_after(end)
+  next = lexer.after(token)
   if next.role is :aside { return Words { end, sequel: :owner } }
   sequel = try sequel_at(lexer, next)
   word = lexer.text[start..end]
@@ -96,6 +130,8 @@ pub fn word_at(lexer: Lexer, start: Size, end: Size) -> Words? {
 // The rest of a clause between commas, as in ", dans sa rédaction initiale, du code civil". One
 // that cites anything itself is more likely the start of a list.
 pub fn clause_at(lexer: Lexer, start: Size) -> Words? {
+  claim if is_no_clause(lexer.text, start) { result is none }
+
   comma = start + try lexer.text[start..].first_items(reach_bytes).find(',')
   sequel = try sequel_at(lexer, lexer.token_after(comma + 1))
   var token = lexer.token_at(start)
@@ -124,7 +160,13 @@ fn sequel_at(lexer: Lexer, token: Token) -> Sequel? {
 
 // "d'un" is only a link before a known document, since "d'un montant de" is so common.
 fn indefinite_link_end(lexer: Lexer, start: Size) -> Size? {
-  if lexer.text[start..] is not ['d' | 'D', '\'' | 0xe2, ..] { return none }
+  claim may_be_indefinite(lexer.text, start) or result is none
+
+  if not may_be_indefinite(lexer.text, start) { return none }
   end = try (lexer.phrase_end(start, "d'un") else lexer.phrase_end(start, "d'une"))
   if lexer.token_after(end).role is :document { end } else { none }
+}
+
+inline fn may_be_indefinite(text: [u8], start: Int) -> Bool {
+  0 <= start <= text.size and text[start..] is ['d' | 'D', '\'' | 0xe2, ..]
 }

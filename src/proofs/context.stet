@@ -8,8 +8,14 @@ import ../spellings
 type Settled = by_document | by_list
 
 // `start` is that of a token, and `is_next` says that it's the first after the list's end at
-// `from`.
-spec fn settled_at(lexer: Lexer, from: Int, start: Int, is_next: Bool) -> Settled? {
+// `from`. `has_comma` says that a comma has been passed.
+spec fn settled_at(
+  lexer: Lexer,
+  from: Int,
+  start: Int,
+  is_next: Bool,
+  has_comma: Bool,
+) -> Settled? {
   decreases lexer.text.size - start
 
   token = token_of(lexer.text, lexer.wording, start)
@@ -17,7 +23,8 @@ spec fn settled_at(lexer: Lexer, from: Int, start: Int, is_next: Bool) -> Settle
   if not points.is_no_point(lexer.text, token) { return none }
   match token.role {
     :comma | :also | :otherwise | :determiner | :close_round =>
-      settled_at(lexer, from, next.start, false)
+      settled_at(lexer, from, next.start, false, has_comma or token.role is :comma)
+    :stop | :ordinary if not interruptions.is_ruled_out(lexer, token, has_comma) => none
     :stop if not (is_next and byte_at(lexer.text, start) == ';') => Settled.by_list
     :ordinary if start != from => Settled.by_list
     :link if is_next and next.role is :document => Settled.by_document
@@ -34,9 +41,14 @@ spec fn Settled.verdict(self, doubt_of_list: Doubt?) -> Verdict {
 // Whether a walk has passed nothing but the usual words.
 spec fn Walk.is_usual(self, doubt_of_list: Doubt?) -> Bool {
   @doubt == doubt_of_list
-    and @previous != :through
+    and @has_only_usual_words()
     and (@passed > 0
       or (@passed == 0 and @previous is none and not @has_moved_on and not @is_joined_on))
+}
+
+spec fn Walk.has_only_usual_words(self) -> Bool {
+  @previous is none | some(:comma | :also | :otherwise | :determiner | :close_round)
+    and not (@is_in_brackets or @is_unsure or @has_skipped_words)
 }
 
 spec fn follows(text: [u8], start: Int, word: [u8]) -> Bool {
