@@ -157,6 +157,8 @@ pub simd fn Glancer.token_in(self, block: [u8]) -> Glance? {
   one: u32 = masks.bitmask_x16(k => block[k] == ' ')
   two: u32 = masks.bitmask_x16(k => (block[k] == 0xc2) & (block[k + 1] == 0xa0))
   solid = ~(one | two | (two << 1))
+
+  // A run of clear bits in `solid` is a run of spaces.
   prove every from in 0..17 { are_usual_spaces(block, from, skip_spaces(solid, from)) } by {
     run_is_spaces(block, solid, 16, from, skip_spaces(solid, from))
   }
