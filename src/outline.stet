@@ -3,7 +3,7 @@
 import ./labels { Label, are_rising }
 import ./lexer { Lexer, Token, Written }
 import ./lists
-import ./context
+import ./context { Verdict }
 import ./usual
 import ./packed { Labels, Numbers }
 
@@ -291,16 +291,21 @@ simd fn classify_words(lexer: Lexer, start: Size) -> LineKind {
     return if verdict is :other { :possible_heading(heading.label) } else { :heading(heading) }
   }
 
-  if verdict is :doubtful(:odd_number) {
-    is_citation = context.read_tail(lexer, :singular, items, end, next).verdict is :other
-    return if is_citation { :body } else { :odd_heading }
-  }
-
+  in_prose = context.read_tail(lexer, :singular, items, end, next).verdict
+  if verdict is :other or in_prose is :other { return :body }
+  if verdict is :doubtful(:odd_number) { return :odd_heading }
   label = written?.label else return :body
-  is_reference = verdict is :other
-    or next.role is :link | :back_link                             // Article 12 du Pacte
-    or (next.role is :comma and lexer.after(next).role is :aside)  // Article 12, alinéa 2
-  if is_reference { :body } else { :possible_heading(label) }
+  if goes_on_as_reference(lexer, next, in_prose) { :body } else { :possible_heading(label) }
+}
+
+// As in "Article 12 du Pacte", "Article 12, alinéa 2" and "Art. 12, CGI".
+fn goes_on_as_reference(lexer: Lexer, next: Token, verdict: Verdict) -> Bool {
+  word = if next.role is :comma { lexer.after(next) } else { next }
+  if verdict is :doubtful(:unclear_owner) {
+    word.role is :document or is_small_letter(lexer.text[word.start..])
+  } else {
+    next.role is :link | :back_link or (next.role is :comma and word.role is :aside)
+  }
 }
 
 fn is_division(lexer: Lexer, start: Size) -> Bool {

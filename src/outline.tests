@@ -81,6 +81,11 @@ test "lines that only look like headings or titles" {
     "Article 12 du code civil",
     "Article 12-1 du code civil",
     "Article 12-1, sous a), de la directive",
+    "Article 12, sous a), de la directive",
+    "Article 12 susmentionné du code civil",
+    "Article 12 du Pacte",
+    "Art. 12, CGI",
+    "Art. 12 al. 2 C. civ.",
     "Articles 12 et 13",
     "Article 12, alinéa 2",
     "Article de luxe",
