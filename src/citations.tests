@@ -230,6 +230,9 @@ test "a quantity after a list isn't taken for more of it" {
     " et pendant 12 exercices",
     ", le cas échéant, 12 jours après",
     ", au taux de 5,5 ou 12",
+    ", pour les années 2026, 2027 et 2028",
+    ", page 12",
+    ", p. 12",
   )
 
   rulebook = book_with("Les articles 1 et 20{after}.")

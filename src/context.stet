@@ -219,7 +219,9 @@ fn Walk.skip(edit self, lexer: Lexer, token: Token) -> Size? {
 
   // The period of "article 12, I. du code".
   if @previous is some(:initials | :number) and lexer.text[token.start..token.end] is ['.'] {
-    return if ends_sentence(lexer, token) { none } else { token.end }
+    if ends_sentence(lexer, token) { return none }
+    @pass(:aside)
+    return token.end
   }
 
   end = try @words_end(lexer, token)

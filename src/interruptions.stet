@@ -99,10 +99,10 @@ const verb_stems: List<Text> = [
   "issu", "relev", "relèv", "résult", "découl", "dépend", "bénéfici", "proven", "provien",
 ]
 
-// A number after one of these is a date or a quantity.
-const prepositions: List<Text> = [
+// A number after one of these is a date, a quantity or a place in a book.
+const number_leads: List<Text> = [
   "en", "sur", "sous", "pour", "avec", "sans", "entre", "vers", "dès", "depuis", "avant", "après",
-  "pendant", "durant",
+  "pendant", "durant", "page", "pages", "note",
 ]
 
 // One word, as in "susmentionné du code", "onzième alinéa" and "notamment 14".
@@ -120,7 +120,7 @@ pub fn word_at(lexer: Lexer, token: Token) -> Words? {
   word = lexer.text[start..end]
   is_usual = match sequel {
     :owner => verb_stems.any(stem => word.starts_with(stem))
-    :number => prepositions.any(known => word.equals_no_case_ascii(known))
+    :number => number_leads.any(known => word.equals_no_case_ascii(known))
     :joint => false
   }
 
@@ -134,6 +134,7 @@ pub fn clause_at(lexer: Lexer, start: Size) -> Words? {
 
   comma = start + try lexer.text[start..].first_items(reach_bytes).find(',')
   sequel = try sequel_at(lexer, lexer.token_after(comma + 1))
+  if sequel is not :owner and lexer.text[..comma] is [.., '0'..='9'] { return none }  // 2026, 2027
   var token = lexer.token_at(start)
   while token.start < comma {
     if token.role is :document or token.role.is_keyword() { return none }
