@@ -3,6 +3,25 @@
 ## Open questions about the spec
 - **Does a semicolon end a sentence?** Here it doesn't, since a name counts "whatever stands between".
   So `CGI, art. 12 ; art. 13` has two flags, and `Le code civil est réservé ; voir art. 12` has one.
+- **Should a title that isn't listed end an article?** Here `## Dispositions finales`, `Paragraphe 2` and
+  `Article XIII` are text of the article above, and are removed or moved with it, with no warning.
+  `division:` lists more. Any Markdown title could count instead, but one inside an article would cut it.
+- **Should every stray number after a list be flagged?** Here the 14 of `articles 12 et 13, en particulier
+  14`, `à l'exception du 14` and `13 & 14` is left as it is, and the 3 of `articles 1 à 2, 3 exemplaires` is
+  revised, with no flag. To catch those would flag many quantities and paragraphs too.
+- **Should any document later in the sentence put a reference in doubt?** Here `l'article 12, du titre II
+  du code civil` and `l'article 12 dans le code civil` are ours, and so is `art. 12, TFUE` until that name
+  is listed. To catch those would flag `l'article 12 déroge au code civil` too.
+- **Are these ranges?** `entre les articles 12 et 15`, `de l'article 12, alinéa 2, à l'article 15` and `de
+  l'article 12 du présent code à l'article 15` are revised as two articles, with no flag. `l'article
+  suivant` is never revised.
+- **Should the rulebook's own name be read from its first line?** Here `l'article 12 du code des taxes` is
+  skipped as another code's, with no row, unless `--wording` lists that name as `own:`.
+- **Should more spellings of a number be read?** Here `article **12**` and `article douze` aren't seen, and
+  `8 (bis)` and `8ᵇⁱˢ` are taken for 8. `l'ex-article 12` is revised, though `l'ancien article 12` is flagged.
+- **May a revision add punctuation to keep a number apart from a figure?** Here `8 bis 100 jours` may become
+  `9 100 jours`, which the next revision flags, and the heading `Art. 3 bis.1.` may become `Art. 4.1.`,
+  which it refuses.
 
 ## Rules that must always hold
 1. A rewritten reference names exactly the articles that it named before: none is lost, and none
@@ -14,6 +33,7 @@
 4. The fast scan finds the same references as a plain one.
 5. The rest of my wording is kept byte for byte, and my input files are never overwritten.
 6. No two articles end up with the same number.
+7. An article is only removed or moved if a move names it.
 
 ## Other rules that a user would notice
 - The spec's "reference wording" is both a rulebook, and an optional file of words that adds to the

@@ -24,6 +24,8 @@ It's UTF-8 text. Each article starts with a heading such as `Article 8 bis`, `Ar
 or `## Article 1er : Champ`, and the numbers have to rise. An article ends at the next heading, or
 at a title such as `Chapitre II`, which stays where it is. A line such as `Article 13 abrogé` or
 `**Article 13**` isn't a heading. If it stands where article 13 is missing, the rulebook is refused.
+A title that [src/french.wording](src/french.wording) doesn't list is part of the article above, and is
+removed or moved with it. Add yours as `division: dispositions finales`.
 
 ## The moves
 | Line | What it does |
@@ -119,8 +121,10 @@ The proofs are about runs that finish, and don't rule out a panic.
   reference its items, putting the articles in their new order, and keeping the other wording.
   Independent readers check the whole on generated rulebooks, over several revisions, and on one of
   50,000 articles.
-- That another document's article keeps its number behind lettered points, or after that document's
-  name. Generated sentences with a known owner check this, under each kind of move.
+- That no heading or listed title is taken for a part of the article above. Generated ones check this.
+- That another document's article keeps its number behind lettered points or unlisted words, or after
+  that document's name, and that a half-read list or range is flagged. Generated sentences with a known
+  meaning check this, under each kind of move.
 - That the fast scan finds the same references as `--plain`. Three shortcuts have no proof: the search
   for the nearest document's name before a bare keyword, the filter on lines that may be headings,
   and the rule that a usual keyword starts no title. Generated texts compare the two scans, under
@@ -129,7 +133,8 @@ The proofs are about runs that finish, and don't rule out a panic.
   everything.
 - That the text is saved whole or not at all, under simulated faults of the disk.
 - Reading French. It goes by listed words, so it can be fooled: it takes the 3 of `articles 1 et 2 et
-  3 exemplaires` for an article, and misses the 14 of `articles 12 et 13, en particulier 14`. Read the table.
+  3 exemplaires` for an article, and misses the 14 of `articles 12 et 13, en particulier 14`. It can also take
+  another document's article for ours. [NOTES.md](NOTES.md) starts with the known cases. Read the table.
 
 ## Speed
 A rulebook of 300 MB, with 400,000 articles and half of them renumbered, takes about 0.45 s and 52 MB
