@@ -184,6 +184,27 @@ test "our own lettered point is revised" with scenarios {
   })
 }
 
+// Revises a rulebook, and returns how the command ended, with bars between the table's columns.
+fn run_book(rulebook: Str, moves_text: Str, options: Str = "") -> CommandResult {
+  scenarios.write_file("book", rulebook)
+  scenarios.write_file("moves", moves_text)
+  result = run_command("book moves out{options}")
+  CommandResult { ..result, stdout: result.stdout.trim_prefix(header).replace("\t", "|") }
+}
+
+test "a heading whose number can't be read is refused, with its line" with scenarios {
+  heading =
+    each("8 A - Des revenus", "8-1 - Des revenus", "8 A Des revenus", "8 *bis*", "8ᵇⁱˢ", "**9**")
+
+  above = "Article 7\nArticle 8 A du code civil : sans objet.\n\nArticle 8\nLes chapeaux.\n\n"
+  rulebook = "{above}Article {heading}\nLes cannes.\n\nArticle 10\nLes parapluies.\n"
+  with_tool(() => {
+    result = run_book(rulebook, "remove 8\n", each("", " --plain"))
+    expect (result.exit_code, result.stdout, read_file("out")) == (2, "", none)
+    expect result.stderr.starts_with("renumber: book: line 7: ")
+  })
+}
+
 // Too large to be held whole, so it's read in pieces.
 fn large_book(prose: Str) -> Text { book_with("{prose}{"\nSans objet.".repeat(50_000)}") }
 
