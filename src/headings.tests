@@ -17,10 +17,28 @@ fn decorated(line: Str) -> Text {
   "{unseen}{any_of(["", "", "# "])}{before}{line}{after}{any_of(["\n", "\r\n", "\u{c}\n"])}"
 }
 
+// A number that comes between 12 and 14, but isn't written as a plain label.
+fn any_odd_number() -> Text {
+  if Sim.below(3) == 0 {
+    (open, close) = sim.one_of([("**", "**"), ("_", "_"), ("« ", " »"), ("[", "](#a)")])
+    return open + any_of(["13", "12 bis", "12 A", "12-1"]) + close + any_of(["", "", " ter"])
+  }
+
+  any_of(["12", "12", "12 bis", "13"]) + any_of([
+    " A", " E", " AB", "A", " a", "-A", "/A", "-1", ".1", "-0 A", " quadragies", "ᵇⁱˢ", " ᵗᵉʳ", "ᴬ",
+    " *ter*", " **A**", "_ter_", " (ter)", " [ter]", "^ter^", " <sup>ter</sup>", "<sup>A</sup>",
+  ])
+}
+
 fn any_heading() -> Text {
-  number = any_of(["Article 13", "Art. 13", "ARTICLE 12 bis", "Article\u{a0}13"])
+  number = if Sim.below(2) == 0 {
+    any_of(["Article 13", "Art. 13", "ARTICLE 12 bis", "Article\u{a0}13"])
+  } else {
+    any_of(["Article ", "Art. ", "ARTICLE\u{a0}"]) + any_odd_number()
+  }
+
   if Sim.below(4) == 0 { return decorated(number) }
-  gap = any_of([" ", " ", ", ", " : ", ". – ", " / ", " | ", ") ", " ; "])
+  gap = any_of([" ", " ", ", ", " : ", ". – ", " - ", " — ", " / ", " | ", ") ", " ; "])
   decorated(
     number + gap + any_of([
       "Taux",
@@ -28,6 +46,8 @@ fn any_heading() -> Text {
       "Du règlement des taxes",
       "DU DÉCRET",
       "Des revenus",
+      "DES REVENUS",
+      "Règlement des litiges",
       "abrogé",
       "« Taux »",
       "[abrogé]",
@@ -61,6 +81,13 @@ test "a line that starts with a reference to an article doesn't stop a revision"
   trace(rulebook)
   expect in_memory.revise(rulebook, moves.parse("remove 12"), french, method).text
     == "Article 1\nArticle 14\nArticle 20\n"
+}
+
+test "nor does another document's article, however its number is written" (method: Method) {
+  document = any_of([" du code civil", " de la loi : sans objet.", ", alinéa 2, du CGI"])
+  rulebook = "Article 12\nArticle {any_odd_number()}{document}\nArticle 14\n"
+  trace(rulebook)
+  expect in_memory.revise(rulebook, moves.parse("remove 12"), french, method).text == "Article 14\n"
 }
 
 // A division's name, numeral and words, in any case.
