@@ -74,7 +74,10 @@
 - `article L. 12` is never taken for one of the rulebook's own, as a reference or as a heading.
 - A reference is resolved in the old rulebook, so one to an article that's only now inserted is flagged.
 - Markers are added even if there are no moves, so an empty list of moves checks a rulebook.
-- A heading starts its line with a capital. One numbered like `8 A` or `8-1` makes the rulebook be refused.
+- A heading starts its line with a capital.
+- A line that starts like `Article 8 A` or `Article 8 (bis)` makes the rulebook be refused, unless it goes on
+  as a citation, as with `du code civil`. One that could be either, such as `ARTICLE 8 A DU CODE CIVIL`
+  or `Art. 8 A CGI`, is refused only where article 8 A would stand.
 - Text under the last article belongs to it, and moves or goes with it, unless a title such as `Annexe`
   comes first.
 - A title starts its line with a capital and a listed name, such as `Chapitre II`, `Section 1re` or

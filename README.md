@@ -23,7 +23,8 @@ The exit code is 0 if all went well, 1 if the text was saved but a reference is 
 It's UTF-8 text. Each article starts with a heading such as `Article 8 bis`, `Art. 12. – Le taux…`
 or `## Article 1er : Champ`, and the numbers have to rise. An article ends at the next heading, or
 at a title such as `Chapitre II`, which stays where it is. A line such as `Article 13 abrogé` or
-`**Article 13**` isn't a heading. If it stands where article 13 is missing, the rulebook is refused.
+`Article **13**` isn't a heading. If it stands where article 13 is missing, the rulebook is refused.
+So is one with a heading whose number can't be revised, such as `8 A`, `8-1`, `8 *bis*` or `8ᵇⁱˢ`.
 A title that [src/french.wording](src/french.wording) doesn't list is part of the article above, and is
 removed or moved with it. Add yours as `division: dispositions finales`.
 

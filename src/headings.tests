@@ -24,8 +24,9 @@ fn any_odd_number() -> Text {
     return open + any_of(["13", "12 bis", "12 A", "12-1"]) + close + any_of(["", "", " ter"])
   }
 
+  if Sim.below(20) == 0 { return any_of(["12.1", "13.1"]) }
   any_of(["12", "12", "12 bis", "13"]) + any_of([
-    " A", " E", " AB", "A", " a", "-A", "/A", "-1", ".1", "-0 A", " quadragies", "ᵇⁱˢ", " ᵗᵉʳ", "ᴬ",
+    " A", " E", " AB", "A", " b", "-A", "/A", "-1", "-0 A", " quadragies", "ᵇⁱˢ", " ᵗᵉʳ", "ᴬ",
     " *ter*", " **A**", "_ter_", " (ter)", " [ter]", "^ter^", " <sup>ter</sup>", "<sup>A</sup>",
   ])
 }

@@ -2,8 +2,9 @@
 // or to a division's title such as "Chapitre II".
 import ./labels { Label, are_rising }
 import ./lexer { Lexer, Token, Written }
-import ./lists
+import ./lists { Item }
 import ./context { Verdict }
+import ./markup { is_small_letter }
 import ./usual
 import ./packed { Labels, Numbers }
 
@@ -75,9 +76,7 @@ pub fn read_piece(lexer: Lexer, from: Size, offset: Size) -> Piece {
     kind: LineKind = match classify(lexer.up_to(ends[line]), start) {
       :body => continue
       :heading(at) => :heading(Written { ..at, start: offset + at.start, end: offset + at.end })
-      :possible_heading(label) => :possible_heading(label)
-      :odd_heading => :odd_heading
-      :division => :division
+      other => other
     }
 
     marks.push(Mark { line, start: offset + start, kind })
@@ -147,13 +146,24 @@ pub type Joiner {
   labels: Labels = Labels(),
   end: Place = Place { at: 0, line: 1 },
   problem: BadRulebook? = none,  // the first, which waits in case a later piece can't be read
-  suspect: Suspect? = none,      // the lowest since the last heading that's above its label
+  suspect: Suspect? = none,      // the lowest since the last heading that may follow it
 }
   claim are_rising(@labels.all)
 
 // A line that's either a heading or a reference. If no heading has its label, and it stands just
 // where that heading would, to pass over it might remove an article with its neighbor.
-data Suspect { line: Int, label: Label }
+data Suspect { line: Int, guess: Guess }
+
+fn Suspect.refusal(self) -> BadRulebook {
+  if @guess.is_odd { :odd_heading(@line) } else { :unclear_heading(@line, @guess.label) }
+}
+
+// The article that such a line would head. Of an odd one, such as 8 A, only the 8 is known.
+pub data Guess { label: Label, is_odd: Bool = false }
+
+fn Guess.may_follow(self, above: Label) -> Bool {
+  if @is_odd { above.number <= @label.number } else { above < @label }
+}
 
 pub fn Joiner.new() -> Joiner { Joiner {} }
 
@@ -164,7 +174,7 @@ pub fn Joiner.add(edit self, piece: Piece) {
     place = Place { at: mark.start, line: @end.line + mark.line }
     match mark.kind {
       :heading(heading) => @add_article(place, heading)
-      :possible_heading(label) => @add_suspect(Suspect { line: place.line, label })
+      :possible_heading(guess) => @add_suspect(Suspect { line: place.line, guess })
       // To pass over it would leave that article out of ranges, and remove it with its neighbor.
       :odd_heading => @problem = :odd_heading(place.line)
       :division => @add_title(place)
@@ -182,8 +192,8 @@ inline fn Joiner.add_article(edit self, place: Place, heading: Written) {
     return
   }
 
-  if @suspect.take() is some(suspect) and suspect.label < heading.label {
-    @problem = :unclear_heading(suspect.line, suspect.label)
+  if @suspect.take() is some(suspect) and suspect.guess.label < heading.label {
+    @problem = suspect.refusal()
     return
   }
 
@@ -199,8 +209,9 @@ inline fn Joiner.add_article(edit self, place: Place, heading: Written) {
 }
 
 fn Joiner.add_suspect(edit self, suspect: Suspect) {
-  if Size.of(@labels.size() - 1) is some(last) and suspect.label <= @labels.at(last) { return }
-  if @suspect is some(lowest) and lowest.label <= suspect.label { return }
+  guess = suspect.guess
+  if Size.of(@labels.size() - 1) is some(last) and not guess.may_follow(@labels.at(last)) { return }
+  if @suspect is some(lowest) and lowest.guess.label <= guess.label { return }
   @suspect = suspect
 }
 
@@ -219,17 +230,14 @@ pub fn Joiner.finish(take self) -> (Outline, Labels) {
   claim if succeeds { are_rising(result.1.all) }
 
   if @problem is some(problem) { fail problem }
-  if @suspect is some(suspect) {
-    fail BadRulebook.unclear_heading(suspect.line, suspect.label)
-  }
-
+  if @suspect is some(suspect) { fail suspect.refusal() }
   if @labels.size() == 0 { fail BadRulebook.no_articles }
   @outline.starts.push(@end.at)
   @outline.lines.push(@end.line)
   (take @outline, take @labels)
 }
 
-pub type LineKind = heading(Written) | possible_heading(Label) | odd_heading | division | body
+pub type LineKind = heading(Written) | possible_heading(Guess) | odd_heading | division | body
 
 // The lexer ends where the line does.
 pub simd fn classify(lexer: Lexer, line_start: Size) -> LineKind {
@@ -242,11 +250,8 @@ pub simd fn classify(lexer: Lexer, line_start: Size) -> LineKind {
 
   // A new heading couldn't be given the same decoration, so none is taken behind one.
   match classify_words(lexer, inside) {
-    :heading(heading) => :possible_heading(heading.label)
-    :possible_heading(label) => :possible_heading(label)
-    :odd_heading => :odd_heading
-    :division => :division
-    :body => :body
+    :heading(heading) => :possible_heading(Guess { label: heading.label })
+    other => other
   }
 }
 
@@ -271,41 +276,87 @@ simd fn classify_words(lexer: Lexer, start: Size) -> LineKind {
 
   keyword = short_keyword else lexer.token_at(start)
   if keyword.role is not :singular | :abbreviation { return :body }
-  token = lexer.after(keyword)
-  if token.role is not :number | :figure | :first { return :body }
-  written = lexer.label_from(token)?.0
-  if written is some(heading) and is_set_apart(lexer, heading.end) { return :heading(heading) }
+  first = lexer.after(keyword)
+  number = lexer.token_at(markup.opening_end(lexer.text, first.start))
+  if number.role is not :number | :figure | :first { return :body }
+  written = lexer.label_from(number)?.0 else return classify_odd(lexer, number, number.end)
+  closed = markup.closing_end(lexer, written.end)
+  if markup.number_end(lexer, closed) > closed { return classify_odd(lexer, number, closed) }
+  if number.start == first.start { return classify_label(lexer, written, written.end) }
 
-  var items = List<lists.Item>()
-  end = written?.end else token.end
-  next = lists.read_list(lexer, :singular, token, edit items) else lexer.token_after(end)
+  // An earlier revision's "[12 supprimé]" looks like a link if a bracket follows it.
+  if lexer.token_after(written.end).role is :struck { return :body }
+  if classify_label(lexer, written, closed) is :body { return :body }
+  :possible_heading(Guess { label: written.label })
+}
 
-  // "Article 13 De la loi applicable" has a title, while "Article 13 de la loi" is a citation.
-  if next.role is :link and lexer.text[next.start..] is ['A'..='Z', 'a'..='z', ..] {
-    return if written is some(heading) { :heading(heading) } else { :odd_heading }
-  }
+// `end` is that of the label, or of the marks around it.
+inline fn classify_label(lexer: Lexer, written: Written, end: Size) -> LineKind {
+  next = lexer.token_after(end)
+  if is_set_apart(lexer, end) or is_capitalized_link(lexer, next) { return :heading(written) }
+  items = [Item { joint: :leading, start: written.start, end, first: written, last: written }]
+  possible = LineKind.possible_heading(Guess { label: written.label })
 
   // A title may look like a point, as in "Article 8 A) Des revenus", so points are read last.
   verdict = context.read_tail(lexer, :singular, items, end, next, may_be_title: true).verdict
-  if written is some(heading) and is_title_next(lexer, end) {
-    return if verdict is :other { :possible_heading(heading.label) } else { :heading(heading) }
+  if is_title_next(lexer, end) {
+    return if verdict is :other { possible } else { :heading(written) }
   }
 
   in_prose = context.read_tail(lexer, :singular, items, end, next).verdict
   if verdict is :other or in_prose is :other { return :body }
   if verdict is :doubtful(:odd_number) { return :odd_heading }
-  label = written?.label else return :body
-  if goes_on_as_reference(lexer, next, in_prose) { :body } else { :possible_heading(label) }
+  if goes_on_as_reference(lexer, next, in_prose) { :body } else { possible }
+}
+
+// The number isn't a label, and has been read up to `from`. A title's first words may read like the
+// end of a citation, as in "Article 8 A - Du règlement des taxes", so only prose makes it one.
+fn classify_odd(lexer: Lexer, number: Token, from: Size) -> LineKind {
+  end = markup.number_end(lexer, from)
+  next = lexer.token_after(end)
+  if is_capitalized_link(lexer, next) { return :odd_heading }
+  verdict = context.read_tail(lexer, :singular, [], end, next, may_be_title: true).verdict
+  if is_set_apart(lexer, end) or is_title_next(lexer, end) {
+    names_document = verdict is :other or next.role is :document
+    return if names_document { possible_odd_heading(lexer, number) } else { :odd_heading }
+  }
+
+  in_prose = context.read_tail(lexer, :singular, [], end, next).verdict
+  if verdict is :other or in_prose is :other { return :body }
+  if verdict is :doubtful(:odd_number) { return :odd_heading }
+  is_like_title = next.role is :link and is_small_letter(lexer.text[lexer.after(next).start..])
+  if goes_on_as_reference(lexer, next, in_prose) and not is_like_title { return :body }
+  possible_odd_heading(lexer, number)
+}
+
+fn possible_odd_heading(lexer: Lexer, number: Token) -> LineKind {
+  spelling = lexer.text[number.start..number.end]
+  digits = spelling[..(spelling.find_where(byte => not byte.is_digit()) else spelling.size)]
+  value = (if number.role is :first { 1 } else { digits.parse_digits(10) }) else return :body
+  :possible_heading(Guess { label: Label { number: value }, is_odd: true })
+}
+
+// "Article 13 De la loi applicable" has a title, while "Article 13 de la loi" is a citation.
+fn is_capitalized_link(lexer: Lexer, token: Token) -> Bool {
+  token.role is :link and lexer.text[token.start..] is ['A'..='Z', 'a'..='z', ..]
 }
 
 // As in "Article 12 du Pacte", "Article 12, alinéa 2" and "Art. 12, CGI".
 fn goes_on_as_reference(lexer: Lexer, next: Token, verdict: Verdict) -> Bool {
   word = if next.role is :comma { lexer.after(next) } else { next }
   if verdict is :doubtful(:unclear_owner) {
-    word.role is :document or is_small_letter(lexer.text[word.start..])
+    is_short_name(lexer, word) or is_small_letter(lexer.text[word.start..])
   } else {
     next.role is :link | :back_link or (next.role is :comma and word.role is :aside)
   }
+}
+
+// A document's full name may instead start a title, as in "Article 13, Règlement des litiges".
+fn is_short_name(lexer: Lexer, word: Token) -> Bool {
+  name = lexer.text[word.start..word.end]
+  word.role is :document
+    and (name.has('.') or (name.size <= 4 and name.all(letter => letter is 'A'..='Z')))
+    and not is_title_next(lexer, word.end)
 }
 
 fn is_division(lexer: Lexer, start: Size) -> Bool {
@@ -376,5 +427,3 @@ fn is_title_next(lexer: Lexer, end: Size) -> Bool {
     and word.role is not :latin | :suffix
     and (word.role is not :initials or word.end - word.start > 2)
 }
-
-fn is_small_letter(text: [u8]) -> Bool { text is ['a'..='z', ..] | [0xc3, 0x9f..=0xbf, ..] }

@@ -48,6 +48,8 @@ test "the forms of a heading" {
     "Article 12 : Taux",
     "Article 12 - Du règlement des taxes",
     "Article 12 (abrogé)",
+    "Article 12 (Pharmacies)",
+    "Article 12 (V)",
     "Article 12 Échéances",
     "Article 12 DÉLAIS",
     "Article 12 Point b) du règlement",
@@ -88,6 +90,11 @@ test "lines that only look like headings or titles" {
     "Art. 12 al. 2 C. civ.",
     "Articles 12 et 13",
     "Article 12, alinéa 2",
+    "Article 1 a pour objet",
+    "Article 1er 1er alinéa s'applique",
+    "Article **1er** s'applique",
+    "Article [12 supprimé][1] s'applique",
+    "Article 1 A du Pacte",
     "Article de luxe",
     "Titre exécutoire : acte",
     "section 2",
@@ -108,6 +115,9 @@ test "a rulebook whose articles can't be told is refused" {
   expect articles_in(
     "Article 8\nArticle {each("8 A", "8-1", "8.1", "8-A", "8 quadragies", "8 A) Des revenus", "8-1 Objet de la loi")}"
   ) fails :odd_heading(2)
+  expect articles_in(
+    "Article 8\nArticle 8 a{each("", " - Des revenus", " Taux")}"
+  ) fails :odd_heading(2)
 }
 
 test "a line is taken for an unclear heading only where its number is missing" {
@@ -118,6 +128,12 @@ test "a line is taken for an unclear heading only where its number is missing" {
   )
   expect articles_in("{lines}\nArticle 9") fails :unclear_heading(3, Label { number: 8, rank: 0 })
   expect articles_in("Article 8\n{lines}\nArticle 8 bis").size == 2
+}
+
+test "an odd number before a document's name is refused only where that article would stand" {
+  line = each("ARTICLE 8 A DU CODE CIVIL", "Art. 8-1 CGI", "Article 8ᵇⁱˢ des revenus")
+  expect articles_in("Article {each("7", "8", "8 bis")}\n{line}\nArticle 9") fails :odd_heading(2)
+  expect articles_in("Article 7\n{line}\nArticle 8\nArticle 9\n{line}").size == 3
 }
 
 test "an outline that's read in pieces is the same as the plain one" (size: u8) {

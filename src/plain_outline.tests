@@ -1,7 +1,7 @@
 // The plain version of an outline, which classifies each line of a whole text in turn.
 import ./labels { Label }
 import ./lexer { Lexer, Written }
-import ./outline { BadRulebook, classify }
+import ./outline { BadRulebook, Guess, classify }
 
 pub data Article {
   line: Int,
@@ -16,7 +16,7 @@ const byte_order_mark = "\u{feff}"
 pub fn read_articles(whole: Lexer) -> List<Article> {
   text = whole.text
   var articles = List<Article>(), line = 1
-  var possible = List<(Label, Int)>()  // since the last heading, with their lines
+  var possible = List<(Guess, Int)>()  // since the last heading, with their lines
   var start: Size = if text.starts_with(byte_order_mark) { byte_order_mark.size } else { 0 }
   while start < text.size {
     end = start + text[start..].find_or_end('\n')
@@ -36,7 +36,7 @@ pub fn read_articles(whole: Lexer) -> List<Article> {
         check_none_fits(possible.take(), articles.last()?.heading.label, heading.label)
         articles.push(Article { line, start, heading, end: text.size })
       }
-      :possible_heading(label) => possible.push((label, line))
+      :possible_heading(guess) => possible.push((guess, line))
       // To pass over it would leave that article out of ranges, and remove it with its neighbor.
       :odd_heading => fail BadRulebook.odd_heading(line)
       :division | :body => {}
@@ -50,10 +50,18 @@ pub fn read_articles(whole: Lexer) -> List<Article> {
   articles
 }
 
-fn check_none_fits(possible: [(Label, Int)], above: Label?, below: Label?) {
-  for (label, line) in possible.sorted() {
-    if above is some(low) and label <= low { continue }
-    if below is some(high) and label >= high { continue }
-    fail BadRulebook.unclear_heading(line, label)
+fn check_none_fits(possible: [(Guess, Int)], above: Label?, below: Label?) {
+  for (guess, line) in possible.sorted_by(one => one.0.label) {
+    if not fits(guess, above, below) { continue }
+    if guess.is_odd { fail BadRulebook.odd_heading(line) }
+    fail BadRulebook.unclear_heading(line, guess.label)
   }
+}
+
+// An article such as 8 A may come anywhere between 8 and 9.
+fn fits(guess: Guess, above: Label?, below: Label?) -> Bool {
+  label = guess.label
+  if below is some(high) and label >= high { return false }
+  low = above else return true
+  low < label or (guess.is_odd and low.number == label.number)
 }

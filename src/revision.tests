@@ -89,7 +89,12 @@ test "an article whose title starts like a citation doesn't go with the one abov
 }
 
 test "a line that may be a missing article's heading makes the rulebook be refused" {
-  heading = each("Article 13 abrogé", "\u{c}Article 13", "**Article 13**")
+  heading = each(
+    "Article 13 abrogé",
+    "\u{c}Article 13",
+    "**Article 13**",
+    "Article 13, Règlement des litiges",
+  )
   expect revised("Article 12\nA\n{heading}\nB\nArticle 14\n", "remove 12") fails BadRulebook(_)
 }
 

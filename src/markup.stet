@@ -1,0 +1,139 @@
+// Finds where a number starts and ends if it isn't written as a plain label, as in "**12**",
+// "8 (bis)", "8ᵇⁱˢ" and "8 A". None of those is ever rewritten.
+import ./interruptions
+import ./labels
+import ./lexer { Lexer, Token }
+import ./search { Method }
+import ./sentences { gap_start }
+
+// Passes over what may open a number: Markdown's emphasis, a link's bracket, or a guillemet.
+pub fn opening_end(text: [u8], start: Size) -> Size {
+  var at = start
+  loop {
+    match text[at..] {
+      ['*', ' ', ..] if gap_start(text, at) < at => return at  // a bullet, or a product
+      ['*' | '_', ..] => at += 1
+      ['[', ..] if is_link(text[at..]) => at += 1
+      [0xc2, 0xab, ..] => at += 2
+      ['\r' | '\n', ..] if text[..gap_start(text, at)].ends_with("«") => at += 1
+      else => return at
+    }
+
+    at = Method.plain.spaces_end(text, at)
+  }
+}
+
+// A link has a target, unlike the footnote's call "[1]".
+fn is_link(text: [u8]) -> Bool {
+  text.first_items(interruptions.reach_bytes).cut(']').1 is some(['(' | '[', ..])
+}
+
+// Passes over the marks that close something at `from`.
+pub fn closing_end(lexer: Lexer, from: Size) -> Size {
+  var at = from
+  while closing_mark_end(lexer, at) is some(end) { at = end }
+  at
+}
+
+fn closing_mark_end(lexer: Lexer, at: Size) -> Size? {
+  match lexer.text[at..] {
+    [']', '(', ..] => interruptions.closing_end(lexer, at + 2, "(", ")")
+    [']', '[', ..] => interruptions.closing_end(lexer, at + 2, "[", "]")
+    ['<', '/', ..] => tag_end(lexer, at)
+    ['*' | '_' | '^' | '~' | '`' | ']', ..] => at + 1
+    else => lexer.phrase_end(lexer.gap_end(at), "»")
+  }
+}
+
+fn tag_end(lexer: Lexer, start: Size) -> Size? {
+  interruptions.closing_end(lexer, start + 1, "<", ">")
+}
+
+// Returns where a suffix ends, with its marks, if one is raised or stands behind any. `start` is
+// that of the token after a number.
+pub fn suffix_end(lexer: Lexer, start: Size) -> Size? {
+  var at = start
+  while any_mark_end(lexer, at) is some(end) { at = lexer.gap_end(end) }
+  end = try (raised_end(lexer.text, at) else if at > start { letters_end(lexer, at) } else { none })
+  if lexer.text[start] != '(' { return closing_end(lexer, end) }
+  interruptions.closing_end(lexer, end, "(", ")") else end
+}
+
+fn any_mark_end(lexer: Lexer, at: Size) -> Size? {
+  match lexer.text[at..] {
+    ['(' | '[' | '^' | '~' | '`', ..] => at + 1
+    ['<', '/' | 'a'..='z' | 'A'..='Z', ..] => tag_end(lexer, at)
+    ['&', ..] => lexer.phrase_end(at, "&nbsp;")
+    [0xc2, 0xab, ..] => at + 2
+    [0xe2, 0x80, 0x9c, ..] => at + 3
+    [']', ..] => closing_mark_end(lexer, at)
+    else => interruptions.mark_end(lexer, at)
+  }
+}
+
+// A lone letter only counts inside a tag, since "(a)" is a point and "(V)" says that it's in force.
+fn letters_end(lexer: Lexer, start: Size) -> Size? {
+  word = lexer.token_at(start)
+  is_in_tag = word.role is :initials | :unit and lexer.text[word.end..].starts_with("</")
+  if is_in_tag or is_latin(lexer, word) { word.end } else { lexer.phrase_end(start, "er") }
+}
+
+// The lexer's guess at a suffix that it doesn't know takes in words such as "pharmacies".
+fn is_latin(lexer: Lexer, word: Token) -> Bool {
+  spelling = lexer.text[word.start..word.end]
+  word.role is :suffix
+    or is_lettered_suffix(spelling)
+    or ["decies", "vicies", "tricies", "agies"].any(tens => spelling.ends_with_no_case_ascii(tens))
+}
+
+// As in "8 bisA".
+fn is_lettered_suffix(word: [u8]) -> Bool {
+  if word is not [.., 'A'..='Z'] { return false }
+  last_small = word.find_last_where(letter => letter is 'a'..='z') else return false
+  labels.suffixes.any(suffix => word[..last_small + 1].equals_no_case_ascii(suffix))
+}
+
+// Returns where the superscript letters at `start` end, if there are any.
+fn raised_end(text: [u8], start: Size) -> Size? {
+  var at = start
+  while text.decode_char(at) is some((letter, size)) and is_raised(letter) { at += size }
+  if at > start { at } else { none }
+}
+
+// Fonts seldom have the raised q of "quater", so U+146B stands in for it.
+fn is_raised(letter: Char) -> Bool {
+  Int(letter) is 0xaa | 0x2b0..=0x2b8 | 0x2e0..=0x2e4 | 0x146b | 0x1d2c..=0x1d61 | 0x1d9b..=0x1dbf
+    or Int(letter) is 0x2071 | 0x207f | 0x2c7d | 0xa7f2..=0xa7f4 | 0x107a5
+}
+
+// Passes over all that belongs to the number before `from`, and over the marks that close it.
+pub fn number_end(lexer: Lexer, from: Size) -> Size {
+  var at = closing_end(lexer, from)
+  while part_end(lexer, at) is some(end) { at = closing_end(lexer, end) }
+  at
+}
+
+fn part_end(lexer: Lexer, from: Size) -> Size? {
+  start = lexer.spaces_end(from)
+  if suffix_end(lexer, start) is some(end) { return end }
+  token = lexer.token_at(opening_end(lexer.text, start))
+  spelling = lexer.text[token.start..token.end]
+  if token.start == from and (token.role is :dash or spelling is ['/']) {
+    joined = lexer.token_at(token.end)
+    return if joined.role is :initials | :suffix | :number { joined.end } else { none }
+  }
+
+  is_word = lexer.is_letter_at(token.start)
+  is_part = match token.role {
+    :ordinary | :aside | :unit | :initials if is_word and token.start == from => true  // 8abc
+    :initials if spelling is ['a' | 'y'] =>  // not "a pour objet"
+      not is_small_letter(lexer.text[lexer.spaces_end(token.end)..])
+    :initials | :unit => is_word and spelling.size <= 2  // 8 A, 8 AB and 8 E
+    :number => lexer.is_letter_before(from) and lexer.after(token).role is not :unit | :aside
+    else => is_latin(lexer, token)
+  }
+
+  if is_part { token.end } else { none }
+}
+
+pub fn is_small_letter(text: [u8]) -> Bool { text is ['a'..='z', ..] | [0xc3, 0x9f..=0xbf, ..] }
