@@ -205,6 +205,58 @@ test "a heading whose number can't be read is refused, with its line" with scena
   })
 }
 
+const odd_number = "a number isn't in a form that can be revised"
+
+test "a suffix in marks is flagged, and its number isn't rewritten in part" with scenarios {
+  rulebook = """
+    Article 1
+    Voir l'article 8ᵇⁱˢ.
+    Voir l'article 8 (bis).
+    Voir l'article 8 <sup>bis</sup>.
+    Voir l'article 8 (Taux réduit).
+
+    Article 8
+    Les chapeaux.
+
+    Article 8 bis
+    Les cannes.
+    """
+  with_tool(() => {
+    result = run_book(rulebook, "renumber 8 to 7\n")
+    expect result.exit_code == 1
+    expect result.stdout == """
+      2|2|flagged|article 8|article [à vérifier] 8|{odd_number}
+      3|3|flagged|article 8|article [à vérifier] 8|{odd_number}
+      4|4|flagged|article 8|article [à vérifier] 8|{odd_number}
+      5|5|rewritten|article 8|article 7|
+      7|7|renumbered|article 8|article 7|
+
+      """
+  })
+}
+
+test "a number in marks is flagged, and a footnote's call isn't" with scenarios {
+  prose = """
+    Voir l'article **12**.
+    Voir l'article « 12 ».
+    Voir l'article [12](#a12).
+    Le présent article (1) est d'ordre public.
+    Voir **l'article 12**.
+    """
+  with_tool(() => {
+    result = run_book(book_with(prose), renumber_12)
+    expect result.exit_code == 1
+    expect result.stdout == """
+      2|2|flagged|article **12|article [à vérifier] **12|{odd_number}
+      3|3|flagged|article « 12|article [à vérifier] « 12|{odd_number}
+      4|4|flagged|article [12|article [à vérifier] [12|{odd_number}
+      6|6|rewritten|article 12|article 13|
+      8|8|renumbered|article 12|article 13|
+
+      """
+  })
+}
+
 // Too large to be held whole, so it's read in pieces.
 fn large_book(prose: Str) -> Text { book_with("{prose}{"\nSans objet.".repeat(50_000)}") }
 
