@@ -285,3 +285,106 @@ test "a nonbreaking space reads as an ordinary one, and a new suffix doesn't bre
   expect revised.replace(space, " ") == usual
   expect not revised.contains(" bis")
 }
+
+// Emphasis, a link or guillemets.
+fn in_marks(inside: Str) -> Text {
+  (open, close) = sim.one_of([
+    ("*", "*"),
+    ("**", "**"),
+    ("_", "_"),
+    ("***", "***"),
+    ("[", "](#a1)"),
+    ("[", "][a]"),
+    ("**[", "](a.md)**"),
+    ("[_", "_](#a)"),
+    ("«", "»"),
+    ("«\u{a0}", "\u{a0}»"),
+    ("«\n**", "** »"),
+  ])
+
+  "{open}{inside}{close}"
+}
+
+// What makes another article of a number, in a form that can't be rewritten.
+fn any_marked_suffix() -> Text {
+  latin = any_of(["bis", "TER", "quater", "sexdecies", "quadragies", "bis A", "bisA"])
+  any_of(["", any_space()]) + match Sim.below(5) {
+    0 => any_of(["ᵇⁱˢ", "ᵗᵉʳ", "ˢᵉˣⁱᵉˢ", "ⁿᵒⁿⁱᵉˢ", "𐞥ᵘᵃᵗᵉʳ", "ᴬ", "ª", "**ᵇⁱˢ**", "bisA"])
+    1 => any_of(["({latin})", "( {latin} )", "(*{latin}*)", "^{latin}^"])
+    2 => in_marks(latin)
+    else => {
+      (open, close) = sim.one_of([("sup", "sup"), ("I", "I"), ("span class=\"s\"", "span")])
+      "<{open}>{any_of([latin, latin, "A", "er"])}</{close}>"
+    }
+  }
+}
+
+// A number that stands for 12 or one of its neighbors, and its text up to the last digit.
+fn any_marked_number() -> (Text, Text) {
+  number = match Sim.below(4) {
+    0 | 1 => "12" + any_marked_suffix()
+    2 => in_marks(any_of(["12", "12", "12 bis", "12ᵇⁱˢ"]))
+    else => in_marks("12") + any_of([" bis", "ᵇⁱˢ"])
+  }
+
+  (copy number, number.cut_text("12").0 + "12")
+}
+
+test "a number in marks is flagged once, and never rewritten" (change: Edit, method: Method) {
+  (keyword, (number, shown)) = (any_keyword(), any_marked_number())
+  rest = number + any_of([".", " s'applique.", ", alinéa 2, du présent code.", " et la loi."])
+  trace(rest)
+  rulebook = book_with("Voir l'{keyword} {rest}")
+  revised = in_memory.revise(rulebook, moves.parse(change.moves), words, method)
+  expect revised.text.contains("Voir l'{keyword} [à vérifier] {rest}\n")
+  cell = shown.replace("\n", " ")
+  note = "a number isn't in a form that can be revised"
+  expect revised.changes.text.contains(
+    "\tflagged\t{keyword} {cell}\t{keyword} [à vérifier] {cell}\t{note}\n"
+  )
+
+  again = in_memory.revise(revised.text, [], words, method)
+  expect (again.text, again.changes.flagged) == (revised.text, 1)
+}
+
+test "before another document, it's skipped" (change: Edit, method: Method) {
+  citation = "Voir l'{any_keyword()} {any_marked_number().0} du code civil."
+  trace(citation)
+  revised = in_memory.revise(book_with(citation), moves.parse(change.moves), words, method)
+  expect revised.text.contains(citation)
+  expect (revised.other_references, revised.changes.flagged) == (1, 0)
+}
+
+test "a list that has a number in marks is flagged as a whole" (change: Edit, method: Method) {
+  (keyword, first) = sim.one_of([("articles", "1, 20"), ("articles", "1 à 20"), ("art.", "20")])
+  joint = any_of([" et ", ", ", " ou ", " à ", " et notamment ", " et, le cas échéant, "])
+  list = "{first}{joint}{any_marked_number().0}."
+  trace(list)
+  all_moves = moves.parse(change.moves)
+  revised = in_memory.revise(book_with("Les {keyword} {list}"), all_moves, words, method)
+  expect revised.text.contains("Les {keyword} [à vérifier] {list}\n")
+}
+
+test "marks that hold no part of a number leave a reference as it is" {
+  after = each(
+    " (Pharmacies)",
+    " (terrains)",
+    " (a)",
+    " (V)",
+    "¹",
+    "<sup>1</sup>",
+    "[1](#note)",
+    " « 2 roues »",
+    " et « 30 jours »",
+    " <em>in fine</em>",
+  )
+
+  sentence = Sentence { before: "Voir l'", keyword: "article", after, owner: :ours }
+  check(sentence, :renumber, each(Method.all))
+}
+
+test "a footnote's call or a bullet after a keyword is no reference" {
+  after = each(" (1)", " [1]", "[^1]", "<sup>1</sup>", "¹", "\n* 12 gants", "**\n12. Le", " *un*")
+  rulebook = book_with("Le présent article{after}")
+  expect in_memory.revise(rulebook, [], words, each(Method.all)).own_references == 0
+}
