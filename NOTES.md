@@ -71,6 +71,10 @@
   l'article 12, b) du code`, or the end of the brackets in `le taux (voir l'article 12, point b) du code`.
 - `du même code` is skipped only if the last code that the article named is another one. Otherwise
   it's flagged.
+- A suffix counts behind any brackets, quotes, tags or Markdown's marks. A lone letter counts if it's
+  raised, in emphasis or in a tag, so `8 (a)` and `12 (V)` are revised, as are `12¹` and `12<sup>1</sup>`.
+- A number in marks is skipped straight before another document: `l'article **12** du code civil`. Later in
+  a list, as in `articles 3, 8 et « 12 »`, it has the list flagged as one that wasn't read in full.
 - `article L. 12` is never taken for one of the rulebook's own, as a reference or as a heading.
 - A reference is resolved in the old rulebook, so one to an article that's only now inserted is flagged.
 - Markers are added even if there are no moves, so an empty list of moves checks a rulebook.

@@ -51,6 +51,9 @@ both in the table and in the text, and stay flagged in later revisions until you
   suivants`. So does one to an article that doesn't exist, a number such as `12-1` or `8 A`, or a
   document that isn't known.
 
+A number with marks around it is in doubt too: `8ᵇⁱˢ`, `8 (bis)`, `8 <sup>bis</sup>`, `8 *bis*`, `**12**`,
+`« 12 »` or `[12](#a12)`. Marks around the whole reference do no harm, as in `**l'article 12**`.
+
 Words that aren't listed may hide the document. So a reference is also in doubt if a known document
 comes straight after it, as in `art. 12, CGI`, or after one of these:
 - a word: `l'article 12 susmentionné du code civil`. A few verbs don't count, as in `issu de la loi`.

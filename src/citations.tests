@@ -379,8 +379,9 @@ test "marks that hold no part of a number leave a reference as it is" {
     " <em>in fine</em>",
   )
 
-  sentence = Sentence { before: "Voir l'", keyword: "article", after, owner: :ours }
-  check(sentence, :renumber, each(Method.all))
+  rulebook = book_with("Voir l'article 12{after}")
+  expect in_memory.revise(rulebook, moves.parse("renumber 12 to 13"), words, each(Method.all)).text
+    == rulebook.replace("12", "13")
 }
 
 test "a footnote's call or a bullet after a keyword is no reference" {

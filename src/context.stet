@@ -5,6 +5,7 @@ part proofs/context
 import ./interruptions { Sequel }
 import ./lexer { Lexer, Token }
 import ./lists { Item }
+import ./markup
 import ./points { Point }
 import ./reading { byte_at, letter_before, token_of }
 import ./sentences { citation_bytes, ends_sentence, follows_name, gap_start }
@@ -140,6 +141,14 @@ simd fn walk_tail(
     }
 
     walk.doubt = walk.doubt else walk.doubt_about(lexer, token, is_attached: token.start == at)
+    if walk.may_take_suffix(token) and markup.suffix_end(lexer, token) is some(suffix_end) {
+      walk.doubt = walk.doubt else :odd_number
+      walk.pass(:aside)
+      at = markup.number_end(lexer, suffix_end)
+      token = lexer.token_after(at)
+      continue
+    }
+
     starts_line = lexer.text[at..token.start].has('\n')
     if starts_line and walk.may_be_next_item(token) { walk.is_unsure = true }
     if not may_be_title and points.point_at(lexer, token) is some(point) {
@@ -281,8 +290,15 @@ fn Walk.doubt_about(self, lexer: Lexer, token: Token, is_attached: Bool) -> Doub
     :latin | :suffix if @passed == 1 and @is_after_joint() => :odd_number  // 8 bis et ter
     :through if @may_start_range() and is_before_one_article(lexer, token) => :spelled_range
     :number | :figure if @could_be_article(lexer, token) => :unclear_list
+    :stop | :open_square if not is_next and @could_open_article(lexer, token) => :unclear_list
     else => none
   }
+}
+
+// As in "8 (bis)", "8ᵇⁱˢ" and "8 bis et *ter*".
+fn Walk.may_take_suffix(self, token: Token) -> Bool {
+  token.role is :stop | :ordinary | :aside | :open_round | :open_square
+    and (@passed == 0 or (@passed == 1 and @is_after_joint()))
 }
 
 // After a joint, "à" goes on with a list, as in "à l'article 12, à l'article 15 et à l'article 20".
@@ -321,6 +337,14 @@ fn Walk.could_be_article(self, lexer: Lexer, number: Token) -> Bool {
   if @previous is some(:aside | :open_round) { return false }
   if @has_skipped_words and @is_joined_on { return true }  // 12 ou, selon le cas, 13
   @passed <= 1 or (@takes_many and (@is_after_joint() or @previous is some(:dash | :initials)))
+}
+
+// Likewise for one behind marks, as in "articles 3, 8 et « 12 »".
+fn Walk.could_open_article(self, lexer: Lexer, mark: Token) -> Bool {
+  claim mark.role is :number | :figure or markup.may_open(lexer.text, mark.start) or not result
+
+  number = markup.inner_token(lexer, mark)
+  number.role is :number | :figure and @could_be_article(lexer, number)
 }
 
 // Whether a token that starts a line may be the mark of an enumeration's next item, as in "- de

@@ -2,6 +2,7 @@
 // réduit) du code civil" and "articles 1 à 5 et, le cas échéant, 13".
 import ./lexer { Lexer, Token }
 import ./lists
+import ./markup
 import ./reading { Seen, byte_at }
 import ./sentences { ends_sentence, gap_start }
 
@@ -14,16 +15,19 @@ pub inline fn may_start(lexer: Lexer, token: Token, has_comma: Bool) -> Bool {
 
   rest = lexer.text[token.start..]
   if rest is ['[' | ']' | '"' | '*' | '_' | 0xc2 | 0xe2, ..] { return true }
+  if markup.may_be_suffix(lexer.text, token.start, token.end) { return true }
   if has_comma and rest.first_items(reach_bytes).has(',') { return true }
   if token.role is not :ordinary { return false }
   next = lexer.after(token)
   next.role is not :ordinary | :determiner | :through | :stop
     or may_be_indefinite(lexer.text, token.start)
     or may_be_indefinite(lexer.text, next.start)
+    or markup.may_open(lexer.text, next.start)
 }
 
 pub spec fn is_ruled_out(lexer: Lexer, token: Seen, has_comma: Bool) -> Bool {
   is_no_mark(lexer.text, token.start)
+    and not markup.may_be_suffix(lexer.text, token.start, token.end)
     and (not has_comma or is_no_clause(lexer.text, token.start))
     and (token.role is not :ordinary or is_no_word(lexer, token))
 }
@@ -41,6 +45,7 @@ spec fn is_no_word(lexer: Lexer, token: Seen) -> Bool {
   next.role is :ordinary | :determiner | :through | :stop
     and not may_be_indefinite(lexer.text, token.start)
     and not may_be_indefinite(lexer.text, next.start)
+    and not markup.may_open(lexer.text, next.start)
 }
 
 // Anything in square brackets or in quotes.
@@ -149,14 +154,17 @@ fn sequel_at(lexer: Lexer, token: Token) -> Sequel? {
   match token.role {
     :link | :back_link => if lexer.after(token).role is :document { :owner } else { none }
     :ordinary => if indefinite_link_end(lexer, token.start) is none { none } else { :owner }
-    :number | :figure => if lexer.after(token).role is :unit { none } else { :number }
     :comma | :also | :otherwise => {
       (_, next) = try lists.read_joint(lexer, token)
-      is_item = next.role is :number | :figure and lexer.after(next).role is not :unit
-      if is_item { :joint } else { none }
+      if may_be_item(lexer, next) { :joint } else { none }
     }
-    else => none
+    else => if may_be_item(lexer, token) { :number } else { none }
   }
+}
+
+inline fn may_be_item(lexer: Lexer, token: Token) -> Bool {
+  number = markup.inner_token(lexer, token)
+  number.role is :number | :figure and lexer.after(number).role is not :unit
 }
 
 // "d'un" is only a link before a known document, since "d'un montant de" is so common.

@@ -6,7 +6,19 @@ import ./lexer { Lexer, Token }
 import ./search { Method }
 import ./sentences { gap_start }
 
-// Passes over what may open a number: Markdown's emphasis, a link's bracket, or a guillemet.
+// Returns the token behind any marks that open a number, or else this one.
+pub inline fn inner_token(lexer: Lexer, token: Token) -> Token {
+  claim may_open(lexer.text, token.start) or result == token
+
+  if not may_open(lexer.text, token.start) { return token }
+  lexer.token_at(opening_end(lexer.text, token.start))
+}
+
+pub inline fn may_open(text: [u8], start: Int) -> Bool {
+  text.get(start) is some('*' | '_' | '[' | 0xc2)
+}
+
+// Passes over Markdown's emphasis, a link's bracket, or a guillemet.
 pub fn opening_end(text: [u8], start: Size) -> Size {
   var at = start
   loop {
@@ -49,9 +61,20 @@ fn tag_end(lexer: Lexer, start: Size) -> Size? {
   interruptions.closing_end(lexer, start + 1, "<", ">")
 }
 
-// Returns where a suffix ends, with its marks, if one is raised or stands behind any. `start` is
-// that of the token after a number.
-pub fn suffix_end(lexer: Lexer, start: Size) -> Size? {
+// False only if `suffix_end` finds none at the token that is `start..end`.
+pub inline fn may_be_suffix(text: [u8], start: Int, end: Int) -> Bool {
+  text.get(start)
+      is some('*' | '_' | '(' | '[' | ']' | '<' | '"' | '&' | '^' | '~' | '`' | 0xc2 | 0xca..=0xf0)
+    or text.get(end - 1) is some('A'..='Z')
+}
+
+// Returns where a suffix ends, with its marks, if this token starts one that a label can't hold.
+pub fn suffix_end(lexer: Lexer, token: Token) -> Size? {
+  claim may_be_suffix(lexer.text, token.start, token.end) or result is none
+
+  if not may_be_suffix(lexer.text, token.start, token.end) { return none }
+  if is_lettered_suffix(lexer.text[token.start..token.end]) { return token.end }
+  start = token.start
   var at = start
   while any_mark_end(lexer, at) is some(end) { at = lexer.gap_end(end) }
   end = try (raised_end(lexer.text, at) else if at > start { letters_end(lexer, at) } else { none })
@@ -114,9 +137,9 @@ pub fn number_end(lexer: Lexer, from: Size) -> Size {
 }
 
 fn part_end(lexer: Lexer, from: Size) -> Size? {
-  start = lexer.spaces_end(from)
-  if suffix_end(lexer, start) is some(end) { return end }
-  token = lexer.token_at(opening_end(lexer.text, start))
+  first = lexer.token_at(lexer.spaces_end(from))
+  if suffix_end(lexer, first) is some(end) { return end }
+  token = inner_token(lexer, first)
   spelling = lexer.text[token.start..token.end]
   if token.start == from and (token.role is :dash or spelling is ['/']) {
     joined = lexer.token_at(token.end)

@@ -277,7 +277,7 @@ simd fn classify_words(lexer: Lexer, start: Size) -> LineKind {
   keyword = short_keyword else lexer.token_at(start)
   if keyword.role is not :singular | :abbreviation { return :body }
   first = lexer.after(keyword)
-  number = lexer.token_at(markup.opening_end(lexer.text, first.start))
+  number = markup.inner_token(lexer, first)
   if number.role is not :number | :figure | :first { return :body }
   written = lexer.label_from(number)?.0 else return classify_odd(lexer, number, number.end)
   closed = markup.closing_end(lexer, written.end)

@@ -1,7 +1,8 @@
 // Finds the references in a stretch of text.
-import ./context { Mentions, Verdict }
+import ./context { Mentions, Tail, Verdict }
 import ./lexer { Lexer, Token }
 import ./lists { Item, seen }
+import ./markup
 import ./reading
 import ./usual
 
@@ -65,7 +66,11 @@ inline fn reference_at(
   listed = try read_listed(lexer, start, edit all_items)
   Listed { keyword, first_start, end, next, is_marked } = listed
   items = all_items[items_from..]
-  tail = context.read_tail(lexer, keyword.role, items, end, next)
+  tail = if items.is_empty() and markup.may_open(lexer.text, first_start) {
+    tail_after_marks(lexer, keyword, end)
+  } else {
+    context.read_tail(lexer, keyword.role, items, end, next)
+  }
 
   is_owner_unknown = tail.recalled is some(noun) and not mentions.recalls_other(lexer, noun)
   verdict: Verdict = if is_owner_unknown {
@@ -98,6 +103,12 @@ inline fn reference_at(
   }
 }
 
+// The marks that close a number, as in "**12** du code", don't come between it and its document.
+fn tail_after_marks(lexer: Lexer, keyword: Token, digits_end: Size) -> Tail {
+  end = markup.number_end(lexer, digits_end)
+  context.read_tail(lexer, keyword.role, [], end, lexer.token_after(end))
+}
+
 // A keyword and its numbers. `next` is the token after `end`.
 data Listed { keyword: Token, first_start: Size, end: Size, next: Token, is_marked: Bool = false }
 
@@ -122,18 +133,24 @@ spec fn is_listed_at(
   follower = prose.after(keyword.end)
   first = if follower.role is :marker { prose.after(follower.end) } else { follower }
   expected = prose.list(:leading, first, keyword.role is not :singular)
+  number = if markup.may_open(lexer.text, first.start) {
+    reading.token_of(lexer.text, lexer.wording, markup.opening_end(lexer.text, first.start))
+  } else {
+    first
+  }
+
   is_art = keyword.role is :abbreviation
     and (appears_at(lexer.text, "d'", start - 2) or appears_at(lexer.text, "d’", start - 4))
   is_reference = keyword.role.is_keyword()
     and not is_art
-    and (expected.size > 0 or first.role is :number | :figure)
+    and (expected.size > 0 or number.role is :number | :figure | :first)
 
   listed = found else return not is_reference and now == before
   is_reference
     and listed.keyword.seen() == keyword
     and listed.is_marked == (follower.role is :marker)
     and listed.first_start == first.start
-    and listed.end == (expected.last()?.end else first.end)
+    and listed.end == (expected.last()?.end else number.end)
     and lexer.is_after(listed.next, listed.end)
     and seen(now) == seen(before) + expected
 }
@@ -165,17 +182,18 @@ fn list_at(lexer: Lexer, start: Size, items_from: Size, edit items: List<Item>) 
   if is_marked { token = lexer.after(token) }
 
   if lists.read_list(lexer, keyword.role, token, edit items) is some(next) {
-    Listed { keyword, first_start: token.start, end: items[items.size - 1].end, next, is_marked }
-  } else if token.role is :number | :figure {
-    Listed {
-      keyword,
-      first_start: token.start,
-      end: token.end,
-      next: lexer.after(token),
-      is_marked,
-    }
-  } else {
-    none
+    end = items[items.size - 1].end
+    return Listed { keyword, first_start: token.start, end, next, is_marked }
+  }
+
+  number = markup.inner_token(lexer, token)
+  if number.role is not :number | :figure | :first { return none }
+  Listed {
+    keyword,
+    first_start: token.start,
+    end: number.end,
+    next: lexer.after(number),
+    is_marked,
   }
 }
 
