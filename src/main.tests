@@ -257,6 +257,67 @@ test "a number in marks is flagged, and a footnote's call isn't" with scenarios 
   })
 }
 
+test "a Markdown title stays, unless it's below its article's heading" with scenarios {
+  rulebook = """
+    ### Article 1
+    Les chapeaux.
+
+    ### Article 2
+    #### Champ
+    Voir l'article 3.
+
+    ## Dispositions finales
+    Elles complètent l'article 3.
+
+    ### Article 3
+    Les cannes.
+    """
+  with_tool(() => {
+    result = run_book(rulebook, "remove 2\nrenumber 3 to 2\n")
+    expect result.exit_code == 0
+    expect result.stdout == """
+      4||removed|article 2||
+      9|5|rewritten|article 3|article 2|
+      11|7|renumbered|article 3|article 2|
+
+      """
+  })
+}
+
+test "a paragraph's title stays, and so does an article with a Roman numeral" with scenarios {
+  rulebook = """
+    Article 1
+    Les chapeaux.
+
+    Article 2
+    Paragraphe 1. Voir l'article 4.
+
+    Paragraphe 2 : Exonérations
+    Voir l'article 4.
+
+    Article 3
+    Article XIII du GATT : sans objet. Voir l'article 4.
+
+    Article XIII
+    Voir l'article 4.
+
+    Article 4
+    Les cannes.
+    """
+  with_tool(() => {
+    result = run_book(rulebook, "remove 2..3\nrenumber 4 to 2\n")
+    expect result.exit_code == 0
+    expect result.stdout == """
+      4||removed|article 2||
+      8|5|rewritten|article 4|article 2|
+      10||removed|article 3||
+      14|8|rewritten|article 4|article 2|
+      16|10|renumbered|article 4|article 2|
+
+      """
+  })
+}
+
 // Too large to be held whole, so it's read in pieces.
 fn large_book(prose: Str) -> Text { book_with("{prose}{"\nSans objet.".repeat(50_000)}") }
 
