@@ -116,3 +116,86 @@ test "a title stays where it is, with its text, whatever becomes of the article 
     in_memory.revise("Article 2\nArticle 12\nA\n{rest}", moves.parse(change), french, method)
   expect revised.text == "{above}Article 2\n{rest}"
 }
+
+// Checks that a line either stays where it is, with its text, or goes with article 12 above it.
+fn check_line(heading_marks: Str, line: Str, is_title: Bool, method: Method) {
+  rest = "{line}B\n"
+  (stays, goes): (Str, Str) = if is_title { (rest, "") } else { ("", rest) }
+  first = "{any_of(["", "# ", "##### "])}Article 2\n"
+  rulebook = "{first}{heading_marks}Article 12\nA\n{rest}"
+  trace(rulebook)
+  (change, above) =
+    sim.one_of([("remove 12", ""), ("move 12 to 1", "{heading_marks}Article 1er\nA\n{goes}")])
+  revised = in_memory.revise(rulebook, moves.parse(change), french, method, sim.one_of([9, 999]))
+  expect revised.text == above + first + stays
+}
+
+fn hashes(depth: Int) -> Text {
+  if depth == 0 { "" } else { "#".repeat(depth) + " " }
+}
+
+test "a Markdown title ends an article, unless it's deeper and isn't listed" (method: Method) {
+  (above, depth, is_listed) = (Sim.below(5), 1 + Sim.below(7), Sim.below(3) == 0)
+  words = any_of(
+    if is_listed {
+      ["Chapitre II", "Annexe", "Paragraphe 2 : Taux", "Article XIII"]
+    } else {
+      [
+        "Dispositions finales",
+        "champ",
+        "**Étendue** ##",
+        "2. Taux",
+        "Article 2 modifié",
+        "Titre nu",
+      ]
+    }
+  )
+
+  line = any_of(["", "", "  ", "\u{c}"]) + "#".repeat(depth) + any_of([" ", "\t", "\u{a0}"]) + words
+  is_title = is_listed or above == 0 or depth <= above
+  check_line(hashes(above), line + any_of(["\n", "\r\n"]), is_title, method)
+}
+
+test "a paragraph's name and numeral make a title just if a colon follows" (
+  is_title: Bool,
+  method: Method,
+) {
+  name = any_of(["Paragraphe ", "Sous-paragraphe ", "Sous-chapitre\u{a0}"])
+    + any_of(["2", "II", "1er", "Ier", "premier", "2 bis", "2-1", "A", "unique"])
+  words = any_of(
+    if is_title {
+      [" : Taux", ": taux", "\u{a0}:"]
+    } else {
+      ["", ". Le taux :", " - Taux", " Taux"]
+    }
+  )
+
+  line = if Sim.below(3) == 0 { unicode.upper(name + words) } else { name + words }
+  check_line("", line + "\n", is_title, method)
+}
+
+// Any number from 1 to 3,999.
+fn any_roman_numeral() -> Text {
+  units = ["", "I", "II", "III", "IV", "V", "VI", "VII", "VIII", "IX"]
+  tens = units[Sim.below(10)].replace("X", "C").replace("V", "L").replace("I", "X")
+  hundreds = units[Sim.below(10)].replace("X", "M").replace("V", "D").replace("I", "C")
+  high = if Sim.below(3) == 0 { "M".repeat(Sim.below(4)) + hundreds } else { "" }
+  numeral = high + tens + units[Sim.below(10)]
+  if numeral == "" { "Ier" } else { numeral }
+}
+
+test "an article with a Roman numeral is a title just where a chapter is" (method: Method) {
+  (words, is_title) = sim.one_of([
+    ("", true),
+    (".", true),
+    (" : Taux", true),
+    (" bis – Taux", true),
+    (" Taux", true),
+    (" du GATT", false),
+    (", alinéa 2", false),
+    (" s'applique", false),
+  ])
+
+  name = any_of(["Article", "ARTICLE", "Chapitre"])
+  check_line("", "{name} {any_roman_numeral()}{words}\n", is_title, method)
+}
