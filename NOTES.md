@@ -3,9 +3,6 @@
 ## Open questions about the spec
 - **Does a semicolon end a sentence?** Here it doesn't, since a name counts "whatever stands between".
   So `CGI, art. 12 ; art. 13` has two flags, and `Le code civil est réservé ; voir art. 12` has one.
-- **Should a title that isn't listed end an article?** Here `## Dispositions finales`, `Paragraphe 2` and
-  `Article XIII` are text of the article above, and are removed or moved with it, with no warning.
-  `division:` lists more. Any Markdown title could count instead, but one inside an article would cut it.
 - **Should every stray number after a list be flagged?** Here the 14 of `articles 12 et 13, en particulier
   14`, `à l'exception du 14` and `13 & 14` is left as it is, and the 3 of `articles 1 à 2, 3 exemplaires` is
   revised, with no flag. To catch those would flag many quantities and paragraphs too.
@@ -33,7 +30,9 @@
 4. The fast scan finds the same references as a plain one.
 5. The rest of my wording is kept byte for byte, and my input files are never overwritten.
 6. No two articles end up with the same number.
-7. An article is only removed or moved if a move names it.
+7. An article is only removed or moved if a move names it. It takes no other article with it, and no
+   title that README.md describes.
+8. A number that can't be read whole is never rewritten in part.
 
 ## Other rules that a user would notice
 - The spec's "reference wording" is both a rulebook, and an optional file of words that adds to the
@@ -86,6 +85,7 @@
   comes first.
 - A title starts its line with a capital and a listed name, such as `Chapitre II`, `Section 1re` or
   `Annexe : Tarif`. `Partie`, `Livre`, `Titre` and `Section` need a numeral if more words follow.
+- Under a heading with no `#`, any Markdown title ends the article. `Art. XIII` and `Article xiii` are text.
 - The references inside a removed article go with it, and have no rows in the table.
 - A moved or inserted article never opens a chapter, unless it's now the first in the rulebook.
 - The revised text is saved whole or not at all, and the table is printed only after that.

@@ -21,12 +21,20 @@ The exit code is 0 if all went well, 1 if the text was saved but a reference is 
 
 ## The rulebook
 It's UTF-8 text. Each article starts with a heading such as `Article 8 bis`, `Art. 12. – Le taux…`
-or `## Article 1er : Champ`, and the numbers have to rise. An article ends at the next heading, or
-at a title such as `Chapitre II`, which stays where it is. A line such as `Article 13 abrogé` or
+or `## Article 1er : Champ`, and the numbers have to rise. A line such as `Article 13 abrogé` or
 `Article **13**` isn't a heading. If it stands where article 13 is missing, the rulebook is refused.
 So is one with a heading whose number can't be revised, such as `8 A`, `8-1`, `8 *bis*` or `8ᵇⁱˢ`.
-A title that [src/french.wording](src/french.wording) doesn't list is part of the article above, and is
-removed or moved with it. Add yours as `division: dispositions finales`.
+
+An article ends at the next heading, or at a title, which stays where it is with its text. These are titles:
+- A division that [src/french.wording](src/french.wording) lists, such as `Chapitre II` or `Annexe : Tarif`.
+- `Paragraphe`, `Sous-paragraphe` or `Sous-chapitre`, with a numeral and then a colon. `Paragraphe 1. Le
+  taux…` is text.
+- `Article` with a Roman numeral, as in `Article XIII`. `Article XIII du GATT` is text.
+- Any other Markdown title, such as `## Dispositions finales`, unless it has more `#` than the Markdown
+  heading of the article that it's in. `#### Champ` under `### Article 2` is that article's text.
+
+Any other title is part of the article above, and is removed or moved with it. Add yours as
+`division: dispositions finales`.
 
 ## The moves
 | Line | What it does |

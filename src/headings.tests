@@ -80,8 +80,9 @@ test "a line that starts with a reference to an article doesn't stop a revision"
   line = decorated("Article {cited}" + any_of([" s'applique", " modifié", ", et les annexes"]))
   rulebook = "Article 1\nArticle 12\n{line}Article 14\nArticle 20\n"
   trace(rulebook)
+  title = if line.contains("#") { line.replace("12", "[12 supprimé]") } else { "" }
   expect in_memory.revise(rulebook, moves.parse("remove 12"), french, method).text
-    == "Article 1\nArticle 14\nArticle 20\n"
+    == "Article 1\n{title}Article 14\nArticle 20\n"
 }
 
 test "nor does another document's article, however its number is written" (method: Method) {

@@ -6,6 +6,7 @@ import ./lists { Item }
 import ./context { Verdict }
 import ./markup { is_small_letter }
 import ./usual
+import ./wording
 import ./packed { Labels, Numbers }
 
 // An offset in the rulebook, and the number of its line.
@@ -41,6 +42,7 @@ BadRulebook is Shown {
 
 const byte_order_mark = "\u{feff}"
 const heading_marks = ascii_set("#")
+const markdown_marks = ascii_set("#*_")
 
 // What a run of whole lines holds. Its lines count from 0, and its offsets are the rulebook's.
 pub data Piece {
@@ -50,8 +52,8 @@ pub data Piece {
   has_crlf: Bool,  // Its first line ends with a carriage return.
 }
 
-// A line that isn't part of a body.
-pub data Mark { line: Int, start: Size, kind: LineKind }
+// A line that may not be part of a body. `depth` counts its "#" if it's a Markdown title.
+pub data Mark { line: Int, start: Size, kind: LineKind, depth: Size }
 
 // Reads the lines of a lexer's text from `from` on. That text stands at `offset` in the rulebook.
 pub fn read_piece(lexer: Lexer, from: Size, offset: Size) -> Piece {
@@ -73,13 +75,15 @@ pub fn read_piece(lexer: Lexer, from: Size, offset: Size) -> Piece {
   marks.reserve(count)
   for line in lines[..count] {
     start = if line == 0 { first_start } else { ends[line - 1] + 1 }
-    kind: LineKind = match classify(lexer.up_to(ends[line]), start) {
-      :body => continue
+    line_lexer = lexer.up_to(ends[line])
+    depth = markdown_depth(line_lexer, start)
+    kind: LineKind = match classify(line_lexer, start) {
+      :body if depth == 0 => continue
       :heading(at) => :heading(Written { ..at, start: offset + at.start, end: offset + at.end })
       other => other
     }
 
-    marks.push(Mark { line, start: offset + start, kind })
+    marks.push(Mark { line, start: offset + start, kind, depth })
   }
 
   has_crlf = text[from..ends[0]].ends_with("\r")
@@ -145,6 +149,7 @@ pub type Joiner {
   outline: Outline = Outline {},
   labels: Labels = Labels(),
   end: Place = Place { at: 0, line: 1 },
+  depth: Size = 0,               // of the last heading
   problem: BadRulebook? = none,  // the first, which waits in case a later piece can't be read
   suspect: Suspect? = none,      // the lowest since the last heading that may follow it
 }
@@ -179,6 +184,13 @@ pub fn Joiner.add(edit self, piece: Piece) {
       :odd_heading => @problem = :odd_heading(place.line)
       :division => @add_title(place)
       :body => {}
+    }
+
+    // A Markdown title that's deeper than its article's own is a part of that article.
+    if mark.kind is :heading(_) {
+      @depth = mark.depth
+    } else if mark.depth > 0 and (@depth == 0 or mark.depth <= @depth) {
+      @add_title(place)
     }
   }
 
@@ -255,6 +267,15 @@ pub simd fn classify(lexer: Lexer, line_start: Size) -> LineKind {
   }
 }
 
+// Counts the "#" that start a line, if a space and words follow them. The lexer ends with the line.
+pub fn markdown_depth(lexer: Lexer, line_start: Size) -> Size {
+  (text, words_start) = (lexer.text, decoration_end(lexer, line_start))
+  first = line_start + (text[line_start..words_start].find_in(markdown_marks) else return 0)
+  end = text.skip(first, heading_marks)
+  has_words = text[words_start..].any(byte => byte.is_letter() or byte is '0'..='9' | 0xc3..=0xe1)
+  if has_words and lexer.spaces_end(end) > end { end - first } else { 0 }
+}
+
 // Passes over Markdown's marks, and over what can't be seen: page breaks, byte-order marks and rare
 // spaces.
 fn decoration_end(lexer: Lexer, from: Size) -> Size {
@@ -275,10 +296,14 @@ simd fn classify_words(lexer: Lexer, start: Size) -> LineKind {
   if short_keyword is none and is_division(lexer, start) { return :division }
 
   keyword = short_keyword else lexer.token_at(start)
-  if keyword.role is not :singular | :abbreviation { return :body }
   first = lexer.after(keyword)
   number = markup.inner_token(lexer, first)
-  if number.role is not :number | :figure | :first { return :body }
+  if keyword.role is not :singular | :abbreviation
+      or number.role is not :number | :figure | :first {
+    is_title = is_subdivision(lexer, start) or is_roman_article(lexer, start)
+    return if is_title { :division } else { :body }
+  }
+
   written = lexer.label_from(number)?.0 else return classify_odd(lexer, number, number.end)
   closed = markup.closing_end(lexer, written.end)
   if markup.number_end(lexer, closed) > closed { return classify_odd(lexer, number, closed) }
@@ -365,14 +390,53 @@ fn is_division(lexer: Lexer, start: Size) -> Bool {
     if not division.may_match(head) { return false }
     name_end = lexer.phrase_end(start, division.spelling) else return false
     if lexer.text[decoration_end(lexer, name_end)..] is [] | ['\r'] { return true }
-    bare_end = numeral_end(lexer, name_end)
+    bare_end = numeral_end(lexer, token_after_name(lexer, name_end))
       else return is_title_set_apart(lexer, name_end)
         and not everyday_words.any(word => word.bytes == division.spelling)
 
-    suffix = lexer.token_after(bare_end)
-    end = if suffix.role is :suffix | :initials { suffix.end } else { bare_end }
-    is_title_set_apart(lexer, end) or is_title_next(lexer, bare_end) or is_title_next(lexer, end)
+    goes_on_as_title(lexer, bare_end)
   })
+}
+
+// As in "Paragraphe 2 : Exonérations". Without the colon, it may start an article's own paragraph.
+fn is_subdivision(lexer: Lexer, start: Size) -> Bool {
+  wording.subdivisions.any(name => {
+    name_end = lexer.phrase_end(start, name) else return false
+    bare_end = numeral_end(lexer, token_after_name(lexer, name_end)) else return false
+    lexer.text[decoration_end(lexer, suffixed_end(lexer, bare_end))..].starts_with(":")
+  })
+}
+
+// As in "Article XIII", which no move can name.
+fn is_roman_article(lexer: Lexer, start: Size) -> Bool {
+  numeral = token_after_name(lexer, lexer.phrase_end(start, "article") else return false)
+  bare_end = numeral_end(lexer, numeral) else return false
+  is_roman(lexer.text[numeral.start..numeral.end]) and goes_on_as_title(lexer, bare_end)
+}
+
+const roman_parts: List<Text> = [
+  "M", "CM", "D", "CD", "C", "XC", "L", "XL", "X", "IX", "V", "IV", "I",
+]
+
+// A numeral that looks like an abbreviation, as "L." and "LIV." do, is read with its period.
+fn is_roman(word: [u8]) -> Bool {
+  var rest = word
+  for part in roman_parts {
+    while rest.strip_prefix(part) is some(shorter) { rest = shorter }
+  }
+
+  (rest is [] | ['.'] and rest.size < word.size) or word.equals_no_case_ascii("Ier")
+}
+
+// `bare_end` is that of a numeral, without any suffix.
+fn goes_on_as_title(lexer: Lexer, bare_end: Size) -> Bool {
+  end = suffixed_end(lexer, bare_end)
+  is_title_set_apart(lexer, end) or is_title_next(lexer, bare_end) or is_title_next(lexer, end)
+}
+
+fn suffixed_end(lexer: Lexer, bare_end: Size) -> Size {
+  suffix = lexer.token_after(bare_end)
+  if suffix.role is :suffix | :initials { suffix.end } else { bare_end }
 }
 
 // Without a numeral, these may start a definition or a field of a form, as in "Section : B".
@@ -384,11 +448,16 @@ const numeral_words: List<Text> = [
 
 const ordinal_endings: List<Text> = ["er", "ᵉʳ", "re", "ʳᵉ", "ère", "e", "ᵉ", "ème"]
 
-// Returns where the numeral after `from` ends, if there's one such as "II", "1re" or "n° 2".
-fn numeral_end(lexer: Lexer, from: Size) -> Size? {
-  token = lexer.token_after(lexer.phrase_end(lexer.spaces_end(from), "n°") else from)
+// Passes over any "n°".
+fn token_after_name(lexer: Lexer, name_end: Size) -> Token {
+  lexer.token_after(lexer.phrase_end(lexer.spaces_end(name_end), "n°") else name_end)
+}
+
+// Returns where the numeral ends, if this token starts one such as "II" or "1re".
+fn numeral_end(lexer: Lexer, token: Token) -> Size? {
   spelling = lexer.text[token.start..token.end]
   is_numeral = token.role is :number | :figure | :first | :initials
+    or is_roman(spelling)
     or spelling.ends_with("ième")
     or spelling.ends_with("IÈME")
     or numeral_words.any(word => lexer.phrase_end(token.start, word) == token.end)

@@ -72,6 +72,10 @@ test "the forms of a division's title" {
     "Chapitre 1er - Champ",
     "Article unique",
     "Section 2 A",
+    "**Paragraphe 2** : Taux",
+    "Article Iᵉʳ",
+    "Chapitre LIV.",
+    "Article L. – Taux",
   )
 
   expect shown("Article 1\n{title}\n") == ["1 1er: Article 1\n"]
@@ -104,6 +108,14 @@ test "lines that only look like headings or titles" {
     "Annexe jointe à la demande",
     "Deuxième partie du formulaire",
     "* Annexe II",
+    "#Champ",
+    "## ##",
+    "* # Champ",
+    "paragraphe 2 : taux",
+    "Paragraphe : taux",
+    "Article L. 12",
+    "ARTICLE CIVIL",
+    "Article A",
   )
 
   expect shown("Article 1\n{line}\n") == ["1 1er: Article 1\n{line}\n"]
@@ -134,6 +146,16 @@ test "an odd number before a document's name is refused only where that article 
   line = each("ARTICLE 8 A DU CODE CIVIL", "Art. 8-1 CGI", "Article 8ᵇⁱˢ des revenus")
   expect articles_in("Article {each("7", "8", "8 bis")}\n{line}\nArticle 9") fails :odd_heading(2)
   expect articles_in("Article 7\n{line}\nArticle 8\nArticle 9\n{line}").size == 3
+}
+
+test "a Markdown title that may be a missing article's heading is still refused" {
+  expect articles_in("Article 8\n## Article 9 abrogé") fails :unclear_heading(2, _)
+}
+
+test "a paragraph is an article under a wording that makes it a keyword" {
+  var words = copy french
+  words.add_lines("singular: paragraphe")
+  expect read_in_pieces("Paragraphe 1 : A\nParagraphe 2 : B", words, () => false).size == 2
 }
 
 test "an outline that's read in pieces is the same as the plain one" (size: u8) {

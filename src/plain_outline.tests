@@ -1,7 +1,7 @@
 // The plain version of an outline, which classifies each line of a whole text in turn.
 import ./labels { Label }
 import ./lexer { Lexer, Written }
-import ./outline { BadRulebook, Guess, classify }
+import ./outline { BadRulebook, Guess, classify, markdown_depth }
 
 pub data Article {
   line: Int,
@@ -15,13 +15,15 @@ const byte_order_mark = "\u{feff}"
 // There's at least one article, and their labels rise.
 pub fn read_articles(whole: Lexer) -> List<Article> {
   text = whole.text
-  var articles = List<Article>(), line = 1
+  var articles = List<Article>(), line = 1, heading_depth = 0
   var possible = List<(Guess, Int)>()  // since the last heading, with their lines
   var start: Size = if text.starts_with(byte_order_mark) { byte_order_mark.size } else { 0 }
   while start < text.size {
     end = start + text[start..].find_or_end('\n')
     kind = classify(whole.up_to(end), start)
-    if kind is not :body | :possible_heading(_)
+    depth = markdown_depth(whole.up_to(end), start)
+    is_subtitle = 0 < heading_depth < depth
+    if (kind is not :body | :possible_heading(_) or (depth > 0 and not is_subtitle))
         and articles.last() is some(last)
         and last.end > start {
       articles[articles.size - 1].end = start
@@ -35,6 +37,7 @@ pub fn read_articles(whole: Lexer) -> List<Article> {
 
         check_none_fits(possible.take(), articles.last()?.heading.label, heading.label)
         articles.push(Article { line, start, heading, end: text.size })
+        heading_depth = depth
       }
       :possible_heading(guess) => possible.push((guess, line))
       // To pass over it would leave that article out of ranges, and remove it with its neighbor.

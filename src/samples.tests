@@ -103,7 +103,18 @@ pub fn any_rulebook(count: Int, prose_words: Int) -> Text {
   var text: Text = sim.one_of(["", "", "\u{feff}", "\n", "Voir l'article 2.\n"])
   for number in 1..=count {
     while Sim.below(4) == 0 {
-      text.add(sim.one_of(["Chapitre 2", "# TITRE II : art. 1", "Annexe", "Z 1", "* bloc"]))
+      text.add(sim.one_of([
+        "Chapitre 2",
+        "# TITRE II : art. 1",
+        "Annexe",
+        "Z 1",
+        "* bloc",
+        "## Fin",
+        "### Art. 2 vaut",
+        "Sous-chapitre I :",
+        "Paragraphe 2 :",
+        "Article IV",
+      ]))
       text.add(line_break)
     }
 

@@ -44,6 +44,9 @@ pub table Role | is_open: Bool {
 // What a revision writes after the keyword of a reference that someone has to check.
 pub const marker = "[à vérifier]"
 
+// With a numeral and a colon, one of these starts a title.
+pub const subdivisions: List<Text> = ["paragraphe", "sous-paragraphe", "sous-chapitre"]
+
 // A revision writes some of these phrases and has to read them back, so their roles are fixed.
 const grammar: List<(Role, List<Text>)> = [
   (:through, ["à", "a\u{300}", "jusqu'à"]),
@@ -65,7 +68,7 @@ pub type Wording {
   pub readonly short_keywords: List<ShortKeyword> = [],  // longest first
   pub readonly openings: List<Opening> = [],             // of the keywords
   pub readonly divisions: List<Phrase> = [],
-  pub readonly line_openings: Prefixes = Prefixes(),  // of the keywords and the divisions
+  pub readonly line_openings: Prefixes = Prefixes(subdivisions),  // and the keywords and divisions
   pub readonly keyword_openings: Prefixes = Prefixes(),
   pub readonly name_openings: Prefixes = Prefixes(),   // of other documents' names
   pub readonly inner_openings: Prefixes = Prefixes(),  // of the words that don't start a phrase
