@@ -257,6 +257,21 @@ test "a number in marks is flagged, and a footnote's call isn't" with scenarios 
   })
 }
 
+test "a former number is flagged" with scenarios {
+  with_tool(() => {
+    result =
+      run_book(book_with("Voir l'ex-article 12.\nVoir les ex-articles 8 et 12."), renumber_12)
+    note = "it doesn't name a definite set of current articles"
+    expect result.exit_code == 1
+    expect result.stdout == """
+      2|2|flagged|article 12|article [à vérifier] 12|{note}
+      3|3|flagged|articles 8 et 12|articles [à vérifier] 8 et 12|{note}
+      5|5|renumbered|article 12|article 13|
+
+      """
+  })
+}
+
 test "a Markdown title stays, unless it's below its article's heading" with scenarios {
   rulebook = """
     ### Article 1
