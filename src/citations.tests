@@ -389,3 +389,23 @@ test "a footnote's call or a bullet after a keyword is no reference" {
   rulebook = book_with("Le présent article{after}")
   expect in_memory.revise(rulebook, [], words, each(Method.all)).own_references == 0
 }
+
+test "a former number is treated as after \"ancien\", however \"ex\" is joined on" (
+  change: Edit,
+  method: Method,
+) {
+  joint = any_of(["-", "-", "\u{2010}", "\u{2011}", "–", "-\n", " - ", "-**", any_space()])
+  (lead, ex) = (any_of(["Voir l'", "Les ", "(", "CGI, "]), any_of(["ex", "Ex", "EX", "*ex*"]))
+  reference = any_of(["{any_keyword()} 12", "articles 1 et 12", "articles 12 à 20"])
+    + any_of([".", " du présent code", " du code civil"])
+  trace(lead + ex + joint + reference)
+  all_moves = moves.parse(change.moves)
+  gap = if joint.contains("\n") { "\n" } else { " " }
+  (usual, revised) = (
+    in_memory.revise(book_with("{lead}ancien{gap}{reference}"), all_moves, words, method),
+    in_memory.revise(book_with(lead + ex + joint + reference), all_moves, words, method),
+  )
+
+  expect revised.text == usual.text.replace("ancien{gap}", ex + joint)
+  expect revised.changes.text == usual.changes.text
+}
