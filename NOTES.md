@@ -55,9 +55,9 @@
 - `article` in the singular takes one number. `article 12 et 13` and `de l'article 12 à l'article 15`
   are flagged, and so is such a range with `art.` or an aside, unless a comma comes before its `à`.
 - A number before a unit or a month, as in `30 jours`, ends a list.
-- `son article 12`, `ancien article 12` and the first reference of `l'article 12 et l'article 13 du
-  code civil` are flagged. So are both of `code civil, l'article 12 et art. 13`, and the 12 of
-  `l'article 12 et l'article L. 13`.
+- `son article 12`, `ancien article 12`, `ex-article 12` with any hyphen or a space, and the first reference
+  of `l'article 12 et l'article 13 du code civil` are flagged. So are both of `code civil, l'article 12 et
+  art. 13`, and the 12 of `l'article 12 et l'article L. 13`.
 - Brackets, quotes or a clause of over 200 bytes end the search for the document, and so does a clause
   that cites something itself. The reference is then ours.
 - `l'article 12 d'un décret` is flagged, and `l'article 12 d'un montant de 5 €` is ours.

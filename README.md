@@ -56,8 +56,8 @@ Before `du présent code`, or with no document after them, those are ours. Two t
 both in the table and in the text, and stay flagged in later revisions until you reword them:
 - **A removed article** becomes `[14 supprimé]`. The rest of its list is revised as usual.
 - **A reference in doubt** keeps all its old numbers, behind a marker: `articles [à vérifier] 12 et
-  suivants`. So does one to an article that doesn't exist, a number such as `12-1` or `8 A`, or a
-  document that isn't known.
+  suivants`. So does one to an article that doesn't exist, a number such as `12-1` or `8 A`, a
+  former number as in `l'ancien article 12` or `l'ex-article 12`, or a document that isn't known.
 
 A number with marks around it is in doubt too: `8ᵇⁱˢ`, `8 (bis)`, `8 <sup>bis</sup>`, `8 *bis*`, `**12**`,
 `« 12 »` or `[12](#a12)`. Marks around the whole reference do no harm, as in `**l'article 12**`.

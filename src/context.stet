@@ -456,8 +456,8 @@ fn Walk.verdict(self) -> Verdict {
   if @doubt is some(doubt) { :doubtful(doubt) } else { :own }
 }
 
-// Looks before the keyword at `start`, for "son article", "ancien article" or "code civil
-// (article". What stands before `from` is in another article or title.
+// Looks before the keyword at `start`, for "son article", "ancien article", "ex-article" or
+// "code civil (article". What stands before `from` is in another article or title.
 pub inline fn doubt_before(lexer: Lexer, from: Size, start: Size) -> Doubt? {
   claim if lexer.is_whole() { result == any_doubt_before(lexer, from, start) }
 
@@ -495,12 +495,28 @@ fn any_doubt_before(lexer: Lexer, from: Size, start: Size) -> Doubt? {
   }
 
   if is_bare(lexer, end) and follows_name(lexer, from, end, start) { return :unclear_owner }
+  if follows_ex(lexer, end) { return :vague }
 
   word = word_start(lexer, end) else return none
   match lexer.token_at(word).role {
     :possessive => :unclear_owner
     :vague => :vague
     else => none
+  }
+}
+
+// Whether the word "ex" stands before `end`, with only hyphens, emphasis and spaces between.
+fn follows_ex(lexer: Lexer, end: Size) -> Bool {
+  claim if follows_elision(lexer.text, end) or follows_plural(lexer.text, end + 1) { not result }
+
+  var at = end
+  loop {
+    match lexer.text[..at] {
+      [.., '-' | '*' | '_'] => at = gap_start(lexer.text, at - 1)
+      [.., 0xe2, 0x80, 0x90..=0x94] => at = gap_start(lexer.text, at - 3)
+      [.., 'e' | 'E', 'x' | 'X'] => return not lexer.is_letter_before(at - 2)
+      else => return false
+    }
   }
 }
 

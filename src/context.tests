@@ -157,7 +157,7 @@ expect verdict_on("article 12 à l'article 15") == :doubtful(:spelled_range)
 test "what comes before the keyword may cast doubt" {
   expect doubt_after(each("la loi, notamment son\n", "(code civil, ", "C. civ.,\u{a0}"))
     == :unclear_owner
-  expect doubt_after("l'ancien ") == :vague
+  expect doubt_after(each("l'ancien ", "l'ex-")) == :vague
   expect doubt_after(
     each(
       "",
@@ -167,6 +167,8 @@ test "what comes before the keyword may cast doubt" {
       "la loi. Voir, ",
       "la présente loi, ",
       "l'emploi, ",
+      "l'index-",
+      "par ex. ",
     )
   ) is none
 }

@@ -78,7 +78,7 @@ const words = choices("""
   code des taxes de Bordurie|DÉCRET|décret-loi|arrêté|arrête|livre des procédures fiscales|C. civ.
   CC|j|*v|acte|'acte'|t. b.|anticonstitutionnellement|œuvre|×|÷|é|ÿ|ß|alinéa|dernier|sous|point
   lettre|a|b)|(ii)|A|IV|L.|jours|%|€|°|déc.|cf.|[|supprimé]|[à vérifier]|,|,|.|.|;|:|?|(|)|-|–|😀
-  *|«|»|]|d'un|issu|**2**|[3](#a)|ᵇⁱˢ|(ter)|<sup>|</sup>|bisA
+  *|«|»|]|d'un|issu|**2**|[3](#a)|ᵇⁱˢ|(ter)|<sup>|</sup>|bisA|ex-
   """)
 
 fn choices(text: Str) -> List<Text> { text.replace("\n", "|").split('|').map(word => copy word) }
