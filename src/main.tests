@@ -333,6 +333,21 @@ test "a paragraph's title stays, and so does an article with a Roman numeral" wi
   })
 }
 
+test "a heading's new number doesn't run into its first paragraph's" with scenarios {
+  rulebook = "Art. 3 bis.1. Le taux est de 5 %.\n\nArticle 5\nVoir l'article 3 bis.\n"
+  with_tool(() => {
+    first = run_book(rulebook, "renumber 3 bis to 4\n")
+    expect (first.exit_code, first.stdout)
+      == (0, "1|1|renumbered|article 3 bis|article 4|\n4|4|rewritten|article 3 bis|article 4|\n")
+    saved = read_file("out") else ""
+    expect saved == "Art. 4 .1. Le taux est de 5 %.\n\nArticle 5\nVoir l'article 4.\n"
+
+    second = run_book(saved, "renumber 4 to 2\n")
+    expect (second.exit_code, second.stdout)
+      == (0, "1|1|renumbered|article 4|article 2|\n4|4|rewritten|article 4|article 2|\n")
+  })
+}
+
 // Too large to be held whole, so it's read in pieces.
 fn large_book(prose: Str) -> Text { book_with("{prose}{"\nSans objet.".repeat(50_000)}") }
 
