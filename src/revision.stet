@@ -6,6 +6,7 @@ import ./changes { Change, Lines, Rows }
 import ./labels { Label, spelled }
 import ./layout { Stretch }
 import ./lexer { Lexer }
+import ./meaning { gap_after }
 import ./outline { Outline, Place }
 import ./plan { Plan, labels_agree }
 import ./references { Found, Reference }
@@ -234,6 +235,7 @@ inline fn write_heading(
   edit part: Part,
 ) {
   // A heading gets the label of its new position, which is the one that references to it get.
+  // Like theirs, it's kept apart from what follows.
   claim if plan.concordance.new_of(at) is some(position) {
     key = plan.new_key(position)
     if key == plan.old_key(at) {
@@ -241,7 +243,9 @@ inline fn write_heading(
     } else {
       copier.done == to
         and part.text.held()
-          == (old copier).made(old part.text, from) + spelled(key, space_at(copier.text, from))
+          == (old copier).made(old part.text, from)
+            + spelled(key, space_at(copier.text, from))
+            + gap_after(key, copier.text, to)
     }
   }
 

@@ -1,0 +1,59 @@
+// Revises generated rulebooks, and reads each revised text as the next revision would.
+import sim
+import ./in_memory
+import ./labels { Label }
+import ./lexer { Lexer }
+import ./moves
+import ./outline { BadRulebook }
+import ./plain_outline
+import ./samples { french }
+import ./search { Method }
+
+fn any_of(choices: List<Text>) -> Text { sim.one_of(choices) }
+
+const slots: List<Text> = ["1er", "1er bis", "2", "3", "3 bis", "3 ter", "4", "100"]
+
+fn labels_in(text: Str) -> List<Text> {
+  plain_outline.read_articles(Lexer(text, french, :plain)).map(one => "{one.heading.label}")
+}
+
+// Gives each article any number, or none, and may insert others. Also returns the new numbers.
+fn any_moves(present: [Text]) -> (Text, List<Text>) {
+  var text = "", free = copy slots
+  for index, label in present {
+    if index > 0 and Sim.below(4) == 0 {
+      text.add("remove {label}\n")
+    } else {
+      text.add("move {label} to {free.remove(Sim.below(free.size))}\n")
+    }
+  }
+
+  while not free.is_empty() and Sim.below(3) == 0 {
+    text.add("insert {free.remove(Sim.below(free.size))}\n")
+  }
+
+  (text, slots.filter(slot => not free.has(slot)))
+}
+
+fn check_round_trip(rulebook: Str, method: Method) {
+  present = labels_in(rulebook) catch BadRulebook(_) { return }
+  (moves_text, expected) = any_moves(present)
+  trace((rulebook, moves_text))
+  revised = in_memory.revise(rulebook, moves.parse(moves_text), french, method).text
+  trace(revised)
+  expect labels_in(revised) == expected
+}
+
+test "a heading is read back, whatever follows its number" (method: Method) {
+  var rulebook = ""
+  for slot in slots {
+    if Sim.below(2) == 0 { continue }
+    rest = any_of([".", ".", ":", "(", "-", " ", " - ", "De ", ""])
+      + any_of(["1. Le taux", "100", "Taux", "la loi", "A", " 2", ""])
+
+    heading = "{any_of(["Art. ", "Article\u{a0}", "Art"])}{slot}{rest}\n"
+    if (labels_in(heading) catch _ { [] }) == [slot] { rulebook.add(heading) }
+  }
+
+  check_round_trip(rulebook, method)
+}
