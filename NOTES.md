@@ -33,6 +33,7 @@
 7. An article is only removed or moved if a move names it. It takes no other article with it, and no
    title that README.md describes.
 8. A number that can't be read whole is never rewritten in part.
+9. A revised text that has articles is accepted by the next revision, with the same articles.
 
 ## Other rules that a user would notice
 - The spec's "reference wording" is both a rulebook, and an optional file of words that adds to the
@@ -48,7 +49,8 @@
 - A number that doesn't change keeps its spelling. A new 1 is written `1er`, and a new suffix follows a
   nonbreaking space if the reference or heading began with one. Suffixes go up to `tricies`.
 - A space follows a new number that would run into what's next: `12à15` becomes `8 ter à15`, and
-  `8 bis,9` becomes `7 ,9`. A comma follows a list's new `1er` before an aside: `3 et 1er, alinéa 2`.
+  `8 bis,9` becomes `7 ,9`. So it does in a heading: `Art. 3 bis.1.` becomes `Art. 4 .1.`.
+- A comma follows a list's new `1er` before an aside: `3 et 1er, alinéa 2`.
 - A reference may wrap onto the next line, but not past a blank one. It's flagged if that line may be
   the next item of an enumeration: `du présent article` above `2. Le taux`, or `- de l'article 12` above
   `- du code civil`.

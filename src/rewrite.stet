@@ -73,11 +73,14 @@ pub inline fn Copier.put_label(
 ) {
   claim old @done <= from <= @text.size, @done == to, @text == old @text
   claim output.held()
-    == (old self).made(old output, from) + spelled(label.key(), space_at(@text, first_label))
+    == (old self).made(old output, from)
+      + spelled(label.key(), space_at(@text, first_label))
+      + gap_after(label.key(), @text, to)
 
   @copy_to(from, edit output)
   label.write_bytes(if label.rank > 0 { space_before(@text, first_label) } else { "" }, edit output)
   @done = to
+  @end_label(label, edit output)
 }
 
 // Following an item takes lookups in turn, each of which may miss the cache. Starting each for many
@@ -272,7 +275,6 @@ inline fn Copier.relabel(
 
   if label != was.label {
     @put_label(was.start, was.end, label, first_label, edit output)
-    @end_label(label, edit output)
   }
 }
 

@@ -1,7 +1,6 @@
 // Revises generated rulebooks, and reads each revised text as the next revision would.
 import sim
 import ./in_memory
-import ./labels { Label }
 import ./lexer { Lexer }
 import ./moves
 import ./outline { BadRulebook }
