@@ -146,6 +146,19 @@ test "a reference is found after a figure space, or any spelling of n°" {
   expect revised(rulebook, "renumber 2 to 3").text == rulebook.replace("2", "3")
 }
 
+test "a citation doesn't come to stand where the heading of its number is missing" {
+  rulebook = "Article 1\nARTICLE 12 DU CODE CIVIL\nArticle 12\n"
+  text = revised(rulebook, "renumber 12 to 13").text
+  expect text == "Article 1\nARTICLE [à vérifier] 12 DU CODE CIVIL\nArticle 13\n"
+  expect revised(text, "").text == text
+  expect revised(rulebook, "move 12 to 2\nmove 1 to 20").text.contains("ARTICLE 12 DU")
+}
+
+test "an inserted article doesn't take in the Markdown title below it" {
+  rulebook = "## Article 1\n#### Article 2\n### Taux\nA\n#### Article 3\n"
+  expect revised(revised(rulebook, "insert 2 bis").text, "remove 2 bis").text == rulebook
+}
+
 test "a name in one article casts no doubt on the next, or on its heading" {
   rulebook = "Article 1\nSource : CGI\nArt. 2\nVoir art. 2"
   expect revised(rulebook, "renumber 2 to 3").text == rulebook.replace("2", "3")
