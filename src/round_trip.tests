@@ -56,3 +56,50 @@ test "a heading is read back, whatever follows its number" (method: Method) {
 
   check_round_trip(rulebook, method)
 }
+
+// Starts like a heading, and may be ours, another document's or a Markdown title.
+fn any_citation() -> Text {
+  number = any_of(slots)
+  any_of(["", "", "", "## ", "**"])
+    + any_of(["Article ", "ART. "])
+    + any_of([number, number, number, "{number} A", "**{number}**", "{number}ᵗᵉʳ"])
+    + any_of([
+      " s'applique",
+      "[1] vaut",
+      " du code civil",
+      " DU CODE CIVIL",
+      " Alinéa 2 du code",
+      " modifié\ndu code civil",
+      " du Pacte",
+      " et 4 valent",
+      " à 100(2°)",
+    ])
+}
+
+test "no line that starts with a citation has the revised text refused" (method: Method) {
+  var rulebook = ""
+  for slot in slots {
+    if Sim.below(6) == 0 {
+      rulebook.add(any_of(["", "Chapitre II\n"]) + any_citation() + "\n")
+    }
+
+    if Sim.below(3) > 0 { rulebook.add("Article {slot}\n") }
+  }
+
+  check_round_trip(rulebook, method)
+}
+
+fn any_hashes() -> Text { any_of(["", "# ", "## ", "### ", "#### "]) }
+
+test "removing an inserted article gives back the rulebook, with all its titles" (method: Method) {
+  var rulebook = ""
+  for number in 1..=4 {
+    rulebook.add("{any_hashes()}Article {number}\n")
+    while Sim.below(2) == 0 { rulebook.add(any_hashes() + any_of(["Taux\n", "Annexe\n"])) }
+  }
+
+  label = "{Sim.below(5)} bis"
+  trace((rulebook, label))
+  revised = in_memory.revise(rulebook, moves.parse("insert {label}"), french, method).text
+  expect in_memory.revise(revised, moves.parse("remove {label}"), french, method).text == rulebook
+}
