@@ -83,6 +83,10 @@
 - A line that starts like `Article 8 A` or `Article 8 (bis)` makes the rulebook be refused, unless it goes on
   as a citation, as with `du code civil`. One that could be either, such as `ARTICLE 8 A DU CODE CIVIL`
   or `Art. 8 A CGI`, is refused only where article 8 A would stand.
+- A line such as `ARTICLE 12 DU CODE CIVIL` may be a heading or a citation. If the moves leave it just where
+  article 12 is missing, it's flagged as in doubt, so that the next revision accepts it. It's then skipped.
+- A new heading is written like the first one. If that has fewer `#` than a Markdown title that ends another
+  article, it's written like that article's, so that the title stays one.
 - Text under the last article belongs to it, and moves or goes with it, unless a title such as `Annexe`
   comes first.
 - A title starts its line with a capital and a listed name, such as `Chapitre II`, `Section 1re` or

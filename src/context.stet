@@ -17,6 +17,7 @@ pub table Doubt | reason: Str {
   unclear_owner | "it isn't clear which document is meant"
   vague         | "it doesn't name a definite set of current articles"
   spelled_range | "it may be one end of a range; write that as \"articles X à Y\""
+  like_heading  | "it could be taken for the heading of a missing article"
   marked        | "an earlier revision marked it, so its numbers may be out of date"
 }
 

@@ -42,6 +42,32 @@ pub fn batches(outline: Outline, plan: Plan, batch_bytes: Size) -> List<List<Str
   take layout.batches
 }
 
+// Returns where the old lines start that the next revision would refuse if they stayed as they are,
+// because they'd stand just where the heading of their number is missing.
+pub fn unclear_lines(outline: Outline, plan: Plan) -> List<Size> {
+  var starts = List<Size>(), staying: Size = 0
+  for suspect in outline.suspects {
+    next = outline.first_from(suspect.start.at)
+    staying = max(staying, next)
+    while staying < outline.count() and plan.change_at(staying).fate is not :stays { staying += 1 }
+    headings_above = if next == 0 {
+      0
+    } else if suspect.start.at < outline.article(next - 1).end.at {
+      (plan.new_position(next - 1) else continue) + 1
+    } else {
+      plan.new_position(staying) else plan.new_size()  // Its title is above the next that stays.
+    }
+
+    guess = suspect.guess
+    if (headings_above == 0 or guess.may_follow(plan.new_label(headings_above - 1)))
+        and (headings_above == plan.new_size() or guess.label < plan.new_label(headings_above)) {
+      starts.push(suspect.start.at)
+    }
+  }
+
+  starts
+}
+
 // About the size of a new heading and its row.
 const heading_bytes = 32
 

@@ -133,7 +133,7 @@ inline fn read_item(
   read_live_item(lexer, joint, token, may_be_range)
 }
 
-fn read_struck_item(lexer: Lexer, joint: Joint, bracket: Token) -> (Item, Token)? {
+pub fn read_struck_item(lexer: Lexer, joint: Joint, bracket: Token) -> (Item, Token)? {
   (inside, closing) = try read_live_item(lexer, joint, lexer.after(bracket), true)
   if closing.role is not :struck { return none }
   item = Item { ..inside, start: bracket.start, end: closing.end, is_struck: true }

@@ -101,8 +101,10 @@ inline fn may_be_marked(lexer: Lexer, start: Size) -> Bool {
 // The articles of a rulebook, in a few bytes each.
 pub type Outline {
   pub readonly has_crlf: Bool = false,
-  starts: Numbers = Numbers(),  // and then where the rulebook ends
-  lines: Numbers = Numbers(),   // likewise
+  pub readonly suspects: List<Suspect> = [],
+  pub readonly model: Size = 0,  // the article whose heading new ones are written like
+  starts: Numbers = Numbers(),   // and then where the rulebook ends
+  lines: Numbers = Numbers(),    // likewise
   headings: List<Extent> = [],
   unusual: Map<Size, Unusual> = Map(),  // the articles whose extents are `see_unusual`
 }
@@ -149,6 +151,7 @@ pub type Joiner {
   outline: Outline = Outline {},
   labels: Labels = Labels(),
   end: Place = Place { at: 0, line: 1 },
+  model_depth: Size = 0,
   depth: Size = 0,               // of the last heading
   problem: BadRulebook? = none,  // the first, which waits in case a later piece can't be read
   suspect: Suspect? = none,      // the lowest since the last heading that may follow it
@@ -157,16 +160,20 @@ pub type Joiner {
 
 // A line that's either a heading or a reference. If no heading has its label, and it stands just
 // where that heading would, to pass over it might remove an article with its neighbor.
-data Suspect { line: Int, guess: Guess }
+pub data Suspect { start: Place, guess: Guess }
 
 fn Suspect.refusal(self) -> BadRulebook {
-  if @guess.is_odd { :odd_heading(@line) } else { :unclear_heading(@line, @guess.label) }
+  if @guess.is_odd {
+    :odd_heading(@start.line)
+  } else {
+    :unclear_heading(@start.line, @guess.label)
+  }
 }
 
 // The article that such a line would head. Of an odd one, such as 8 A, only the 8 is known.
 pub data Guess { label: Label, is_odd: Bool = false }
 
-fn Guess.may_follow(self, above: Label) -> Bool {
+pub fn Guess.may_follow(self, above: Label) -> Bool {
   if @is_odd { above.number <= @label.number } else { above < @label }
 }
 
@@ -179,18 +186,19 @@ pub fn Joiner.add(edit self, piece: Piece) {
     place = Place { at: mark.start, line: @end.line + mark.line }
     match mark.kind {
       :heading(heading) => @add_article(place, heading)
-      :possible_heading(guess) => @add_suspect(Suspect { line: place.line, guess })
+      :possible_heading(guess) => @add_suspect(Suspect { start: place, guess })
       // To pass over it would leave that article out of ranges, and remove it with its neighbor.
       :odd_heading => @problem = :odd_heading(place.line)
-      :division => @add_title(place)
+      :division => @add_title(place, 0)
       :body => {}
     }
 
     // A Markdown title that's deeper than its article's own is a part of that article.
     if mark.kind is :heading(_) {
       @depth = mark.depth
+      if @labels.size() == 1 { @model_depth = @depth }
     } else if mark.depth > 0 and (@depth == 0 or mark.depth <= @depth) {
-      @add_title(place)
+      @add_title(place, mark.depth)
     }
   }
 
@@ -221,20 +229,25 @@ inline fn Joiner.add_article(edit self, place: Place, heading: Written) {
 }
 
 fn Joiner.add_suspect(edit self, suspect: Suspect) {
+  @outline.suspects.push(suspect)
   guess = suspect.guess
   if Size.of(@labels.size() - 1) is some(last) and not guess.may_follow(@labels.at(last)) { return }
   if @suspect is some(lowest) and lowest.guess.label <= guess.label { return }
   @suspect = suspect
 }
 
-// The first title after an article ends it.
-fn Joiner.add_title(edit self, place: Place) {
+// The first title after an article ends it. `depth` is 0 unless only its "#" make it a title.
+fn Joiner.add_title(edit self, place: Place, depth: Size) {
   last = Size.of(@labels.size() - 1) else return
   extent = replace(edit @outline.headings[last], see_unusual)
   start = @outline.starts.at(last)
   usual = Unusual { heading_start: start + extent.start, heading_end: start + extent.end }
   edit article = @outline.unusual.get_or_insert(last, usual)
-  article.title = article.title else place
+  if article.title is not none { return }
+  article.title = place
+
+  // Under a new heading with fewer "#", this title would be taken for that article's text.
+  if 0 < @model_depth < depth { (@outline.model, @model_depth) = (last, @depth) }
 }
 
 // Returns the outline and its articles' labels. There's at least one, and they rise.
@@ -304,13 +317,15 @@ simd fn classify_words(lexer: Lexer, start: Size) -> LineKind {
     return if is_title { :division } else { :body }
   }
 
+  // An earlier revision's "[12 supprimé]" looks like a link if a bracket follows it.
+  if first.role is :open_square and lists.read_struck_item(lexer, :leading, first) is not none {
+    return :body
+  }
+
   written = lexer.label_from(number)?.0 else return classify_odd(lexer, number, number.end)
   closed = markup.closing_end(lexer, written.end)
   if markup.number_end(lexer, closed) > closed { return classify_odd(lexer, number, closed) }
   if number.start == first.start { return classify_label(lexer, written, written.end) }
-
-  // An earlier revision's "[12 supprimé]" looks like a link if a bracket follows it.
-  if lexer.token_after(written.end).role is :struck { return :body }
   if classify_label(lexer, written, closed) is :body { return :body }
   :possible_heading(Guess { label: written.label })
 }

@@ -98,6 +98,7 @@ test "lines that only look like headings or titles" {
     "Article 1er 1er alinéa s'applique",
     "Article **1er** s'applique",
     "Article [12 supprimé][1] s'applique",
+    "Art. [12 à 15 supprimés](2°)",
     "Article 1 A du Pacte",
     "Article de luxe",
     "Titre exécutoire : acte",

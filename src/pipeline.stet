@@ -93,7 +93,8 @@ pub fn Pipeline.plan(self, take joiner: Joiner, all_moves: [Move]) -> Book {
   (articles, old_labels) = joiner.finish()
   plan = Plan(old_labels, all_moves)
   style = revision.style_of(articles, (from, to) => @source.read(from, to))
-  Book { outline: articles, plan, style, wording: @wording, method: @method }
+  unclear_lines = layout.unclear_lines(articles, plan)
+  Book { outline: articles, plan, unclear_lines, style, wording: @wording, method: @method }
 }
 
 // Each batch's rows are kept with the number of new lines above it.

@@ -62,7 +62,7 @@ fn check_none_fits(possible: [(Guess, Int)], above: Label?, below: Label?) {
 }
 
 // An article such as 8 A may come anywhere between 8 and 9.
-fn fits(guess: Guess, above: Label?, below: Label?) -> Bool {
+pub fn fits(guess: Guess, above: Label?, below: Label?) -> Bool {
   label = guess.label
   if below is some(high) and label >= high { return false }
   low = above else return true

@@ -4,6 +4,7 @@ import ./labels { Label }
 import ./lexer { Lexer }
 import ./lists { Item }
 import ./moves { Move }
+import ./outline
 import ./plain_outline { Article }
 import ./plain_plan { PlainPlan }
 import ./plain_rewrite
@@ -21,7 +22,13 @@ pub fn revise(rulebook: Str, all_moves: [Move], wording: Wording) -> Revision {
   lexer = Lexer(rulebook, wording, :plain)
   articles = plain_outline.read_articles(lexer)
   plan = PlainPlan(articles.map(article => article.heading.label), all_moves)
-  source = Source { text: rulebook, lexer, articles, plan, style: style_of(rulebook, articles) }
+  source = Source {
+    text: rulebook,
+    lexer,
+    articles,
+    plan,
+    style: style_of(rulebook, lexer, articles),
+  }
 
   // The articles that stay, and the titles between them, keep their places. Each of the others
   // goes straight after the article that now comes before it.
@@ -59,13 +66,31 @@ data Source { text: Str, lexer: Lexer, articles: [Article], plan: read PlainPlan
 // How the rulebook is laid out, so that what's added to it can match.
 data Style { heading_start: Str, line_break: Str, blank_line: Text? }
 
-fn style_of(text: Str, articles: [Article]) -> Style {
-  first = articles[0]
+fn line_at(lexer: Lexer, start: Size) -> Lexer {
+  lexer.up_to(start + lexer.text[start..].find_or_end('\n'))
+}
+
+// The first article, unless the title that ends another would be a part of it.
+fn model_of(lexer: Lexer, articles: [Article]) -> Article {
+  var model = articles[0]
+  for index, article in articles {
+    if article.end == (articles.get(index + 1)?.start else lexer.text.size) { continue }
+    title = line_at(lexer, article.end)
+    if outline.classify(title, article.end) is :division { continue }
+    depth = outline.markdown_depth(line_at(lexer, model.start), model.start)
+    if 0 < depth < outline.markdown_depth(title, article.end) { model = article }
+  }
+
+  model
+}
+
+fn style_of(text: Str, lexer: Lexer, articles: [Article]) -> Style {
+  model = model_of(lexer, articles)
   line_break = if text.cut('\n').0.ends_with("\r") { "\r\n" } else { "\n" }
   blank_line = line_break.repeat(2)
   is_spaced = text[..articles[articles.size - 1].start].ends_with(blank_line)
   Style {
-    heading_start: text[first.start..first.heading.start],
+    heading_start: text[model.start..model.heading.start],
     line_break,
     blank_line: if is_spaced { blank_line } else { none },
   }
@@ -87,6 +112,7 @@ fn LineCounter.line_at(edit self, text: [u8], at: Size) -> Int {
 type Writer {
   revision: Revision = Revision {},
   new_lines: LineCounter = LineCounter {},
+  headings: Size = 0,       // that have been written
   copied_to: Size? = none,  // where the last block ended in the old text, unless it was a new one
 }
 
@@ -104,6 +130,7 @@ fn Writer.write_arrivals(edit self, source: Source, from: Size) {
 
 fn Writer.write_new_heading(edit self, source: Source, label: Label) {
   style = source.style
+  @headings += 1
   @start_block(style, none)
   new_line = @new_line()
   @revision.changes.add(Row {
@@ -124,6 +151,7 @@ fn Writer.write_new_heading(edit self, source: Source, label: Label) {
 
 fn Writer.write_article(edit self, source: Source, article: Article, label: Label, change: Change) {
   heading = article.heading
+  @headings += 1
   @start_block(source.style, article.start)
   if label != heading.label {
     (before, after) = ("article {heading.label}", "article {label}")
@@ -149,7 +177,14 @@ fn Writer.start_block(edit self, style: Style, old_start: Size?) {
 fn Writer.write_prose(edit self, source: Source, known_line: LineCounter, from: Size, to: Size) {
   var done = from, old_lines = known_line
   found = all_references.find(source.lexer, from, to)
-  for reference in found.references {
+  for index, as_found in found.references {
+    var reference = copy as_found
+    line_start = source.text.bytes[..reference.start].find_last('\n').map(at => at + 1) else 0
+    is_first = line_start >= from and (index == 0 or found.references[index - 1].start < line_start)
+    if reference.verdict is :other and is_first and @would_be_refused(source, line_start) {
+      reference.verdict = :doubtful(:like_heading)
+    }
+
     if reference.verdict is :other {
       @revision.other_references += 1
       continue
@@ -162,6 +197,13 @@ fn Writer.write_prose(edit self, source: Source, known_line: LineCounter, from: 
 
   @revision.text.add(source.text[done..to])
   @copied_to = to
+}
+
+// Whether a line of the old text would be an unclear heading where the new one has got to.
+fn Writer.would_be_refused(self, source: Source, start: Size) -> Bool {
+  :possible_heading(guess) = outline.classify(line_at(source.lexer, start), start) else return false
+  all_labels = source.plan.new_labels
+  plain_outline.fits(guess, all_labels.get(@headings - 1), all_labels.get(@headings))
 }
 
 fn Writer.write_reference(

@@ -148,6 +148,16 @@ pub inline fn Plan.change_at(self, at: Size) -> Change {
   @changes[@concordance.cuts.segment_of(at)]
 }
 
+pub fn Plan.new_size(self) -> Size { @new_cuts.end() }
+
+// Returns none for an article that's removed, or past the last.
+pub fn Plan.new_position(self, at: Size) -> Size? {
+  cuts = @concordance.cuts
+  if at >= cuts.end() { return none }
+  segment = cuts.segment_of(at)
+  Int(try @concordance.targets[segment]) + (at - cuts.starts[segment])
+}
+
 pub fn Plan.new_label(self, position: Size) -> Label {
   claim position < @new_count(), result.key() == @new_key(position)
 

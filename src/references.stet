@@ -53,6 +53,16 @@ pub simd fn Found.add(edit self, lexer: Lexer, from: Size, candidates: [Size]) -
   passed
 }
 
+// A line that starts with another document's article may be a heading instead. The marker tells
+// later revisions that it isn't one.
+pub fn Found.doubt_line(edit self, text: [u8], line_start: Size) {
+  edit first =
+    @references.get(@references.partition_point(one => one.start < line_start)) else return
+  if first.verdict is :other and not text[line_start..first.start].has('\n') {
+    first.verdict = :doubtful(:like_heading)
+  }
+}
+
 inline fn reference_at(
   lexer: Lexer,
   from: Size,

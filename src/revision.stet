@@ -16,18 +16,25 @@ import ./sentences { citation_bytes }
 import ./wording { Wording }
 
 // All that's known of a rulebook before its text is revised.
-pub data Book { outline: Outline, plan: Plan, style: Style, wording: read Wording, method: Method }
+pub data Book {
+  outline: Outline,
+  plan: Plan,
+  unclear_lines: List<Size>,
+  style: Style,
+  wording: read Wording,
+  method: Method,
+}
 
 // How the rulebook is laid out, so that what's added to it can match.
 pub data Style { heading_start: List<u8>, line_break: Text, is_spaced: Bool }
 
 // `read_bytes` returns the rulebook's bytes between two offsets.
 pub fn style_of<E>(outline: Outline, read_bytes: fn(Size, Size) -> List<u8> fails E) -> Style {
-  first = outline.article(0)
+  model = outline.article(outline.model)
   last_start = outline.place(outline.count() - 1).at
   line_break = if outline.has_crlf { "\r\n" } else { "\n" }
   Style {
-    heading_start: read_bytes(first.start.at, first.heading_start),
+    heading_start: read_bytes(model.start.at, model.heading_start),
     line_break,
     is_spaced: read_bytes(max(last_start - 4, 0), last_start).ends_with(line_break.repeat(2)),
   }
@@ -174,6 +181,12 @@ fn Part.write_stretch(
       candidates[passed..],
     )
   })
+
+  unclear = book.unclear_lines
+  for start in unclear[unclear.partition_point(at => at < extent.from)..] {
+    if start >= extent.to { break }
+    found.doubt_line(text, start - offset)
+  }
 
   rewrite.prefetch(book.plan, found.items)
   var writer = Writer { copier: Copier(text), offset, found }

@@ -5,6 +5,7 @@ import ./lexer { Lexer }
 import ./moves
 import ./outline { BadRulebook }
 import ./plain_outline
+import ./plain_revision
 import ./samples { french }
 import ./search { Method }
 
@@ -41,6 +42,7 @@ fn check_round_trip(rulebook: Str, method: Method) {
   revised = in_memory.revise(rulebook, moves.parse(moves_text), french, method).text
   trace(revised)
   expect labels_in(revised) == expected
+  expect revised == plain_revision.revise(rulebook, moves.parse(moves_text), french).text
 }
 
 test "a heading is read back, whatever follows its number" (method: Method) {

@@ -114,11 +114,12 @@ pub fn any_rulebook(count: Int, prose_words: Int) -> Text {
         "Sous-chapitre I :",
         "Paragraphe 2 :",
         "Article IV",
+        "ART. {1 + Sim.below(count)} DU CODE",
       ]))
       text.add(line_break)
     }
 
-    text.add(sim.one_of(["", "", "", "## ", "\u{a0}", " ".repeat(250)]))
+    text.add(sim.one_of(["", "", "", "# ", "## ", "\u{a0}", " ".repeat(250)]))
     text.add(sim.one_of(["Article ", "Article ", "ART.\u{a0}", "Art"]) + "{number}")
     text.add(sim.one_of([line_break, line_break, ". ", " : "]))
     for _ in 0..Sim.below(4) { text.add(any_sentence(count, prose_words)) }
