@@ -26,7 +26,8 @@ pub inline fn may_start(lexer: Lexer, token: Token, has_comma: Bool) -> Bool {
 }
 
 pub spec fn is_ruled_out(lexer: Lexer, token: Seen, has_comma: Bool) -> Bool {
-  is_no_mark(lexer.text, token.start)
+  0 <= token.start <= token.end <= lexer.text.size
+    and is_no_mark(lexer.text, token.start)
     and not markup.may_be_suffix(lexer.text, token.start, token.end)
     and (not has_comma or is_no_clause(lexer.text, token.start))
     and (token.role is not :ordinary or is_no_word(lexer, token))
