@@ -303,7 +303,7 @@ pub inline fn Lexer.spaces_end(self, from: Size) -> Size {
   min(@method.spaces_end(@whole, from), @text.size)
 }
 
-inline fn Lexer.digits_end(self, from: Size) -> Size {
+pub inline fn Lexer.digits_end(self, from: Size) -> Size {
   claim if from <= @text.size { result == end_of_digits(@text, from) }
 
   min(@method.digits_end(@whole, from), @text.size)

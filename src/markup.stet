@@ -152,7 +152,10 @@ fn part_end(lexer: Lexer, from: Size) -> Size? {
     :initials if spelling is ['a' | 'y'] =>  // not "a pour objet"
       not is_small_letter(lexer.text[lexer.spaces_end(token.end)..])
     :initials | :unit => is_word and spelling.size <= 2  // 8 A, 8 AB and 8 E
-    :number => lexer.is_letter_before(from) and lexer.after(token).role is not :unit | :aside
+    :number =>                                           // 8 bis 1
+      lexer.is_letter_before(from)
+        and not lexer.text[..from].ends_with("1er")
+        and lexer.after(token).role is not :unit | :aside
     else => is_latin(lexer, token)
   }
 

@@ -322,6 +322,9 @@ simd fn classify_words(lexer: Lexer, start: Size) -> LineKind {
     return :body
   }
 
+  // An earlier revision may have made "Article 9 100 jours" of "Article 8 bis 100 jours".
+  if is_before_quantity(lexer, number) { return guess_from_digits(lexer, number, is_odd: false) }
+
   written = lexer.label_from(number)?.0 else return classify_odd(lexer, number, number.end)
   closed = markup.closing_end(lexer, written.end)
   if markup.number_end(lexer, closed) > closed { return classify_odd(lexer, number, closed) }
@@ -358,7 +361,11 @@ fn classify_odd(lexer: Lexer, number: Token, from: Size) -> LineKind {
   verdict = context.read_tail(lexer, :singular, [], end, next, may_be_title: true).verdict
   if is_set_apart(lexer, end) or is_title_next(lexer, end) {
     names_document = verdict is :other or next.role is :document
-    return if names_document { possible_odd_heading(lexer, number) } else { :odd_heading }
+    return if names_document {
+      guess_from_digits(lexer, number, is_odd: true)
+    } else {
+      :odd_heading
+    }
   }
 
   in_prose = context.read_tail(lexer, :singular, [], end, next).verdict
@@ -366,14 +373,19 @@ fn classify_odd(lexer: Lexer, number: Token, from: Size) -> LineKind {
   if verdict is :doubtful(:odd_number) { return :odd_heading }
   is_like_title = next.role is :link and is_small_letter(lexer.text[lexer.after(next).start..])
   if goes_on_as_reference(lexer, next, in_prose) and not is_like_title { return :body }
-  possible_odd_heading(lexer, number)
+  guess_from_digits(lexer, number, is_odd: true)
 }
 
-fn possible_odd_heading(lexer: Lexer, number: Token) -> LineKind {
-  spelling = lexer.text[number.start..number.end]
-  digits = spelling[..(spelling.find_where(byte => not byte.is_digit()) else spelling.size)]
+inline fn is_before_quantity(lexer: Lexer, number: Token) -> Bool {
+  if number.role is not :figure { return false }
+  (end, next) = (lexer.digits_end(number.start), lexer.after(number))
+  lexer.spaces_end(end) > end and next.role is :unit and lexer.text[next.start] is not 'A'..='Z'
+}
+
+fn guess_from_digits(lexer: Lexer, number: Token, is_odd: Bool) -> LineKind {
+  digits = lexer.text[number.start..lexer.digits_end(number.start)]
   value = (if number.role is :first { 1 } else { digits.parse_digits(10) }) else return :body
-  :possible_heading(Guess { label: Label { number: value }, is_odd: true })
+  :possible_heading(Guess { label: Label { number: value }, is_odd })
 }
 
 // "Article 13 De la loi applicable" has a title, while "Article 13 de la loi" is a citation.

@@ -100,6 +100,7 @@ test "lines that only look like headings or titles" {
     "Article [12 supprimé][1] s'applique",
     "Art. [12 à 15 supprimés](2°)",
     "Article 1 A du Pacte",
+    "Article 1er 2 s'applique",
     "Article de luxe",
     "Titre exécutoire : acte",
     "section 2",
@@ -147,6 +148,12 @@ test "an odd number before a document's name is refused only where that article 
   line = each("ARTICLE 8 A DU CODE CIVIL", "Art. 8-1 CGI", "Article 8ᵇⁱˢ des revenus")
   expect articles_in("Article {each("7", "8", "8 bis")}\n{line}\nArticle 9") fails :odd_heading(2)
   expect articles_in("Article 7\n{line}\nArticle 8\nArticle 9\n{line}").size == 3
+}
+
+test "a number before a quantity is refused only where it's missing" {
+  expect articles_in("Article 8\nArticle 9 100 jours") fails :unclear_heading(2, _)
+  expect articles_in("Article 8\nArticle 9 100 jours\nArticle 9").size == 2
+  expect articles_in("Article 1\nArticle 1 649 E") fails :odd_heading(2)
 }
 
 test "a Markdown title that may be a missing article's heading is still refused" {

@@ -67,6 +67,8 @@ fn any_citation() -> Text {
     + any_of([number, number, number, "{number} A", "**{number}**", "{number}ᵗᵉʳ"])
     + any_of([
       " s'applique",
+      " 100 jours après",
+      " 2 vaut",
       "[1] vaut",
       " du code civil",
       " DU CODE CIVIL",
