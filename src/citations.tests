@@ -314,7 +314,7 @@ fn any_marked_suffix() -> Text {
     2 => in_marks(latin)
     else => {
       (open, close) = sim.one_of([("sup", "sup"), ("I", "I"), ("span class=\"s\"", "span")])
-      "<{open}>{any_of([latin, latin, "A", "er"])}</{close}>"
+      "<{open}>{any_of([latin, latin, "A", "A bis", "er"])}</{close}>"
     }
   }
 }
@@ -371,6 +371,7 @@ test "marks that hold no part of a number leave a reference as it is" {
     " (terrains)",
     " (a)",
     " (V)",
+    " (I bis)",
     "¹",
     "<sup>1</sup>",
     "[1](#note)",

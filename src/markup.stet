@@ -97,7 +97,9 @@ fn any_mark_end(lexer: Lexer, at: Size) -> Size? {
 // A lone letter only counts inside a tag, since "(a)" is a point and "(V)" says that it's in force.
 fn letters_end(lexer: Lexer, start: Size) -> Size? {
   word = lexer.token_at(start)
-  is_in_tag = word.role is :initials | :unit and lexer.text[word.end..].starts_with("</")
+  is_in_tag = word.role is :initials | :unit
+    and lexer.text[..gap_start(lexer.text, start)].ends_with(">")
+    and lexer.text[word.end..].first_items(interruptions.reach_bytes).contains("</")
   if is_in_tag or is_latin(lexer, word) { word.end } else { lexer.phrase_end(start, "er") }
 }
 
