@@ -1,24 +1,14 @@
 # Notes
 
 ## Open questions about the spec
-- **Does a semicolon end a sentence?** Here it doesn't, since a name counts "whatever stands between".
-  So `CGI, art. 12 ; art. 13` has two flags, and `Le code civil est réservé ; voir art. 12` has one.
-- **Should every stray number after a list be flagged?** Here the 14 of `articles 12 et 13, en particulier
-  14`, `à l'exception du 14` and `13 & 14` is left as it is, and the 3 of `articles 1 à 2, 3 exemplaires` is
-  revised, with no flag. To catch those would flag many quantities and paragraphs too.
-- **Should any document later in the sentence put a reference in doubt?** Here `l'article 12, du titre II
-  du code civil` and `l'article 12 dans le code civil` are ours, and so is `art. 12, TFUE` until that name
-  is listed. To catch those would flag `l'article 12 déroge au code civil` too.
-- **Are these ranges?** `entre les articles 12 et 15`, `de l'article 12, alinéa 2, à l'article 15` and `de
-  l'article 12 du présent code à l'article 15` are revised as two articles, with no flag. `l'article
-  suivant` is never revised.
-- **Should the rulebook's own name be read from its first line?** Here `l'article 12 du code des taxes` is
-  skipped as another code's, with no row, unless `--wording` lists that name as `own:`.
-- **Should more spellings of a number be read?** Here `article **12**` and `article douze` aren't seen, and
-  `8 (bis)` and `8ᵇⁱˢ` are taken for 8. `l'ex-article 12` is revised, though `l'ancien article 12` is flagged.
-- **May a revision add punctuation to keep a number apart from a figure?** Here `8 bis 100 jours` may become
-  `9 100 jours`, which the next revision flags, and the heading `Art. 3 bis.1.` may become `Art. 4.1.`,
-  which it refuses.
+- **What should happen when the moves leave a Markdown title under a heading with fewer `#`?** Take
+  `## Article 1`, `#### Article 2` and then `### Taux`. After `remove 2` the title is still there, and the next
+  revision finds the same articles. But by the rule on depth it now takes `### Taux` for article 1's text, and
+  would remove or move it with that article, with no warning. Only a rulebook whose headings differ in depth
+  has this. To prevent it, a revision would have to change a heading's `#`, or refuse the moves.
+- **Should other marks around a number count?** Here only emphasis, links and guillemets do. `article "12"`,
+  `article [12]` and `article <b>12</b>` aren't seen, as references or as headings, since a footnote's call
+  may look the same.
 
 ## Rules that must always hold
 1. A rewritten reference names exactly the articles that it named before: none is lost, and none
@@ -57,6 +47,7 @@
 - `article` in the singular takes one number. `article 12 et 13` and `de l'article 12 à l'article 15`
   are flagged, and so is such a range with `art.` or an aside, unless a comma comes before its `à`.
 - A number before a unit or a month, as in `30 jours`, ends a list.
+- `l'article 8 bisA` is flagged, and so is `**l'article** 12`.
 - `son article 12`, `ancien article 12`, `ex-article 12` with any hyphen or a space, and the first reference
   of `l'article 12 et l'article 13 du code civil` are flagged. So are both of `code civil, l'article 12 et
   art. 13`, and the 12 of `l'article 12 et l'article L. 13`.
@@ -91,6 +82,8 @@
   comes first.
 - A title starts its line with a capital and a listed name, such as `Chapitre II`, `Section 1re` or
   `Annexe : Tarif`. `Partie`, `Livre`, `Titre` and `Section` need a numeral if more words follow.
+- `Art. 12, CGI` at the start of a line is a citation. With a full name, as in `Article 12, Règlement des
+  litiges`, it's refused where article 12 is missing.
 - Under a heading with no `#`, any Markdown title ends the article. `Art. XIII` and `Article xiii` are text.
 - The references inside a removed article go with it, and have no rows in the table.
 - A moved or inserted article never opens a chapter, unless it's now the first in the rulebook.

@@ -34,7 +34,8 @@ An article ends at the next heading, or at a title, which stays where it is with
   heading of the article that it's in. `#### Champ` under `### Article 2` is that article's text.
 
 Any other title is part of the article above, and is removed or moved with it. Add yours as
-`division: dispositions finales`.
+`division: dispositions finales`. Do that too if your headings have different numbers of `#`, since a
+revision may leave a Markdown title under a heading with fewer, where the next one takes it for text.
 
 ## The moves
 | Line | What it does |
@@ -82,6 +83,18 @@ Documents from `--wording` count too. If the article is ours, write `l'article 1
   a comma or a colon comes before it, and where an article starts or ends. A semicolon or one line
   break doesn't end it, nor does a listed abbreviation such as `ann.`. Add others as `ordinary: préc.`.
 
+### Limits
+These get no flag, so look for them yourself:
+- **A stray number after a list.** The 14 of `articles 12 et 13, en particulier 14`, `à l'exception du 14` or
+  `13 & 14` is left as it is. The 3 of `articles 1 à 2, 3 exemplaires` is revised.
+- **A document later in the sentence.** `l'article 12, du titre II du code civil` and `l'article 12 dans le code
+  civil` are taken for ours, and so is `art. 12, TFUE` until that name is listed.
+- **A range in other words.** `entre les articles 12 et 15` and `de l'article 12, alinéa 2, à l'article 15` are
+  revised as two articles.
+- **A number in words or in other marks.** `article douze`, `l'article suivant`, `article "12"` and
+  `article <b>12</b>` aren't seen.
+- **A quantity after a suffix.** `8 bis 100 jours` may become `9 100 jours`, which the next revision flags.
+
 ### Your own words
 `--wording FILE` adds to the words in [src/french.wording](src/french.wording), in the same form:
 
@@ -89,6 +102,9 @@ Documents from `--wording` count too. If the article is ours, write `l'article 1
     document: pacte, tarif douanier
     singular: règle
     plural: règles
+
+**List your rulebook's own name as `own:`.** It's read from nowhere else. Without it, `l'article 12 du code des
+taxes` is skipped as another code's, and keeps its old number with no row in the table.
 
 `--plain` looks for references a byte at a time, with no SIMD masks or shortcuts, and gives the same
 output.
@@ -105,7 +121,8 @@ The proofs are about runs that finish, and don't rule out a panic.
   articles that it named, by their new numbers, and strike exactly the removed ones. That covers a
   single number, a range that stays whole and one that breaks. [src/meaning.stet](src/meaning.stet)
   says what those words are. That a later revision reads them back the same way is only tested.
-- An old article's heading is rewritten to the same number that references to it get.
+- An old article's heading is rewritten to the same number that references to it get, with the same
+  space after it if it would run on.
 - A reference is counted as flagged just if it's in doubt, can't be resolved or names a removed
   article. In the first two cases it's marked, and none of its numbers is rewritten. One that's
   judged to be another document's isn't touched. Judging that is only tested, and so is the table.
@@ -133,7 +150,10 @@ The proofs are about runs that finish, and don't rule out a panic.
   reference its items, putting the articles in their new order, and keeping the other wording.
   Independent readers check the whole on generated rulebooks, over several revisions, and on one of
   50,000 articles.
-- That no heading or listed title is taken for a part of the article above. Generated ones check this.
+- That no heading, and no title that's described above, is taken for a part of the article above it.
+  Generated ones check this.
+- That a number with marks around it, or after `ex-`, is flagged and not rewritten, and that the next
+  revision accepts a revised text and finds the same articles. Generated texts check both.
 - That another document's article keeps its number behind lettered points or unlisted words, or after
   that document's name, and that a half-read list or range is flagged. Generated sentences with a known
   meaning check this, under each kind of move.
@@ -144,9 +164,8 @@ The proofs are about runs that finish, and don't rule out a panic.
 - That working in pieces, on all cores, gives the same text and table as a plain version that holds
   everything.
 - That the text is saved whole or not at all, under simulated faults of the disk.
-- Reading French. It goes by listed words, so it can be fooled: it takes the 3 of `articles 1 et 2 et
-  3 exemplaires` for an article, and misses the 14 of `articles 12 et 13, en particulier 14`. It can also take
-  another document's article for ours. [NOTES.md](NOTES.md) starts with the known cases. Read the table.
+- Reading French. It goes by listed words, so it can be fooled, as in the [limits](#limits) above. Read
+  the table.
 
 ## Speed
 A rulebook of 300 MB, with 400,000 articles and half of them renumbered, takes about 0.45 s and 52 MB
