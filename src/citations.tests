@@ -386,7 +386,17 @@ test "marks that hold no part of a number leave a reference as it is" {
 }
 
 test "a footnote's call or a bullet after a keyword is no reference" {
-  after = each(" (1)", " [1]", "[^1]", "<sup>1</sup>", "¹", "\n* 12 gants", "**\n12. Le", " *un*")
+  after = each(
+    " (1)",
+    " [1]",
+    "[^1]",
+    "<sup>1</sup>",
+    "¹",
+    "\n* 12 gants",
+    "**\n12. Le",
+    " «\n\n12",
+    " *un*",
+  )
   rulebook = book_with("Le présent article{after}")
   expect in_memory.revise(rulebook, [], words, each(Method.all)).own_references == 0
 }

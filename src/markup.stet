@@ -26,8 +26,10 @@ pub fn opening_end(text: [u8], start: Size) -> Size {
       ['*', ' ', ..] if gap_start(text, at) < at => return at  // a bullet, or a product
       ['*' | '_', ..] => at += 1
       ['[', ..] if is_link(text[at..]) => at += 1
-      [0xc2, 0xab, ..] => at += 2
-      ['\r' | '\n', ..] if text[..gap_start(text, at)].ends_with("«") => at += 1
+      [0xc2, 0xab, ..] => {
+        at = Method.plain.spaces_end(text, at + 2)
+        if text[at..].starts_with("\r\n") { at += 2 } else if text.get(at) == '\n' { at += 1 }
+      }
       else => return at
     }
 
