@@ -498,12 +498,23 @@ fn any_doubt_before(lexer: Lexer, from: Size, start: Size) -> Doubt? {
   if is_bare(lexer, end) and follows_name(lexer, from, end, start) { return :unclear_owner }
   if follows_ex(lexer, end) { return :vague }
 
-  word = word_start(lexer, end) else return none
+  word_end = if end == start { emphasis_start(lexer.text, end) } else { end }
+  word = word_start(lexer, word_end) else return none
   match lexer.token_at(word).role {
     :possessive => :unclear_owner
     :vague => :vague
     else => none
   }
+}
+
+// Goes back over any emphasis that opens at `end`, and over the spaces before that.
+fn emphasis_start(text: [u8], end: Size) -> Size {
+  claim if follows_elision(text, end) { result == end }
+
+  gap_start(
+    text,
+    text[..end].find_last_where(byte => byte is not '*' | '_').map(at => at + 1) else 0,
+  )
 }
 
 // Whether the word "ex" stands before `end`, with only hyphens, emphasis and spaces between.

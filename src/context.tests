@@ -157,7 +157,7 @@ expect verdict_on("article 12 à l'article 15") == :doubtful(:spelled_range)
 test "what comes before the keyword may cast doubt" {
   expect doubt_after(each("la loi, notamment son\n", "(code civil, ", "C. civ.,\u{a0}"))
     == :unclear_owner
-  expect doubt_after(each("l'ancien ", "l'ex-")) == :vague
+  expect doubt_after(each("l'ancien ", "l'ancien **", "l'ex-")) == :vague
   expect doubt_after(
     each(
       "",
@@ -168,6 +168,7 @@ test "what comes before the keyword may cast doubt" {
       "la présente loi, ",
       "l'emploi, ",
       "l'index-",
+      "le régime ancien\n* ",
       "par ex. ",
     )
   ) is none
