@@ -80,7 +80,7 @@
   article, it's written like that article's, so that the title stays one.
 - Text under the last article belongs to it, and moves or goes with it, unless a title such as `Annexe`
   comes first.
-- A title starts its line with a capital and a listed name, such as `Chapitre II`, `Section 1re` or
+- A division starts its line with a capital and a listed name, such as `Chapitre II`, `Section 1re` or
   `Annexe : Tarif`. `Partie`, `Livre`, `Titre` and `Section` need a numeral if more words follow.
 - `Art. 12, CGI` at the start of a line is a citation. With a full name, as in `Article 12, Règlement des
   litiges`, it's refused where article 12 is missing.

@@ -132,7 +132,8 @@ The proofs are about runs that finish, and don't rule out a panic.
   ones, and the quick check of UTF-8 agrees with the library's, in any text.
 - Under any wording, yours included, both scans read the same token at each place, and the same
   keyword and list. [src/reading.stet](src/reading.stet) and
-  [src/list_reading.stet](src/list_reading.stet) say what those are.
+  [src/list_reading.stet](src/list_reading.stet) say what those are. Both pass over the marks before a
+  number with the same code, which is only tested.
 - Under any wording, the shortcuts for the usual words after a list, for lettered points and for `l'`,
   `les`, `aux` or `des` before a keyword give what the full rules give.
 - Those last two hold for a text that isn't cut inside a character. They're about one step at a time,

@@ -1,5 +1,5 @@
 // Finds a rulebook's articles by their headings. An article runs from its heading to the next one,
-// or to a division's title such as "Chapitre II".
+// or to a title such as "Chapitre II" or "## Dispositions finales".
 import ./labels { Label, are_rising }
 import ./lexer { Lexer, Token, Written }
 import ./lists { Item }
@@ -151,8 +151,8 @@ pub type Joiner {
   outline: Outline = Outline {},
   labels: Labels = Labels(),
   end: Place = Place { at: 0, line: 1 },
-  model_depth: Size = 0,
   depth: Size = 0,               // of the last heading
+  model_depth: Size = 0,         // of the outline's model
   problem: BadRulebook? = none,  // the first, which waits in case a later piece can't be read
   suspect: Suspect? = none,      // the lowest since the last heading that may follow it
 }

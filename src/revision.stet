@@ -19,7 +19,7 @@ import ./wording { Wording }
 pub data Book {
   outline: Outline,
   plan: Plan,
-  unclear_lines: List<Size>,
+  unclear_lines: List<Size>,  // from `layout.unclear_lines`
   style: Style,
   wording: read Wording,
   method: Method,
