@@ -1,14 +1,13 @@
 # Notes
 
 ## Open questions about the spec
-- **What should happen when the moves leave a Markdown title under a heading with fewer `#`?** Take
-  `## Article 1`, `#### Article 2` and then `### Taux`. After `remove 2` the title is still there, and the next
-  revision finds the same articles. But by the rule on depth it now takes `### Taux` for article 1's text, and
-  would remove or move it with that article, with no warning. Only a rulebook whose headings differ in depth
-  has this. To prevent it, a revision would have to change a heading's `#`, or refuse the moves.
-- **Should other marks around a number count?** Here only emphasis, links and guillemets do. `article "12"`,
-  `article [12]` and `article <b>12</b>` aren't seen, as references or as headings, since a footnote's call
-  may look the same.
+- **Is `l'annexe II au code des taxes, art. 12` the rulebook's article 12?** By the ticket's first rule it is,
+  since a bare keyword comes straight after the rulebook's name. But it most likely means the annex's, which
+  has to keep its number. So it's flagged, and so is `ann. II, art. 12 du code des taxes`.
+- **Is `ARTICLE 12 DU CODE DES TAXES` at the start of an annex's line a heading or a reference?** It may be
+  either, so it keeps its number and gets the marker.
+- **What does `le présent article 12` mean in a commentary?** By the rule on `présent` it's the text itself,
+  and so it's left with no row. Under `Article 12 : Taux` a drafter may well mean the rulebook's.
 
 ## Rules that must always hold
 1. A rewritten reference names exactly the articles that it named before: none is lost, and none
@@ -24,6 +23,10 @@
    title that README.md describes.
 8. A number that can't be read whole is never rewritten in part.
 9. A revised text that has articles is accepted by the next revision, with the same articles.
+10. A rewritten reference in an annex or a commentary names exactly the rulebook's articles that it
+    named before.
+11. Such a text's references to itself or to another document keep their numbers, whatever the moves.
+12. A refused run saves nothing.
 
 ## Other rules that a user would notice
 - The spec's "reference wording" is both a rulebook, and an optional file of words that adds to the
@@ -92,3 +95,30 @@
   whole copy.
 - A rulebook from a pipe is held in memory, and so is a text that's saved through a link or to a device.
   So is any one line or article, however long.
+- `ann.` names another document, as `annexe` does.
+
+### In annexes and commentaries
+- A name that starts with `présent` isn't one of the rulebook's, even if it's listed as `own:`.
+- A link to the rulebook's name settles it, even after another document's name: `code civil (article 12 du
+  code des taxes)`. So does the name straight before the keyword, unless another document follows.
+- The name may end the line above its keyword. With no comma or bracket, a keyword with a capital then isn't
+  straight after it. A square bracket counts as a round one does.
+- `Le présent code (art. 12)` and `l'ancien code des taxes, art. 12` are in doubt. `La présente annexe (art. 12)`
+  is the text's own.
+- In a commentary, `présent` casts doubt wherever another document's name after a reference does: `l'article 12
+  susmentionné de la présente instruction`.
+- For `du même code`, another code is one whose name starts with `code`, so it's in doubt after `CGI`. `Ce code`
+  and `le même code` name no new document, and `la présente annexe` does. `dudit code civil` is never rewritten,
+  and nor is `l'article 12 susmentionné du même code`.
+- `de la même loi` is skipped in a commentary only if a law was named since the last blank line.
+- An annex's reference is also flagged if the words around it may lead to the rulebook: `le code des taxes,
+  notamment son article 12`, or `l'article 12 du titre II du code des taxes`.
+- An annex's reference that has the marker stays flagged, until a link says that it isn't the rulebook's.
+- A line that could head an article of the rulebook, such as `Article 12 abrogé`, is a heading in an annex.
+  References after a heading's number are revised. An annex needn't have any heading.
+- The summary counts a text's references to itself among those to other documents.
+- A tab or a line break in a file's name is a space in the table.
+- A text's output can't be a link. The run is refused, since it might lead to any other file.
+- The rulebook is saved first, and then the texts in the table's order. The first failure ends the run.
+- A text of over 512 KB is read in pieces, which see 4 KB around them. A stretch is held in memory if none of
+  its lines starts or ends with an unlisted word or a document's name, or ends a sentence.
