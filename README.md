@@ -74,14 +74,14 @@ So is a list that goes on after one of those, as in `articles 1 à 5 et, le cas 
 ### A document that's named first
 A keyword is *bare* unless it comes straight after a word such as `l'`, `les`, `aux`, `des` or `cet`.
 A bare keyword that follows the name of another document in the same sentence is in doubt, whatever
-stands between them: `CGI art. 12`, `le code civil (article 12)`, `LOI n°2020-1721 - art. 12 (V)`.
+stands between them: `CGI art. 12`, `ann. II, art. 12`, `le code civil (article 12)`, `LOI n°2020-1721 - art. 12`.
 Documents from `--wording` count too. If the article is ours, write `l'article 12`. The rule has limits:
 - The name has to start within the 120 bytes before the keyword, leaving out the spaces just before
   it. An accented letter takes two. A name that's further back isn't seen, and the number is revised.
 - `Dans le code civil, l'article 12 prévoit` is taken for ours, and is revised without a flag.
 - A sentence ends at `?` or `!`, at a period before a capital or a line break, at a blank line unless
   a comma or a colon comes before it, and where an article starts or ends. A semicolon or one line
-  break doesn't end it, nor does a listed abbreviation such as `ann.`. Add others as `ordinary: préc.`.
+  break doesn't end it, nor does a listed abbreviation such as `chap.`. Add others as `ordinary: préc.`.
 
 ### Limits
 These get no flag, so look for them yourself:

@@ -70,6 +70,7 @@ fn any_name() -> Text {
     "Modifié par LOI n°2020-1721",
     "L’arrêté",
     "C. civ.",
+    "CDT, ann. II",
     "Le tarif douanier",
     "Vu la directive 2006/112/CE",
     "Le livre des procédures fiscales",
@@ -83,7 +84,7 @@ fn any_middle() -> Text {
   for _ in 0..Sim.below(4) {
     text.add(any_of([
       ",", " -", " –", " :", " ;", " (", " «", " est réservé", " notamment", ", modèles", " (voir",
-      " du 29 déc. 2020", " du 11.12.2006", ", cf.", ", ann. III", " (v. aussi", ", J.O. du 3 mai",
+      " du 29 déc. 2020", " du 11.12.2006", ", cf.", ", chap. III", " (v. aussi", ", J.O. du 3 mai",
     ]))
     text.add(any_space())
   }

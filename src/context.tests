@@ -64,6 +64,7 @@ test "references to other documents" {
     "article 12 du même code",
     "article 12 dudit décret",
     "article 12 de l'annexe II",
+    "article 12 de l'ann. II",
     "article 12, alinéa 2, du code civil",
     "article 12 (2°) de la directive",
     "article 12, 1er alinéa, du code",

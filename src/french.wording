@@ -18,7 +18,7 @@ own: présent, présente, présents, présentes
 
 # and these name another document.
 document: code, loi, décret, arrêté, ordonnance, directive, règlement, convention, traité
-document: constitution, annexe, charte, protocole, accord, statuts, circulaire, instruction
+document: constitution, annexe, ann., charte, protocole, accord, statuts, circulaire, instruction
 document: livre des procédures fiscales, CGI, LPF, C. civ., C. com.
 
 # What may stand between a reference and its link, as in "article 12, alinéa 2, du code civil".
@@ -35,7 +35,7 @@ unit: janvier, février, mars, avril, mai, juin, juillet, août, septembre, octo
 unit: °, º, e, è, ème, eme, re, ère, nd, nde
 
 # Abbreviations whose period doesn't end a sentence, even before a capital or a line break.
-ordinary: cf., ann., liv., tit., chap., sect., civ., com., pén.
+ordinary: cf., liv., tit., chap., sect., civ., com., pén.
 ordinary: janv., févr., avr., juill., sept., oct., nov., déc.
 
 # A line that starts with one of these is a title and ends an article, if the line ends there or

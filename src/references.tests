@@ -74,6 +74,14 @@ test "the drafters' own keywords and names are used" {
   expect found_in("RÈGLE 3 du code des taxes ; § 4 du Pacte", wording) == "RÈGLE 3: own; § 4: other"
 }
 
+test "\"ann.\" names another document, even after our own name" {
+  var wording = Wording.french()
+  wording.add_lines("own: CDT")
+  expect found_in("CDT, art. 12", wording) == "art. 12: own"
+  text = each("CDT, ann. II, art. 12", "CDT, ann.\nII, art. 12", "art. 12, ann. II")
+  expect found_in(text, wording) == "art. 12: doubtful(unclear_owner)"
+}
+
 test "\"du même code\" is skipped only if the last code that was named is another one" {
   text = "l'article 1 du même code ; article 2 dudit code"
   expect found_in("Le Code civil et le présent article ; {text}")
