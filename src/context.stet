@@ -27,6 +27,28 @@ pub data Tail {
   verdict: Verdict,
   next_keyword: Size? = none,  // where one follows in the same phrase, as in "… et à l'article"
   recalled: Token? = none,     // the noun of "du même code", whose owner `Mentions` has to confirm
+  naming: Naming? = none,
+}
+
+// The words after a list that say whose it is, and what the walk had found by then.
+pub data Naming {
+  start: Size,    // of the link, or of a name that has none
+  is_firm: Bool,  // It's a link, and only asides and points come before it.
+  doubt: Doubt?,
+}
+
+// What the verdict would be if the reference were surely the rulebook's.
+pub fn Tail.verdict_on_list(self) -> Verdict {
+  naming = @naming else return @verdict
+  if naming.doubt is some(doubt) { :doubtful(doubt) } else { :own }
+}
+
+// What a tail means in the kind of text that it's in.
+pub data Judgment {
+  verdict: Verdict,
+  next_keyword: Size?,
+  names_from: Size,        // A document's name before this casts no doubt.
+  is_owner_unknown: Bool,  // It isn't clear what "du même code" recalls.
 }
 
 // What has been passed over since the end of a list.
@@ -63,10 +85,16 @@ pub inline fn read_tail(
   }
 
   if lexer.method is :masks and usual_verdict(lexer, keyword, items, from, first) is some(verdict) {
-    return Tail { verdict }
+    return usual_tail(verdict, first, doubt_about_list(keyword, items))
   }
 
   walk_tail(lexer, keyword, items, from, first, may_be_title)
+}
+
+// The usual words have a link only as their first.
+inline fn usual_tail(verdict: Verdict, first: Token, doubt: Doubt?) -> Tail {
+  naming = Naming { start: first.start, is_firm: true, doubt }
+  Tail { verdict, naming: if first.role is :link { naming } else { none } }
 }
 
 // What `walk_tail` would decide, where only joints and determiners come before the token that
@@ -123,7 +151,8 @@ simd fn walk_tail(
 ) -> Tail {
   spec settled = settled_at(lexer, from, first.start, true, false)
   claim if lexer.has_read(first) and settled is some(how) {
-    result == Tail { verdict: how.verdict(doubt_about_list(keyword, items)) }
+    doubt = doubt_about_list(keyword, items)
+    result == usual_tail(how.verdict(doubt), first, doubt)
   }
 
   var walk = Walk {
@@ -175,15 +204,22 @@ simd fn walk_tail(
         target = lexer.after(token)
         if walk.verdict_at_link(target.role) is some(verdict) {
           is_recalled = token.role is :back_link and verdict is :other
-          return Tail { verdict, recalled: if is_recalled { target } else { none } }
+          is_firm = walk.is_firm() and not walk.is_unsure
+          return Tail {
+            verdict,
+            recalled: if is_recalled { target } else { none },
+            naming: Naming { start: token.start, is_firm, doubt: walk.doubt },
+          }
         }
       }
       :vague => walk.doubt = :vague
       // As in "art. 12 CGI", "art. 12, al. 2, CGI" and "article 12 (code civil)".
       :document if walk.passed == 0 or not (may_be_title or walk.has_moved_on) => {
-        return Tail { verdict: :doubtful(:unclear_owner) }
+        naming = Naming { start: token.start, is_firm: false, doubt: walk.doubt }
+        return Tail { verdict: :doubtful(:unclear_owner), naming }
       }
-      :document | :own | :ordinary | :possessive | :struck | :marker | :open_square | :stop => {
+      :document | :own | :present | :ordinary | :possessive | :struck | :marker | :open_square
+          | :stop => {
         may_skip = not may_be_title and token.start - from < interruptions.reach_bytes
         end = (if may_skip { walk.skip(lexer, token) } else { none })
           else return Tail { verdict: walk.verdict() }
@@ -422,16 +458,25 @@ fn is_paragraph_number(lexer: Lexer, start: Size, item: Item, next: Token) -> Bo
 // Returns none if the link starts another part of the sentence, as in "… et du tarif".
 fn Walk.verdict_at_link(self, target: Role) -> Verdict? {
   if @is_after_conjunction() { return none }
+  is_firm = @is_firm()
+  match target {
+    :own => @verdict()
+    :document | :present => if is_firm and not @is_unsure {
+      :other
+    } else {
+      :doubtful(:unclear_owner)
+    }
+    else => if is_firm { :doubtful(:unclear_owner) } else { none }
+  }
+}
+
+// Whether a link here would go with the list.
+fn Walk.is_firm(self) -> Bool {
   is_after_bare_comma = @previous == :comma and not @has_aside
 
   // "12 et 30 % du règlement" has turned to a payment, while "12 et 13-1 du code" is still a list.
   has_turned = @has_moved_on or @has_skipped_words or (@is_joined_on and @doubt is none)
-  is_firm = not has_turned and not is_after_bare_comma
-  match target {
-    :own => @verdict()
-    :document => if is_firm and not @is_unsure { :other } else { :doubtful(:unclear_owner) }
-    else => if is_firm { :doubtful(:unclear_owner) } else { none }
-  }
+  not has_turned and not is_after_bare_comma
 }
 
 fn Walk.pass(edit self, role: Role) {
@@ -540,7 +585,7 @@ const determiners: List<Text> = [
 ]
 
 // `end` is where the spaces before the keyword start.
-fn is_bare(lexer: Lexer, end: Size) -> Bool {
+pub fn is_bare(lexer: Lexer, end: Size) -> Bool {
   claim if follows_elision(lexer.text, end) or follows_plural(lexer.text, end + 1) { not result }
 
   before = lexer.text[..end]
@@ -554,7 +599,7 @@ fn is_bare(lexer: Lexer, end: Size) -> Bool {
 }
 
 // Returns where the word that ends at `end` starts, if one does.
-fn word_start(lexer: Lexer, end: Size) -> Size? {
+pub fn word_start(lexer: Lexer, end: Size) -> Size? {
   claim (result else end) == start_of_word(lexer.text, end), result != end
 
   var at = end

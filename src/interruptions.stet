@@ -153,7 +153,11 @@ pub fn clause_at(lexer: Lexer, start: Size) -> Words? {
 
 fn sequel_at(lexer: Lexer, token: Token) -> Sequel? {
   match token.role {
-    :link | :back_link => if lexer.after(token).role is :document { :owner } else { none }
+    :link | :back_link => if lexer.after(token).role is :document | :present {
+      :owner
+    } else {
+      none
+    }
     :ordinary => if indefinite_link_end(lexer, token.start) is none { none } else { :owner }
     :comma | :also | :otherwise => {
       (_, next) = try lists.read_joint(lexer, token)

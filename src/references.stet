@@ -1,8 +1,9 @@
 // Finds the references in a stretch of text.
-import ./context { Mentions, Tail, Verdict }
+import ./context { Judgment, Mentions, Tail, Verdict }
 import ./lexer { Lexer, Token }
 import ./lists { Item, seen }
 import ./markup
+import ./owners
 import ./reading
 import ./usual
 
@@ -38,13 +39,35 @@ pub inline fn Found.items_of(self, reference: Reference) -> [Item] {
 // Adds the references from `from` to the end of the lexer's text. `candidates` may begin sooner and
 // go on further, and the result is how many of them were passed.
 pub simd fn Found.add(edit self, lexer: Lexer, from: Size, candidates: [Size]) -> Size {
+  var mentions = Mentions(from)
+  @add_judged(lexer, from, candidates, (_, tail) => Judgment {
+    verdict: tail.verdict,
+    next_keyword: tail.next_keyword,
+    names_from: from,
+    is_owner_unknown: tail.recalled is some(noun) and not mentions.recalls_other(lexer, noun),
+  })
+}
+
+// Does the same in a text that cites the rulebook. Only a reference to the rulebook is `:own`.
+pub simd fn Found.add_in_text(edit self, lexer: Lexer, from: Size, candidates: [Size]) -> Size {
+  @add_judged(lexer, from, candidates, (start, tail) => owners.judge(lexer, from, start, tail))
+}
+
+// `judge` is asked once for each reference, and is told where its keyword starts.
+inline fn Found.add_judged(
+  edit self,
+  lexer: Lexer,
+  from: Size,
+  candidates: [Size],
+  judge: fn(Size, Tail) -> Judgment,
+) -> Size {
   first = @references.size
-  var done = from, mentions = Mentions(from), passed: Size = 0
+  var done = from, passed: Size = 0
   while passed < candidates.size and candidates[passed] < lexer.text.size {
     candidate = candidates[passed]
     passed += 1
     if candidate < done { continue }
-    reference = reference_at(lexer, from, candidate, edit mentions, edit @items) else continue
+    reference = reference_at(lexer, candidate, edit @items, judge) else continue
     done = reference.end
     @references.push(reference)
   }
@@ -65,10 +88,9 @@ pub fn Found.doubt_line(edit self, text: [u8], line_start: Size) {
 
 inline fn reference_at(
   lexer: Lexer,
-  from: Size,
   start: Size,
-  edit mentions: Mentions,
   edit all_items: List<Item>,
+  judge: fn(Size, Tail) -> Judgment,
 ) -> Reference? {
   if not lexer.wording.keyword_openings.may_match(lexer.head_at(start)) { return none }
   if lexer.is_letter_before(start) { return none }
@@ -82,21 +104,21 @@ inline fn reference_at(
     context.read_tail(lexer, keyword.role, items, end, next)
   }
 
-  is_owner_unknown = tail.recalled is some(noun) and not mentions.recalls_other(lexer, noun)
-  verdict: Verdict = if is_owner_unknown {
+  judged = judge(start, tail)
+  verdict: Verdict = if judged.is_owner_unknown {
     :doubtful(:unclear_owner)
   } else if not is_marked and context.may_end_in_paragraph(lexer, start, items, next) {
     :doubtful(:unclear_list)
-  } else if tail.verdict is :other {
+  } else if judged.verdict is :other {
     :other
   } else if is_marked {
     :doubtful(:marked)
-  } else if context.doubt_before(lexer, from, start) is some(doubt) {
+  } else if context.doubt_before(lexer, judged.names_from, start) is some(doubt) {
     :doubtful(doubt)
   } else if keyword.role is :abbreviation and lexer.text[keyword.end..first_start].has('\n') {
     :doubtful(:unclear_list)  // It may be "les règles de l'art." above a numbered paragraph.
   } else {
-    tail.verdict
+    judged.verdict
   }
 
   if verdict is not :own { all_items.truncate(items_from) }
@@ -109,7 +131,7 @@ inline fn reference_at(
     verdict,
     is_marked,
     is_before_aside: next.role is :aside,
-    next_keyword: tail.next_keyword,
+    next_keyword: judged.next_keyword,
   }
 }
 

@@ -81,7 +81,7 @@ fn counts_as_name(lexer: Lexer, first: Size, name: Token) -> Bool? {
 
   var token = lexer.token_at(at)
   while token.end <= name.start {
-    if lexer.gap_end(token.end) == name.start { return token.role is not :own }
+    if lexer.gap_end(token.end) == name.start { return token.role is not :own | :present }
     token = lexer.after(token)
   }
 
@@ -127,7 +127,7 @@ fn names_document(lexer: Lexer, from: Size, first: Size, end: Size) -> Bool {
   while token.start < end {
     if token.role is :document
         and token.start >= first
-        and previous is not :own
+        and previous is not :own | :present
         and not lexer.is_letter_before(token.start) {
       is_named = true
     } else if is_named and ends_sentence(lexer, token) {

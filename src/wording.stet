@@ -17,6 +17,7 @@ pub table Role | is_open: Bool {
   aside        | true
   unit         | true
   ordinary     | true
+  present      | false  // "présent", in a text other than the rulebook
   // The rest of the phrases are in `grammar`.
   through      | false
   also         | false
@@ -212,6 +213,17 @@ pub fn Wording.add_lines(edit self, lines: Str) {
     }
   }
 
+  @short_keywords = @find_short_keywords()
+}
+
+pub fn Wording.own_phrases(self) -> List<Phrase> {
+  @buckets.flatten().filter(phrase => phrase.role is :own)
+}
+
+pub fn Wording.recast(edit self, known: [Phrase], role: Role) {
+  require role is :present | :document
+
+  for phrase in known { @put(Phrase(phrase.spelling.utf8_lossy(), role)) }
   @short_keywords = @find_short_keywords()
 }
 

@@ -1,0 +1,117 @@
+import ./references { Found }
+import ./search { Method }
+
+const words = with_names()
+const commentary = Reader(words)
+
+fn with_names() -> Wording {
+  var wording = Wording.french()
+  wording.add_lines("own: code des taxes, CDT") catch _ { panic("the line is well formed") }
+  wording
+}
+
+// Returns the verdict on each reference, which both scans have to agree on.
+fn verdicts(reader: Reader, text: Str) -> Text {
+  by_method = Method.all.map(method => {
+    var found = Found()
+    candidates = method.candidates(text, 0, text.size, reader.wording.openings)
+    _ = found.add_in_text(Lexer(text, reader.wording, method), 0, candidates)
+    found.references.map(one => "{one.verdict}").join(", ")
+  })
+
+  expect by_method[0] == by_method[1]
+  copy by_method[0]
+}
+
+const unclear = "doubtful(unclear_owner)"
+
+test "a link to the rulebook's name, or that name straight before, makes a reference its own" {
+  text = each(
+    "l'article 12, alinéa 2, du code des taxes",
+    "l'article 12, sous a) et b), du CODE\u{a0}DES\nTAXES",
+    "l'article 12 dudit code des taxes",
+    "le code civil (article 12 du CDT)",
+    "Annexe I (art. 12 du CDT)",
+    "CDT, art. 12",
+    "CDT art. 12",
+    "le code des taxes [Article 12]",
+    "le code civil et le code des taxes (art. 12)",
+    "l'annexe II ; CDT,\nart. 12",
+  )
+
+  expect verdicts(commentary, text) == "own"
+}
+
+test "a reference to the text itself, or to another document, is skipped" {
+  text = each(
+    "l'article 12 de la présente instruction",
+    "l'article 12, alinéa 2, des présentes",
+    "la présente annexe (art. 12)",
+    "la présente notice, art. 12",
+    "le présent article 12",
+    "CDT, art. 12 de la présente annexe",
+    "CDT, art. 12 du code civil",
+    "l'article 12 de l'annexe II au code des taxes",
+  )
+
+  expect verdicts(commentary, text) == "other"
+}
+
+test "the present code is in doubt, and so is an annex's article beside the rulebook's name" {
+  text = each(
+    "l'article 12 du présent code",
+    "l'article 12 du présent code des taxes",
+    "l'article 12 susmentionné du présent code",
+    "le présent code (art. 12)",
+    "le présent code des taxes, art. 12",
+    "l'ancien code des taxes, art. 12",
+    "CDT, ann. II, art. 12",
+    "CDT, art. 12, ann. II",
+    "l'annexe II au code des taxes (art. 12)",
+    "la présente annexe au CDT, art. 12",
+    "ann. II, art. 12 du CDT",
+  )
+
+  expect verdicts(commentary, text) == unclear
+}
+
+test "the rulebook's name doesn't clear a doubt about the numbers" {
+  (text, doubt) = each(
+    ("les articles 12 et suivants du CDT", "vague"),
+    ("l'ancien article 12 du CDT", "vague"),
+    ("CDT, art. 12-1", "odd_number"),
+    ("l'article **12** du CDT", "odd_number"),
+    ("l'article 12 et 13 du CDT", "unclear_list"),
+    ("l'article [à vérifier] 12 du CDT", "marked"),
+  )
+
+  expect verdicts(commentary, text) == "doubtful({doubt})"
+}
+
+test "the next reference's document casts no doubt on one after the rulebook's name" {
+  expect verdicts(commentary, "CDT, art. 12, et l'article 13 du code civil") == "own, other"
+}
+
+test "a commentary is otherwise read as the rulebook is" {
+  (text, expected) = each(
+    ("Article 12 : Taux", "own"),
+    ("l'article 12 susmentionné du code des taxes", "own"),
+    ("Le code des taxes fixe le taux (art. 12)", "own"),
+    ("La présente instruction commente le taux (art. 12)", "own"),
+    ("L'article 12 présente un taux", "own"),
+    ("Le tableau présente ensuite (art. 12)", "own"),
+    ("l'article 12 et l'article 13 du CDT", "own, own"),
+    ("l'article 12 du Pacte", unclear),
+    ("CGI, art. 12", unclear),
+    ("le code civil (art. 12) du CDT", unclear),
+  )
+
+  expect verdicts(commentary, text) == expected
+}
+
+test "words that aren't listed don't make a commentary's own article the rulebook's" {
+  between = each(" susmentionné", " (Taux)", ", dans sa rédaction initiale,", ",")
+  expect verdicts(commentary, "l'article 12{between} de la présente instruction") == unclear
+  expect verdicts(commentary, "l'article 12 et l'article 13 de la présente instruction")
+    == "{unclear}, other"
+}
