@@ -2,18 +2,30 @@
 import ./context { Judgment, Naming, Tail }
 import ./lexer { Lexer, Token }
 import ./markup
+import ./paragraphs { Paragraph, has_code_name, is_a_code, is_code }
 import ./phrases { Phrase }
 import ./sentences { citation_bytes, gap_start }
 import ./wording { Role, Wording }
 
 // The words that such a text is read with.
-pub type Reader { pub readonly wording: Wording }
+pub type Reader { pub readonly wording: Wording, names: List<Phrase> }
 
 // "présent" no longer means the rulebook, so it gets a role of its own.
 pub fn Reader.new(words: Wording) -> Reader {
   var wording = copy words
   wording.recast(words.own_phrases().filter(starts_with_present), :present)
-  Reader { wording }
+  Reader { wording, names: rulebook_names(words) }
+}
+
+pub fn rulebook_names(words: Wording) -> List<Phrase> {
+  words.own_phrases().filter(phrase => not starts_with_present(phrase))
+}
+
+pub fn Reader.is_name(self, lexer: Lexer, token: Token) -> Bool {
+  head = lexer.head_at(token.start)
+  @names.any(name => {
+    name.may_match(head) and lexer.phrase_end(token.start, name.spelling) == token.end
+  })
 }
 
 fn starts_with_present(phrase: Phrase) -> Bool {
@@ -28,16 +40,28 @@ type Owner =
   | elsewhere  // the text itself, or another document
   | maybe_rulebook
   | maybe_elsewhere
+  | unknown(may_be_rulebook: Bool)  // Nothing says what "du même code" recalls.
 
 // The keyword is at `start`, and what stands before `from` is no part of its sentence.
-pub fn judge(lexer: Lexer, from: Size, start: Size, tail: Tail) -> Judgment {
-  after = if tail.naming is some(naming) { owner_after(lexer, naming) } else { Owner.unnamed }
+pub fn Reader.judge(
+  self,
+  lexer: Lexer,
+  from: Size,
+  start: Size,
+  tail: Tail,
+  edit paragraph: Paragraph,
+) -> Judgment {
+  after = match tail.naming {
+    some(naming) => @owner_after(lexer, start, naming, edit paragraph)
+    none => Owner.unnamed
+  }
+
   lead = if after is :elsewhere { Lead {} } else { lead_of(lexer, from, start) }
   owner = settle(after, lead.owner, lead.cites_annex)
   verdict: context.Verdict = match owner {
     :unnamed | :rulebook => tail.verdict_on_list()
     :elsewhere => :other
-    :maybe_rulebook | :maybe_elsewhere => :doubtful(:unclear_owner)
+    :maybe_rulebook | :maybe_elsewhere | :unknown(_) => :doubtful(:unclear_owner)
   }
 
   // Once the rulebook is named, no other document casts doubt, before the reference or after it.
@@ -46,7 +70,7 @@ pub fn judge(lexer: Lexer, from: Size, start: Size, tail: Tail) -> Judgment {
     verdict,
     next_keyword: if is_named and verdict is :own { none } else { tail.next_keyword },
     names_from: if is_named { start } else { from },
-    is_owner_unknown: tail.recalled is not none,
+    is_owner_unknown: owner is :unknown(_),
   }
 }
 
@@ -57,9 +81,27 @@ table settle(after: Owner, before: Owner, cites_annex: Bool) -> Owner {
   _         | _ | _    => after
 }
 
-fn owner_after(lexer: Lexer, naming: Naming) -> Owner {
+fn Reader.owner_after(
+  self,
+  lexer: Lexer,
+  start: Size,
+  naming: Naming,
+  edit paragraph: Paragraph,
+) -> Owner {
   first = lexer.token_at(naming.start)
   name = if first.role is :link | :back_link { lexer.after(first) } else { first }
+  noun = lexer.text[name.start..name.end]
+  if first.role is :back_link and (name.role is :document or is_code(noun)) {
+    // No name stands between a keyword and a firm link.
+    paragraph.read_up_to(self, lexer, start)
+    return match @recalled_owner(lexer, name, paragraph) {
+      :elsewhere if not naming.is_firm => :maybe_elsewhere
+      :rulebook | :unknown(true) if not naming.is_firm => :maybe_rulebook
+      :unknown(false) if not naming.is_firm => :maybe_elsewhere
+      owner => owner
+    }
+  }
+
   match name.role {
     :present if is_present_code(lexer, name) => :maybe_rulebook
     :own => if naming.is_firm { :rulebook } else { :unnamed }
@@ -68,8 +110,22 @@ fn owner_after(lexer: Lexer, naming: Naming) -> Owner {
   }
 }
 
+fn Reader.recalled_owner(self, lexer: Lexer, name: Token, paragraph: Paragraph) -> Owner {
+  noun = lexer.text[name.start..name.end]
+  if not is_code(noun) {
+    if paragraph.recalls_other(noun) { return :elsewhere }
+    return :unknown(@names.any(one => one.spelling.starts_with(noun.lower_ascii())))
+  }
+
+  if paragraph.ends_with_other_code() { return :elsewhere }
+  is_rulebook = paragraph.ends_with_rulebook()
+    and @names.any(one => is_a_code(one.spelling))
+    and not has_code_name(lexer, name)
+  if is_rulebook { :rulebook } else { :unknown(true) }
+}
+
 // A text may be quoting the rulebook, or be a part of the same code.
-fn is_present_code(lexer: Lexer, present: Token) -> Bool {
+pub fn is_present_code(lexer: Lexer, present: Token) -> Bool {
   lexer.phrase_end(present.start, "présent code") is not none
 }
 

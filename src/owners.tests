@@ -1,21 +1,22 @@
 import ./references { Found }
 import ./search { Method }
 
-const words = with_names()
+const words = with_lines("own: code des taxes, CDT")
 const commentary = Reader(words)
 
-fn with_names() -> Wording {
+fn with_lines(lines: Str) -> Wording {
   var wording = Wording.french()
-  wording.add_lines("own: code des taxes, CDT") catch _ { panic("the line is well formed") }
+  wording.add_lines(lines) catch _ { panic("the lines are well formed") }
   wording
 }
 
 // Returns the verdict on each reference, which both scans have to agree on.
 fn verdicts(reader: Reader, text: Str) -> Text {
   by_method = Method.all.map(method => {
-    var found = Found()
+    var found = Found(), paragraph = Paragraph()
     candidates = method.candidates(text, 0, text.size, reader.wording.openings)
-    _ = found.add_in_text(Lexer(text, reader.wording, method), 0, candidates)
+    lexer = Lexer(text, reader.wording, method)
+    _ = found.add_in_text(reader, lexer, 0, candidates, edit paragraph)
     found.references.map(one => "{one.verdict}").join(", ")
   })
 
@@ -114,4 +115,48 @@ test "words that aren't listed don't make a commentary's own article the ruleboo
   expect verdicts(commentary, "l'article 12{between} de la présente instruction") == unclear
   expect verdicts(commentary, "l'article 12 et l'article 13 de la présente instruction")
     == "{unclear}, other"
+}
+
+test "\"du même code\" goes by the last document that was named since a blank line" {
+  (before, expected) = each(
+    ("Le code des taxes vaut.\nVoir", "own"),
+    ("Le code civil, puis le CDT :", "own"),
+    ("Le CDT vaut. Ce code et le présent article visent", "own"),
+    ("Le CDT vaut.{" Sans objet.".repeat(50)}", "own"),
+    ("Le CDT, puis le Code civil :", "other"),
+    ("Le code civil vaut. Ledit code civil vise", "other"),
+    ("Le CDT vaut. Ce code de conduite vise", unclear),
+    ("Le CDT et la loi visent", unclear),
+    ("Le code civil et la loi visent", unclear),
+    ("La loi, le CDT et le champ de cette loi visent", unclear),
+    ("Le CDT et la présente annexe visent", unclear),
+    ("Le CDT et le présent code visent", unclear),
+    ("Le CDT et le CGI visent", unclear),
+    ("Le CDT vaut.\n\nVoir", unclear),
+    ("Le code civil :\r\n\u{a0}\r\nvoir", unclear),
+    ("Voir", unclear),
+  )
+
+  link = each("du même code", "de ce code", "dudit Code")
+  expect verdicts(commentary, "{before} l'article 12 {link} ; l'article 13, alinéa 2, {link}.")
+    == "{expected}, {expected}"
+}
+
+test "it's only the rulebook if one of its names starts with \"code\"" {
+  reader = Reader(with_lines(each("own: CDT", "own: CDT, codex")))
+  expect verdicts(reader, "CDT, art. 12 ; l'article 13 du même code") == "own, {unclear}"
+}
+
+test "a code that has a name of its own, or is loosely attached, isn't taken for the rulebook" {
+  after = each("dudit code civil", "de ce code du travail", "(voir le code civil) du même code")
+  expect verdicts(commentary, "Le CDT vise l'article 12 {after}") == unclear
+}
+
+test "another noun is skipped if the last of its kind was another document" {
+  text = "l'article 12 de la même loi"
+  expect verdicts(commentary, "La loi et le CDT visent {text}") == "other"
+  expect verdicts(
+    commentary,
+    each("Le CDT vise ", "La loi, la présente loi, ", "La loi.\n\n") + text,
+  ) == unclear
 }

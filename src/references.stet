@@ -3,7 +3,8 @@ import ./context { Judgment, Mentions, Tail, Verdict }
 import ./lexer { Lexer, Token }
 import ./lists { Item, seen }
 import ./markup
-import ./owners
+import ./owners { Reader }
+import ./paragraphs { Paragraph }
 import ./reading
 import ./usual
 
@@ -49,8 +50,17 @@ pub simd fn Found.add(edit self, lexer: Lexer, from: Size, candidates: [Size]) -
 }
 
 // Does the same in a text that cites the rulebook. Only a reference to the rulebook is `:own`.
-pub simd fn Found.add_in_text(edit self, lexer: Lexer, from: Size, candidates: [Size]) -> Size {
-  @add_judged(lexer, from, candidates, (start, tail) => owners.judge(lexer, from, start, tail))
+pub simd fn Found.add_in_text(
+  edit self,
+  reader: Reader,
+  lexer: Lexer,
+  from: Size,
+  candidates: [Size],
+  edit paragraph: Paragraph,
+) -> Size {
+  @add_judged(lexer, from, candidates, (start, tail) => {
+    reader.judge(lexer, from, start, tail, edit paragraph)
+  })
 }
 
 // `judge` is asked once for each reference, and is told where its keyword starts.

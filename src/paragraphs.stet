@@ -1,0 +1,120 @@
+// Keeps the documents that a text has named since its last blank line, which "du même code" goes
+// by.
+import ./lexer { Lexer, Token }
+import ./owners { Reader, is_present_code }
+import ./sentences { citation_bytes, gap_start }
+
+pub type Paragraph {
+  read_to: Size = 0,
+  mentions: List<Mention> = [],  // each just once, with the latest last
+}
+
+// The name is in small letters.
+data Mention { kind: Kind, name: List<u8> }
+
+type Kind =
+  | rulebook
+  | other
+  | present   // "la présente annexe"
+  | recalled  // "de la même loi"
+
+pub fn Paragraph.new() -> Paragraph { Paragraph {} }
+
+// Takes in the names that start before `end`.
+pub simd fn Paragraph.read_up_to(edit self, reader: Reader, lexer: Lexer, end: Size) {
+  if end <= @read_to { return }
+
+  // It starts a little early, so as not to start inside a phrase or after "présent".
+  var from: Size = max(@read_to - citation_bytes, 0)
+  if last_blank_line(lexer.text, @read_to, end) is some(blank) {
+    @mentions.clear()
+    from = blank
+  }
+
+  var previous = Token { role: :stop, start: from, end: from }, token = lexer.token_after(from)
+  while token.start < end {
+    if token.role is :document | :own | :present and token.start >= @read_to {
+      @add(reader, lexer, previous, token)
+    }
+
+    previous = token
+    token = lexer.after(token)
+  }
+
+  @read_to = end
+}
+
+// Returns the line feed of the last blank line that ends in `from..to`.
+fn last_blank_line(text: [u8], from: Size, to: Size) -> Size? {
+  var end = to
+  while text[from..end].find_last('\n') is some(found) {
+    end = from + found
+    if text[gap_start(text, end)..end].has('\n') { return end }
+  }
+
+  none
+}
+
+fn Paragraph.add(edit self, reader: Reader, lexer: Lexer, previous: Token, token: Token) {
+  name = lexer.text[token.start..token.end]
+  if token.role is :present {
+    if is_present_code(lexer, token) { @put(:present, "code") }
+  } else if previous.role is :present {
+    @put(:present, name)
+  } else if points_back(lexer, previous) and is_code(name) {
+    if has_code_name(lexer, token) and not @ends_with_other_code() { @put(:recalled, name) }
+  } else if reader.is_name(lexer, token) {
+    @put(:rulebook, name)
+  } else {
+    @put(if previous.role is :back_link { :recalled } else { :other }, name)
+  }
+}
+
+fn Paragraph.put(edit self, kind: Kind, name: [u8]) {
+  match @mentions.find_last_where(one => one.kind == kind and one.name.equals_no_case_ascii(name)) {
+    some(at) => @mentions.push(@mentions.remove(at))
+    none => @mentions.push(Mention { kind, name: name.lower_ascii() })
+  }
+}
+
+const pointing_words: List<Text> = ["ce", "même", "ledit", "audit"]
+
+fn points_back(lexer: Lexer, word: Token) -> Bool {
+  word.role is :back_link
+    or pointing_words.any(known => lexer.phrase_end(word.start, known) == word.end)
+}
+
+pub fn is_code(name: [u8]) -> Bool { name.equals_no_case_ascii("code") }
+
+// Whether a name's first word is "code".
+pub fn is_a_code(name: [u8]) -> Bool {
+  is_code(name.first_items(4)) and not lexer.starts_with_letter(name[4..])
+}
+
+const code_names: List<Text> = [
+  "de", "d'", "civil", "pénal", "général", "rural", "forestier", "minier", "monétaire", "électoral",
+]
+
+// As in "dudit code civil", which needn't be the last that was named.
+pub fn has_code_name(lexer: Lexer, code: Token) -> Bool {
+  next = lexer.after(code)
+  next.role is :link or code_names.any(word => lexer.phrase_end(next.start, word) is not none)
+}
+
+pub fn Paragraph.ends_with_rulebook(self) -> Bool { @mentions.last()?.kind == :rulebook }
+
+pub fn Paragraph.ends_with_other_code(self) -> Bool {
+  @mentions.last() is some(last) and last.kind is :other and is_a_code(last.name)
+}
+
+// Whether the last "loi", or whatever the noun is, was another document.
+pub fn Paragraph.recalls_other(self, noun: [u8]) -> Bool {
+  word = noun.lower_ascii()
+  latest = @mentions.last_where(one => match one.kind {
+    :other => one.name == word
+    :rulebook | :present => one.name.starts_with(word)
+    :recalled => false
+  })
+
+  latest?.kind == :other
+}
