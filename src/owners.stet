@@ -1,20 +1,26 @@
 // Decides whose article a reference names, in a text that cites the rulebook from outside it.
 import ./context { Judgment, Naming, Tail }
+import ./interruptions { reach_bytes }
+import ./leads { Lead, lead_of }
 import ./lexer { Lexer, Token }
-import ./markup
 import ./paragraphs { Paragraph, has_code_name, is_a_code, is_code }
 import ./phrases { Phrase }
-import ./sentences { citation_bytes, gap_start }
-import ./wording { Role, Wording }
+import ./wording { Wording }
 
-// The words that such a text is read with.
-pub type Reader { pub readonly wording: Wording, names: List<Phrase> }
+// An annex has articles of its own, and a commentary has none.
+pub type Kind = annex | commentary
 
-// "présent" no longer means the rulebook, so it gets a role of its own.
-pub fn Reader.new(words: Wording) -> Reader {
+// The words that one kind of text is read with.
+pub type Reader { pub readonly kind: Kind, pub readonly wording: Wording, names: List<Phrase> }
+
+// "présent" no longer means the rulebook, so it gets a role of its own. To an annex the rulebook is
+// another document, whose name casts the doubts that any other's does.
+pub fn Reader.new(kind: Kind, words: Wording) -> Reader {
   var wording = copy words
+  names = rulebook_names(words)
   wording.recast(words.own_phrases().filter(starts_with_present), :present)
-  Reader { wording, names: rulebook_names(words) }
+  if kind is :annex { wording.recast(names, :document) }
+  Reader { kind, wording, names }
 }
 
 pub fn rulebook_names(words: Wording) -> List<Phrase> {
@@ -22,6 +28,7 @@ pub fn rulebook_names(words: Wording) -> List<Phrase> {
 }
 
 pub fn Reader.is_name(self, lexer: Lexer, token: Token) -> Bool {
+  if token.role is not :own | :document { return false }
   head = lexer.head_at(token.start)
   @names.any(name => {
     name.may_match(head) and lexer.phrase_end(token.start, name.spelling) == token.end
@@ -34,15 +41,17 @@ fn starts_with_present(phrase: Phrase) -> Bool {
 }
 
 // What the words on one side of a reference say.
-type Owner =
+pub type Owner =
   | unnamed
   | rulebook
-  | elsewhere  // the text itself, or another document
+  | near_rulebook  // Its name follows, but not after a link that surely goes with the list.
+  | elsewhere      // the text itself, or another document
   | maybe_rulebook
   | maybe_elsewhere
   | unknown(may_be_rulebook: Bool)  // Nothing says what "du même code" recalls.
 
-// The keyword is at `start`, and what stands before `from` is no part of its sentence.
+// The keyword is at `start`, and what stands before `from` is no part of its sentence. Also returns
+// whether the words around it may lead to the rulebook, which is what counts in an annex.
 pub fn Reader.judge(
   self,
   lexer: Lexer,
@@ -50,35 +59,61 @@ pub fn Reader.judge(
   start: Size,
   tail: Tail,
   edit paragraph: Paragraph,
-) -> Judgment {
+) -> (Judgment, Bool) {
   after = match tail.naming {
     some(naming) => @owner_after(lexer, start, naming, edit paragraph)
     none => Owner.unnamed
   }
 
-  lead = if after is :elsewhere { Lead {} } else { lead_of(lexer, from, start) }
-  owner = settle(after, lead.owner, lead.cites_annex)
+  lead = if after is :elsewhere { Lead {} } else { lead_of(self, lexer, from, start) }
+  var owner = settle(@kind, after, lead.owner, lead.cites_annex)
+  if @kind is :annex
+      and owner is :unnamed | :maybe_elsewhere
+      and @may_follow_rulebook(lexer, start, lead, edit paragraph) {
+    owner = :maybe_rulebook
+  }
+
   verdict: context.Verdict = match owner {
     :unnamed | :rulebook => tail.verdict_on_list()
     :elsewhere => :other
-    :maybe_rulebook | :maybe_elsewhere | :unknown(_) => :doubtful(:unclear_owner)
+    else => :doubtful(:unclear_owner)
   }
 
   // Once the rulebook is named, no other document casts doubt, before the reference or after it.
   is_named = owner is :rulebook
-  Judgment {
+  judgment = Judgment {
     verdict,
     next_keyword: if is_named and verdict is :own { none } else { tail.next_keyword },
     names_from: if is_named { start } else { from },
     is_owner_unknown: owner is :unknown(_),
   }
+
+  (judgment, owner is :rulebook | :maybe_rulebook | :unknown(true))
 }
 
 // A link outranks what stands before the keyword.
-table settle(after: Owner, before: Owner, cites_annex: Bool) -> Owner {
-  :rulebook | _ | true => :maybe_rulebook
-  :unnamed  | _ | _    => before
-  _         | _ | _    => after
+table settle(kind: Kind, after: Owner, before: Owner, cites_annex: Bool) -> Owner {
+  _           | :rulebook      | _         | true => :maybe_rulebook
+  :commentary | :near_rulebook | _         | _    => before
+  :annex      | :near_rulebook | :rulebook | _    => :rulebook
+  :annex      | :near_rulebook | _         | _    => :maybe_rulebook
+  _           | :unnamed       | _         | _    => before
+  _           | _              | _         | _    => after
+}
+
+// As in "le code des taxes fixe le taux (art. 12)", "même code, art. 12" and "son article 12".
+fn Reader.may_follow_rulebook(
+  self,
+  lexer: Lexer,
+  start: Size,
+  lead: Lead,
+  edit paragraph: Paragraph,
+) -> Bool {
+  if lead.has_name { return true }
+  if not (lead.has_recalled_code or lead.is_possessive) { return false }
+  paragraph.read_up_to(self, lexer, start)
+  paragraph.ends_with_rulebook()
+    or (lead.has_recalled_code and not paragraph.ends_with_other_code())
 }
 
 fn Reader.owner_after(
@@ -91,7 +126,8 @@ fn Reader.owner_after(
   first = lexer.token_at(naming.start)
   name = if first.role is :link | :back_link { lexer.after(first) } else { first }
   noun = lexer.text[name.start..name.end]
-  if first.role is :back_link and (name.role is :document or is_code(noun)) {
+  is_name = @is_name(lexer, name)
+  if first.role is :back_link and (is_code(noun) or not (is_name or name.role is :present)) {
     // No name stands between a keyword and a firm link.
     paragraph.read_up_to(self, lexer, start)
     return match @recalled_owner(lexer, name, paragraph) {
@@ -102,17 +138,42 @@ fn Reader.owner_after(
     }
   }
 
+  if is_name {
+    return if naming.is_firm { :rulebook } else { :near_rulebook }
+  }
+
   match name.role {
     :present if is_present_code(lexer, name) => :maybe_rulebook
-    :own => if naming.is_firm { :rulebook } else { :unnamed }
-    :present | :document if naming.is_firm => :elsewhere
-    else => :maybe_elsewhere
+    :present | :document => if naming.is_firm { :elsewhere } else { :maybe_elsewhere }
+    else => if @leads_to_name(lexer, name) { :maybe_rulebook } else { :maybe_elsewhere }
   }
+}
+
+// Whether unlisted words after a link go on to the rulebook's name, as in "du titre II du code des
+// taxes" and "de l'ancien code des taxes".
+fn Reader.leads_to_name(self, lexer: Lexer, first: Token) -> Bool {
+  var previous = first
+  while previous.start - first.start < reach_bytes {
+    if previous.role is :stop | :also | :otherwise or previous.role.is_keyword() { return false }
+    token = lexer.after(previous)
+    if token.role is :own | :document | :present {
+      is_rulebook = @is_name(lexer, token) or is_present_code(lexer, token)
+      return is_rulebook and previous.role is not :determiner
+    }
+
+    previous = token
+  }
+
+  false
 }
 
 fn Reader.recalled_owner(self, lexer: Lexer, name: Token, paragraph: Paragraph) -> Owner {
   noun = lexer.text[name.start..name.end]
   if not is_code(noun) {
+    if name.role is not :document {
+      return if paragraph.ends_with_rulebook() { :maybe_rulebook } else { :maybe_elsewhere }
+    }
+
     if paragraph.recalls_other(noun) { return :elsewhere }
     return :unknown(@names.any(one => one.spelling.starts_with(noun.lower_ascii())))
   }
@@ -127,62 +188,4 @@ fn Reader.recalled_owner(self, lexer: Lexer, name: Token, paragraph: Paragraph) 
 // A text may be quoting the rulebook, or be a part of the same code.
 pub fn is_present_code(lexer: Lexer, present: Token) -> Bool {
   lexer.phrase_end(present.start, "présent code") is not none
-}
-
-// What stands before a keyword.
-data Lead {
-  owner: Owner = :unnamed,    // that's named straight before it
-  cites_annex: Bool = false,  // as in "ann. II, art. 12" and "annexe II au CDT, art. 12"
-}
-
-fn lead_of(lexer: Lexer, from: Size, start: Size) -> Lead {
-  end = gap_start(lexer.text, start)
-  if not context.is_bare(lexer, end) {
-    word = context.word_start(lexer, end) else return Lead {}
-    return if lexer.token_at(word).role is :present { Lead { owner: :elsewhere } } else { Lead {} }
-  }
-
-  var lead = Lead {}, previous = Role.stop
-  var token = lexer.token_after(max(end - citation_bytes, from))
-  while token.start < end {
-    lead.pass(lexer, previous, token)
-    previous = token.role
-    token = lexer.after(token)
-  }
-
-  // A name above "Articles 1 à 5" may be the end of a title.
-  is_wrapped =
-    previous is :comma | :open_round | :open_square or markup.is_small_letter(lexer.text[start..])
-  if not is_wrapped and lexer.text[end..start].has('\n') { Lead {} } else { lead }
-}
-
-fn Lead.pass(edit self, lexer: Lexer, previous: Role, token: Token) {
-  if token.role is :comma { return }
-  if token.role is :open_round | :open_square {
-    @cites_annex &= @owner is not :unnamed  // "Annexe I (art. 12 du CDT)" is a title.
-    return
-  }
-
-  is_name = token.role is :own and not lexer.is_letter_before(token.start)
-  @cites_annex = match token.role {
-    _ if is_name => @cites_annex and previous is :link | :determiner
-    :initials | :number | :figure | :first | :suffix | :link | :determiner => @cites_annex
-    else => token.role is :document and is_annex(lexer.text[token.start..token.end])
-  }
-
-  @owner = if token.role is :present and is_present_code(lexer, token) {
-    :maybe_rulebook
-  } else if token.role is :present and previous is :determiner | :link | :stop {
-    :elsewhere  // After any other word it's a verb, or "à présent".
-  } else if previous is :present and @owner is not :unnamed and lexer.is_letter_at(token.start) {
-    @owner
-  } else if is_name {
-    if @cites_annex or previous is :vague { :maybe_rulebook } else { :rulebook }
-  } else {
-    :unnamed
-  }
-}
-
-fn is_annex(name: [u8]) -> Bool {
-  name.equals_no_case_ascii("annexe") or name.equals_no_case_ascii("ann.")
 }

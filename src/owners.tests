@@ -2,7 +2,12 @@ import ./references { Found }
 import ./search { Method }
 
 const words = with_lines("own: code des taxes, CDT")
-const commentary = Reader(words)
+const annex = Reader(:annex, words)
+const commentary = Reader(:commentary, words)
+
+fn either() -> read Reader {
+  if each(Kind.all) is :annex { annex } else { commentary }
+}
 
 fn with_lines(lines: Str) -> Wording {
   var wording = Wording.french()
@@ -40,7 +45,7 @@ test "a link to the rulebook's name, or that name straight before, makes a refer
     "l'annexe II ; CDT,\nart. 12",
   )
 
-  expect verdicts(commentary, text) == "own"
+  expect verdicts(either(), text) == "own"
 }
 
 test "a reference to the text itself, or to another document, is skipped" {
@@ -55,7 +60,7 @@ test "a reference to the text itself, or to another document, is skipped" {
     "l'article 12 de l'annexe II au code des taxes",
   )
 
-  expect verdicts(commentary, text) == "other"
+  expect verdicts(either(), text) == "other"
 }
 
 test "the present code is in doubt, and so is an annex's article beside the rulebook's name" {
@@ -73,7 +78,7 @@ test "the present code is in doubt, and so is an annex's article beside the rule
     "ann. II, art. 12 du CDT",
   )
 
-  expect verdicts(commentary, text) == unclear
+  expect verdicts(either(), text) == unclear
 }
 
 test "the rulebook's name doesn't clear a doubt about the numbers" {
@@ -86,11 +91,11 @@ test "the rulebook's name doesn't clear a doubt about the numbers" {
     ("l'article [à vérifier] 12 du CDT", "marked"),
   )
 
-  expect verdicts(commentary, text) == "doubtful({doubt})"
+  expect verdicts(either(), text) == "doubtful({doubt})"
 }
 
 test "the next reference's document casts no doubt on one after the rulebook's name" {
-  expect verdicts(commentary, "CDT, art. 12, et l'article 13 du code civil") == "own, other"
+  expect verdicts(either(), "CDT, art. 12, et l'article 13 du code civil") == "own, other"
 }
 
 test "a commentary is otherwise read as the rulebook is" {
@@ -138,18 +143,18 @@ test "\"du même code\" goes by the last document that was named since a blank l
   )
 
   link = each("du même code", "de ce code", "dudit Code")
-  expect verdicts(commentary, "{before} l'article 12 {link} ; l'article 13, alinéa 2, {link}.")
+  expect verdicts(either(), "{before} l'article 12 {link} ; l'article 13, alinéa 2, {link}.")
     == "{expected}, {expected}"
 }
 
 test "it's only the rulebook if one of its names starts with \"code\"" {
-  reader = Reader(with_lines(each("own: CDT", "own: CDT, codex")))
+  reader = Reader(each(Kind.all), with_lines(each("own: CDT", "own: CDT, codex")))
   expect verdicts(reader, "CDT, art. 12 ; l'article 13 du même code") == "own, {unclear}"
 }
 
 test "a code that has a name of its own, or is loosely attached, isn't taken for the rulebook" {
   after = each("dudit code civil", "de ce code du travail", "(voir le code civil) du même code")
-  expect verdicts(commentary, "Le CDT vise l'article 12 {after}") == unclear
+  expect verdicts(either(), "Le CDT vise l'article 12 {after}") == unclear
 }
 
 test "another noun is skipped if the last of its kind was another document" {
@@ -160,3 +165,71 @@ test "another noun is skipped if the last of its kind was another document" {
     each("Le CDT vise ", "La loi, la présente loi, ", "La loi.\n\n") + text,
   ) == unclear
 }
+
+test "an annex's reference that can't be the rulebook's is never flagged" {
+  text = each(
+    "l'article 12",
+    "les articles 12 et suivants",
+    "l'article 12 A",
+    "l'ancien article 12",
+    "l'article [12 supprimé]",
+    "l'article 12 du Pacte",
+    "l'article 12 du tarif annexé au code des taxes",
+    "l'article 12 susmentionné du code civil",
+    "l'article 12 susmentionné de la présente annexe",
+    "l'article [à vérifier] 12 de la présente annexe",
+    "Décret n°2020-12 - art. 12",
+    "Vu le code civil, notamment son article 12",
+    "Le CDT vise l'article 12 de la même loi",
+    "Le CDT vaut. Voir art. 12",
+    "CDT\n\nart. 12",
+    "Le code civil vaut. Ce code (art. 12)",
+    "Sans préjudice du CDT, l'article 12",
+  )
+
+  expect verdicts(annex, text) == "other"
+  expect verdicts(annex, "de l'article 12 à l'article 15{each("", " du code civil")}")
+    == "other, other"
+}
+
+test "in an annex, the rulebook's name casts doubt wherever another document's does" {
+  text = each(
+    "l'article 12 susmentionné du code des taxes",
+    "l'article 12 (Taux réduit) du CDT",
+    "l'article 12, dans sa rédaction initiale, du CDT",
+    "l'article 12, du CDT",
+    "art. 12, CDT",
+    "Le code des taxes fixe le taux (art. 12)",
+    "Le présent code fixe le taux (art. 12)",
+    "CDT : art. 12",
+    "CDT,\n\nart. 12",
+    "Tarif du CDT\nArticles 1 à 5",
+    "Vu le code des taxes, notamment son article 12",
+    "Le CDT vaut. Le 2 de son article 12",
+    "Le CDT vaut. Même code, art. 12",
+    "Le CDT vise l'article 12 de ce texte",
+    "l'article 12 du titre II du code des taxes",
+    "l'article 12 de l'ancien code des taxes",
+  )
+
+  expect verdicts(annex, text) == unclear
+}
+
+test "an annex's references in one phrase share a tie to the rulebook" {
+  range = "doubtful(spelled_range)"
+  (text, expected) = each(
+    ("l'article 1, l'article 2 et l'article 3 du CDT", "{unclear}, {unclear}, own"),
+    ("l'article 1 et les articles 2 et suivants du CDT", "{unclear}, doubtful(vague)"),
+    ("l'article 1 et l'article 2 du présent code", "{unclear}, {unclear}"),
+    ("de l'article 1 à l'article 2 du CDT", "{range}, {range}"),
+    ("CDT, art. 1 à l'article 2", "{range}, {range}"),
+    ("CDT, art. 1 et art. 2", "own, {unclear}"),
+    ("CDT, art. 1\nCDT, art. 2", "own, own"),
+    ("l'article 1 du CDT et l'article 2", "own, other"),
+    ("l'article 1 déroge à l'article 2 du CDT", "other, own"),
+  )
+
+  expect verdicts(annex, text) == expected
+}
+
+expect verdicts(annex, "l'article [à vérifier] 12") == "doubtful(marked)"

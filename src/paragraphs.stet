@@ -61,7 +61,7 @@ fn Paragraph.add(edit self, reader: Reader, lexer: Lexer, previous: Token, token
     if is_present_code(lexer, token) { @put(:present, "code") }
   } else if previous.role is :present {
     @put(:present, name)
-  } else if points_back(lexer, previous) and is_code(name) {
+  } else if is_recalled_code(lexer, previous, token) {
     if has_code_name(lexer, token) and not @ends_with_other_code() { @put(:recalled, name) }
   } else if reader.is_name(lexer, token) {
     @put(:rulebook, name)
@@ -79,9 +79,11 @@ fn Paragraph.put(edit self, kind: Kind, name: [u8]) {
 
 const pointing_words: List<Text> = ["ce", "même", "ledit", "audit"]
 
-fn points_back(lexer: Lexer, word: Token) -> Bool {
-  word.role is :back_link
-    or pointing_words.any(known => lexer.phrase_end(word.start, known) == word.end)
+// As in "ce code" and "du même code".
+pub fn is_recalled_code(lexer: Lexer, previous: Token, token: Token) -> Bool {
+  is_code(lexer.text[token.start..token.end])
+    and (previous.role is :back_link
+      or pointing_words.any(word => lexer.phrase_end(previous.start, word) == previous.end))
 }
 
 pub fn is_code(name: [u8]) -> Bool { name.equals_no_case_ascii("code") }

@@ -58,9 +58,16 @@ pub simd fn Found.add_in_text(
   candidates: [Size],
   edit paragraph: Paragraph,
 ) -> Size {
-  @add_judged(lexer, from, candidates, (start, tail) => {
-    reader.judge(lexer, from, start, tail, edit paragraph)
+  first = @references.size
+  var ties = List<Bool>()
+  passed = @add_judged(lexer, from, candidates, (start, tail) => {
+    (judgment, is_tied) = reader.judge(lexer, from, start, tail, edit paragraph)
+    ties.push(is_tied)
+    judgment
   })
+
+  if reader.kind is :annex { leave_untied(edit @references[first..], ties) }
+  passed
 }
 
 // `judge` is asked once for each reference, and is told where its keyword starts.
@@ -267,4 +274,33 @@ spec fn is_same_or_doubted(was: Reference, now: Reference) -> Bool {
     or (was.verdict is :own
       and now.verdict is :doubtful(_)
       and now == Reference { ..was, verdict: now.verdict })
+}
+
+// An annex's reference is left alone unless something ties it to the rulebook: the words around it,
+// which `ties` gives, another reference in its phrase, or an earlier revision's marker.
+fn leave_untied(edit found: [Reference], ties: [Bool]) {
+  require ties.size == found.size
+
+  // One is only revised if its own words tie it to the rulebook.
+  claim every at, was in old found {
+    if found[at].verdict is :own { ties[at] and found[at] == was }
+  }
+
+  // In "l'article 12 et l'article 15 du code des taxes", the name may go for both.
+  var is_tied = copy ties
+  for i in reverse 1..found.size {
+    is_tied[i - 1] |= is_tied[i] and found[i - 1].next_keyword == found[i].start
+  }
+
+  var range_end: Size? = none
+  for i, edit reference in found {
+    is_in_doubt = is_tied[i] or reference.is_marked or range_end == reference.start
+    starts_range = is_tied[i] and reference.verdict is :doubtful(:spelled_range)
+    range_end = if starts_range { reference.next_keyword } else { none }
+    if not is_in_doubt {
+      reference.verdict = :other
+    } else if reference.verdict is :own and not ties[i] {
+      reference.verdict = :doubtful(:unclear_owner)
+    }
+  }
 }
