@@ -1,7 +1,10 @@
 // Revises a rulebook that's in memory, and returns its whole text and table.
+import ./companions { Companion }
 import ./moves { Move }
-import ./pipeline { Pipeline }
+import ./owners { Reader }
+import ./pipeline { Pipeline, Report }
 import ./plain_revision { Revision, Table }
+import ./samples { french }
 import ./search { Method }
 import ./source { Source, SourceError }
 import ./wording { Wording }
@@ -18,19 +21,40 @@ pub fn revise(
   {
     book = stages.plan(stages.scan(), all_moves)
     (text, report) = stages.write_text(book, List<u8>(), (edit all, more) => all.extend(more))
-    rows = report.write_table(List<u8>(), (edit all, more) => all.extend(more))
-    tally = report.tally
-    Revision {
-      text: text.utf8_lossy(),
-      changes: Table {
-        text: rows.utf8_lossy(),
-        rewritten: tally.rewritten,
-        flagged: tally.flagged,
-      },
-      own_references: tally.own,
-      other_references: tally.others,
-    }
+    revision_of(text, report)
   } catch SourceError(e) {
     panic("text in memory can be read: {e}")
+  }
+}
+
+// Likewise for an annex or a commentary.
+pub fn revise_companion(
+  rulebook: Str,
+  all_moves: [Move],
+  reader: Reader,
+  text: Str,
+  method: Method,
+  piece_bytes: Size = pipeline.usual_piece_bytes,
+) -> Revision {
+  (book_bytes, bytes) = (Source.memory(copy rulebook.bytes), Source.memory(copy text.bytes))
+  stages = Pipeline { source: book_bytes, wording: french, method }
+  {
+    book = stages.plan(stages.scan(), all_moves)
+    companion = Companion { source: bytes, reader, method, piece_bytes }
+    (revised, report) = companion.write_text(book, List<u8>(), (edit all, more) => all.extend(more))
+    revision_of(revised, report)
+  } catch SourceError(e) {
+    panic("text in memory can be read: {e}")
+  }
+}
+
+fn revision_of(text: [u8], report: Report) -> Revision {
+  rows = report.write_table(List<u8>(), (edit all, more) => all.extend(more))
+  tally = report.tally
+  Revision {
+    text: text.utf8_lossy(),
+    changes: Table { text: rows.utf8_lossy(), rewritten: tally.rewritten, flagged: tally.flagged },
+    own_references: tally.own,
+    other_references: tally.others,
   }
 }

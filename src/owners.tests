@@ -18,7 +18,7 @@ fn with_lines(lines: Str) -> Wording {
 // Returns the verdict on each reference, which both scans have to agree on.
 fn verdicts(reader: Reader, text: Str) -> Text {
   by_method = Method.all.map(method => {
-    var found = Found(), paragraph = Paragraph()
+    var found = Found(), paragraph = Paragraph(0)
     candidates = method.candidates(text, 0, text.size, reader.wording.openings)
     lexer = Lexer(text, reader.wording, method)
     _ = found.add_in_text(reader, lexer, 0, candidates, edit paragraph)

@@ -5,7 +5,8 @@ import ./owners { Reader, is_present_code }
 import ./sentences { citation_bytes, gap_start }
 
 pub type Paragraph {
-  read_to: Size = 0,
+  read_to: Size,
+  has_blank_line: Bool = false,  // in what has been read
   mentions: List<Mention> = [],  // each just once, with the latest last
 }
 
@@ -18,7 +19,16 @@ type Kind =
   | present   // "la présente annexe"
   | recalled  // "de la même loi"
 
-pub fn Paragraph.new() -> Paragraph { Paragraph {} }
+pub fn Paragraph.new(from: Size) -> Paragraph { Paragraph { read_to: from } }
+
+// The same paragraph, in a text where it has been read up to `at`.
+pub fn Paragraph.resumed_at(self, at: Size) -> Paragraph { Paragraph { ..self, read_to: at } }
+
+// Takes in what was read from where this one stopped.
+pub fn Paragraph.append(edit self, later: Paragraph) {
+  if later.has_blank_line { @mentions.clear() }
+  for mention in later.mentions { @put(mention.kind, mention.name) }
+}
 
 // Takes in the names that start before `end`.
 pub simd fn Paragraph.read_up_to(edit self, reader: Reader, lexer: Lexer, end: Size) {
@@ -28,7 +38,7 @@ pub simd fn Paragraph.read_up_to(edit self, reader: Reader, lexer: Lexer, end: S
   var from: Size = max(@read_to - citation_bytes, 0)
   if last_blank_line(lexer.text, @read_to, end) is some(blank) {
     @mentions.clear()
-    from = blank
+    (@has_blank_line, from) = (true, blank)
   }
 
   var previous = Token { role: :stop, start: from, end: from }, token = lexer.token_after(from)
@@ -62,7 +72,7 @@ fn Paragraph.add(edit self, reader: Reader, lexer: Lexer, previous: Token, token
   } else if previous.role is :present {
     @put(:present, name)
   } else if is_recalled_code(lexer, previous, token) {
-    if has_code_name(lexer, token) and not @ends_with_other_code() { @put(:recalled, name) }
+    if has_code_name(lexer, token) { @put(:recalled, name) }
   } else if reader.is_name(lexer, token) {
     @put(:rulebook, name)
   } else {
@@ -106,7 +116,8 @@ pub fn has_code_name(lexer: Lexer, code: Token) -> Bool {
 pub fn Paragraph.ends_with_rulebook(self) -> Bool { @mentions.last()?.kind == :rulebook }
 
 pub fn Paragraph.ends_with_other_code(self) -> Bool {
-  @mentions.last() is some(last) and last.kind is :other and is_a_code(last.name)
+  last = @mentions.last_where(one => not (one.kind is :recalled and is_code(one.name)))
+  last is some(named) and named.kind is :other and is_a_code(named.name)
 }
 
 // Whether the last "loi", or whatever the noun is, was another document.

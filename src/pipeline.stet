@@ -5,9 +5,9 @@ import ./changes { PackedRows }
 import ./layout
 import ./lexer { Lexer }
 import ./moves { Move }
-import ./outline { Joiner, Piece }
+import ./outline { Joiner }
 import ./plan { Plan }
-import ./revision { Book, Seam, Tally }
+import ./revision { Book, Part, Seam, Tally }
 import ./search { Method }
 import ./sentences { citation_bytes }
 import ./source { Source, SourceError }
@@ -26,23 +26,44 @@ pub data Pipeline {
 
 // Reads the whole rulebook once, to check that it's text and to find its headings and titles.
 pub fn Pipeline.scan(self) -> Joiner {
+  @fold_lines(
+    Joiner(),
+    (lexer, lines) => outline.read_piece(lexer.up_to(lines.to), lines.from, lines.offset),
+    (edit joiner, take piece) => joiner.add(piece),
+  )
+}
+
+// Whole lines, which are `from..to` in a lexer's text. That text stands at `offset` in the source,
+// and has `citation_bytes` or more on each side of them, if the source does.
+pub data Lines { from: Size, to: Size, offset: Size }
+
+// Reads the whole source once, and fails unless it's text. `add` gets the results in order.
+pub inline fn Pipeline.fold_lines<S: Owned, R: Copy + Owned>(
+  self,
+  take initial: S,
+  read_piece: concurrent fn(Lexer, Lines) -> R,
+  add: concurrent fn(edit S, take R),
+) -> S {
   starts = List.filled_by(@source.size().ceil_div(@piece_bytes), index => index * @piece_bytes)
-  joiner = cores.fold(
+  result = cores.fold(
     starts.chunks(pieces_at_once).list(),
     :in_order,
-    Joiner(),
+    initial,
     some_starts => {
       var room = List<u8>()
-      some_starts.filter_map(start => @read_piece(start, edit room))
+      some_starts.filter_map(start => {
+        (lines, size) = try @read_lines(start, edit room)
+        read_piece(Lexer(room[..size], @wording, @method), lines)
+      })
     },
-    (edit joined, take pieces) => for piece in pieces { joined.add(piece) },
+    (edit joined, take pieces) => for piece in take pieces { add(edit joined, piece) },
   ) catch e {
     @source.check_unchanged()
     fail e
   }
 
   @source.check_unchanged()
-  joiner
+  result
 }
 
 // These share the room that they're read into.
@@ -52,8 +73,8 @@ const pieces_at_once = 2
 const line_margin = 4096
 const long_line_step = 64 * 1024
 
-// Reads the lines that start in the piece at `start`, if any do.
-fn Pipeline.read_piece(self, start: Size, edit room: List<u8>) -> Piece? {
+// Reads the lines that start in the piece at `start`, if any do. Also returns how much was read.
+fn Pipeline.read_lines(self, start: Size, edit room: List<u8>) -> (Lines, Size)? {
   (size, offset) = (@source.size(), max(start - citation_bytes, 0))
   end = min(start + @piece_bytes, size)
   var read_to = min(end + line_margin, size)
@@ -62,15 +83,14 @@ fn Pipeline.read_piece(self, start: Size, edit room: List<u8>) -> Piece? {
   if offset + from >= end { return none }
 
   var to = line_after(room[..read_to - offset], end - offset)
-  if offset + to == read_to < size {
-    read_to = @long_line_end(read_to, edit room)
+  if offset + to + citation_bytes > read_to and read_to < size {
+    to = @long_line_end(offset + to, edit room) - offset
+    read_to = min(offset + to + citation_bytes, size)
     @source.read_into(offset, read_to, edit room)
-    to = read_to - offset
   }
 
-  text = room[..read_to - offset]
-  if not utf8.is_valid(text[from..to]) { fail SourceError.not_utf8 }
-  outline.read_piece(Lexer(text, @wording, @method).up_to(to), from, offset)
+  if not utf8.is_valid(room[from..to]) { fail SourceError.not_utf8 }
+  (Lines { from, to, offset }, read_to - offset)
 }
 
 // Returns where the first line from `from` on starts, or else where the rulebook ends.
@@ -109,22 +129,34 @@ pub fn Pipeline.write_text<S: Owned, E: Copy>(
   take sink: S,
   add: concurrent fn(edit S, [u8]) fails E,
 ) -> (S, Report) {
-  var output = cores.fold(
+  @write_parts(
+    book,
     layout.batches(book.outline, book.plan, @piece_bytes),
-    :in_order,
-    Output { sink },
     batch => revision.write_batch(
       book,
       batch,
       (from, to, edit room) => @source.read_into(from, to, edit room),
     ),
-    (edit joined, take part) => {
-      (breaks, lines_above) = joined.seam.join(book.style, part)
-      if not breaks.is_empty() { add(edit joined.sink, breaks) }
-      add(edit joined.sink, part.text.bytes())
-      joined.rows.push((part.rows.finish(), lines_above))
-    },
+    sink,
+    add,
   )
+}
+
+// Passes what `write` makes of each batch to `add`, in order.
+pub inline fn Pipeline.write_parts<B: Any, S: Owned, E: Copy>(
+  self,
+  book: Book,
+  batches: [B],
+  write: concurrent fn(B) -> Part fails SourceError,
+  take sink: S,
+  add: concurrent fn(edit S, [u8]) fails E,
+) -> (S, Report) {
+  var output = cores.fold(batches, :in_order, Output { sink }, write, (edit joined, take part) => {
+    (breaks, lines_above) = joined.seam.join(book.style, part)
+    if not breaks.is_empty() { add(edit joined.sink, breaks) }
+    add(edit joined.sink, part.text.bytes())
+    joined.rows.push((part.rows.finish(), lines_above))
+  })
 
   @source.check_unchanged()
   (take output.sink, Report { rows: take output.rows, tally: output.seam.tally })

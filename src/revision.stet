@@ -58,14 +58,17 @@ pub type Part {
   copied_to: Size? = none,    // the last block's old end, likewise
 }
 
+fn Part.new(old_size: Size) -> Part {
+  Part { text: Buffer(old_size + old_size / 16), rows: Rows(old_size / 8) }
+}
+
 // `read_into` puts the rulebook's bytes between two offsets at the start of a list.
 pub fn write_batch<E>(
   book: Book,
   batch: [Stretch],
   read_into: fn(Size, Size, edit List<u8>) fails E,
 ) -> Part {
-  old_size = batch.sum(stretch => extent_of(book, stretch).size())
-  var part = Part { text: Buffer(old_size + old_size / 16), rows: Rows(old_size / 8) }
+  var part = Part(batch.sum(stretch => extent_of(book, stretch).size()))
   var found = Found()
   var room = List<u8>()
   for stretch in batch {
@@ -192,6 +195,25 @@ fn Part.write_stretch(
   var writer = Writer { copier: Copier(text), offset, found }
   each_block(book, stretch, block => writer.write_block(book, block, edit self))
   writer.copier.flush(edit @text)
+}
+
+// Writes some lines of an annex or a commentary. `text` stands at `offset` in it, and `found` has
+// the references of all of `text`.
+pub fn write_between(
+  book: Book,
+  text: [u8],
+  offset: Size,
+  found: Found,
+  start: Place,
+  end: Place,
+) -> Part {
+  var part = Part(end.at - start.at)
+  next_reference = found.references.partition_point(one => one.start < start.at - offset)
+  rewrite.prefetch(book.plan, found.items)
+  var writer = Writer { copier: Copier(text), offset, found, next_reference }
+  writer.write_block(book, Block { kind: :title, start, prose_from: start.at, end }, edit part)
+  writer.copier.flush(edit part.text)
+  part
 }
 
 type Writer {

@@ -14,7 +14,7 @@ pub const odd = with_lines(french, """
   division: * bloc, z
   """)
 
-fn with_lines(take wording: Wording, lines: Str) -> Wording {
+pub fn with_lines(take wording: Wording, lines: Str) -> Wording {
   wording.add_lines(lines) catch _ { panic("the lines are well formed") }
   wording
 }

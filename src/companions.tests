@@ -1,0 +1,100 @@
+import sim
+import ./in_memory
+import ./moves
+import ./owners { Kind }
+import ./plain_revision { Revision }
+import ./samples
+import ./wording { Wording }
+
+const words = samples.with_lines(samples.french, "own: code des taxes, CDT")
+const rulebook = "Article 8\nArticle 12\nArticle 13\nArticle 14\nArticle 15\n"
+
+fn revised(kind: Kind, text: Str, moves_text: Str, piece_bytes: Size = 100_000) -> Revision {
+  in_memory.revise_companion(
+    rulebook,
+    moves.parse(moves_text),
+    Reader(kind, words),
+    text,
+    :masks,
+    piece_bytes,
+  )
+}
+
+test "only a text's references change, and each has a row" {
+  text = "\u{feff}Article 15 : Taux\r\n\r\nLes articles 12\r\nà 15, et l'article 15 de la loi.\r\nArt. 13"
+  revision = revised(:commentary, text, "remove 14\nrenumber 15 to 14\nmove 13 to 9", each(1, 1000))
+  expect revision.text
+    == "\u{feff}Article 14 : Taux\r\n\r\nLes articles [à vérifier] 12\r\nà 15, et l'article 15 de la loi.\r\nArt. 9"
+  expect revision.changes.text.replace("\t", "|") == """
+    old line|new line|change|before|after|note
+    1|1|rewritten|Article 15|Article 14|
+    3|3|flagged|articles 12 à 15|articles [à vérifier] 12 à 15|it isn't clear which document is meant
+    5|5|rewritten|Art. 13|Art. 9|
+
+    """
+  expect (revision.own_references, revision.other_references) == (3, 1)
+}
+
+test "a list that's joined onto one line moves the lines below it" {
+  revision =
+    revised(:commentary, "Les articles 12 à\n15.\nVoir art. 14.\n", "remove 14", each(1, 1000))
+  expect revision.changes.text.lines().map(row => row.first_bytes(4))
+    == ["old ", "1\t1\t", "3\t2\t"]
+}
+
+test "a text may be empty, or have no reference" {
+  text = each("", "\n", "\u{feff}", "Sans objet")
+  expect revised(each(Kind.all), text, "remove 14", each(1, 1000)).text == text
+}
+
+test "\"du même code\" recalls a name from any number of pieces back" {
+  (name, gap, label) = each(
+    ("CDT", "", "16"),
+    ("code\ndes taxes", "", "16"),
+    ("code civil", "", "15"),
+    ("présent\ncode des taxes", "", "[à vérifier] 15"),
+    ("CDT", "\n", "[à vérifier] 15"),
+  )
+
+  filler = "Sans objet.\n".repeat(500)
+  above = "{filler}La loi et le {name} valent.\n{filler}{gap}{filler}Voir l'article"
+  revision = revised(each(Kind.all), "{above} 15 du même code.", "renumber 15 to 16", each(7, 900))
+  expect revision.text == "{above} {label} du même code."
+}
+
+test "a list that's longer than a margin isn't cut from its document" {
+  list = "12,\n13 et\n14 à\n15, ".repeat(400)
+  text = "Sans objet.\nVoir les articles {list}8,\nal.\n2, du\ncode civil.\nFin.\n"
+  revision = revised(:commentary, text, "remove 14", each(50, 3000))
+  expect (revision.text, revision.other_references) == (text, 1)
+}
+
+test "a text with no blank line is still cut into pieces" {
+  line =
+    each("Voir l'article 12.", "CDT, art. 12", "Article 12 : Taux", "- l'article 12 ;", "| 12 |")
+  source = Source.memory(copy "{line}\n".repeat(100).bytes)
+  reader = Reader(:commentary, words)
+  stages = Pipeline { source, wording: reader.wording, method: :masks, piece_bytes: 100 }
+  pieces = Companion { source, reader, method: :masks }.cut(stages)
+  expect pieces.all(piece => piece.end.at - piece.start.at < 120)
+}
+
+fn check_pieces(text: Str, wording: Wording, kind: Kind) {
+  (book, all_moves) = ("Article 1 :\nArticle 2 :\nArticle 3 :\n", moves.parse(samples.any_moves(3)))
+  reader = Reader(kind, wording)
+  whole = in_memory.revise_companion(book, all_moves, reader, text, :plain)
+  piece_bytes = sim.one_of([150, 1000])
+  expect in_memory.revise_companion(book, all_moves, reader, text, :masks, piece_bytes) == whole
+}
+
+test "the fast scan in pieces gives the same as a plain one of the whole" (kind: Kind, size: u8) {
+  text = samples.any_rulebook(1 + size % 64, prose_words: Sim.below(10))
+  trace(text)
+  check_pieces(text, samples.any_wording(), kind)
+}
+
+test "it does under a wording of the user's own too" (kind: Kind, size: u8) {
+  text = samples.any_rulebook(1 + size % 8, prose_words: Sim.below(6))
+  trace(text)
+  check_pieces(text, samples.any_wording_for(text), kind)
+}
