@@ -134,9 +134,32 @@ fn Companion.write_piece(self, book: Book, piece: Piece) -> Part {
 }
 
 // Finds the references in a lexer's text, which stands at `offset` in the whole.
-pub fn find(reader: Reader, lexer: Lexer, _offset: Size, edit paragraph: Paragraph) -> Found {
-  candidates = lexer.method.candidates(lexer.text, 0, lexer.text.size, reader.wording.openings)
-  var found = Found()
-  _ = found.add_in_text(reader, lexer, 0, candidates, edit paragraph)
+fn find(reader: Reader, lexer: Lexer, offset: Size, edit paragraph: Paragraph) -> Found {
+  text = lexer.text
+  candidates = lexer.method.candidates(text, 0, text.size, reader.wording.openings)
+  marks = if reader.kind is :annex { outline.read_piece(lexer, 0, offset).marks } else { [] }
+
+  // As in the rulebook, nothing is read across a heading or a title.
+  var found = Found(), from: Size = 0, passed: Size = 0, unclear_lines = List<Size>()
+  for mark in marks {
+    start = mark.start - offset
+    passed += found.add_in_text(
+      reader,
+      lexer.up_to(start),
+      from,
+      candidates[passed..],
+      edit paragraph,
+    )
+    from = start
+    if mark.kind is :division | :body { continue }
+    line = lexer.up_to(start + text[start..].find_or_end('\n'))
+    match outline.annex_keyword_end(line, start, mark.kind) {
+      some(end) => from = end
+      none => unclear_lines.push(start)
+    }
+  }
+
+  _ = found.add_in_text(reader, lexer, from, candidates[passed..], edit paragraph)
+  for start in unclear_lines { found.doubt_annex_line(text, start) }
   found
 }

@@ -42,6 +42,54 @@ test "a list that's joined onto one line moves the lines below it" {
     == ["old ", "1\t1\t", "3\t2\t"]
 }
 
+test "an annex's heading never changes, whatever stands around it" {
+  heading = each(
+    "Article 15",
+    "Art. 15. – Le taux",
+    "## Article 15 : Champ",
+    "Article 15 A",
+    "Article 15-1 : Taux",
+    "Article 15 *bis*",
+    "Article 15 abrogé",
+    "**Article 15**",
+    "Article 15 Du code des taxes",
+    "Article 15 (code des taxes)",
+    "Article 15 A - Du code des taxes",
+    "**Article 15 - Du code des taxes**",
+    "**Article 15** Du code des taxes",
+  )
+
+  above = each("\u{feff}", "Article 20\nTarif du CDT,\n", "Voir l'article 15,\r\n")
+  text = "{above}{heading}\n{each("Du code des taxes.", "CDT", "Article 2")}"
+  revision = revised(:annex, text, "remove 15", each(1, 1000))
+  expect (revision.text, revision.own_references) == (text, 0)
+}
+
+test "an annex's line may start with a reference, and its heading may be followed by one" {
+  text = each(
+    "Article 15 du code des taxes : sans objet.",
+    "**Art. 15, alinéa 2, du CDT**",
+    "Articles 12 à 15 du CDT",
+    "Article 1 : Taux de l'article 15 du CDT",
+    "Article 1\nLe CDT vaut.\nArticle 2\nVoir l'article 15 du même code.",
+  )
+
+  expect revised(:annex, text, "renumber 15 to 16").text == text.replace("15", "16")
+}
+
+test "one that may be either keeps its number, and stays flagged" {
+  text = each("ARTICLE 15 DU CODE DES TAXES", "**Article 15** du CDT", "Art. 15, CDT")
+  marked = revised(:annex, text, "renumber 15 to 16").text
+  expect marked == text.replace("15", "[à vérifier] 15")
+  again = revised(:annex, marked, "")
+  expect (again.text, again.changes.flagged) == (marked, 1)
+}
+
+test "a name in one of an annex's articles casts no doubt on the next" {
+  text = "Article 1\nSource : CDT\nArticle 2\nVoir art. 15"
+  expect revised(:annex, text, "renumber 15 to 16").text == text
+}
+
 test "a text may be empty, or have no reference" {
   text = each("", "\n", "\u{feff}", "Sans objet")
   expect revised(each(Kind.all), text, "remove 14", each(1, 1000)).text == text

@@ -376,6 +376,19 @@ fn classify_odd(lexer: Lexer, number: Token, from: Size) -> LineKind {
   guess_from_digits(lexer, number, is_odd: true)
 }
 
+// Returns where the keyword of an annex's heading ends. Its numbers needn't rise, so nothing says
+// whether a possible heading is one. It's taken for one, unless it goes on as a citation may, like
+// "ARTICLE 12 DU CODE DES TAXES". The lexer ends with the line.
+pub fn annex_keyword_end(lexer: Lexer, line_start: Size, kind: LineKind) -> Size? {
+  keyword = lexer.token_at(decoration_end(lexer, line_start))
+  if kind is not :possible_heading(_) { return keyword.end }
+  end = markup.number_end(lexer, markup.inner_token(lexer, lexer.after(keyword)).end)
+  next = lexer.token_after(end)
+  if is_set_apart(lexer, end) or is_capitalized_link(lexer, next) { return keyword.end }
+  tail = context.read_tail(lexer, :singular, [], end, next)
+  if tail.naming is none and tail.next_keyword is none { keyword.end } else { none }
+}
+
 inline fn is_before_quantity(lexer: Lexer, number: Token) -> Bool {
   if number.role is not :figure { return false }
   (end, next) = (lexer.digits_end(number.start), lexer.after(number))

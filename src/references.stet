@@ -96,11 +96,20 @@ inline fn Found.add_judged(
 // A line that starts with another document's article may be a heading instead. The marker tells
 // later revisions that it isn't one.
 pub fn Found.doubt_line(edit self, text: [u8], line_start: Size) {
-  edit first =
-    @references.get(@references.partition_point(one => one.start < line_start)) else return
-  if first.verdict is :other and not text[line_start..first.start].has('\n') {
-    first.verdict = :doubtful(:like_heading)
-  }
+  edit first = @references[@first_on_line(text, line_start) else return]
+  if first.verdict is :other { first.verdict = :doubtful(:like_heading) }
+}
+
+// Likewise, an annex's line that starts with the rulebook's article may be its own heading.
+pub fn Found.doubt_annex_line(edit self, text: [u8], line_start: Size) {
+  edit first = @references[@first_on_line(text, line_start) else return]
+  if first.verdict is :own { first.verdict = :doubtful(:unclear_owner) }
+}
+
+fn Found.first_on_line(self, text: [u8], line_start: Size) -> Size? {
+  at = @references.partition_point(one => one.start < line_start)
+  first = try @references.get(at)
+  if text[line_start..first.start].has('\n') { none } else { at }
 }
 
 inline fn reference_at(
