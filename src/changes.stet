@@ -82,8 +82,8 @@ fn Rows.index_of(edit self, flag: Flag) -> Size {
 const change_cells =
   Change.all.map(change => "\t{change.name}\t".pad_end(32)).join("") + " ".repeat(32)
 
-// Returns the rows as they're printed, with `lines_above` added to each new line.
-pub simd fn PackedRows.text(self, lines_above: Int) -> Buffer {
+// Returns the rows as they're printed, after `lead`, with `lines_above` added to each new line.
+pub simd fn PackedRows.text(self, lines_above: Int, lead: [u8] = []) -> Buffer {
   notes = @flags.map(flag => flag.note())
   var reader = Reader { bytes: @bytes }, old_line = 0, new_line = lines_above
   var text = Buffer(3 * @bytes.size)
@@ -93,6 +93,7 @@ pub simd fn PackedRows.text(self, lines_above: Int) -> Buffer {
     old_step = reader.step()
     old_line += old_step
     new_line += if first_byte & has_own_step != 0 { reader.step() } else { old_step }
+    if not lead.is_empty() { text.extend(lead) }
     if change is not :inserted { text.add_number(old_line) }
     text.push('\t')
     if change is not :removed { text.add_number(new_line) }

@@ -1,4 +1,5 @@
 // Revises a rulebook that's in memory, and returns its whole text and table.
+import ./changes
 import ./companions { Companion }
 import ./moves { Move }
 import ./owners { Reader }
@@ -49,7 +50,7 @@ pub fn revise_companion(
 }
 
 fn revision_of(text: [u8], report: Report) -> Revision {
-  rows = report.write_table(List<u8>(), (edit all, more) => all.extend(more))
+  rows = report.write_rows("", copy changes.header.bytes, (edit all, more) => all.extend(more))
   tally = report.tally
   Revision {
     text: text.utf8_lossy(),

@@ -1,28 +1,55 @@
-// renumber RULEBOOK MOVES OUT [--wording FILE] [--plain]
+// renumber RULEBOOK MOVES OUT [--wording FILE] [--annex FILE]... [--commentary FILE]...
+//   [--into FOLDER] [--plain]
 import cli
 import io
 import system
+import ./changes
+import ./companions { Companion }
 import ./moves { BadMove }
 import ./outline { BadRulebook }
+import ./outputs { Clash, Taken }
+import ./owners { Reader }
 import ./pipeline { Pipeline, Report }
-import ./revision { Tally }
+import ./revision { Book, Tally }
 import ./saving { Sink }
 import ./search { Method }
-import ./source { SourceError }
+import ./source { Input, SourceError }
 import ./wording { Wording }
 
 // Applies a list of moves to a French rulebook, and keeps its references pointing at the same
 // articles. Saves the revised text, and prints a table of changes.
 data Options {
   rulebook: cli.File,  // UTF-8 text, with a heading such as "Article 12" above each article
-  moves: cli.File,     // lines such as: insert 8 bis, remove 14, move 3 to 20, renumber 9..40 to 10
-  out: cli.File,       // where to save the revised text
+  moves: cli.File,  // lines such as: insert 8 bis, remove 14, move 3 to 20, renumber 9..40 to 10
+  out: cli.File,  // where to save the revised text
   wording: cli.File?,  // more keywords, names of other documents and so on
-  plain: Bool,         // scan a byte at a time, without SIMD masks
+  annexes: List<cli.File>,  // a text with articles of its own, that cites the rulebook
+  commentaries: List<cli.File>,  // a text with none, that cites the rulebook
+  into: cli.File?,  // where to save the revised annexes and commentaries
+  plain: Bool,  // scan a byte at a time, without SIMD masks
 }
 
 Options is cli.Cli {
-  rulebook as "RULEBOOK", moves as "MOVES", out as "OUT", wording as "--wording FILE"
+  rulebook as "RULEBOOK",
+  moves as "MOVES",
+  out as "OUT",
+  wording as "--wording FILE",
+  annexes as "--annex FILE",
+  commentaries as "--commentary FILE",
+  into as "--into FOLDER"
+}
+
+fn Options.method(self) -> Method {
+  if @plain { :plain } else { :masks }
+}
+
+// In the order of the table.
+fn Options.texts(self) -> List<cli.File> { @annexes + @commentaries }
+
+fn Options.inputs(self) -> List<Path> {
+  var files = [@rulebook, @moves] + @texts()
+  if @wording is some(file) { files.push(file) }
+  files.map(file => file.path())
 }
 
 const french = Wording.french()
@@ -35,6 +62,8 @@ type Failure { exit_code: u8, message: Text }
 
 fn refusal(take message: Text) -> Failure { Failure { exit_code: exit_refused, message } }
 
+fn lost_output(take message: Text) -> Failure { Failure { exit_code: exit_output_lost, message } }
+
 fn main() -> u8 {
   options = cli.read<Options>("renumber") catch e { return cli.report(e) }
   run(options) catch failure {
@@ -43,29 +72,58 @@ fn main() -> u8 {
 }
 
 fn run(options: Options) -> u8 {
-  // Nothing is saved but OUT, and only once each input is known to be another file.
-  claim before saving.save(path, _) {
-    path == options.out.path()
-      and check_is_not_output(options.rulebook, options.out) returned _
+  // Nothing is saved until OUT is known to be none of the rulebook, the moves and the wording.
+  claim before saving.save(_, _) {
+    check_is_not_output(options.rulebook, options.out) returned _
       and check_is_not_output(options.moves, options.out) returned _
       and if options.wording is some(file) { check_is_not_output(file, options.out) returned _ }
   }
 
-  claim never uses files except [files.read, saving.save, Sink.add]
+  // With no other texts, only OUT is saved. With some, each output is first found to be free.
+  claim before saving.save(path, _) {
+    if options.into is none {
+      path == options.out.path()
+    } else {
+      Taken.check_is_free(_, path) returned _
+    }
+  }
 
-  report = if options.wording is some(file) {
+  claim never uses files except [files.read, io.make_folders, saving.save, Sink.add]
+
+  has_texts = not options.texts().is_empty()
+  if has_texts and options.into is none {
+    fail refusal("an annex or a commentary needs --into FOLDER")
+  }
+
+  if not has_texts and options.into is not none {
+    fail refusal("--into needs an --annex or a --commentary")
+  }
+
+  reports = if options.wording is some(file) {
     revise_files(options, read_wording(file, options.out))
   } else {
     revise_files(options, french)
   }
 
-  report.write_table((), (edit _, text) => io.write_stdout(text)) catch e {
-    message = "the text was saved, but the table is incomplete: {e.unquoted()}"
-    fail Failure { exit_code: exit_output_lost, message }
+  print_table(options, reports) catch e {
+    fail lost_output("the text was saved, but the table is incomplete: {e.unquoted()}")
   }
 
-  io.print_error(summary(report.tally))
-  if report.tally.flagged > 0 { exit_flagged } else { 0 }
+  var tally = Tally {}
+  for report in reports { tally.add(report.tally) }
+  io.print_error(summary(tally))
+  if tally.flagged > 0 { exit_flagged } else { 0 }
+}
+
+// The first report is the rulebook's.
+fn print_table(options: Options, reports: [Report]) {
+  has_names = options.into is not none
+  io.write_stdout(if has_names { "file\t{changes.header}" } else { changes.header })
+  for index, file in [options.rulebook] + options.texts() {
+    name = file.text().replace("\t", " ").replace("\r", " ").replace("\n", " ")
+    lead = if has_names { "{name}\t" } else { "" }
+    reports[index].write_rows(lead, (), (edit _, text) => io.write_stdout(text))
+  }
 }
 
 fn read_wording(file: cli.File, out: cli.File) -> Wording {
@@ -75,40 +133,121 @@ fn read_wording(file: cli.File, out: cli.File) -> Wording {
   words
 }
 
-fn revise_files(options: Options, words: Wording) -> Report {
+fn revise_files(options: Options, words: Wording) -> List<Report> {
   moves_text = read_input(options.moves, options.out)
   check_is_not_output(options.rulebook, options.out)
   path = options.rulebook.path()
   {
+    texts = check_texts(options, words)
+
     // If the rulebook changes under us, nothing has been saved yet. It's then read whole, just
     // once.
     revise(
       options,
       words,
       moves_text,
+      texts,
       max_held: pipeline.usual_piece_bytes,
     ) catch SourceError.changed {
-      revise(options, words, moves_text, max_held: system.no_limit)
+      revise(options, words, moves_text, texts, max_held: system.no_limit)
     }
   } catch e {
     fail match e {
-      SourceError(:unreadable(why)) => refusal(why.unquoted())
-      SourceError(:not_utf8) => refusal(io.error(path, :not_utf8).unquoted())
-      SourceError(:changed) => refusal(io.error(path, :changed).unquoted())
+      SourceError(problem) => refusal(problem.message(path))
       BadMove(bad) => refusal("{options.moves.path()}: line {bad.line}: {bad.reason}")
       BadRulebook(bad) => refusal("{path}: {bad}")
-      io.Error(why) => Failure { exit_code: exit_output_lost, message: why.unquoted() }
+      Clash(clash) => refusal(clash.message)
+      io.Error(why) => lost_output(why.unquoted())
+      Failure(failure) => failure
     }
   }
 }
 
-fn revise(options: Options, words: Wording, moves_text: Str, max_held: Size) -> Report {
+fn revise(
+  options: Options,
+  words: Wording,
+  moves_text: Str,
+  texts: [Input],
+  max_held: Size,
+) -> List<Report> {
   rulebook = source.open(options.rulebook.path(), max_held)
-  method: Method = if options.plain { :plain } else { :masks }
-  stages = Pipeline { source: rulebook, wording: words, method }
+  stages = Pipeline { source: rulebook, wording: words, method: options.method() }
   joiner = stages.scan()
   book = stages.plan(joiner, moves.parse(moves_text))
-  saving.save(options.out.path(), sink => stages.write_text(book, sink, Sink.add))
+  out = options.out.path()
+  into =
+    options.into else return [saving.save(out, sink => stages.write_text(book, sink, Sink.add))]
+
+  folder = into.path()
+  var taken = make_folder(options, folder)
+  taken.check_is_free(out)
+  report = saving.save(out, sink => stages.write_text(book, sink, Sink.add))
+
+  // Now that something has been saved, nothing is a refusal.
+  [report] + (save_texts(options, folder, texts, book, edit taken) catch Clash(clash) {
+    fail lost_output(clash.message)
+  })
+}
+
+fn check_texts(options: Options, words: Wording) -> List<Input> {
+  if not options.texts().is_empty() and owners.rulebook_names(words).is_empty() {
+    fail refusal("an annex or a commentary needs the rulebook's name, as own: in a --wording file")
+  }
+
+  options.texts().map(file => {
+    check_text(file.path(), words, options.method()) catch problem {
+      fail refusal(problem.message(file.path()))
+    }
+  })
+}
+
+fn check_text(path: Path, words: Wording, method: Method) -> Input {
+  input = Input(path)
+  input.with_source(pipeline.usual_piece_bytes, bytes => {
+    Pipeline { source: bytes, wording: words, method }.check_is_text()
+  })
+
+  input
+}
+
+// Refuses any clash of the outputs first. Returns the inputs, which they mustn't replace.
+fn make_folder(options: Options, folder: Path) -> Taken {
+  (inputs, out) = (options.inputs(), options.out.path())
+  text_outputs = options.texts().map(file => outputs.path_in(folder, file.path()))
+  outputs.check(inputs, out, text_outputs)
+  io.make_folders(folder)
+  outputs.check(inputs, out, text_outputs)  // A link to the folder leads somewhere only now.
+  Taken(inputs)
+}
+
+fn save_texts(
+  options: Options,
+  folder: Path,
+  texts: [Input],
+  book: Book,
+  edit taken: Taken,
+) -> List<Report> {
+  (annex, commentary) = (Reader(:annex, book.wording), Reader(:commentary, book.wording))
+  taken.add_output(options.out.path())
+  var reports = List<Report>()
+  for index, text in texts {
+    reader = if index < options.annexes.size { annex } else { commentary }
+    output = outputs.path_in(folder, text.path)
+
+    // A disk that ignores case may take it for an output that has just been saved.
+    taken.check_is_free(output)
+    report = text.with_source(pipeline.usual_piece_bytes, bytes => {
+      companion = Companion { source: bytes, reader, method: book.method }
+      saving.save(output, sink => companion.write_text(book, sink, Sink.add))
+    }) catch SourceError(problem) {
+      fail lost_output(problem.message(text.path))
+    }
+
+    taken.add_output(output)
+    reports.push(report)
+  }
+
+  reports
 }
 
 fn read_input(file: cli.File, out: cli.File) -> Text {

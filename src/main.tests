@@ -391,3 +391,287 @@ test "a rulebook that's rewritten during a run isn't mixed with its old text" wi
 }
 
 const last_operation = 45
+
+const tax_code = """
+  Code des taxes
+
+  Article 8
+  Voir l'article 15.
+
+  Article 12
+  Les chapeaux.
+
+  Article 13
+  Les gants.
+
+  Article 14
+  Les cannes.
+
+  Article 15
+  Les ombrelles.
+
+  """
+
+// Has the rulebook, its names and moves for the annexes and commentaries, besides these files.
+fn with_texts(files: List<(Text, Text)>, scene: fn()) {
+  scenarios.run(main, autostart: false, () => {
+    scenarios.write_file("book.txt", tax_code)
+    scenarios.write_file("moves.txt", "renumber 15 to 16\n")
+    scenarios.write_file("words.txt", "own: code des taxes, CDT\n")
+    for (path, text) in files { scenarios.write_file(path, text) }
+    scene()
+  })
+}
+
+const revise_book = "book.txt moves.txt out.txt --wording words.txt"
+
+// Returns the exit code and the table's rows, with bars between their columns.
+fn rows_of(result: CommandResult) -> (Int, Text) {
+  rows = result.stdout.strip_prefix("file\t{header}") else panic("no table: {result.stderr}")
+  (result.exit_code, rows.replace("\t", "|"))
+}
+
+test "a commentary is revised with the rulebook, and again with the next revision" with scenarios {
+  notice = """
+    Article 15 : Ombrelles
+    Voir les articles 12 à 15 du code des taxes.
+    L'article 13 s'applique aux gants.
+    Le taux est réduit (CDT, art. 15).
+    Voir l'article 15 du code civil.
+    Voir l'article 15 de la présente instruction.
+
+    """
+  all_moves = "insert 12 bis\nmove 13 to 8 ter\nremove 14\nrenumber 15 to 14\n"
+  with_texts(
+    [("notice.txt", notice), ("moves.txt", all_moves), ("more.txt", "renumber 14 to 20\n")],
+    () => {
+      scan = each("", " --plain")
+      first = run_command("{revise_book} --commentary notice.txt --into rev{scan}")
+      expect rows_of(first).0 == 1
+      expect rows_of(first).1 == """
+        book.txt|4|4|rewritten|article 15|article 14|
+        book.txt|9|6|moved|article 13|article 8 ter|
+        book.txt||12|inserted||article 12 bis|
+        book.txt|12||removed|article 14||
+        book.txt|15|14|renumbered|article 15|article 14|
+        notice.txt|1|1|rewritten|Article 15|Article 14|
+        notice.txt|2|2|flagged|articles 12 à 15|articles 8 ter, 12, 14 et [14 supprimé]|it names a removed article
+        notice.txt|3|3|rewritten|article 13|article 8 ter|
+        notice.txt|4|4|rewritten|art. 15|art. 14|
+
+        """
+      expect first.stderr == "5 references: 4 rewritten, 1 flagged; skipped 2 to other documents\n"
+      expect read_file("notice.txt") == notice
+      expect read_file("rev/notice.txt")
+        == notice
+          .replace("Article 15", "Article 14")
+          .replace("12 à 15", "8 ter, 12, 14 et [14 supprimé]")
+          .replace("13", "8 ter")
+          .replace("art. 15", "art. 14")
+
+      (exit_code, rows) = rows_of(
+        run_command(
+          "out.txt more.txt out2.txt --wording words.txt --commentary rev/notice.txt --into rev2{scan}"
+        )
+      )
+      expect exit_code == 1
+      expect rows == """
+        out.txt|4|4|rewritten|article 14|article 20|
+        out.txt|14|14|renumbered|article 14|article 20|
+        rev/notice.txt|1|1|rewritten|Article 14|Article 20|
+        rev/notice.txt|2|2|flagged|articles 8 ter, 12, 14 et [14 supprimé]|articles 8 ter, 12, 20 et [14 supprimé]|it names an article that was removed earlier
+        rev/notice.txt|4|4|rewritten|art. 14|art. 20|
+
+        """
+    },
+  )
+}
+
+test "an annex keeps its headings and its references to itself" with scenarios {
+  annex = """
+    Annexe I au code des taxes
+    Article 15
+    Le tarif de l'article 15, alinéa 2, du code des taxes est annuel. Voir l'article 15 A.
+
+    Article 15 A
+    Voir l'article 15. Voir l'article 15 de la présente annexe.
+    Modifié par Décret n°2020-12 - art. 15
+
+    Article 2
+    Source : code des taxes, art. 15.
+
+    """
+  with_texts([("annexe.txt", annex)], () => {
+    (exit_code, rows) = rows_of(run_command("{revise_book} --annex annexe.txt --into rev"))
+    expect exit_code == 0
+    expect rows == """
+      book.txt|4|4|rewritten|article 15|article 16|
+      book.txt|15|15|renumbered|article 15|article 16|
+      annexe.txt|3|3|rewritten|article 15|article 16|
+      annexe.txt|10|10|rewritten|art. 15|art. 16|
+
+      """
+    expect read_file("rev/annexe.txt")
+      == annex.replace("15, al", "16, al").replace("taxes, art. 15", "taxes, art. 16")
+  })
+}
+
+test "an annex's reference that may be the rulebook's is flagged, and stays so" with scenarios {
+  annex = """
+    Article 1
+    Voir l'article 15 susmentionné du code des taxes.
+    Le code des taxes fixe le taux (art. 15).
+    Voir l'article 12 et l'article 15 du code des taxes.
+    Voir l'article 15 du présent code.
+    Voir les articles 15 et suivants.
+    Voir les articles 15 et suivants du code des taxes.
+    Voir l'article 99 du code des taxes.
+
+    """
+  with_texts([("annexe.txt", annex), ("none", "")], () => {
+    (exit_code, rows) = rows_of(run_command("{revise_book} --annex annexe.txt --into rev"))
+    expect exit_code == 1
+    expect rows == """
+      book.txt|4|4|rewritten|article 15|article 16|
+      book.txt|15|15|renumbered|article 15|article 16|
+      annexe.txt|2|2|flagged|article 15|article [à vérifier] 15|it isn't clear which document is meant
+      annexe.txt|3|3|flagged|art. 15|art. [à vérifier] 15|it isn't clear which document is meant
+      annexe.txt|4|4|flagged|article 12|article [à vérifier] 12|it isn't clear which document is meant
+      annexe.txt|4|4|rewritten|article 15|article 16|
+      annexe.txt|5|5|flagged|article 15|article [à vérifier] 15|it isn't clear which document is meant
+      annexe.txt|7|7|flagged|articles 15|articles [à vérifier] 15|it doesn't name a definite set of current articles
+      annexe.txt|8|8|flagged|article 99|article [à vérifier] 99|there's no article 99
+
+      """
+
+    again =
+      run_command("out.txt none out2.txt --wording words.txt --annex rev/annexe.txt --into rev2")
+    expect again.stdout.count("\tflagged\t") == 6
+    expect read_file("rev2/annexe.txt") == read_file("rev/annexe.txt")
+  })
+}
+
+test "the table has the annexes and then the commentaries, each in the order given" with scenarios {
+  files: List<(Text, Text)> = [
+    (
+      "notes/b.txt",
+      """
+        Voir l'article 12 du code des taxes et l'article 15 du même code.
+        Voir l'article 12 du code civil et l'article 15 du même code.
+
+        Voir l'article 15 dudit code.
+
+        """,
+    ),
+    ("z.txt", "Article 1\nVoir l'article 12 du code des taxes. Voir l'article 15 de ce code.\n"),
+    ("a.txt", "Voir CDT, ann. II, art. 15.\n"),
+  ]
+
+  with_texts(files, () => {
+    texts = "--commentary notes/b.txt --annex z.txt --commentary a.txt"
+    (exit_code, rows) = rows_of(run_command("{revise_book} {texts} --into new/rev"))
+    expect exit_code == 1
+    expect rows == """
+      book.txt|4|4|rewritten|article 15|article 16|
+      book.txt|15|15|renumbered|article 15|article 16|
+      z.txt|2|2|rewritten|article 15|article 16|
+      notes/b.txt|1|1|rewritten|article 15|article 16|
+      notes/b.txt|4|4|flagged|article 15|article [à vérifier] 15|it isn't clear which document is meant
+      a.txt|1|1|flagged|art. 15|art. [à vérifier] 15|it isn't clear which document is meant
+
+      """
+    expect ["a", "b", "z"].all(name => read_file("new/rev/{name}.txt") is not none)
+  })
+}
+
+const citing = "Voir l'article 15 du code des taxes.\n"
+
+test "a run with texts that's refused saves nothing, and makes no folder" with scenarios {
+  (arguments, message) = each(
+    ("{revise_book} --annex a/texte.txt", "needs --into"),
+    ("{revise_book} --into rev", "needs an --annex or a --commentary"),
+    ("book.txt moves.txt out.txt --commentary notice.txt --into rev", "own:"),
+    ("book.txt moves.txt out.txt --wording nameless --annex notice.txt --into rev", "own:"),
+    ("{revise_book} --annex notice.txt --commentary missing --into rev", "missing: no such file"),
+    ("{revise_book} --annex notice.txt --commentary a --into rev", "a: it's a folder"),
+    ("{revise_book} --annex notice.txt --commentary latin1 --into rev", "latin1: it isn't UTF-8"),
+    ("{revise_book} --commentary notice.txt --into .", "the input notice.txt"),
+    ("{revise_book} --annex a/texte.txt --commentary b/texte.txt --into rev", "rev/texte.txt"),
+    ("{revise_book} --annex a/words.txt --into .", "the input words.txt"),
+    ("{revise_book} --annex a/out.txt --into .", "./out.txt: it clashes with OUT"),
+    ("book.txt moves.txt notice.txt --wording words.txt --annex notice.txt --into rev", "notice"),
+    (
+      "book.txt moves.txt rev/../book.txt --wording words.txt --annex notice.txt --into rev",
+      "book",
+    ),
+    ("book.txt notice.txt out.txt --wording words.txt --annex a/out.txt --into rev", "line 1"),
+  )
+
+  texts: List<Text> = ["notice.txt", "a/texte.txt", "b/texte.txt", "a/words.txt", "a/out.txt"]
+  with_texts(texts.map(path => (copy path, citing)), () => {
+    scenarios.write_file("nameless", "own: présent code, CDT\ndocument: CDT\n")
+    scenarios.write_file("latin1", concat([citing.repeat(20_000), [0xe0]]))
+    before = disk_state()
+    result = run_command(arguments)
+    expect (result.exit_code, result.stdout) == (2, "")
+    expect result.stderr.contains(message)
+    expect disk_state() == before
+  })
+}
+
+fn disk_state() -> (Map<Text, List<u8>>, Map<Text, Bool>) {
+  var state = (Map<Text, List<u8>>(), Map<Text, Bool>())
+  scenarios.main_host().edit_disk(disk => state = (copy disk.files, copy disk.folders))
+  state
+}
+
+test "a text that can't be saved gives exit code 3, and no table" with scenarios {
+  with_texts([("notice.txt", citing), ("file", "kept"), ("rev/notice.txt/x", "kept")], () => {
+    result = run_command("{revise_book} --commentary notice.txt --into {each("file", "rev")}")
+    expect (result.exit_code, result.stdout) == (3, "")
+    expect read_file("file") == "kept" and read_file("rev/notice.txt/x") == "kept"
+  })
+}
+
+test "whatever fails, each output is whole or as it was" with scenarios {
+  with_texts([("a", citing), ("b", citing), ("rev/b", "old")], () => {
+    var result: CommandResult? = none
+    simulate(() => result = run_command("{revise_book} --annex a --commentary b --into rev"))
+    revised = citing.replace("15", "16")
+    outputs: List<(Text, Text?, Text)> = [
+      ("out.txt", none, tax_code.replace("15", "16")),
+      ("rev/a", none, revised),
+      ("rev/b", "old", revised),
+    ]
+
+    for (path, was, whole) in outputs {
+      now = read_file(path)
+      expect if result?.exit_code == 0 { now == whole } else { now == whole or now == was }
+      if result?.exit_code == 2 { expect now == was }
+    }
+
+    expect read_file("a") == citing and read_file("b") == citing
+  })
+}
+
+test "a text that's rewritten during a run isn't mixed with its old self" with scenarios {
+  set_time_limit(120s)
+  filler = "Sans objet.\n".repeat(50_000)
+  (first, second) = (citing + filler, filler + "Les articles 8 et 15.\n")
+  operation = each(1..=last_text_operation)
+  with_texts([("notice", first)], () => {
+    (result, rewrite) = sim.pause_at_file_operation(
+      operation,
+      1m,
+      () => run_command("{revise_book} --commentary notice --into rev"),
+      _ => scenarios.write_file("notice", second),
+    )
+
+    if operation == last_text_operation { expect rewrite is none }
+    expect result.exit_code == 0
+    saved = read_file("rev/notice") else ""
+    expect saved == first.replace("15", "16") or saved == second.replace("15", "16")
+  })
+}
+
+const last_text_operation = 130

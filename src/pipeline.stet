@@ -33,6 +33,10 @@ pub fn Pipeline.scan(self) -> Joiner {
   )
 }
 
+pub fn Pipeline.check_is_text(self) {
+  @fold_lines((), (_, _) => (), (edit _, take _) => {})
+}
+
 // Whole lines, which are `from..to` in a lexer's text. That text stands at `offset` in the source,
 // and has `citation_bytes` or more on each side of them, if the source does.
 pub data Lines { from: Size, to: Size, offset: Size }
@@ -162,18 +166,18 @@ pub inline fn Pipeline.write_parts<B: Any, S: Owned, E: Copy>(
   (take output.sink, Report { rows: take output.rows, tally: output.seam.tally })
 }
 
-// Passes the table to `add` in order.
-pub fn Report.write_table<S: Owned, E: Copy>(
+// Passes the table's rows to `add` in order. Each starts with `lead`.
+pub fn Report.write_rows<S: Owned, E: Copy>(
   self,
+  lead: [u8],
   take sink: S,
   add: concurrent fn(edit S, [u8]) fails E,
 ) -> S {
-  add(edit sink, changes.header)
   cores.fold(
     @rows,
     :in_order,
     sink,
-    ((rows, lines_above)) => rows.text(lines_above),
+    ((rows, lines_above)) => rows.text(lines_above, lead),
     (edit joined, take text) => add(edit joined, text.bytes()),
   )
 }

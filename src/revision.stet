@@ -48,6 +48,13 @@ pub data Tally {
   others: Int = 0,
 }
 
+pub fn Tally.add(edit self, more: Tally) {
+  @own += more.own
+  @rewritten += more.rewritten
+  @flagged += more.flagged
+  @others += more.others
+}
+
 // What a batch gives. Its new lines count from 1.
 pub type Part {
   pub text: Buffer,
@@ -401,9 +408,6 @@ pub fn Seam.join(edit self, style: Style, part: Part) -> (List<u8>, Int) {
   lines_above = @lines + Cell(breaks).count_lines()
   @last_bytes = concat([@last_bytes, breaks, part.text.bytes().last_items(4)]).last_items(4).list()
   @lines = lines_above + part.line - 1
-  @tally.own += part.tally.own
-  @tally.rewritten += part.tally.rewritten
-  @tally.flagged += part.tally.flagged
-  @tally.others += part.tally.others
+  @tally.add(part.tally)
   (breaks, lines_above)
 }
