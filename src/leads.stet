@@ -4,46 +4,66 @@ import ./lexer { Lexer, Token }
 import ./markup
 import ./owners { Owner, Reader, is_present_code }
 import ./paragraphs { is_recalled_code }
-import ./sentences { citation_bytes, ends_sentence, gap_start }
+import ./sentences { citation_bytes, ends_sentence, gap_start, next_name, token_start_before }
 
 pub data Lead {
   owner: Owner = :unnamed,          // that's named straight before it
   cites_annex: Bool = false,        // as in "ann. II, art. 12" and "annexe II au CDT, art. 12"
   has_name: Bool = false,           // Its sentence has named the rulebook, or "le présent code".
   has_recalled_code: Bool = false,  // It has "ce code" or "même code".
-  is_possessive: Bool = false,      // as in "son article"
 }
 
-// Only a bare keyword goes by the names before it, and none before `from` counts.
-pub simd fn lead_of(reader: Reader, lexer: Lexer, from: Size, start: Size) -> Lead {
+// Goes on from one keyword to the next if they're near, so that no token is read twice.
+pub type Leads {
+  previous: Token,
+  owner: Owner = :unnamed,
+  cites_annex: Bool = false,
+  name_start: Size? = none,  // of the last in this sentence
+  recalled_code_start: Size? = none,
+}
+
+// No name before `from` counts.
+pub fn Leads.new(from: Size) -> Leads {
+  Leads { previous: Token { role: :stop, start: from, end: from } }
+}
+
+// Each call has to be for a later keyword than the last. Only a bare one goes by the names before
+// it.
+pub simd fn Leads.before(edit self, reader: Reader, lexer: Lexer, start: Size) -> Lead {
   end = gap_start(lexer.text, start)
   if not context.is_bare(lexer, end) {
     word = context.word_start(lexer, end) else return Lead {}
     return if lexer.token_at(word).role is :present { Lead { owner: :elsewhere } } else { Lead {} }
   }
 
-  first = max(end - citation_bytes, from)
-  var lead = Lead { is_possessive: context.doubt_before(lexer, start, start) == :unclear_owner }
-  var previous = Token { role: :stop, start: first, end: first }, token = lexer.token_after(first)
+  first = max(end - citation_bytes, 0)
+  if @previous.end < first {
+    name = next_name(lexer, first, end)
+    self = Leads(name.map(at => token_start_before(lexer, first, at)) else end)
+  }
+
+  var token = lexer.after(@previous)
   while token.start < end {
-    lead.pass(reader, lexer, previous, token)
-    previous = token
+    @pass(reader, lexer, token)
     token = lexer.after(token)
   }
 
-  if token.start < start { lead.pass(reader, lexer, previous, token) }  // a blank line
+  if token.start < start { @pass(reader, lexer, token) }  // a blank line
 
   // A name above "Articles 1 à 5" may be the end of a title.
-  is_wrapped = previous.role is :comma | :open_round | :open_square
+  is_straight = @previous.role is :comma | :open_round | :open_square
     or markup.is_small_letter(lexer.text[start..])
-  if not is_wrapped and lexer.text[end..start].has('\n') {
-    (lead.owner, lead.cites_annex) = (:unnamed, false)
+    or not lexer.text[end..start].has('\n')
+  Lead {
+    owner: if is_straight { @owner } else { :unnamed },
+    cites_annex: is_straight and @cites_annex,
+    has_name: @name_start is some(at) and at >= first,
+    has_recalled_code: @recalled_code_start is some(at) and at >= first,
   }
-
-  lead
 }
 
-inline fn Lead.pass(edit self, reader: Reader, lexer: Lexer, previous: Token, token: Token) {
+inline fn Leads.pass(edit self, reader: Reader, lexer: Lexer, token: Token) {
+  previous = replace(edit @previous, token)
   if token.role is :comma { return }
   if token.role is :open_round | :open_square {
     @cites_annex &= @owner is not :unnamed  // "Annexe I (art. 12 du CDT)" is a title.
@@ -72,11 +92,11 @@ inline fn Lead.pass(edit self, reader: Reader, lexer: Lexer, previous: Token, to
   }
 
   if @owner is :rulebook | :maybe_rulebook {
-    @has_name = true
+    @name_start = token.start
   } else if token.role is :document and is_recalled_code(lexer, previous, token) {
-    @has_recalled_code = true
+    @recalled_code_start = token.start
   } else if token.role is :stop and ends_sentence(lexer, token) {
-    (@has_name, @has_recalled_code) = (false, false)
+    (@name_start, @recalled_code_start) = (none, none)
   }
 }
 

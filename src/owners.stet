@@ -1,7 +1,7 @@
 // Decides whose article a reference names, in a text that cites the rulebook from outside it.
 import ./context { Judgment, Naming, Tail }
 import ./interruptions { reach_bytes }
-import ./leads { Lead, lead_of }
+import ./leads { Lead, Leads }
 import ./lexer { Lexer, Token }
 import ./paragraphs { Paragraph, has_code_name, is_a_code, is_code }
 import ./phrases { Phrase }
@@ -58,6 +58,7 @@ pub fn Reader.judge(
   from: Size,
   start: Size,
   tail: Tail,
+  edit leads: Leads,
   edit paragraph: Paragraph,
 ) -> (Judgment, Bool) {
   after = match tail.naming {
@@ -65,7 +66,7 @@ pub fn Reader.judge(
     none => Owner.unnamed
   }
 
-  lead = if after is :elsewhere { Lead {} } else { lead_of(self, lexer, from, start) }
+  lead = if after is :elsewhere { Lead {} } else { leads.before(self, lexer, start) }
   var owner = settle(@kind, after, lead.owner, lead.cites_annex)
   if @kind is :annex
       and owner is :unnamed | :maybe_elsewhere
@@ -110,7 +111,8 @@ fn Reader.may_follow_rulebook(
   edit paragraph: Paragraph,
 ) -> Bool {
   if lead.has_name { return true }
-  if not (lead.has_recalled_code or lead.is_possessive) { return false }
+  is_possessive = context.doubt_before(lexer, start, start) == :unclear_owner
+  if not (lead.has_recalled_code or is_possessive) { return false }
   paragraph.read_up_to(self, lexer, start)
   paragraph.ends_with_rulebook()
     or (lead.has_recalled_code and not paragraph.ends_with_other_code())
@@ -156,7 +158,7 @@ fn Reader.leads_to_name(self, lexer: Lexer, first: Token) -> Bool {
   while previous.start - first.start < reach_bytes {
     if previous.role is :stop | :also | :otherwise or previous.role.is_keyword() { return false }
     token = lexer.after(previous)
-    if token.role is :own | :document | :present {
+    if token.role.is_name() {
       is_rulebook = @is_name(lexer, token) or is_present_code(lexer, token)
       return is_rulebook and previous.role is not :determiner
     }

@@ -233,3 +233,10 @@ test "an annex's references in one phrase share a tie to the rulebook" {
 }
 
 expect verdicts(annex, "l'article [à vérifier] 12") == "doubtful(marked)"
+
+test "in an annex too, the name may start 120 bytes back, whatever references stand between" {
+  back = each(110..130)
+  lead = "CDT{each("", " ; art. 1 de la loi")}".pad_end(back, '-')
+  last = verdicts(annex, "{"Sans objet. ".repeat(each(0, 20))}{lead} art. 12").cut_last(' ')
+  expect (last.1 else last.0) == if back <= 120 { unclear } else { "other" }
+}

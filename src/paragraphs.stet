@@ -2,7 +2,7 @@
 // by.
 import ./lexer { Lexer, Token }
 import ./owners { Reader, is_present_code }
-import ./sentences { citation_bytes, gap_start }
+import ./sentences { citation_bytes, gap_start, next_name, token_start_before }
 
 pub type Paragraph {
   read_to: Size,
@@ -34,21 +34,21 @@ pub fn Paragraph.append(edit self, later: Paragraph) {
 pub simd fn Paragraph.read_up_to(edit self, reader: Reader, lexer: Lexer, end: Size) {
   if end <= @read_to { return }
 
-  // It starts a little early, so as not to start inside a phrase or after "présent".
-  var from: Size = max(@read_to - citation_bytes, 0)
+  // Reading may start a little early, so as not to start inside a phrase or after "présent".
+  var first: Size = max(@read_to - citation_bytes, 0)
   if last_blank_line(lexer.text, @read_to, end) is some(blank) {
     @mentions.clear()
-    (@has_blank_line, from) = (true, blank)
+    (@has_blank_line, @read_to, first) = (true, blank, blank)
   }
 
-  var previous = Token { role: :stop, start: from, end: from }, token = lexer.token_after(from)
-  while token.start < end {
-    if token.role is :document | :own | :present and token.start >= @read_to {
-      @add(reader, lexer, previous, token)
+  var previous = Token { role: :stop, start: first, end: first }
+  while next_name(lexer, max(@read_to, previous.end), end) is some(name) {
+    var at = token_start_before(lexer, previous.end, name)
+    while at <= name {
+      token = lexer.token_after(at)
+      if token.start == name { @add(reader, lexer, previous, token) }
+      (previous, at) = (token, token.end)
     }
-
-    previous = token
-    token = lexer.after(token)
   }
 
   @read_to = end

@@ -1,5 +1,6 @@
 // Finds the references in a stretch of text.
 import ./context { Judgment, Mentions, Tail, Verdict }
+import ./leads { Leads }
 import ./lexer { Lexer, Token }
 import ./lists { Item, seen }
 import ./markup
@@ -59,9 +60,9 @@ pub simd fn Found.add_in_text(
   edit paragraph: Paragraph,
 ) -> Size {
   first = @references.size
-  var ties = List<Bool>()
+  var ties = List<Bool>(), leads = Leads(from)
   passed = @add_judged(lexer, from, candidates, (start, tail) => {
-    (judgment, is_tied) = reader.judge(lexer, from, start, tail, edit paragraph)
+    (judgment, is_tied) = reader.judge(lexer, from, start, tail, edit leads, edit paragraph)
     ties.push(is_tied)
     judgment
   })

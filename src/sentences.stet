@@ -73,6 +73,34 @@ inline fn possible_names(lexer: Lexer, before: Size) -> u32? {
   found
 }
 
+// Returns the first place in `from..end` where a name or "présent" stands, in a wording that has
+// been recast for an annex or a commentary.
+pub simd fn next_name(lexer: Lexer, from: Size, end: Size) -> Size? {
+  var at = from
+  while at < end {
+    // Where there's no mask, every byte is tried.
+    mask = if at > 0 { possible_names(lexer, at - 1) } else { none }
+    var places = mask else 1
+    while places != 0 {
+      start = at + places.trailing_zeros()
+      if start >= end { return none }
+      if not lexer.is_letter_before(start) and lexer.token_at(start).role.is_name() { return start }
+      places &= places - 1
+    }
+
+    at += if mask is none { 1 } else { 32 }
+  }
+
+  none
+}
+
+// Returns the nearest place before `at` where a token surely starts, or else `first`.
+pub inline fn token_start_before(lexer: Lexer, first: Size, at: Size) -> Size {
+  var start = max(at - 1, first)
+  while start > first and not is_surely_token(lexer, start) { start -= 1 }
+  start
+}
+
 // Whether a name is a token of its own, and doesn't come after "présent".
 fn counts_as_name(lexer: Lexer, first: Size, name: Token) -> Bool? {
   var at = name.start - 1

@@ -220,9 +220,11 @@ pub fn Wording.own_phrases(self) -> List<Phrase> {
   @buckets.flatten().filter(phrase => phrase.role is :own)
 }
 
+// The filter on names then lets through the rulebook's too.
 pub fn Wording.recast(edit self, known: [Phrase], role: Role) {
   require role is :present | :document
 
+  for phrase in @own_phrases() { @name_openings.add(phrase.spelling) }
   for phrase in known { @put(Phrase(phrase.spelling.utf8_lossy(), role)) }
   @short_keywords = @find_short_keywords()
 }
@@ -336,6 +338,8 @@ pub inline fn Wording.phrases_in(self, slot: Size) -> [Phrase] {
 fn bucket_of(byte: u8) -> u8 { byte.lower_ascii() }
 
 pub fn Role.is_keyword(self) -> Bool { self is :singular | :plural | :abbreviation }
+
+pub fn Role.is_name(self) -> Bool { self is :document | :own | :present }
 
 // Trims a line, and makes each run of spaces of any kind into one plain space.
 pub fn with_plain_spaces(line: Str) -> Text {
