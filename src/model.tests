@@ -4,6 +4,9 @@
 import sim
 import ./in_memory
 import ./moves
+import ./owners { Kind, Reader }
+import ./samples
+import ./search { Method }
 import ./wording { Wording }
 
 const french = Wording.french()
@@ -123,6 +126,27 @@ fn any_moves(articles: [Article]) -> (Text, List<(Text, Text)>) {
 
 fn titles_in(text: Str) -> List<Str> { text.lines().filter(line => line.starts_with("Chapitre")) }
 
+// Returns whether the reference now has a struck item.
+fn check_reference(original: Str, before: [Article], revised: Str, after: [Article]) -> Bool {
+  (was, now) = (meaning_of(original, before), meaning_of(revised, after))
+  survives = was.names.filter(name => after.any(one => one.name == name))
+  expect now.names == survives
+
+  // What was struck before still is, and what's newly struck is just what was removed.
+  var newly_struck = copy now.struck
+  for item in was.struck {
+    _ = newly_struck.remove(newly_struck.find(item) else panic("{item} is lost"))
+  }
+
+  lost = newly_struck.flat_map(item => {
+    inside = item.trim_prefix("[").trim_suffix(" supprimé]").trim_suffix(" supprimés]")
+    between(inside, before).map(one => one.name)
+  })
+
+  expect (lost + survives).sorted() == was.names
+  not now.struck.is_empty()
+}
+
 // Returns the revised text.
 fn check_revision(text: Str) -> Text {
   before = articles_in(text)
@@ -137,24 +161,8 @@ fn check_revision(text: Str) -> Text {
   for article in after {
     if article.name == "new" { continue }
     original = before.first_where(one => one.name == article.name) else panic("a name is kept")
-    (was, now) = (meaning_of(original.reference, before), meaning_of(article.reference, after))
-    survives = was.names.filter(name => after.any(one => one.name == name))
-    expect now.names == survives
+    if check_reference(original.reference, before, article.reference, after) { flags += 1 }
     expect article.rest == foreign
-
-    // What was struck before still is, and what's newly struck is just what was removed.
-    var newly_struck = copy now.struck
-    for item in was.struck {
-      _ = newly_struck.remove(newly_struck.find(item) else panic("{item} is lost"))
-    }
-
-    lost = newly_struck.flat_map(item => {
-      inside = item.trim_prefix("[").trim_suffix(" supprimé]").trim_suffix(" supprimés]")
-      between(inside, before).map(one => one.name)
-    })
-
-    expect (lost + survives).sorted() == was.names
-    if not now.struck.is_empty() { flags += 1 }
   }
 
   expect revised.changes.flagged == flags
@@ -164,4 +172,91 @@ fn check_revision(text: Str) -> Text {
 test "references keep their meaning through one revision after another" (rounds: u8) {
   var text = any_rulebook()
   for _ in 0..=rounds % 3 { text = check_revision(text) }
+}
+
+const named = samples.with_lines(french, "own: code des taxes, CDT")
+const annex = Reader(:annex, named)
+const commentary = Reader(:commentary, named)
+
+type Fate = revised | kept | marked
+
+// A line of a text is `before`, a space, a list and `after`.
+table Form   | before: Str                         | after: Str                        | in_annex: Fate | in_commentary: Fate {
+  linked     | "Voir l'art."                       | " du code des taxes."             | :revised       | :revised
+  aside      | "La loi (art."                      | ", alinéa 2, du CDT)."            | :revised       | :revised
+  name_first | "Source : CDT, art."                | "."                               | :revised       | :revised
+  recalled   | "Le CDT vaut. Voir l'art."          | " du même code."                  | :revised       | :revised
+  unnamed    | "Voir l'art."                       | "."                               | :kept          | :revised
+  loose      | "Voir l'art."                       | " (taux) du CDT."                 | :marked        | :revised
+  in_clause  | "Le CDT le fixe (art."              | ")."                              | :marked        | :revised
+  itself     | "Selon le CDT, l'art."              | " de la présente annexe."         | :kept          | :kept
+  self_first | "La présente annexe (art."          | ")."                              | :kept          | :kept
+  self_loose | "Voir l'art."                       | " susdits de la présente notice." | :kept          | :marked
+  other      | "CDT, art."                         | " du code civil."                 | :kept          | :kept
+  other_code | "Le CDT et le code civil, à l'art." | " de ce code."                    | :kept          | :kept
+  history    | "Décret n°2020-12 - art."           | "."                               | :kept          | :marked
+  same_code  | "Voir l'art."                       | " du présent code."               | :marked        | :marked
+  no_code    | "Le CDT et la loi, à l'art."        | " dudit code."                    | :marked        | :marked
+  its_annex  | "CDT, ann. II, art."                | "."                               | :marked        | :marked
+}
+
+fn any_list(present: [Text]) -> Text {
+  reference =
+    any_reference(present).trim_suffix(".").replace("\u{a0}", " ").replace("\u{202f}", " ")
+  copy reference.trim_prefix("Voir l'article ").trim_prefix("Voir les articles ")
+}
+
+// The text has a line for each form, and each has a line above it that has to stay as it is.
+// Returns the revised rulebook and text.
+fn check_text(rulebook: Str, text: Str, forms: [Form], reader: Reader) -> (Text, Text) {
+  before = articles_in(rulebook)
+  moves_text = any_moves(before).0
+  trace(rulebook)
+  trace((text, moves_text))
+  all_moves = moves.parse(moves_text)
+  new_rulebook = in_memory.revise(rulebook, all_moves, french, :masks).text
+  (method, piece_bytes) = (sim.one_of(Method.all.list()), sim.one_of([30, 10_000]))
+  revised = in_memory.revise_companion(rulebook, all_moves, reader, text, method, piece_bytes)
+
+  (old_lines, new_lines) = (text.lines(), revised.text.lines())
+  expect new_lines.size == old_lines.size
+  var flags = 0
+  for index, form in forms {
+    expect new_lines[2 * index] == old_lines[2 * index]
+    [was, now] = [old_lines, new_lines].map(lines => {
+      list = lines[2 * index + 1].strip_prefix("{form.before} ")?.strip_suffix(form.after)
+      Text(list else panic("the words around a list are kept"))
+    }) else panic("there are two")
+
+    match if reader.kind is :annex { form.in_annex } else { form.in_commentary } {
+      :revised => flags += Int(check_reference(was, before, now, articles_in(new_rulebook)))
+      :kept => expect now == was
+      :marked => {
+        expect now == "[à vérifier] " + was.trim_prefix("[à vérifier] ")
+        flags += 1
+      }
+    }
+  }
+
+  expect revised.changes.flagged == flags
+  (new_rulebook, take revised.text)
+}
+
+test "so do a text's references to the rulebook, and its others keep their numbers" (
+  kind: Kind,
+  rounds: u8,
+) {
+  var rulebook = any_rulebook(), text = ""
+  present = articles_in(rulebook).map(one => one.label)
+  forms = List.filled_by(1 + Sim.below(8), _ => sim.one_of(Form.all.list()))
+  for form in forms {
+    heading = "Article {sim.one_of(slots)}{sim.one_of(["", " A", "-1", " : Du code des taxes."])}"
+    above = sim.one_of(["", "Sans objet.", if kind is :annex { heading } else { "Chapitre 2" }])
+    text.add("{above}\n{form.before} {any_list(present)}{form.after}\n")
+  }
+
+  for _ in 0..=rounds % 3 {
+    (rulebook, text) =
+      check_text(rulebook, text, forms, if kind is :annex { annex } else { commentary })
+  }
 }
