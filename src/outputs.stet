@@ -70,7 +70,13 @@ pub fn check(inputs: [Path], out: Path, text_outputs: [Path]) {
 
 // Neither has to exist yet, so this goes by where their names lead.
 fn overlaps(output: Path, out: Path) -> Bool {
-  target = if io.stat_no_follow(out)?.kind == :link { file_details.resolve_link(out) } else { out }
+  target = if io.stat_no_follow(out)?.kind == :link {
+    // A link into the folder can't be followed while that's missing.
+    file_details.resolve_link(out) catch e { fail Clash { message: e.unquoted() } }
+  } else {
+    out
+  }
+
   (io.is_within(output, target) or io.is_within(target, output)) catch e {
     // "new/../book.txt" leads nowhere yet, but to an input once the folder is made.
     if e.reason is :invalid { fail Clash { message: e.unquoted() } }

@@ -1,5 +1,6 @@
 #!/usr/bin/env python3
 """Revises a large rulebook with the built program, by both scans, and checks every reference.
+The same text is then revised as a commentary and as an annex.
 
 The argument, if any, is the number of articles.
 """
@@ -95,3 +96,41 @@ for name, references in meanings(book):
 
 with open("masks.tsv", encoding="utf-8") as file:
     assert file.read().count("\tflagged\t") == flags > 0
+
+# Each line that cites the rulebook has to come out as it did there. With no blank lines, every
+# "du même code" goes back to the name in the first line, however many pieces lie between.
+def cited(text):
+    return dict(re.findall(r"^(Nom \d+)\n((?:.* ;\n)+)", text, flags=re.M))
+
+
+def citing(lines_by_name):
+    """Returns a commentary, and an annex whose headings have the rulebook's old numbers."""
+    kept = [(label, lines_by_name[f"Nom {at}"]) for at, label in enumerate(old) if f"Nom {at}" in after]
+    commentary = "".join(lines.replace(" ;", " du même code ;") for _, lines in kept)
+    annex = "".join(f"Article {spell(label)}\nVoir l'article {spell(label)}.\n"
+                    + lines.replace(" ;", " du code des taxes ;") + FOREIGN + "\n"
+                    for label, lines in reversed(kept))
+    return {"commentary.txt": "Sur le code des taxes.\n" + commentary, "annex.txt": annex}
+
+
+for name, text in {**citing(cited(book)), "words.txt": "own: code des taxes\n"}.items():
+    with open(name, "w", encoding="utf-8") as file:
+        file.write(text)
+
+with open("masks.txt", encoding="utf-8") as file:
+    expected_texts = citing(cited(file.read()))
+
+for scan, options in [("masks", []), ("plain", ["--plain"])]:
+    start = time.monotonic()
+    with open(f"{scan}.tsv", "w") as table:
+        command = [os.environ["PROGRAM"], "book.txt", "moves.txt", "out.txt", "--wording", "words.txt",
+                   "--annex", "annex.txt", "--commentary", "commentary.txt", "--into", scan, *options]
+        assert subprocess.run(command, stdout=table).returncode == 1
+    print(f"{scan}, with two texts: {time.monotonic() - start:.2f} s")
+    for name, text in expected_texts.items():
+        with open(f"{scan}/{name}", encoding="utf-8") as file:
+            assert file.read() == text, f"{scan}/{name} isn't as expected"
+
+assert filecmp.cmp("masks.tsv", "plain.tsv", shallow=False)
+with open("masks.tsv", encoding="utf-8") as file:
+    assert file.read().count("\tflagged\t") == 3 * flags

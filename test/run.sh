@@ -50,5 +50,33 @@ cat rulebook.txt > pipe &
 expect_exit 1 "$PROGRAM" pipe moves.txt piped.txt
 cmp piped.txt revised.txt
 
+# A text may come from a pipe, and OUT may be in the folder that's still to be made.
+echo 'own: CDT' > words.txt
+echo 'CDT, art. 13' | tee annex.txt > notice.txt
+with_texts() { "$PROGRAM" rulebook.txt moves.txt "$@" --wording words.txt --annex annex.txt; }
+cat notice.txt > pipe &
+expect_exit 1 with_texts new/out.txt --annex notice.txt --commentary pipe --into new
+cmp new/out.txt revised.txt
+for name in annex.txt notice.txt pipe; do expect_text "new/$name" 'CDT, art. 8 ter'; done
+
+# No link makes an output of an input, or one file of two outputs.
+mkdir soft hard
+ln -s ../annex.txt soft/annex.txt
+ln rulebook.txt hard/annex.txt
+ln -s . here
+ln -s missing/annex.txt dangling.txt
+for folder in soft hard here; do expect_exit 2 with_texts refused.txt --into $folder; done
+expect_exit 2 with_texts dangling.txt --into missing
+expect_exit 2 with_texts missing/../annex.txt --into missing
+test ! -e refused.txt
+test ! -e missing
+cmp annex.txt notice.txt
+
+ln -s elsewhere.txt harmless.txt
+expect_exit 1 with_texts harmless.txt --into new
+cmp elsewhere.txt revised.txt
+
+expect_exit 3 with_texts refused.txt --into notice.txt
+
 expect_exit 0 "$PROGRAM" --help
 expect_text table usage
