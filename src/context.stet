@@ -166,7 +166,7 @@ simd fn walk_tail(
     invariant if lexer.has_read(first) and settled is not none {
       lexer.has_read(token)
         and walk.is_usual(doubt_about_list(keyword, items))
-        and (walk.passed > 0 or at == from)
+        and (if walk.passed > 0 { first.role is not :link } else { at == from and token == first })
         and settled_at(lexer, from, token.start, walk.passed == 0, walk.has_comma) == settled
     }
 
