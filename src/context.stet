@@ -214,7 +214,9 @@ simd fn walk_tail(
       }
       :vague => walk.doubt = :vague
       // As in "art. 12 CGI", "art. 12, al. 2, CGI" and "article 12 (code civil)".
-      :document if walk.passed == 0 or not (may_be_title or walk.has_moved_on) => {
+      :document | :present
+          if (walk.passed == 0 or not (may_be_title or walk.has_moved_on))
+            and (token.role is :document or lexer.after(token).role.is_name()) => {
         naming = Naming { start: token.start, is_firm: false, doubt: walk.doubt }
         return Tail { verdict: :doubtful(:unclear_owner), naming }
       }

@@ -1,4 +1,6 @@
+import ./all_references
 import ./references { Found }
+import ./samples
 import ./search { Method }
 
 const words = with_lines("own: code des taxes, CDT")
@@ -115,9 +117,21 @@ test "a commentary is otherwise read as the rulebook is" {
   expect verdicts(commentary, text) == expected
 }
 
+test "it is so wherever the rules on names, \"présent\" and \"même\" have no say" (size: u8) {
+  text = samples.any_rulebook(1 + size % 4, prose_words: 12)
+    .replace("présent", "taux")
+    .replace("taxes", "gants")
+    .replace("cette", "la")
+    .replace("même", "seul")
+  trace(text)
+  found = all_references.find(Lexer(text, words, :plain), 0, text.size)
+  expect verdicts(commentary, text) == found.references.map(one => "{one.verdict}").join(", ")
+}
+
 test "words that aren't listed don't make a commentary's own article the rulebook's" {
   between = each(" susmentionné", " (Taux)", ", dans sa rédaction initiale,", ",")
   expect verdicts(commentary, "l'article 12{between} de la présente instruction") == unclear
+  expect verdicts(commentary, "art. 12, présente instruction") == unclear
   expect verdicts(commentary, "l'article 12 et l'article 13 de la présente instruction")
     == "{unclear}, other"
 }
