@@ -88,6 +88,11 @@ fn run(options: Options) -> u8 {
     }
   }
 
+  // A run that's refused has saved nothing.
+  claim if fails Failure(failure) and failure.exit_code == exit_refused {
+    saving.save never returned _
+  }
+
   claim never uses files except [files.read, io.make_folders, saving.save, Sink.add]
 
   has_texts = not options.texts().is_empty()
