@@ -47,8 +47,9 @@ pub fn Tail.verdict_on_list(self) -> Verdict {
 pub data Judgment {
   verdict: Verdict,
   next_keyword: Size?,
-  names_from: Size,        // A document's name before this casts no doubt.
-  is_owner_unknown: Bool,  // It isn't clear what "du même code" recalls.
+  names_from: Size,               // A document's name before this casts no doubt.
+  is_owner_unknown: Bool,         // It isn't clear what "du même code" recalls.
+  is_surely_other: Bool = false,  // It isn't the rulebook's, wherever its list ends.
 }
 
 // What has been passed over since the end of a list.

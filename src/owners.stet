@@ -87,6 +87,7 @@ pub fn Reader.judge(
     next_keyword: if is_named and verdict is :own { none } else { tail.next_keyword },
     names_from: if is_named { start } else { from },
     is_owner_unknown: owner is :unknown(_),
+    is_surely_other: owner is :elsewhere and lead.owner is :elsewhere,
   }
 
   (judgment, owner is :rulebook | :maybe_rulebook | :unknown(true))

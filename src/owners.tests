@@ -57,6 +57,7 @@ test "a reference to the text itself, or to another document, is skipped" {
     "la présente annexe (art. 12)",
     "la présente notice, art. 12",
     "le présent article 12",
+    "1. Objet du présent article\n2. Le taux",
     "CDT, art. 12 de la présente annexe",
     "CDT, art. 12 du code civil",
     "l'article 12 de l'annexe II au code des taxes",

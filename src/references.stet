@@ -134,6 +134,8 @@ inline fn reference_at(
   judged = judge(start, tail)
   verdict: Verdict = if judged.is_owner_unknown {
     :doubtful(:unclear_owner)
+  } else if judged.is_surely_other {
+    :other
   } else if not is_marked and context.may_end_in_paragraph(lexer, start, items, next) {
     :doubtful(:unclear_list)
   } else if judged.verdict is :other {
