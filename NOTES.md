@@ -95,7 +95,7 @@
   whole copy.
 - A rulebook from a pipe is held in memory, and so is a text that's saved through a link or to a device.
   So is any one line or article, however long.
-- `ann.` names another document, as `annexe` does.
+- `ann.` names another document, as `annexe` does, and its period ends no sentence.
 
 ### In annexes and commentaries
 - A name that starts with `présent` isn't one of the rulebook's, even if it's listed as `own:`.
@@ -113,12 +113,14 @@
 - `de la même loi` is skipped in a commentary only if a law was named since the last blank line.
 - An annex's reference is also flagged if the words around it may lead to the rulebook: `le code des taxes,
   notamment son article 12`, or `l'article 12 du titre II du code des taxes`.
-- An annex's reference that has the marker stays flagged, until a link says that it isn't the rulebook's.
+- An annex's reference that has the marker stays flagged, unless it clearly names the annex or another document.
 - A line that could head an article of the rulebook, such as `Article 12 abrogé`, is a heading in an annex.
   References after a heading's number are revised. An annex needn't have any heading.
 - The summary counts a text's references to itself among those to other documents.
 - A tab or a line break in a file's name is a space in the table.
 - A text's output can't be a link. The run is refused, since it might lead to any other file.
-- The rulebook is saved first, and then the texts in the table's order. The first failure ends the run.
+- A run is refused if OUT's path goes through the missing folder and back, as `new/../out.txt` does.
+- The rulebook is saved first, and then the texts in the table's order. The first failure ends the run. So does
+  a text that can no longer be read by then, with exit code 3.
 - A text of over 512 KB is read in pieces, which see 4 KB around them. A stretch is held in memory if none of
   its lines starts or ends with an unlisted word or a document's name, or ends a sentence.

@@ -1,7 +1,8 @@
 # renumber
 
 Applies a list of moves to a French rulebook, and keeps each reference pointing at the same articles.
-It saves the revised text, and prints a table of changes with tabs between its columns.
+It saves the revised text, and prints a table of changes with tabs between its columns. It can revise
+the [annexes and commentaries](#annexes-and-commentaries) that cite the rulebook in the same run.
 
     stet build -o tmp/renumber
     tmp/renumber example/rulebook.txt example/moves.txt tmp/revised.txt
@@ -109,6 +110,47 @@ taxes` is skipped as another code's, and keeps its old number with no row in the
 `--plain` looks for references a byte at a time, with no SIMD masks or shortcuts, and gives the same
 output.
 
+## Annexes and commentaries
+    tmp/renumber book.txt moves.txt out.txt --wording words.txt \
+      --annex tarif.txt --commentary notice.txt --into revised
+
+An `--annex` has articles of its own, and a `--commentary` has none. Give as many as you like. Each is
+saved under its own file name in the `--into` folder, which is made if it's missing. Only its references
+to the rulebook change, with the same lists, markers and notes. An annex's headings never change, and needn't
+rise. In a commentary, `Article 12 : Taux` is a reference.
+
+The table gains a first column, `file`, and has the rulebook's rows, then the annexes', then the commentaries'.
+The exit code and the summary cover them all. The run is refused, and saves nothing, if there's no `own:` name,
+if a text isn't readable UTF-8, or if an output would be an input or another output. If saving fails, each
+file is either whole or as it was.
+
+With `own: code des taxes, CDT`, this is whose article a reference names:
+
+| Reference | In an annex | In a commentary |
+|-|-|-|
+| `l'article 12, alinéa 2, du code des taxes`, `CDT, art. 12` | the rulebook's | the rulebook's |
+| `l'article 12` | its own | the rulebook's |
+| `l'article 12 de la présente annexe`, or any `présent` but the next | its own | its own |
+| `l'article 12 du présent code`, `CDT, ann. II, art. 12` | in doubt | in doubt |
+| `l'article 12 susmentionné du CDT`, `le CDT fixe le taux (art. 12)` | in doubt | the rulebook's |
+| `CGI, art. 12`, `l'article 12 du Pacte` | left | in doubt |
+
+`du même code`, `de ce code` and `dudit code` go by the last document named since a blank line. If that's the
+rulebook, and one of its names starts with `code`, the reference is the rulebook's. If it's another code, it's
+skipped. Otherwise it's in doubt. A text's references to itself are left, with no row.
+
+The [limits](#limits) above hold here too. These also get no flag:
+- **An annex that names the rulebook in other ways.** `Dans le code des taxes, l'article 12`, `l'article 12 dans
+  le CDT`, a name over 120 bytes back and a name that isn't listed all leave the annex's own article.
+- **A citation that looks like an annex's heading.** A line that starts `Art. 12.`, `Art. 12 CDT` or `Article 12
+  (2°) du CDT` is left, and so is `Article 12` with `du CDT` on the next line.
+- **A commentary that cites something without naming it.** `l'article 12 ci-dessus`, or `l'article 12` in a
+  quoted law, is revised as the rulebook's. `Le présent article 12` and `du présent CDT` are left.
+- **A longer title that holds the rulebook's name.** `du code des taxes locales`, `du CDT, annexe II` and `loi
+  modifiant le CDT, art. 12` are taken for the rulebook. List such a title as `document:`.
+- **A code that isn't named.** `du code précité` is skipped as another code. A name that isn't listed isn't
+  seen, so `du même code` goes by the document before it.
+
 ## How sure it is
 The proofs are about runs that finish, and don't rule out a panic.
 
@@ -126,6 +168,10 @@ The proofs are about runs that finish, and don't rule out a panic.
 - A reference is counted as flagged just if it's in doubt, can't be resolved or names a removed
   article. In the first two cases it's marked, and none of its numbers is rewritten. One that's
   judged to be another document's isn't touched. Judging that is only tested, and so is the table.
+  An annex's or a commentary's references are written by the same code.
+
+**Proved of saving**
+- A run that's refused has saved no file.
 
 **Proved of the fast scan**
 - The masked searches find the same keyword candidates, line ends, digit spans and spaces as the plain
@@ -142,7 +188,9 @@ The proofs are about runs that finish, and don't rule out a panic.
 **Checked on every run**
 - No two articles get the same number. It's proved that moves are only accepted if the new numbers
   rise.
-- The output isn't one of the inputs. It's proved that this is asked of each input before saving.
+- OUT isn't the rulebook, the moves or the wording. It's proved that this is asked of each before saving.
+- With `--into`, no output is an input or an earlier output. It's proved that each is checked against a list of
+  files before it's saved. That the list has them all is only tested.
 - Each phrase of the wording has single plain spaces and a role that fits it. The proofs of the fast
   scan rest on that. The usual French ones are checked when the program is built.
 
@@ -158,13 +206,15 @@ The proofs are about runs that finish, and don't rule out a panic.
 - That another document's article keeps its number behind lettered points or unlisted words, or after
   that document's name, and that a half-read list or range is flagged. Generated sentences with a known
   meaning check this, under each kind of move.
+- Whose article an annex or a commentary names. Generated texts with a known meaning check, over several
+  revisions, that references to the rulebook name the same articles and that the others keep their numbers.
 - That the fast scan finds the same references as `--plain`. Three shortcuts have no proof: the search
-  for the nearest document's name before a bare keyword, the filter on lines that may be headings,
+  for a document's name before a keyword, the filter on lines that may be headings,
   and the rule that a usual keyword starts no title. Generated texts compare the two scans, under
   generated wordings too, and check that the filter on keywords, which both use, drops none.
 - That working in pieces, on all cores, gives the same text and table as a plain version that holds
-  everything.
-- That the text is saved whole or not at all, under simulated faults of the disk.
+  everything. An annex or a commentary in pieces is compared with the same one in a single piece.
+- That each text is saved whole or not at all, under simulated faults of the disk.
 - Reading French. It goes by listed words, so it can be fooled, as in the [limits](#limits) above. Read
   the table.
 
@@ -172,6 +222,9 @@ The proofs are about runs that finish, and don't rule out a panic.
 A rulebook of 300 MB, with 400,000 articles and half of them renumbered, takes about 0.45 s and 52 MB
 on four cores. `bench/make_load.py` writes it. The file is read in pieces, so the memory goes to
 the outline and to the table, which waits in a packed form until the text is saved.
+
+An annex or a commentary is read in pieces too, and takes about the memory of a rulebook of its size. It
+takes 1.2 to 1.6 times as long, or a little over twice as long if it has no blank lines.
 
 Builds are guided by the counts in `src/main.counts`. After a large change, take them again as
 `bench/train.sh` says.
