@@ -3,7 +3,7 @@
 ## Open questions about the spec
 - **Is `l'annexe II au code des taxes, art. 12` the rulebook's article 12?** By the ticket's first rule it is,
   since a bare keyword comes straight after the rulebook's name. But it most likely means the annex's, which
-  has to keep its number. So it's flagged, and so is `ann. II, art. 12 du code des taxes`.
+  has to keep its number. So it's flagged, and so are `ann. II, art. 12 du CDT` and `art. 12 du CDT, ann. II`.
 - **Is `ARTICLE 12 DU CODE DES TAXES` at the start of an annex's line a heading or a reference?** It may be
   either, so it keeps its number and gets the marker.
 - **What does `le présent article 12` mean in a commentary?** By the rule on `présent` it's the text itself,

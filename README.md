@@ -146,7 +146,7 @@ The [limits](#limits) above hold here too. These also get no flag:
   (2°) du CDT` is left, and so is `Article 12` with `du CDT` on the next line.
 - **A commentary that cites something without naming it.** `l'article 12 ci-dessus`, or `l'article 12` in a
   quoted law, is revised as the rulebook's. `Le présent article 12` and `du présent CDT` are left.
-- **A longer title that holds the rulebook's name.** `du code des taxes locales`, `du CDT, annexe II` and `loi
+- **A longer title that holds the rulebook's name.** `du code des taxes locales` and `loi
   modifiant le CDT, art. 12` are taken for the rulebook. List such a title as `document:`.
 - **A code that isn't named.** `du code précité` is skipped as another code. A name that isn't listed isn't
   seen, so `du même code` goes by the document before it.

@@ -74,7 +74,7 @@ inline fn Leads.pass(edit self, reader: Reader, lexer: Lexer, token: Token) {
   @cites_annex = match token.role {
     _ if is_name => @cites_annex and previous.role is :link | :determiner
     :initials | :number | :figure | :first | :suffix | :link | :determiner => @cites_annex
-    else => token.role is :document and is_annex(lexer.text[token.start..token.end])
+    else => is_annex(lexer, token)
   }
 
   @owner = if token.role is :present and is_present_code(lexer, token) {
@@ -100,6 +100,8 @@ inline fn Leads.pass(edit self, reader: Reader, lexer: Lexer, token: Token) {
   }
 }
 
-fn is_annex(name: [u8]) -> Bool {
-  name.equals_no_case_ascii("annexe") or name.equals_no_case_ascii("ann.")
+pub fn is_annex(lexer: Lexer, token: Token) -> Bool {
+  name = lexer.text[token.start..token.end]
+  token.role is :document
+    and (name.equals_no_case_ascii("annexe") or name.equals_no_case_ascii("ann."))
 }

@@ -1,7 +1,7 @@
 // Decides whose article a reference names, in a text that cites the rulebook from outside it.
 import ./context { Judgment, Naming, Tail }
 import ./interruptions { reach_bytes }
-import ./leads { Lead, Leads }
+import ./leads { Lead, Leads, is_annex }
 import ./lexer { Lexer, Token }
 import ./paragraphs { Paragraph, has_code_name, is_a_code, is_code }
 import ./phrases { Phrase }
@@ -142,6 +142,7 @@ fn Reader.owner_after(
   }
 
   if is_name {
+    if first.role is :link | :back_link and is_before_annex(lexer, name) { return :maybe_rulebook }
     return if naming.is_firm { :rulebook } else { :near_rulebook }
   }
 
@@ -150,6 +151,13 @@ fn Reader.owner_after(
     :present | :document => if naming.is_firm { :elsewhere } else { :maybe_elsewhere }
     else => if @leads_to_name(lexer, name) { :maybe_rulebook } else { :maybe_elsewhere }
   }
+}
+
+// As in "art. 12 du CDT, ann. II", but not before a title on the next line.
+fn is_before_annex(lexer: Lexer, name: Token) -> Bool {
+  next = lexer.after(name)
+  word = if next.role is :comma { lexer.after(next) } else { next }
+  is_annex(lexer, word) and not lexer.text[name.end..next.start].has('\n')
 }
 
 // Whether unlisted words after a link go on to the rulebook's name, as in "du titre II du code des

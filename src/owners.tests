@@ -40,6 +40,7 @@ test "a link to the rulebook's name, or that name straight before, makes a refer
     "l'article 12 dudit code des taxes",
     "le code civil (article 12 du CDT)",
     "Annexe I (art. 12 du CDT)",
+    "l'article 12 du CDT\nAnnexe II",
     "CDT, art. 12",
     "CDT art. 12",
     "le code des taxes [Article 12]",
@@ -79,6 +80,7 @@ test "the present code is in doubt, and so is an annex's article beside the rule
     "l'annexe II au code des taxes (art. 12)",
     "la présente annexe au CDT, art. 12",
     "ann. II, art. 12 du CDT",
+    "l'article 12 du CDT, annexe II",
   )
 
   expect verdicts(either(), text) == unclear
