@@ -1,13 +1,7 @@
 # Notes
 
 ## Open questions about the spec
-- **Is `l'annexe II au code des taxes, art. 12` the rulebook's article 12?** By the ticket's first rule it is,
-  since a bare keyword comes straight after the rulebook's name. But it most likely means the annex's, which
-  has to keep its number. So it's flagged, and so are `ann. II, art. 12 du CDT` and `art. 12 du CDT, ann. II`.
-- **Is `ARTICLE 12 DU CODE DES TAXES` at the start of an annex's line a heading or a reference?** It may be
-  either, so it keeps its number and gets the marker.
-- **What does `le présent article 12` mean in a commentary?** By the rule on `présent` it's the text itself,
-  and so it's left with no row. Under `Article 12 : Taux` a drafter may well mean the rulebook's.
+None.
 
 ## Rules that must always hold
 1. A rewritten reference names exactly the articles that it named before: none is lost, and none
@@ -101,6 +95,8 @@
 - A name that starts with `présent` isn't one of the rulebook's, even if it's listed as `own:`.
 - A link to the rulebook's name settles it, even after another document's name: `code civil (article 12 du
   code des taxes)`. So does the name straight before the keyword, unless another document follows.
+- `l'annexe II au code des taxes, art. 12` most likely names the annex's article, so it's flagged. So are
+  `ann. II, art. 12 du CDT` and `art. 12 du CDT, ann. II`.
 - The name may end the line above its keyword. With no comma or bracket, a keyword with a capital then isn't
   straight after it. A square bracket counts as a round one does.
 - `Le présent code (art. 12)` and `l'ancien code des taxes, art. 12` are in doubt. `La présente annexe (art. 12)`
@@ -116,6 +112,8 @@
 - An annex's reference that has the marker stays flagged, unless it clearly names the annex or another document.
 - A line that could head an article of the rulebook, such as `Article 12 abrogé`, is a heading in an annex.
   References after a heading's number are revised. An annex needn't have any heading.
+- An annex's line that starts `ARTICLE 12 DU CODE DES TAXES` may be a heading or a reference, so it keeps its
+  number and gets the marker.
 - The summary counts a text's references to itself among those to other documents.
 - A tab or a line break in a file's name is a space in the table.
 - A text's output can't be a link. The run is refused, since it might lead to any other file.
