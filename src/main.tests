@@ -584,6 +584,127 @@ test "the table has the annexes and then the commentaries, each in the order giv
   })
 }
 
+const unclear_list = "it isn't clear which of the numbers are articles"
+const marked_earlier = "an earlier revision marked it, so its numbers may be out of date"
+
+// Article 13 is removed, and the next two take its place.
+fn with_gap_closed(prose: Str, text: Str, scene: fn()) {
+  rest = "Article 13\nLes gants.\n\nArticle 14\nLes cannes.\n\nArticle 15\nLes ombrelles.\n"
+  files: List<(Text, Text)> = [
+    ("book.txt", "Article 1\n{prose}\n\n{rest}"),
+    ("moves.txt", "remove 13\nrenumber 14..15 to 13\n"),
+    ("none", ""),
+    ("text.txt", text),
+  ]
+
+  with_texts(files, scene)
+}
+
+const gap_rows = """
+  book.txt|4||removed|article 13||
+  book.txt|7|4|renumbered|article 14|article 13|
+  book.txt|10|7|renumbered|article 15|article 14|
+  """
+
+test "our article after another document's is flagged, and stays so" with scenarios {
+  prose = """
+    Voir les articles 15 du code civil et 13 du présent code.
+    Voir les articles 3 et 4 de la loi n° 2001-420 du 15 mai 2001 et 13 à 15 du présent code.
+    Voir les articles 3 du code civil, 4 du code pénal ou 15, alinéa 2, du présent code.
+    Voir les articles L. 169 du livre des procédures fiscales et 14 du présent code.
+    """
+  with_gap_closed(prose, "", () => {
+    first = run_command("book.txt moves.txt out.txt")
+    expect first.exit_code == 1
+    expect first.stdout.trim_prefix(header).replace("\t", "|") == """
+      2|2|flagged|articles 15|articles [à vérifier] 15|{unclear_list}
+      3|3|flagged|articles 3 et 4|articles [à vérifier] 3 et 4|{unclear_list}
+      4|4|flagged|articles 3|articles [à vérifier] 3|{unclear_list}
+      5|5|flagged|articles L. 169|articles [à vérifier] L. 169|{unclear_list}
+      7||removed|article 13||
+      10|7|renumbered|article 14|article 13|
+      13|10|renumbered|article 15|article 14|
+
+      """
+    expect read_file("out.txt")?.contains(prose.replace("articles", "articles [à vérifier]"))
+      == true
+
+    again = run_command("out.txt none out2.txt --plain")
+    expect again.exit_code == 1
+    expect again.stdout.trim_prefix(header).replace("\t", "|") == """
+      2|2|flagged|articles [à vérifier] 15|articles [à vérifier] 15|{marked_earlier}
+      3|3|flagged|articles [à vérifier] 3 et 4|articles [à vérifier] 3 et 4|{marked_earlier}
+      4|4|flagged|articles [à vérifier] 3|articles [à vérifier] 3|{marked_earlier}
+      5|5|flagged|articles [à vérifier] L. 169|articles [à vérifier] L. 169|{marked_earlier}
+
+      """
+    expect read_file("out2.txt") == read_file("out.txt")
+  })
+}
+
+test "with a keyword of its own it's revised, and other numbers cast no doubt" with scenarios {
+  prose = """
+    Voir les articles 15 du code civil et 13 du code pénal.
+    Voir l'article 15 du code civil et l'article 14 du présent code.
+    Voir l'article L. 169 du LPF et les articles 14 et 15 du présent code.
+    Voir l'article 15 du code civil et le chapitre 2 du présent code.
+    Voir l'article 15 du code civil. Les chapitres 1 et 2 du présent code valent.
+    """
+  with_gap_closed(prose, "", () => {
+    result = run_command("book.txt moves.txt out.txt")
+    expect result.exit_code == 0
+    expect result.stdout.trim_prefix(header).replace("\t", "|") == """
+      3|3|rewritten|article 14|article 13|
+      4|4|rewritten|articles 14 et 15|articles 13 et 14|
+      8||removed|article 13||
+      11|8|renumbered|article 14|article 13|
+      14|11|renumbered|article 15|article 14|
+
+      """
+  })
+}
+
+test "a commentary's keyword that goes on to the rulebook's article is flagged" with scenarios {
+  notice = """
+    Voir les articles L. 169 du livre des procédures fiscales et 13 du code des taxes.
+    Voir les articles 3 du code civil, 14 du CDT et 15 du code pénal.
+    Voir l'article 3 du code civil ou 15 du CDT.
+    Voir les articles L. 169 du LPF et 13 de l'annexe II au code des taxes.
+
+    """
+  with_gap_closed("Les chapeaux.", notice, () => {
+    (exit_code, rows) = rows_of(run_command("{revise_book} --commentary text.txt --into rev"))
+    expect exit_code == 1
+    expect rows == """
+      {gap_rows}
+      text.txt|1|1|flagged|articles L. 169|articles [à vérifier] L. 169|{unclear_list}
+      text.txt|2|2|flagged|articles 3|articles [à vérifier] 3|{unclear_list}
+      text.txt|3|3|flagged|article 3|article [à vérifier] 3|{unclear_list}
+
+      """
+  })
+}
+
+test "so is an annex's" with scenarios {
+  annex = """
+    Article 1
+    Voir les articles 3 de la présente annexe et 15 du code des taxes.
+    Voir les articles 3 du Pacte et 13 du CDT.
+    Voir les articles 3 du code civil et 13 de la présente annexe.
+
+    """
+  with_gap_closed("Les chapeaux.", annex, () => {
+    (exit_code, rows) = rows_of(run_command("{revise_book} --annex text.txt --into rev"))
+    expect exit_code == 1
+    expect rows == """
+      {gap_rows}
+      text.txt|2|2|flagged|articles 3|articles [à vérifier] 3|{unclear_list}
+      text.txt|3|3|flagged|articles 3|articles [à vérifier] 3|{unclear_list}
+
+      """
+  })
+}
+
 const citing = "Voir l'article 15 du code des taxes.\n"
 
 test "a run with texts that's refused saves nothing, and makes no folder" with scenarios {
