@@ -1,0 +1,110 @@
+// Draws sentences in which one keyword cites several documents, in each kind of text, and follows
+// them through several revisions. Whose each list is comes from how it was drawn.
+import sim
+import ./in_memory
+import ./moves
+import ./owners { Reader }
+import ./plain_revision { Revision }
+import ./samples
+import ./search { Method }
+
+const words = samples.with_lines(samples.french, "own: code des taxes, CDT")
+const annex = Reader(:annex, words)
+const commentary = Reader(:commentary, words)
+
+type Place = rulebook | annex | commentary
+
+// Each of these changes the number of every article that's cited.
+const all_moves: List<Text> = [
+  "renumber 13..15 to 23",
+  "remove 13\nrenumber 14..15 to 13",
+  "move 13 to 15\nrenumber 14..15 to 13",
+]
+
+// The result's text is just the revised prose.
+fn revise(place: Place, prose: Str, moves_text: Str) -> Revision {
+  (above, below) = ("Article 1\n", "\nArticle 2\nArticle 13\nArticle 14\nArticle 15\n")
+  (change, method) = (moves.parse(moves_text), sim.one_of(Method.all.list()))
+  piece_bytes = sim.one_of([20, 10_000])
+  if place is :rulebook {
+    revised = in_memory.revise("{above}{prose}{below}", change, words, method, piece_bytes)
+    text = revised.text.trim_prefix(above).cut_text("\nArticle 2\n").0
+    return Revision { ..revised, text }
+  }
+
+  reader: read Reader = if place is :annex { annex } else { commentary }
+  in_memory.revise_companion(below, change, reader, prose, method, piece_bytes)
+}
+
+fn any_of(choices: List<Text>) -> Text { sim.one_of(choices) }
+
+fn with_any_spaces(text: Str) -> Text {
+  var spaced = ""
+  for word in text.words() {
+    spaced.add(word + any_of([" ", " ", " ", " ", "\u{a0}", "\u{202f}", "\n", "\r\n"]))
+  }
+
+  spaced
+}
+
+fn any_list() -> Text { any_of(["13", "15", "13 à 15", "13 et 14", "13, 14 ou 15"]) }
+
+fn any_lettered_list() -> Text {
+  letters = any_of(["L. ", "L.", "L", "L ", "R*. ", "R.* ", "*R. ", "L.O. ", "A. "])
+  rest = any_of(["", "", " et {letters}170", " à {letters}174 B", " et 170"])
+  letters + any_of(["169", "196-1", "80 A", "16 bis"]) + rest
+}
+
+fn any_aside() -> Text {
+  any_of(["", "", "", ", alinéa 2,", ", sous a) et b),", " (2°)", " modifié", " et suivants"])
+}
+
+fn ours() -> Text {
+  name = any_of(["du présent code", "du code des taxes", "du CDT", "dudit Code des taxes"])
+  "{any_list()}{any_aside()} {name}"
+}
+
+fn theirs(place: Place) -> Text {
+  name = any_of([
+    "du code civil",
+    "du LPF",
+    "du C. civ.",
+    "de la loi n° 1-42 du 15 mai 2001",
+    "du décret sur les objets d'art",
+    "de l'annexe II au CDT",
+    if place is :rulebook { "du règlement (UE)" } else { "de la présente annexe" },
+    if place is :annex { "du Pacte" } else { "du CGI" },
+  ])
+
+  "{if Sim.below(3) == 0 { any_lettered_list() } else { any_list() }}{any_aside()} {name}"
+}
+
+// What follows a keyword, and whether any of it is the rulebook's. Some of it isn't.
+fn any_citation(place: Place) -> (Text, Bool) {
+  var lists = List.filled_by(2 + Sim.below(2), _ => theirs(place))
+  has_ours = Sim.below(3) > 0
+  if has_ours { lists[1 + Sim.below(lists.size - 1)] = ours() }
+  joint = any_of([", ", " et ", " ou ", ", et ", " et/ou ", " et, à défaut, "])
+  (with_any_spaces(lists.join(joint)), has_ours)
+}
+
+test "a keyword is flagged just if it goes on to our article, and no number changes" (
+  place: Place,
+) {
+  var prose = "", expected = "", flags = 0
+  for _ in 0..=Sim.below(3) {
+    keyword = any_of(["Voir les articles", "Vu l'article", "Les art."])
+    (citation, has_ours) = any_citation(place)
+    rest = citation + any_of([". ", "valent.\n", "\n\n", "? Les titres 1 et 2 du CDT valent. "])
+    prose.add("{keyword} {rest}")
+    expected.add("{keyword} {if has_ours { "[à vérifier] " } else { "" }}{rest}")
+    flags += Int(has_ours)
+  }
+
+  trace(prose)
+  for _ in 0..=Sim.below(3) {
+    revised = revise(place, prose, any_of(all_moves + [""]))
+    expect (revised.text, revised.changes.flagged) == (expected, flags)
+    prose = revised.text
+  }
+}
