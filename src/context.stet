@@ -32,8 +32,9 @@ pub data Tail {
 
 // The words after a list that say whose it is, and what the walk had found by then.
 pub data Naming {
-  start: Size,    // of the link, or of a name that has none
-  is_firm: Bool,  // It's a link, and only asides and points come before it.
+  start: Size,               // of the link, or of a name that has none
+  is_firm: Bool,             // It's a link, and only asides and points come before it.
+  has_turned: Bool = false,  // Before the link, the sentence may have turned to something else.
   doubt: Doubt?,
 }
 
@@ -209,7 +210,12 @@ simd fn walk_tail(
           return Tail {
             verdict,
             recalled: if is_recalled { target } else { none },
-            naming: Naming { start: token.start, is_firm, doubt: walk.doubt },
+            naming: Naming {
+              start: token.start,
+              is_firm,
+              has_turned: walk.has_turned(),
+              doubt: walk.doubt,
+            },
           }
         }
       }
@@ -240,7 +246,8 @@ simd fn walk_tail(
 
 // "article L. 13" is never ours, so a reference in the same phrase may not be either.
 fn is_lettered_citation(lexer: Lexer, keyword: Token) -> Bool {
-  letter = lexer.after(keyword)
+  follower = lexer.after(keyword)
+  letter = if follower.role is :marker { lexer.after(follower) } else { follower }
   letter.role is :initials and lexer.after(letter).role is :number | :figure
 }
 
@@ -476,10 +483,12 @@ fn Walk.verdict_at_link(self, target: Role) -> Verdict? {
 // Whether a link here would go with the list.
 fn Walk.is_firm(self) -> Bool {
   is_after_bare_comma = @previous == :comma and not @has_aside
+  not @has_turned() and not is_after_bare_comma
+}
 
-  // "12 et 30 % du règlement" has turned to a payment, while "12 et 13-1 du code" is still a list.
-  has_turned = @has_moved_on or @has_skipped_words or (@is_joined_on and @doubt is none)
-  not has_turned and not is_after_bare_comma
+// "12 et 30 % du règlement" has turned to a payment, while "12 et 13-1 du code" is still a list.
+fn Walk.has_turned(self) -> Bool {
+  @has_moved_on or @has_skipped_words or (@is_joined_on and @doubt is none)
 }
 
 fn Walk.pass(edit self, role: Role) {

@@ -363,6 +363,11 @@ pub fn Lexer.phrase_end(self, start: Size, spelling: [u8]) -> Size? {
   if @is_inside_word(at) { none } else { at }
 }
 
+pub fn Lexer.is_among(self, token: Token, known: [Phrase]) -> Bool {
+  head = @head_at(token.start)
+  known.any(one => one.may_match(head) and @phrase_end(token.start, one.spelling) == token.end)
+}
+
 inline fn Lexer.is_inside_word(self, at: Size) -> Bool {
   @is_letter_at(at) and @is_letter_before(at)
 }

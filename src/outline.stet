@@ -280,6 +280,14 @@ pub simd fn classify(lexer: Lexer, line_start: Size) -> LineKind {
   }
 }
 
+// Whether the word at `start` is the first of a line that's a division's title.
+pub fn starts_title(lexer: Lexer, start: Size) -> Bool {
+  before = lexer.text[..start].find_last_where(byte => byte == '\n' or byte.is_letter())
+  if before is some(at) and lexer.text[at] != '\n' { return false }
+  line = lexer.up_to(start + lexer.text[start..].find_or_end('\n'))
+  classify(line, before.map(at => at + 1) else 0) is :division
+}
+
 // Counts the "#" that start a line, if a space and words follow them. The lexer ends with the line.
 pub fn markdown_depth(lexer: Lexer, line_start: Size) -> Size {
   (text, words_start) = (lexer.text, decoration_end(lexer, line_start))
@@ -459,7 +467,7 @@ const roman_parts: List<Text> = [
 ]
 
 // A numeral that looks like an abbreviation, as "L." and "LIV." do, is read with its period.
-fn is_roman(word: [u8]) -> Bool {
+pub fn is_roman(word: [u8]) -> Bool {
   var rest = word
   for part in roman_parts {
     while rest.strip_prefix(part) is some(shorter) { rest = shorter }

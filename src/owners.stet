@@ -28,16 +28,18 @@ pub fn rulebook_names(words: Wording) -> List<Phrase> {
 }
 
 pub fn Reader.is_name(self, lexer: Lexer, token: Token) -> Bool {
-  if token.role is not :own | :document { return false }
-  head = lexer.head_at(token.start)
-  @names.any(name => {
-    name.may_match(head) and lexer.phrase_end(token.start, name.spelling) == token.end
-  })
+  token.role is :own | :document and lexer.is_among(token, @names)
 }
+
+const present_words: List<Text> = ["présent", "présente", "présents", "présentes"]
 
 fn starts_with_present(phrase: Phrase) -> Bool {
   first_word = phrase.spelling.cut(' ').0
-  ["présent", "présente", "présents", "présentes"].any(word => word.bytes == first_word)
+  present_words.any(word => word.bytes == first_word)
+}
+
+pub fn is_present(lexer: Lexer, token: Token) -> Bool {
+  present_words.any(word => lexer.phrase_end(token.start, word) == token.end)
 }
 
 // What the words on one side of a reference say.

@@ -1,12 +1,15 @@
 // Finds the references in a stretch of text.
 import ./context { Judgment, Mentions, Tail, Verdict }
+import ./later_lists
 import ./leads { Leads }
 import ./lexer { Lexer, Token }
 import ./lists { Item, seen }
 import ./markup
+import ./outline
 import ./owners { Reader }
 import ./paragraphs { Paragraph }
 import ./reading
+import ./sentences { is_art_itself }
 import ./usual
 
 pub data Reference {
@@ -41,13 +44,17 @@ pub inline fn Found.items_of(self, reference: Reference) -> [Item] {
 // Adds the references from `from` to the end of the lexer's text. `candidates` may begin sooner and
 // go on further, and the result is how many of them were passed.
 pub simd fn Found.add(edit self, lexer: Lexer, from: Size, candidates: [Size]) -> Size {
+  first = @references.size
   var mentions = Mentions(from)
-  @add_judged(lexer, from, candidates, (_, tail) => Judgment {
+  passed = @add_judged(lexer, from, candidates, (_, tail) => Judgment {
     verdict: tail.verdict,
     next_keyword: tail.next_keyword,
     names_from: from,
     is_owner_unknown: tail.recalled is some(noun) and not mentions.recalls_other(lexer, noun),
   })
+
+  @doubt_shared_keywords(lexer, from, candidates[..passed], first)
+  passed
 }
 
 // Does the same in a text that cites the rulebook. Only a reference to the rulebook is `:own`.
@@ -68,6 +75,7 @@ pub simd fn Found.add_in_text(
   })
 
   if reader.kind is :annex { leave_untied(edit @references[first..], ties) }
+  @doubt_shared_keywords(lexer, from, candidates[..passed], first)
   passed
 }
 
@@ -92,6 +100,91 @@ inline fn Found.add_judged(
 
   share_doubts(edit @references[first..])
   passed
+}
+
+// Casts doubt on each keyword that would be left, but goes on to a list of ours. The references
+// from `first` on are those of the candidates. They've been judged, so this changes no neighbor's
+// verdict.
+inline fn Found.doubt_shared_keywords(
+  edit self,
+  lexer: Lexer,
+  from: Size,
+  candidates: [Size],
+  first: Size,
+) {
+  doubt_skipped(lexer, edit @references[first..])
+  if @references.size - first < candidates.size { @add_lettered(lexer, from, candidates, first) }
+}
+
+// The search stops at the next reference, so that it reads nothing that a revision could change.
+inline fn doubt_skipped(lexer: Lexer, edit found: [Reference]) {
+  // A skipped reference can only come to be in doubt, so it keeps its numbers. No other is touched.
+  claim every at, was in old found {
+    found[at] == was or (was.verdict is :other and found[at].verdict is :doubtful(_))
+  }
+
+  for i in 0..found.size {
+    if found[i].verdict is not :other { continue }
+    rest = lexer.up_to(found.get(i + 1)?.start else lexer.text.size)
+    if later_lists.find_ours(rest, found[i].end) is not none {
+      found[i].verdict = shared_keyword_verdict(found[i].is_marked)
+    }
+  }
+}
+
+fn shared_keyword_verdict(is_marked: Bool) -> Verdict {
+  :doubtful(if is_marked { :marked } else { :unclear_list })
+}
+
+// Tries the candidates that lie between the references.
+fn Found.add_lettered(edit self, lexer: Lexer, from: Size, candidates: [Size], first: Size) {
+  count = @references.size
+  var next = first, done = from
+  for start in candidates {
+    next_start = if next < count { @references[next].start } else { lexer.text.size }
+    if start == next_start {
+      done = @references[next].end
+      next += 1
+    } else if start >= done and lettered_at(lexer.up_to(next_start), start) is some(reference) {
+      done = reference.end
+      @references.push(reference)
+    }
+  }
+
+  if @references.size > count { @references[first..].sort_by(one => one.start) }
+}
+
+// "articles L. 169" is never ours, so it only counts as a reference if a list of ours follows.
+fn lettered_at(lexer: Lexer, start: Size) -> Reference? {
+  claim if result is some(reference) { reference.verdict is :doubtful(_) }
+
+  if not may_start_keyword(lexer, start) { return none }
+  keyword = lexer.token_at(start)
+  if not keyword.role.is_keyword() or is_art_itself(lexer, keyword) { return none }
+  follower = lexer.after(keyword)
+  is_marked = follower.role is :marker
+  label_end =
+    try later_lists.label_end(lexer, if is_marked { lexer.after(follower) } else { follower })
+  ours = try later_lists.find_ours(lexer, label_end)
+
+  // With a marker, the title "Article XIII" would become a part of the article above it.
+  if outline.starts_title(lexer, start) { return none }
+  Reference {
+    start,
+    keyword_end: keyword.end,
+    end: later_lists.list_end(lexer.up_to(ours), label_end),
+    items_from: 0,
+    items_to: 0,
+    verdict: shared_keyword_verdict(is_marked),
+    is_marked,
+    is_before_aside: false,
+    next_keyword: none,
+  }
+}
+
+inline fn may_start_keyword(lexer: Lexer, start: Size) -> Bool {
+  lexer.wording.keyword_openings.may_match(lexer.head_at(start))
+    and not lexer.is_letter_before(start)
 }
 
 // A line that starts with another document's article may be a heading instead. The marker tells
@@ -119,8 +212,7 @@ inline fn reference_at(
   edit all_items: List<Item>,
   judge: fn(Size, Tail) -> Judgment,
 ) -> Reference? {
-  if not lexer.wording.keyword_openings.may_match(lexer.head_at(start)) { return none }
-  if lexer.is_letter_before(start) { return none }
+  if not may_start_keyword(lexer, start) { return none }
   items_from = all_items.size
   listed = try read_listed(lexer, start, edit all_items)
   Listed { keyword, first_start, end, next, is_marked } = listed
@@ -223,7 +315,7 @@ inline fn usual_list_at(lexer: Lexer, start: Size, edit items: List<Item>) -> Li
   }
 
   keyword = try usual.keyword_at(lexer, start)
-  if ends_sentence(lexer, keyword) { return none }
+  if is_art_itself(lexer, keyword) { return none }
   next = try usual.read_list(lexer, keyword, edit items)
   Listed { keyword, first_start: keyword.next, end: items[items.size - 1].end, next }
 }
@@ -237,7 +329,7 @@ fn list_at(lexer: Lexer, start: Size, items_from: Size, edit items: List<Item>) 
 
   items.truncate(items_from)
   keyword = lexer.token_at(start)
-  if not keyword.role.is_keyword() or ends_sentence(lexer, keyword) { return none }
+  if not keyword.role.is_keyword() or is_art_itself(lexer, keyword) { return none }
   var token = lexer.after(keyword)
   is_marked = token.role is :marker
   if is_marked { token = lexer.after(token) }
@@ -256,12 +348,6 @@ fn list_at(lexer: Lexer, start: Size, items_from: Size, edit items: List<Item>) 
     next: lexer.after(number),
     is_marked,
   }
-}
-
-// As in "les œuvres d'art."
-inline fn ends_sentence(lexer: Lexer, keyword: Token) -> Bool {
-  before = lexer.text[..keyword.start]
-  keyword.role is :abbreviation and (before.ends_with("d'") or before.ends_with("d’"))
 }
 
 // References in one phrase depend on each other. In "de l'article 12 à l'article 15" neither stands

@@ -178,6 +178,12 @@ pub fn ends_sentence(lexer: Lexer, token: Token) -> Bool {
   }
 }
 
+// As in "les œuvres d'art."
+pub inline fn is_art_itself(lexer: Lexer, keyword: Token) -> Bool {
+  before = lexer.text[..keyword.start]
+  keyword.role is :abbreviation and (before.ends_with("d'") or before.ends_with("d’"))
+}
+
 // Whether the period that ends at `end` is the last of its line or comes before a capital, unlike
 // those of "v. art. 12", "p. 5", "rur., Livre II" and "J.O".
 fn is_full_stop(lexer: Lexer, end: Size) -> Bool {

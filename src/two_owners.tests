@@ -49,14 +49,16 @@ fn with_any_spaces(text: Str) -> Text {
 
 fn any_list() -> Text { any_of(["13", "15", "13 à 15", "13 et 14", "13, 14 ou 15"]) }
 
+// A line break after an unlisted period would end the sentence.
 fn any_lettered_list() -> Text {
-  letters = any_of(["L. ", "L.", "L", "L ", "R*. ", "R.* ", "*R. ", "L.O. ", "A. "])
+  letters = any_of(["L. ", "L.", "L", "L ", "R*.\u{a0}", "R.* ", "*R. ", "L.O.\u{a0}", "A.\u{a0}"])
   rest = any_of(["", "", " et {letters}170", " à {letters}174 B", " et 170"])
   letters + any_of(["169", "196-1", "80 A", "16 bis"]) + rest
 }
 
+// A bracket that starts a line is in doubt anyway, as the next item of an enumeration.
 fn any_aside() -> Text {
-  any_of(["", "", "", ", alinéa 2,", ", sous a) et b),", " (2°)", " modifié", " et suivants"])
+  any_of(["", "", "", ", alinéa 2,", ", sous a) et b),", "\u{a0}(2°)", " modifié", " et suivants"])
 }
 
 fn ours() -> Text {
@@ -64,7 +66,7 @@ fn ours() -> Text {
   "{any_list()}{any_aside()} {name}"
 }
 
-fn theirs(place: Place) -> Text {
+fn theirs(place: Place, list: Str) -> Text {
   name = any_of([
     "du code civil",
     "du LPF",
@@ -76,16 +78,21 @@ fn theirs(place: Place) -> Text {
     if place is :annex { "du Pacte" } else { "du CGI" },
   ])
 
-  "{if Sim.below(3) == 0 { any_lettered_list() } else { any_list() }}{any_aside()} {name}"
+  "{list}{any_aside()} {name}"
 }
 
-// What follows a keyword, and whether any of it is the rulebook's. Some of it isn't.
-fn any_citation(place: Place) -> (Text, Bool) {
-  var lists = List.filled_by(2 + Sim.below(2), _ => theirs(place))
+fn any_foreign_list() -> Text {
+  if Sim.below(3) == 0 { any_lettered_list() } else { any_list() }
+}
+
+// Up to 200 bytes that start with another document's list, and whether any of them are ours.
+fn any_citation(place: Place, first: Str) -> (Text, Bool) {
+  var later = List.filled_by(1 + Sim.below(2), _ => theirs(place, any_foreign_list()))
   has_ours = Sim.below(3) > 0
-  if has_ours { lists[1 + Sim.below(lists.size - 1)] = ours() }
+  if has_ours { later[Sim.below(later.size)] = ours() }
   joint = any_of([", ", " et ", " ou ", ", et ", " et/ou ", " et, à défaut, "])
-  (with_any_spaces(lists.join(joint)), has_ours)
+  text = with_any_spaces(theirs(place, first) + joint + later.join(joint))
+  if text.size <= 200 { (text, has_ours) } else { any_citation(place, first) }
 }
 
 test "a keyword is flagged just if it goes on to our article, and no number changes" (
@@ -94,7 +101,8 @@ test "a keyword is flagged just if it goes on to our article, and no number chan
   var prose = "", expected = "", flags = 0
   for _ in 0..=Sim.below(3) {
     keyword = any_of(["Voir les articles", "Vu l'article", "Les art."])
-    (citation, has_ours) = any_citation(place)
+    first = if keyword.ends_with("article") { any_of(["15", "L. 15"]) } else { any_foreign_list() }
+    (citation, has_ours) = any_citation(place, first)
     rest = citation + any_of([". ", "valent.\n", "\n\n", "? Les titres 1 et 2 du CDT valent. "])
     prose.add("{keyword} {rest}")
     expected.add("{keyword} {if has_ours { "[à vérifier] " } else { "" }}{rest}")

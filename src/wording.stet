@@ -69,6 +69,7 @@ pub type Wording {
   pub readonly short_keywords: List<ShortKeyword> = [],  // longest first
   pub readonly openings: List<Opening> = [],             // of the keywords
   pub readonly divisions: List<Phrase> = [],
+  pub readonly own_documents: List<Phrase> = [],  // the rulebook's names, if they're recast as such
   pub readonly line_openings: Prefixes = Prefixes(subdivisions),  // and the keywords and divisions
   pub readonly keyword_openings: Prefixes = Prefixes(),
   pub readonly name_openings: Prefixes = Prefixes(),   // of other documents' names
@@ -226,6 +227,7 @@ pub fn Wording.recast(edit self, known: [Phrase], role: Role) {
 
   for phrase in @own_phrases() { @name_openings.add(phrase.spelling) }
   for phrase in known { @put(Phrase(phrase.spelling.utf8_lossy(), role)) }
+  if role is :document { @own_documents.extend(known) }
   @short_keywords = @find_short_keywords()
 }
 
