@@ -2,6 +2,7 @@
 // They're cut between lines that no list runs across, and each is read with a margin around it.
 import ./cells { Cell }
 import ./context
+import ./later_lists
 import ./lexer { Lexer }
 import ./outline { Place }
 import ./owners { Reader }
@@ -114,9 +115,9 @@ fn ends_lists(lexer: Lexer, at: Size) -> Bool {
 // Far more than the grammar looks past the end of a list, or back from its keyword.
 const margin_bytes = 4096
 
-fn Companion.write_piece(self, book: Book, piece: Piece) -> Part {
+fn Companion.write_piece(self, book: Book, piece: Piece, end_margin: Size = margin_bytes) -> Part {
   read_from = max(piece.start.at - margin_bytes, 0)
-  read_to = min(piece.end.at + margin_bytes, @source.size())
+  read_to = min(piece.end.at + end_margin, @source.size())
   bytes = @source.read(read_from, read_to)
 
   // A margin may start or end inside a character.
@@ -128,9 +129,25 @@ fn Companion.write_piece(self, book: Book, piece: Piece) -> Part {
   }
 
   offset = read_from + skipped
+  lexer = Lexer(text, @reader.wording, @method)
+  if read_to < @source.size() and not holds_later_lists(lexer, piece.end.at - offset) {
+    return @write_piece(book, piece, 2 * end_margin)
+  }
+
   var paragraph = piece.paragraph.resumed_at(piece.start.at - offset)
-  found = find(@reader, Lexer(text, @reader.wording, @method), offset, edit paragraph)
+  found = find(@reader, lexer, offset, edit paragraph)
   revision.write_between(book, text, offset, found, piece.start, piece.end)
+}
+
+// A keyword may go on to a list of any length that starts just past its piece's `end`.
+// Returns whether such a list surely ends well inside the margin.
+fn holds_later_lists(lexer: Lexer, end: Size) -> Bool {
+  for at in end + later_lists.reach_bytes..lexer.text.size - margin_bytes / 2 {
+    is_wrap = lexer.text[at] is '\r' | '\n' and lexer.text[at - 1] != '\n'
+    if not is_wrap and ends_lists(lexer, at) { return true }
+  }
+
+  false
 }
 
 // Finds the references in a lexer's text, which stands at `offset` in the whole.

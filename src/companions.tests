@@ -117,6 +117,13 @@ test "a list that's longer than a margin isn't cut from its document" {
   expect (revision.text, revision.other_references) == (text, 1)
 }
 
+test "nor is one of ours cut from the keyword that it shares" {
+  list = "12,\n13 et\n14 à\n15, ".repeat(each(200, 500))
+  rest = "3 du\ncode civil et {list}8 du CDT.\n{"Sans objet.\n".repeat(each(0, 1000))}"
+  expect revised(each(Kind.all), "Les articles {rest}", "remove 14", 10).text
+    == "Les articles [à vérifier] {rest}"
+}
+
 test "a text with no blank line is still cut into pieces" {
   line =
     each("Voir l'article 12.", "CDT, art. 12", "Article 12 : Taux", "- l'article 12 ;", "| 12 |")
