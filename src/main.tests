@@ -705,6 +705,38 @@ test "so is an annex's" with scenarios {
   })
 }
 
+test "an annex's link to the rulebook's name in marks is flagged, and stays so" with scenarios {
+  annex = """
+    Article 1
+    Voir l'article 13 du *code des taxes*.
+    Voir l'article 14 du **CDT**.
+    Voir les articles 13 à 15 du « code des taxes ».
+    Voir l'article 13 du *code civil*.
+
+    """
+  with_gap_closed("Les chapeaux.", annex, () => {
+    (exit_code, rows) = rows_of(run_command("{revise_book} --annex text.txt --into rev"))
+    expect exit_code == 1
+    expect rows == """
+      {gap_rows}
+      text.txt|2|2|flagged|article 13|article [à vérifier] 13|{unclear_owner}
+      text.txt|3|3|flagged|article 14|article [à vérifier] 14|{unclear_owner}
+      text.txt|4|4|flagged|articles 13 à 15|articles [à vérifier] 13 à 15|{unclear_owner}
+
+      """
+
+    options = "--wording words.txt --annex rev/text.txt --into rev2 --plain"
+    again = rows_of(run_command("out.txt none out2.txt {options}"))
+    expect again.0 == 1
+    expect again.1 == """
+      rev/text.txt|2|2|flagged|article [à vérifier] 13|article [à vérifier] 13|{marked_earlier}
+      rev/text.txt|3|3|flagged|article [à vérifier] 14|article [à vérifier] 14|{marked_earlier}
+      rev/text.txt|4|4|flagged|articles [à vérifier] 13 à 15|articles [à vérifier] 13 à 15|{marked_earlier}
+
+      """
+  })
+}
+
 const citing = "Voir l'article 15 du code des taxes.\n"
 
 test "a run with texts that's refused saves nothing, and makes no folder" with scenarios {
