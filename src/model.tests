@@ -188,6 +188,7 @@ table Form   | before: Str                         | after: Str                 
   recalled   | "Le CDT vaut. Voir l'art."          | " du même code."                  | :revised       | :revised
   unnamed    | "Voir l'art."                       | "."                               | :kept          | :revised
   loose      | "Voir l'art."                       | " (taux) du CDT."                 | :marked        | :revised
+  in_marks   | "Voir l'art."                       | " du « *code des taxes* »."       | :marked        | :marked
   in_clause  | "Le CDT le fixe (art."              | ")."                              | :marked        | :revised
   itself     | "Selon le CDT, l'art."              | " de la présente annexe."         | :kept          | :kept
   self_first | "La présente annexe (art."          | ")."                              | :kept          | :kept

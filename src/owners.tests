@@ -1,3 +1,4 @@
+import sim
 import ./all_references
 import ./references { Found }
 import ./samples
@@ -232,12 +233,41 @@ test "in an annex, the rulebook's name casts doubt wherever another document's d
   expect verdicts(annex, text) == unclear
 }
 
+test "marks after a link never hide the rulebook from an annex, or put another name in doubt" (
+  is_ours: Bool,
+) {
+  names: List<Text> = if is_ours {
+    ["code des taxes", "Code\u{a0}des\ntaxes", "CDT", "présent code"]
+  } else {
+    ["code civil", "CGI", "Pacte", "présent tarif", "tarif annexé au code des taxes"]
+  }
+
+  reference = sim.one_of(["l'article 12", "les articles 12 à 15", "(art. 12", "l'article **12**"])
+  between = sim.one_of([
+    "",
+    "",
+    ",",
+    ", alinéa 2,",
+    ", sous a),",
+    " susmentionné",
+    " (Taux réduit)",
+    " du titre II",
+    ", dans sa rédaction initiale,",
+  ])
+
+  link = sim.one_of(["du ", "DU\n", "de l'", "dudit ", "du même\u{a0}"])
+  text = "{reference}{between} {link}{samples.name_in_marks(sim.one_of(names))}."
+  trace(text)
+  expect verdicts(annex, text) == if is_ours { unclear } else { "other" }
+}
+
 test "an annex's references in one phrase share a tie to the rulebook" {
   range = "doubtful(spelled_range)"
   (text, expected) = each(
     ("l'article 1, l'article 2 et l'article 3 du CDT", "{unclear}, {unclear}, own"),
     ("l'article 1 et les articles 2 et suivants du CDT", "{unclear}, doubtful(vague)"),
     ("l'article 1 et l'article 2 du présent code", "{unclear}, {unclear}"),
+    ("l'article 1 et l'article 2 du *CDT*", "{unclear}, {unclear}"),
     ("de l'article 1 à l'article 2 du CDT", "{range}, {range}"),
     ("CDT, art. 1 à l'article 2", "{range}, {range}"),
     ("CDT, art. 1 et art. 2", "own, {unclear}"),

@@ -90,6 +90,37 @@ pub fn any_gap() -> Text {
   sim.one_of(["", "", "\u{a0}", "\u{202f}", "\u{2007}", "  ", "\t", "\n", "\r\n", "\n\n"])
 }
 
+// A name inside one to three pairs of quotes or of Markdown's marks.
+pub fn name_in_marks(name: Str) -> Text {
+  var text: Text = name
+  for _ in 0..=Sim.below(3) { text = sim.one_of(name_marks).replace("X", text) }
+  text
+}
+
+const name_marks: List<Text> = [
+  "*X*",
+  "**X**",
+  "_X_",
+  "`X`",
+  "~~X~~",
+  "[X](a.md)",
+  "[X][a]",
+  "[X]",
+  "\"X\"",
+  "'X'",
+  "“X”",
+  "‘X’",
+  "‹X›",
+  "„X“",
+  "«X»",
+  "« X »",
+  "«\u{a0}X\u{a0}»",
+  "«\u{202f}X\u{202f}»",
+  "«&nbsp;X&nbsp;»",
+  "«\nX »",
+  "«\r\n> X »",
+]
+
 // Words that the grammar knows, and near misses, in no order.
 pub fn any_prose(count: Int) -> Text {
   var text = ""

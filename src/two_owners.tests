@@ -62,8 +62,9 @@ fn any_aside() -> Text {
 }
 
 fn ours() -> Text {
-  name = any_of(["du présent code", "du code des taxes", "du CDT", "dudit Code des taxes"])
-  "{any_list()}{any_aside()} {name}"
+  name = any_of(["présent code", "code des taxes", "CDT", "Code des taxes"])
+  written = if Sim.below(4) == 0 { samples.name_in_marks(name) } else { name }
+  "{any_list()}{any_aside()} {any_of(["du", "du", "dudit"])} {written}"
 }
 
 fn theirs(place: Place, list: Str) -> Text {
