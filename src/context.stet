@@ -4,6 +4,7 @@ part proofs/context
 
 import ./interruptions { Sequel }
 import ./lexer { Lexer, Token }
+import ./links
 import ./lists { Item }
 import ./markup
 import ./points { Point }
@@ -203,7 +204,7 @@ simd fn walk_tail(
         return Tail { verdict: walk.verdict(), next_keyword: token.start }
       }
       :link | :back_link => {
-        target = lexer.after(token)
+        target = links.target(lexer, token)
         if walk.verdict_at_link(target.role) is some(verdict) {
           is_recalled = token.role is :back_link and verdict is :other
           is_firm = walk.is_firm() and not walk.is_unsure

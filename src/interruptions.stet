@@ -1,6 +1,7 @@
 // Finds where a reference goes on after something that no wording lists, as in "l'article 12 (Taux
 // réduit) du code civil" and "articles 1 à 5 et, le cas échéant, 13".
 import ./lexer { Lexer, Token }
+import ./links
 import ./lists
 import ./markup
 import ./reading { Seen, byte_at }
@@ -153,7 +154,7 @@ pub fn clause_at(lexer: Lexer, start: Size) -> Words? {
 
 fn sequel_at(lexer: Lexer, token: Token) -> Sequel? {
   match token.role {
-    :link | :back_link => if lexer.after(token).role is :document | :present {
+    :link | :back_link => if links.target(lexer, token).role is :document | :present {
       :owner
     } else {
       none

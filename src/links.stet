@@ -3,7 +3,32 @@ import ./lexer { Lexer, Token }
 import ./owners { is_present, is_present_code }
 
 pub fn leads_to_rulebook(lexer: Lexer, link: Token) -> Bool {
-  link.role is :link | :back_link and names_rulebook(lexer, lexer.after(link))
+  if link.role is not :link | :back_link { return false }
+  next = lexer.after(link)
+  names_rulebook(lexer, next) or name_in_marks(lexer, next) is not none
+}
+
+// Returns the token that a link leads to. An annex leaves a document that it doesn't know, so there
+// marks mustn't hide the rulebook.
+pub inline fn target(lexer: Lexer, link: Token) -> Token {
+  next = lexer.after(link)
+  if next.role is not :stop | :open_square or lexer.wording.own_documents.is_empty() { return next }
+  name_in_marks(lexer, next) else next
+}
+
+const opening_marks: List<Text> = [
+  "*", "_", "`", "~", "[", ">", "\"", "'", "«", "‹", "“", "‘", "„", "&nbsp;",
+]
+
+// Returns the rulebook's name, if this token starts quotes or Markdown's marks before it.
+pub fn name_in_marks(lexer: Lexer, first: Token) -> Token? {
+  var token = first
+  while opening_marks.first_where(one => lexer.text[token.start..].starts_with(one)) is some(mark) {
+    token = lexer.token_after(token.start + mark.size)
+    if names_rulebook(lexer, token) { return token }
+  }
+
+  none
 }
 
 // Whether "présent code" or one of the rulebook's names starts with this token.

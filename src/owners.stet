@@ -3,6 +3,7 @@ import ./context { Judgment, Naming, Tail }
 import ./interruptions { reach_bytes }
 import ./leads { Lead, Leads, is_annex }
 import ./lexer { Lexer, Token }
+import ./links
 import ./paragraphs { Paragraph, has_code_name, is_a_code, is_code }
 import ./phrases { Phrase }
 import ./wording { Wording }
@@ -130,6 +131,7 @@ fn Reader.owner_after(
 ) -> Owner {
   first = lexer.token_at(naming.start)
   name = if first.role is :link | :back_link { lexer.after(first) } else { first }
+  if links.name_in_marks(lexer, name) is not none { return :maybe_rulebook }
   noun = lexer.text[name.start..name.end]
   is_name = @is_name(lexer, name)
   if first.role is :back_link and (is_code(noun) or not (is_name or name.role is :present)) {
@@ -168,6 +170,7 @@ fn Reader.leads_to_name(self, lexer: Lexer, first: Token) -> Bool {
   var previous = first
   while previous.start - first.start < reach_bytes {
     if previous.role is :stop | :also | :otherwise or previous.role.is_keyword() { return false }
+    if links.leads_to_rulebook(lexer, previous) { return true }
     token = lexer.after(previous)
     if token.role.is_name() {
       is_rulebook = @is_name(lexer, token) or is_present_code(lexer, token)

@@ -97,29 +97,11 @@ pub fn name_in_marks(name: Str) -> Text {
   text
 }
 
-const name_marks: List<Text> = [
-  "*X*",
-  "**X**",
-  "_X_",
-  "`X`",
-  "~~X~~",
-  "[X](a.md)",
-  "[X][a]",
-  "[X]",
-  "\"X\"",
-  "'X'",
-  "“X”",
-  "‘X’",
-  "‹X›",
-  "„X“",
-  "«X»",
-  "« X »",
-  "«\u{a0}X\u{a0}»",
-  "«\u{202f}X\u{202f}»",
-  "«&nbsp;X&nbsp;»",
-  "«\nX »",
-  "«\r\n> X »",
-]
+const name_marks = choices("""
+  *X*|**X**|_X_|`X`|~~X~~|[X](a.md)|[X][a]|[X]|"X"|'X'|“X”|‘X’|‹X›|„X“|«X»|« X »|«\u{a0}X\u{a0}»
+  «\u{202f}X\u{202f}»|«&nbsp;X&nbsp;»
+  """)
+  + ["«\nX »", "«\r\n> X »"]
 
 // Words that the grammar knows, and near misses, in no order.
 pub fn any_prose(count: Int) -> Text {
