@@ -15,13 +15,15 @@ pub const reach_bytes = 200
 
 // Returns where such a list starts. `from` is the end of any item of the first list.
 pub simd fn find_ours(lexer: Lexer, from: Size) -> Size? {
-  if may_have_later_list(lexer, from) { search_tokens(lexer, from) } else { none }
+  first_end = list_end(lexer, from)
+  to = min(first_end + reach_bytes + 1, lexer.text.size)
+  if may_have_list(lexer, from, to) { search_tokens(lexer, from, first_end, to) } else { none }
 }
 
-// False only if no number follows a joint in the rest of the text. A plain scan has no window, and
-// so reads every token.
-inline fn may_have_later_list(lexer: Lexer, from: Size) -> Bool {
-  for at in from..lexer.text.size by 64 {
+// False only if no number in `from..to` follows a joint. A plain scan has no window, and so reads
+// every token.
+inline fn may_have_list(lexer: Lexer, from: Size, to: Size) -> Bool {
+  for at in from..to by 64 {
     block = lexer.window_at(at - 1, 68) else return true
     var starts = masks.bitmask_x64(k => (block[k] -% '0' > 9) & (block[k + 1] -% '0' <= 9))
       | masks.bitmask_x64(k => {
@@ -30,7 +32,7 @@ inline fn may_have_later_list(lexer: Lexer, from: Size) -> Bool {
 
     while starts != 0 {
       start = at + masks.first_set_bit(starts)
-      if start >= lexer.text.size { return false }
+      if start >= to { return false }
       if may_end_in_joint(lexer.text[..gap_start(lexer.text, start)]) { return true }
       starts = masks.clear_first_set_bit(starts)
     }
@@ -46,11 +48,10 @@ inline fn may_end_in_joint(text: [u8]) -> Bool {
     | [.., 'o' | 'O', 'u' | 'U']
 }
 
-simd fn search_tokens(lexer: Lexer, from: Size) -> Size? {
-  first_end = list_end(lexer, from)
+simd fn search_tokens(lexer: Lexer, from: Size, first_end: Size, to: Size) -> Size? {
   var token = lexer.token_after(from), follows_joint = false
-  while token.start <= first_end + reach_bytes and not ends_search(lexer, token) {
-    if follows_joint and starts_list(lexer, token) {
+  while token.start < to and not ends_search(lexer, token) {
+    if follows_joint and starts_list(lexer, token, to) {
       if is_ours(lexer, token) { return token.start }
 
       // The rest of the first list leads to the same place.
@@ -78,8 +79,9 @@ inline fn is_joint(lexer: Lexer, token: Token) -> Bool {
     or (token.role is :otherwise and lexer.text[..token.end].ends_with_no_case_ascii("ou"))
 }
 
-fn starts_list(lexer: Lexer, token: Token) -> Bool {
-  is_article_number(lexer, markup.inner_token(lexer, token))
+fn starts_list(lexer: Lexer, token: Token, to: Size) -> Bool {
+  number = markup.inner_token(lexer, token)
+  number.start < to and is_article_number(lexer, number)
 }
 
 // A quantity or a date isn't one.

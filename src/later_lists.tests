@@ -102,5 +102,5 @@ test "the masks rule out no list that the tokens give" (count: u8) {
   trace(text)
   (padded, wording) = (text + " ".repeat(80), samples.any_wording_for(text))
   expect find_ours(Lexer(padded, wording, :masks).up_to(text.size), 1)
-    == search_tokens(Lexer(text, wording, :plain), 1)
+    == find_ours(Lexer(text, wording, :plain), 1)
 }

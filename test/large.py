@@ -134,3 +134,12 @@ for scan, options in [("masks", []), ("plain", ["--plain"])]:
 assert filecmp.cmp("masks.tsv", "plain.tsv", shallow=False)
 with open("masks.tsv", encoding="utf-8") as file:
     assert file.read().count("\tflagged\t") == 3 * flags
+
+# With only lettered articles, no reference of ours cuts short the search for a later list.
+lettered = "Article 1\n" + "Voir l'article L. 169 du LPF.\n" * 400_000 + "Voir l'art.{} L. 1 et 2 du présent code.\n"
+with open("lettered.txt", "w", encoding="utf-8") as file:
+    file.write(lettered.format(""))
+command = [os.environ["PROGRAM"], "lettered.txt", os.devnull, "out.txt"]
+assert subprocess.run(command, stdout=subprocess.DEVNULL, timeout=30).returncode == 1
+with open("out.txt", encoding="utf-8") as file:
+    assert file.read() == lettered.format(" [à vérifier]")
