@@ -1,7 +1,9 @@
 # Notes
 
 ## Open questions about the spec
-None.
+- **Should `articles 3 du code civil et 13 de la présente loi` or `… ainsi que 13 du présent code` be flagged?**
+  The 13 is most likely ours. But the rule names only `du présent code`, and only a comma, `et` and `ou`, so
+  both are left. Listing `own: présente loi` has the first one flagged in the rulebook.
 
 ## Rules that must always hold
 1. A rewritten reference names exactly the articles that it named before: none is lost, and none
@@ -21,6 +23,9 @@ None.
     named before.
 11. Such a text's references to itself or to another document keep their numbers, whatever the moves.
 12. A refused run saves nothing.
+13. The rulebook's article never keeps its old number without a flag, in this revision or a later one, if it's
+    listed after another document's as README.md describes, or if an annex links it to the rulebook's name in marks.
+14. Neither of those flags changes a number, or falls on a sentence that names only other documents.
 
 ## Other rules that a user would notice
 - The spec's "reference wording" is both a rulebook, and an optional file of words that adds to the
@@ -64,7 +69,11 @@ None.
   raised, in emphasis or in a tag, so `8 (a)` and `12 (V)` are revised, as are `12¹` and `12<sup>1</sup>`.
 - A number in marks is skipped straight before another document: `l'article **12** du code civil`. Later in
   a list, as in `articles 3, 8 et « 12 »`, it has the list flagged as one that wasn't read in full.
-- `article L. 12` is never taken for one of the rulebook's own, as a reference or as a heading.
+- `article L. 12` is never taken for one of the rulebook's own, as a reference or as a heading. It's only
+  counted if a later list of ours has it flagged. So are `R*. 196-1` and `XIII`, but a title is never flagged so.
+- That row shows a lettered list whole, as in `articles L. 169 et L. 170`, up to the first number that's ours.
+- A later list of ours may start with `13-1` or `**13**`, but not with a quantity. A comma or brackets may come
+  before its link, and `du présent CDT` counts in the rulebook. The `art` of `objets d'art` is no keyword there.
 - A reference is resolved in the old rulebook, so one to an article that's only now inserted is flagged.
 - Markers are added even if there are no moves, so an empty list of moves checks a rulebook.
 - A heading starts its line with a capital.
@@ -109,6 +118,8 @@ None.
 - `de la même loi` is skipped in a commentary only if a law was named since the last blank line.
 - An annex's reference is also flagged if the words around it may lead to the rulebook: `le code des taxes,
   notamment son article 12`, or `l'article 12 du titre II du code des taxes`.
+- Marks after a link put an annex's reference in doubt even if the link is loose, or the name also comes first:
+  `CDT, art. 12 susmentionné du *CDT*`. `du *présent code*` counts too, and so does the `>` of a quoted line.
 - An annex's reference that has the marker stays flagged, unless it clearly names the annex or another document.
 - A line that could head an article of the rulebook, such as `Article 12 abrogé`, is a heading in an annex.
   References after a heading's number are revised. An annex needn't have any heading.
@@ -120,5 +131,5 @@ None.
 - A run is refused if OUT's path goes through the missing folder and back, as `new/../out.txt` does.
 - The rulebook is saved first, and then the texts in the table's order. The first failure ends the run. So does
   a text that can no longer be read by then, with exit code 3.
-- A text of over 512 KB is read in pieces, which see 4 KB around them. A stretch is held in memory if none of
-  its lines starts or ends with an unlisted word or a document's name, or ends a sentence.
+- A text of over 512 KB is read in pieces, which see 4 KB around them, or more if a list goes on. A stretch is
+  held in memory if none of its lines starts or ends with an unlisted word or a document's name, or ends a sentence.

@@ -84,6 +84,24 @@ Documents from `--wording` count too. If the article is ours, write `l'article 1
   a comma or a colon comes before it, and where an article starts or ends. A semicolon or one line
   break doesn't end it, nor does a listed abbreviation such as `chap.`. Add others as `ordinary: préc.`.
 
+### One keyword for two documents
+`les articles 15 du code civil et 13 du présent code` becomes `les articles [à vérifier] 15 du code civil et 13
+du présent code`, whatever the moves. It keeps all its numbers, and stays flagged until you give each document
+its own keyword: `l'article 15 du code civil et l'article 13 du présent code`.
+
+A reference that would be skipped or left, even one such as `articles L. 169`, is flagged if a later number:
+- comes straight after a comma, `et` or `ou`;
+- is in the same sentence, before any other keyword, and starts within 200 bytes of the end of the first list;
+- and leads, across the rest of its own list and asides such as `, alinéa 2,`, to `du présent code` or to a link
+  to one of the rulebook's `own:` names. Quotes or Markdown's marks may come before the name.
+
+That holds in annexes and commentaries too. The rule has limits:
+- After `les articles 3 du code civil`, none of these gets a flag, and each keeps its old number: `et 15
+  ci-dessus`, `et 15 de la présente loi`, `et 15 susmentionné du présent code`, `ainsi que 15 du présent code`.
+- Nor does the 13 of `les articles 1 et 2 du présent code, 3 du code civil et 13 du présent code`, whose first
+  list is revised, or of `l'article unique de la loi et 13 du présent code`.
+- `l'article 3 du code civil et les chapitres 1 et 2 du présent code` gets a needless one.
+
 ### Limits
 These get no flag, so look for them yourself:
 - **A stray number after a list.** The 14 of `articles 12 et 13, en particulier 14`, `à l'exception du 14` or
@@ -132,8 +150,9 @@ With `own: code des taxes, CDT`, this is whose article a reference names:
 | `l'article 12` | its own | the rulebook's |
 | `l'article 12 de la présente annexe`, or any `présent` but the next | its own | its own |
 | `l'article 12 du présent code`, `CDT, ann. II, art. 12` | in doubt | in doubt |
+| `l'article 12 du *code des taxes*`, `l'article 12 du « CDT »` | in doubt | in doubt |
 | `l'article 12 susmentionné du CDT`, `le CDT fixe le taux (art. 12)` | in doubt | the rulebook's |
-| `CGI, art. 12`, `l'article 12 du Pacte` | left | in doubt |
+| `CGI, art. 12`, `l'article 12 du Pacte`, `l'article 12 du *code civil*` | left | in doubt |
 
 `du même code`, `de ce code` and `dudit code` go by the last document named since a blank line. If that's the
 rulebook, and one of its names starts with `code`, the reference is the rulebook's. If it's another code, it's
@@ -141,7 +160,8 @@ skipped. Otherwise it's in doubt. A text's references to itself are left, with n
 
 The [limits](#limits) above hold here too. These also get no flag:
 - **An annex that names the rulebook in other ways.** `Dans le code des taxes, l'article 12`, `l'article 12 dans
-  le CDT`, a name over 120 bytes back and a name that isn't listed all leave the annex's own article.
+  le CDT`, a name over 120 bytes back and a name that isn't listed all leave the annex's own article. So do
+  `du *nouveau CDT*`, `du <i>CDT</i>` and `du *code* des taxes`.
 - **A citation that looks like an annex's heading.** A line that starts `Art. 12.`, `Art. 12 CDT` or `Article 12
   (2°) du CDT` is left, and so is `Article 12` with `du CDT` on the next line.
 - **A commentary that cites something without naming it.** `l'article 12 ci-dessus`, or `l'article 12` in a
@@ -169,6 +189,8 @@ The proofs are about runs that finish, and don't rule out a panic.
   article. In the first two cases it's marked, and none of its numbers is rewritten. One that's
   judged to be another document's isn't touched. Judging that is only tested, and so is the table.
   An annex's or a commentary's references are written by the same code.
+- The rule on one keyword for two documents can only put a reference in doubt, so it has no number
+  rewritten. Finding the later list is only tested.
 
 **Proved of saving**
 - A run that's refused has saved no file.
@@ -206,10 +228,12 @@ The proofs are about runs that finish, and don't rule out a panic.
 - That another document's article keeps its number behind lettered points or unlisted words, or after
   that document's name, and that a half-read list or range is flagged. Generated sentences with a known
   meaning check this, under each kind of move.
+- That a keyword for several documents is flagged, and stays so, just if a later list is ours, and that an
+  annex flags the rulebook's name in marks and no other. Generated sentences check both, over several revisions.
 - Whose article an annex or a commentary names. Generated texts with a known meaning check, over several
   revisions, that references to the rulebook name the same articles and that the others keep their numbers.
-- That the fast scan finds the same references as `--plain`. Three shortcuts have no proof: the search
-  for a document's name before a keyword, the filter on lines that may be headings,
+- That the fast scan finds the same references as `--plain`. Four shortcuts have no proof: the search
+  for a document's name before a keyword, the filters on later lists and on lines that may be headings,
   and the rule that a usual keyword starts no title. Generated texts compare the two scans, under
   generated wordings too, and check that the filter on keywords, which both use, drops none.
 - That working in pieces, on all cores, gives the same text and table as a plain version that holds
