@@ -1,6 +1,8 @@
 # Notes
 
 ## Open questions about the spec
+- **Should `l'article 12 susmentionné du *code civil*` be flagged?** The rulebook and a commentary revise it as
+  ours, which goes against rule 3. But the ticket asks for no new flag on a sentence that names only other documents.
 - **Should `articles 3 du code civil et 13 de la présente loi` or `… ainsi que 13 du présent code` be flagged?**
   The 13 is most likely ours. But the rule names only `du présent code`, and only a comma, `et` and `ou`, so
   both are left. Listing `own: présente loi` has the first one flagged in the rulebook.

@@ -108,6 +108,7 @@ These get no flag, so look for them yourself:
   `13 & 14` is left as it is. The 3 of `articles 1 à 2, 3 exemplaires` is revised.
 - **A document later in the sentence.** `l'article 12, du titre II du code civil` and `l'article 12 dans le code
   civil` are taken for ours, and so is `art. 12, TFUE` until that name is listed.
+- **A name in marks after unlisted words.** `l'article 12 susmentionné du *code civil*` is taken for ours.
 - **A range in other words.** `entre les articles 12 et 15` and `de l'article 12, alinéa 2, à l'article 15` are
   revised as two articles.
 - **A number in words or in other marks.** `article douze`, `l'article suivant`, `article "12"` and
