@@ -1,11 +1,11 @@
 # Notes
 
 ## Open questions about the spec
-- **Should `l'article 12 susmentionné du *code civil*` be flagged?** The rulebook and a commentary revise it as
-  ours, which goes against rule 3. But the ticket asks for no new flag on a sentence that names only other documents.
-- **Should `articles 3 du code civil et 13 de la présente loi` or `… ainsi que 13 du présent code` be flagged?**
-  The 13 is most likely ours. But the rule names only `du présent code`, and only a comma, `et` and `ou`, so
-  both are left. Listing `own: présente loi` has the first one flagged in the rulebook.
+- **Should `--ranges` write `20, 21 et 22` as `20 à 22` if there's an article 20 bis?** The ticket's words say so,
+  but the range would name 20 bis too, against rule 1. So a run stops there, unless the list names 20 bis anyway:
+  `20, 21, 22 et 20 bis` does become `20 à 22 et 20 bis`.
+- **Should `--ranges` shorten `20, 21 et 22 ci-dessus` or `… précités`?** A range would do no harm. But the wording
+  lists those words as asides, like `alinéa`, so the list is left.
 
 ## Rules that must always hold
 1. A rewritten reference names exactly the articles that it named before: none is lost, and none
@@ -28,6 +28,9 @@
 13. The rulebook's article never keeps its old number without a flag, in this revision or a later one, if it's
     listed after another document's as README.md describes, or if an annex links it to the rulebook's name in marks.
 14. Neither of those flags changes a number, or falls on a sentence that names only other documents.
+15. `--ranges` changes nothing but the lists that it shortens, in the text and in their rows' `after`. The same
+    references are flagged, and only one whose row says `rewritten` is shortened.
+16. A run without `--ranges` is no slower for that option.
 
 ## Other rules that a user would notice
 - The spec's "reference wording" is both a rulebook, and an optional file of words that adds to the
@@ -39,7 +42,7 @@
 - A range names every article between its ends, so `8 à 9` includes 8 bis, and `7 à 8` doesn't.
 - A range may span a gap in the numbers. It becomes a list only if it would otherwise name the wrong
   articles. Its parts then go in their new order, with removed ones last, and two neighbors are listed.
-- The items of a list keep their order, and aren't merged with each other.
+- The items of a list keep their order, and are only merged with each other by `--ranges`.
 - A number that doesn't change keeps its spelling. A new 1 is written `1er`, and a new suffix follows a
   nonbreaking space if the reference or heading began with one. Suffixes go up to `tricies`.
 - A space follows a new number that would run into what's next: `12à15` becomes `8 ter à15`, and
@@ -57,6 +60,7 @@
   art. 13`, and the 12 of `l'article 12 et l'article L. 13`.
 - Brackets, quotes or a clause of over 200 bytes end the search for the document, and so does a clause
   that cites something itself. The reference is then ours.
+- `l'article 12 susmentionné du *code civil*` should be flagged under rule 3. The owner has left that to a later ticket.
 - `l'article 12 d'un décret` is flagged, and `l'article 12 d'un montant de 5 €` is ours.
 - A keyword after `cet`, `ledit`, `un` or `présent` isn't bare. One after `par` or `même` is.
 - A bare keyword after another document's name is flagged even before `du présent code`, and skipped
@@ -101,6 +105,15 @@
 - A rulebook from a pipe is held in memory, and so is a text that's saved through a link or to a device.
   So is any one line or article, however long.
 - `ann.` names another document, as `annexe` does, and its period ends no sentence.
+
+### With `--ranges`
+- Three or more numbers in a row that each go up by one become a range, as long as rule 1 allows. What it would
+  take in goes by the revised rulebook, in an annex or a commentary too.
+- A range's ends keep their spelling: `premier, 2 et 3` becomes `premier à 3`.
+- A range that has a line break inside it joins no run, and one that joins none keeps its own `à` and spaces.
+- A comma that becomes `et` keeps the spaces and any line break around it, and gets a space where it had none.
+- An aside or a point follows a list across commas, dashes, brackets and Markdown's marks, but not across words.
+  `premier`, `onzième`, `2e`, `2°`, `II` and a lone letter count too, even if they may start an enumeration's next item.
 
 ### In annexes and commentaries
 - A name that starts with `présent` isn't one of the rulebook's, even if it's listed as `own:`.
