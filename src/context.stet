@@ -361,7 +361,7 @@ fn is_before_one_article(lexer: Lexer, through: Token) -> Bool {
 }
 
 // "a" and "y" are words in "a pour objet" and "y pourvoit", and not parts of a label.
-fn is_short_word(lexer: Lexer, token: Token) -> Bool {
+pub fn is_short_word(lexer: Lexer, token: Token) -> Bool {
   lexer.text[token.start..token.end] is ['a' | 'y']
     and lexer.after(token).role is :ordinary | :determiner
 }

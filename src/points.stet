@@ -89,7 +89,7 @@ fn mark_at(lexer: Lexer, token: Token, has_lead: Bool) -> Point? {
 }
 
 // One or two letters, or a Roman numeral.
-fn is_lettering(spelling: [u8]) -> Bool {
+pub fn is_lettering(spelling: [u8]) -> Bool {
   if spelling.size > 2 {
     return spelling.all(byte => byte.lower_ascii() is 'i' | 'v' | 'x')
   }
