@@ -217,8 +217,8 @@ pub spec fn Concordance.lost_all(self, span: Span, range: Span) -> Bool {
     and every at in span.first..span.last + 1 { @new_of(at) is none }
 }
 
-// Sorts spans, and joins those that touch.
-fn joined(take spans: List<Span>) -> List<Span> {
+// Sorts spans, and joins those that touch or overlap.
+pub fn joined(take spans: List<Span>) -> List<Span> {
   proved require every span in spans { span.first <= span.last }
   claim every span in result { span.first <= span.last }
   claim every at: Int { covers(result, at) == covers(old spans, at) }
@@ -233,8 +233,8 @@ fn joined(take spans: List<Span>) -> List<Span> {
     }
 
     span = spans[next]
-    if span.first == current.last + 1 {
-      current.last = span.last
+    if span.first <= current.last + 1 {
+      current.last = max(current.last, span.last)
     } else {
       output.push(current)
       current = span

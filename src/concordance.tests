@@ -13,6 +13,8 @@ test "articles that trade places are still one span" {
   expect Concordance(singles(4), [0, 2, 1, 3]).follow(span(0, 3)).kept == [span(0, 3)]
 }
 
+expect joined([span(7, 7), span(2, 3), span(0, 4), span(5, 5)]) == [span(0, 5), span(7, 7)]
+
 type Small = Int where 0 <= it < 10
 
 fn positions(spans: [Span]) -> List<Int> {

@@ -171,6 +171,19 @@ pub fn Plan.new_label(self, position: Size) -> Label {
   }
 }
 
+// Returns the position that has this label in the new rulebook.
+pub fn Plan.find_new(self, label: Label) -> Size? {
+  var low: Size = 0, high = @new_size()
+  while low < high {
+    middle = (low + high) / 2
+    known = @new_label(middle)
+    if known == label { return middle }
+    if known < label { low = middle + 1 } else { high = middle }
+  }
+
+  none
+}
+
 // Old articles from `first` up to `end`. `line` is that of the move that names them, or 0.
 data Run { first: Position, end: Position, change: Change, line: Int = 0 }
 

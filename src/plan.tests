@@ -84,4 +84,7 @@ test "a plan is the same as the plain one, or is refused for the same reason" (s
   expect plan.old_of() == plain.old_of
   expect List.filled_by(plain.old_of.size, at => plan.new_label(at)) == plain.new_labels
   expect List.filled_by(old_labels.size, at => plan.change_at(at).fate) == plain.fates
+  for label in old_labels + plain.new_labels {
+    expect plan.find_new(label) == plain.new_labels.find(label)
+  }
 }
