@@ -135,7 +135,7 @@ fn Companion.write_piece(self, book: Book, piece: Piece, end_margin: Size = marg
   }
 
   var paragraph = piece.paragraph.resumed_at(piece.start.at - offset)
-  found = find(@reader, lexer, offset, edit paragraph)
+  found = find(@reader, lexer, offset, book.wants_ranges, edit paragraph)
   revision.write_between(book, text, offset, found, piece.start, piece.end)
 }
 
@@ -151,13 +151,19 @@ fn holds_later_lists(lexer: Lexer, end: Size) -> Bool {
 }
 
 // Finds the references in a lexer's text, which stands at `offset` in the whole.
-fn find(reader: Reader, lexer: Lexer, offset: Size, edit paragraph: Paragraph) -> Found {
+fn find(
+  reader: Reader,
+  lexer: Lexer,
+  offset: Size,
+  wants_ranges: Bool,
+  edit paragraph: Paragraph,
+) -> Found {
   text = lexer.text
   candidates = lexer.method.candidates(text, 0, text.size, reader.wording.openings)
   marks = if reader.kind is :annex { outline.read_piece(lexer, 0, offset).marks } else { [] }
 
   // As in the rulebook, nothing is read across a heading or a title.
-  var found = Found(), from: Size = 0, passed: Size = 0, unclear_lines = List<Size>()
+  var found = Found(wants_ranges), from: Size = 0, passed: Size = 0, unclear_lines = List<Size>()
   for mark in marks {
     start = mark.start - offset
     passed += found.add_in_text(

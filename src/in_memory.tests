@@ -16,11 +16,12 @@ pub fn revise(
   wording: Wording,
   method: Method,
   piece_bytes: Size = pipeline.usual_piece_bytes,
+  wants_ranges: Bool = false,
 ) -> Revision {
   bytes = Source.memory(copy rulebook.bytes)
   stages = Pipeline { source: bytes, wording, method, piece_bytes }
   {
-    book = stages.plan(stages.scan(), all_moves)
+    book = stages.plan(stages.scan(), all_moves, wants_ranges)
     (text, report) = stages.write_text(book, List<u8>(), (edit all, more) => all.extend(more))
     revision_of(text, report)
   } catch SourceError(e) {
@@ -36,11 +37,12 @@ pub fn revise_companion(
   text: Str,
   method: Method,
   piece_bytes: Size = pipeline.usual_piece_bytes,
+  wants_ranges: Bool = false,
 ) -> Revision {
   (book_bytes, bytes) = (Source.memory(copy rulebook.bytes), Source.memory(copy text.bytes))
   stages = Pipeline { source: book_bytes, wording: french, method }
   {
-    book = stages.plan(stages.scan(), all_moves)
+    book = stages.plan(stages.scan(), all_moves, wants_ranges)
     companion = Companion { source: bytes, reader, method, piece_bytes }
     (revised, report) = companion.write_text(book, List<u8>(), (edit all, more) => all.extend(more))
     revision_of(revised, report)

@@ -1,5 +1,5 @@
 // renumber RULEBOOK MOVES OUT [--wording FILE] [--annex FILE]... [--commentary FILE]...
-//   [--into FOLDER] [--plain]
+//   [--into FOLDER] [--ranges] [--plain]
 import cli
 import io
 import system
@@ -26,6 +26,7 @@ data Options {
   annexes: List<cli.File>,  // a text with articles of its own, that cites the rulebook
   commentaries: List<cli.File>,  // a text with none, that cites the rulebook
   into: cli.File?,  // where to save the revised annexes and commentaries
+  ranges: Bool,  // in a rewritten list, write "20, 21 et 22" as "20 à 22"
   plain: Bool,  // scan a byte at a time, without SIMD masks
 }
 
@@ -178,7 +179,7 @@ fn revise(
   rulebook = source.open(options.rulebook.path(), max_held)
   stages = Pipeline { source: rulebook, wording: words, method: options.method() }
   joiner = stages.scan()
-  book = stages.plan(joiner, moves.parse(moves_text))
+  book = stages.plan(joiner, moves.parse(moves_text), options.ranges)
   out = options.out.path()
   into =
     options.into else return [saving.save(out, sink => stages.write_text(book, sink, Sink.add))]

@@ -113,12 +113,20 @@ fn line_after(text: [u8], at: Size) -> Size {
   min(at + text[at - 1..].find_or_end('\n'), text.size)
 }
 
-pub fn Pipeline.plan(self, take joiner: Joiner, all_moves: [Move]) -> Book {
+pub fn Pipeline.plan(self, take joiner: Joiner, all_moves: [Move], wants_ranges: Bool) -> Book {
   (articles, old_labels) = joiner.finish()
   plan = Plan(old_labels, all_moves)
   style = revision.style_of(articles, (from, to) => @source.read(from, to))
   unclear_lines = layout.unclear_lines(articles, plan)
-  Book { outline: articles, plan, unclear_lines, style, wording: @wording, method: @method }
+  Book {
+    outline: articles,
+    plan,
+    unclear_lines,
+    style,
+    wording: @wording,
+    method: @method,
+    wants_ranges,
+  }
 }
 
 // Each batch's rows are kept with the number of new lines above it.

@@ -1,4 +1,5 @@
 // Finds the references in a stretch of text.
+import ./asides
 import ./context { Judgment, Mentions, Tail, Verdict }
 import ./later_lists
 import ./leads { Leads }
@@ -19,18 +20,20 @@ pub data Reference {
   items_from: Size,  // in `Found.items`. Only a reference that's ours has any.
   items_to: Size,
   verdict: Verdict,
-  is_marked: Bool,        // An earlier revision's marker follows the keyword.
-  is_before_aside: Bool,  // A word such as "alinéa" comes straight after the list.
-  next_keyword: Size?,    // where one follows in the same phrase
+  is_marked: Bool,            // An earlier revision's marker follows the keyword.
+  is_before_aside: Bool,      // A word such as "alinéa" comes straight after the list.
+  next_keyword: Size?,        // where one follows in the same phrase
+  may_shorten: Bool = false,  // Ranges are wanted, and no aside or point follows its list.
 }
 
 // References, in order. They share one list of items, so that finding them needn't allocate.
 pub type Found {
   pub readonly references: List<Reference> = [],
   pub readonly items: List<Item> = [],
+  wants_ranges: Bool,
 }
 
-pub fn Found.new() -> Found { Found {} }
+pub fn Found.new(wants_ranges: Bool = false) -> Found { Found { wants_ranges } }
 
 pub fn Found.clear(edit self) {
   @references.clear()
@@ -99,7 +102,16 @@ inline fn Found.add_judged(
   }
 
   share_doubts(edit @references[first..])
+  if @wants_ranges { allow_ranges(lexer, edit @references[first..]) }
   passed
+}
+
+// One item has nothing to join, since a range that breaks is already in as few parts as can be.
+fn allow_ranges(lexer: Lexer, edit found: [Reference]) {
+  for edit reference in found {
+    reference.may_shorten =
+      reference.items_to - reference.items_from > 1 and not asides.follow(lexer, reference.end)
+  }
 }
 
 // Casts doubt on each keyword that would be left, but goes on to a list of ours. The references

@@ -9,6 +9,7 @@ import ./lexer { Lexer }
 import ./meaning { gap_after }
 import ./outline { Outline, Place }
 import ./plan { Plan, labels_agree }
+import ./ranges
 import ./references { Found, Reference }
 import ./rewrite { Copier, needs_flag, space_at }
 import ./search { Method }
@@ -23,6 +24,7 @@ pub data Book {
   style: Style,
   wording: read Wording,
   method: Method,
+  wants_ranges: Bool,  // in place of consecutive numbers
 }
 
 // How the rulebook is laid out, so that what's added to it can match.
@@ -76,7 +78,7 @@ pub fn write_batch<E>(
   read_into: fn(Size, Size, edit List<u8>) fails E,
 ) -> Part {
   var part = Part(batch.sum(stretch => extent_of(book, stretch).size()))
-  var found = Found()
+  var found = Found(book.wants_ranges)
   var room = List<u8>()
   for stretch in batch {
     if stretch.kind is :inserted {
@@ -257,7 +259,7 @@ simd fn Writer.write_block(edit self, book: Book, block: Block, edit part: Part)
   var counted_to: Size = start
   references = @found.references
   while @next_reference < references.size and references[@next_reference].start < end {
-    @write_reference(book.plan, references[@next_reference], edit lines, edit counted_to, edit part)
+    @write_reference(book, references[@next_reference], edit lines, edit counted_to, edit part)
     @next_reference += 1
   }
 
@@ -304,7 +306,7 @@ inline fn write_heading(
 // `lines` are those of the place `counted_to`.
 inline fn Writer.write_reference(
   edit self,
-  plan: Plan,
+  book: Book,
   reference: Reference,
   edit lines: Lines,
   edit counted_to: Size,
@@ -319,7 +321,7 @@ inline fn Writer.write_reference(
   claim part.tally.flagged
     == old part.tally.flagged + Int(
       reference.verdict is not :other
-        and needs_flag(reference, (old @found).items_of(reference), plan)
+        and needs_flag(reference, (old @found).items_of(reference), book.plan)
     )
 
   if reference.verdict is :other {
@@ -329,17 +331,24 @@ inline fn Writer.write_reference(
 
   part.tally.own += 1
   start = part.text.size + (reference.start - @copier.done)
-  flag = rewrite.write(edit @copier, reference, @found.items_of(reference), plan, edit part.text)
+  items = @found.items_of(reference)
+  flag = rewrite.write(edit @copier, reference, items, book.plan, edit part.text)
   if flag is none and @copier.done <= reference.start { return }
 
   @copier.copy_to(reference.end, edit part.text)
   before = Cell { text: @copier.text, from: reference.start, to: reference.end }
-  after = Cell { text: part.text.with_room(), from: start, to: part.text.size }
-  common = before.common_size(after)
-  if flag is none and common == before.to - before.from and common == after.to - after.from {
+  var common = before.common_size(written_from(start, part.text))
+  if flag is none and common == before.to - before.from and common == part.text.size - start {
     return
   }
 
+  if reference.may_shorten and flag is none {
+    list_start = start + (items[0].start - reference.start)
+    ranges.shorten(edit part.text, list_start, book.plan, book.wording)
+    common = before.common_size(written_from(start, part.text))
+  }
+
+  after = written_from(start, part.text)
   if flag is none { part.tally.rewritten += 1 } else { part.tally.flagged += 1 }
   passed = Cell { text: @copier.text, from: counted_to, to: reference.start }.count_lines()
   lines = Lines { old_line: lines.old_line + passed, new_line: lines.new_line + passed }
@@ -352,6 +361,10 @@ inline fn Writer.write_reference(
     lines.old_line += before.count_lines()
     lines.new_line += after.count_lines()
   }
+}
+
+inline fn written_from(start: Size, output: Buffer) -> Cell {
+  Cell { text: output.with_room(), from: start, to: output.size }
 }
 
 fn Part.write_new_heading(edit self, style: Style, label: Label) {

@@ -80,3 +80,4 @@ expect_exit 3 with_texts refused.txt --into notice.txt
 
 expect_exit 0 "$PROGRAM" --help
 expect_text table usage
+expect_text table --ranges
