@@ -1,5 +1,6 @@
 // The plain version of a revision. It holds the whole text and table, and writes them in order.
 import ./all_references
+import ./asides
 import ./labels { Label }
 import ./lexer { Lexer }
 import ./lists { Item }
@@ -7,6 +8,7 @@ import ./moves { Move }
 import ./outline
 import ./plain_outline { Article }
 import ./plain_plan { PlainPlan }
+import ./plain_ranges
 import ./plain_rewrite
 import ./references { Reference }
 import ./wording { Wording }
@@ -18,7 +20,12 @@ pub data Revision {
   other_references: Int = 0,
 }
 
-pub fn revise(rulebook: Str, all_moves: [Move], wording: Wording) -> Revision {
+pub fn revise(
+  rulebook: Str,
+  all_moves: [Move],
+  wording: Wording,
+  wants_ranges: Bool = false,
+) -> Revision {
   lexer = Lexer(rulebook, wording, :plain)
   articles = plain_outline.read_articles(lexer)
   plan = PlainPlan(articles.map(article => article.heading.label), all_moves)
@@ -28,6 +35,7 @@ pub fn revise(rulebook: Str, all_moves: [Move], wording: Wording) -> Revision {
     articles,
     plan,
     style: style_of(rulebook, lexer, articles),
+    wants_ranges,
   }
 
   // The articles that stay, and the titles between them, keep their places. Each of the others
@@ -61,7 +69,14 @@ pub fn revise(rulebook: Str, all_moves: [Move], wording: Wording) -> Revision {
   take writer.revision
 }
 
-data Source { text: Str, lexer: Lexer, articles: [Article], plan: read PlainPlan, style: Style }
+data Source {
+  text: Str,
+  lexer: Lexer,
+  articles: [Article],
+  plan: read PlainPlan,
+  style: Style,
+  wants_ranges: Bool,
+}
 
 // How the rulebook is laid out, so that what's added to it can match.
 data Style { heading_start: Str, line_break: Str, blank_line: Text? }
@@ -217,9 +232,20 @@ fn Writer.write_reference(
   start = @revision.text.size
   flag = plain_rewrite.write(source.text, reference, items, source.plan, edit @revision.text)
   before = source.text[reference.start..reference.end]
-  after = @revision.text[start..]
-  if flag is none and before == after { return }
+  if flag is none and before == @revision.text[start..] { return }
 
+  if source.wants_ranges and flag is none and not asides.follow(source.lexer, reference.end) {
+    list_start = start + (items[0].start - reference.start)
+    list = plain_ranges.shortened(
+      @revision.text[list_start..],
+      source.plan.new_labels,
+      source.lexer.wording,
+    )
+    @revision.text.truncate(list_start)
+    @revision.text.add(list)
+  }
+
+  after = @revision.text[start..]
   note = flag?.note() else ""
   @revision.changes.add(Row {
     old_line: old_lines.line_at(source.text, reference.start),

@@ -214,12 +214,13 @@ test "any wording is safe to revise, and both scans agree on it" (choices: List<
 
 fn check_against_plain(rulebook: Str, moves_text: Str, words: Wording, piece_bytes: Size) {
   all_moves = moves.parse(moves_text)
-  plain = plain_revision.revise(rulebook, all_moves, words) catch _ {
-    expect in_memory.revise(rulebook, all_moves, words, :masks, piece_bytes) fails _
+  wants_ranges = each(false, true)
+  plain = plain_revision.revise(rulebook, all_moves, words, wants_ranges) catch _ {
+    expect in_memory.revise(rulebook, all_moves, words, :masks, piece_bytes, wants_ranges) fails _
     return
   }
 
-  fast = in_memory.revise(rulebook, all_moves, words, :masks, piece_bytes)
+  fast = in_memory.revise(rulebook, all_moves, words, :masks, piece_bytes, wants_ranges)
   expect fast.text == plain.text
   expect fast.changes.text == plain.changes.text
   expect (fast.changes.rewritten, fast.changes.flagged, fast.own_references, fast.other_references)

@@ -143,3 +143,26 @@ command = [os.environ["PROGRAM"], "lettered.txt", os.devnull, "out.txt"]
 assert subprocess.run(command, stdout=subprocess.DEVNULL, timeout=30).returncode == 1
 with open("out.txt", encoding="utf-8") as file:
     assert file.read() == lettered.format(" [à vérifier]")
+
+# With --ranges, one list of every article is cut at each "bis", unless it names those too.
+numbers = [number for number, rank in old if rank == 0]
+with_bis = [number for number, rank in old if rank == 1]
+parts = []
+for first, last in zip([1] + [number + 1 for number in with_bis], with_bis + numbers[-1:]):
+    parts += [f"{first + 1} à {last + 1}"] if last - first >= 2 else map(str, range(first + 1, last + 2))
+
+
+def listing(plain_list, whole_list, shift):
+    suffixed = ", ".join(f"{number + shift} bis" for number in with_bis)
+    return (f"Voir les articles {plain_list}.\nVoir les articles {whole_list}, {suffixed}.\n"
+            + "".join(f"Article {spell((number + shift, rank))}\n" for number, rank in old))
+
+
+every = ", ".join(map(str, numbers))
+for name, text in [("lists.txt", listing(every, every, 0)), ("shift.txt", f"renumber 1..{numbers[-1]} to 2")]:
+    with open(name, "w", encoding="utf-8") as file:
+        file.write(text)
+command = [os.environ["PROGRAM"], "lists.txt", "shift.txt", "out.txt", "--ranges"]
+assert subprocess.run(command, stdout=subprocess.DEVNULL, timeout=30).returncode == 0
+with open("out.txt", encoding="utf-8") as file:
+    assert file.read() == listing(", ".join(parts), f"2 à {numbers[-1] + 1}", 1)
