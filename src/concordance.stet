@@ -228,6 +228,7 @@ pub fn joined(take spans: List<Span>) -> List<Span> {
   var output = List<Span>(), current = spans[0]
   for next in 1..spans.size {
     invariant current.first <= current.last, every span in output { span.first <= span.last }
+    invariant current.first <= spans[next - 1].first
     invariant every at: Int {
       (covers(output, at) or current.first <= at <= current.last) == covers(spans[..next], at)
     }

@@ -173,8 +173,24 @@ pub fn Plan.new_label(self, position: Size) -> Label {
 
 // Returns the position that has this label in the new rulebook.
 pub fn Plan.find_new(self, label: Label) -> Size? {
+  claim if result is some(position) {
+    position < @new_count() and @new_key(position) == label.key()
+  } else {
+    every position in 0..@new_count() { @new_key(position) != label.key() }
+  }
+
+  prove every later in 0..@new_count() {
+    every earlier in 0..later { @new_key(earlier) < @new_key(later) }
+  } by {
+    new_labels_rise(self, earlier, later)
+  }
+
   var low: Size = 0, high = @new_size()
   while low < high {
+    invariant every position in 0..@new_count() {
+      if @new_key(position) == label.key() { low <= position < high }
+    }
+
     middle = (low + high) / 2
     known = @new_label(middle)
     if known == label { return middle }
