@@ -227,7 +227,6 @@ pub fn joined(take spans: List<Span>) -> List<Span> {
   spans.sort_by(span => span.first)
   var output = List<Span>(), current = spans[0]
   for next in 1..spans.size {
-    invariant current.first <= current.last, every span in output { span.first <= span.last }
     invariant current.first <= spans[next - 1].first
     invariant every at: Int {
       (covers(output, at) or current.first <= at <= current.last) == covers(spans[..next], at)

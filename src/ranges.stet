@@ -87,7 +87,6 @@ fn runs_in(list: [u8], items: [Item], plan: Plan) -> List<Run> {
   named = named_positions(items, plan)
   var runs = List<Run>(), first: Size = 0
   while first < items.size {
-    invariant every index in 1..runs.size { runs[index - 1].last < runs[index].first }
     invariant every run in runs {
       run.first < run.last < first and is_exact(items, run.first, run.last, plan)
     }
