@@ -129,6 +129,27 @@ taxes` is skipped as another code's, and keeps its old number with no row in the
 `--plain` looks for references a byte at a time, with no SIMD masks or shortcuts, and gives the same
 output.
 
+## Consecutive numbers as ranges
+`--ranges` shortens the list of each reference whose row says `rewritten`, in the saved text and in the row's
+`after`. It does so in annexes and commentaries too. Three or more numbers in a row that each go up by one become
+one range, as long as possible. Flagged references, and those that the revision doesn't change, are as without it.
+
+| Without it | With it | |
+|-|-|-|
+| `20, 21 et 22` | `20 à 22` | The new `à` has an ordinary space on each side. |
+| `1er, 2, 3 et 30` | `1er à 3 et 30` | `1er` counts as 1. |
+| `10 à 12 et 13` | `10 à 13` | A range joins in, if its ends have no suffix. |
+| `3, 20, 21 et 22` | `3 et 20 à 22` | The range ends the list and takes in its last `et`, so the comma becomes one. |
+| `22, 20 et 21` | the same | The items aren't sorted. |
+| `9 bis, 10 et 11` | the same | A number with a suffix is never part of a run. |
+
+- **A run stops at an article that the list doesn't name.** If the revised rulebook has a 20 bis, `20 à 22` would
+  name it, so `20, 21 et 22` stays, and `20, 21, 22 et 23` becomes `20 et 21 à 23`.
+- A run doesn't cross a line break.
+- A list isn't shortened if anything but commas and `et` joins its items, such as `ou`.
+- Nor is it if an aside or a point follows it: `, alinéa 2`, `, sous a)`, `(2°)`, or any other `aside:` of the
+  wording, even `ci-dessus`. One behind other words isn't seen, as in `20, 21 et 22, en son alinéa 2`.
+
 ## Annexes and commentaries
     tmp/renumber book.txt moves.txt out.txt --wording words.txt \
       --annex tarif.txt --commentary notice.txt --into revised
@@ -184,6 +205,9 @@ The proofs are about runs that finish, and don't rule out a panic.
   articles that it named, by their new numbers, and strike exactly the removed ones. That covers a
   single number, a range that stays whole and one that breaks. [src/meaning.stet](src/meaning.stet)
   says what those words are. That a later revision reads them back the same way is only tested.
+- `--ranges` then reads those words back. Given their items, each run that it picks makes a range that holds
+  all the run's articles, and none that the list didn't name. Reading the items, finding every run and
+  writing the shorter list are only tested.
 - An old article's heading is rewritten to the same number that references to it get, with the same
   space after it if it would run on.
 - A reference is counted as flagged just if it's in doubt, can't be resolved or names a removed
@@ -233,7 +257,9 @@ The proofs are about runs that finish, and don't rule out a panic.
   annex flags the rulebook's name in marks and no other. Generated sentences check both, over several revisions.
 - Whose article an annex or a commentary names. Generated texts with a known meaning check, over several
   revisions, that references to the rulebook name the same articles and that the others keep their numbers.
-- That the fast scan finds the same references as `--plain`. Four shortcuts have no proof: the search
+- That `--ranges` shortens lists as a plain version does, and changes no flag and no other text. Generated
+  lists check this. What counts as an aside after a list is tested on examples.
+ `--plain`. Four shortcuts have no proof: the search
   for a document's name before a keyword, the filters on later lists and on lines that may be headings,
   and the rule that a usual keyword starts no title. Generated texts compare the two scans, under
   generated wordings too, and check that the filter on keywords, which both use, drops none.
