@@ -272,7 +272,8 @@ The proofs are about runs that finish, and don't rule out a panic.
 ## Speed
 A rulebook of 300 MB, with 400,000 articles and half of them renumbered, takes about 0.45 s and 52 MB
 on four cores. `bench/make_load.py` writes it. The file is read in pieces, so the memory goes to
-the outline and to the table, which waits in a packed form until the text is saved.
+the outline and to the table, which waits in a packed form until the text is saved. `--ranges` adds about a tenth
+to the time.
 
 An annex or a commentary is read in pieces too, and takes about the memory of a rulebook of its size. It
 takes 1.2 to 1.6 times as long, or a little over twice as long if it has no blank lines.
