@@ -194,43 +194,46 @@ The [limits](#limits) above hold here too. These also get no flag:
   seen, so `du même code` goes by the document before it.
 
 ## How sure it is
-The proofs are about runs that finish, and don't rule out a panic.
+The proofs are about runs that finish, and don't rule out a panic. They start from the headings and the
+references that were recognized. Recognizing those, and judging whose article a reference names, are only tested.
+[REVIEWS.md](REVIEWS.md) has cases where that goes wrong with no warning, and some of them lose text.
 
 **Proved of the numbers**
-- If the moves are accepted, each article gets the fate and the number that they ask for, the rest
-  keep theirs, and just the inserted ones are new. Reading the file of moves, and that fair moves are
-  accepted, are only tested.
-- Headings' numbers are kept as they were read, and rise. A number is found just if a heading has it.
-- Given a reference's list, the words that are written for each item name exactly the surviving
-  articles that it named, by their new numbers, and strike exactly the removed ones. That covers a
-  single number, a range that stays whole and one that breaks. [src/meaning.stet](src/meaning.stet)
-  says what those words are. That a later revision reads them back the same way is only tested.
-- `--ranges` then reads those words back. Given their items, each run that it picks makes a range that holds
-  all the run's articles, and none that the list didn't name. Reading the items, finding every run and
-  writing the shorter list are only tested.
-- An old article's heading is rewritten to the same number that references to it get, with the same
-  space after it if it would run on.
-- A reference is counted as flagged just if it's in doubt, can't be resolved or names a removed
-  article. In the first two cases it's marked, and none of its numbers is rewritten. One that's
-  judged to be another document's isn't touched. Judging that is only tested, and so is the table.
-  An annex's or a commentary's references are written by the same code.
-- The rule on one keyword for two documents can only put a reference in doubt, so it has no number
-  rewritten. Finding the later list is only tested.
+- If the moves are accepted, each article is removed or numbered as they ask, the rest keep their numbers,
+  and only the inserted ones are new. Reading the file of moves, and accepting valid ones, are only tested.
+- The headings' numbers rise, and looking up a number finds the heading that has it, if there is one.
+- Each number or range in a reference is rewritten to name exactly the articles that it named before: the
+  surviving ones by their new numbers, and the removed ones as `[14 supprimé]`. That holds even if a range has to
+  become a list. [src/meaning.stet](src/meaning.stet) says what's written. That a later revision reads it back the
+  same way is only tested. The proof ignores the words after the list, so if a range breaks before `, alinéa 2`,
+  those words may come to follow another article.
+- Each run of numbers that `--ranges` picks makes a range that holds all the run's articles, and none that the
+  list didn't name. Reading the list, finding every run and writing the shorter list are only tested.
+- An article's heading gets the same new number as the references to it.
+- A reference is counted as flagged if it's in doubt, names a missing or removed article, or has a range that
+  doesn't rise, and otherwise it isn't. Unless a removed article is the only reason, it has the marker and keeps
+  all its numbers. The table and the exit code are only tested.
+- A reference that's judged to be another document's isn't touched.
+- The rule on [one keyword for two documents](#one-keyword-for-two-documents) can only put a reference in doubt,
+  so it changes no number.
+
+An annex's or a commentary's references are written by the same code as the rulebook's.
 
 **Proved of saving**
-- A run that's refused has saved no file.
+- A run is never refused once it has finished saving a file. That a save which stops partway leaves the file
+  whole or as it was is only tested.
 
 **Proved of the fast scan**
-- The masked searches find the same keyword candidates, line ends, digit spans and spaces as the plain
-  ones, and the quick check of UTF-8 agrees with the library's, in any text.
-- Under any wording, yours included, both scans read the same token at each place, and the same
-  keyword and list. [src/reading.stet](src/reading.stet) and
-  [src/list_reading.stet](src/list_reading.stet) say what those are. Both pass over the marks before a
-  number with the same code, which is only tested.
-- Under any wording, the shortcuts for the usual words after a list, for lettered points and for `l'`,
-  `les`, `aux` or `des` before a keyword give what the full rules give.
-- Those last two hold for a text that isn't cut inside a character. They're about one step at a time,
-  so that the two scans agree as a whole is only tested.
+
+These compare it with `--plain`, one step at a time. That the two agree as a whole is only tested.
+- In any text, both find the same possible starts of keywords, line ends, runs of digits and spaces. The quick
+  check of UTF-8 agrees with the library's.
+- Under any wording, yours included, and in any text that isn't cut inside a character:
+  - Both read the same word, number or mark at each place, and the same keyword and list.
+    [src/reading.stet](src/reading.stet) and [src/list_reading.stet](src/list_reading.stet) say what those are.
+    Both pass over the marks before a number with the same code, which is only tested.
+  - The shortcuts for the usual words after a list, for lettered points and for `l'`, `les`, `aux` or `des`
+    before a keyword give what the full rules give.
 
 **Checked on every run**
 - No two articles get the same number. It's proved that moves are only accepted if the new numbers
@@ -259,7 +262,7 @@ The proofs are about runs that finish, and don't rule out a panic.
   revisions, that references to the rulebook name the same articles and that the others keep their numbers.
 - That `--ranges` shortens lists as a plain version does, and changes no flag and no other text. Generated
   lists check this. What counts as an aside after a list is tested on examples.
- `--plain`. Four shortcuts have no proof: the search
+- That the fast scan finds the same references as `--plain`. Four shortcuts have no proof: the search
   for a document's name before a keyword, the filters on later lists and on lines that may be headings,
   and the rule that a usual keyword starts no title. Generated texts compare the two scans, under
   generated wordings too, and check that the filter on keywords, which both use, drops none.
