@@ -122,3 +122,111 @@ README.md or NOTES.md names these, and earlier tickets settled several. I saw ea
   renumber `l'article 12 du code des taxes locales`.
 - **`--ranges` shortens a list before an aside that isn't listed,** as in `30 à 32, avant-dernière phrase`,
   `, sous-paragraphe 2` and `, deux derniers alinéas`.
+
+## 2027-01-07, a second review of the same code
+The ten bugs above are still open, and aren't repeated here.
+
+**Tried on the built program**
+- About 450 more sentences, titles and layouts: wordings of the user's own, quoted laws, addresses and odd moves.
+- 800 random rulebooks, each revised three times, against a separate model. They had chapters, CRLF, byte-order
+  marks, wrapped lists and up to 3,000 articles. The order, the lists and the table's line numbers all held.
+- 700 random texts, as an annex and as a commentary, with the cut at 512 KB inside them. The cut changed nothing.
+- 27 repeated patterns of 2 MB, in each kind of text. The slowest took 1.2 s. Nothing panicked, even on 2^63 - 1.
+- Odd outputs, and runs stopped by a signal. OUT was left as it was, with a hidden part-written file beside it.
+
+### Bugs, worst first
+As above, all exit with 0 and flag nothing unless it says otherwise, and a sentence on its own was put in a rulebook
+with articles 1 to 20 and 8 bis, under `own: code des taxes, CDT` and `move 12 to 30`.
+
+**11. A Markdown title that's underlined is deleted with the article above.** Under `remove 1`, only article 2 is
+left of this. It's the same with `---` for `===`.
+
+    Article 1
+    A.
+
+    Dispositions finales
+    ====================
+    Texte commun.
+
+    Article 2
+    B.
+
+The title and its text should stay, since README.md says that any Markdown title ends such an article (rule 7).
+These listed divisions are lost in the same way, though they stay if they're spelled as in the brackets:
+`DEUXIEME PARTIE` (`È`), `Annexe nº 2` (`°` for `º`) and `Sous‑section 2 : Taux` (a plain hyphen).
+
+**12. A range that breaks drops the `et` that kept it out of an exception.** `les articles 3 à 7 sauf 4, et 10 à 15`
+becomes `les articles 3 à 7 sauf 4, 10 à 15 et 30`. It used to take in 10 to 15, and now reads as leaving them out
+(rule 1). It should keep its `, et`, or be flagged. So with `3 ou 4, et 10 à 15`, which becomes `3 ou 4, 10 à 15 et 30`.
+
+**13. A law whose number starts like the rulebook's is taken for it.** Under `own: loi n° 2020-17`, `l'article 12 de
+la loi n° 2020-1721` gets 30, in the rulebook, an annex and a commentary. Under `remove 12` it gets `[12 supprimé]`.
+That's another law, so it should be skipped, as `2020-18` is (rules 3 and 11). So with `own: règlement n° 5` and
+`du règlement n° 57`.
+
+**14. Addresses and file names are rewritten.** They aren't references, so they should be kept (rule 5). It happens
+in a commentary too.
+
+| Input | Output |
+|-|-|
+| `https://exemple.fr/spip.php?article12` | `…?article30`, which is another page |
+| `![](img/art12.png)`, `art12@exemple.fr`, `le formulaire ART12` | 30 for 12 |
+| `![](img/art12.png)`, under `remove 12` | `img/art[12 supprimé].png`, with exit code 1 |
+| `https://exemple.fr/spip.php?article1234`, with no moves | `…?article [à vérifier]1234`, with exit code 1 |
+
+**15. The heading of a quoted law is renumbered.** In this usual form of an amendment, the last line gets `Art. 30`.
+Only the 11 is flagged. The 12 is the civil code's too, so it should be skipped or flagged (rule 3).
+
+    Les articles 11 et 12 du code civil sont ainsi rédigés :
+    « Art. 11. – Nul ne peut.
+    « Art. 12. – Chacun est libre. »
+
+**16. More of other documents' articles are renumbered.** Each gets 30 for 12, and should be skipped or flagged
+(rule 3). The last column is a near form that is.
+
+| Before `du code civil`, or whole | Handled |
+|-|-|
+| `l'article 12 ci-avant`, `sus-visé`, `lui-même`, `déjà cité` | `susmentionné` |
+| `l'article 12 susmentionné,` and `l'article 12 abrogé,` | `susvisé,` |
+| `l'article 12 intitulé « Taux »`, `l'article 12 – Taux –` | `(Taux)` |
+| `soit à l'article 12, soit à l'article 13`, `tant à l'article 12 qu'à l'article 13` | `l'article 12 ou l'article 13` |
+| `l'article 12 ou, le cas échéant, l'article 13` | the same |
+| `l'article 12 de chaque convention`, `de notre code civil`, `d'une autre loi` | `de cette dernière loi` |
+| `C.civ., art. 12` | `C. civ., art. 12` |
+
+An annex goes wrong the other way, and keeps the 12 of `l'article 12 ci-avant du CDT`, `l'article 12 susmentionné,
+du CDT` and `soit à l'article 12, soit à l'article 13 du CDT`.
+
+**17. An open range or a former number is rewritten.** `l'article 12 et les articles suivants` and `art. 12 et suiv`
+get 30, and so name other articles than before (rule 1). `anciennement article 12`, `anc. art. 12` and `l'ancien
+« article 12 »` get 30 too. All should be flagged, as `et suivants` and `l'ancien article 12` are.
+
+README.md's own example, `singular: règle` and `plural: règles`, loses those flags altogether, and no role of a
+wording file brings them back: `la règle 12 et suivantes` and `l'ancienne règle 12` get 30, and `les règles 10 à 15
+exclue` becomes `10 à 15 et 30 exclue`.
+
+**18. `du même code` goes stale after an everyday `code`.** `Le présent code fixe le code APE. L'article 12 du même
+code…` is skipped, with no row. An annex and a commentary skip it too, after `Le code des taxes s'applique. Le code
+postal est lu.`, and so with `code-barres`. No other document was named, so it should be revised or flagged.
+
+**19. Some lists and ranges are missed.** Each keeps its numbers, and should be revised or flagged.
+- `les articles Ier et 12` and `les articles Ier à 15`, even under `remove 12` (rule 2).
+- `les articles n° 3, 4 et n° 12`, and `l'article n° 3 et n° 12`.
+- `art. 10..15`, and `art. 10 − 15` with a minus sign, under `remove 12`. `art. 10-15` is flagged.
+
+### More gaps that could hurt, for the owner to decide
+These follow from rules that README.md or NOTES.md gives. I saw each, and none gives a warning.
+- **A quoted heading that fits a gap in the numbers becomes an article.** Say article 1 quotes an indented `Art. 6. –
+  On ne peut déroger.` of the civil code, and the next article is 10. `renumber 1..10 to 2` makes it `Art. 7`, and
+  `move 1 to 11` leaves the quotation and the rest of article 1 behind. A heading inside `<!-- -->` counts too.
+- **More is deleted with the article above:** `Article 2 du taux réduit`, `Article additionnel`, `Annexe technique`,
+  `Chapitre II, Taux`, and a heading after a page break with no line break before it.
+- **A link keeps its old target.** `[l'article 12](#article-12)` becomes `[l'article 13](#article-12)` under
+  `renumber 9..20 to 10`, and so leads to the old article 11.
+- **The rulebook's name has to be spelled just as it's listed,** or its article is skipped as another document's:
+  `loi n°2020-17` for `loi n° 2020-17`, or `CODE DES IMPOTS` for `code des impôts`. A comma cuts a name in two, so
+  `own: loi relative aux droits, taxes et redevances` renumbers `la loi relative aux droits des malades`.
+- **An everyday noun hides our article:** `dispensé par l'article 12 du règlement de la taxe` is skipped. So is
+  `l'article 12 du code` in a commentary.
+- **Usual citations aren't in the French wording,** and are renumbered: `D. n° 2020-1721, art. 12`, `Ord. n° 2020-17,
+  art. 12`, `C. trav., art. 12` and `art. 12 Const.`.
