@@ -994,3 +994,18 @@ test "--ranges shortens an annex's and a commentary's lists too" with scenarios 
     expect read_file("revised/notice.txt") == "Voir les articles 3, 20, 21 et 22.\n"
   })
 }
+
+test "an accented suffix has its heading refused, and its reference flagged" with scenarios {
+  heading = each("Article 8 quinquiès", "Art. 8 septiès. – Le taux")
+  rulebook = "Article 8\nLes gants.\n\n{heading}\nLes chapeaux.\n\nArticle 12\nLes cannes.\n"
+  with_tool(() => {
+    expect run_book(rulebook, "remove 8\n") == CommandResult {
+      exit_code: 2,
+      stderr: "renumber: book: line 4: a heading's number has to be like 12 or 12 bis\n",
+    }
+
+    (result, saved) = run_on("Voir l'article 12 quinquiès.", renumber_12)
+    expect saved == book_with("Voir l'article [à vérifier] 12 quinquiès.", 13)
+    expect result.exit_code == 1 and result.stdout.contains(odd_number)
+  })
+}
