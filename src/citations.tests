@@ -4,6 +4,7 @@
 import sim
 import ./in_memory
 import ./moves
+import ./samples
 import ./search { Method }
 import ./wording { Wording }
 
@@ -308,7 +309,9 @@ fn in_marks(inside: Str) -> Text {
 
 // What makes another article of a number, in a form that can't be rewritten.
 fn any_marked_suffix() -> Text {
-  latin = any_of(["bis", "TER", "quater", "sexdecies", "quadragies", "bis A", "bisA"])
+  accented = samples.any_accented_suffix()
+  if Sim.below(6) == 0 { return any_space() + accented }
+  latin = any_of(["bis", "TER", "quater", "sexdecies", "quadragies", "bis A", "bisA", accented])
   any_of(["", any_space()]) + match Sim.below(5) {
     0 => any_of(["ᵇⁱˢ", "ᵗᵉʳ", "ˢᵉˣⁱᵉˢ", "ⁿᵒⁿⁱᵉˢ", "𐞥ᵘᵃᵗᵉʳ", "ᴬ", "ª", "**ᵇⁱˢ**", "bisA"])
     1 => any_of(["({latin})", "( {latin} )", "(*{latin}*)", "^{latin}^"])
@@ -420,4 +423,25 @@ test "a former number is treated as after \"ancien\", however \"ex\" is joined o
 
   expect revised.text == usual.text.replace("ancien{gap}", ex + joint)
   expect revised.changes.text == usual.changes.text
+}
+
+test "every accented suffix is read as \"décies\" is" (change: Edit, method: Method) {
+  prose = any_of(["Voir l'article ", "Les articles 1 à ", "Les articles 1 X, 20 X et ", "art. "])
+    + any_of(["12 X", "12X", "12\nX", "12 et X"])
+    + any_of([".", " du code civil", ", alinéa 2, du présent code", " et 20", " du Pacte"])
+  suffix = samples.any_accented_suffix()
+  trace((prose, suffix))
+  [usual, revised] = ["décies", suffix].list().map(word => {
+    in_memory.revise(book_with(prose.replace("X", word)), moves.parse(change.moves), words, method)
+  }) else panic("there are two")
+
+  expect revised.text == usual.text.replace("décies", suffix)
+  expect revised.changes == usual.changes
+}
+
+test "no other accented word is taken for a suffix" {
+  word = each("visés", "modifiés", "associés", "après", "dès", "très", "liés", "créés", "séries")
+  rulebook = book_with("Voir les articles 1 et 12 {word} ici.")
+  expect in_memory.revise(rulebook, moves.parse("renumber 12 to 13"), words, each(Method.all)).text
+    == rulebook.replace("12", "13")
 }

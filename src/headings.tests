@@ -25,6 +25,7 @@ fn any_odd_number() -> Text {
   }
 
   if Sim.below(20) == 0 { return any_of(["12.1", "13.1"]) }
+  if Sim.below(5) == 0 { return "12 {samples.any_accented_suffix()}" }
   any_of(["12", "12", "12 bis", "13"]) + any_of([
     " A", " E", " AB", "A", " b", "-A", "/A", "-1", "-0 A", " quadragies", "ᵇⁱˢ", " ᵗᵉʳ", "ᴬ",
     " *ter*", " **A**", "_ter_", " (ter)", " [ter]", "^ter^", " <sup>ter</sup>", "<sup>A</sup>",

@@ -1,5 +1,6 @@
 // Wordings and texts for the tests that compare fast code with its plain version.
 import sim
+import unicode
 import ./labels
 import ./wording { Wording }
 
@@ -78,7 +79,7 @@ const words = choices("""
   code des taxes de Bordurie|DÉCRET|décret-loi|arrêté|arrête|livre des procédures fiscales|C. civ.
   CC|j|*v|acte|'acte'|t. b.|anticonstitutionnellement|œuvre|×|÷|é|ÿ|ß|alinéa|dernier|sous|point
   lettre|a|b)|(ii)|A|IV|L.|jours|%|€|°|déc.|cf.|[|supprimé]|[à vérifier]|,|,|.|.|;|:|?|(|)|-|–|😀
-  *|«|»|]|d'un|issu|**2**|[3](#a)|ᵇⁱˢ|(ter)|<sup>|</sup>|bisA|ex-
+  *|«|»|]|d'un|issu|**2**|[3](#a)|ᵇⁱˢ|(ter)|<sup>|</sup>|bisA|ex-|sexiès|TÈR|visés
   """)
 
 fn choices(text: Str) -> List<Text> { text.replace("\n", "|").split('|').map(word => copy word) }
@@ -88,6 +89,21 @@ pub fn any_word() -> Text { sim.one_of(words) }
 pub fn any_gap() -> Text {
   if Sim.below(2) == 0 { return " " }
   sim.one_of(["", "", "\u{a0}", "\u{202f}", "\u{2007}", "  ", "\t", "\n", "\r\n", "\n\n"])
+}
+
+// Any Latin suffix, in either case, with an accent on one or more of its letters "e".
+pub fn any_accented_suffix() -> Text {
+  plain: List<Text> = labels.suffixes[2..].list() + ["novies", "sedecies", "quadragies"]
+  parts = sim.one_of(plain).split('e').map(part => copy part)
+  surely_accented = 1 + Sim.below(parts.size - 1)
+  var word = copy parts[0]
+  for at in 1..parts.size {
+    is_accented = at == surely_accented or Sim.below(4) == 0
+    word.add(if is_accented { sim.one_of(["è", "é", "e\u{300}", "e\u{301}"]) } else { "e" })
+    word.add(parts[at])
+  }
+
+  if Sim.below(4) == 0 { unicode.upper(word) } else { word }
 }
 
 // A name inside one to three pairs of quotes or of Markdown's marks.
