@@ -1,11 +1,7 @@
 # Notes
 
 ## Open questions about the spec
-- **Should `--ranges` write `20, 21 et 22` as `20 à 22` if there's an article 20 bis?** The ticket's words say so,
-  but the range would name 20 bis too, against rule 1. So a run stops there, unless the list names 20 bis anyway:
-  `20, 21, 22 et 20 bis` does become `20 à 22 et 20 bis`.
-- **Should `--ranges` shorten `20, 21 et 22 ci-dessus` or `… précités`?** A range would do no harm. But the wording
-  lists those words as asides, like `alinéa`, so the list is left.
+None.
 
 ## Rules that must always hold
 1. A rewritten reference names exactly the articles that it named before: none is lost, and none
@@ -54,6 +50,7 @@
 - `article` in the singular takes one number. `article 12 et 13` and `de l'article 12 à l'article 15`
   are flagged, and so is such a range with `art.` or an aside, unless a comma comes before its `à`.
 - A number before a unit or a month, as in `30 jours`, ends a list.
+- A suffix with any accent, such as `quinquiès`, `sexiés` or `décies`, is never revised, and no move can name it.
 - `l'article 8 bisA` is flagged, and so is `**l'article** 12`.
 - `son article 12`, `ancien article 12`, `ex-article 12` with any hyphen or a space, and the first reference
   of `l'article 12 et l'article 13 du code civil` are flagged. So are both of `code civil, l'article 12 et
@@ -109,6 +106,7 @@
 ### With `--ranges`
 - Three or more numbers in a row that each go up by one become a range, as long as rule 1 allows. What it would
   take in goes by the revised rulebook, in an annex or a commentary too.
+- A run may span a 20 bis that the list names anyway: `20, 21, 22 et 20 bis` becomes `20 à 22 et 20 bis`.
 - A range's ends keep their spelling: `premier, 2 et 3` becomes `premier à 3`.
 - A range that has a line break inside it joins no run, and one that joins none keeps its own `à` and spaces.
 - A comma that becomes `et` keeps the spaces and any line break around it, and gets a space where it had none.

@@ -198,9 +198,13 @@ inline fn Glancer.word_in(self, block: [u8], solid: u32) -> Glance? {
     return Glance { role: word.role, rank: word.rank, size: u8(size), next: u8(next) }
   }
 
-  // A word with a small letter is ordinary, unless it's only that or ends as a Latin suffix does.
+  // A word with a small letter is ordinary, unless it's only that or ends as a Latin suffix does,
+  // with or without an accent.
   has_small = block[0] >= 'a' or (size > 1 and block[1] >= 'a')
-  if size > 1 and has_small and (size < 4 or (block.load_le16(size - 3) | 0x2020) != ie) {
+  if size > 1
+      and has_small
+      and block[size - 2] is not 0x80..=0xbf
+      and (size < 3 or (block.load_le16(size - 3) | 0x2020) != ie) {
     return Glance { role: :ordinary, size: u8(size), next: u8(next) }
   }
 

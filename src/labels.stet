@@ -1,4 +1,5 @@
 // Articles' numbers, such as 1er, 8 and 8 bis. They're called labels, to tell them from positions.
+import ./accents { without_accents }
 import ./buffer { Buffer }
 
 // The Latin suffixes, in order. Rank 0 is a label with no suffix.
@@ -13,6 +14,23 @@ pub type Rank = u8 where it < 30
 
 // Other spellings that are read, but never written.
 pub const other_spellings: List<(Text, Rank)> = [("novies", 8), ("sedecies", 15)]
+
+// Whether a word is a suffix but for its accents, or ends as the higher ones do.
+pub fn resembles_suffix(word: [u8]) -> Bool {
+  bare = without_accents(word)
+  suffixes[1..].any(suffix => bare.equals_no_case_ascii(suffix))
+    or other_spellings.any(((suffix, _)) => bare.equals_no_case_ascii(suffix))
+    or ["decies", "vicies", "tricies", "agies"].any(tens => bare.ends_with_no_case_ascii(tens))
+}
+
+// As in "quinquiès" and "séxies". Most words are ruled out by how they end.
+pub inline fn is_accented_suffix(word: [u8]) -> Bool {
+  claim not result or word is [.., 'i' | 'I', 'e' | 'E', _] | [.., 0x80..=0xbf, _]
+
+  word is [.., 'i' | 'I', 'e' | 'E', _] | [.., 0x80..=0xbf, _]
+    and not word.is_ascii()
+    and resembles_suffix(word)
+}
 
 // Labels are ordered as articles are: 8, 8 bis, 8 ter, 9.
 pub data Label { number: Int, rank: Rank = 0 }

@@ -417,7 +417,7 @@ inline fn Lexer.unknown_word(self, start: Size, end: Size) -> Token {
 
   role: Role = if rest.starts_with("'") or rest.starts_with("’") {
     :ordinary
-  } else if is_latin(word) {
+  } else if is_latin(word) or labels.is_accented_suffix(word) {
     :latin
   } else if word.size == 1 or word.all(letter => letter is 'A'..='Z') {
     :initials

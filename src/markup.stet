@@ -110,7 +110,7 @@ fn is_latin(lexer: Lexer, word: Token) -> Bool {
   spelling = lexer.text[word.start..word.end]
   word.role is :suffix
     or is_lettered_suffix(spelling)
-    or ["decies", "vicies", "tricies", "agies"].any(tens => spelling.ends_with_no_case_ascii(tens))
+    or (word.role is :latin and labels.resembles_suffix(spelling))
 }
 
 // As in "8 bisA".

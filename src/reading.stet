@@ -174,7 +174,9 @@ pub spec fn word_of(text: [u8], start: Int, end: Int) -> Seen {
 
   role: Role = if byte_at(text, end) == '\'' or curly_apostrophe_at(text, end) {
     :ordinary
-  } else if ends_in(text, start, end, "cies") or ends_in(text, start, end, "agies") {
+  } else if ends_in(text, start, end, "cies")
+      or ends_in(text, start, end, "agies")
+      or (0 <= start <= end <= text.size and labels.is_accented_suffix(text[start..end])) {
     :latin
   } else if end == start + 1 or every at in start..end { byte_at(text, at) is 'A'..='Z' } {
     :initials

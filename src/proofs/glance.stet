@@ -30,7 +30,8 @@ spec fn Glancer.allows_word(self, block: [u8], glance: Glance) -> Bool {
         and glance.rank == 0
         and size > 1
         and (block[0] >= 'a' or block[1] >= 'a')
-        and (size < 4 or block[size - 3] is not 'i' | 'I' or block[size - 2] is not 'e' | 'E')
+        and block[size - 2] is not 0x80..=0xbf
+        and (size < 3 or block[size - 3] is not 'i' | 'I' or block[size - 2] is not 'e' | 'E')
     }
 }
 
@@ -180,7 +181,7 @@ proof fn word_is_token(text: [u8], words: Wording, start: Int, block: [u8], glan
     }
   } else {
     prove block[0] == text[start], block[1] == text[start + 1]
-    if size >= 4 { prove block[size - 3] == text[start + size - 3] }
+    if size >= 3 { prove block[size - 3] == text[start + size - 3] }
     prove reading.word_of(text, start, start + size) == glance.seen_at(start)
   }
 }
