@@ -1009,3 +1009,20 @@ test "an accented suffix has its heading refused, and its reference flagged" wit
     expect result.exit_code == 1 and result.stdout.contains(odd_number)
   })
 }
+
+test "a heading for several articles, or with a rare space, is refused" with scenarios {
+  heading = each(
+    "Articles 9 et 10",
+    "Articles 9 à 11 (abrogés)",
+    "Article&nbsp;9",
+    "Article\u{2002}9",
+    "Article\u{2003}9",
+  )
+
+  above = "Article 8\nArticles 9 et 10 du code civil : sans objet.\n\n"
+  advice = "if this is a heading, start it with just \"Article 9 :\", or else reword it"
+  with_tool(() => {
+    expect run_book("{above}{heading}\n\nArticle 12\n", "remove 8\n", each("", " --plain"))
+      == CommandResult { exit_code: 2, stderr: "renumber: book: line 4: {advice}\n" }
+  })
+}
