@@ -77,6 +77,12 @@ test "an annex's line may start with a reference, and its heading may be followe
   expect revised(:annex, text, "renumber 15 to 16").text == text.replace("15", "16")
 }
 
+test "an annex's line that starts with a plural is no heading" {
+  text =
+    each("Articles 12 et 15\ndu CDT", "CDT,\nArticles 12 et 15", "## Articles 12 et 15\ndu CDT")
+  expect revised(:annex, text, "renumber 15 to 16").text == text.replace("15", "16")
+}
+
 test "one that may be either keeps its number, and stays flagged" {
   text = each("ARTICLE 15 DU CODE DES TAXES", "**Article 15** du CDT", "Art. 15, CDT")
   marked = revised(:annex, text, "renumber 15 to 16").text

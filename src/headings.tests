@@ -32,12 +32,32 @@ fn any_odd_number() -> Text {
   ])
 }
 
+// A keyword, and several numbers that come between 12 and 14.
+fn any_plural() -> Text {
+  any_of(["Articles ", "ARTICLES\u{a0}", "Articles n° ", "Art. "]) + any_of([
+    "13 et 13 bis",
+    "12 bis à 13",
+    "13, 13 bis et 13 ter",
+    "12 A et 12 B",
+    "13-1 à 13-4",
+    "13 et suivants",
+  ])
+}
+
+fn with_rare_spaces(numbered: Str) -> Text {
+  (keyword, numbers) = numbered.replace("\u{a0}", " ").replace(" n°", "").cut(' ')
+  space = samples.any_rare_space()
+  keyword + space + (numbers else "").replace(" ", any_of([" ", space]))
+}
+
 fn any_heading() -> Text {
-  number = if Sim.below(2) == 0 {
-    any_of(["Article 13", "Art. 13", "ARTICLE 12 bis", "Article\u{a0}13"])
-  } else {
-    any_of(["Article ", "Art. ", "ARTICLE\u{a0}"]) + any_odd_number()
+  usual = match Sim.below(5) {
+    0 | 1 => any_of(["Article 13", "Art. 13", "ARTICLE 12 bis", "Article\u{a0}13"])
+    2 | 3 => any_of(["Article ", "Art. ", "ARTICLE\u{a0}"]) + any_odd_number()
+    else => any_plural()
   }
+
+  number = if Sim.below(5) == 0 { with_rare_spaces(usual) } else { usual }
 
   if Sim.below(4) == 0 { return decorated(number) }
   gap = any_of([" ", " ", ", ", " : ", ". – ", " - ", " — ", " / ", " | ", ") ", " ; "])
@@ -89,6 +109,19 @@ test "a line that starts with a reference to an article doesn't stop a revision"
 test "nor does another document's article, however its number is written" (method: Method) {
   document = any_of([" du code civil", " de la loi : sans objet.", ", alinéa 2, du CGI"])
   rulebook = "Article 12\nArticle {any_odd_number()}{document}\nArticle 14\n"
+  trace(rulebook)
+  expect in_memory.revise(rulebook, moves.parse("remove 12"), french, method).text == "Article 14\n"
+}
+
+test "nor do several of them, or one after a rare space" (method: Method) {
+  cited = match Sim.below(3) {
+    0 => any_plural() + any_of(["", " (2°)"])
+    1 => with_rare_spaces(any_plural())
+    else => with_rare_spaces("Article 13")
+  }
+
+  document = any_of([" du code civil", " de la loi : sans objet.", ", alinéa 2, du CGI", ", CGI"])
+  rulebook = "Article 12\n{cited}{document}\nArticle 14\n"
   trace(rulebook)
   expect in_memory.revise(rulebook, moves.parse("remove 12"), french, method).text == "Article 14\n"
 }

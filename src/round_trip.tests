@@ -63,7 +63,7 @@ test "a heading is read back, whatever follows its number" (method: Method) {
 fn any_citation() -> Text {
   number = any_of(slots)
   any_of(["", "", "", "## ", "**"])
-    + any_of(["Article ", "ART. "])
+    + any_of(["Article ", "ART. ", "Articles ", "Article{samples.any_rare_space()}"])
     + any_of([number, number, number, "{number} A", "**{number}**", "{number}ᵗᵉʳ"])
     + any_of([
       " s'applique",

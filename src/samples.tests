@@ -106,6 +106,21 @@ pub fn any_accented_suffix() -> Text {
   if Sim.below(4) == 0 { unicode.upper(word) } else { word }
 }
 
+// A space that the lexer doesn't take for one.
+pub fn any_rare_space() -> Text {
+  sim.one_of([
+    "&nbsp;",
+    "&#160;",
+    "&#xA0;",
+    "&ensp;",
+    "\u{2002}",
+    "\u{2003}",
+    "\u{200a}",
+    " \u{2003}",
+    "&nbsp;&nbsp; ",
+  ])
+}
+
 // A name inside one to three pairs of quotes or of Markdown's marks.
 pub fn name_in_marks(name: Str) -> Text {
   var text: Text = name
