@@ -85,6 +85,9 @@ None.
   or `Art. 8 A CGI`, is refused only where article 8 A would stand.
 - A line such as `ARTICLE 12 DU CODE CIVIL` may be a heading or a citation. If the moves leave it just where
   article 12 is missing, it's flagged as in doubt, so that the next revision accepts it. It's then skipped.
+  The same goes for `Article&nbsp;12`, which is otherwise not seen as a reference.
+- A line such as `Articles 9 à 11` is refused by its first number alone. So is `Art. 9 et 10 - Du règlement`.
+- In a title or a possible heading, `&nbsp;`, `&#160;` and the like count as spaces, as en and em spaces do.
 - A new heading is written like the first one. If that has fewer `#` than a Markdown title that ends another
   article, it's written like that article's, so that the title stays one.
 - Text under the last article belongs to it, and moves or goes with it, unless a title such as `Annexe`
@@ -135,7 +138,7 @@ None.
   `CDT, art. 12 susmentionné du *CDT*`. `du *présent code*` counts too, and so does the `>` of a quoted line.
 - An annex's reference that has the marker stays flagged, unless it clearly names the annex or another document.
 - A line that could head an article of the rulebook, such as `Article 12 abrogé`, is a heading in an annex.
-  References after a heading's number are revised. An annex needn't have any heading.
+  `Articles 12 et 13` isn't. References after a heading's number are revised. An annex needn't have any heading.
 - An annex's line that starts `ARTICLE 12 DU CODE DES TAXES` may be a heading or a reference, so it keeps its
   number and gets the marker.
 - The summary counts a text's references to itself among those to other documents.

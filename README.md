@@ -23,8 +23,10 @@ The exit code is 0 if all went well, 1 if the text was saved but a reference is 
 ## The rulebook
 It's UTF-8 text. Each article starts with a heading such as `Article 8 bis`, `Art. 12. – Le taux…`
 or `## Article 1er : Champ`, and the numbers have to rise. A line such as `Article 13 abrogé` or
-`Article **13**` isn't a heading. If it stands where article 13 is missing, the rulebook is refused.
-So is one with a heading whose number can't be revised, such as `8 A`, `8-1`, `8 quinquiès`, `8 *bis*` or `8ᵇⁱˢ`.
+`Article **13**` isn't a heading. Nor is `Articles 13 et 14`, or `Article 13` with `&nbsp;` or an en or em space.
+If such a line stands where article 13 is missing, the rulebook is refused, unless it goes on as a citation,
+as in `Articles 13 et 14 du code civil`. A heading whose number can't be revised is refused too, such as
+`8 A`, `8-1`, `8 quinquiès`, `8 *bis*` or `8ᵇⁱˢ`.
 
 An article ends at the next heading, or at a title, which stays where it is with its text. These are titles:
 - A division that [src/french.wording](src/french.wording) lists, such as `Chapitre II` or `Annexe : Tarif`.

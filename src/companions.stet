@@ -165,6 +165,9 @@ fn find(
   // As in the rulebook, nothing is read across a heading or a title.
   var found = Found(wants_ranges), from: Size = 0, passed: Size = 0, unclear_lines = List<Size>()
   for mark in marks {
+    // A list that starts a line may well cite the rulebook, whose name is on another line.
+    is_list = mark.kind is :possible_heading(guess) and guess.is_list
+    if is_list and mark.depth == 0 { continue }
     start = mark.start - offset
     passed += found.add_in_text(
       reader,
@@ -174,7 +177,7 @@ fn find(
       edit paragraph,
     )
     from = start
-    if mark.kind is :division | :body { continue }
+    if is_list or mark.kind is :division | :body { continue }
     line = lexer.up_to(start + text[start..].find_or_end('\n'))
     match outline.annex_keyword_end(line, start, mark.kind) {
       some(end) => from = end

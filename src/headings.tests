@@ -120,7 +120,9 @@ test "nor do several of them, or one after a rare space" (method: Method) {
     else => with_rare_spaces("Article 13")
   }
 
-  document = any_of([" du code civil", " de la loi : sans objet.", ", alinéa 2, du CGI", ", CGI"])
+  // "Art. 13, 14, CGI" may be a heading too, since "Art." needn't be a plural.
+  short: Text = if cited.starts_with("Art.") { " du CGI" } else { ", CGI" }
+  document = any_of([" du code civil", " de la loi : sans objet.", ", alinéa 2, du CGI", short])
   rulebook = "Article 12\n{cited}{document}\nArticle 14\n"
   trace(rulebook)
   expect in_memory.revise(rulebook, moves.parse("remove 12"), french, method).text == "Article 14\n"

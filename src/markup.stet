@@ -63,6 +63,36 @@ fn tag_end(lexer: Lexer, start: Size) -> Size? {
   interruptions.closing_end(lexer, start + 1, "<", ">")
 }
 
+const space_entities: List<Text> = [
+  "&nbsp;", "&ensp;", "&emsp;", "&thinsp;", "&#160;", "&#xa0;", "&#8239;", "&#x202f;",
+]
+
+// Passes over one space that the lexer doesn't take for one, such as an em space or "&nbsp;".
+pub fn rare_space_end(lexer: Lexer, at: Size) -> Size? {
+  match lexer.text[at..] {
+    [0xe2, 0x80, 0x80..=0x86 | 0x88 | 0x8a, ..] => at + 3
+    ['&', ..] =>
+      at + (try space_entities.first_where(one => lexer.phrase_end(at, one) is not none)).size
+    else => none
+  }
+}
+
+// Returns the text from `from` on with a plain space for each rare one, if it has any.
+pub fn without_rare_spaces(lexer: Lexer, from: Size) -> List<u8>? {
+  var text = List<u8>(), done = from
+  for at in from..lexer.text.size {
+    if lexer.text[at] is not '&' | 0xe2 { continue }
+    end = rare_space_end(lexer, at) else continue
+    text.extend(lexer.text[done..at])
+    text.push(' ')
+    done = end
+  }
+
+  if done == from { return none }
+  text.extend(lexer.text[done..])
+  text
+}
+
 // False only if `suffix_end` finds none at the token that is `start..end`.
 pub inline fn may_be_suffix(text: [u8], start: Int, end: Int) -> Bool {
   text.get(start)
@@ -88,7 +118,7 @@ fn any_mark_end(lexer: Lexer, at: Size) -> Size? {
   match lexer.text[at..] {
     ['(' | '[' | '^' | '~' | '`', ..] => at + 1
     ['<', '/' | 'a'..='z' | 'A'..='Z', ..] => tag_end(lexer, at)
-    ['&', ..] => lexer.phrase_end(at, "&nbsp;")
+    ['&', ..] => rare_space_end(lexer, at)
     [0xc2, 0xab, ..] => at + 2
     [0xe2, 0x80, 0x9c, ..] => at + 3
     [']', ..] => closing_mark_end(lexer, at)

@@ -1,6 +1,8 @@
 // Finds a rulebook's articles by their headings. An article runs from its heading to the next one,
 // or to a title such as "Chapitre II" or "## Dispositions finales".
+import ./interruptions
 import ./labels { Label, are_rising }
+import ./later_lists
 import ./lexer { Lexer, Token, Written }
 import ./lists { Item }
 import ./context { Verdict }
@@ -171,7 +173,11 @@ fn Suspect.refusal(self) -> BadRulebook {
 }
 
 // The article that such a line would head. Of an odd one, such as 8 A, only the 8 is known.
-pub data Guess { label: Label, is_odd: Bool = false }
+pub data Guess {
+  label: Label,
+  is_odd: Bool = false,
+  is_list: Bool = false,  // It's the first of several, as in "Articles 9 et 10".
+}
 
 pub fn Guess.may_follow(self, above: Label) -> Bool {
   if @is_odd { above.number <= @label.number } else { above < @label }
@@ -311,16 +317,41 @@ fn decoration_end(lexer: Lexer, from: Size) -> Size {
   }
 }
 
-simd fn classify_words(lexer: Lexer, start: Size) -> LineKind {
+// A rare space may hide a title or a heading. Such a heading couldn't be renumbered.
+fn classify_words(lexer: Lexer, start: Size) -> LineKind {
   if start == lexer.text.size or is_small_letter(lexer.text[start..]) { return :body }
+  kind = classify_as_spaced(lexer, start)
+  if kind is not :body | :possible_heading(_)
+      or not lexer.wording.line_openings.may_match(lexer.head_at(start)) {
+    return kind
+  }
+
+  text = markup.without_rare_spaces(lexer, start) else return kind
+  respaced = Lexer(text, lexer.wording, lexer.method)
+  as_possible(respaced, respaced.token_at(0), classify_as_spaced(respaced, 0))
+}
+
+// Makes a guess of any heading that starts with this keyword.
+fn as_possible(lexer: Lexer, keyword: Token, kind: LineKind) -> LineKind {
+  match kind {
+    :heading(heading) => :possible_heading(Guess { label: heading.label })
+    :odd_heading => guess_from_digits(lexer, number_after(lexer, keyword), is_odd: true)
+    other => other
+  }
+}
+
+inline fn number_after(lexer: Lexer, keyword: Token) -> Token {
+  markup.inner_token(lexer, lexer.after(keyword))
+}
+
+simd fn classify_as_spaced(lexer: Lexer, start: Size) -> LineKind {
   short_keyword = usual.keyword_at(lexer, start)
   if short_keyword is none and is_division(lexer, start) { return :division }
 
   keyword = short_keyword else lexer.token_at(start)
   first = lexer.after(keyword)
   number = markup.inner_token(lexer, first)
-  if keyword.role is not :singular | :abbreviation
-      or number.role is not :number | :figure | :first {
+  if not keyword.role.is_keyword() or number.role is not :number | :figure | :first {
     is_title = is_subdivision(lexer, start) or is_roman_article(lexer, start)
     return if is_title { :division } else { :body }
   }
@@ -330,6 +361,51 @@ simd fn classify_words(lexer: Lexer, start: Size) -> LineKind {
     return :body
   }
 
+  kind = classify_number(lexer, first, number)
+  is_list = keyword.role is :plural or (keyword.role is :abbreviation and kind is :body)
+  if is_list { classify_list(lexer, keyword, kind) } else { kind }
+}
+
+// A line such as "Articles 9 à 11 (abrogés)" is never surely a heading. `kind` is what its first
+// number makes of it, which takes the title of "Articles 9 et 10 - Du règlement" for a document.
+fn classify_list(lexer: Lexer, keyword: Token, kind: LineKind) -> LineKind {
+  number = number_after(lexer, keyword)
+  first_end = markup.number_end(lexer, number.end)
+  end = brackets_end(lexer, later_lists.list_end(lexer, first_end))
+  is_alone = end == first_end
+  if kind is :body and is_alone { return :body }
+  if not is_alone and goes_on_as_citation(lexer, end, kind) { return :body }
+
+  first_kind = classify_number(lexer.up_to(first_end), lexer.after(keyword), number)
+  :possible_heading(guess) = as_possible(lexer, keyword, first_kind) else return :body
+  :possible_heading(Guess { ..guess, is_list: true })
+}
+
+// Passes over any brackets and closing marks after a list, and over words such as "et suivants".
+fn brackets_end(lexer: Lexer, list_end: Size) -> Size {
+  var end = list_end
+  loop {
+    end = markup.closing_end(lexer, end)
+    next = lexer.token_after(end)
+    end = match next.role {
+      :vague | :close_round => next.end
+      :open_round => interruptions.closing_end(lexer, next.end, "(", ")") else return end
+      else => return end
+    }
+  }
+}
+
+fn goes_on_as_citation(lexer: Lexer, end: Size, kind: LineKind) -> Bool {
+  next = lexer.token_after(end)
+  gap = if next.role is :comma { next.end } else { end }
+  if is_short_name(lexer, lexer.token_after(gap)) { return true }
+  if is_set_apart(lexer, gap) or is_title_next(lexer, gap) { return false }
+  kind is :body
+    or goes_on_as_reference(lexer, next, context.read_tail(lexer, :plural, [], end, next).verdict)
+}
+
+// `first` is the number itself, or the first of the marks around it.
+inline fn classify_number(lexer: Lexer, first: Token, number: Token) -> LineKind {
   // An earlier revision may have made "Article 9 100 jours" of "Article 8 bis 100 jours".
   if is_before_quantity(lexer, number) { return guess_from_digits(lexer, number, is_odd: false) }
 
@@ -384,13 +460,17 @@ fn classify_odd(lexer: Lexer, number: Token, from: Size) -> LineKind {
   guess_from_digits(lexer, number, is_odd: true)
 }
 
+pub fn first_word(lexer: Lexer, line_start: Size) -> Token {
+  lexer.token_at(decoration_end(lexer, line_start))
+}
+
 // Returns where the keyword of an annex's heading ends. Its numbers needn't rise, so nothing says
 // whether a possible heading is one. It's taken for one, unless it goes on as a citation may, like
 // "ARTICLE 12 DU CODE DES TAXES". The lexer ends with the line.
 pub fn annex_keyword_end(lexer: Lexer, line_start: Size, kind: LineKind) -> Size? {
-  keyword = lexer.token_at(decoration_end(lexer, line_start))
+  keyword = first_word(lexer, line_start)
   if kind is not :possible_heading(_) { return keyword.end }
-  end = markup.number_end(lexer, markup.inner_token(lexer, lexer.after(keyword)).end)
+  end = markup.number_end(lexer, number_after(lexer, keyword).end)
   next = lexer.token_after(end)
   if is_set_apart(lexer, end) or is_capitalized_link(lexer, next) { return keyword.end }
   tail = context.read_tail(lexer, :singular, [], end, next)

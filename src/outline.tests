@@ -76,6 +76,7 @@ test "the forms of a division's title" {
     "Article Iᵉʳ",
     "Chapitre LIV.",
     "Article L. – Taux",
+    "Chapitre&nbsp;II&nbsp;: Taux",
   )
 
   expect shown("Article 1\n{title}\n") == ["1 1er: Article 1\n"]
@@ -92,7 +93,10 @@ test "lines that only look like headings or titles" {
     "Article 12 du Pacte",
     "Art. 12, CGI",
     "Art. 12 al. 2 C. civ.",
-    "Articles 12 et 13",
+    "Articles 12 et 13 du code civil",
+    "Articles 12, 13 et 14 du présent code",
+    "Articles [12 supprimé] et 13",
+    "Article&nbsp;12&nbsp;du&nbsp;code civil",
     "Article 12, alinéa 2",
     "Article 1 a pour objet",
     "Article 1er 1er alinéa s'applique",
@@ -142,6 +146,18 @@ test "a line is taken for an unclear heading only where its number is missing" {
   )
   expect articles_in("{lines}\nArticle 9") fails :unclear_heading(3, Label { number: 8, rank: 0 })
   expect articles_in("Article 8\n{lines}\nArticle 8 bis").size == 2
+}
+
+test "so is a list, or a number after a rare space" {
+  line = each(
+    "Articles 9 et 10",
+    "**Articles 9 à 11** Du code",
+    "Articles 9 A et 9 B",
+    "Art. 9 et 10 - Du code",
+    "Art.\u{2003}9",
+  )
+  expect articles_in("Article 8\n{line}\nArticle 12") fails BadRulebook(_)
+  expect articles_in("Article 8\n{line}\nArticle 9\nArticle 12\n{line}").size == 3
 }
 
 test "an odd number before a document's name is refused only where that article would stand" {

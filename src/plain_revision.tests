@@ -192,14 +192,21 @@ fn Writer.start_block(edit self, style: Style, old_start: Size?) {
 fn Writer.write_prose(edit self, source: Source, known_line: LineCounter, from: Size, to: Size) {
   var done = from, old_lines = known_line
   found = all_references.find(source.lexer, from, to)
-  for index, as_found in found.references {
-    var reference = copy as_found
-    line_start = source.text.bytes[..reference.start].find_last('\n').map(at => at + 1) else 0
-    is_first = line_start >= from and (index == 0 or found.references[index - 1].start < line_start)
-    if reference.verdict is :other and is_first and @would_be_refused(source, line_start) {
-      reference.verdict = :doubtful(:like_heading)
+  var in_order = copy found.references
+  for line_start in from..to {
+    if line_start > 0 and source.text[line_start - 1] != '\n' { continue }
+    keyword = outline.first_word(source.lexer, line_start)
+    if keyword.start >= to or not @would_be_refused(source, line_start) { continue }
+    if edit in_order.first_where(one => one.start <= keyword.start < one.end) is some(first) {
+      if first.verdict is :other { first.verdict = :doubtful(:like_heading) }
+    } else {
+      next_start = in_order.first_where(one => one.start > keyword.start)?.start else to
+      in_order.push(references.hidden_reference(source.lexer.up_to(next_start), keyword))
+      in_order.sort_by(one => one.start)
     }
+  }
 
+  for reference in in_order {
     if reference.verdict is :other {
       @revision.other_references += 1
       continue

@@ -199,23 +199,51 @@ inline fn may_start_keyword(lexer: Lexer, start: Size) -> Bool {
     and not lexer.is_letter_before(start)
 }
 
-// A line that starts with another document's article may be a heading instead. The marker tells
-// later revisions that it isn't one.
-pub fn Found.doubt_line(edit self, text: [u8], line_start: Size) {
-  edit first = @references[@first_on_line(text, line_start) else return]
-  if first.verdict is :other { first.verdict = :doubtful(:like_heading) }
+// A line that starts with another document's article, or with one that a rare space hides, may be a
+// heading instead. The marker tells later revisions that it isn't one.
+pub fn Found.doubt_lines(edit self, lexer: Lexer, line_starts: [Size]) {
+  var hidden = List<Reference>()
+  for line_start in line_starts {
+    keyword = outline.first_word(lexer, line_start)
+    at = @references.partition_point(one => one.end <= keyword.start)
+    next_start = @references.get(at)?.start else lexer.text.size
+    if next_start > keyword.start {
+      hidden.push(hidden_reference(lexer.up_to(next_start), keyword))
+    } else if @references[at].verdict is :other {
+      @references[at].verdict = :doubtful(:like_heading)
+    }
+  }
+
+  first_start = hidden.first()?.start else return
+  from = @references.partition_point(one => one.start < first_start)
+  @references.append(hidden)
+  @references[from..].sort_by(one => one.start)
+}
+
+// Takes in the keyword, the rare spaces after it and one more token.
+pub fn hidden_reference(lexer: Lexer, keyword: Token) -> Reference {
+  var at = lexer.spaces_end(min(keyword.end, lexer.text.size))
+  while markup.rare_space_end(lexer, at) is some(end) { at = lexer.spaces_end(end) }
+  Reference {
+    start: keyword.start,
+    keyword_end: min(keyword.end, at),
+    end: lexer.token_at(at).end,
+    items_from: 0,
+    items_to: 0,
+    verdict: :doubtful(:like_heading),
+    is_marked: false,
+    is_before_aside: false,
+    next_keyword: none,
+  }
 }
 
 // Likewise, an annex's line that starts with the rulebook's article may be its own heading.
 pub fn Found.doubt_annex_line(edit self, text: [u8], line_start: Size) {
-  edit first = @references[@first_on_line(text, line_start) else return]
-  if first.verdict is :own { first.verdict = :doubtful(:unclear_owner) }
-}
-
-fn Found.first_on_line(self, text: [u8], line_start: Size) -> Size? {
   at = @references.partition_point(one => one.start < line_start)
-  first = try @references.get(at)
-  if text[line_start..first.start].has('\n') { none } else { at }
+  edit first = @references.get(at) else return
+  if first.verdict is :own and not text[line_start..first.start].has('\n') {
+    first.verdict = :doubtful(:unclear_owner)
+  }
 }
 
 inline fn reference_at(

@@ -143,6 +143,11 @@ data Block { kind: BlockKind, start: Place, prose_from: Size, end: Place }
 
 type BlockKind = title | article(at: Size, heading_start: Size) | removed(at: Size)
 
+fn Block.unclear_lines(self, book: Book) -> [Size] {
+  all = book.unclear_lines
+  all[all.partition_point(at => at < @start.at)..all.partition_point(at => at < @end.at)]
+}
+
 inline fn each_block(book: Book, stretch: Stretch, visit: fn(Block)) {
   outline = book.outline
   var above = if stretch.kind is :preamble {
@@ -187,18 +192,12 @@ fn Part.write_stretch(
   found.clear()
   each_block(book, stretch, block => {
     if block.kind is :removed(_) { return }
-    passed += found.add(
-      lexer.up_to(block.end.at - offset),
-      block.prose_from - offset,
-      candidates[passed..],
-    )
+    block_lexer = lexer.up_to(block.end.at - offset)
+    passed += found.add(block_lexer, block.prose_from - offset, candidates[passed..])
+    if not book.unclear_lines.is_empty() {
+      found.doubt_lines(block_lexer, block.unclear_lines(book).map(start => start - offset))
+    }
   })
-
-  unclear = book.unclear_lines
-  for start in unclear[unclear.partition_point(at => at < extent.from)..] {
-    if start >= extent.to { break }
-    found.doubt_line(text, start - offset)
-  }
 
   rewrite.prefetch(book.plan, found.items)
   var writer = Writer { copier: Copier(text), offset, found }

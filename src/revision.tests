@@ -154,6 +154,14 @@ test "a citation doesn't come to stand where the heading of its number is missin
   expect revised(rulebook, "move 12 to 2\nmove 1 to 20").text.contains("ARTICLE 12 DU")
 }
 
+test "nor does one that a rare space hides" {
+  rulebook = "Article 1\nArticle&nbsp;12 vise l'article 1.\nArticle 12\n"
+  revision = revised(rulebook, "renumber 12 to 13")
+  expect revision.text == "Article 1\nArticle [à vérifier]&nbsp;12 vise l'article 1.\nArticle 13\n"
+  expect revision.changes.text.contains("flagged\tArticle&nbsp;12\t")
+  expect revised(revision.text, "").text == revision.text
+}
+
 test "an inserted article doesn't take in the Markdown title below it" {
   rulebook = "## Article 1\n#### Article 2\n### Taux\nA\n#### Article 3\n"
   expect revised(revised(rulebook, "insert 2 bis").text, "remove 2 bis").text == rulebook
