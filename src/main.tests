@@ -1026,3 +1026,33 @@ test "a heading for several articles, or with a rare space, is refused" with sce
       == CommandResult { exit_code: 2, stderr: "renumber: book: line 4: {advice}\n" }
   })
 }
+
+// The articles from 2 on each end at one of the titles, which has a reference under it.
+fn book_with_titles(titles: [Text]) -> Text {
+  var text = ""
+  for index, title in titles {
+    text.add("Article {index + 2}\nLes gants.\n\n{title}\nVoir l'article 15.\n\n")
+  }
+
+  text + "Article 15\nLes bas.\n"
+}
+
+fn check_titles_stay(titles: [Text]) {
+  moves_text = "remove 2..{titles.size + 1}\nrenumber 15 to 14\n"
+  with_tool(() => {
+    expect run_book(book_with_titles(titles), moves_text, each("", " --plain")).exit_code == 0
+    expect read_file("out")
+      == titles.map(title => "{title}\nVoir l'article 14.\n\n").join("") + "Article 14\nLes bas.\n"
+  })
+}
+
+test "a title stays, however many parts its numeral has" with scenarios {
+  words = each("", " : Taux")
+  numbered: List<Text> = [
+    "Chapitre II bis A",
+    "Chapitre I<sup>er</sup>",
+    "Section I-A",
+    "Chapitre 0I bis",
+  ]
+  check_titles_stay(numbered.map(name => name + words))
+}
