@@ -128,10 +128,38 @@ test "nor do several of them, or one after a rare space" (method: Method) {
   expect in_memory.revise(rulebook, moves.parse("remove 12"), french, method).text == "Article 14\n"
 }
 
+// A numeral with up to three parts after it, as in "II bis A".
+fn any_numeral_with_parts() -> Text {
+  var numeral = any_of([
+    "I", "II", "XIV", "2", "0I", "00I", "Ier", "1er", "I<sup>er</sup>", "1<sup>re</sup>", "I^er^",
+  ])
+  for _ in 0..Sim.below(4) {
+    numeral.add(any_of([
+      " bis",
+      " quater",
+      " quadragies",
+      " {samples.any_accented_suffix()}",
+      " A",
+      " E",
+      " AB",
+      "-A",
+      "\u{2011}B",
+      "-0 A",
+      " *ter*",
+      "ᵇⁱˢ",
+      " <sup>bis</sup>",
+    ]))
+  }
+
+  numeral
+}
+
 // A division's name, numeral and words, in any case.
 fn any_title() -> Text {
   name = if Sim.below(3) == 0 {
     any_of(["Annexe", "Annexes", "Deuxième partie", "Cinquième partie", "Article liminaire"])
+  } else if Sim.below(2) == 0 {
+    any_of(["Chapitre ", "Titre ", "Section ", "Sous-section "]) + any_numeral_with_parts()
   } else {
     any_of(["Chapitre ", "Titre ", "Section ", "Annexe ", "Annexe n° "]) + any_of([
       "II", "2", "2 bis", "II-1", "A", "Ier", "Iᵉʳ", "Ire", "1er", "1re", "1ère", "2e", "2ème",
@@ -197,8 +225,18 @@ test "a paragraph's name and numeral make a title just if a colon follows" (
   is_title: Bool,
   method: Method,
 ) {
-  name = any_of(["Paragraphe ", "Sous-paragraphe ", "Sous-chapitre\u{a0}"])
-    + any_of(["2", "II", "1er", "Ier", "premier", "2 bis", "2-1", "A", "unique"])
+  name = any_of(["Paragraphe ", "Sous-paragraphe ", "Sous-chapitre\u{a0}"]) + any_of([
+    "2",
+    "II",
+    "1er",
+    "Ier",
+    "premier",
+    "2 bis",
+    "2-1",
+    "A",
+    "unique",
+    any_numeral_with_parts(),
+  ])
   words = any_of(
     if is_title {
       [" : Taux", ": taux", "\u{a0}:"]
@@ -227,6 +265,10 @@ test "an article with a Roman numeral is a title just where a chapter is" (metho
     (".", true),
     (" : Taux", true),
     (" bis – Taux", true),
+    (" bis A", true),
+    ("-A : Taux", true),
+    (" bis A du GATT", false),
+    (" 12", false),
     (" Taux", true),
     (" du GATT", false),
     (", alinéa 2", false),
