@@ -29,7 +29,8 @@ as in `Articles 13 et 14 du code civil`. A heading whose number can't be revised
 `8 A`, `8-1`, `8 quinquiès`, `8 *bis*` or `8ᵇⁱˢ`.
 
 An article ends at the next heading, or at a title, which stays where it is with its text. These are titles:
-- A division that [src/french.wording](src/french.wording) lists, such as `Chapitre II` or `Annexe : Tarif`.
+- A division that [src/french.wording](src/french.wording) lists, such as `Chapitre II` or `Annexe : Tarif`. Its
+  numeral may have any parts, as in `II bis A`, `I-A`, `0I bis` or `I<sup>er</sup>`.
 - `Paragraphe`, `Sous-paragraphe` or `Sous-chapitre`, with a numeral and then a colon. `Paragraphe 1. Le
   taux…` is text.
 - `Article` with a Roman numeral, as in `Article XIII`. `Article XIII du GATT` is text.

@@ -531,7 +531,7 @@ fn is_subdivision(lexer: Lexer, start: Size) -> Bool {
   wording.subdivisions.any(name => {
     name_end = lexer.phrase_end(start, name) else return false
     bare_end = numeral_end(lexer, token_after_name(lexer, name_end)) else return false
-    lexer.text[decoration_end(lexer, suffixed_end(lexer, bare_end))..].starts_with(":")
+    numeral_ends(lexer, bare_end).any(end => lexer.text.get(decoration_end(lexer, end)) == ':')
   })
 }
 
@@ -558,13 +558,18 @@ pub fn is_roman(word: [u8]) -> Bool {
 
 // `bare_end` is that of a numeral, without any suffix.
 fn goes_on_as_title(lexer: Lexer, bare_end: Size) -> Bool {
-  end = suffixed_end(lexer, bare_end)
-  is_title_set_apart(lexer, end) or is_title_next(lexer, bare_end) or is_title_next(lexer, end)
+  numeral_ends(lexer, bare_end)
+    .any(end => is_title_set_apart(lexer, end) or is_title_next(lexer, end))
 }
 
-fn suffixed_end(lexer: Lexer, bare_end: Size) -> Size {
-  suffix = lexer.token_after(bare_end)
-  if suffix.role is :suffix | :initials { suffix.end } else { bare_end }
+// A numeral's parts may be the start of its title instead, so it may end before them, after one
+// suffix, or after them all, as in "II bis A", "I-A" and "I<sup>er</sup>".
+fn numeral_ends(lexer: Lexer, bare_end: Size) -> [Size; 3] {
+  next = lexer.token_after(bare_end)
+  end = if next.role is :suffix | :initials { next.end } else { bare_end }
+
+  // The L of "Article L 12" is no numeral.
+  [bare_end, end, if next.role is :number { end } else { markup.number_end(lexer, end) }]
 }
 
 // Without a numeral, these may start a definition or a field of a form, as in "Section : B".
