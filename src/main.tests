@@ -1056,3 +1056,7 @@ test "a title stays, however many parts its numeral has" with scenarios {
   ]
   check_titles_stay(numbered.map(name => name + words))
 }
+
+test "a title stays without its accent, and with another º or hyphen" with scenarios {
+  check_titles_stay(["DEUXIEME PARTIE", "Annexe nº 2", "Sous\u{2011}section 2 : Taux"])
+}
