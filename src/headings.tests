@@ -154,10 +154,14 @@ fn any_numeral_with_parts() -> Text {
   numeral
 }
 
+fn capitalized(name: Str) -> Text { name[..1].upper_ascii() + name[1..] }
+
 // A division's name, numeral and words, in any case.
 fn any_title() -> Text {
   name = if Sim.below(3) == 0 {
-    any_of(["Annexe", "Annexes", "Deuxième partie", "Cinquième partie", "Article liminaire"])
+    // These need a numeral, if more words follow.
+    listed = french.divisions.map(one => capitalized(one.spelling.utf8_lossy()))
+    sim.one_of(listed.filter(one => one is not "Partie" | "Livre" | "Titre" | "Section"))
   } else if Sim.below(2) == 0 {
     any_of(["Chapitre ", "Titre ", "Section ", "Sous-section "]) + any_numeral_with_parts()
   } else {
@@ -171,10 +175,19 @@ fn any_title() -> Text {
   decorated(if Sim.below(3) == 0 { unicode.upper(name + words) } else { name + words })
 }
 
+// The same words, as another drafter might type them.
+fn respelled(title: Str) -> Text {
+  var text = title.replace("n° ", any_of(["n° ", "nº ", "nº", "no ", "nᵒ ", "numéro "]))
+  hyphen = any_of(["-", "\u{2010}", "\u{2011}"])
+  for name in ["Sous", "SOUS"] { text = text.replace("{name}-", name + hyphen) }
+  if Sim.below(2) == 0 { return text }
+  text.replace("è", "e").replace("é", "e").replace("È", "E").replace("É", "E")
+}
+
 test "a title stays where it is, with its text, whatever becomes of the article above" (
   method: Method,
 ) {
-  rest = "{any_title()}B\n"
+  rest = "{respelled(any_title())}B\n"
   trace(rest)
   (change, above) = sim.one_of([("remove 12", ""), ("move 12 to 1", "Article 1er\nA\n")])
   revised =
@@ -246,7 +259,7 @@ test "a paragraph's name and numeral make a title just if a colon follows" (
   )
 
   line = if Sim.below(3) == 0 { unicode.upper(name + words) } else { name + words }
-  check_line("", line + "\n", is_title, method)
+  check_line("", respelled(line) + "\n", is_title, method)
 }
 
 // Any number from 1 to 3,999.
@@ -277,4 +290,12 @@ test "an article with a Roman numeral is a title just where a chapter is" (metho
 
   name = any_of(["Article", "ARTICLE", "Chapitre"])
   check_line("", "{name} {any_roman_numeral()}{words}\n", is_title, method)
+}
+
+test "a division of the user's own may be typed in those ways too" (method: Method) {
+  words = samples.with_lines(french, "division: sous-ensemble général, état annexé")
+  rest = respelled(any_of(["Sous-ensemble général II", "ÉTAT ANNEXÉ n° 2 : Taux"])) + "\nB\n"
+  trace(rest)
+  expect in_memory.revise("Article 2\nA\n{rest}", moves.parse("remove 2"), words, method).text
+    == rest
 }
