@@ -30,7 +30,8 @@ as in `Articles 13 et 14 du code civil`. A heading whose number can't be revised
 
 An article ends at the next heading, or at a title, which stays where it is with its text. These are titles:
 - A division that [src/french.wording](src/french.wording) lists, such as `Chapitre II` or `Annexe : Tarif`. Its
-  numeral may have any parts, as in `II bis A`, `I-A`, `0I bis` or `I<sup>er</sup>`.
+  numeral may have any parts, as in `II bis A`, `I-A`, `0I bis` or `I<sup>er</sup>`. It may be typed without its
+  accents, with a nonbreaking hyphen, or with `nº` or `no` for `n°`, and so may the divisions that you add.
 - `Paragraphe`, `Sous-paragraphe` or `Sous-chapitre`, with a numeral and then a colon. `Paragraphe 1. Le
   taux…` is text.
 - `Article` with a Roman numeral, as in `Article XIII`. `Article XIII du GATT` is text.

@@ -1,5 +1,6 @@
 // Finds a rulebook's articles by their headings. An article runs from its heading to the next one,
 // or to a title such as "Chapitre II" or "## Dispositions finales".
+import ./accents { without_accents }
 import ./interruptions
 import ./labels { Label, are_rising }
 import ./later_lists
@@ -575,15 +576,21 @@ fn numeral_ends(lexer: Lexer, bare_end: Size) -> [Size; 3] {
 // Without a numeral, these may start a definition or a field of a form, as in "Section : B".
 const everyday_words: List<Text> = ["partie", "livre", "titre", "section"]
 
-const numeral_words: List<Text> = [
-  "ier", "ire", "première", "second", "seconde", "unique", "préliminaire",
-]
+const numeral_words =
+  wording.title_spellings(["ier", "ire", "première", "second", "seconde", "unique", "préliminaire"])
 
 const ordinal_endings: List<Text> = ["er", "ᵉʳ", "re", "ʳᵉ", "ère", "e", "ᵉ", "ème"]
 
-// Passes over any "n°".
+const number_signs = wording.title_spellings(["n°", "nº", "nᵒ", "no", "n<sup>o</sup>", "numéro"])
+
+// Passes over any "n°" before a numeral.
 fn token_after_name(lexer: Lexer, name_end: Size) -> Token {
-  lexer.token_after(lexer.phrase_end(lexer.spaces_end(name_end), "n°") else name_end)
+  for sign in number_signs {
+    next = lexer.token_after(lexer.phrase_end(lexer.spaces_end(name_end), sign) else continue)
+    if numeral_end(lexer, next) is not none { return next }
+  }
+
+  lexer.token_after(name_end)
 }
 
 // Returns where the numeral ends, if this token starts one such as "II" or "1re".
@@ -591,8 +598,7 @@ fn numeral_end(lexer: Lexer, token: Token) -> Size? {
   spelling = lexer.text[token.start..token.end]
   is_numeral = token.role is :number | :figure | :first | :initials
     or is_roman(spelling)
-    or spelling.ends_with("ième")
-    or spelling.ends_with("IÈME")
+    or without_accents(spelling).ends_with_no_case_ascii("ieme")
     or numeral_words.any(word => lexer.phrase_end(token.start, word) == token.end)
   if not is_numeral { return none }
   if lexer.text[token.end..] is ['-', '0'..='9', ..] { return lexer.token_at(token.end + 1).end }

@@ -1,4 +1,5 @@
 // The words that references are made of, and the role of each.
+import ./accents { without_accents }
 import ./glance { Glancer, is_one_word }
 import ./labels { Rank }
 import ./lexer
@@ -46,7 +47,19 @@ pub table Role | is_open: Bool {
 pub const marker = "[à vérifier]"
 
 // With a numeral and a colon, one of these starts a title.
-pub const subdivisions: List<Text> = ["paragraphe", "sous-paragraphe", "sous-chapitre"]
+pub const subdivisions = title_spellings(["paragraphe", "sous-paragraphe", "sous-chapitre"])
+
+// A title's words may be typed without their accents, and with any hyphen.
+pub fn title_spellings(names: [Text]) -> List<Text> {
+  var all = List<Text>()
+  for name in names {
+    for letters in [copy name, without_accents(name).utf8_lossy()] {
+      for hyphen in ["-", "\u{2010}", "\u{2011}"] { all.push_unique(letters.replace("-", hyphen)) }
+    }
+  }
+
+  all
+}
 
 // A revision writes some of these phrases and has to read them back, so their roles are fixed.
 const grammar: List<(Role, List<Text>)> = [
@@ -258,13 +271,16 @@ fn Wording.find_short_keywords(self) -> List<ShortKeyword> {
 
 // Returns the reason if the phrase can't be added.
 fn Wording.add(edit self, role_name: Str, phrase: Str) -> Text? {
-  plain = Phrase(phrase, :ordinary)
-  spelling = plain.spelling
+  spelling = Phrase(phrase, :ordinary).spelling
   first = spelling.first() else return "a phrase is empty"
   if first is '0'..='9' | '[' { return "\"{phrase}\" can't start with a digit or a bracket" }
   if role_name == "division" {
-    @line_openings.add(spelling)
-    @divisions.push(plain)
+    for name in title_spellings([phrase]) {
+      division = Phrase(name, :ordinary)
+      @line_openings.add(division.spelling)
+      @divisions.push(division)
+    }
+
     return none
   }
 
