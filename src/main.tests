@@ -1060,3 +1060,42 @@ test "a title stays, however many parts its numeral has" with scenarios {
 test "a title stays without its accent, and with another º or hyphen" with scenarios {
   check_titles_stay(["DEUXIEME PARTIE", "Annexe nº 2", "Sous\u{2011}section 2 : Taux"])
 }
+
+test "an underlined title stays, and a table's header or a sentence doesn't" with scenarios {
+  text = "Tranche  Taux\n-------------\nVoir l'article 15.\n\nLe taux est fixe.\n---\nFin.\n\n"
+  title = "Dispositions finales\n====================\n"
+  rulebook = "Article 5\nLes bottes.\n\n{text}{title}Voir l'article 15.\n\nArticle 15\n"
+  with_tool(() => {
+    expect run_book(rulebook, "remove 5\nrenumber 15 to 14\n", each("", " --plain")).exit_code == 0
+    expect read_file("out") == "{title}Voir l'article 14.\n\nArticle 14\n"
+  })
+}
+
+test "an underlined heading keeps the titles that are below it" with scenarios {
+  rulebook = """
+    Article 2
+    =========
+    Les gants.
+
+    Champ
+    -----
+    Voir l'article 15.
+
+    Dispositions finales
+    ====================
+    Voir l'article 15.
+
+    Article 15
+    ==========
+    Les bas.
+
+    """
+  with_tool(() => {
+    expect run_book(rulebook, "remove 2\nrenumber 15 to 14\n").stdout == """
+      1||removed|article 2||
+      11|3|rewritten|article 15|article 14|
+      13|5|renumbered|article 15|article 14|
+
+      """
+  })
+}
