@@ -90,6 +90,10 @@ None.
 - In a title or a possible heading, `&nbsp;`, `&#160;` and the like count as spaces, as en and em spaces do.
 - A new heading is written like the first one. If that has fewer `#` than a Markdown title that ends another
   article, it's written like that article's, so that the title stays one.
+- A new heading isn't underlined, even if the others are.
+- Spaces may follow an underline, and a blank line may hold some. A line that has its own `#` goes by those.
+- An underlined heading or title gets a blank line above it if its neighbor changes, so that it stays underlined
+  for the next revision. A listed division needs none.
 - Text under the last article belongs to it, and moves or goes with it, unless a title such as `Annexe`
   comes first.
 - A division starts its line with a capital and a listed name, such as `Chapitre II`, `Section 1re` or

@@ -38,6 +38,10 @@ An article ends at the next heading, or at a title, which stays where it is with
 - Any other Markdown title, such as `## Dispositions finales`, unless it has more `#` than the Markdown
   heading of the article that it's in. `#### Champ` under `### Article 2` is that article's text.
 
+An underlined line counts as having `#` if it's above a line of only three or more `=`, and `##` above `-`,
+even if it's an article's heading. It has to come first or after a blank line, and have no final period, no tab
+and no double space. So neither a sentence above a rule nor a table's header is a title.
+
 Any other title is part of the article above, and is removed or moved with it. Add yours as
 `division: dispositions finales`. Do that too if your headings have different numbers of `#`, since a
 revision may leave a Markdown title under a heading with fewer, where the next one takes it for text.

@@ -160,7 +160,11 @@ fn find(
 ) -> Found {
   text = lexer.text
   candidates = lexer.method.candidates(text, 0, text.size, reader.wording.openings)
-  marks = if reader.kind is :annex { outline.read_piece(lexer, 0, offset).marks } else { [] }
+  marks = if reader.kind is :annex {
+    outline.read_piece(lexer, 0, text.size, offset).marks
+  } else {
+    []
+  }
 
   // As in the rulebook, nothing is read across a heading or a title.
   var found = Found(wants_ranges), from: Size = 0, passed: Size = 0, unclear_lines = List<Size>()

@@ -96,6 +96,11 @@ test "a name in one of an annex's articles casts no doubt on the next" {
   expect revised(:annex, text, "renumber 15 to 16").text == text
 }
 
+test "a margin may start anywhere in an annex's underlined title" {
+  text = "{"Sans objet.\n\nTarif\n=====\n".repeat(200)}Voir l'article 15 du CDT.\n"
+  expect revised(:annex, text, "renumber 15 to 16", each(7, 100)).text == text.replace("15", "16")
+}
+
 test "a text may be empty, or have no reference" {
   text = each("", "\n", "\u{feff}", "Sans objet")
   expect revised(each(Kind.all), text, "remove 14", each(1, 1000)).text == text

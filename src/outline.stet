@@ -8,6 +8,7 @@ import ./lexer { Lexer, Token, Written }
 import ./lists { Item }
 import ./context { Verdict }
 import ./markup { is_small_letter }
+import ./underlines
 import ./usual
 import ./wording
 import ./packed { Labels, Numbers }
@@ -43,7 +44,7 @@ BadRulebook is Shown {
   }
 }
 
-const byte_order_mark = "\u{feff}"
+pub const byte_order_mark = "\u{feff}"
 const heading_marks = ascii_set("#")
 const markdown_marks = ascii_set("#*_")
 
@@ -55,12 +56,13 @@ pub data Piece {
   has_crlf: Bool,  // Its first line ends with a carriage return.
 }
 
-// A line that may not be part of a body. `depth` counts its "#" if it's a Markdown title.
-pub data Mark { line: Int, start: Size, kind: LineKind, depth: Size }
+// A line that may not be part of a body. `depth` is how many "#" it has as a Markdown title, or
+// counts as having if it's underlined.
+pub data Mark { line: Int, start: Size, kind: LineKind, depth: Size, is_underlined: Bool }
 
-// Reads the lines of a lexer's text from `from` on. That text stands at `offset` in the rulebook.
-pub fn read_piece(lexer: Lexer, from: Size, offset: Size) -> Piece {
-  text = lexer.text
+// Reads the lines in `from..to` of a lexer's text, which stands at `offset` in the rulebook.
+pub fn read_piece(lexer: Lexer, from: Size, to: Size, offset: Size) -> Piece {
+  text = lexer.text[..to]
   var ends = lexer.method.line_ends(text, from)
   line_breaks = ends.size
   ends.push(text.size)
@@ -71,7 +73,8 @@ pub fn read_piece(lexer: Lexer, from: Size, offset: Size) -> Piece {
   var lines = List.filled(ends.size, 0), count = 1
   for line in 1..ends.size {
     lines[count] = line
-    count += Int(may_be_marked(lexer, ends[line - 1] + 1))
+    is_above_rule = underlines.may_start(lexer.head_at(min(ends[line] + 1, to)))
+    count += Int(may_be_marked(lexer, ends[line - 1] + 1) | is_above_rule)
   }
 
   var marks = List<Mark>()
@@ -79,14 +82,17 @@ pub fn read_piece(lexer: Lexer, from: Size, offset: Size) -> Piece {
   for line in lines[..count] {
     start = if line == 0 { first_start } else { ends[line - 1] + 1 }
     line_lexer = lexer.up_to(ends[line])
-    depth = markdown_depth(line_lexer, start)
+    hashes = markdown_depth(line_lexer, start)
+    underline = if hashes > 0 { 0 } else { underlines.depth_of(lexer, start, ends[line], offset) }
+    is_underlined = underline > 0 and has_words(line_lexer, start)
+    depth = if is_underlined { underline } else { hashes }
     kind: LineKind = match classify(line_lexer, start) {
       :body if depth == 0 => continue
       :heading(at) => :heading(Written { ..at, start: offset + at.start, end: offset + at.end })
       other => other
     }
 
-    marks.push(Mark { line, start: offset + start, kind, depth })
+    marks.push(Mark { line, start: offset + start, kind, depth, is_underlined })
   }
 
   has_crlf = text[from..ends[0]].ends_with("\r")
@@ -109,6 +115,7 @@ pub type Outline {
   starts: Numbers = Numbers(),   // and then where the rulebook ends
   lines: Numbers = Numbers(),    // likewise
   headings: List<Extent> = [],
+  underlined: List<Size> = [],  // where the lines start that count as Markdown titles by that
   unusual: Map<Size, Unusual> = Map(),  // the articles whose extents are `see_unusual`
 }
 
@@ -138,6 +145,11 @@ pub fn Outline.first_from(self, offset: Size) -> Size {
   low
 }
 
+// Such a line only stays what it is if it stays first or after a blank one.
+pub fn Outline.is_underlined(self, start: Size) -> Bool {
+  @underlined.get(@underlined.partition_point(at => at < start)) == start
+}
+
 pub inline fn Outline.article(self, at: Size) -> Article {
   (start, next, extent) = (@place(at), @place(at + 1), @headings[at])
   if extent != see_unusual {
@@ -155,6 +167,7 @@ pub type Joiner {
   labels: Labels = Labels(),
   end: Place = Place { at: 0, line: 1 },
   depth: Size = 0,               // of the last heading
+  hashes: Size = 0,              // the same, unless it's underlined, which a new one isn't
   model_depth: Size = 0,         // of the outline's model
   problem: BadRulebook? = none,  // the first, which waits in case a later piece can't be read
   suspect: Suspect? = none,      // the lowest since the last heading that may follow it
@@ -200,10 +213,12 @@ pub fn Joiner.add(edit self, piece: Piece) {
       :body => {}
     }
 
+    if mark.is_underlined and mark.kind is not :division { @outline.underlined.push(mark.start) }
+
     // A Markdown title that's deeper than its article's own is a part of that article.
     if mark.kind is :heading(_) {
-      @depth = mark.depth
-      if @labels.size() == 1 { @model_depth = @depth }
+      (@depth, @hashes) = (mark.depth, if mark.is_underlined { 0 } else { mark.depth })
+      if @labels.size() == 1 { @model_depth = @hashes }
     } else if mark.depth > 0 and (@depth == 0 or mark.depth <= @depth) {
       @add_title(place, mark.depth)
     }
@@ -254,7 +269,7 @@ fn Joiner.add_title(edit self, place: Place, depth: Size) {
   article.title = place
 
   // Under a new heading with fewer "#", this title would be taken for that article's text.
-  if 0 < @model_depth < depth { (@outline.model, @model_depth) = (last, @depth) }
+  if 0 < @model_depth < depth { (@outline.model, @model_depth) = (last, @hashes) }
 }
 
 // Returns the outline and its articles' labels. There's at least one, and they rise.
@@ -300,8 +315,11 @@ pub fn markdown_depth(lexer: Lexer, line_start: Size) -> Size {
   (text, words_start) = (lexer.text, decoration_end(lexer, line_start))
   first = line_start + (text[line_start..words_start].find_in(markdown_marks) else return 0)
   end = text.skip(first, heading_marks)
-  has_words = text[words_start..].any(byte => byte.is_letter() or byte is '0'..='9' | 0xc3..=0xe1)
-  if has_words and lexer.spaces_end(end) > end { end - first } else { 0 }
+  if has_words(lexer, words_start) and lexer.spaces_end(end) > end { end - first } else { 0 }
+}
+
+pub fn has_words(lexer: Lexer, from: Size) -> Bool {
+  lexer.text[from..].any(byte => byte.is_letter() or byte is '0'..='9' | 0xc3..=0xe1)
 }
 
 // Passes over Markdown's marks, and over what can't be seen: page breaks, byte-order marks and rare

@@ -10,8 +10,8 @@ fn read_in_pieces(text: Str, words: Wording, is_cut: fn() -> Bool) -> List<plain
   for end in 1..=text.size {
     if end == text.size or (text[end - 1] == '\n' and is_cut()) {
       offset = max(from - sentences.citation_bytes, 0)
-      lexer = Lexer(text.bytes[offset..], words, :masks).up_to(end - offset)
-      joiner.add(read_piece(lexer, from - offset, offset))
+      lexer = Lexer(text.bytes[offset..], words, :masks)
+      joiner.add(read_piece(lexer, from - offset, end - offset, offset))
       from = end
     }
   }

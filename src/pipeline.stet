@@ -11,6 +11,7 @@ import ./revision { Book, Part, Seam, Tally }
 import ./search { Method }
 import ./sentences { citation_bytes }
 import ./source { Source, SourceError }
+import ./underlines
 import ./utf8
 import ./wording { Wording }
 
@@ -28,7 +29,7 @@ pub data Pipeline {
 pub fn Pipeline.scan(self) -> Joiner {
   @fold_lines(
     Joiner(),
-    (lexer, lines) => outline.read_piece(lexer.up_to(lines.to), lines.from, lines.offset),
+    (lexer, lines) => outline.read_piece(lexer, lines.from, lines.to, lines.offset),
     (edit joiner, take piece) => joiner.add(piece),
   )
 }
@@ -38,7 +39,8 @@ pub fn Pipeline.check_is_text(self) {
 }
 
 // Whole lines, which are `from..to` in a lexer's text. That text stands at `offset` in the source,
-// and has `citation_bytes` or more on each side of them, if the source does.
+// and has `citation_bytes` or more on each side of them, if the source does. It has the whole of a
+// blank line above them, and of an underline below.
 pub data Lines { from: Size, to: Size, offset: Size }
 
 // Reads the whole source once, and fails unless it's text. `add` gets the results in order.
@@ -78,8 +80,13 @@ const line_margin = 4096
 const long_line_step = 64 * 1024
 
 // Reads the lines that start in the piece at `start`, if any do. Also returns how much was read.
-fn Pipeline.read_lines(self, start: Size, edit room: List<u8>) -> (Lines, Size)? {
-  (size, offset) = (@source.size(), max(start - citation_bytes, 0))
+fn Pipeline.read_lines(
+  self,
+  start: Size,
+  edit room: List<u8>,
+  margin: Size = citation_bytes,
+) -> (Lines, Size)? {
+  (size, offset) = (@source.size(), max(start - margin, 0))
   end = min(start + @piece_bytes, size)
   var read_to = min(end + line_margin, size)
   @source.read_into(offset, read_to, edit room)
@@ -87,10 +94,15 @@ fn Pipeline.read_lines(self, start: Size, edit room: List<u8>) -> (Lines, Size)?
   if offset + from >= end { return none }
 
   var to = line_after(room[..read_to - offset], end - offset)
-  if offset + to + citation_bytes > read_to and read_to < size {
+  if offset + to + margin > read_to and read_to < size {
     to = @long_line_end(offset + to, edit room) - offset
-    read_to = min(offset + to + citation_bytes, size)
+    read_to = min(offset + to + margin, size)
     @source.read_into(offset, read_to, edit room)
+  }
+
+  if (offset > 0 and underlines.may_lack_above(room, from))
+      or (read_to < size and underlines.may_lack_below(room[..read_to - offset], to)) {
+    return @read_lines(start, edit room, 2 * margin)
   }
 
   if not utf8.is_valid(room[from..to]) { fail SourceError.not_utf8 }

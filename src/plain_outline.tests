@@ -1,7 +1,8 @@
 // The plain version of an outline, which classifies each line of a whole text in turn.
 import ./labels { Label }
 import ./lexer { Lexer, Written }
-import ./outline { BadRulebook, Guess, classify, markdown_depth }
+import ./outline { BadRulebook, Guess, classify, has_words, markdown_depth }
+import ./sentences
 
 pub data Article {
   line: Int,
@@ -21,7 +22,7 @@ pub fn read_articles(whole: Lexer) -> List<Article> {
   while start < text.size {
     end = start + text[start..].find_or_end('\n')
     kind = classify(whole.up_to(end), start)
-    depth = markdown_depth(whole.up_to(end), start)
+    depth = max(markdown_depth(whole.up_to(end), start), underlined_depth(whole, start))
     is_subtitle = 0 < heading_depth < depth
     if (kind is not :body | :possible_heading(_) or (depth > 0 and not is_subtitle))
         and articles.last() is some(last)
@@ -51,6 +52,23 @@ pub fn read_articles(whole: Lexer) -> List<Article> {
   check_none_fits(possible, articles.last()?.heading.label, none)
   if articles.is_empty() { fail BadRulebook.no_articles }
   articles
+}
+
+fn without_end_spaces(line: [u8]) -> [u8] { line[..sentences.gap_start(line, line.size)] }
+
+// How many "#" the line at `start` counts as having, if it has none of its own.
+pub fn underlined_depth(whole: Lexer, start: Size) -> Size {
+  (line, some(rest)) = whole.text[start..].cut('\n') else return 0
+  below = without_end_spaces(rest.cut('\n').0)
+  index =
+    ["=", "-"].find_where(mark => below == mark.repeat(max(below.size, 3)).bytes) else return 0
+  (before, own) = (whole.text[..start], whole.up_to(start + line.size))
+  above = (before.strip_prefix(byte_order_mark) else before).split('\n').list()
+  is_title = (above.size == 1 or without_end_spaces(above[above.size - 2]).is_empty())
+    and has_words(own, start)
+    and markdown_depth(own, start) == 0
+    and not (without_end_spaces(line).ends_with(".") or line.has('\t') or line.contains("  "))
+  if is_title { index + 1 } else { 0 }
 }
 
 fn check_none_fits(possible: [(Guess, Int)], above: Label?, below: Label?) {

@@ -61,7 +61,7 @@ pub fn revise(
 
     next_start = articles.get(at + 1)?.start else rulebook.size
     if article.end < next_start {
-      writer.start_block(source.style, article.end)
+      writer.start_block(source, article.end)
       writer.write_prose(source, lines_from(article), article.end, next_start)
     }
   }
@@ -79,7 +79,7 @@ data Source {
 }
 
 // How the rulebook is laid out, so that what's added to it can match.
-data Style { heading_start: Str, line_break: Str, blank_line: Text? }
+data Style { heading_start: Str, line_break: Str, is_spaced: Bool }
 
 fn line_at(lexer: Lexer, start: Size) -> Lexer {
   lexer.up_to(start + lexer.text[start..].find_or_end('\n'))
@@ -93,7 +93,8 @@ fn model_of(lexer: Lexer, articles: [Article]) -> Article {
     title = line_at(lexer, article.end)
     if outline.classify(title, article.end) is :division { continue }
     depth = outline.markdown_depth(line_at(lexer, model.start), model.start)
-    if 0 < depth < outline.markdown_depth(title, article.end) { model = article }
+    underline = plain_outline.underlined_depth(lexer, article.end)
+    if 0 < depth < max(outline.markdown_depth(title, article.end), underline) { model = article }
   }
 
   model
@@ -102,13 +103,8 @@ fn model_of(lexer: Lexer, articles: [Article]) -> Article {
 fn style_of(text: Str, lexer: Lexer, articles: [Article]) -> Style {
   model = model_of(lexer, articles)
   line_break = if text.cut('\n').0.ends_with("\r") { "\r\n" } else { "\n" }
-  blank_line = line_break.repeat(2)
-  is_spaced = text[..articles[articles.size - 1].start].ends_with(blank_line)
-  Style {
-    heading_start: text[model.start..model.heading.start],
-    line_break,
-    blank_line: if is_spaced { blank_line } else { none },
-  }
+  is_spaced = text[..articles[articles.size - 1].start].ends_with(line_break.repeat(2))
+  Style { heading_start: text[model.start..model.heading.start], line_break, is_spaced }
 }
 
 // Gives the line numbers of rising positions in a text.
@@ -146,7 +142,7 @@ fn Writer.write_arrivals(edit self, source: Source, from: Size) {
 fn Writer.write_new_heading(edit self, source: Source, label: Label) {
   style = source.style
   @headings += 1
-  @start_block(style, none)
+  @start_block(source, none)
   new_line = @new_line()
   @revision.changes.add(Row {
     old_line: none,
@@ -167,7 +163,7 @@ fn Writer.write_new_heading(edit self, source: Source, label: Label) {
 fn Writer.write_article(edit self, source: Source, article: Article, label: Label, change: Change) {
   heading = article.heading
   @headings += 1
-  @start_block(source.style, article.start)
+  @start_block(source, article.start)
   if label != heading.label {
     (before, after) = ("article {heading.label}", "article {label}")
     new_line = @new_line()
@@ -181,11 +177,18 @@ fn Writer.write_article(edit self, source: Source, article: Article, label: Labe
 }
 
 // A block that has a new neighbor above starts on a line of its own, spaced as the others are.
-fn Writer.start_block(edit self, style: Style, old_start: Size?) {
+// One that its underline makes a Markdown title needs a blank line, in any rulebook.
+fn Writer.start_block(edit self, source: Source, old_start: Size?) {
+  style = source.style
   edit text = @revision.text
   if (old_start is not none and old_start == @copied_to) or text is "" | "\u{feff}" { return }
   if not text.ends_with("\n") { text.add(style.line_break) }
-  if style.blank_line is some(blank) and not text.ends_with(blank) { text.add(style.line_break) }
+  is_underlined = old_start is some(start)
+    and plain_outline.underlined_depth(source.lexer, start) > 0
+    and outline.classify(line_at(source.lexer, start), start) is not :division
+  if (style.is_spaced or is_underlined) and not text.ends_with(style.line_break.repeat(2)) {
+    text.add(style.line_break)
+  }
 }
 
 // Copies a stretch of the old text, with its references rewritten.

@@ -65,6 +65,7 @@ pub type Part {
   line: Int = 1,              // where the text has got to
   copied_from: Size? = none,  // the first block's old start, unless it's new
   copied_to: Size? = none,    // the last block's old end, likewise
+  starts_underlined: Bool = false,
 }
 
 fn Part.new(old_size: Size) -> Part {
@@ -246,7 +247,7 @@ simd fn Writer.write_block(edit self, book: Book, block: Block, edit part: Part)
   (start, end) = (block.start.at - @offset, block.end.at - @offset)
   if part.copied_to != block.start.at or @copier.end != start {
     @copier.jump_to(start, edit part.text)
-    part.start_block(book.style, block.start.at)
+    part.start_block(book.style, block.start.at, book.outline.is_underlined(block.start.at))
   }
 
   var lines = Lines { old_line: block.start.line, new_line: part.line }
@@ -381,23 +382,23 @@ fn Part.write_new_heading(edit self, style: Style, label: Label) {
 }
 
 // What goes above the first block is left to the Seam.
-fn Part.start_block(edit self, style: Style, old_start: Size?) {
+fn Part.start_block(edit self, style: Style, old_start: Size?, is_underlined: Bool = false) {
   if @text.size == 0 {
-    @copied_from = old_start
+    (@copied_from, @starts_underlined) = (old_start, is_underlined)
   } else if old_start is none or old_start != @copied_to {
-    breaks = breaks_after(style, @text.bytes())
+    breaks = breaks_after(style, @text.bytes(), is_underlined)
     @text.extend(breaks)
     @line += Cell(breaks).count_lines()
   }
 }
 
 // A block that has a new neighbor above starts on a line of its own, spaced as the others are.
-// Returns the line breaks that it takes.
-fn breaks_after(style: Style, text: [u8]) -> List<u8> {
+// One that's underlined always gets a blank line. Returns the line breaks that it takes.
+fn breaks_after(style: Style, text: [u8], is_underlined: Bool) -> List<u8> {
   if text is [] | [0xef, 0xbb, 0xbf] { return [] }
   line_break = style.line_break
   is_blank = text.strip_suffix(line_break) is some(rest) and rest.ends_with(line_break)
-  var count = Int(style.is_spaced and not is_blank)
+  var count = Int((style.is_spaced or is_underlined) and not is_blank)
   if not text.ends_with("\n") { count += 1 }
   line_break.bytes.repeat(count)
 }
@@ -415,7 +416,12 @@ pub fn Seam.new() -> Seam { Seam {} }
 // Returns the line breaks that go above the next part's text, and how many lines are then above it.
 pub fn Seam.join(edit self, style: Style, part: Part) -> (List<u8>, Int) {
   is_neighbor = part.copied_from is not none and part.copied_from == @copied_to
-  breaks = if is_neighbor or part.text.size == 0 { [] } else { breaks_after(style, @last_bytes) }
+  breaks = if is_neighbor or part.text.size == 0 {
+    []
+  } else {
+    breaks_after(style, @last_bytes, part.starts_underlined)
+  }
+
   if part.text.size > 0 { @copied_to = part.copied_to }
   lines_above = @lines + Cell(breaks).count_lines()
   @last_bytes = concat([@last_bytes, breaks, part.text.bytes().last_items(4)]).last_items(4).list()

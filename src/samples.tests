@@ -154,6 +154,7 @@ pub fn any_rulebook(count: Int, prose_words: Int) -> Text {
         "Z 1",
         "* bloc",
         "## Fin",
+        "{line_break}Fin : art. 1{line_break}{sim.one_of(["===", "---"])}",
         "### Art. 2 vaut",
         "Sous-chapitre I :",
         "Paragraphe 2 :",
@@ -165,7 +166,7 @@ pub fn any_rulebook(count: Int, prose_words: Int) -> Text {
 
     text.add(sim.one_of(["", "", "", "# ", "## ", "\u{a0}", " ".repeat(250)]))
     text.add(sim.one_of(["Article ", "Article ", "ART.\u{a0}", "Art"]) + "{number}")
-    text.add(sim.one_of([line_break, line_break, ". ", " : "]))
+    text.add(sim.one_of([line_break, line_break, ". ", " : ", "{line_break}---{line_break}"]))
     for _ in 0..Sim.below(4) { text.add(any_sentence(count, prose_words)) }
     if number < count or Sim.below(2) == 0 { text.add(line_break.repeat(1 + Sim.below(2))) }
   }
