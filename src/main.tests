@@ -1099,3 +1099,35 @@ test "an underlined heading keeps the titles that are below it" with scenarios {
       """
   })
 }
+
+test "a range that would hand its paragraph to another article is flagged" with scenarios {
+  prose = """
+    Voir les articles 10 à 15, alinéa 2.
+    Voir les articles 10 à 15, sous a).
+    Voir les articles 10 à 15 non compris.
+    Voir les articles 10 à 15 précités.
+    Voir les articles 10 et 12, alinéa 2.
+    Voir les articles 13 à 16, alinéa 2.
+    Voir les articles 16 à 18, alinéa 2.
+    Voir les articles 10 à 15 (2°).
+    """
+  rulebook = book_of("2", prose, "10,11,12,13,14,15,16,17,18")
+  flagged = "flagged|articles 10 à 15|articles [à vérifier] 10 à 15"
+  note = "it doesn't name a definite set of current articles"
+  with_tool(() => {
+    result = run_book(rulebook, "move 12 to 30\nmove 17 to 3\n", each("", " --plain", " --ranges"))
+    expect result.exit_code == 1
+    expect result.stdout == """
+      2|2|{flagged}|{note}
+      3|3|{flagged}|{note}
+      4|4|{flagged}|{note}
+      5|5|rewritten|articles 10 à 15|articles 10 à 15 et 30|
+      6|6|rewritten|articles 10 et 12|articles 10 et 30|
+      8|8|rewritten|articles 16 à 18|articles 3, 16 et 18|
+      9|9|{flagged}|{note}
+      32|11|moved|article 17|article 3|
+      17|35|moved|article 12|article 30|
+
+      """
+  })
+}
