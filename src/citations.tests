@@ -445,3 +445,14 @@ test "no other accented word is taken for a suffix" {
   expect in_memory.revise(rulebook, moves.parse("renumber 12 to 13"), words, each(Method.all)).text
     == rulebook.replace("12", "13")
 }
+
+test "whatever leaves out a range's end is flagged as \"exclu\" is" (change: Edit, method: Method) {
+  prose = "Les articles 1 à 12" + any_of([" X", ", X,", " (X)"]) + any_of([".", " du code civil"])
+  left_out = any_of(["non", "NON"]) + any_of([any_space(), "-"]) + any_of(["compris", "inclus"])
+  [usual, revised] = ["exclu", left_out].list().map(word => {
+    in_memory.revise(book_with(prose.replace("X", word)), moves.parse(change.moves), words, method)
+  }) else panic("there are two")
+
+  expect revised.text == usual.text.replace("exclu", left_out)
+  expect revised.changes.flagged == usual.changes.flagged
+}

@@ -174,6 +174,79 @@ test "references keep their meaning through one revision after another" (rounds:
   for _ in 0..=rounds % 3 { text = check_revision(text) }
 }
 
+// The name of the article that a list ends with. A struck one has its old label.
+fn last_named(list: Str, articles: [Article], old_articles: [Article]) -> Text {
+  last = list.replace(" et ", ", ").replace(" ou ", ", ").cut_last(',')
+  item = (last.1 else last.0).trim()
+  inside = item.trim_prefix("[").trim_suffix(" supprimé]").trim_suffix(" supprimés]")
+  all = between(inside, if item.starts_with("[") { old_articles } else { articles })
+  copy all[all.size - 1].name
+}
+
+// Words after a list, and whether they name a part of its last article.
+fn any_sequel() -> (Text, Bool) {
+  whole: Text = sim.one_of([
+    "", "", "", " inclus", " précités", " ci-dessus", ", modifiés", " (Taux)", " du CDT",
+    " susmentionnés", "**",
+  ])
+  if Sim.below(3) == 0 {
+    return (whole + sim.one_of(["", ", sous réserve", ". Alinéa 2"]), false)
+  }
+
+  part = sim.one_of([
+    "alinéa 2",
+    "al. 2",
+    "§ 3",
+    "premier alinéa",
+    "1er alinéa",
+    "onzième alinéa",
+    "2°",
+    "II",
+    "avant-dernière phrase",
+    "in fine",
+    "sous a)",
+    "point 5)",
+    "b)",
+    "rubrique 2",
+  ])
+
+  form = sim.one_of([", X", ", X", ",\nX", " (X)", " – X", ", *X*"])
+  (whole + form.replace("X", part), true)
+}
+
+const with_parts = samples.with_lines(french, "own: CDT\naside: rubrique")
+const part_reader = Reader(:commentary, with_parts)
+
+test "a list before a part of an article is flagged just if it would end with another one" (
+  is_commentary: Bool,
+  method: Method,
+) {
+  rulebook = any_rulebook()
+  before = articles_in(rulebook)
+  (list, moves_text) = (any_list(before.map(one => one.label)), any_moves(before).0)
+  (sequel, is_part) = any_sequel()
+  trace((list, sequel, rulebook, moves_text))
+  all_moves = moves.parse(moves_text)
+  [(usual, _), (revised, rows)] = ["", sequel].list().map(words => {
+    prose = "Voir art. {list}{words};\n"
+    revision = if is_commentary {
+      in_memory.revise_companion(rulebook, all_moves, part_reader, prose, method)
+    } else {
+      in_memory.revise(prose + rulebook, all_moves, with_parts, method)
+    }
+
+    (Text(revision.text.cut(';').0.trim_prefix("Voir art. ")), copy revision.changes.text)
+  }) else panic("there are two")
+
+  after = articles_in(in_memory.revise(rulebook, all_moves, french, method).text)
+  if is_part and last_named(usual, after, before) != last_named(list, before, before) {
+    expect revised == "[à vérifier] {list}{sequel}"
+    expect rows.lines()[1].ends_with("\tit doesn't name a definite set of current articles")
+  } else {
+    expect revised == usual + sequel
+  }
+}
+
 const named = samples.with_lines(french, "own: code des taxes, CDT")
 const annex = Reader(:annex, named)
 const commentary = Reader(:commentary, named)
