@@ -27,6 +27,7 @@ None.
 15. `--ranges` changes nothing but the lists that it shortens, in the text and in their rows' `after`. The same
     references are flagged, and only one whose row says `rewritten` is shortened.
 16. A run without `--ranges` is no slower for that option.
+17. An aside or a point that names part of an article never passes to another article without a flag.
 
 ## Other rules that a user would notice
 - The spec's "reference wording" is both a rulebook, and an optional file of words that adds to the
@@ -34,7 +35,9 @@ None.
 - The articles that exist are those with a heading in the rulebook. A text with no headings is refused.
 - The revised text has its articles rearranged too, so that it can be the input of the next revision.
 - A range names a set, and promises no order, even with "respectivement". If two articles inside it
-  trade places, it stays a range.
+  trade places, it stays a range, unless its last one changes before a part such as `, alinéa 2`.
+- Such a part is seen behind punctuation, lone unlisted words and `en son`, within 200 bytes. `(V)` counts, and
+  so does a `2°` or a `b)` that may start an enumeration's next item. The note on a missing article comes first.
 - A range names every article between its ends, so `8 à 9` includes 8 bis, and `7 à 8` doesn't.
 - A range may span a gap in the numbers. It becomes a list only if it would otherwise name the wrong
   articles. Its parts then go in their new order, with removed ones last, and two neighbors are listed.

@@ -69,6 +69,11 @@ both in the table and in the text, and stay flagged in later revisions until you
   suivants`. So does one to an article that doesn't exist, a number such as `12-1` or `8 A`, a
   former number as in `l'ancien article 12` or `l'ex-article 12`, or a document that isn't known.
 
+**A part of an article stays with it.** `articles 10 à 15, alinéa 2` is in doubt if its list would end with another
+article than the old 15, as `10 à 15 et 30` or `10 à 15 et [12 supprimé]` does. So is one before `, sous a)`, `(2°)`
+or any `aside:` of your own, even behind `inclus` or `du présent code`. Words such as `inclus`, `précités` and
+`ci-dessus` name no part. A list before `exclu`, `non compris` or `non inclus` is in doubt whatever the moves.
+
 A number with marks around it is in doubt too: `8ᵇⁱˢ`, `8 (bis)`, `8 <sup>bis</sup>`, `8 *bis*`, `**12**`,
 `« 12 »` or `[12](#a12)`. Marks around the whole reference do no harm, as in `**l'article 12**`.
 

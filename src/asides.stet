@@ -1,10 +1,12 @@
 // Tells whether an aside or a point follows a list, as in "articles 20, 21 et 22, alinéa 2". It may
-// be about the last article alone, which then has to stay an item of its own.
+// be about the last article alone, which then has to stay the last, and an item of its own.
 import ./context { is_short_word }
 import ./interruptions { reach_bytes }
 import ./lexer { Lexer, Token }
 import ./markup
+import ./owners { is_present }
 import ./points
+import ./wording { Role }
 
 // `list_end` is that of the last item.
 pub fn follow(lexer: Lexer, list_end: Size) -> Bool {
@@ -17,6 +19,55 @@ pub fn follow(lexer: Lexer, list_end: Size) -> Bool {
   }
 
   false
+}
+
+// Whether one that names a part of an article follows, unlike "précités". It may come after those,
+// a document's name and lone unlisted words, as in "susmentionnés du présent code, alinéa 2".
+pub fn name_part(lexer: Lexer, list_end: Size) -> Bool {
+  var at = list_end, previous = Role.number
+  while at - list_end < reach_bytes {
+    token = lexer.token_after(markup.closing_end(lexer, at))
+    is_part = if token.role is :aside {
+      not is_among(lexer, token, qualifiers)
+    } else {
+      previous is not :ordinary | :link and starts_aside(lexer, token)  // not "du présent titre II"
+    }
+
+    if is_part { return true }
+    is_lone_word = token.role is :ordinary and previous is not :ordinary
+    at = punctuation_end(lexer, token)
+      else known_words_end(lexer, token)
+      else if is_lone_word { token.end } else { return false }
+    if token.role is :open_round | :open_square and name_part(lexer.up_to(at), token.end) {
+      return true
+    }
+
+    previous = token.role
+  }
+
+  false
+}
+
+// The asides of french.wording that are about whole articles.
+const qualifiers: List<Text> = [
+  "inclus", "modifié", "modifiés", "précité", "précités", "susvisé", "susvisés", "nouveau",
+  "nouveaux", "ci-dessus", "ci-dessous", "ci-après", "er", "ᵉʳ",
+]
+
+// As in "en son alinéa 2" and "dans sa dernière phrase".
+const part_leads: List<Text> = ["dans", "son", "sa", "ses"]
+
+// Passes over a qualifier, a word that may lead to a part, or a link and its name.
+fn known_words_end(lexer: Lexer, token: Token) -> Size? {
+  if token.role is :aside or is_among(lexer, token, part_leads) { return token.end }
+  if token.role is not :link | :back_link { return none }
+  name = lexer.after(token)
+  if is_present(lexer, name) { return lexer.after(name).end }
+  if name.role.is_name() { name.end } else { none }
+}
+
+fn is_among(lexer: Lexer, token: Token, words: [Text]) -> Bool {
+  words.any(word => lexer.phrase_end(token.start, word) == token.end)
 }
 
 // Passes over one mark, or over all that's in brackets or in quotes.

@@ -69,6 +69,47 @@ test "none is seen behind other words, or in the next sentence" {
   expect not is_aside(sequel, each(Method.all), french)
 }
 
+fn is_part(sequel: Str) -> Bool {
+  list = "articles 20 à 22"
+  name_part(Lexer("{list}{sequel}\n\n{"Texte. ".repeat(9)}", french, each(Method.all)), list.size)
+}
+
+test "a part of an article is seen behind a qualifier, a name or one word" {
+  expect is_part(
+    each(
+      " inclus, alinéa 2",
+      " du présent code (2°)",
+      " de la présente section, sous a)",
+      ", en son alinéa 2",
+      " en son 2°",
+      " dans sa dernière phrase",
+      " susmentionnés, avant-dernière phrase",
+      ", sous-paragraphe 2",
+      " (précités, dernier alinéa)",
+      " [alinéa 2]",
+    )
+  )
+}
+
+test "words about whole articles, or about something else, name none" {
+  expect not is_part(
+    each(
+      " inclus",
+      " (modifiés)",
+      ", ci-après",
+      " sont modifiés",
+      " du présent paragraphe",
+      " du présent titre II",
+      " visent a) les gants",
+      " fixent le second taux",
+      " sont applicables, alinéa par alinéa",
+      " et le dernier alinéa",
+      ", 30 jours après",
+      " (Taux réduit)",
+    )
+  )
+}
+
 test "an aside from the wording file counts" {
   expect not is_aside(", rubrique 2", :masks, french)
   expect is_aside(", rubrique 2", :masks, samples.with_lines(french, "aside: rubrique"))

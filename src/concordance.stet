@@ -208,6 +208,21 @@ pub fn Concordance.follow(self, range: Span) -> Followed {
   Followed { kept: joined(kept), removed }
 }
 
+// Whether a range's last article is removed, or else none is and it still comes after the others.
+pub fn Concordance.keeps_end(self, range: Span) -> Bool {
+  require range.first <= range.last < @cuts.end()
+  claim result
+    == if @new_of(range.last) is some(end) {
+      every at in range.first..range.last + 1 { @new_of(at) is some(position) and position <= end }
+    } else {
+      true
+    }
+
+  end = @follow(Span { first: range.last, last: range.last }).kept.first() else return true
+  followed = @follow(range)
+  followed.removed.is_empty() and followed.kept.all(span => span.last <= end.last)
+}
+
 pub spec fn Concordance.comes_from(self, position: Int, range: Span) -> Bool {
   any at in range.first..range.last + 1 { @new_of(at) == position }
 }

@@ -22,6 +22,7 @@ document: constitution, annexe, ann., charte, protocole, accord, statuts, circul
 document: livre des procédures fiscales, CGI, LPF, C. civ., C. com.
 
 # What may stand between a reference and its link, as in "article 12, alinéa 2, du code civil".
+# Each is taken to name a part of an article, unless asides.stet lists it as a qualifier.
 aside: alinéa, alinéas, al., paragraphe, paragraphes, par., para., §, §§, point, points
 aside: phrase, tiret, tirets, in fine
 aside: première, second, seconde, deuxième, troisième, quatrième, cinquième, sixième, septième

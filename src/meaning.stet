@@ -29,6 +29,22 @@ pub spec fn names_removed(plan: Plan, item: Item) -> Bool {
   }
 }
 
+// Whether none of an item's articles would be written after its last one. They go in their new
+// order, and then the removed ones in their old order.
+pub spec fn keeps_its_end(plan: Plan, item: Item) -> Bool {
+  was = plan.old_labels()
+  end_label = if item.is_range() { item.last.label } else { item.first.label }
+  every last in 0..was.size {
+    if was[last] == end_label and plan.concordance.new_of(last) is some(end) {
+      every at in 0..was.size {
+        if names(item, was[at]) {
+          plan.concordance.new_of(at) is some(position) and position <= end
+        }
+      }
+    }
+  }
+}
+
 // Whether some parts name just what an item did. Each part is read by the labels at its ends, as a
 // reader would. A kept one has new labels, and a removed one has old ones.
 pub spec fn name_the_same(plan: Plan, item: Item, parts: Followed) -> Bool {

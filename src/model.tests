@@ -174,10 +174,23 @@ test "references keep their meaning through one revision after another" (rounds:
   for _ in 0..=rounds % 3 { text = check_revision(text) }
 }
 
+fn last_item(list: Str) -> Text {
+  (first, last) = list.replace(" et ", ", ").replace(" ou ", ", ").cut_last(',')
+  copy (last else first).trim()
+}
+
+// Whether a list's last article survives, and one from its range is removed or comes after it.
+fn would_end_elsewhere(list: Str, before: [Article], after: [Article]) -> Bool {
+  if list.ends_with("]") { return false }
+  places =
+    between(last_item(list), before).map(was => after.find_where(now => now.name == was.name))
+  end = places[places.size - 1] else return false
+  places.any(place => (place else after.size) > end)
+}
+
 // The name of the article that a list ends with. A struck one has its old label.
 fn last_named(list: Str, articles: [Article], old_articles: [Article]) -> Text {
-  last = list.replace(" et ", ", ").replace(" ou ", ", ").cut_last(',')
-  item = (last.1 else last.0).trim()
+  item = last_item(list)
   inside = item.trim_prefix("[").trim_suffix(" supprimé]").trim_suffix(" supprimés]")
   all = between(inside, if item.starts_with("[") { old_articles } else { articles })
   copy all[all.size - 1].name
@@ -210,7 +223,9 @@ fn any_sequel() -> (Text, Bool) {
     "rubrique 2",
   ])
 
-  form = sim.one_of([", X", ", X", ",\nX", " (X)", " – X", ", *X*"])
+  // A number after a dash has its list in doubt whatever the moves.
+  dashed: Text = if part[0].is_digit() { ", X" } else { " – X" }
+  form = sim.one_of([Text(", X"), ",\nX", " (X)", dashed, ", *X*"])
   (whole + form.replace("X", part), true)
 }
 
@@ -238,6 +253,8 @@ test "a list before a part of an article is flagged just if it would end with an
     (Text(revision.text.cut(';').0.trim_prefix("Voir art. ")), copy revision.changes.text)
   }) else panic("there are two")
 
+  // "3 et 1er précités" has rules of its own, since that 1er may be an ordinal.
+  if list.ends_with(" 1er") or usual.ends_with(" 1er") { return }
   after = articles_in(in_memory.revise(rulebook, all_moves, french, method).text)
   if is_part and last_named(usual, after, before) != last_named(list, before, before) {
     expect revised == "[à vérifier] {list}{sequel}"
@@ -289,6 +306,7 @@ fn check_text(rulebook: Str, text: Str, forms: [Form], reader: Reader) -> (Text,
   trace((text, moves_text))
   all_moves = moves.parse(moves_text)
   new_rulebook = in_memory.revise(rulebook, all_moves, french, :masks).text
+  after = articles_in(new_rulebook)
   (method, piece_bytes) = (sim.one_of(Method.all.list()), sim.one_of([30, 10_000]))
   revised = in_memory.revise_companion(rulebook, all_moves, reader, text, method, piece_bytes)
 
@@ -302,8 +320,11 @@ fn check_text(rulebook: Str, text: Str, forms: [Form], reader: Reader) -> (Text,
       Text(list else panic("the words around a list are kept"))
     }) else panic("there are two")
 
-    match if reader.kind is :annex { form.in_annex } else { form.in_commentary } {
-      :revised => flags += Int(check_reference(was, before, now, articles_in(new_rulebook)))
+    loses_aside = form is :aside
+      and (was.starts_with("[à vérifier]") or would_end_elsewhere(was, before, after))
+    usual_fate = if reader.kind is :annex { form.in_annex } else { form.in_commentary }
+    match if loses_aside { Fate.marked } else { usual_fate } {
+      :revised => flags += Int(check_reference(was, before, now, after))
       :kept => expect now == was
       :marked => {
         expect now == "[à vérifier] " + was.trim_prefix("[à vérifier] ")

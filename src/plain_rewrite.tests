@@ -53,7 +53,14 @@ fn write_list(
       continue
     }
 
-    followed = follow(plan, old_span(plan, item))
+    range = old_span(plan, item)
+    followed = follow(plan, range)
+    if reference.is_before_part
+        and index == items.size - 1
+        and last_of(followed, plan) != range.last {
+      fail Flag.doubtful(:vague)
+    }
+
     if followed.removed.is_empty() and followed.kept is [span] {
       output.add(joint)
       write_in_place(
@@ -78,6 +85,11 @@ fn write_list(
   }
 
   flag
+}
+
+// The old position of the article that's written last.
+fn last_of(followed: Followed, plan: PlainPlan) -> Size? {
+  followed.removed.last()?.last else plan.old_of[try followed.kept.last()?.last]
 }
 
 fn old_span(plan: PlainPlan, item: Item) -> Span {

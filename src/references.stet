@@ -20,10 +20,11 @@ pub data Reference {
   items_from: Size,  // in `Found.items`. Only a reference that's ours has any.
   items_to: Size,
   verdict: Verdict,
-  is_marked: Bool,            // An earlier revision's marker follows the keyword.
-  is_before_aside: Bool,      // A word such as "alinéa" comes straight after the list.
-  next_keyword: Size?,        // where one follows in the same phrase
-  may_shorten: Bool = false,  // Ranges are wanted, and no aside or point follows its list.
+  is_marked: Bool,               // An earlier revision's marker follows the keyword.
+  is_before_aside: Bool,         // A word such as "alinéa" comes straight after the list.
+  is_before_part: Bool = false,  // It ends with a range, and then names a part of an article.
+  next_keyword: Size?,           // where one follows in the same phrase
+  may_shorten: Bool = false,     // Ranges are wanted, and no aside or point follows its list.
 }
 
 // References, in order. They share one list of items, so that finding them needn't allocate.
@@ -282,6 +283,7 @@ inline fn reference_at(
     judged.verdict
   }
 
+  ends_with_range = items.last()?.is_range() == true
   if verdict is not :own { all_items.truncate(items_from) }
   Reference {
     start,
@@ -292,6 +294,7 @@ inline fn reference_at(
     verdict,
     is_marked,
     is_before_aside: next.role is :aside,
+    is_before_part: verdict is :own and ends_with_range and asides.name_part(lexer, end),
     next_keyword: judged.next_keyword,
   }
 }

@@ -8,8 +8,8 @@ import ./labels { Label, spelled }
 import ./lexer { Written, starts_with_letter }
 import ./lists { Item }
 import ./meaning {
-  OldList, gap_after, is_resolved, joint_before, kept_words, name_the_same, names, names_removed,
-  punctuated, struck_words,
+  OldList, gap_after, is_resolved, joint_before, keeps_its_end, kept_words, name_the_same, names,
+  names_removed, punctuated, struck_words,
 }
 import ./plan { Plan, labels_agree, new_labels_rise }
 import ./references { Reference }
@@ -192,7 +192,21 @@ inline fn write_list(
     }
   }
 
+  // In "10 à 15 et 30, alinéa 2", the paragraph would no longer be article 15's.
+  if reference.is_before_part
+      and items.last() is some(last)
+      and not last.is_struck
+      and not last_stays_last(plan, last) {
+    fail Flag.doubtful(:vague)
+  }
+
   flag
+}
+
+fn last_stays_last(plan: Plan, item: Item) -> Bool {
+  claim succeeds == is_resolved(plan, item), if succeeds { result == keeps_its_end(plan, item) }
+
+  plan.concordance.keeps_end(old_span(plan, item))
 }
 
 inline fn old_span(plan: Plan, item: Item) -> Span {
@@ -448,7 +462,10 @@ spec fn has_list(now: [u8], lead: [u8], list: OldList, plan: Plan, count: Int) -
 
 spec fn can_resolve(reference: Reference, items: [Item], plan: Plan) -> Bool {
   reference.verdict is not :doubtful(_)
-    and every item in items { item.is_struck or is_resolved(plan, item) }
+    and (every item in items { item.is_struck or is_resolved(plan, item) })
+    and if reference.is_before_part and items.last() is some(last) {
+      last.is_struck or keeps_its_end(plan, last)
+    }
 }
 
 pub spec fn needs_flag(reference: Reference, items: [Item], plan: Plan) -> Bool {

@@ -70,6 +70,7 @@ const grammar: List<(Role, List<Text>)> = [
   (:possessive, ["son", "ses", "leur", "leurs"]),
   (:vague, ["et suivant", "et suivants", "et les suivants", "et suiv.", "et s.", "et ss", "ss"]),
   (:vague, ["et seq.", "et sq.", "sq.", "et sqq.", "sqq.", "exclu", "exclus", "ancien", "anciens"]),
+  (:vague, ["non compris", "non-compris", "non inclus", "non-inclus"]),
   (:first, ["premier"]),
   (:struck, ["supprimé]", "supprimés]"]),
   (:marker, [marker]),
