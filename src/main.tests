@@ -1131,3 +1131,20 @@ test "a range that would hand its paragraph to another article is flagged" with 
       """
   })
 }
+
+test "a point straight after a period doesn't hide the document" with scenarios {
+  text = "Voir l'article 15.I du CDT.\nVoir l'article 15.I du CGI.\n"
+  prose =
+    "L'article 12.I du CGI, l'article 12.I du présent code et l'article 12.a) de la directive."
+  with_texts([("tarif.txt", text), ("notice.txt", text)], () => {
+    command = "{revise_book} --annex tarif.txt --commentary notice.txt --into revised"
+    expect run_command(command).exit_code == 0
+    for name in ["tarif.txt", "notice.txt"] {
+      expect read_file("revised/{name}") == text.replace("15.I du CDT", "16.I du CDT")
+    }
+
+    revised =
+      prose.replace("12.I du présent", "13.I du présent").replace("12.a", "[à vérifier] 12.a")
+    expect run_on(prose, renumber_12).1 == book_with(revised, 13)
+  })
+}
