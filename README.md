@@ -62,7 +62,8 @@ suffixes, so 9 bis then becomes 10 bis. `#` starts a comment.
 `article 8 bis`, `art. premier` and `articles 3, 12 à 15 et 20` are revised, whether their spaces are
 ordinary or nonbreaking. `article 12, alinéa 2, du code civil` is skipped, and so is one with lettered
 points, such as `article 12, sous a) et b), de la directive` or `article 12, point c), ii), du règlement`.
-Before `du présent code`, or with no document after them, those are ours. Two things are flagged,
+Before `du présent code`, or with no document after them, those are ours. A point straight after a period is
+read as after a comma, so `article 12.I du CGI` is skipped too. Two things are flagged,
 both in the table and in the text, and stay flagged in later revisions until you reword them:
 - **A removed article** becomes `[14 supprimé]`. The rest of its list is revised as usual.
 - **A reference in doubt** keeps all its old numbers, behind a marker: `articles [à vérifier] 12 et

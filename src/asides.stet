@@ -72,12 +72,29 @@ fn is_among(lexer: Lexer, token: Token, words: [Text]) -> Bool {
 
 // Passes over one mark, or over all that's in brackets or in quotes.
 fn punctuation_end(lexer: Lexer, token: Token) -> Size? {
-  match token.role {
+  match as_read(lexer, token).role {
     :comma | :dash => token.end
     :open_round => interruptions.closing_end(lexer, token.end, "(", ")")
     else =>
       interruptions.group_end(lexer, token.start) else interruptions.mark_end(lexer, token.start)
   }
+}
+
+// Makes a comma of the period of "12.I" and "12.a)".
+pub inline fn as_read(lexer: Lexer, token: Token) -> Token {
+  claim result == token or (token.role is :stop and may_lead_to_point(lexer.text, token.start))
+
+  if token.role is not :stop or not may_lead_to_point(lexer.text, token.start) { return token }
+  next = lexer.token_at(token.end)
+  if next.role is :number | :figure or starts_aside(lexer, next) {
+    Token { ..token, role: :comma }
+  } else {
+    token
+  }
+}
+
+pub inline fn may_lead_to_point(text: [u8], start: Int) -> Bool {
+  text.get(start) == '.' and text.get(start + 1) is not none | some(' ' | '\r' | '\n')
 }
 
 fn starts_aside(lexer: Lexer, token: Token) -> Bool {

@@ -2,6 +2,7 @@
 // and whether its list was read in full. Where the words could mean either, it says so.
 part proofs/context
 
+import ./asides
 import ./interruptions { Sequel }
 import ./lexer { Lexer, Token }
 import ./links
@@ -173,6 +174,7 @@ simd fn walk_tail(
         and settled_at(lexer, from, token.start, walk.passed == 0, walk.has_comma) == settled
     }
 
+    token = asides.as_read(lexer, token)
     walk.doubt = walk.doubt else walk.doubt_about(lexer, token, is_attached: token.start == at)
     if walk.may_take_suffix(token) and markup.suffix_end(lexer, token) is some(suffix_end) {
       walk.doubt = walk.doubt else :odd_number
@@ -409,7 +411,7 @@ fn Walk.is_surely_point(self, lexer: Lexer, point: Point, starts_line: Bool) -> 
   if point.has_lead { return true }
   if @has_point and (not starts_line or @is_after_conjunction()) { return true }
 
-  follower = lexer.token_after(point.end).role
+  follower = asides.as_read(lexer, lexer.token_after(point.end)).role
   not @is_in_brackets and follower is :comma | :also | :otherwise | :through
 }
 

@@ -1,6 +1,7 @@
 // Finds a rulebook's articles by their headings. An article runs from its heading to the next one,
 // or to a title such as "Chapitre II" or "## Dispositions finales".
 import ./accents { without_accents }
+import ./asides
 import ./interruptions
 import ./labels { Label, are_rising }
 import ./later_lists
@@ -8,6 +9,7 @@ import ./lexer { Lexer, Token, Written }
 import ./lists { Item }
 import ./context { Verdict }
 import ./markup { is_small_letter }
+import ./sentences { gap_start }
 import ./underlines
 import ./usual
 import ./wording
@@ -417,7 +419,7 @@ fn brackets_end(lexer: Lexer, list_end: Size) -> Size {
 fn goes_on_as_citation(lexer: Lexer, end: Size, kind: LineKind) -> Bool {
   next = lexer.token_after(end)
   gap = if next.role is :comma { next.end } else { end }
-  if is_short_name(lexer, lexer.token_after(gap)) { return true }
+  if is_short_name(lexer, lexer.token_after(gap)) or cites_point(lexer, end, next) { return true }
   if is_set_apart(lexer, gap) or is_title_next(lexer, gap) { return false }
   kind is :body
     or goes_on_as_reference(lexer, next, context.read_tail(lexer, :plural, [], end, next).verdict)
@@ -439,6 +441,7 @@ inline fn classify_number(lexer: Lexer, first: Token, number: Token) -> LineKind
 // `end` is that of the label, or of the marks around it.
 inline fn classify_label(lexer: Lexer, written: Written, end: Size) -> LineKind {
   next = lexer.token_after(end)
+  if cites_point(lexer, end, next) { return :body }
   if is_set_apart(lexer, end) or is_capitalized_link(lexer, next) { return :heading(written) }
   items = [Item { joint: :leading, start: written.start, end, first: written, last: written }]
   possible = LineKind.possible_heading(Guess { label: written.label })
@@ -453,6 +456,14 @@ inline fn classify_label(lexer: Lexer, written: Written, end: Size) -> LineKind 
   if verdict is :other or in_prose is :other { return :body }
   if verdict is :doubtful(:odd_number) { return :odd_heading }
   if goes_on_as_reference(lexer, next, in_prose) { :body } else { possible }
+}
+
+// "Art. 12.I du CGI" is a citation, while "Art. 12.I - Du règlement" is a heading.
+inline fn cites_point(lexer: Lexer, end: Size, next: Token) -> Bool {
+  if asides.as_read(lexer, next).role == next.role { return false }
+  naming = context.read_tail(lexer, :singular, [], end, next).naming else return false
+  is_small_letter(lexer.text[naming.start..])
+    and (naming.is_firm or lexer.text[..gap_start(lexer.text, naming.start)].ends_with(")"))
 }
 
 // The number isn't a label, and has been read up to `from`. A title's first words may read like the

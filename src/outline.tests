@@ -55,6 +55,9 @@ test "the forms of a heading" {
     "Article 12 Point b) du règlement",
     "Article 12 De la loi applicable",
     "Article 12\nBis",
+    "Art. 12.I - Du règlement des taxes",
+    "Art. 12.I. Objet de la loi",
+    "Art. 12.a) Objet de la loi",
     "Article 12\ndu code civil",
   )
 
