@@ -1148,3 +1148,34 @@ test "a point straight after a period doesn't hide the document" with scenarios 
     expect run_on(prose, renumber_12).1 == book_with(revised, 13)
   })
 }
+
+// Returns what's saved of the prose under `renumber_12`.
+fn revised_prose(prose: Str) -> Text {
+  saved = run_on(prose, renumber_12, each("", " --plain")).1 else panic("it's saved")
+  copy saved.lines()[1]
+}
+
+test "an abbreviation or a loose aside doesn't hide the document" with scenarios {
+  between = each(" préc.", " mod.", " nouv.", " anc.", ", deux derniers alinéas", ", al 2")
+  prose = "Voir l'article 12{between} du code civil."
+  with_tool(() => {
+    expect revised_prose(prose).replace(" [à vérifier]", "") == prose
+  })
+}
+
+test "nor do HTML or backquotes" with scenarios {
+  cited = each("article 12<sup>1</sup> ", "article 12&nbsp;", "<i>article 12</i> ", "`article 12` ")
+  with_tool(() => {
+    expect revised_prose("Voir l'{cited}du code civil.").replace(" [à vérifier]", "")
+      == "Voir l'{cited}du code civil."
+  })
+}
+
+test "a name in marks after unlisted words is flagged" with scenarios {
+  rest = "12{each(" susmentionné", ", dans sa rédaction initiale,")} du *code civil*."
+  with_tool(() => {
+    (result, saved) = run_on("Voir l'article {rest}", renumber_12)
+    expect saved == book_with("Voir l'article [à vérifier] {rest}", 13)
+    expect result.exit_code == 1 and result.stdout.contains(unclear_owner)
+  })
+}
