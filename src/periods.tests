@@ -15,7 +15,7 @@ const rulebook = "Article 10\nArticle 11\nArticle 12\nArticle 12 bis\nArticle 15
 fn any_of(choices: List<Text>) -> Text { sim.one_of(choices) }
 
 // With no kind, the prose is the rulebook's own.
-fn revised(prose: Str, kind: Kind?, moves_text: Str, method: Method) -> Revision {
+pub fn revised(prose: Str, kind: Kind?, moves_text: Str, method: Method) -> Revision {
   all_moves = moves.parse(moves_text)
   text_kind = kind else return in_memory.revise(prose + rulebook, all_moves, words, method)
   in_memory.revise_companion(rulebook, all_moves, readers[Int(text_kind)], prose, method)

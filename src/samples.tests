@@ -80,6 +80,7 @@ const words = choices("""
   CC|j|*v|acte|'acte'|t. b.|anticonstitutionnellement|œuvre|×|÷|é|ÿ|ß|alinéa|dernier|sous|point
   lettre|a|b)|(ii)|A|IV|L.|jours|%|€|°|déc.|cf.|[|supprimé]|[à vérifier]|,|,|.|.|;|:|?|(|)|-|–|😀
   *|«|»|]|d'un|issu|**2**|[3](#a)|ᵇⁱˢ|(ter)|<sup>|</sup>|bisA|ex-|sexiès|TÈR|visés
+  préc.|al|&nbsp;|<i>|</i>|`|non compris
   """)
 
 fn choices(text: Str) -> List<Text> { text.replace("\n", "|").split('|').map(word => copy word) }
@@ -130,7 +131,7 @@ pub fn name_in_marks(name: Str) -> Text {
 
 const name_marks = choices("""
   *X*|**X**|_X_|`X`|~~X~~|[X](a.md)|[X][a]|[X]|"X"|'X'|“X”|‘X’|‹X›|„X“|«X»|« X »|«\u{a0}X\u{a0}»
-  «\u{202f}X\u{202f}»|«&nbsp;X&nbsp;»
+  «\u{202f}X\u{202f}»|«&nbsp;X&nbsp;»|<i>X</i>|<A href="a.html">X</A>
   """)
   + ["«\nX »", "«\r\n> X »"]
 
