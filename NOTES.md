@@ -60,7 +60,9 @@ None.
   art. 13`, and the 12 of `l'article 12 et l'article L. 13`.
 - Brackets, quotes or a clause of over 200 bytes end the search for the document, and so does a clause
   that cites something itself. The reference is then ours.
-- `l'article 12 susmentionné du *code civil*` should be flagged under rule 3. The owner has left that to a later ticket.
+- A tag such as `<p>`, `<td>` or `<br>` ends that search too, unlike `<i>` or `<a>`. So does the period of `préc.`
+  before `Le` or `La`. Before `Du`, a document casts doubt.
+- `l'article 12 anc.` is revised, though `l'article 12 ancien` is flagged.
 - `l'article 12 d'un décret` is flagged, and `l'article 12 d'un montant de 5 €` is ours.
 - A keyword after `cet`, `ledit`, `un` or `présent` isn't bare. One after `par` or `même` is.
 - A bare keyword after another document's name is flagged even before `du présent code`, and skipped

@@ -81,10 +81,14 @@ A number with marks around it is in doubt too: `8ᵇⁱˢ`, `8 (bis)`, `8 <sup>b
 Words that aren't listed may hide the document. So a reference is also in doubt if a known document
 comes straight after it, as in `art. 12, CGI`, or after one of these:
 - a word: `l'article 12 susmentionné du code civil`. A few verbs don't count, as in `issu de la loi`.
-- brackets, quotes or Markdown's marks: `l'article 12 (Taux réduit) du code civil`.
+- brackets, quotes or Markdown's marks: `l'article 12 (Taux réduit) du code civil`, `` `article 12` du code civil``.
+- HTML inside a sentence: `<i>article 12</i> du code civil`, `12<sup>1</sup> du code civil`, `12&nbsp;du code civil`.
 - a clause between commas: `l'article 12, dans sa rédaction initiale, du code civil`.
 
-So is a list that goes on after one of those, as in `articles 1 à 5 et, le cas échéant, 13`.
+The name may be in marks too, as in `du *code civil*`. The asides `préc.`, `mod.`, `modif.`, `nouv.`, `anc.` and `al 2`
+hide nothing, so the reference is skipped. Add other abbreviations as `aside: susv.`.
+
+A list is in doubt too if it goes on after one of those, as in `articles 1 à 5 et, le cas échéant, 13`.
 
 ### A document that's named first
 A keyword is *bare* unless it comes straight after a word such as `l'`, `les`, `aux`, `des` or `cet`.
@@ -96,7 +100,7 @@ Documents from `--wording` count too. If the article is ours, write `l'article 1
 - `Dans le code civil, l'article 12 prévoit` is taken for ours, and is revised without a flag.
 - A sentence ends at `?` or `!`, at a period before a capital or a line break, at a blank line unless
   a comma or a colon comes before it, and where an article starts or ends. A semicolon or one line
-  break doesn't end it, nor does a listed abbreviation such as `chap.`. Add others as `ordinary: préc.`.
+  break doesn't end it, nor does a listed abbreviation such as `chap.`. Add others as `ordinary: vol.`.
 
 ### One keyword for two documents
 `les articles 15 du code civil et 13 du présent code` becomes `les articles [à vérifier] 15 du code civil et 13
@@ -122,7 +126,6 @@ These get no flag, so look for them yourself:
   `13 & 14` is left as it is. The 3 of `articles 1 à 2, 3 exemplaires` is revised.
 - **A document later in the sentence.** `l'article 12, du titre II du code civil` and `l'article 12 dans le code
   civil` are taken for ours, and so is `art. 12, TFUE` until that name is listed.
-- **A name in marks after unlisted words.** `l'article 12 susmentionné du *code civil*` is taken for ours.
 - **A range in other words.** `entre les articles 12 et 15` and `de l'article 12, alinéa 2, à l'article 15` are
   revised as two articles.
 - **A number in words or in other marks.** `article douze`, `l'article suivant`, `article "12"` and
@@ -197,7 +200,7 @@ skipped. Otherwise it's in doubt. A text's references to itself are left, with n
 The [limits](#limits) above hold here too. These also get no flag:
 - **An annex that names the rulebook in other ways.** `Dans le code des taxes, l'article 12`, `l'article 12 dans
   le CDT`, a name over 120 bytes back and a name that isn't listed all leave the annex's own article. So do
-  `du *nouveau CDT*`, `du <i>CDT</i>` and `du *code* des taxes`.
+  `du *nouveau CDT*` and `du *code* des taxes`.
 - **A citation that looks like an annex's heading.** A line that starts `Art. 12.`, `Art. 12 CDT` or `Article 12
   (2°) du CDT` is left, and so is `Article 12` with `du CDT` on the next line.
 - **A commentary that cites something without naming it.** `l'article 12 ci-dessus`, or `l'article 12` in a

@@ -4,6 +4,7 @@ import ./context { is_short_word }
 import ./interruptions { reach_bytes }
 import ./lexer { Lexer, Token }
 import ./markup
+import ./outline
 import ./owners { is_present }
 import ./points
 import ./wording { Role }
@@ -26,7 +27,7 @@ pub fn follow(lexer: Lexer, list_end: Size) -> Bool {
 pub fn name_part(lexer: Lexer, list_end: Size) -> Bool {
   var at = list_end, previous = Role.number
   while at - list_end < reach_bytes {
-    token = lexer.token_after(markup.closing_end(lexer, at))
+    token = as_read(lexer, lexer.token_after(markup.closing_end(lexer, at)))
     is_part = if token.role is :aside {
       not is_among(lexer, token, qualifiers)
     } else {
@@ -51,7 +52,8 @@ pub fn name_part(lexer: Lexer, list_end: Size) -> Bool {
 // The asides of french.wording that are about whole articles.
 const qualifiers: List<Text> = [
   "inclus", "modifié", "modifiés", "précité", "précités", "susvisé", "susvisés", "nouveau",
-  "nouveaux", "ci-dessus", "ci-dessous", "ci-après", "er", "ᵉʳ",
+  "nouveaux", "ci-dessus", "ci-dessous", "ci-après", "er", "ᵉʳ", "préc.", "mod.", "modif.", "nouv.",
+  "anc.",
 ]
 
 // As in "en son alinéa 2" and "dans sa dernière phrase".
@@ -80,17 +82,34 @@ fn punctuation_end(lexer: Lexer, token: Token) -> Size? {
   }
 }
 
-// Makes a comma of the period of "12.I" and "12.a)".
+// Makes a comma of the period of "12.I" and "12.a)", and an aside of the "al" of "al 2". No wording
+// could list that, since it would match the end of "8 AL" too.
 pub inline fn as_read(lexer: Lexer, token: Token) -> Token {
-  claim result == token or (token.role is :stop and may_lead_to_point(lexer.text, token.start))
+  claim result == token
+    or (token.role is :stop and may_lead_to_point(lexer.text, token.start))
+    or (token.role is :ordinary and lexer.after(token).role is :number | :figure)
 
-  if token.role is not :stop or not may_lead_to_point(lexer.text, token.start) { return token }
-  next = lexer.token_at(token.end)
-  if next.role is :number | :figure or starts_aside(lexer, next) {
-    Token { ..token, role: :comma }
-  } else {
-    token
+  match token.role {
+    :stop if may_lead_to_point(lexer.text, token.start) and is_before_point(lexer, token) => Token {
+      ..token,
+      role: :comma,
+    }
+    :ordinary if is_short_alinea(lexer, token) => Token { ..token, role: :aside }
+    else => token
   }
+}
+
+fn is_before_point(lexer: Lexer, period: Token) -> Bool {
+  next = lexer.token_at(period.end)
+  spelling = lexer.text[next.start..next.end]
+  next.role is :number | :figure
+    or (next.role is :ordinary and (points.is_lettering(spelling) or outline.is_roman(spelling)))
+    or starts_aside(lexer, next)
+}
+
+inline fn is_short_alinea(lexer: Lexer, word: Token) -> Bool {
+  lexer.text[word.start..word.end] is ['a' | 'A', 'l']
+    and lexer.after(word).role is :number | :figure
 }
 
 pub inline fn may_lead_to_point(text: [u8], start: Int) -> Bool {
@@ -102,7 +121,7 @@ fn starts_aside(lexer: Lexer, token: Token) -> Bool {
   spelling = lexer.text[token.start..token.end]
   match token.role {
     :aside | :first => true
-    :ordinary => spelling.ends_with("ième")
+    :ordinary => spelling.ends_with("ième") or is_short_alinea(lexer, token)
     :initials => points.is_lettering(spelling) and not is_short_word(lexer, token)
     :number => is_ordinal(lexer, token)
     else => false

@@ -175,7 +175,7 @@ simd fn walk_tail(
     }
 
     token = asides.as_read(lexer, token)
-    walk.doubt = walk.doubt else walk.doubt_about(lexer, token, is_attached: token.start == at)
+    walk.doubt = walk.doubt else walk.doubt_about(lexer, token, runs_on(lexer, at, token))
     if walk.may_take_suffix(token) and markup.suffix_end(lexer, token) is some(suffix_end) {
       walk.doubt = walk.doubt else :odd_number
       walk.pass(:aside)
@@ -207,7 +207,8 @@ simd fn walk_tail(
       }
       :link | :back_link => {
         target = links.target(lexer, token)
-        if walk.verdict_at_link(target.role) is some(verdict) {
+        is_in_marks = links.document_in_marks(lexer, target) is not none
+        if walk.verdict_at_link(target.role, is_in_marks) is some(verdict) {
           is_recalled = token.role is :back_link and verdict is :other
           is_firm = walk.is_firm() and not walk.is_unsure
           return Tail {
@@ -223,6 +224,10 @@ simd fn walk_tail(
         }
       }
       :vague => walk.doubt = :vague
+      :aside if may_end_sentence(lexer, token) => {
+        if lexer.after(token).role is :determiner { return Tail { verdict: walk.verdict() } }
+        walk.is_unsure = true
+      }
       // As in "art. 12 CGI", "art. 12, al. 2, CGI" and "article 12 (code civil)".
       :document | :present
           if (walk.passed == 0 or not (may_be_title or walk.has_moved_on))
@@ -245,6 +250,20 @@ simd fn walk_tail(
     walk.pass(token.role)
     (at, token) = (token.end, lexer.after(token))
   }
+}
+
+// A word after "&nbsp;", a tag or a backquote is no part of the number before it.
+inline fn runs_on(lexer: Lexer, at: Size, token: Token) -> Bool {
+  token.start == at and lexer.text[..at] is not [.., ';' | '>' | '`' | '~']
+}
+
+// As in "article 12 préc. Le code civil" and "article 12 préc. Du code civil".
+fn may_end_sentence(lexer: Lexer, aside: Token) -> Bool {
+  if not lexer.text[..aside.end].ends_with(".") { return false }
+  next = lexer.after(aside)
+  next.role is :link | :back_link | :determiner
+    and lexer.text[next.start..] is ['A'..='Z', second, ..]
+    and second is not 'A'..='Z'
 }
 
 // "article L. 13" is never ours, so a reference in the same phrase may not be either.
@@ -469,7 +488,7 @@ fn is_paragraph_number(lexer: Lexer, start: Size, item: Item, next: Token) -> Bo
 }
 
 // Returns none if the link starts another part of the sentence, as in "… et du tarif".
-fn Walk.verdict_at_link(self, target: Role) -> Verdict? {
+fn Walk.verdict_at_link(self, target: Role, is_document_in_marks: Bool) -> Verdict? {
   if @is_after_conjunction() { return none }
   is_firm = @is_firm()
   match target {
@@ -479,7 +498,7 @@ fn Walk.verdict_at_link(self, target: Role) -> Verdict? {
     } else {
       :doubtful(:unclear_owner)
     }
-    else => if is_firm { :doubtful(:unclear_owner) } else { none }
+    else => if is_firm or is_document_in_marks { :doubtful(:unclear_owner) } else { none }
   }
 }
 

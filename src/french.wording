@@ -28,6 +28,9 @@ aside: phrase, tiret, tirets, in fine
 aside: première, second, seconde, deuxième, troisième, quatrième, cinquième, sixième, septième
 aside: huitième, neuvième, dixième, dernier, dernière, avant-dernier, inclus, modifié, modifiés
 aside: précité, précités, susvisé, susvisés, nouveau, nouveaux, ci-dessus, ci-dessous, ci-après, er, ᵉʳ
+aside: préc., mod., modif., nouv., anc.
+aside: premiers alinéas, derniers alinéas, premiers paragraphes, derniers paragraphes
+aside: premiers tirets, derniers tirets, premières phrases, dernières phrases
 
 # A number before one of these is a quantity, a date or an ordinal, and not an article.
 unit: %, €, euro, euros, pour cent, million, millions, milliard, milliards, fois

@@ -16,7 +16,7 @@ pub inline fn may_start(lexer: Lexer, token: Token, has_comma: Bool) -> Bool {
   claim if lexer.has_read(token) { result == not is_ruled_out(lexer, token.seen(), has_comma) }
 
   rest = lexer.text[token.start..]
-  if rest is ['[' | ']' | '"' | '*' | '_' | 0xc2 | 0xe2, ..] { return true }
+  if rest is ['[' | ']' | '"' | '*' | '_' | '`' | '~' | '<' | '&' | 0xc2 | 0xe2, ..] { return true }
   if markup.may_be_suffix(lexer.text, token.start, token.end) { return true }
   if asides.may_lead_to_point(lexer.text, token.start) { return true }
   if has_comma and rest.first_items(reach_bytes).has(',') { return true }
@@ -38,7 +38,7 @@ pub spec fn is_ruled_out(lexer: Lexer, token: Seen, has_comma: Bool) -> Bool {
 }
 
 spec fn is_no_mark(text: [u8], start: Int) -> Bool {
-  byte_at(text, start) is not '[' | ']' | '"' | '*' | '_' | 0xc2 | 0xe2
+  byte_at(text, start) is not '[' | ']' | '"' | '*' | '_' | '`' | '~' | '<' | '&' | 0xc2 | 0xe2
 }
 
 spec fn is_no_clause(text: [u8], start: Int) -> Bool {
@@ -83,13 +83,17 @@ pub fn closing_end(lexer: Lexer, start: Size, opening: Str, closing: Str) -> Siz
   none
 }
 
-// Markdown's emphasis, the end of a quotation or a link, a footnote's number, or a rare space.
+// Markdown's or HTML's emphasis, the end of a quotation or a link, a footnote's number, or a rare
+// space.
 pub fn mark_end(lexer: Lexer, start: Size) -> Size? {
   claim if is_no_mark(lexer.text, start) { result is none }
 
   match lexer.text[start..] {
     ['*', ' ', ..] if gap_start(lexer.text, start) < start => none  // a bullet, or a product
-    ['*' | '_' | '"' | ']', ..] => start + 1
+    ['*' | '_' | '"' | ']' | '`', ..] => start + 1
+    ['~', '~', ..] => start + 2
+    ['<', ..] => markup.footnote_end(lexer, start) else markup.inline_tag_end(lexer, start)
+    ['&', ..] => markup.rare_space_end(lexer, start)
     [0xc2, 0xbb | 0xb9 | 0xb2 | 0xb3, ..] => start + 2                                 // » ¹ ² ³
     [0xe2, 0x80, 0x80..=0x8f | 0x9d, ..] | [0xe2, 0x81, 0xb0..=0xb9, ..] => start + 3  // ” ⁴
     else => none
@@ -157,10 +161,10 @@ pub fn clause_at(lexer: Lexer, start: Size) -> Words? {
 
 fn sequel_at(lexer: Lexer, token: Token) -> Sequel? {
   match token.role {
-    :link | :back_link => if links.target(lexer, token).role is :document | :present {
-      :owner
-    } else {
-      none
+    :link | :back_link => {
+      next = lexer.after(token)
+      name = links.document_in_marks(lexer, next) else next
+      if name.role is :document | :present { :owner } else { none }
     }
     :ordinary => if indefinite_link_end(lexer, token.start) is none { none } else { :owner }
     :comma | :also | :otherwise => {
@@ -182,7 +186,8 @@ fn indefinite_link_end(lexer: Lexer, start: Size) -> Size? {
 
   if not may_be_indefinite(lexer.text, start) { return none }
   end = try (lexer.phrase_end(start, "d'un") else lexer.phrase_end(start, "d'une"))
-  if lexer.token_after(end).role is :document { end } else { none }
+  next = lexer.token_after(end)
+  if next.role is :document { end } else { links.document_in_marks(lexer, next)?.start }
 }
 
 inline fn may_be_indefinite(text: [u8], start: Int) -> Bool {

@@ -1,5 +1,6 @@
 // Tells whether a link such as "du" leads to the rulebook, in any kind of text.
 import ./lexer { Lexer, Token }
+import ./markup
 import ./owners { is_present, is_present_code }
 
 pub fn leads_to_rulebook(lexer: Lexer, link: Token) -> Bool {
@@ -20,15 +21,30 @@ const opening_marks: List<Text> = [
   "*", "_", "`", "~", "[", ">", "\"", "'", "«", "‹", "“", "‘", "„", "&nbsp;",
 ]
 
-// Returns the rulebook's name, if this token starts quotes or Markdown's marks before it.
+// Returns the rulebook's name, if this token starts quotes, tags or Markdown's marks before it.
 pub fn name_in_marks(lexer: Lexer, first: Token) -> Token? {
+  find_in_marks(lexer, first, token => names_rulebook(lexer, token))
+}
+
+// Likewise for any name that would cast doubt without them.
+pub inline fn document_in_marks(lexer: Lexer, first: Token) -> Token? {
+  if first.role is not :stop | :open_square { return none }
+  find_in_marks(lexer, first, token => token.role is :document | :present)
+}
+
+fn find_in_marks(lexer: Lexer, first: Token, is_wanted: fn(Token) -> Bool) -> Token? {
   var token = first
-  while opening_marks.first_where(one => lexer.text[token.start..].starts_with(one)) is some(mark) {
-    token = lexer.token_after(token.start + mark.size)
-    if names_rulebook(lexer, token) { return token }
+  while opening_mark_end(lexer, token.start) is some(end) {
+    token = lexer.token_after(end)
+    if is_wanted(token) { return token }
   }
 
   none
+}
+
+fn opening_mark_end(lexer: Lexer, at: Size) -> Size? {
+  opening_marks.first_where(one => lexer.text[at..].starts_with(one)).map(mark => at + mark.size)
+    else markup.inline_tag_end(lexer, at)
 }
 
 // Whether "présent code" or one of the rulebook's names starts with this token.

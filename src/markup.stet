@@ -63,6 +63,30 @@ fn tag_end(lexer: Lexer, start: Size) -> Size? {
   interruptions.closing_end(lexer, start + 1, "<", ">")
 }
 
+// Other tags, such as <p> and <td>, end a phrase.
+const inline_tags: List<Text> = [
+  "a", "abbr", "b", "cite", "code", "del", "em", "font", "i", "ins", "kbd", "mark", "q", "s",
+  "samp", "small", "span", "strong", "sub", "sup", "tt", "u", "var",
+]
+
+// Passes over a tag that opens or closes inside a sentence.
+pub fn inline_tag_end(lexer: Lexer, start: Size) -> Size? {
+  if lexer.text.get(start) != '<' { return none }
+  name_start = start + 1 + Int(lexer.text.get(start + 1) == '/')
+  if not inline_tags.any(name => lexer.phrase_end(name_start, name) is not none) { return none }
+  tag_end(lexer, start)
+}
+
+// Passes over a raised call such as "<sup>1</sup>", whose number is no article's.
+pub fn footnote_end(lexer: Lexer, start: Size) -> Size? {
+  inside = try lexer.phrase_end(start, "<sup")
+  for at in inside..min(inside + interruptions.reach_bytes, lexer.text.size) {
+    if lexer.phrase_end(at, "</sup>") is some(end) { return end }
+  }
+
+  none
+}
+
 const space_entities: List<Text> = [
   "&nbsp;", "&ensp;", "&emsp;", "&thinsp;", "&#160;", "&#xa0;", "&#8239;", "&#x202f;",
 ]

@@ -26,7 +26,11 @@ fn any_reference() -> Text {
   var text =
     any_of(["l'article 12", "l'art. 12 bis", "les articles 10 à 15", "les articles 10 et 12"])
   for _ in 0..=Sim.below(2) {
-    text.add("·" + any_of(["I", "II", "XIV", "A", "b", "a)", "e)", "ii)", "(b)", "§ 2", "al. 2"]))
+    text.add(
+      "·" + any_of([
+        "I", "II", "XIV", "A", "b", "a)", "e)", "ii)", "(b)", "§ 2", "al. 2", "iii", "Ier",
+      ])
+    )
   }
 
   text + any_of(["", "", ", alinéa 2,"]) + any_of([

@@ -87,17 +87,22 @@ test "marks around a name after unlisted words change nothing" (kind: Kind?, met
 
   [usual, marked] = [Text(name), samples.name_in_marks(name)].list().map(written => {
     trace("{lead} {link}{written}")
-    revised("{lead} {link}{written}.\n", kind, change, method).changes
+    rows = revised("{lead} {link}{written}.\n", kind, change, method).changes.text
+    rows.lines().filter(row => row.starts_with("1\t")).join("\n")  // The marks may add a line.
   }) else panic("there are two")
 
   // After a firm link, marks around the rulebook's name cast a doubt of their own.
   if name != "CDT" or lead.ends_with("susmentionné") { expect marked == usual }
 }
 
-test "the next sentence or table cell is no part of a reference" (method: Method) {
+test "the next word, sentence or table cell is no part of a reference" (method: Method) {
   rest = any_of([
     " préc. Le 2 du code civil vaut",
     " mod.\nL'article 15 du code civil vaut",
+    "&nbsp;s'applique",
+    "&nbsp;a pour objet",
+    " <i>vaut</i>",
+    " `vaut`",
     "</td><td>3</td>",
     "</p><p>Du code civil",
     "<br>2. Le taux",
