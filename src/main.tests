@@ -1179,3 +1179,10 @@ test "a name in marks after unlisted words is flagged" with scenarios {
     expect result.exit_code == 1 and result.stdout.contains(unclear_owner)
   })
 }
+
+test "the er of \"1 er\" goes with its number" with scenarios {
+  with_tool(() => {
+    expect run_book("Article 1\nVoir l'article 1 er.\n", "move 1 to 101\n").exit_code == 0
+    expect read_file("out") == "Article 101\nVoir l'article 101.\n"
+  })
+}
