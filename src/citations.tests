@@ -456,3 +456,25 @@ test "whatever leaves out a range's end is flagged as \"exclu\" is" (change: Edi
   expect revised.text == usual.text.replace("exclu", left_out)
   expect revised.changes.flagged == usual.changes.flagged
 }
+
+test "1er is read the same with any space inside it" (method: Method) {
+  spaced = "1" + any_space() + any_of(["er", "ER", "ᵉʳ"])
+  prose = any_of([
+    "L'article X",
+    "L'article X bis",
+    "Les articles X et 12",
+    "Les articles X à 20",
+    "Les articles 12 et X",
+    "L'article 12, X alinéa,",
+    "Les articles 1 à 20, X alinéa,",
+    "Les articles 12 et 20, X janvier,",
+  ]) + any_of([".", " du code civil.", " s'applique."])
+  trace((prose, spaced))
+  change = any_of(["move 1 to 101", "renumber 1 to 1 bis", "remove 1", "move 12 to 30", ""])
+  [usual, revised] = ["1er", spaced].list().map(first => {
+    in_memory.revise(book_with(prose.replace("X", first)), moves.parse(change), words, method)
+  }) else panic("there are two")
+
+  expect revised.text.replace(spaced, "1er") == usual.text
+  expect revised.changes.flagged == usual.changes.flagged
+}
