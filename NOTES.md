@@ -44,6 +44,7 @@ None.
 - The items of a list keep their order, and are only merged with each other by `--ranges`.
 - A number that doesn't change keeps its spelling. A new 1 is written `1er`, and a new suffix follows a
   nonbreaking space if the reference or heading began with one. Suffixes go up to `tricies`.
+- `1 er` is read as `1er`, in a heading too.
 - A space follows a new number that would run into what's next: `12à15` becomes `8 ter à15`, and
   `8 bis,9` becomes `7 ,9`. So it does in a heading: `Art. 3 bis.1.` becomes `Art. 4 .1.`.
 - A comma follows a list's new `1er` before an aside: `3 et 1er, alinéa 2`.

@@ -130,8 +130,9 @@ fn starts_aside(lexer: Lexer, token: Token) -> Bool {
 
 // As in "1er alinéa", "2e phrase" and "2°", but not "1er janvier".
 fn is_ordinal(lexer: Lexer, number: Token) -> Bool {
-  ending = lexer.token_at(number.end)
+  ending = lexer.after(number)
   has_ending = lexer.is_letter_at(number.end)
+    or lexer.ordinal_end(number) > number.end
     or ["°", "º", "ᵉ"].any(mark => lexer.text[number.end..].starts_with(mark))
   has_ending and lexer.after(ending).role is not :unit
 }

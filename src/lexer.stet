@@ -276,12 +276,13 @@ inline fn Lexer.value_of(self, number: Token) -> Int? {
   @text[number.start..number.end].parse_digits(10)
 }
 
-// Returns where the "er" of "1er" ends, or else where the token does.
+// Returns where the "er" of "1er" or "1 er" ends, or else where the token does.
 pub inline fn Lexer.ordinal_end(self, token: Token) -> Size {
   claim if @is_whole() { result == @prose().ordinal_end(token.seen()) }
 
   if @text[token.start..token.end] is not ['1'] { return token.end }
-  @phrase_end(token.end, "er") else @phrase_end(token.end, "ᵉʳ") else token.end
+  start = @gap_end(token.end)
+  @phrase_end(start, "er") else @phrase_end(start, "ᵉʳ") else token.end
 }
 
 // Returns the eight bytes from `start`, for a filter. Some may be past the text's end.

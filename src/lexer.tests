@@ -43,6 +43,8 @@ expect label_in("8\nbis.") == "8 bis|."
 expect label_in("8 terrains") == "8| terrains"
 expect label_in("1er bis") == "1er bis|"
 expect label_in("1ᵉʳ,") == "1er|,"
+expect label_in("1 er bis") == "1er bis|"
+expect label_in("1 erreur") == "1er| erreur"
 expect label_in("premier") == "1er|"
 expect label_in("12-1") is none
 expect label_in("99999999999999999999") is none

@@ -1,7 +1,7 @@
 // How a list of labels is read from plain tokens. All of this is for claims, which hold both scans
 // to it.
 import ./lists { Joint }
-import ./reading { Seen, byte_at, end_of_phrase, token_following }
+import ./reading { Seen, byte_at, end_of_gap, end_of_phrase, token_following }
 import ./wording { Wording }
 
 // A text, and the wording that it's read under.
@@ -24,7 +24,8 @@ pub spec fn Prose.ordinal_end(self, token: Seen) -> Int {
   claim token.end <= result <= max(token.end, @text.size)
 
   if token.end != token.start + 1 or byte_at(@text, token.start) != '1' { return token.end }
-  end_of_phrase(@text, token.end, "er") else end_of_phrase(@text, token.end, "ᵉʳ") else token.end
+  start = end_of_gap(@text, token.end)
+  end_of_phrase(@text, start, "er") else end_of_phrase(@text, start, "ᵉʳ") else token.end
 }
 
 pub spec fn Prose.label(self, token: Seen) -> SeenLabel? {

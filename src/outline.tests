@@ -64,6 +64,8 @@ test "the forms of a heading" {
   expect articles_in(heading).map(one => "{one.heading.label}") == ["12"]
 }
 
+expect shown("Article 1 er : Champ") == ["1 1er: Article 1 er : Champ"]
+
 test "the forms of a division's title" {
   title = each(
     "Chapitre Ier",
