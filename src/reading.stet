@@ -176,7 +176,7 @@ pub spec fn word_of(text: [u8], start: Int, end: Int) -> Seen {
     :ordinary
   } else if ends_in(text, start, end, "cies")
       or ends_in(text, start, end, "agies")
-      or (0 <= start <= end <= text.size and labels.is_accented_suffix(text[start..end])) {
+      or is_accented_suffix(text, start, end) {
     :latin
   } else if end == start + 1 or every at in start..end { byte_at(text, at) is 'A'..='Z' } {
     :initials
@@ -185,6 +185,10 @@ pub spec fn word_of(text: [u8], start: Int, end: Int) -> Seen {
   }
 
   Seen { role, start, end }
+}
+
+pub spec fn is_accented_suffix(text: [u8], start: Int, end: Int) -> Bool {
+  0 <= start <= end <= text.size <= Size.max_items() and labels.is_accented_suffix(text[start..end])
 }
 
 pub spec fn ends_in(text: [u8], start: Int, end: Int, ending: [u8]) -> Bool {
