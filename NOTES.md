@@ -1,7 +1,10 @@
 # Notes
 
 ## Open questions about the spec
-None.
+- **Should an inserted heading be underlined if the others are?** The ticket doesn't say, so it's written as
+  before, with no underline. Until you add one, any Markdown title that you write under it ends the article.
+- **How far does rule 17 reach?** A part is seen behind punctuation, the rulebook's name and lone words, but not
+  in `10 à 15, à l'exception du dernier alinéa`. Looking further would flag many more sound lists.
 
 ## Rules that must always hold
 1. A rewritten reference names exactly the articles that it named before: none is lost, and none
@@ -37,7 +40,8 @@ None.
 - A range names a set, and promises no order, even with "respectivement". If two articles inside it
   trade places, it stays a range, unless its last one changes before a part such as `, alinéa 2`.
 - Such a part is seen behind punctuation, lone unlisted words and `en son`, within 200 bytes. `(V)` counts, and
-  so does a `2°` or a `b)` that may start an enumeration's next item. The note on a missing article comes first.
+  so do `, en second lieu` and a `2°` or a `b)` that may start an enumeration's next item. The note on a missing
+  article comes first.
 - A range names every article between its ends, so `8 à 9` includes 8 bis, and `7 à 8` doesn't.
 - A range may span a gap in the numbers. It becomes a list only if it would otherwise name the wrong
   articles. Its parts then go in their new order, with removed ones last, and two neighbors are listed.
@@ -98,7 +102,6 @@ None.
 - In a title or a possible heading, `&nbsp;`, `&#160;` and the like count as spaces, as en and em spaces do.
 - A new heading is written like the first one. If that has fewer `#` than a Markdown title that ends another
   article, it's written like that article's, so that the title stays one.
-- A new heading isn't underlined, even if the others are.
 - Spaces may follow an underline, and a blank line may hold some. A line that has its own `#` goes by those.
 - An underlined heading or title gets a blank line above it if its neighbor changes, so that it stays underlined
   for the next revision. A listed division needs none.

@@ -46,6 +46,21 @@ Any other title is part of the article above, and is removed or moved with it. A
 `division: dispositions finales`. Do that too if your headings have different numbers of `#`, since a
 revision may leave a Markdown title under a heading with fewer, where the next one takes it for text.
 
+### Limits of headings and titles
+These give no warning, and the table doesn't say how many lines went with an article:
+- **Text that goes with the article above.** So does a heading such as `Article L. 9`, `Article neuf`, `Article
+  additionnel`, `Article 9 du taux réduit` or `<b>Article 9</b>`, or one after a page break with no line break
+  before it. So do the titles `Annexe I relative aux taux`, `Annexe technique` and `Chapitre II, Taux`, and
+  footnotes or a signature under the last article.
+- **An article that's cut in two** by a line of its own that looks like a title: a wrapped `Annexe II. Il est
+  révisé…`, an item `Partie A : identité ;`, or `# calcul` in a block of code. What follows stays behind.
+- **A quoted heading that fits a gap in the numbers,** such as `Art. 6. – On ne peut` between articles 1 and 10,
+  becomes an article. So does one inside `<!-- -->`.
+- **An article that lands in the chapter above.** If 2 opens a chapter, `remove 2` with `insert 2` puts the new
+  one before that chapter's title.
+- **A revised line that looks like a heading.** Under `renumber 3 to 3 bis`, a line `Art. 3ET 6` becomes `Art. 3
+  bis ET 6`, which the next revision refuses.
+
 ## The moves
 | Line | What it does |
 |-|-|
@@ -85,10 +100,9 @@ comes straight after it, as in `art. 12, CGI`, or after one of these:
 - HTML inside a sentence: `<i>article 12</i> du code civil`, `12<sup>1</sup> du code civil`, `12&nbsp;du code civil`.
 - a clause between commas: `l'article 12, dans sa rédaction initiale, du code civil`.
 
-The name may be in marks too, as in `du *code civil*`. The asides `préc.`, `mod.`, `modif.`, `nouv.`, `anc.` and `al 2`
-hide nothing, so the reference is skipped. Add other abbreviations as `aside: susv.`.
-
-A list is in doubt too if it goes on after one of those, as in `articles 1 à 5 et, le cas échéant, 13`.
+So is a list that goes on after one of those, as in `articles 1 à 5 et, le cas échéant, 13`. The document's name
+may be in marks too, as in `susmentionné du *code civil*`. The asides `préc.`, `mod.`, `modif.`, `nouv.`, `anc.` and
+`al 2` hide nothing, so the reference is skipped. Add other abbreviations as `aside: susv.`.
 
 ### A document that's named first
 A keyword is *bare* unless it comes straight after a word such as `l'`, `les`, `aux`, `des` or `cet`.
@@ -131,6 +145,33 @@ These get no flag, so look for them yourself:
 - **A number in words or in other marks.** `article douze`, `l'article suivant`, `article "12"` and
   `article <b>12</b>` aren't seen.
 - **A quantity after a suffix.** `8 bis 100 jours` may become `9 100 jours`, which the next revision flags.
+- **A part of an article behind several words.** `10 à 15, à l'exception du dernier alinéa` may become `10 à 15
+  et 30, à l'exception du dernier alinéa`.
+- **A range after an exception.** `3 à 7 sauf 4, et 10 à 15` may become `3 à 7 sauf 4, 10 à 15 et 30`, which reads
+  as leaving those out.
+- **A keyword or a number that isn't seen.** `les arts 12 et 13`, `les articles n°s 12 et 13`, `l'article&nbsp;12`
+  and `l'article 12` with an en, em or hair space keep their numbers.
+- **A list that isn't read to its end.** So do `articles Ier à 15`, `art. 10..15`, and the 12 of `articles n° 3, 4
+  et n° 12` and of `articles 3 à 5 et 12 e)`.
+- **A reference that wraps inside a Markdown quotation** stops at the `>`. So `> l'article` above `> 12` isn't seen,
+  and `> l'article 12` above `> du code civil` or `> bis` is revised.
+- **Other words before a document.** These are taken for ours before `du code civil`: `l'article 12 ci-avant`,
+  `l'article 12 susv.`, `l'article 12 susmentionné,` and the 12 of `soit à l'article 12, soit à l'article 13`. So are
+  `l'article 12 de notre code civil`, `12&nbsp;de&nbsp;la&nbsp;loi`, and a name behind over 200 bytes in brackets.
+- **A name that isn't spelled as it's listed.** `C.civ., art. 12`, `C. trav., art. 12` and `D. n° 2020-1721, art. 12`
+  are revised, as is `décret, art. 12` with a combining accent. `du CODE DES IMPOTS` is skipped though `code des
+  impôts` is your own name, and a comma cuts a name in the wording file in two.
+- **A number that starts like the rulebook's.** Under `own: loi n° 2020-17`, `l'article 12 de la loi n° 2020-1721`
+  is revised.
+- **An everyday noun that's taken for a document.** `dispensé par l'article 12 du règlement de la taxe` is skipped,
+  and so is `l'article 12 du même code` after `le code postal`.
+- **`du même code` after the rulebook's short name** is skipped if another code came first, as in `Vu le code civil.
+  Voir l'article 4 du CDT et l'article 12 du même code`.
+- **The heading of a quoted law.** If `« Art. 12. – Chacun est libre` follows another quoted article, it's revised.
+- **An open range or a former number in other words.** `l'article 12 et les articles suivants`, `anciennement
+  article 12` and `anc. art. 12` are revised, and so are the feminines `et suivantes`, `l'ancienne` and `exclue`.
+- **Addresses, file names and links.** `spip.php?article12` and `img/art12.png` are revised, while `[l'article
+  12](#article-12)` keeps its old target.
 
 ### Your own words
 `--wording FILE` adds to the words in [src/french.wording](src/french.wording), in the same form:
@@ -165,7 +206,8 @@ one range, as long as possible. Flagged references, and those that the revision 
 - A run doesn't cross a line break.
 - A list isn't shortened if anything but commas and `et` joins its items, such as `ou`.
 - Nor is it if an aside or a point follows it: `, alinéa 2`, `, sous a)`, `(2°)`, or any other `aside:` of the
-  wording, even `ci-dessus`. One behind other words isn't seen, as in `20, 21 et 22, en son alinéa 2`.
+  wording, even `ci-dessus`. One behind other words isn't seen, as in `20, 21 et 22, en son alinéa 2` or `, deux
+  derniers alinéas`, and nor is one that isn't listed, such as `, sous-paragraphe 2`.
 
 ## Annexes and commentaries
     tmp/renumber book.txt moves.txt out.txt --wording words.txt \
@@ -200,7 +242,7 @@ skipped. Otherwise it's in doubt. A text's references to itself are left, with n
 The [limits](#limits) above hold here too. These also get no flag:
 - **An annex that names the rulebook in other ways.** `Dans le code des taxes, l'article 12`, `l'article 12 dans
   le CDT`, a name over 120 bytes back and a name that isn't listed all leave the annex's own article. So do
-  `du *nouveau CDT*` and `du *code* des taxes`.
+  `du *nouveau CDT*`, `du *code* des taxes` and `l'article 12 ci-avant du CDT`.
 - **A citation that looks like an annex's heading.** A line that starts `Art. 12.`, `Art. 12 CDT` or `Article 12
   (2°) du CDT` is left, and so is `Article 12` with `du CDT` on the next line.
 - **A commentary that cites something without naming it.** `l'article 12 ci-dessus`, or `l'article 12` in a
@@ -213,7 +255,7 @@ The [limits](#limits) above hold here too. These also get no flag:
 ## How sure it is
 The proofs are about runs that finish, and don't rule out a panic. They start from the headings and the
 references that were recognized. Recognizing those, and judging whose article a reference names, are only tested.
-[REVIEWS.md](REVIEWS.md) has cases where that goes wrong with no warning, and some of them lose text.
+The limits above are cases where that goes wrong with no warning, and some of them lose text.
 
 **Proved of the numbers**
 - If the moves are accepted, each article is removed or numbered as they ask, the rest keep their numbers,
@@ -222,14 +264,16 @@ references that were recognized. Recognizing those, and judging whose article a 
 - Each number or range in a reference is rewritten to name exactly the articles that it named before: the
   surviving ones by their new numbers, and the removed ones as `[14 supprimé]`. That holds even if a range has to
   become a list. [src/meaning.stet](src/meaning.stet) says what's written. That a later revision reads it back the
-  same way is only tested. The proof ignores the words after the list, so if a range breaks before `, alinéa 2`,
-  those words may come to follow another article.
+  same way is only tested.
+- If a part such as `, alinéa 2` was seen after a list's last range, the list is only rewritten if that range's last
+  article is removed, or else if none of its articles is removed or comes after that one. Seeing the part is only
+  tested, and so is writing a range's articles in their order.
 - Each run of numbers that `--ranges` picks makes a range that holds all the run's articles, and none that the
   list didn't name. Reading the list, finding every run and writing the shorter list are only tested.
 - An article's heading gets the same new number as the references to it.
-- A reference is counted as flagged if it's in doubt, names a missing or removed article, or has a range that
-  doesn't rise, and otherwise it isn't. Unless a removed article is the only reason, it has the marker and keeps
-  all its numbers. The table and the exit code are only tested.
+- A reference is counted as flagged if it's in doubt, names a missing or removed article, has a range that
+  doesn't rise, or would hand such a part to another article, and otherwise it isn't. Unless a removed article is
+  the only reason, it has the marker and keeps all its numbers. The table and the exit code are only tested.
 - A reference that's judged to be another document's isn't touched.
 - The rule on [one keyword for two documents](#one-keyword-for-two-documents) can only put a reference in doubt,
   so it changes no number.
@@ -248,7 +292,7 @@ These compare it with `--plain`, one step at a time. That the two agree as a who
 - Under any wording, yours included, and in any text that isn't cut inside a character:
   - Both read the same word, number or mark at each place, and the same keyword and list.
     [src/reading.stet](src/reading.stet) and [src/list_reading.stet](src/list_reading.stet) say what those are.
-    Both pass over the marks before a number with the same code, which is only tested.
+    Both pass over the marks before a number, and tell an accented suffix, with the same code, which is only tested.
   - The shortcuts for the usual words after a list, for lettered points and for `l'`, `les`, `aux` or `des`
     before a keyword give what the full rules give.
 
@@ -267,11 +311,13 @@ These compare it with `--plain`, one step at a time. That the two agree as a who
   Independent readers check the whole on generated rulebooks, over several revisions, and on one of
   50,000 articles.
 - That no heading, and no title that's described above, is taken for a part of the article above it.
-  Generated ones check this.
+  Generated ones check this. Underlined ones are compared with the same ones under `#`, and over two revisions.
+- That a list before a part of an article is flagged just if it would end with another one. A slow reader checks
+  this on generated lists.
 - That a number with marks around it, or after `ex-`, is flagged and not rewritten, and that the next
   revision accepts a revised text and finds the same articles. Generated texts check both.
-- That another document's article keeps its number behind lettered points or unlisted words, or after
-  that document's name, and that a half-read list or range is flagged. Generated sentences with a known
+- That another document's article keeps its number behind lettered points, abbreviations, marks or unlisted words,
+  or after that document's name, and that a half-read list or range is flagged. Generated sentences with a known
   meaning check this, under each kind of move.
 - That a keyword for several documents is flagged, and stays so, just if a later list is ours, and that an
   annex flags the rulebook's name in marks and no other. Generated sentences check both, over several revisions.

@@ -1,4 +1,6 @@
 # Reviews
+Bugs 1, 2, 3 and 11 below have been fixed since, and so has 5 but for its combining accent. So has the gap on
+`susmentionné du *code civil*`. README.md gives the rest as limits.
 
 ## 2027-01-07, of ed5f325
 **Tried on the built program**
