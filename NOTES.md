@@ -78,6 +78,7 @@
   l'article 12, b) du code`, or the end of the brackets in `le taux (voir l'article 12, point b) du code`.
 - So is the `12.a)` of `l'article 12.a) de la directive`. `l'article 8 bis.1` is flagged, as `8 bis,1` is.
 - A line that starts `Art. 12.I du CGI` is a citation, and `Art. 12.I - Du règlement` is a heading.
+  `Art. 12.I des revenus` is refused where article 12 is missing.
 - `du même code` is skipped only if the last code that the article named is another one. Otherwise
   it's flagged.
 - A suffix counts behind any brackets, quotes, tags or Markdown's marks. A lone letter counts if it's

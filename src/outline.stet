@@ -117,7 +117,7 @@ pub type Outline {
   starts: Numbers = Numbers(),   // and then where the rulebook ends
   lines: Numbers = Numbers(),    // likewise
   headings: List<Extent> = [],
-  underlined: List<Size> = [],  // where the lines start that count as Markdown titles by that
+  underlined: List<Size> = [],          // where the underlined headings and titles start
   unusual: Map<Size, Unusual> = Map(),  // the articles whose extents are `see_unusual`
 }
 
@@ -419,7 +419,8 @@ fn brackets_end(lexer: Lexer, list_end: Size) -> Size {
 fn goes_on_as_citation(lexer: Lexer, end: Size, kind: LineKind) -> Bool {
   next = lexer.token_after(end)
   gap = if next.role is :comma { next.end } else { end }
-  if is_short_name(lexer, lexer.token_after(gap)) or cites_point(lexer, end, next) { return true }
+  if is_short_name(lexer, lexer.token_after(gap)) { return true }
+  if link_after_point(lexer, end, next) is some(link) { return lexer.after(link).role.is_name() }
   if is_set_apart(lexer, gap) or is_title_next(lexer, gap) { return false }
   kind is :body
     or goes_on_as_reference(lexer, next, context.read_tail(lexer, :plural, [], end, next).verdict)
@@ -441,10 +442,13 @@ inline fn classify_number(lexer: Lexer, first: Token, number: Token) -> LineKind
 // `end` is that of the label, or of the marks around it.
 inline fn classify_label(lexer: Lexer, written: Written, end: Size) -> LineKind {
   next = lexer.token_after(end)
-  if cites_point(lexer, end, next) { return :body }
+  possible = LineKind.possible_heading(Guess { label: written.label })
+  if link_after_point(lexer, end, next) is some(link) {
+    return if lexer.after(link).role.is_name() { :body } else { possible }
+  }
+
   if is_set_apart(lexer, end) or is_capitalized_link(lexer, next) { return :heading(written) }
   items = [Item { joint: :leading, start: written.start, end, first: written, last: written }]
-  possible = LineKind.possible_heading(Guess { label: written.label })
 
   // A title may look like a point, as in "Article 8 A) Des revenus", so points are read last.
   verdict = context.read_tail(lexer, :singular, items, end, next, may_be_title: true).verdict
@@ -458,12 +462,17 @@ inline fn classify_label(lexer: Lexer, written: Written, end: Size) -> LineKind 
   if goes_on_as_reference(lexer, next, in_prose) { :body } else { possible }
 }
 
-// "Art. 12.I du CGI" is a citation, while "Art. 12.I - Du règlement" is a heading.
-inline fn cites_point(lexer: Lexer, end: Size, next: Token) -> Bool {
-  if asides.as_read(lexer, next).role == next.role { return false }
-  naming = context.read_tail(lexer, :singular, [], end, next).naming else return false
-  is_small_letter(lexer.text[naming.start..])
-    and (naming.is_firm or lexer.text[..gap_start(lexer.text, naming.start)].ends_with(")"))
+// Finds the link of a citation such as "Art. 12.I du CGI", but not that of a title, as in "Art.
+// 12.I - Du règlement".
+inline fn link_after_point(lexer: Lexer, end: Size, next: Token) -> Token? {
+  if asides.as_read(lexer, next).role == next.role { return none }
+  naming = try context.read_tail(lexer, :singular, [], end, next).naming
+  is_near = naming.is_firm or lexer.text[..gap_start(lexer.text, naming.start)].ends_with(")")
+  if is_near and is_small_letter(lexer.text[naming.start..]) {
+    lexer.token_at(naming.start)
+  } else {
+    none
+  }
 }
 
 // The number isn't a label, and has been read up to `from`. A title's first words may read like the

@@ -165,6 +165,12 @@ test "so is a list, or a number after a rare space" {
   expect articles_in("Article 8\n{line}\nArticle 9\nArticle 12\n{line}").size == 3
 }
 
+test "so is a point after a period, unless a known document follows" {
+  line = each("Art. 9.I des revenus", "Article 9.I du Pacte")
+  expect articles_in("Article 8\n{line}\nArticle 12") fails :unclear_heading(2, _)
+  expect articles_in("Article 8\n{line}\nArticle 9").size == 2
+}
+
 test "an odd number before a document's name is refused only where that article would stand" {
   line = each("ARTICLE 8 A DU CODE CIVIL", "Art. 8-1 CGI", "Article 8ᵇⁱˢ des revenus")
   expect articles_in("Article {each("7", "8", "8 bis")}\n{line}\nArticle 9") fails :odd_heading(2)
