@@ -221,14 +221,16 @@ pub fn Found.doubt_lines(edit self, lexer: Lexer, line_starts: [Size]) {
   @references[from..].sort_by(one => one.start)
 }
 
-// Takes in the keyword, the rare spaces after it and one more token.
+// Takes in the keyword, and the number after any rare spaces and marks.
 pub fn hidden_reference(lexer: Lexer, keyword: Token) -> Reference {
   var at = lexer.spaces_end(min(keyword.end, lexer.text.size))
   while markup.rare_space_end(lexer, at) is some(end) { at = lexer.spaces_end(end) }
+  number = markup.inner_token(lexer, lexer.token_at(at))
+  keyword_end = min(keyword.end, at)
   Reference {
     start: keyword.start,
-    keyword_end: min(keyword.end, at),
-    end: lexer.token_at(at).end,
+    keyword_end,
+    end: if number.role is :number | :figure | :first { number.end } else { keyword_end },
     items_from: 0,
     items_to: 0,
     verdict: :doubtful(:like_heading),

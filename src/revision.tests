@@ -162,6 +162,12 @@ test "nor does one that a rare space hides" {
   expect revised(revision.text, "").text == revision.text
 }
 
+test "its row doesn't end inside a character" {
+  (number, shown) = each(("&nbsp;« 12 »", "&nbsp;« 12"), (" «\u{2003}12\u{2003}»", ""))
+  expect revised("Article 1\nArticle{number} vaut.\nArticle 12\n", "renumber 12 to 13").changes.text
+    .contains("flagged\tArticle{shown}\tArticle [à vérifier]{shown}\t")
+}
+
 test "an inserted article doesn't take in the Markdown title below it" {
   rulebook = "## Article 1\n#### Article 2\n### Taux\nA\n#### Article 3\n"
   expect revised(revised(rulebook, "insert 2 bis").text, "remove 2 bis").text == rulebook
