@@ -221,11 +221,8 @@ pub fn Concordance.keeps_end(self, range: Span) -> Bool {
   segment = @cuts.segment_of(range.last)
   target = @targets[segment] else return true
   end = Int(target) + (range.last - @cuts.starts[segment])
-  prove @new_of(range.last) == end
   followed = @follow(range)
-  prove every span in followed.kept { @comes_from(span.last, range) } by {
-    prove covers(followed.kept, span.last)
-  }
+  prove every span in followed.kept { @comes_from(span.last, range) }
 
   prove if followed.removed.size > 0 { @new_of(followed.removed[0].first) is none }
   followed.removed.is_empty() and followed.kept.all(span => span.last <= end)

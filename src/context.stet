@@ -174,6 +174,8 @@ simd fn walk_tail(
         and settled_at(lexer, from, token.start, walk.passed == 0, walk.has_comma) == settled
     }
 
+    // None of the usual words is read as anything else.
+    prove if lexer.has_read(first) and settled is not none { asides.as_read(lexer, token) == token }
     token = asides.as_read(lexer, token)
     walk.doubt = walk.doubt else walk.doubt_about(lexer, token, runs_on(lexer, at, token))
     if walk.may_take_suffix(token) and markup.suffix_end(lexer, token) is some(suffix_end) {
