@@ -166,3 +166,17 @@ command = [os.environ["PROGRAM"], "lists.txt", "shift.txt", "out.txt", "--ranges
 assert subprocess.run(command, stdout=subprocess.DEVNULL, timeout=30).returncode == 0
 with open("out.txt", encoding="utf-8") as file:
     assert file.read() == listing(", ".join(parts), f"2 à {numbers[-1] + 1}", 1)
+
+# Wherever the pieces are cut, each underlined title stays, and each deeper one goes with its article.
+def title(number):
+    return f"Titre commun {number}\n{'=' * (3 + number % 300)}\nTexte.\n\n"
+
+
+with open("underlined.txt", "w", encoding="utf-8") as file:
+    file.writelines(f"Article {n}\n===\n{PROSE}\n\nChamp\n-----\nTexte.\n\n{title(n)}" for n in range(1, COUNT + 1))
+with open("all.txt", "w", encoding="utf-8") as file:
+    file.write(f"remove 1..{COUNT}")
+command = [os.environ["PROGRAM"], "underlined.txt", "all.txt", "out.txt"]
+assert subprocess.run(command, stdout=subprocess.DEVNULL, timeout=30).returncode == 0
+with open("out.txt", encoding="utf-8") as file:
+    assert file.read() == "".join(map(title, range(1, COUNT + 1)))
