@@ -58,6 +58,8 @@ These give no warning, and the table doesn't say how many lines went with an art
   becomes an article. So does one inside `<!-- -->`.
 - **An article that lands in the chapter above.** If 2 opens a chapter, `remove 2` with `insert 2` puts the new
   one before that chapter's title.
+- **An inserted heading isn't underlined,** even if the others are. Until you add its underline, any Markdown title
+  that you write under it ends the article.
 - **A revised line that looks like a heading.** Under `renumber 3 to 3 bis`, a line `Art. 3ET 6` becomes `Art. 3
   bis ET 6`, which the next revision refuses.
 
