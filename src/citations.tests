@@ -4,17 +4,10 @@
 import sim
 import ./in_memory
 import ./moves
-import ./samples
+import ./samples { any_of }
 import ./search { Method }
-import ./wording { Wording }
 
-const words = with_tariff()
-
-fn with_tariff() -> Wording {
-  var wording = Wording.french()
-  wording.add_lines("document: tarif douanier") catch _ { panic("the line is well formed") }
-  wording
-}
+const words = samples.with_lines(samples.french, "document: tarif douanier")
 
 // What becomes of a reference to our own article 12.
 table Edit | moves: Str                     | label: Str {
@@ -57,8 +50,6 @@ fn check(sentence: Sentence, change: Edit, method: Method) {
   expect revised.other_references == if owner is :theirs { 1 } else { 0 }
   expect revised.changes.flagged == if note == "" { 0 } else { 1 }
 }
-
-fn any_of(choices: List<Text>) -> Text { sim.one_of(choices) }
 
 fn any_space() -> Text { any_of([" ", " ", "\u{a0}", "\u{202f}", "\n", "\r\n"]) }
 

@@ -1,6 +1,4 @@
-import ./wording { Wording }
-
-const french = Wording.french()
+import ./samples { french }
 
 // The text has to start with its keyword.
 fn verdict_on(text: Str) -> Verdict {

@@ -10,13 +10,11 @@ import ./moves { Move }
 import ./owners { Kind, Reader }
 import ./plain_revision { Revision }
 import ./references { Found }
-import ./samples
+import ./samples { any_of }
 import ./search { Method }
 
 const words = samples.with_lines(samples.french, "own: CDT")
 const readers = [Reader(:annex, words), Reader(:commentary, words)]
-
-fn any_of(choices: List<Text>) -> Text { sim.one_of(choices) }
 
 // Rising ones, with a few suffixes and gaps.
 fn any_labels(count: Size) -> List<Label> {

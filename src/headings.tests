@@ -5,10 +5,8 @@ import unicode
 import ./in_memory
 import ./moves
 import ./outline { BadRulebook }
-import ./samples { french }
+import ./samples { any_of, french }
 import ./search { Method }
-
-fn any_of(choices: List<Text>) -> Text { sim.one_of(choices) }
 
 // A whole line, with any marks around it.
 fn decorated(line: Str) -> Text {

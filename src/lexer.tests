@@ -1,7 +1,5 @@
 import ./buffer { Buffer }
-import ./samples
-
-const french = Wording.french()
+import ./samples { french }
 
 // Lists the tokens up to the first stop.
 fn tokens(text: Str) -> Text {

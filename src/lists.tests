@@ -1,6 +1,4 @@
-import ./wording { Wording }
-
-const french = Wording.french()
+import ./samples { french }
 
 // Shows the items that were read, and then the text that was left.
 fn listed(text: Str) -> Text {

@@ -5,11 +5,8 @@ import sim
 import ./in_memory
 import ./moves
 import ./owners { Kind, Reader }
-import ./samples
+import ./samples { french }
 import ./search { Method }
-import ./wording { Wording }
-
-const french = Wording.french()
 
 // Every label that a rulebook here may use, in order.
 const slots: List<Text> = [

@@ -188,8 +188,7 @@ test "a Markdown title that may be a missing article's heading is still refused"
 }
 
 test "a paragraph is an article under a wording that makes it a keyword" {
-  var words = copy french
-  words.add_lines("singular: paragraphe")
+  words = samples.with_lines(french, "singular: paragraphe")
   expect read_in_pieces("Paragraphe 1 : A\nParagraphe 2 : B", words, () => false).size == 2
 }
 

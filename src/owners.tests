@@ -1,21 +1,15 @@
 import sim
 import ./all_references
 import ./references { Found }
-import ./samples
+import ./samples { french }
 import ./search { Method }
 
-const words = with_lines("own: code des taxes, CDT")
+const words = samples.with_lines(french, "own: code des taxes, CDT")
 const annex = Reader(:annex, words)
 const commentary = Reader(:commentary, words)
 
 fn either() -> read Reader {
   if each(Kind.all) is :annex { annex } else { commentary }
-}
-
-fn with_lines(lines: Str) -> Wording {
-  var wording = Wording.french()
-  wording.add_lines(lines) catch _ { panic("the lines are well formed") }
-  wording
 }
 
 // Returns the verdict on each reference, which both scans have to agree on.
@@ -166,7 +160,7 @@ test "\"du même code\" goes by the last document that was named since a blank l
 }
 
 test "it's only the rulebook if one of its names starts with \"code\"" {
-  reader = Reader(each(Kind.all), with_lines(each("own: CDT", "own: CDT, codex")))
+  reader = Reader(each(Kind.all), samples.with_lines(french, each("own: CDT", "own: CDT, codex")))
   expect verdicts(reader, "CDT, art. 12 ; l'article 13 du même code") == "own, {unclear}"
 }
 

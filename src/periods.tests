@@ -5,14 +5,12 @@ import ./in_memory
 import ./moves
 import ./owners { Kind, Reader }
 import ./plain_revision { Revision }
-import ./samples
+import ./samples { any_of }
 import ./search { Method }
 
 const words = samples.with_lines(samples.french, "own: CDT")
 const readers = [Reader(:annex, words), Reader(:commentary, words)]
 const rulebook = "Article 10\nArticle 11\nArticle 12\nArticle 12 bis\nArticle 15\n"
-
-fn any_of(choices: List<Text>) -> Text { sim.one_of(choices) }
 
 // With no kind, the prose is the rulebook's own.
 pub fn revised(prose: Str, kind: Kind?, moves_text: Str, method: Method) -> Revision {

@@ -1,9 +1,7 @@
 import ./all_references
-import ./samples
+import ./samples { french }
 import ./search { Method }
 import ./wording { Wording }
-
-const french = Wording.french()
 
 fn found_by(method: Method, text: Str, wording: Wording = french) -> Found {
   all_references.find(Lexer(text, wording, method), 0, text.size)
@@ -68,15 +66,14 @@ test "a keyword alone, or inside a word, isn't a reference" {
 }
 
 test "the drafters' own keywords and names are used" {
-  var wording = Wording.french()
-  wording.add_lines("singular: règle, §\nown: code des taxes\ndocument: pacte, CC")
+  wording =
+    samples.with_lines(french, "singular: règle, §\nown: code des taxes\ndocument: pacte, CC")
   expect found_in("(l'art. 3 CC)", wording) == "art. 3: doubtful(unclear_owner)"
   expect found_in("RÈGLE 3 du code des taxes ; § 4 du Pacte", wording) == "RÈGLE 3: own; § 4: other"
 }
 
 test "\"ann.\" names another document, even after our own name" {
-  var wording = Wording.french()
-  wording.add_lines("own: CDT")
+  wording = samples.with_lines(french, "own: CDT")
   expect found_in("CDT, art. 12", wording) == "art. 12: own"
   text = each("CDT, ann. II, art. 12", "CDT, ann.\nII, art. 12", "art. 12, ann. II")
   expect found_in(text, wording) == "art. 12: doubtful(unclear_owner)"

@@ -3,9 +3,7 @@ import ./in_memory
 import ./moves { BadMove }
 import ./outline { BadRulebook }
 import ./plain_revision
-import ./samples
-
-const french = Wording.french()
+import ./samples { french }
 
 fn revised(rulebook: Str, moves_text: Str) -> plain_revision.Revision {
   in_memory.revise(rulebook, moves.parse(moves_text), french, :masks)

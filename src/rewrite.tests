@@ -2,11 +2,8 @@ import sim
 import ./all_references
 import ./lexer { Lexer }
 import ./packed { Labels }
-import ./wording { Wording }
 import ./moves
-import ./samples
-
-const french = Wording.french()
+import ./samples { french }
 
 // The rulebook has articles 1 to 20, and 8 bis. A flag's note follows the reference.
 fn revised(text: Str, moves_text: Str) -> Text {

@@ -6,10 +6,8 @@ import ./moves
 import ./outline { BadRulebook }
 import ./plain_outline
 import ./plain_revision
-import ./samples { french }
+import ./samples { any_of, french }
 import ./search { Method }
-
-fn any_of(choices: List<Text>) -> Text { sim.one_of(choices) }
 
 const slots: List<Text> = ["1er", "1er bis", "2", "3", "3 bis", "3 ter", "4", "100"]
 

@@ -1,4 +1,4 @@
-// Wordings and texts for the tests that compare fast code with its plain version.
+// The wordings that the tests share, and generators of texts and moves.
 import sim
 import unicode
 import ./labels
@@ -84,6 +84,9 @@ const words = choices("""
   """)
 
 fn choices(text: Str) -> List<Text> { text.replace("\n", "|").split('|').map(word => copy word) }
+
+// Is `sim.one_of`, but makes Texts of literals, so that the choice can be stored or added to.
+pub fn any_of(choices: List<Text>) -> Text { sim.one_of(choices) }
 
 pub fn any_word() -> Text { sim.one_of(words) }
 

@@ -3,10 +3,8 @@
 import sim
 import ./owners { Kind }
 import ./periods { revised }
-import ./samples
+import ./samples { any_of }
 import ./search { Method }
-
-fn any_of(choices: List<Text>) -> Text { sim.one_of(choices) }
 
 const change = "move 12 to 30"
 

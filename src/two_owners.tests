@@ -5,7 +5,7 @@ import ./in_memory
 import ./moves
 import ./owners { Reader }
 import ./plain_revision { Revision }
-import ./samples
+import ./samples { any_of }
 import ./search { Method }
 
 const words = samples.with_lines(samples.french, "own: code des taxes, CDT")
@@ -35,8 +35,6 @@ fn revise(place: Place, prose: Str, moves_text: Str) -> Revision {
   reader: read Reader = if place is :annex { annex } else { commentary }
   in_memory.revise_companion(below, change, reader, prose, method, piece_bytes)
 }
-
-fn any_of(choices: List<Text>) -> Text { sim.one_of(choices) }
 
 fn with_any_spaces(text: Str) -> Text {
   var spaced = ""

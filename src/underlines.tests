@@ -4,10 +4,8 @@ import sim
 import ./in_memory
 import ./moves { BadMove }
 import ./plain_revision
-import ./samples { french }
+import ./samples { any_of, french }
 import ./search { Method }
-
-fn any_of(choices: List<Text>) -> Text { sim.one_of(choices) }
 
 type Twins { line_break: Text, underlined: Text = "", hashed: Text = "", has_blank: Bool = true }
 
