@@ -2,18 +2,18 @@ import sim
 import ./in_memory
 import ./moves
 import ./owners { Kind }
+import ./places { with_both_names }
 import ./plain_revision { Revision }
 import ./samples
 import ./wording { Wording }
 
-const words = samples.with_lines(samples.french, "own: code des taxes, CDT")
 const rulebook = "Article 8\nArticle 12\nArticle 13\nArticle 14\nArticle 15\n"
 
 fn revised(kind: Kind, text: Str, moves_text: Str, piece_bytes: Size = 100_000) -> Revision {
   in_memory.revise_companion(
     rulebook,
     moves.parse(moves_text),
-    Reader(kind, words),
+    with_both_names.of(kind),
     text,
     :masks,
     piece_bytes,
@@ -139,7 +139,7 @@ test "a text with no blank line is still cut into pieces" {
   line =
     each("Voir l'article 12.", "CDT, art. 12", "Article 12 : Taux", "- l'article 12 ;", "| 12 |")
   source = Source.memory(copy "{line}\n".repeat(100).bytes)
-  reader = Reader(:commentary, words)
+  reader = with_both_names.commentary
   stages = Pipeline { source, wording: reader.wording, method: :masks, piece_bytes: 100 }
   pieces = Companion { source, reader, method: :masks }.cut(stages)
   expect pieces.all(piece => piece.end.at - piece.start.at < 120)

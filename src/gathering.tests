@@ -8,13 +8,13 @@ import ./lexer { Lexer }
 import ./lists { Item }
 import ./moves { Move }
 import ./owners { Kind, Reader }
+import ./places { with_short_name }
 import ./plain_revision { Revision }
 import ./references { Found }
 import ./samples { any_of }
 import ./search { Method }
 
-const words = samples.with_lines(samples.french, "own: CDT")
-const readers = [Reader(:annex, words), Reader(:commentary, words)]
+const words = with_short_name.words
 
 // Rising ones, with a few suffixes and gaps.
 fn any_labels(count: Size) -> List<Label> {
@@ -159,7 +159,7 @@ test "a rulebook's lists are shortened as plainly, and name the same articles" (
 test "so do a text's, in any pieces, and the next revision takes them for the same" (kind: Kind) {
   gathering = any_gathering()
   (rulebook, all_moves, articles) = (gathering.headings, gathering.all_moves, gathering.new_labels)
-  (text, reader) = (any_prose(gathering.sources), readers[Int(kind)])
+  (text, reader) = (any_prose(gathering.sources), with_short_name.of(kind))
   long = in_memory.revise_companion(rulebook, all_moves, reader, text, :masks)
   short = in_memory.revise_companion(rulebook, all_moves, reader, text, :plain, wants_ranges: true)
   expect in_memory.revise_companion(rulebook, all_moves, reader, text, :masks, 30, true) == short

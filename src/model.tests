@@ -5,6 +5,7 @@ import sim
 import ./in_memory
 import ./moves
 import ./owners { Kind, Reader }
+import ./places { Place, Readers, with_both_names }
 import ./samples { french }
 import ./search { Method }
 
@@ -226,8 +227,7 @@ fn any_sequel() -> (Text, Bool) {
   (whole + form.replace("X", part), true)
 }
 
-const with_parts = samples.with_lines(french, "own: CDT\naside: rubrique")
-const part_reader = Reader(:commentary, with_parts)
+const with_parts = Readers("own: CDT\naside: rubrique")
 
 test "a list before a part of an article is flagged just if it would end with another one" (
   is_commentary: Bool,
@@ -238,21 +238,15 @@ test "a list before a part of an article is flagged just if it would end with an
   (list, moves_text) = (any_list(before.map(one => one.label)), any_moves(before).0)
   (sequel, is_part) = any_sequel()
   trace((list, sequel, rulebook, moves_text))
-  all_moves = moves.parse(moves_text)
+  place: Place = if is_commentary { :commentary } else { :rulebook }
   [(usual, _), (revised, rows)] = ["", sequel].list().map(words => {
-    prose = "Voir art. {list}{words};\n"
-    revision = if is_commentary {
-      in_memory.revise_companion(rulebook, all_moves, part_reader, prose, method)
-    } else {
-      in_memory.revise(prose + rulebook, all_moves, with_parts, method)
-    }
-
+    revision = with_parts.revise(place, "Voir art. {list}{words};\n", moves_text, method, rulebook)
     (Text(revision.text.cut(';').0.trim_prefix("Voir art. ")), copy revision.changes.text)
   }) else panic("there are two")
 
   // "3 et 1er précités" has rules of its own, since that 1er may be an ordinal.
   if list.ends_with(" 1er") or usual.ends_with(" 1er") { return }
-  after = articles_in(in_memory.revise(rulebook, all_moves, french, method).text)
+  after = articles_in(in_memory.revise(rulebook, moves.parse(moves_text), french, method).text)
   if is_part and last_named(usual, after, before) != last_named(list, before, before) {
     expect revised == "[à vérifier] {list}{sequel}"
     expect rows.lines()[1].ends_with("\tit doesn't name a definite set of current articles")
@@ -260,10 +254,6 @@ test "a list before a part of an article is flagged just if it would end with an
     expect revised == usual + sequel
   }
 }
-
-const named = samples.with_lines(french, "own: code des taxes, CDT")
-const annex = Reader(:annex, named)
-const commentary = Reader(:commentary, named)
 
 type Fate = revised | kept | marked
 
@@ -348,7 +338,6 @@ test "so do a text's references to the rulebook, and its others keep their numbe
   }
 
   for _ in 0..=rounds % 3 {
-    (rulebook, text) =
-      check_text(rulebook, text, forms, if kind is :annex { annex } else { commentary })
+    (rulebook, text) = check_text(rulebook, text, forms, with_both_names.of(kind))
   }
 }

@@ -1,16 +1,14 @@
 import sim
 import ./all_references
+import ./places { with_both_names }
 import ./references { Found }
 import ./samples { french }
 import ./search { Method }
 
-const words = samples.with_lines(french, "own: code des taxes, CDT")
-const annex = Reader(:annex, words)
-const commentary = Reader(:commentary, words)
+const annex = with_both_names.annex
+const commentary = with_both_names.commentary
 
-fn either() -> read Reader {
-  if each(Kind.all) is :annex { annex } else { commentary }
-}
+fn either() -> read Reader { with_both_names.of(each(Kind.all)) }
 
 // Returns the verdict on each reference, which both scans have to agree on.
 fn verdicts(reader: Reader, text: Str) -> Text {
@@ -122,7 +120,7 @@ test "it is so wherever the rules on names, \"présent\" and \"même\" have no s
     .replace("cette", "la")
     .replace("même", "seul")
   trace(text)
-  found = all_references.find(Lexer(text, words, :plain), 0, text.size)
+  found = all_references.find(Lexer(text, with_both_names.words, :plain), 0, text.size)
   expect verdicts(commentary, text) == found.references.map(one => "{one.verdict}").join(", ")
 }
 

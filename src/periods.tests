@@ -1,23 +1,9 @@
 // Draws references whose points come straight after periods, in each kind of text. They have to be
 // revised just as they are with commas there.
 import sim
-import ./in_memory
-import ./moves
-import ./owners { Kind, Reader }
-import ./plain_revision { Revision }
+import ./places { Place, with_short_name }
 import ./samples { any_of }
 import ./search { Method }
-
-const words = samples.with_lines(samples.french, "own: CDT")
-const readers = [Reader(:annex, words), Reader(:commentary, words)]
-const rulebook = "Article 10\nArticle 11\nArticle 12\nArticle 12 bis\nArticle 15\n"
-
-// With no kind, the prose is the rulebook's own.
-pub fn revised(prose: Str, kind: Kind?, moves_text: Str, method: Method) -> Revision {
-  all_moves = moves.parse(moves_text)
-  text_kind = kind else return in_memory.revise(prose + rulebook, all_moves, words, method)
-  in_memory.revise_companion(rulebook, all_moves, readers[Int(text_kind)], prose, method)
-}
 
 // Has "·" where a period or a comma goes.
 fn any_reference() -> Text {
@@ -36,27 +22,27 @@ fn any_reference() -> Text {
   ])
 }
 
-test "a point after a period is read as after a comma" (kind: Kind?, method: Method) {
+test "a point after a period is read as after a comma" (place: Place, method: Method) {
   prose = "Voir {any_reference()} ;\n"
   moves_text = any_of(["move 12 to 30\nmove 12 bis to 31", "remove 12..15", "insert 10 bis"])
   trace((prose, moves_text))
   (usual, dotted) = (
-    revised(prose.replace("·", ","), kind, moves_text, method),
-    revised(prose.replace("·", "."), kind, moves_text, method),
+    with_short_name.revise(place, prose.replace("·", ","), moves_text, method),
+    with_short_name.revise(place, prose.replace("·", "."), moves_text, method),
   )
 
   expect dotted.text.replace(".", ",") == usual.text.replace(".", ",")
   expect (dotted.changes, dotted.other_references) == (usual.changes, usual.other_references)
 }
 
-test "a line that starts with such a citation is no heading" (kind: Kind?, method: Method) {
+test "a line that starts with such a citation is no heading" (place: Place, method: Method) {
   line = "Article 12.{any_of(["I", "a)", "II.A", "I, alinéa 2,"])} du CGI : sans objet.\n"
-  text = revised(line, kind, "move 12 to 30", method).text
+  text = with_short_name.revise(place, line, "move 12 to 30", method).text
   expect text.replace(" [à vérifier]", "").starts_with(line)
 }
 
 test "a period before anything else still ends the reference" (method: Method) {
   next = any_of([" I du CGI", "\nI du CGI", "Il relève du CGI", "L'annexe du CGI", "Du CGI"])
-  expect revised("Voir l'article 12.{next}\n", none, "move 12 to 30", method).text
-    .starts_with("Voir l'article 30.{next}\n")
+  revised = with_short_name.revise(:rulebook, "Voir l'article 12.{next}\n", "move 12 to 30", method)
+  expect revised.text.starts_with("Voir l'article 30.{next}\n")
 }

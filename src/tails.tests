@@ -1,8 +1,7 @@
 // Draws what may stand between a reference and its document, in each kind of text. It mustn't hide
 // another document, or make another's of ours.
 import sim
-import ./owners { Kind }
-import ./periods { revised }
+import ./places { Place, with_short_name }
 import ./samples { any_of }
 import ./search { Method }
 
@@ -47,25 +46,25 @@ fn any_start() -> Text {
   text + any_of([" ", "\n", samples.any_rare_space(), if has_aside { ", " } else { " " }])
 }
 
-fn first_sentence(prose: Str, kind: Kind?, method: Method) -> Text {
+fn first_sentence(prose: Str, place: Place, method: Method) -> Text {
   trace(prose)
-  copy revised("{prose}!\n", kind, change, method).text.cut('!').0
+  copy with_short_name.revise(place, "{prose}!\n", change, method).text.cut('!').0
 }
 
-test "another document's article keeps its number" (kind: Kind?, method: Method) {
+test "another document's article keeps its number" (place: Place, method: Method) {
   prose = any_start() + any_of(["du code civil", "de la loi n° 1", "du CGI", "du *code civil*"])
-  expect first_sentence(prose, kind, method).replace(" [à vérifier]", "") == prose
+  expect first_sentence(prose, place, method).replace(" [à vérifier]", "") == prose
 }
 
-test "ours is revised, and an annex never leaves it without a flag" (kind: Kind?, method: Method) {
+test "ours is revised, and an annex never leaves it without a flag" (place: Place, method: Method) {
   prose = any_start() + "du CDT"
   expected = prose.replace("article 12", "article 30")
-  text = first_sentence(prose, kind, method)
+  text = first_sentence(prose, place, method)
   marked = prose.replace("article 12", "article [à vérifier] 12")
-  expect text == expected or (kind == :annex and text == marked)
+  expect text == expected or (place is :annex and text == marked)
 }
 
-test "marks around a name after unlisted words change nothing" (kind: Kind?, method: Method) {
+test "marks around a name after unlisted words change nothing" (place: Place, method: Method) {
   lead = "Voir l'article 12" + any_of([
     " susmentionné",
     ", dans sa rédaction initiale,",
@@ -85,7 +84,7 @@ test "marks around a name after unlisted words change nothing" (kind: Kind?, met
 
   [usual, marked] = [Text(name), samples.name_in_marks(name)].list().map(written => {
     trace("{lead} {link}{written}")
-    rows = revised("{lead} {link}{written}.\n", kind, change, method).changes.text
+    rows = with_short_name.revise(place, "{lead} {link}{written}.\n", change, method).changes.text
     rows.lines().filter(row => row.starts_with("1\t")).join("\n")  // The marks may add a line.
   }) else panic("there are two")
 
@@ -107,10 +106,10 @@ test "the next word, sentence or table cell is no part of a reference" (method: 
     " < 3 du code civil",
   ])
 
-  expect first_sentence("Voir l'article 12{rest}", none, method) == "Voir l'article 30{rest}"
+  expect first_sentence("Voir l'article 12{rest}", :rulebook, method) == "Voir l'article 30{rest}"
 }
 
 test "a link that may start the next sentence casts doubt" (method: Method) {
-  expect first_sentence("Voir l'article 12 préc. Du code civil", none, method)
+  expect first_sentence("Voir l'article 12 préc. Du code civil", :rulebook, method)
     == "Voir l'article [à vérifier] 12 préc. Du code civil"
 }

@@ -1,18 +1,10 @@
 // Draws sentences in which one keyword cites several documents, in each kind of text, and follows
 // them through several revisions. Whose each list is comes from how it was drawn.
 import sim
-import ./in_memory
-import ./moves
-import ./owners { Reader }
+import ./places { Place, with_both_names }
 import ./plain_revision { Revision }
 import ./samples { any_of }
 import ./search { Method }
-
-const words = samples.with_lines(samples.french, "own: code des taxes, CDT")
-const annex = Reader(:annex, words)
-const commentary = Reader(:commentary, words)
-
-type Place = rulebook | annex | commentary
 
 // Each of these changes the number of every article that's cited.
 const all_moves: List<Text> = [
@@ -24,16 +16,10 @@ const all_moves: List<Text> = [
 // The result's text is just the revised prose.
 fn revise(place: Place, prose: Str, moves_text: Str) -> Revision {
   (above, below) = ("Article 1\n", "\nArticle 2\nArticle 13\nArticle 14\nArticle 15\n")
-  (change, method) = (moves.parse(moves_text), sim.one_of(Method.all.list()))
-  piece_bytes = sim.one_of([20, 10_000])
-  if place is :rulebook {
-    revised = in_memory.revise("{above}{prose}{below}", change, words, method, piece_bytes)
-    text = revised.text.trim_prefix(above).cut_text("\nArticle 2\n").0
-    return Revision { ..revised, text }
-  }
-
-  reader: read Reader = if place is :annex { annex } else { commentary }
-  in_memory.revise_companion(below, change, reader, prose, method, piece_bytes)
+  (method, piece_bytes) = (sim.one_of(Method.all.list()), sim.one_of([20, 10_000]))
+  revised = with_both_names.revise(place, prose, moves_text, method, below, above, piece_bytes)
+  if place is not :rulebook { return revised }
+  Revision { ..revised, text: revised.text.trim_prefix(above).cut_text("\nArticle 2\n").0 }
 }
 
 fn with_any_spaces(text: Str) -> Text {
