@@ -2,30 +2,86 @@
 import sim
 import server/scenarios { CommandResult, check_all_or_nothing, read_file, run_command }
 
+pub const header = "old line\tnew line\tchange\tbefore\tafter\tnote\n"
+
+// The notes of flagged rows.
+pub const odd_number = "a number isn't in a form that can be revised"
+pub const unclear_list = "it isn't clear which of the numbers are articles"
+pub const unclear_owner = "it isn't clear which document is meant"
+pub const vague = "it doesn't name a definite set of current articles"
+pub const marked_earlier = "an earlier revision marked it, so its numbers may be out of date"
+
+pub const tax_code = """
+  Code des taxes
+
+  Article 8
+  Voir l'article 15.
+
+  Article 12
+  Les chapeaux.
+
+  Article 13
+  Les gants.
+
+  Article 14
+  Les cannes.
+
+  Article 15
+  Les ombrelles.
+
+  """
+
+// The machine has the tax code, its names and a move, unless `files` replace them.
+pub fn with_files(files: List<(Text, Text)>, scene: fn()) {
+  scenarios.run(main, autostart: false, () => {
+    scenarios.write_file("book.txt", tax_code)
+    scenarios.write_file("moves.txt", "renumber 15 to 16\n")
+    scenarios.write_file("words.txt", "own: code des taxes, CDT\n")
+    scenarios.write_file("none", "")
+    for (path, text) in files { scenarios.write_file(path, text) }
+    scene()
+  })
+}
+
+// The arguments for those files.
+pub const revise_book = "book.txt moves.txt out.txt --wording words.txt"
+
+// Checks the table's header, and leaves just its rows in `stdout`, with bars between their columns.
+pub fn run_for_rows(arguments: Str) -> CommandResult {
+  result = run_command(arguments)
+  if result.exit_code > 1 { return result }
+  first_row = if arguments.contains("--into") { "file\t{header}" } else { header }
+  expect result.stdout.starts_with(first_row)
+  CommandResult { ..result, stdout: result.stdout.trim_prefix(first_row).replace("\t", "|") }
+}
+
+// Does the same for a rulebook and its moves. The revised text is saved in out.txt.
+pub fn run_book(rulebook: Str, moves_text: Str, options: Str = "") -> CommandResult {
+  scenarios.write_file("book.txt", rulebook)
+  scenarios.write_file("moves.txt", moves_text)
+  run_for_rows("book.txt moves.txt out.txt{options}")
+}
+
+// The first article has the prose. `others` are the labels of the rest, with commas between them.
+pub fn book_of(prose: Str, others: Str = "12", first: Str = "1") -> Text {
+  "Article {first}\n{prose}\n" + others.split(',').map(one => "\nArticle {one}\nTexte.\n").join("")
+}
+
+pub const renumber_12 = "renumber 12 to 13\n"
+
 const book =
   "Article 1\nLes articles 1 à 3 visent l'article 2 du code civil.\nArticle 2\nArticle 3\n"
 
-const header = "old line\tnew line\tchange\tbefore\tafter\tnote\n"
-
-fn with_tool(scene: fn()) {
-  scenarios.run(
-    main,
-    autostart: false,
-    files: [
-      ("book", book),
-      ("none", ""),
-      ("insert", "insert 1 bis\n"),
-      ("remove", "remove 2\n"),
-      ("clash", "\ninsert 2\n"),
-      ("words", "own: code civil\n"),
-      ("latin1", [0xe0]),
-    ],
-    scene,
-  )
-}
+const small_files: List<(Text, Text)> = [
+  ("book", book),
+  ("insert", "insert 1 bis\n"),
+  ("remove", "remove 2\n"),
+  ("clash", "\ninsert 2\n"),
+  ("words", "own: code civil\n"),
+]
 
 test "it saves the text and prints the table, by either scan" with scenarios {
-  with_tool(() => {
+  with_files(small_files, () => {
     expect run_command("book insert out{each("", " --plain")}") == CommandResult {
       stdout: "{header}2\t2\trewritten\tarticles 1 à 3\tarticles 1er, 2 et 3\t\n\t3\tinserted\t\tarticle 1er bis\t\n",
       stderr: "1 reference: 1 rewritten, 0 flagged; skipped 1 to other documents\n",
@@ -37,7 +93,7 @@ test "it saves the text and prints the table, by either scan" with scenarios {
 }
 
 test "a flag gives exit code 1, and the text is still saved" with scenarios {
-  with_tool(() => {
+  with_files(small_files, () => {
     expect run_command("book remove out --wording words").exit_code == 1
     expect read_file("out")
       == "Article 1\nLes articles 1er, 3 et [2 supprimé] visent l'article [2 supprimé] du code civil.\nArticle 3\n"
@@ -56,7 +112,8 @@ test "bad input gives exit code 2, and nothing is saved" with scenarios {
     ("book insert words --wording words", "words: OUT can't be one of the inputs"),
   )
 
-  with_tool(() => {
+  with_files(small_files, () => {
+    scenarios.write_file("latin1", [0xe0])
     expect run_command(arguments) == CommandResult { exit_code: 2, stderr: "renumber: {message}\n" }
     expect read_file("out") is none
     expect read_file("book") == book
@@ -64,29 +121,14 @@ test "bad input gives exit code 2, and nothing is saved" with scenarios {
 }
 
 test "text that can't be saved gives exit code 3, and no table" with scenarios {
-  with_tool(() => {
+  with_files(small_files, () => {
     result = run_command("book insert missing/out")
     expect (result.exit_code, result.stdout) == (3, "")
   })
 }
 
 test "whatever fails, the output is whole or absent" with scenarios {
-  with_tool(() => check_all_or_nothing("book insert out"))
-}
-
-const unclear_owner = "it isn't clear which document is meant"
-const renumber_12 = "renumber 12 to 13\n"
-
-fn book_with(prose: Str, last_label: Int = 12) -> Text {
-  "Article 1\n{prose}\n\nArticle {last_label}\nLes chapeaux.\n"
-}
-
-// Revises `book_with(prose)`, and returns how the command ended and the text that it saved.
-fn run_on(prose: Str, moves_text: Str, options: Str = "") -> (CommandResult, Text?) {
-  scenarios.write_file("book", book_with(prose))
-  scenarios.write_file("moves", moves_text)
-  scenarios.write_file("words", "document: tarif douanier\n")
-  (run_command("book moves out{options}"), read_file("out"))
+  with_files(small_files, () => check_all_or_nothing("book insert out"))
 }
 
 test "a bare keyword after another document's name is flagged" with scenarios {
@@ -97,25 +139,26 @@ test "a bare keyword after another document's name is flagged" with scenarios {
   )
 
   marked = "{keyword} [à vérifier] 12"
-  with_tool(() => {
-    (result, saved) = run_on("{before}{keyword} 12{after}", renumber_12)
-    expect saved == book_with("{before}{marked}{after}", 13)
+  with_files([], () => {
+    result = run_book(book_of("{before}{keyword} 12{after}"), renumber_12)
+    expect read_file("out.txt") == book_of("{before}{marked}{after}", "13")
     expect result == CommandResult {
       exit_code: 1,
-      stdout: "{header}2\t2\tflagged\t{keyword} 12\t{marked}\t{unclear_owner}\n4\t4\trenumbered\tarticle 12\tarticle 13\t\n",
+      stdout: "2|2|flagged|{keyword} 12|{marked}|{unclear_owner}\n4|4|renumbered|article 12|article 13|\n",
       stderr: "1 reference: 0 rewritten, 1 flagged; skipped 0 to other documents\n",
     }
   })
 }
 
 test "a document from the wording file counts, though our own article is removed" with scenarios {
-  with_tool(() => {
+  with_files([("words.txt", "document: tarif douanier\n")], () => {
     prose = "Le tarif douanier (voir article 12) est réservé."
-    (result, saved) = run_on(prose, "remove 12\n", " --wording words")
-    expect saved == "Article 1\nLe tarif douanier (voir article [à vérifier] 12) est réservé.\n\n"
+    result = run_book(book_of(prose), "remove 12\n", " --wording words.txt")
+    expect read_file("out.txt")
+      == "Article 1\nLe tarif douanier (voir article [à vérifier] 12) est réservé.\n\n"
     expect result.exit_code == 1
     expect result.stdout
-      == "{header}2\t2\tflagged\tarticle 12\tarticle [à vérifier] 12\t{unclear_owner}\n4\t\tremoved\tarticle 12\t\t\n"
+      == "2|2|flagged|article 12|article [à vérifier] 12|{unclear_owner}\n4||removed|article 12||\n"
   })
 }
 
@@ -125,12 +168,11 @@ test "our own references are revised, though a document is named before them" wi
     Le présent code (art. 12) le prévoit.
     Le code civil est réservé. Voir art. 12.
     """
-  with_tool(() => {
-    (result, saved) = run_on(prose, renumber_12)
-    expect saved == book_with(prose.replace("12", "13"), 13)
+  with_files([], () => {
+    result = run_book(book_of(prose), renumber_12)
+    expect read_file("out.txt") == book_of(prose.replace("12", "13"), "13")
     expect result.exit_code == 0
-    expect result.stdout.replace("\t", "|") == """
-      old line|new line|change|before|after|note
+    expect result.stdout == """
       2|2|rewritten|article 12|article 13|
       3|3|rewritten|art. 12|art. 13|
       4|4|rewritten|art. 12|art. 13|
@@ -149,17 +191,13 @@ test "another document's lettered point is skipped" with scenarios {
   )
 
   stderr = "0 references: 0 rewritten, 0 flagged; skipped 1 to other documents\n"
-  with_tool(() => {
-    expect run_on(prose, renumber_12)
-      == (
-        CommandResult { stdout: "{header}4\t4\trenumbered\tarticle 12\tarticle 13\t\n", stderr },
-        book_with(prose, 13),
-      )
-    expect run_on(prose, "remove 12\n", " --plain")
-      == (
-        CommandResult { stdout: "{header}4\t\tremoved\tarticle 12\t\t\n", stderr },
-        "Article 1\n{prose}\n\n",
-      )
+  with_files([], () => {
+    expect run_book(book_of(prose), renumber_12)
+      == CommandResult { stdout: "4|4|renumbered|article 12|article 13|\n", stderr }
+    expect read_file("out.txt") == book_of(prose, "13")
+    expect run_book(book_of(prose), "remove 12\n", " --plain")
+      == CommandResult { stdout: "4||removed|article 12||\n", stderr }
+    expect read_file("out.txt") == "Article 1\n{prose}\n\n"
   })
 }
 
@@ -169,12 +207,11 @@ test "our own lettered point is revised" with scenarios {
     L'article 12, paragraphe 2, sous a), s'applique.
     Voir l'article 12, sous réserve de la loi.
     """
-  with_tool(() => {
-    (result, saved) = run_on(prose, renumber_12)
-    expect saved == book_with(prose.replace("12", "13"), 13)
+  with_files([], () => {
+    result = run_book(book_of(prose), renumber_12)
+    expect read_file("out.txt") == book_of(prose.replace("12", "13"), "13")
     expect result.exit_code == 0
-    expect result.stdout.replace("\t", "|") == """
-      old line|new line|change|before|after|note
+    expect result.stdout == """
       2|2|rewritten|article 12|article 13|
       3|3|rewritten|article 12|article 13|
       4|4|rewritten|article 12|article 13|
@@ -184,28 +221,18 @@ test "our own lettered point is revised" with scenarios {
   })
 }
 
-// Revises a rulebook, and returns how the command ended, with bars between the table's columns.
-fn run_book(rulebook: Str, moves_text: Str, options: Str = "") -> CommandResult {
-  scenarios.write_file("book", rulebook)
-  scenarios.write_file("moves", moves_text)
-  result = run_command("book moves out{options}")
-  CommandResult { ..result, stdout: result.stdout.trim_prefix(header).replace("\t", "|") }
-}
-
 test "a heading whose number can't be read is refused, with its line" with scenarios {
   heading =
     each("8 A - Des revenus", "8-1 - Des revenus", "8 A Des revenus", "8 *bis*", "8ᵇⁱˢ", "**9**")
 
   above = "Article 7\nArticle 8 A du code civil : sans objet.\n\nArticle 8\nLes chapeaux.\n\n"
   rulebook = "{above}Article {heading}\nLes cannes.\n\nArticle 10\nLes parapluies.\n"
-  with_tool(() => {
+  with_files([], () => {
     result = run_book(rulebook, "remove 8\n", each("", " --plain"))
-    expect (result.exit_code, result.stdout, read_file("out")) == (2, "", none)
-    expect result.stderr.starts_with("renumber: book: line 7: ")
+    expect (result.exit_code, result.stdout, read_file("out.txt")) == (2, "", none)
+    expect result.stderr.starts_with("renumber: book.txt: line 7: ")
   })
 }
-
-const odd_number = "a number isn't in a form that can be revised"
 
 test "a suffix in marks is flagged, and its number isn't rewritten in part" with scenarios {
   rulebook = """
@@ -221,7 +248,7 @@ test "a suffix in marks is flagged, and its number isn't rewritten in part" with
     Article 8 bis
     Les cannes.
     """
-  with_tool(() => {
+  with_files([], () => {
     result = run_book(rulebook, "renumber 8 to 7\n")
     expect result.exit_code == 1
     expect result.stdout == """
@@ -243,8 +270,8 @@ test "a number in marks is flagged, and a footnote's call isn't" with scenarios 
     Le présent article (1) est d'ordre public.
     Voir **l'article 12**.
     """
-  with_tool(() => {
-    result = run_book(book_with(prose), renumber_12)
+  with_files([], () => {
+    result = run_book(book_of(prose), renumber_12)
     expect result.exit_code == 1
     expect result.stdout == """
       2|2|flagged|article **12|article [à vérifier] **12|{odd_number}
@@ -258,14 +285,12 @@ test "a number in marks is flagged, and a footnote's call isn't" with scenarios 
 }
 
 test "a former number is flagged" with scenarios {
-  with_tool(() => {
-    result =
-      run_book(book_with("Voir l'ex-article 12.\nVoir les ex-articles 8 et 12."), renumber_12)
-    note = "it doesn't name a definite set of current articles"
+  with_files([], () => {
+    result = run_book(book_of("Voir l'ex-article 12.\nVoir les ex-articles 8 et 12."), renumber_12)
     expect result.exit_code == 1
     expect result.stdout == """
-      2|2|flagged|article 12|article [à vérifier] 12|{note}
-      3|3|flagged|articles 8 et 12|articles [à vérifier] 8 et 12|{note}
+      2|2|flagged|article 12|article [à vérifier] 12|{vague}
+      3|3|flagged|articles 8 et 12|articles [à vérifier] 8 et 12|{vague}
       5|5|renumbered|article 12|article 13|
 
       """
@@ -287,7 +312,7 @@ test "a Markdown title stays, unless it's below its article's heading" with scen
     ### Article 3
     Les cannes.
     """
-  with_tool(() => {
+  with_files([], () => {
     result = run_book(rulebook, "remove 2\nrenumber 3 to 2\n")
     expect result.exit_code == 0
     expect result.stdout == """
@@ -319,7 +344,7 @@ test "a paragraph's title stays, and so does an article with a Roman numeral" wi
     Article 4
     Les cannes.
     """
-  with_tool(() => {
+  with_files([], () => {
     result = run_book(rulebook, "remove 2..3\nrenumber 4 to 2\n")
     expect result.exit_code == 0
     expect result.stdout == """
@@ -335,11 +360,11 @@ test "a paragraph's title stays, and so does an article with a Roman numeral" wi
 
 test "a heading's new number doesn't run into its first paragraph's" with scenarios {
   rulebook = "Art. 3 bis.1. Le taux est de 5 %.\n\nArticle 5\nVoir l'article 3 bis.\n"
-  with_tool(() => {
+  with_files([], () => {
     first = run_book(rulebook, "renumber 3 bis to 4\n")
     expect (first.exit_code, first.stdout)
       == (0, "1|1|renumbered|article 3 bis|article 4|\n4|4|rewritten|article 3 bis|article 4|\n")
-    saved = read_file("out") else ""
+    saved = read_file("out.txt") else ""
     expect saved == "Art. 4 .1. Le taux est de 5 %.\n\nArticle 5\nVoir l'article 4.\n"
 
     second = run_book(saved, "renumber 4 to 2\n")
@@ -349,23 +374,21 @@ test "a heading's new number doesn't run into its first paragraph's" with scenar
 }
 
 // Too large to be held whole, so it's read in pieces.
-fn large_book(prose: Str) -> Text { book_with("{prose}{"\nSans objet.".repeat(50_000)}") }
+fn large_book(prose: Str) -> Text { book_of("{prose}{"\nSans objet.".repeat(50_000)}") }
 
 test "a large rulebook is revised in pieces" with scenarios {
-  with_tool(() => {
-    scenarios.write_file("book", large_book("Voir l'article 12."))
-    scenarios.write_file("moves", renumber_12)
-    expect run_command("book moves out").stdout
-      == "{header}2\t2\trewritten\tarticle 12\tarticle 13\t\n50004\t50004\trenumbered\tarticle 12\tarticle 13\t\n"
-    expect read_file("out") == large_book("Voir l'article 12.").replace("12", "13")
+  with_files([], () => {
+    expect run_book(large_book("Voir l'article 12."), renumber_12).stdout
+      == "2|2|rewritten|article 12|article 13|\n50004|50004|renumbered|article 12|article 13|\n"
+    expect read_file("out.txt") == large_book("Voir l'article 12.").replace("12", "13")
   })
 }
 
 test "a rulebook that isn't text is refused for that, wherever it shows" with scenarios {
-  with_tool(() => {
-    scenarios.write_file("book", concat([large_book("Article 1"), [0xe0]]))
-    expect run_command("book words out")
-      == CommandResult { exit_code: 2, stderr: "renumber: book: it isn't UTF-8 text\n" }
+  with_files([], () => {
+    scenarios.write_file("book.txt", concat([large_book("Article 1"), [0xe0]]))
+    expect run_command("book.txt words.txt out.txt")
+      == CommandResult { exit_code: 2, stderr: "renumber: book.txt: it isn't UTF-8 text\n" }
   })
 }
 
@@ -373,63 +396,24 @@ test "a rulebook that's rewritten during a run isn't mixed with its old text" wi
   set_time_limit(120s)
   (first, second) = (large_book("Voir l'article 12."), large_book("Les articles 1 et 12."))
   operation = each(1..=last_operation)
-  with_tool(() => {
-    scenarios.write_file("book", first)
-    scenarios.write_file("moves", renumber_12)
+  with_files([], () => {
+    scenarios.write_file("book.txt", first)
+    scenarios.write_file("moves.txt", renumber_12)
     (result, rewrite) = sim.pause_at_file_operation(
       operation,
       1m,
-      () => run_command("book moves out"),
-      _ => scenarios.write_file("book", second),
+      () => run_command("book.txt moves.txt out.txt"),
+      _ => scenarios.write_file("book.txt", second),
     )
 
     if operation == last_operation { expect rewrite is none }
     expect result.exit_code == 0
-    saved = read_file("out") else ""
+    saved = read_file("out.txt") else ""
     expect saved == first.replace("12", "13") or saved == second.replace("12", "13")
   })
 }
 
 const last_operation = 45
-
-const tax_code = """
-  Code des taxes
-
-  Article 8
-  Voir l'article 15.
-
-  Article 12
-  Les chapeaux.
-
-  Article 13
-  Les gants.
-
-  Article 14
-  Les cannes.
-
-  Article 15
-  Les ombrelles.
-
-  """
-
-// Has the rulebook, its names and moves for the annexes and commentaries, besides these files.
-fn with_texts(files: List<(Text, Text)>, scene: fn()) {
-  scenarios.run(main, autostart: false, () => {
-    scenarios.write_file("book.txt", tax_code)
-    scenarios.write_file("moves.txt", "renumber 15 to 16\n")
-    scenarios.write_file("words.txt", "own: code des taxes, CDT\n")
-    for (path, text) in files { scenarios.write_file(path, text) }
-    scene()
-  })
-}
-
-const revise_book = "book.txt moves.txt out.txt --wording words.txt"
-
-// Returns the exit code and the table's rows, with bars between their columns.
-fn rows_of(result: CommandResult) -> (Int, Text) {
-  rows = result.stdout.strip_prefix("file\t{header}") else panic("no table: {result.stderr}")
-  (result.exit_code, rows.replace("\t", "|"))
-}
 
 test "a commentary is revised with the rulebook, and again with the next revision" with scenarios {
   notice = """
@@ -442,13 +426,13 @@ test "a commentary is revised with the rulebook, and again with the next revisio
 
     """
   all_moves = "insert 12 bis\nmove 13 to 8 ter\nremove 14\nrenumber 15 to 14\n"
-  with_texts(
+  with_files(
     [("notice.txt", notice), ("moves.txt", all_moves), ("more.txt", "renumber 14 to 20\n")],
     () => {
       scan = each("", " --plain")
-      first = run_command("{revise_book} --commentary notice.txt --into rev{scan}")
-      expect rows_of(first).0 == 1
-      expect rows_of(first).1 == """
+      first = run_for_rows("{revise_book} --commentary notice.txt --into rev{scan}")
+      expect first.exit_code == 1
+      expect first.stdout == """
         book.txt|4|4|rewritten|article 15|article 14|
         book.txt|9|6|moved|article 13|article 8 ter|
         book.txt||12|inserted||article 12 bis|
@@ -469,13 +453,11 @@ test "a commentary is revised with the rulebook, and again with the next revisio
           .replace("13", "8 ter")
           .replace("art. 15", "art. 14")
 
-      (exit_code, rows) = rows_of(
-        run_command(
-          "out.txt more.txt out2.txt --wording words.txt --commentary rev/notice.txt --into rev2{scan}"
-        )
+      result = run_for_rows(
+        "out.txt more.txt out2.txt --wording words.txt --commentary rev/notice.txt --into rev2{scan}"
       )
-      expect exit_code == 1
-      expect rows == """
+      expect result.exit_code == 1
+      expect result.stdout == """
         out.txt|4|4|rewritten|article 14|article 20|
         out.txt|14|14|renumbered|article 14|article 20|
         rev/notice.txt|1|1|rewritten|Article 14|Article 20|
@@ -501,10 +483,10 @@ test "an annex keeps its headings and its references to itself" with scenarios {
     Source : code des taxes, art. 15.
 
     """
-  with_texts([("annexe.txt", annex)], () => {
-    (exit_code, rows) = rows_of(run_command("{revise_book} --annex annexe.txt --into rev"))
-    expect exit_code == 0
-    expect rows == """
+  with_files([("annexe.txt", annex)], () => {
+    result = run_for_rows("{revise_book} --annex annexe.txt --into rev")
+    expect result.exit_code == 0
+    expect result.stdout == """
       book.txt|4|4|rewritten|article 15|article 16|
       book.txt|15|15|renumbered|article 15|article 16|
       annexe.txt|3|3|rewritten|article 15|article 16|
@@ -528,10 +510,10 @@ test "an annex's reference that may be the rulebook's is flagged, and stays so" 
     Voir l'article 99 du code des taxes.
 
     """
-  with_texts([("annexe.txt", annex), ("none", "")], () => {
-    (exit_code, rows) = rows_of(run_command("{revise_book} --annex annexe.txt --into rev"))
-    expect exit_code == 1
-    expect rows == """
+  with_files([("annexe.txt", annex)], () => {
+    result = run_for_rows("{revise_book} --annex annexe.txt --into rev")
+    expect result.exit_code == 1
+    expect result.stdout == """
       book.txt|4|4|rewritten|article 15|article 16|
       book.txt|15|15|renumbered|article 15|article 16|
       annexe.txt|2|2|flagged|article 15|article [à vérifier] 15|it isn't clear which document is meant
@@ -567,11 +549,11 @@ test "the table has the annexes and then the commentaries, each in the order giv
     ("a.txt", "Voir CDT, ann. II, art. 15.\n"),
   ]
 
-  with_texts(files, () => {
+  with_files(files, () => {
     texts = "--commentary notes/b.txt --annex z.txt --commentary a.txt"
-    (exit_code, rows) = rows_of(run_command("{revise_book} {texts} --into new/rev"))
-    expect exit_code == 1
-    expect rows == """
+    result = run_for_rows("{revise_book} {texts} --into new/rev")
+    expect result.exit_code == 1
+    expect result.stdout == """
       book.txt|4|4|rewritten|article 15|article 16|
       book.txt|15|15|renumbered|article 15|article 16|
       z.txt|2|2|rewritten|article 15|article 16|
@@ -584,20 +566,16 @@ test "the table has the annexes and then the commentaries, each in the order giv
   })
 }
 
-const unclear_list = "it isn't clear which of the numbers are articles"
-const marked_earlier = "an earlier revision marked it, so its numbers may be out of date"
-
 // Article 13 is removed, and the next two take its place.
 fn with_gap_closed(prose: Str, text: Str, scene: fn()) {
   rest = "Article 13\nLes gants.\n\nArticle 14\nLes cannes.\n\nArticle 15\nLes ombrelles.\n"
   files: List<(Text, Text)> = [
     ("book.txt", "Article 1\n{prose}\n\n{rest}"),
     ("moves.txt", "remove 13\nrenumber 14..15 to 13\n"),
-    ("none", ""),
     ("text.txt", text),
   ]
 
-  with_texts(files, scene)
+  with_files(files, scene)
 }
 
 const gap_rows = """
@@ -614,9 +592,9 @@ test "our article after another document's is flagged, and stays so" with scenar
     Voir les articles L. 169 du livre des procédures fiscales et 14 du présent code.
     """
   with_gap_closed(prose, "", () => {
-    first = run_command("book.txt moves.txt out.txt")
+    first = run_for_rows("book.txt moves.txt out.txt")
     expect first.exit_code == 1
-    expect first.stdout.trim_prefix(header).replace("\t", "|") == """
+    expect first.stdout == """
       2|2|flagged|articles 15|articles [à vérifier] 15|{unclear_list}
       3|3|flagged|articles 3 et 4|articles [à vérifier] 3 et 4|{unclear_list}
       4|4|flagged|articles 3|articles [à vérifier] 3|{unclear_list}
@@ -629,9 +607,9 @@ test "our article after another document's is flagged, and stays so" with scenar
     expect read_file("out.txt")?.contains(prose.replace("articles", "articles [à vérifier]"))
       == true
 
-    again = run_command("out.txt none out2.txt --plain")
+    again = run_for_rows("out.txt none out2.txt --plain")
     expect again.exit_code == 1
-    expect again.stdout.trim_prefix(header).replace("\t", "|") == """
+    expect again.stdout == """
       2|2|flagged|articles [à vérifier] 15|articles [à vérifier] 15|{marked_earlier}
       3|3|flagged|articles [à vérifier] 3 et 4|articles [à vérifier] 3 et 4|{marked_earlier}
       4|4|flagged|articles [à vérifier] 3|articles [à vérifier] 3|{marked_earlier}
@@ -651,9 +629,9 @@ test "with a keyword of its own it's revised, and other numbers cast no doubt" w
     Voir l'article 15 du code civil. Les chapitres 1 et 2 du présent code valent.
     """
   with_gap_closed(prose, "", () => {
-    result = run_command("book.txt moves.txt out.txt")
+    result = run_for_rows("book.txt moves.txt out.txt")
     expect result.exit_code == 0
-    expect result.stdout.trim_prefix(header).replace("\t", "|") == """
+    expect result.stdout == """
       3|3|rewritten|article 14|article 13|
       4|4|rewritten|articles 14 et 15|articles 13 et 14|
       8||removed|article 13||
@@ -673,9 +651,9 @@ test "a commentary's keyword that goes on to the rulebook's article is flagged" 
 
     """
   with_gap_closed("Les chapeaux.", notice, () => {
-    (exit_code, rows) = rows_of(run_command("{revise_book} --commentary text.txt --into rev"))
-    expect exit_code == 1
-    expect rows == """
+    result = run_for_rows("{revise_book} --commentary text.txt --into rev")
+    expect result.exit_code == 1
+    expect result.stdout == """
       {gap_rows}
       text.txt|1|1|flagged|articles L. 169|articles [à vérifier] L. 169|{unclear_list}
       text.txt|2|2|flagged|articles 3|articles [à vérifier] 3|{unclear_list}
@@ -694,9 +672,9 @@ test "so is an annex's" with scenarios {
 
     """
   with_gap_closed("Les chapeaux.", annex, () => {
-    (exit_code, rows) = rows_of(run_command("{revise_book} --annex text.txt --into rev"))
-    expect exit_code == 1
-    expect rows == """
+    result = run_for_rows("{revise_book} --annex text.txt --into rev")
+    expect result.exit_code == 1
+    expect result.stdout == """
       {gap_rows}
       text.txt|2|2|flagged|articles 3|articles [à vérifier] 3|{unclear_list}
       text.txt|3|3|flagged|articles 3|articles [à vérifier] 3|{unclear_list}
@@ -715,9 +693,9 @@ test "an annex's link to the rulebook's name in marks is flagged, and stays so" 
 
     """
   with_gap_closed("Les chapeaux.", annex, () => {
-    (exit_code, rows) = rows_of(run_command("{revise_book} --annex text.txt --into rev"))
-    expect exit_code == 1
-    expect rows == """
+    result = run_for_rows("{revise_book} --annex text.txt --into rev")
+    expect result.exit_code == 1
+    expect result.stdout == """
       {gap_rows}
       text.txt|2|2|flagged|article 13|article [à vérifier] 13|{unclear_owner}
       text.txt|3|3|flagged|article 14|article [à vérifier] 14|{unclear_owner}
@@ -726,9 +704,9 @@ test "an annex's link to the rulebook's name in marks is flagged, and stays so" 
       """
 
     options = "--wording words.txt --annex rev/text.txt --into rev2 --plain"
-    again = rows_of(run_command("out.txt none out2.txt {options}"))
-    expect again.0 == 1
-    expect again.1 == """
+    again = run_for_rows("out.txt none out2.txt {options}")
+    expect again.exit_code == 1
+    expect again.stdout == """
       rev/text.txt|2|2|flagged|article [à vérifier] 13|article [à vérifier] 13|{marked_earlier}
       rev/text.txt|3|3|flagged|article [à vérifier] 14|article [à vérifier] 14|{marked_earlier}
       rev/text.txt|4|4|flagged|articles [à vérifier] 13 à 15|articles [à vérifier] 13 à 15|{marked_earlier}
@@ -761,7 +739,7 @@ test "a run with texts that's refused saves nothing, and makes no folder" with s
   )
 
   texts: List<Text> = ["notice.txt", "a/texte.txt", "b/texte.txt", "a/words.txt", "a/out.txt"]
-  with_texts(texts.map(path => (copy path, citing)), () => {
+  with_files(texts.map(path => (copy path, citing)), () => {
     scenarios.write_file("nameless", "own: présent code, CDT\ndocument: CDT\n")
     scenarios.write_file("latin1", concat([citing.repeat(20_000), [0xe0]]))
     before = disk_state()
@@ -779,7 +757,7 @@ fn disk_state() -> (Map<Text, List<u8>>, Map<Text, Bool>) {
 }
 
 test "a text that can't be saved gives exit code 3, and no table" with scenarios {
-  with_texts([("notice.txt", citing), ("file", "kept"), ("rev/notice.txt/x", "kept")], () => {
+  with_files([("notice.txt", citing), ("file", "kept"), ("rev/notice.txt/x", "kept")], () => {
     result = run_command("{revise_book} --commentary notice.txt --into {each("file", "rev")}")
     expect (result.exit_code, result.stdout) == (3, "")
     expect read_file("file") == "kept" and read_file("rev/notice.txt/x") == "kept"
@@ -787,7 +765,7 @@ test "a text that can't be saved gives exit code 3, and no table" with scenarios
 }
 
 test "whatever fails, each output is whole or as it was" with scenarios {
-  with_texts([("a", citing), ("b", citing), ("rev/b", "old")], () => {
+  with_files([("a", citing), ("b", citing), ("rev/b", "old")], () => {
     var result: CommandResult? = none
     simulate(() => result = run_command("{revise_book} --annex a --commentary b --into rev"))
     revised = citing.replace("15", "16")
@@ -812,7 +790,7 @@ test "a text that's rewritten during a run isn't mixed with its old self" with s
   filler = "Sans objet.\n".repeat(50_000)
   (first, second) = (citing + filler, filler + "Les articles 8 et 15.\n")
   operation = each(1..=last_text_operation)
-  with_texts([("notice", first)], () => {
+  with_files([("notice", first)], () => {
     (result, rewrite) = sim.pause_at_file_operation(
       operation,
       1m,
@@ -830,11 +808,6 @@ test "a text that's rewritten during a run isn't mixed with its old self" with s
 const last_text_operation = 130
 
 const gather = "move 4 to 20\nmove 9 to 21\nmove 17 to 22\n"
-
-// The first article has the prose. `others` are the labels of the rest, with commas between them.
-fn book_of(first: Str, prose: Str, others: Str) -> Text {
-  "Article {first}\n{prose}\n" + others.split(',').map(one => "\nArticle {one}\nTexte.\n").join("")
-}
 
 test "--ranges shortens consecutive numbers, and the next revision reads them" with scenarios {
   prose = """
@@ -856,8 +829,8 @@ test "--ranges shortens consecutive numbers, and the next revision reads them" w
 
     """
   stderr = "4 references: 4 rewritten, 0 flagged; skipped 0 to other documents\n"
-  rulebook = book_of("1", prose, "3,4,9,17,30")
-  with_tool(() => {
+  rulebook = book_of(prose, "3,4,9,17,30")
+  with_files([], () => {
     expect run_book(rulebook, gather) == CommandResult {
       stderr,
       stdout: """
@@ -880,8 +853,8 @@ test "--ranges shortens consecutive numbers, and the next revision reads them" w
         """,
     }
 
-    revised = book_of("1", shortened, "3,20,21,22,30")
-    expect read_file("out") == revised
+    revised = book_of(shortened, "3,20,21,22,30")
+    expect read_file("out.txt") == revised
     expect run_book(revised, "renumber 20..22 to 24\n", " --plain") == CommandResult {
       stderr,
       stdout: """
@@ -908,8 +881,8 @@ test "ranges and 1er join a run, but no suffix does, and nothing is sorted" with
     Voir les articles 9 bis, 10, 11 et 41.
     Voir les articles 9 bis, 10, 11, 12 et 40.
     """
-  rulebook = book_of("1er", prose, "2,9 bis,10,11,12,14,15,16,40,41")
-  with_tool(() => {
+  rulebook = book_of(prose, "2,9 bis,10,11,12,14,15,16,40,41", first: "1er")
+  with_files([], () => {
     result = run_book(rulebook, "move 40 to 13\nmove 41 to 3\n", " --ranges{each("", " --plain")}")
     expect result.exit_code == 0
     expect result.stdout == """
@@ -938,8 +911,8 @@ test "--ranges leaves the lists that it isn't for" with scenarios {
     Voir les articles 4, 9, 17 et 31.
     Voir les articles 20, 21 et 22 du code civil.
     """
-  rulebook = book_of("1", prose, "2,3,4,9,17,30,31")
-  with_tool(() => {
+  rulebook = book_of(prose, "2,3,4,9,17,30,31")
+  with_files([], () => {
     result = run_book(rulebook, "{gather}remove 31\n", " --ranges")
     expect result.exit_code == 1
     expect result.stdout == """
@@ -954,9 +927,9 @@ test "--ranges leaves the lists that it isn't for" with scenarios {
       29||removed|article 31||
 
       """
-    saved = read_file("out")
+    saved = read_file("out.txt")
     expect run_book(rulebook, "{gather}remove 31\n") == result
-    expect read_file("out") == saved
+    expect read_file("out.txt") == saved
   })
 }
 
@@ -964,26 +937,24 @@ test "--ranges shortens an annex's and a commentary's lists too" with scenarios 
   annex =
     "Article 1\nVoir les articles 4, 9 et 17 du code des taxes.\nVoir les articles 2, 3 et 4.\n"
   files: List<(Text, Text)> = [
-    ("book.txt", book_of("3", "Texte.", "4,9,17")),
+    ("book.txt", book_of("Texte.", "4,9,17", first: "3")),
     ("moves.txt", gather),
     ("tarif.txt", annex),
     ("notice.txt", "Voir les articles 3, 4, 9 et 17.\n"),
   ]
 
   command = "{revise_book} --ranges --annex tarif.txt --commentary notice.txt --into revised"
-  with_texts(files, () => {
-    expect rows_of(run_command(command))
-      == (
-        0,
-        """
-          book.txt|4|4|moved|article 4|article 20|
-          book.txt|7|7|moved|article 9|article 21|
-          book.txt|10|10|moved|article 17|article 22|
-          tarif.txt|2|2|rewritten|articles 4, 9 et 17|articles 20 à 22|
-          notice.txt|1|1|rewritten|articles 3, 4, 9 et 17|articles 3 et 20 à 22|
+  with_files(files, () => {
+    result = run_for_rows(command)
+    expect result.exit_code == 0
+    expect result.stdout == """
+      book.txt|4|4|moved|article 4|article 20|
+      book.txt|7|7|moved|article 9|article 21|
+      book.txt|10|10|moved|article 17|article 22|
+      tarif.txt|2|2|rewritten|articles 4, 9 et 17|articles 20 à 22|
+      notice.txt|1|1|rewritten|articles 3, 4, 9 et 17|articles 3 et 20 à 22|
 
-          """,
-      )
+      """
     expect read_file("revised/tarif.txt") == annex.replace("4, 9 et 17", "20 à 22")
     expect read_file("revised/notice.txt") == "Voir les articles 3 et 20 à 22.\n"
 
@@ -998,14 +969,14 @@ test "--ranges shortens an annex's and a commentary's lists too" with scenarios 
 test "an accented suffix has its heading refused, and its reference flagged" with scenarios {
   heading = each("Article 8 quinquiès", "Art. 8 septiès. – Le taux")
   rulebook = "Article 8\nLes gants.\n\n{heading}\nLes chapeaux.\n\nArticle 12\nLes cannes.\n"
-  with_tool(() => {
+  with_files([], () => {
     expect run_book(rulebook, "remove 8\n") == CommandResult {
       exit_code: 2,
-      stderr: "renumber: book: line 4: a heading's number has to be like 12 or 12 bis\n",
+      stderr: "renumber: book.txt: line 4: a heading's number has to be like 12 or 12 bis\n",
     }
 
-    (result, saved) = run_on("Voir l'article 12 quinquiès.", renumber_12)
-    expect saved == book_with("Voir l'article [à vérifier] 12 quinquiès.", 13)
+    result = run_book(book_of("Voir l'article 12 quinquiès."), renumber_12)
+    expect read_file("out.txt") == book_of("Voir l'article [à vérifier] 12 quinquiès.", "13")
     expect result.exit_code == 1 and result.stdout.contains(odd_number)
   })
 }
@@ -1021,9 +992,9 @@ test "a heading for several articles, or with a rare space, is refused" with sce
 
   above = "Article 8\nArticles 9 et 10 du code civil : sans objet.\n\n"
   advice = "if this is a heading, start it with just \"Article 9 :\", or else reword it"
-  with_tool(() => {
+  with_files([], () => {
     expect run_book("{above}{heading}\n\nArticle 12\n", "remove 8\n", each("", " --plain"))
-      == CommandResult { exit_code: 2, stderr: "renumber: book: line 4: {advice}\n" }
+      == CommandResult { exit_code: 2, stderr: "renumber: book.txt: line 4: {advice}\n" }
   })
 }
 
@@ -1039,9 +1010,9 @@ fn book_with_titles(titles: [Text]) -> Text {
 
 fn check_titles_stay(titles: [Text]) {
   moves_text = "remove 2..{titles.size + 1}\nrenumber 15 to 14\n"
-  with_tool(() => {
+  with_files([], () => {
     expect run_book(book_with_titles(titles), moves_text, each("", " --plain")).exit_code == 0
-    expect read_file("out")
+    expect read_file("out.txt")
       == titles.map(title => "{title}\nVoir l'article 14.\n\n").join("") + "Article 14\nLes bas.\n"
   })
 }
@@ -1065,9 +1036,9 @@ test "an underlined title stays, and a table's header or a sentence doesn't" wit
   text = "Tranche  Taux\n-------------\nVoir l'article 15.\n\nLe taux est fixe.\n---\nFin.\n\n"
   title = "Dispositions finales\n====================\n"
   rulebook = "Article 5\nLes bottes.\n\n{text}{title}Voir l'article 15.\n\nArticle 15\n"
-  with_tool(() => {
+  with_files([], () => {
     expect run_book(rulebook, "remove 5\nrenumber 15 to 14\n", each("", " --plain")).exit_code == 0
-    expect read_file("out") == "{title}Voir l'article 14.\n\nArticle 14\n"
+    expect read_file("out.txt") == "{title}Voir l'article 14.\n\nArticle 14\n"
   })
 }
 
@@ -1090,7 +1061,7 @@ test "an underlined heading keeps the titles that are below it" with scenarios {
     Les bas.
 
     """
-  with_tool(() => {
+  with_files([], () => {
     expect run_book(rulebook, "remove 2\nrenumber 15 to 14\n").stdout == """
       1||removed|article 2||
       11|3|rewritten|article 15|article 14|
@@ -1111,20 +1082,19 @@ test "a range that would hand its paragraph to another article is flagged" with 
     Voir les articles 16 à 18, alinéa 2.
     Voir les articles 10 à 15 (2°).
     """
-  rulebook = book_of("2", prose, "10,11,12,13,14,15,16,17,18")
+  rulebook = book_of(prose, "10,11,12,13,14,15,16,17,18", first: "2")
   flagged = "flagged|articles 10 à 15|articles [à vérifier] 10 à 15"
-  note = "it doesn't name a definite set of current articles"
-  with_tool(() => {
+  with_files([], () => {
     result = run_book(rulebook, "move 12 to 30\nmove 17 to 3\n", each("", " --plain", " --ranges"))
     expect result.exit_code == 1
     expect result.stdout == """
-      2|2|{flagged}|{note}
-      3|3|{flagged}|{note}
-      4|4|{flagged}|{note}
+      2|2|{flagged}|{vague}
+      3|3|{flagged}|{vague}
+      4|4|{flagged}|{vague}
       5|5|rewritten|articles 10 à 15|articles 10 à 15 et 30|
       6|6|rewritten|articles 10 et 12|articles 10 et 30|
       8|8|rewritten|articles 16 à 18|articles 3, 16 et 18|
-      9|9|{flagged}|{note}
+      9|9|{flagged}|{vague}
       32|11|moved|article 17|article 3|
       17|35|moved|article 12|article 30|
 
@@ -1136,7 +1106,7 @@ test "a point straight after a period doesn't hide the document" with scenarios 
   text = "Voir l'article 15.I du CDT.\nVoir l'article 15.I du CGI.\n"
   prose =
     "L'article 12.I du CGI, l'article 12.I du présent code et l'article 12.a) de la directive."
-  with_texts([("tarif.txt", text), ("notice.txt", text)], () => {
+  with_files([("tarif.txt", text), ("notice.txt", text)], () => {
     command = "{revise_book} --annex tarif.txt --commentary notice.txt --into revised"
     expect run_command(command).exit_code == 0
     for name in ["tarif.txt", "notice.txt"] {
@@ -1145,44 +1115,41 @@ test "a point straight after a period doesn't hide the document" with scenarios 
 
     revised =
       prose.replace("12.I du présent", "13.I du présent").replace("12.a", "[à vérifier] 12.a")
-    expect run_on(prose, renumber_12).1 == book_with(revised, 13)
+    _ = run_book(book_of(prose), renumber_12)
+    expect read_file("out.txt") == book_of(revised, "13")
   })
-}
-
-// Returns what's saved of the prose under `renumber_12`.
-fn revised_prose(prose: Str) -> Text {
-  saved = run_on(prose, renumber_12, each("", " --plain")).1 else panic("it's saved")
-  copy saved.lines()[1]
 }
 
 test "an abbreviation or a loose aside doesn't hide the document" with scenarios {
   between = each(" préc.", " mod.", " nouv.", " anc.", ", deux derniers alinéas", ", al 2")
   prose = "Voir l'article 12{between} du code civil."
-  with_tool(() => {
-    expect revised_prose(prose).replace(" [à vérifier]", "") == prose
+  with_files([], () => {
+    _ = run_book(book_of(prose), renumber_12, each("", " --plain"))
+    expect read_file("out.txt")?.replace(" [à vérifier]", "") == book_of(prose, "13")
   })
 }
 
 test "nor do HTML or backquotes" with scenarios {
   cited = each("article 12<sup>1</sup> ", "article 12&nbsp;", "<i>article 12</i> ", "`article 12` ")
-  with_tool(() => {
-    expect revised_prose("Voir l'{cited}du code civil.").replace(" [à vérifier]", "")
-      == "Voir l'{cited}du code civil."
+  prose = "Voir l'{cited}du code civil."
+  with_files([], () => {
+    _ = run_book(book_of(prose), renumber_12, each("", " --plain"))
+    expect read_file("out.txt")?.replace(" [à vérifier]", "") == book_of(prose, "13")
   })
 }
 
 test "a name in marks after unlisted words is flagged" with scenarios {
   rest = "12{each(" susmentionné", ", dans sa rédaction initiale,")} du *code civil*."
-  with_tool(() => {
-    (result, saved) = run_on("Voir l'article {rest}", renumber_12)
-    expect saved == book_with("Voir l'article [à vérifier] {rest}", 13)
+  with_files([], () => {
+    result = run_book(book_of("Voir l'article {rest}"), renumber_12)
+    expect read_file("out.txt") == book_of("Voir l'article [à vérifier] {rest}", "13")
     expect result.exit_code == 1 and result.stdout.contains(unclear_owner)
   })
 }
 
 test "the er of \"1 er\" goes with its number" with scenarios {
-  with_tool(() => {
+  with_files([], () => {
     expect run_book("Article 1\nVoir l'article 1 er.\n", "move 1 to 101\n").exit_code == 0
-    expect read_file("out") == "Article 101\nVoir l'article 101.\n"
+    expect read_file("out.txt") == "Article 101\nVoir l'article 101.\n"
   })
 }
