@@ -46,7 +46,7 @@ test "an aside or a point is seen behind punctuation" {
   expect is_aside(form.replace("X", aside), each(Method.all), french)
 }
 
-test "none is seen behind other words, or in the next sentence" {
+test "no aside is seen behind other words, or in the next sentence" {
   sequel = each(
     "",
     ". Alinéa 2",

@@ -128,7 +128,7 @@ test "a list that's longer than a margin isn't cut from its document" {
   expect (revision.text, revision.other_references) == (text, 1)
 }
 
-test "nor is one of ours cut from the keyword that it shares" {
+test "a list of ours isn't cut from the keyword that it shares" {
   list = "12,\n13 et\n14 à\n15, ".repeat(each(200, 500))
   rest = "3 du\ncode civil et {list}8 du CDT.\n{"Sans objet.\n".repeat(each(0, 1000))}"
   expect revised(each(Kind.all), "Les articles {rest}", "remove 14", 10).text
@@ -159,7 +159,10 @@ test "the fast scan in pieces gives the same as a plain one of the whole" (kind:
   check_pieces(text, samples.any_wording(), kind)
 }
 
-test "it does under a wording of the user's own too" (kind: Kind, size: u8) {
+test "the fast scan in pieces gives the same under a wording of the user's own too" (
+  kind: Kind,
+  size: u8,
+) {
   text = samples.any_rulebook(1 + size % 8, prose_words: Sim.below(6))
   trace(text)
   check_pieces(text, samples.any_wording_for(text), kind)

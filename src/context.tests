@@ -192,7 +192,7 @@ test "a name casts doubt on a bare keyword until its sentence ends" {
   expect doubt_after(lead) == :unclear_owner
 }
 
-test "it casts none after that, or on a keyword that isn't bare" {
+test "a name casts no doubt after its sentence, or on a keyword that isn't bare" {
   lead = each(
     "la loi\n\n",
     "la loi.\n2° ",

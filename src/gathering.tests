@@ -156,7 +156,7 @@ test "a rulebook's lists are shortened as plainly, and name the same articles" (
   check_only_lists_differ(short, in_memory.revise(rulebook, all_moves, words, method), articles)
 }
 
-test "so do a text's, in any pieces, and the next revision takes them for the same" (kind: Kind) {
+test "a text's lists are shortened alike in any pieces, and keep their meaning" (kind: Kind) {
   gathering = any_gathering()
   (rulebook, all_moves, articles) = (gathering.headings, gathering.all_moves, gathering.new_labels)
   (text, reader) = (any_prose(gathering.sources), with_short_name.of(kind))

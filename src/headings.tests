@@ -104,14 +104,14 @@ test "a line that starts with a reference to an article doesn't stop a revision"
     == "Article 1\n{title}Article 14\nArticle 20\n"
 }
 
-test "nor does another document's article, however its number is written" (method: Method) {
+test "another document's article doesn't stop a revision, whatever its number" (method: Method) {
   document = any_of([" du code civil", " de la loi : sans objet.", ", alinéa 2, du CGI"])
   rulebook = "Article 12\nArticle {any_odd_number()}{document}\nArticle 14\n"
   trace(rulebook)
   expect in_memory.revise(rulebook, moves.parse("remove 12"), french, method).text == "Article 14\n"
 }
 
-test "nor do several of them, or one after a rare space" (method: Method) {
+test "a cited list, or a citation with a rare space, doesn't stop a revision" (method: Method) {
   cited = match Sim.below(3) {
     0 => any_plural() + any_of(["", " (2°)"])
     1 => with_rare_spaces(any_plural())

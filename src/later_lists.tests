@@ -33,7 +33,7 @@ test "a later number leads to the rulebook across its list and its asides" {
   expect doubted("les articles 3 du code civil{rest}") == "articles 3"
 }
 
-test "any other casts no doubt" {
+test "a later number that doesn't lead to the rulebook casts no doubt" {
   rest = each(
     " et 15 ci-dessus",
     " ; 13 du CDT",
@@ -54,7 +54,7 @@ test "any other casts no doubt" {
   expect doubted("les articles 3 du code civil{rest}") == ""
 }
 
-test "it may start 200 bytes from the end of the first list, with or without a marker" {
+test "a later list may start 200 bytes from the end of the first list, with or without a marker" {
   (list, gap) = (each("3 et 4", "3-1 et 3-2", "L. 3 à L. 5"), each(198..203))
   middle = " du code".pad_end(gap - 4, '-')
   text = "articles {each("", "[à vérifier] ")}{list}{middle} et 13, alinéa 2, du présent code"

@@ -56,7 +56,7 @@ test "the masks read the same token as a plain scan, from any byte" (count: u8, 
   check_tokens(samples.any_prose(count % 40) + noise, samples.any_wording())
 }
 
-test "they do under a wording of the user's own too" (count: u8, noise: Text) {
+test "the masks read the same token under a wording of the user's own" (count: u8, noise: Text) {
   start = samples.any_prose(count % 12) + noise
   check_tokens(start, samples.any_wording_for(start))
 }

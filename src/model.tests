@@ -324,7 +324,7 @@ fn check_text(rulebook: Str, text: Str, forms: [Form], reader: Reader) -> (Text,
   (new_rulebook, take revised.text)
 }
 
-test "so do a text's references to the rulebook, and its others keep their numbers" (
+test "a text's references to the rulebook keep their meaning, and its others their numbers" (
   kind: Kind,
   rounds: u8,
 ) {

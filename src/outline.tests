@@ -153,7 +153,7 @@ test "a line is taken for an unclear heading only where its number is missing" {
   expect articles_in("Article 8\n{lines}\nArticle 8 bis").size == 2
 }
 
-test "so is a list, or a number after a rare space" {
+test "a list, or a number after a rare space, is refused only where it's missing" {
   line = each(
     "Articles 9 et 10",
     "**Articles 9 à 11** Du code",
@@ -165,7 +165,7 @@ test "so is a list, or a number after a rare space" {
   expect articles_in("Article 8\n{line}\nArticle 9\nArticle 12\n{line}").size == 3
 }
 
-test "so is a point after a period, unless a known document follows" {
+test "a point after a period and no known document is refused only where it's missing" {
   line = each("Art. 9.I des revenus", "Article 9.I du Pacte")
   expect articles_in("Article 8\n{line}\nArticle 12") fails :unclear_heading(2, _)
   expect articles_in("Article 8\n{line}\nArticle 9").size == 2

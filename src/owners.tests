@@ -113,7 +113,7 @@ test "a commentary is otherwise read as the rulebook is" {
   expect verdicts(commentary, text) == expected
 }
 
-test "it is so wherever the rules on names, \"présent\" and \"même\" have no say" (size: u8) {
+test "a commentary differs from the rulebook only by names, \"présent\" and \"même\"" (size: u8) {
   text = samples.any_rulebook(1 + size % 4, prose_words: 12)
     .replace("présent", "taux")
     .replace("taxes", "gants")
@@ -157,7 +157,7 @@ test "\"du même code\" goes by the last document that was named since a blank l
     == "{expected}, {expected}"
 }
 
-test "it's only the rulebook if one of its names starts with \"code\"" {
+test "\"du même code\" is only the rulebook if one of its names starts with \"code\"" {
   reader = Reader(each(Kind.all), samples.with_lines(french, each("own: CDT", "own: CDT, codex")))
   expect verdicts(reader, "CDT, art. 12 ; l'article 13 du même code") == "own, {unclear}"
 }

@@ -74,7 +74,7 @@ test "a run stops at an article of the new rulebook that the list doesn't name" 
   expect shortened("7, 8 et 9", each("remove 8 bis", "move 8 bis to 9 bis")) == "7 à 9"
 }
 
-test "it goes past one that the list names anyway" {
+test "a run goes past an article that the list names anyway" {
   expect shortened("7, 8, 9 et 8 bis") == "7 à 9 et 8 bis"
   expect shortened("7, 8, 9 et 8 bis", "insert 8 ter") == "7, 8, 9 et 8 bis"
 }

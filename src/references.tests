@@ -152,7 +152,7 @@ test "the shortcuts find the same references as a plain scan" (size: u8) {
   expect found_by(:masks, text, wording) == found_by(:plain, text, wording)
 }
 
-test "they do under a wording of the user's own too" (size: u8) {
+test "the shortcuts find the same references under a wording of the user's own" (size: u8) {
   text = samples.any_rulebook(1 + size % 3, prose_words: 8) + " ".repeat(40 * (size % 2))
   trace(text)
   wording = samples.any_wording_for(text)

@@ -152,7 +152,7 @@ test "a citation doesn't come to stand where the heading of its number is missin
   expect revised(rulebook, "move 12 to 2\nmove 1 to 20").text.contains("ARTICLE 12 DU")
 }
 
-test "nor does one that a rare space hides" {
+test "a citation that a rare space hides doesn't come to stand for a missing heading" {
   rulebook = "Article 1\nArticle&nbsp;12 vise l'article 1.\nArticle 12\n"
   revision = revised(rulebook, "renumber 12 to 13")
   expect revision.text == "Article 1\nArticle [à vérifier]&nbsp;12 vise l'article 1.\nArticle 13\n"
@@ -160,7 +160,7 @@ test "nor does one that a rare space hides" {
   expect revised(revision.text, "").text == revision.text
 }
 
-test "its row doesn't end inside a character" {
+test "a hidden citation's row doesn't end inside a character" {
   (number, shown) = each(("&nbsp;« 12 »", "&nbsp;« 12"), (" «\u{2003}12\u{2003}»", ""))
   expect revised("Article 1\nArticle{number} vaut.\nArticle 12\n", "renumber 12 to 13").changes.text
     .contains("flagged\tArticle{shown}\tArticle [à vérifier]{shown}\t")
@@ -252,7 +252,7 @@ test "a generated revision is the same as the plain one" (size: u8) {
   check_against_plain(rulebook, moves_text, samples.any_wording(), sim.one_of([1, 40, 300, 10_000]))
 }
 
-test "it is under a wording of the user's own too" (size: u8) {
+test "a revision is the same as the plain one under a wording of the user's own" (size: u8) {
   count = 1 + size % 6
   rulebook = samples.any_rulebook(count, prose_words: Sim.below(6))
   moves_text = samples.any_moves(count)

@@ -4,7 +4,7 @@ test "the nearest name gives the same answer as reading every token" (count: u8,
   check_names(samples.any_prose(10 + count % 60), samples.any_wording(), cut)
 }
 
-test "it does under a wording of the user's own too" (count: u8, cut: u8) {
+test "the nearest name gives the same answer under any wording" (count: u8, cut: u8) {
   text = samples.any_prose(20 + count % 30)
   check_names(text, samples.any_wording_for(text), cut)
 }

@@ -92,7 +92,7 @@ test "an underlined line counts as # or ## just where the rule says" (method: Me
   expect words_of(text.trim_prefix(start)) == words_of(revised(twins.hashed, moves_text, method))
 }
 
-test "it still does in the next revision, whatever has come to stand above it" (method: Method) {
+test "an underline still counts in the next revision, whatever comes above it" (method: Method) {
   rulebook = any_twins(sim.one_of([(Text("==="), 1), ("---", 2), ("Texte", 0)])).underlined
   first_moves =
     any_of(["remove 2", "remove 1..3", "move 4 to 1 bis", "move 4 to 0", "insert 2 bis"])
