@@ -139,6 +139,15 @@ test "bad input gives exit code 2, and nothing is saved" with scenarios {
   })
 }
 
+test "a renumbering that passes another article is refused, with its line" with scenarios {
+  rulebook = book_of("Voir l'article 3.", "3,4", first: "2")
+  with_files([], () => {
+    result = run_book(rulebook, "insert 2 bis\nrenumber 3 to 5\n")
+    expect (result.exit_code, result.stdout, read_file("out.txt")) == (2, "", none)
+    expect result.stderr.starts_with("renumber: moves.txt: line 2: ")
+  })
+}
+
 test "a rulebook that can't be saved gives exit code 3, and no table" with scenarios {
   with_files(small_files, () => {
     result = run_command("book insert missing/out")

@@ -165,8 +165,8 @@ test "a list, or a number after a rare space, is refused only where it's missing
   expect articles_in("Article 8\n{line}\nArticle 9\nArticle 12\n{line}").size == 3
 }
 
-test "a point after a period and no known document is refused only where it's missing" {
-  line = each("Art. 9.I des revenus", "Article 9.I du Pacte")
+test "a point or \"al 2\" before an unknown document is refused only where it's missing" {
+  line = each("Art. 9.I des revenus", "Article 9.I du Pacte", "Article 9 al 2 du Pacte")
   expect articles_in("Article 8\n{line}\nArticle 12") fails :unclear_heading(2, _)
   expect articles_in("Article 8\n{line}\nArticle 9").size == 2
 }

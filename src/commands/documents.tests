@@ -1,6 +1,6 @@
 // Runs the command on references near another document's name, which may or may not be theirs.
 import server/scenarios { CommandResult, read_file, run_command }
-import ../main { book_of, renumber_12, revise_book, run_book, unclear_owner, with_files }
+import ../main { book_of, renumber_12, revise_book, run_book, unclear_owner, vague, with_files }
 
 test "a bare keyword after another document's name is flagged" with scenarios {
   (before, keyword, after) = each(
@@ -116,5 +116,48 @@ test "an abbreviation or a loose aside doesn't hide the document" with scenarios
   with_files([], () => {
     _ = run_book(book_of(prose), renumber_12, each("", " --plain"))
     expect read_file("out.txt")?.replace(" [à vérifier]", "") == book_of(prose, "13")
+  })
+}
+
+test "a wording file adds keywords, divisions, asides and documents" with scenarios {
+  rulebook = """
+    Règle 1
+    Voir les règles 2 à 4.
+    Voir les règles 2 à 4, rubrique 2.
+    Voir la règle 3 du tarif douanier.
+
+    Règle 2
+    Les gants.
+
+    Règle 3
+    Les cannes.
+
+    Dispositions finales
+    Voir la règle 3.
+
+    Règle 4
+    Les bas.
+
+    Règle 5
+    Les bottes.
+
+    """
+  words = """
+    singular: règle
+    plural: règles
+    division: dispositions finales
+    aside: rubrique
+    document: tarif douanier
+    """
+  with_files([("words.txt", words)], () => {
+    result = run_book(rulebook, "move 3 to 9\n", " --wording words.txt")
+    expect result.exit_code == 1
+    expect result.stdout == """
+      2|2|rewritten|règles 2 à 4|règles 2, 4 et 9|
+      3|3|flagged|règles 2 à 4|règles [à vérifier] 2 à 4|{vague}
+      13|10|rewritten|règle 3|règle 9|
+      9|18|moved|article 3|article 9|
+
+      """
   })
 }

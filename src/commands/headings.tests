@@ -61,3 +61,49 @@ test "a heading's new number doesn't run into its first paragraph's" with scenar
       == (0, "1|1|renumbered|article 4|article 2|\n4|4|rewritten|article 4|article 2|\n")
   })
 }
+
+test "a citation is flagged if the moves leave it where its heading is missing" with scenarios {
+  prose = """
+    ARTICLE 12 DU CODE CIVIL
+    Article&nbsp;12 fixe le taux.
+    Article 12 du code civil : sans objet.
+    """
+  with_files([], () => {
+    result = run_book(book_of(prose, "12", first: "2"), "renumber 12 to 13\n", " --plain")
+    expect result.exit_code == 1
+    expect result.stdout == """
+      2|2|flagged|ARTICLE 12|ARTICLE [à vérifier] 12|it could be taken for the heading of a missing article
+      3|3|flagged|Article&nbsp;12|Article [à vérifier]&nbsp;12|it could be taken for the heading of a missing article
+      6|6|renumbered|article 12|article 13|
+
+      """
+  })
+}
+
+test "an inserted heading isn't underlined, even if the others are" with scenarios {
+  rulebook = """
+    Article 2
+    ---------
+    Les gants.
+
+    Dispositions finales
+    ====================
+    Voir l'article 3.
+
+    Article 3
+    ---------
+    Les bas.
+
+    """
+  with_files([], () => {
+    result = run_book(rulebook, "insert 3\nrenumber 3 to 4\n")
+    expect result.exit_code == 0
+    expect result.stdout == """
+      |5|inserted||article 3|
+      7|9|rewritten|article 3|article 4|
+      9|11|renumbered|article 3|article 4|
+
+      """
+    expect read_file("out.txt")?.contains("Les gants.\n\nArticle 3\n\nDispositions") == true
+  })
+}

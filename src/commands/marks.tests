@@ -104,3 +104,32 @@ test "an annex's link to the rulebook's name in marks is flagged, and stays so" 
       """
   })
 }
+
+test "HTML is told apart as a suffix, a footnote's call or the end of a cell" with scenarios {
+  prose = """
+    Voir l'<i>article 12</i> du code civil.
+    Voir l'article 12&nbsp;du code civil.
+    Voir l'article 12 <sup>A</sup>.
+    Voir l'article 12<sup>1</sup>.
+    Voir l'article 12 (V).
+    <td>Voir l'article 12</td><td>3</td>
+    Voir l'article <b>12</b>.
+    Voir l'article 12, al 2 du code civil.
+    Voir l'article 12 préc. du code civil.
+    Voir l'article **12** du code civil.
+    """
+  with_files([], () => {
+    result = run_book(book_of(prose, "12", first: "2"), "renumber 12 to 13\n")
+    expect result.exit_code == 1
+    expect result.stdout == """
+      2|2|flagged|article 12|article [à vérifier] 12|{unclear_owner}
+      3|3|flagged|article 12|article [à vérifier] 12|{unclear_owner}
+      4|4|flagged|article 12|article [à vérifier] 12|{odd_number}
+      5|5|rewritten|article 12|article 13|
+      6|6|rewritten|article 12|article 13|
+      7|7|rewritten|article 12|article 13|
+      13|13|renumbered|article 12|article 13|
+
+      """
+  })
+}

@@ -160,3 +160,31 @@ test "--ranges shortens an annex's and a commentary's lists too" with scenarios 
     expect read_file("revised/notice.txt") == "Voir les articles 3, 20, 21 et 22.\n"
   })
 }
+
+test "--ranges stops at an unlisted bis and at ci-dessus, but not at en son alinéa" with scenarios {
+  prose = """
+    Voir les articles 4, 5 et 6.
+    Voir les articles 4, 5, 6 et 7.
+    Voir les articles 4, 5, 6 et 4 bis.
+    Voir les articles 5, 6 et 7 ci-dessus.
+    Voir les articles 5, 6 et 7, en son alinéa 2.
+    """
+  with_files([], () => {
+    result =
+      run_book(book_of(prose, "4,4 bis,5,6,7", first: "2"), "renumber 4..7 to 20\n", " --ranges")
+    expect result.exit_code == 0
+    expect result.stdout == """
+      2|2|rewritten|articles 4, 5 et 6|articles 20, 21 et 22|
+      3|3|rewritten|articles 4, 5, 6 et 7|articles 20 et 21 à 23|
+      4|4|rewritten|articles 4, 5, 6 et 4 bis|articles 20 à 22 et 20 bis|
+      5|5|rewritten|articles 5, 6 et 7|articles 21, 22 et 23|
+      6|6|rewritten|articles 5, 6 et 7|articles 21 à 23|
+      8|8|renumbered|article 4|article 20|
+      11|11|renumbered|article 4 bis|article 20 bis|
+      14|14|renumbered|article 5|article 21|
+      17|17|renumbered|article 6|article 22|
+      20|20|renumbered|article 7|article 23|
+
+      """
+  })
+}

@@ -97,7 +97,7 @@ test "a Markdown title stays, unless it's below its article's heading" with scen
   })
 }
 
-test "an underlined title stays, and a table's header or a sentence doesn't" with scenarios {
+test "an underlined title stays, and a spaced table header or a sentence doesn't" with scenarios {
   text = "Tranche  Taux\n-------------\nVoir l'article 15.\n\nLe taux est fixe.\n---\nFin.\n\n"
   title = "Dispositions finales\n====================\n"
   rulebook = "Article 5\nLes bottes.\n\n{text}{title}Voir l'article 15.\n\nArticle 15\n"
@@ -134,4 +134,8 @@ test "an underlined heading keeps the titles that are below it" with scenarios {
 
       """
   })
+}
+
+test "a table's header with bars and single spaces counts as an underlined title" with scenarios {
+  check_titles_stay(["Produit | Taux\n--------------"])
 }
