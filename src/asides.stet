@@ -4,7 +4,7 @@ import ./context { is_short_word }
 import ./interruptions { reach_bytes }
 import ./lexer { Lexer, Token }
 import ./markup
-import ./outline
+import ./numerals
 import ./owners { is_present }
 import ./points
 import ./wording { Role }
@@ -103,7 +103,7 @@ fn is_before_point(lexer: Lexer, period: Token) -> Bool {
   next = lexer.token_at(period.end)
   spelling = lexer.text[next.start..next.end]
   next.role is :number | :figure
-    or (next.role is :ordinary and (points.is_lettering(spelling) or outline.is_roman(spelling)))
+    or (next.role is :ordinary and (points.is_lettering(spelling) or numerals.is_roman(spelling)))
     or starts_aside(lexer, next)
 }
 

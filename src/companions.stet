@@ -2,6 +2,7 @@
 // They're cut between lines that no list runs across, and each is read with a margin around it.
 import ./cells { Cell }
 import ./context
+import ./headings
 import ./later_lists
 import ./lexer { Lexer }
 import ./outline { Place }
@@ -183,7 +184,7 @@ fn find(
     from = start
     if is_list or mark.kind is :division | :body { continue }
     line = lexer.up_to(start + text[start..].find_or_end('\n'))
-    match outline.annex_keyword_end(line, start, mark.kind) {
+    match headings.annex_keyword_end(line, start, mark.kind) {
       some(end) => from = end
       none => unclear_lines.push(start)
     }

@@ -6,7 +6,7 @@ import ./lexer { Lexer, Token }
 import ./links
 import ./lists { Item }
 import ./markup
-import ./outline
+import ./numerals
 import ./search { case_bit }
 import ./sentences { ends_sentence, gap_start, is_art_itself }
 
@@ -135,7 +135,7 @@ pub fn label_end(lexer: Lexer, first: Token) -> Size? {
   }
 
   if token.role is :number | :figure { return suffixes_end(lexer, token) }
-  if outline.is_roman(spelling) { suffixes_end(lexer, start) } else { none }
+  if numerals.is_roman(spelling) { suffixes_end(lexer, start) } else { none }
 }
 
 fn suffixes_end(lexer: Lexer, number: Token) -> Size {

@@ -1,8 +1,10 @@
 // The plain version of an outline, which classifies each line of a whole text in turn.
+import ./headings { Guess, classify }
 import ./labels { Label }
 import ./lexer { Lexer, Written }
-import ./outline { BadRulebook, Guess, classify, has_words, markdown_depth }
+import ./outline { BadRulebook }
 import ./sentences
+import ./titles { has_words, markdown_depth }
 
 pub data Article {
   line: Int,

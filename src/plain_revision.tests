@@ -1,16 +1,17 @@
 // The plain version of a revision. It holds the whole text and table, and writes them in order.
 import ./all_references
 import ./asides
+import ./headings { classify, first_word }
 import ./labels { Label }
 import ./lexer { Lexer }
 import ./lists { Item }
 import ./moves { Move }
-import ./outline
 import ./plain_outline { Article }
 import ./plain_plan { PlainPlan }
 import ./plain_ranges
 import ./plain_rewrite
 import ./references { Reference }
+import ./titles
 import ./wording { Wording }
 
 pub data Revision {
@@ -91,10 +92,10 @@ fn model_of(lexer: Lexer, articles: [Article]) -> Article {
   for index, article in articles {
     if article.end == (articles.get(index + 1)?.start else lexer.text.size) { continue }
     title = line_at(lexer, article.end)
-    if outline.classify(title, article.end) is :division { continue }
-    depth = outline.markdown_depth(line_at(lexer, model.start), model.start)
+    if classify(title, article.end) is :division { continue }
+    depth = titles.markdown_depth(line_at(lexer, model.start), model.start)
     underline = plain_outline.underlined_depth(lexer, article.end)
-    if 0 < depth < max(outline.markdown_depth(title, article.end), underline) { model = article }
+    if 0 < depth < max(titles.markdown_depth(title, article.end), underline) { model = article }
   }
 
   model
@@ -185,7 +186,7 @@ fn Writer.start_block(edit self, source: Source, old_start: Size?) {
   if not text.ends_with("\n") { text.add(style.line_break) }
   is_underlined = old_start is some(start)
     and plain_outline.underlined_depth(source.lexer, start) > 0
-    and outline.classify(line_at(source.lexer, start), start) is not :division
+    and classify(line_at(source.lexer, start), start) is not :division
   if (style.is_spaced or is_underlined) and not text.ends_with(style.line_break.repeat(2)) {
     text.add(style.line_break)
   }
@@ -198,7 +199,7 @@ fn Writer.write_prose(edit self, source: Source, known_line: LineCounter, from: 
   var in_order = copy found.references
   for line_start in from..to {
     if line_start > 0 and source.text[line_start - 1] != '\n' { continue }
-    keyword = outline.first_word(source.lexer, line_start)
+    keyword = first_word(source.lexer, line_start)
     if keyword.start >= to or not @would_be_refused(source, line_start) { continue }
     if edit in_order.first_where(one => one.start <= keyword.start < one.end) is some(first) {
       if first.verdict is :other { first.verdict = :doubtful(:like_heading) }
@@ -226,7 +227,7 @@ fn Writer.write_prose(edit self, source: Source, known_line: LineCounter, from: 
 
 // Whether a line of the old text would be an unclear heading where the new one has got to.
 fn Writer.would_be_refused(self, source: Source, start: Size) -> Bool {
-  :possible_heading(guess) = outline.classify(line_at(source.lexer, start), start) else return false
+  :possible_heading(guess) = classify(line_at(source.lexer, start), start) else return false
   all_labels = source.plan.new_labels
   plain_outline.fits(guess, all_labels.get(@headings - 1), all_labels.get(@headings))
 }

@@ -1,12 +1,12 @@
 // Finds the references in a stretch of text.
 import ./asides
 import ./context { Judgment, Mentions, Tail, Verdict }
+import ./headings
 import ./later_lists
 import ./leads { Leads }
 import ./lexer { Lexer, Token }
 import ./lists { Item, seen }
 import ./markup
-import ./outline
 import ./owners { Reader }
 import ./paragraphs { Paragraph }
 import ./reading
@@ -181,7 +181,7 @@ fn lettered_at(lexer: Lexer, start: Size) -> Reference? {
   ours = try later_lists.find_ours(lexer, label_end)
 
   // With a marker, the title "Article XIII" would become a part of the article above it.
-  if outline.starts_title(lexer, start) { return none }
+  if headings.starts_title(lexer, start) { return none }
   Reference {
     start,
     keyword_end: keyword.end,
@@ -205,7 +205,7 @@ inline fn may_start_keyword(lexer: Lexer, start: Size) -> Bool {
 pub fn Found.doubt_lines(edit self, lexer: Lexer, line_starts: [Size]) {
   var hidden = List<Reference>()
   for line_start in line_starts {
-    keyword = outline.first_word(lexer, line_start)
+    keyword = headings.first_word(lexer, line_start)
     at = @references.partition_point(one => one.end <= keyword.start)
     next_start = @references.get(at)?.start else lexer.text.size
     if next_start > keyword.start {

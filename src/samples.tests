@@ -125,6 +125,13 @@ pub fn any_rare_space() -> Text {
   ])
 }
 
+// A whole line, with any marks around it.
+pub fn decorated(line: Str) -> Text {
+  (before, after) = sim.one_of([("", ""), ("", ""), ("**", "**"), ("_", "_"), ("## ", " ##")])
+  unseen = any_of(["", "", "", "\u{c}", "\u{feff}", "\u{200b}", "\u{2003}"])
+  "{unseen}{any_of(["", "", "# "])}{before}{line}{after}{any_of(["\n", "\r\n", "\u{c}\n"])}"
+}
+
 // A name inside one to three pairs of quotes or of Markdown's marks.
 pub fn name_in_marks(name: Str) -> Text {
   var text: Text = name
