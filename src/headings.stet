@@ -1,4 +1,6 @@
-// Tells whether a line is an article's heading, a title or a part of the text.
+// Tells whether a line is an article's heading, a title or a part of the text. A heading is a
+// keyword, a number and a sequel, and the table `kind_of` says what the last two make of a line.
+// Each lexer here ends where the line does, unless a comment says otherwise.
 import ./asides
 import ./context { Verdict }
 import ./interruptions
@@ -24,48 +26,26 @@ pub fn Guess.may_follow(self, above: Label) -> Bool {
   if @is_odd { above.number <= @label.number } else { above < @label }
 }
 
-// The lexer ends where the line does.
+// Reads the line as it stands, and then behind any decoration, such as "**".
 pub simd fn classify(lexer: Lexer, line_start: Size) -> LineKind {
   start = lexer.spaces_end(lexer.text.skip(lexer.spaces_end(line_start), heading_marks))
-  kind = classify_words(lexer, start)
+  kind = read_with_rare_spaces(lexer, start)
   is_bullet = lexer.text[start..] is ['*', ' ', ..]
   if kind is not :body or is_bullet { return kind }
   inside = decoration_end(lexer, start)
   if inside == start { return :body }
 
   // A new heading couldn't be given the same decoration, so none is taken behind one.
-  match classify_words(lexer, inside) {
-    :heading(heading) => :possible_heading(Guess { label: heading.label })
+  match read_with_rare_spaces(lexer, inside) {
+    :heading(heading) => guess_from_label(heading)
     other => other
   }
 }
 
-// Whether the word at `start` is the first of a line that's a division's title.
-pub fn starts_title(lexer: Lexer, start: Size) -> Bool {
-  before = lexer.text[..start].find_last_where(byte => byte == '\n' or byte.is_letter())
-  if before is some(at) and lexer.text[at] != '\n' { return false }
-  line = lexer.up_to(start + lexer.text[start..].find_or_end('\n'))
-  classify(line, before.map(at => at + 1) else 0) is :division
-}
-
-// Passes over Markdown's marks, and over what can't be seen: page breaks, byte-order marks and rare
-// spaces.
-pub fn decoration_end(lexer: Lexer, from: Size) -> Size {
-  var at = from
-  loop {
-    at = lexer.spaces_end(at)
-    match lexer.text[at..] {
-      ['#' | '*' | '_' | 0x0c, ..] => at += 1
-      [0xe2, 0x80, 0x80..=0x8f, ..] | [0xef, 0xbb, 0xbf, ..] => at += 3
-      else => return at
-    }
-  }
-}
-
 // A rare space may hide a title or a heading. Such a heading couldn't be renumbered.
-fn classify_words(lexer: Lexer, start: Size) -> LineKind {
+fn read_with_rare_spaces(lexer: Lexer, start: Size) -> LineKind {
   if start == lexer.text.size or is_small_letter(lexer.text[start..]) { return :body }
-  kind = classify_as_spaced(lexer, start)
+  kind = read_words(lexer, start)
   if kind is not :body | :possible_heading(_)
       or not lexer.wording.line_openings.may_match(lexer.head_at(start)) {
     return kind
@@ -73,30 +53,17 @@ fn classify_words(lexer: Lexer, start: Size) -> LineKind {
 
   text = markup.without_rare_spaces(lexer, start) else return kind
   respaced = Lexer(text, lexer.wording, lexer.method)
-  as_possible(respaced, respaced.token_at(0), classify_as_spaced(respaced, 0))
+  as_possible(respaced, respaced.token_at(0), read_words(respaced, 0))
 }
 
-// Makes a guess of any heading that starts with this keyword.
-fn as_possible(lexer: Lexer, keyword: Token, kind: LineKind) -> LineKind {
-  match kind {
-    :heading(heading) => :possible_heading(Guess { label: heading.label })
-    :odd_heading => guess_from_digits(lexer, number_after(lexer, keyword), is_odd: true)
-    other => other
-  }
-}
-
-inline fn number_after(lexer: Lexer, keyword: Token) -> Token {
-  markup.inner_token(lexer, lexer.after(keyword))
-}
-
-simd fn classify_as_spaced(lexer: Lexer, start: Size) -> LineKind {
+simd fn read_words(lexer: Lexer, start: Size) -> LineKind {
   short_keyword = usual.keyword_at(lexer, start)
   if short_keyword is none and titles.is_division(lexer, start) { return :division }
 
   keyword = short_keyword else lexer.token_at(start)
   first = lexer.after(keyword)
-  number = markup.inner_token(lexer, first)
-  if not keyword.role.is_keyword() or number.role is not :number | :figure | :first {
+  digits = markup.inner_token(lexer, first)
+  if not keyword.role.is_keyword() or digits.role is not :number | :figure | :first {
     is_title = titles.is_subdivision(lexer, start) or titles.is_roman_article(lexer, start)
     return if is_title { :division } else { :body }
   }
@@ -106,22 +73,152 @@ simd fn classify_as_spaced(lexer: Lexer, start: Size) -> LineKind {
     return :body
   }
 
-  kind = classify_number(lexer, first, number)
+  kind = kind_by_number(lexer, first, digits)
   is_list = keyword.role is :plural or (keyword.role is :abbreviation and kind is :body)
-  if is_list { classify_list(lexer, keyword, kind) } else { kind }
+  if is_list { kind_of_list(lexer, keyword, kind) } else { kind }
+}
+
+// How a line's first number is written.
+type Number =
+  | plain(Written)     // 12 or 12 bis
+  | in_marks(Written)  // **12**
+  | odd                // 12 A or 12-1
+
+// What the words after that number look like.
+type Sequel =
+  | title       // ": Taux", "Des revenus" or nothing
+  | citation    // "du code civil" or ", alinéa 2"
+  | odd_ending  // more of the number
+  | unclear     // "abrogé" or "DU CODE CIVIL"
+
+inline table kind_of(number: Number, sequel: Sequel, lexer: Lexer, digits: Token) -> LineKind {
+  _                  | :citation             | _ | _ => :body
+  :plain(written)    | :title                | _ | _ => :heading(written)
+  :plain(written)    | :unclear              | _ | _ => guess_from_label(written)
+  :plain(_)          | :odd_ending           | _ | _ => :odd_heading
+  :in_marks(written) | _                     | _ | _ => guess_from_label(written)
+  :odd               | :title or :odd_ending | _ | _ => :odd_heading
+  :odd               | :unclear              | _ | _ => guess_from_digits(lexer, digits, true)
+}
+
+// `first` is the digits themselves, or the first of the marks around them.
+inline fn kind_by_number(lexer: Lexer, first: Token, digits: Token) -> LineKind {
+  // An earlier revision may have made "Article 9 100 jours" of "Article 8 bis 100 jours".
+  if is_before_quantity(lexer, digits) { return guess_from_digits(lexer, digits, is_odd: false) }
+
+  (number, end) = read_number(lexer, first, digits)
+  kind_of(number, read_sequel(lexer, number, end), lexer, digits)
+}
+
+inline fn is_before_quantity(lexer: Lexer, number: Token) -> Bool {
+  if number.role is not :figure { return false }
+  (end, next) = (lexer.digits_end(number.start), lexer.after(number))
+  lexer.spaces_end(end) > end and next.role is :unit and lexer.text[next.start] is not 'A'..='Z'
+}
+
+// Also returns where its sequel starts.
+inline fn read_number(lexer: Lexer, first: Token, digits: Token) -> (Number, Size) {
+  written = lexer.label_from(digits)?.0 else return (:odd, markup.number_end(lexer, digits.end))
+  closed = markup.closing_end(lexer, written.end)
+  end = markup.number_end(lexer, closed)
+  if end > closed { return (:odd, end) }
+  if digits.start == first.start {
+    (:plain(written), written.end)
+  } else {
+    (:in_marks(written), end)
+  }
+}
+
+inline fn read_sequel(lexer: Lexer, number: Number, end: Size) -> Sequel {
+  next = lexer.token_after(end)
+  written = match number {
+    :plain(label) | :in_marks(label) => label
+    :odd => return if is_capitalized_link(lexer, next) {
+      :title
+    } else {
+      read_as_tail(lexer, [], end, next)
+    }
+  }
+
+  if link_after_point(lexer, end, next) is some(link) {
+    return if lexer.after(link).role.is_name() { :citation } else { :unclear }
+  }
+
+  if is_set_apart(lexer, end) or is_capitalized_link(lexer, next) { return :title }
+  item = Item { joint: :leading, start: written.start, end, first: written, last: written }
+  read_as_tail(lexer, [item], end, next)
+}
+
+// Reads a sequel as the end of a reference, whose `items` are none if its number is odd. Only
+// prose makes a citation of such a line.
+fn read_as_tail(lexer: Lexer, items: [Item], end: Size, next: Token) -> Sequel {
+  is_odd = items.is_empty()
+
+  // A title may look like a point, as in "Article 8 A) Des revenus", so points are read last. It
+  // may also look like a citation, as in "Article 8 A - Du règlement des taxes".
+  as_title = context.read_tail(lexer, :singular, items, end, next, may_be_title: true).verdict
+  if (is_odd and is_set_apart(lexer, end)) or is_title_next(lexer, end) {
+    names_document = as_title is :other or (is_odd and next.role is :document)
+    return if names_document { :unclear } else { :title }
+  }
+
+  as_prose = context.read_tail(lexer, :singular, items, end, next).verdict
+  if as_title is :other or as_prose is :other { return :citation }
+  if as_title is :doubtful(:odd_number) { return :odd_ending }
+
+  // As in "Article 8 A des revenus".
+  is_like_title =
+    is_odd and next.role is :link and is_small_letter(lexer.text[lexer.after(next).start..])
+  if hints_at_citation(lexer, next, as_prose) and not is_like_title { :citation } else { :unclear }
+}
+
+// Finds the link of a citation such as "Art. 12.I du CGI", but not that of a title, as in "Art.
+// 12.I - Du règlement".
+inline fn link_after_point(lexer: Lexer, end: Size, next: Token) -> Token? {
+  if asides.as_read(lexer, next).role == next.role { return none }
+  naming = try context.read_tail(lexer, :singular, [], end, next).naming
+  is_near = naming.is_firm or lexer.text[..gap_start(lexer.text, naming.start)].ends_with(")")
+  if is_near and is_small_letter(lexer.text[naming.start..]) {
+    lexer.token_at(naming.start)
+  } else {
+    none
+  }
+}
+
+// "Article 13 De la loi applicable" has a title, while "Article 13 de la loi" is a citation.
+fn is_capitalized_link(lexer: Lexer, token: Token) -> Bool {
+  token.role is :link and lexer.text[token.start..] is ['A'..='Z', 'a'..='z', ..]
+}
+
+// Whether a sequel that no known document settles still starts as a citation's does, as in
+// "Article 12 du Pacte", "Article 12, alinéa 2" and "Art. 12, CGI".
+fn hints_at_citation(lexer: Lexer, next: Token, verdict: Verdict) -> Bool {
+  word = if next.role is :comma { lexer.after(next) } else { next }
+  if verdict is :doubtful(:unclear_owner) {
+    is_short_name(lexer, word) or is_small_letter(lexer.text[word.start..])
+  } else {
+    next.role is :link | :back_link or (next.role is :comma and word.role is :aside)
+  }
+}
+
+// A document's full name may instead start a title, as in "Article 13, Règlement des litiges".
+fn is_short_name(lexer: Lexer, word: Token) -> Bool {
+  name = lexer.text[word.start..word.end]
+  word.role is :document
+    and (name.has('.') or (name.size <= 4 and name.all(letter => letter is 'A'..='Z')))
+    and not is_title_next(lexer, word.end)
 }
 
 // A line such as "Articles 9 à 11 (abrogés)" is never surely a heading. `kind` is what its first
 // number makes of it, which takes the title of "Articles 9 et 10 - Du règlement" for a document.
-fn classify_list(lexer: Lexer, keyword: Token, kind: LineKind) -> LineKind {
-  number = number_after(lexer, keyword)
-  first_end = markup.number_end(lexer, number.end)
+fn kind_of_list(lexer: Lexer, keyword: Token, kind: LineKind) -> LineKind {
+  digits = number_after(lexer, keyword)
+  first_end = markup.number_end(lexer, digits.end)
   end = brackets_end(lexer, later_lists.list_end(lexer, first_end))
-  is_alone = end == first_end
-  if kind is :body and is_alone { return :body }
-  if not is_alone and goes_on_as_citation(lexer, end, kind) { return :body }
+  is_cited = if end == first_end { kind is :body } else { is_whole_list_cited(lexer, end, kind) }
+  if is_cited { return :body }
 
-  first_kind = classify_number(lexer.up_to(first_end), lexer.after(keyword), number)
+  first_kind = kind_by_number(lexer.up_to(first_end), lexer.after(keyword), digits)
   :possible_heading(guess) = as_possible(lexer, keyword, first_kind) else return :body
   :possible_heading(Guess { ..guess, is_list: true })
 }
@@ -140,96 +237,58 @@ fn brackets_end(lexer: Lexer, list_end: Size) -> Size {
   }
 }
 
-fn goes_on_as_citation(lexer: Lexer, end: Size, kind: LineKind) -> Bool {
+// Judges the words after a whole list, which ends at `end`. The first number's `kind` only counts
+// if they're neither a document nor a title.
+fn is_whole_list_cited(lexer: Lexer, end: Size, kind: LineKind) -> Bool {
   next = lexer.token_after(end)
   gap = if next.role is :comma { next.end } else { end }
   if is_short_name(lexer, lexer.token_after(gap)) { return true }
   if link_after_point(lexer, end, next) is some(link) { return lexer.after(link).role.is_name() }
   if is_set_apart(lexer, gap) or is_title_next(lexer, gap) { return false }
   kind is :body
-    or goes_on_as_reference(lexer, next, context.read_tail(lexer, :plural, [], end, next).verdict)
+    or hints_at_citation(lexer, next, context.read_tail(lexer, :plural, [], end, next).verdict)
 }
 
-// `first` is the number itself, or the first of the marks around it.
-inline fn classify_number(lexer: Lexer, first: Token, number: Token) -> LineKind {
-  // An earlier revision may have made "Article 9 100 jours" of "Article 8 bis 100 jours".
-  if is_before_quantity(lexer, number) { return guess_from_digits(lexer, number, is_odd: false) }
+// Makes a guess of any heading that starts with this keyword.
+fn as_possible(lexer: Lexer, keyword: Token, kind: LineKind) -> LineKind {
+  match kind {
+    :heading(heading) => guess_from_label(heading)
+    :odd_heading => guess_from_digits(lexer, number_after(lexer, keyword), is_odd: true)
+    other => other
+  }
+}
 
-  written = lexer.label_from(number)?.0 else return classify_odd(lexer, number, number.end)
-  closed = markup.closing_end(lexer, written.end)
-  if markup.number_end(lexer, closed) > closed { return classify_odd(lexer, number, closed) }
-  if number.start == first.start { return classify_label(lexer, written, written.end) }
-  if classify_label(lexer, written, closed) is :body { return :body }
+inline fn guess_from_label(written: Written) -> LineKind {
   :possible_heading(Guess { label: written.label })
 }
 
-// `end` is that of the label, or of the marks around it.
-inline fn classify_label(lexer: Lexer, written: Written, end: Size) -> LineKind {
-  next = lexer.token_after(end)
-  possible = LineKind.possible_heading(Guess { label: written.label })
-  if link_after_point(lexer, end, next) is some(link) {
-    return if lexer.after(link).role.is_name() { :body } else { possible }
-  }
-
-  if is_set_apart(lexer, end) or is_capitalized_link(lexer, next) { return :heading(written) }
-  items = [Item { joint: :leading, start: written.start, end, first: written, last: written }]
-
-  // A title may look like a point, as in "Article 8 A) Des revenus", so points are read last.
-  verdict = context.read_tail(lexer, :singular, items, end, next, may_be_title: true).verdict
-  if is_title_next(lexer, end) {
-    return if verdict is :other { possible } else { :heading(written) }
-  }
-
-  in_prose = context.read_tail(lexer, :singular, items, end, next).verdict
-  if verdict is :other or in_prose is :other { return :body }
-  if verdict is :doubtful(:odd_number) { return :odd_heading }
-  if goes_on_as_reference(lexer, next, in_prose) { :body } else { possible }
+fn guess_from_digits(lexer: Lexer, number: Token, is_odd: Bool) -> LineKind {
+  digits = lexer.text[number.start..lexer.digits_end(number.start)]
+  value = (if number.role is :first { 1 } else { digits.parse_digits(10) }) else return :body
+  :possible_heading(Guess { label: Label { number: value }, is_odd })
 }
 
-// Finds the link of a citation such as "Art. 12.I du CGI", but not that of a title, as in "Art.
-// 12.I - Du règlement".
-inline fn link_after_point(lexer: Lexer, end: Size, next: Token) -> Token? {
-  if asides.as_read(lexer, next).role == next.role { return none }
-  naming = try context.read_tail(lexer, :singular, [], end, next).naming
-  is_near = naming.is_firm or lexer.text[..gap_start(lexer.text, naming.start)].ends_with(")")
-  if is_near and is_small_letter(lexer.text[naming.start..]) {
-    lexer.token_at(naming.start)
-  } else {
-    none
-  }
+inline fn number_after(lexer: Lexer, keyword: Token) -> Token {
+  markup.inner_token(lexer, lexer.after(keyword))
 }
 
-// The number isn't a label, and has been read up to `from`. A title's first words may read like the
-// end of a citation, as in "Article 8 A - Du règlement des taxes", so only prose makes it one.
-fn classify_odd(lexer: Lexer, number: Token, from: Size) -> LineKind {
-  end = markup.number_end(lexer, from)
-  next = lexer.token_after(end)
-  if is_capitalized_link(lexer, next) { return :odd_heading }
-  verdict = context.read_tail(lexer, :singular, [], end, next, may_be_title: true).verdict
-  if is_set_apart(lexer, end) or is_title_next(lexer, end) {
-    names_document = verdict is :other or next.role is :document
-    return if names_document {
-      guess_from_digits(lexer, number, is_odd: true)
-    } else {
-      :odd_heading
-    }
-  }
-
-  in_prose = context.read_tail(lexer, :singular, [], end, next).verdict
-  if verdict is :other or in_prose is :other { return :body }
-  if verdict is :doubtful(:odd_number) { return :odd_heading }
-  is_like_title = next.role is :link and is_small_letter(lexer.text[lexer.after(next).start..])
-  if goes_on_as_reference(lexer, next, in_prose) and not is_like_title { return :body }
-  guess_from_digits(lexer, number, is_odd: true)
-}
-
+// The lexer may go on past the line.
 pub fn first_word(lexer: Lexer, line_start: Size) -> Token {
   lexer.token_at(decoration_end(lexer, line_start))
 }
 
+// Whether the word at `start` is the first of a line that's a division's title. The lexer may go on
+// past that line.
+pub fn starts_title(lexer: Lexer, start: Size) -> Bool {
+  before = lexer.text[..start].find_last_where(byte => byte == '\n' or byte.is_letter())
+  if before is some(at) and lexer.text[at] != '\n' { return false }
+  line = lexer.up_to(start + lexer.text[start..].find_or_end('\n'))
+  classify(line, before.map(at => at + 1) else 0) is :division
+}
+
 // Returns where the keyword of an annex's heading ends. Its numbers needn't rise, so nothing says
 // whether a possible heading is one. It's taken for one, unless it goes on as a citation may, like
-// "ARTICLE 12 DU CODE DES TAXES". The lexer ends with the line.
+// "ARTICLE 12 DU CODE DES TAXES".
 pub fn annex_keyword_end(lexer: Lexer, line_start: Size, kind: LineKind) -> Size? {
   keyword = first_word(lexer, line_start)
   if kind is not :possible_heading(_) { return keyword.end }
@@ -240,37 +299,16 @@ pub fn annex_keyword_end(lexer: Lexer, line_start: Size, kind: LineKind) -> Size
   if tail.naming is none and tail.next_keyword is none { keyword.end } else { none }
 }
 
-inline fn is_before_quantity(lexer: Lexer, number: Token) -> Bool {
-  if number.role is not :figure { return false }
-  (end, next) = (lexer.digits_end(number.start), lexer.after(number))
-  lexer.spaces_end(end) > end and next.role is :unit and lexer.text[next.start] is not 'A'..='Z'
-}
-
-fn guess_from_digits(lexer: Lexer, number: Token, is_odd: Bool) -> LineKind {
-  digits = lexer.text[number.start..lexer.digits_end(number.start)]
-  value = (if number.role is :first { 1 } else { digits.parse_digits(10) }) else return :body
-  :possible_heading(Guess { label: Label { number: value }, is_odd })
-}
-
-// "Article 13 De la loi applicable" has a title, while "Article 13 de la loi" is a citation.
-fn is_capitalized_link(lexer: Lexer, token: Token) -> Bool {
-  token.role is :link and lexer.text[token.start..] is ['A'..='Z', 'a'..='z', ..]
-}
-
-// As in "Article 12 du Pacte", "Article 12, alinéa 2" and "Art. 12, CGI".
-fn goes_on_as_reference(lexer: Lexer, next: Token, verdict: Verdict) -> Bool {
-  word = if next.role is :comma { lexer.after(next) } else { next }
-  if verdict is :doubtful(:unclear_owner) {
-    is_short_name(lexer, word) or is_small_letter(lexer.text[word.start..])
-  } else {
-    next.role is :link | :back_link or (next.role is :comma and word.role is :aside)
+// Passes over Markdown's marks, and over what can't be seen: page breaks, byte-order marks and rare
+// spaces.
+pub fn decoration_end(lexer: Lexer, from: Size) -> Size {
+  var at = from
+  loop {
+    at = lexer.spaces_end(at)
+    match lexer.text[at..] {
+      ['#' | '*' | '_' | 0x0c, ..] => at += 1
+      [0xe2, 0x80, 0x80..=0x8f, ..] | [0xef, 0xbb, 0xbf, ..] => at += 3
+      else => return at
+    }
   }
-}
-
-// A document's full name may instead start a title, as in "Article 13, Règlement des litiges".
-fn is_short_name(lexer: Lexer, word: Token) -> Bool {
-  name = lexer.text[word.start..word.end]
-  word.role is :document
-    and (name.has('.') or (name.size <= 4 and name.all(letter => letter is 'A'..='Z')))
-    and not is_title_next(lexer, word.end)
 }

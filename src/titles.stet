@@ -9,7 +9,7 @@ import ./wording
 pub const heading_marks = ascii_set("#")
 const markdown_marks = ascii_set("#*_")
 
-// Counts the "#" that start a line, if a space and words follow them. The lexer ends with the line.
+// Counts the "#" that start a line, if a space and words follow them.
 pub fn markdown_depth(lexer: Lexer, line_start: Size) -> Size {
   (text, words_start) = (lexer.text, decoration_end(lexer, line_start))
   first = line_start + (text[line_start..words_start].find_in(markdown_marks) else return 0)
