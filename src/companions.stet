@@ -161,19 +161,19 @@ fn find(
 ) -> Found {
   text = lexer.text
   candidates = lexer.method.candidates(text, 0, text.size, reader.wording.openings)
-  marks = if reader.kind is :annex {
-    outline.read_piece(lexer, 0, text.size, offset).marks
+  landmarks = if reader.kind is :annex {
+    outline.read_piece(lexer, 0, text.size, offset).landmarks
   } else {
     []
   }
 
   // As in the rulebook, nothing is read across a heading or a title.
   var found = Found(wants_ranges), from: Size = 0, passed: Size = 0, unclear_lines = List<Size>()
-  for mark in marks {
+  for landmark in landmarks {
     // A list that starts a line may well cite the rulebook, whose name is on another line.
-    is_list = mark.kind is :possible_heading(guess) and guess.is_list
-    if is_list and mark.depth == 0 { continue }
-    start = mark.start - offset
+    is_list = landmark.kind is :possible_heading(guess) and guess.is_list
+    if is_list and not landmark.level.is_title() { continue }
+    start = landmark.start - offset
     passed += found.add_in_text(
       reader,
       lexer.up_to(start),
@@ -182,9 +182,9 @@ fn find(
       edit paragraph,
     )
     from = start
-    if is_list or mark.kind is :division | :body { continue }
+    if is_list or landmark.kind is :division | :body { continue }
     line = lexer.up_to(start + text[start..].find_or_end('\n'))
-    match headings.annex_keyword_end(line, start, mark.kind) {
+    match headings.annex_keyword_end(line, start, landmark.kind) {
       some(end) => from = end
       none => unclear_lines.push(start)
     }

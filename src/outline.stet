@@ -4,7 +4,7 @@ import ./headings { Guess, LineKind, classify }
 import ./labels { Label, are_rising }
 import ./lexer { Lexer, Written }
 import ./packed { Labels, Numbers }
-import ./titles { has_words, markdown_depth }
+import ./titles { Level }
 import ./underlines
 
 // An offset in the rulebook, and the number of its line.
@@ -42,15 +42,14 @@ pub const byte_order_mark = "\u{feff}"
 
 // What a run of whole lines holds. Its lines count from 0, and its offsets are the rulebook's.
 pub data Piece {
-  marks: List<Mark>,
+  landmarks: List<Landmark>,
   line_breaks: Int,
   end: Size,
   has_crlf: Bool,  // Its first line ends with a carriage return.
 }
 
-// A line that may not be part of a body. `depth` is how many "#" it has as a Markdown title, or
-// counts as having if it's underlined.
-pub data Mark { line: Int, start: Size, kind: LineKind, depth: Size, is_underlined: Bool }
+// A line that may not be part of a body.
+pub data Landmark { line: Int, start: Size, kind: LineKind, level: Level }
 
 // Reads the lines in `from..to` of a lexer's text, which stands at `offset` in the rulebook.
 pub fn read_piece(lexer: Lexer, from: Size, to: Size, offset: Size) -> Piece {
@@ -66,35 +65,31 @@ pub fn read_piece(lexer: Lexer, from: Size, to: Size, offset: Size) -> Piece {
   for line in 1..ends.size {
     lines[count] = line
     is_above_rule = underlines.may_start(lexer.head_at(min(ends[line] + 1, to)))
-    count += Int(may_be_marked(lexer, ends[line - 1] + 1) | is_above_rule)
+    count += Int(may_be_landmark(lexer, ends[line - 1] + 1) | is_above_rule)
   }
 
-  var marks = List<Mark>()
-  marks.reserve(count)
+  var landmarks = List<Landmark>()
+  landmarks.reserve(count)
   for line in lines[..count] {
     start = if line == 0 { first_start } else { ends[line - 1] + 1 }
-    line_lexer = lexer.up_to(ends[line])
-    hashes = markdown_depth(line_lexer, start)
-    underline = if hashes > 0 { 0 } else { underlines.depth_of(lexer, start, ends[line], offset) }
-    is_underlined = underline > 0 and has_words(line_lexer, start)
-    depth = if is_underlined { underline } else { hashes }
-    kind: LineKind = match classify(line_lexer, start) {
-      :body if depth == 0 => continue
+    level = titles.level_of(lexer, start, ends[line], offset)
+    kind: LineKind = match classify(lexer.up_to(ends[line]), start) {
+      :body if not level.is_title() => continue
       :heading(at) => :heading(Written { ..at, start: offset + at.start, end: offset + at.end })
       other => other
     }
 
-    marks.push(Mark { line, start: offset + start, kind, depth, is_underlined })
+    landmarks.push(Landmark { line, start: offset + start, kind, level })
   }
 
   has_crlf = text[from..ends[0]].ends_with("\r")
-  Piece { marks, line_breaks, end: offset + text.size, has_crlf }
+  Piece { landmarks, line_breaks, end: offset + text.size, has_crlf }
 }
 
 const may_indent =
   List.filled_by(256, byte => byte is ' ' | '\t' | '#' | '*' | '_' | 0x0c | 0xc2 | 0xe2 | 0xef)
 
-inline fn may_be_marked(lexer: Lexer, start: Size) -> Bool {
+inline fn may_be_landmark(lexer: Lexer, start: Size) -> Bool {
   head = lexer.head_at(start)
   may_indent[u8.wrap(head)] | lexer.wording.line_openings.may_match(head) | (lexer.method is :plain)
 }
@@ -158,11 +153,10 @@ pub type Joiner {
   outline: Outline = Outline {},
   labels: Labels = Labels(),
   end: Place = Place { at: 0, line: 1 },
-  depth: Size = 0,               // of the last heading
-  hashes: Size = 0,              // the same, unless it's underlined, which a new one isn't
-  model_depth: Size = 0,         // of the outline's model
-  problem: BadRulebook? = none,  // the first, which waits in case a later piece can't be read
-  suspect: Suspect? = none,      // the lowest since the last heading that may follow it
+  heading_level: Level = Level {},  // of the last heading
+  new_level: Level = Level {},      // of a new heading, which is written like the outline's model
+  problem: BadRulebook? = none,     // the first, which waits in case a later piece can't be read
+  suspect: Suspect? = none,         // the lowest since the last heading that may follow it
 }
   claim are_rising(@labels.all)
 
@@ -182,33 +176,28 @@ pub fn Joiner.new() -> Joiner { Joiner {} }
 
 pub fn Joiner.add(edit self, piece: Piece) {
   if @end.at == 0 { @outline.has_crlf = piece.has_crlf }
-  for mark in piece.marks {
+  for Landmark { line, start, kind, level } in piece.landmarks {
     if @problem is not none { break }
-    place = Place { at: mark.start, line: @end.line + mark.line }
-    match mark.kind {
-      :heading(heading) => @add_article(place, heading)
-      :possible_heading(guess) => @add_suspect(Suspect { start: place, guess })
+    place = Place { at: start, line: @end.line + line }
+    match kind {
+      :heading(heading) => @add_article(place, heading, level)
       // To pass over it would leave that article out of ranges, and remove it with its neighbor.
       :odd_heading => @problem = :odd_heading(place.line)
-      :division => @add_title(place, 0)
-      :body => {}
+      :division => _ = @end_article(place)
+      :possible_heading(guess) => {
+        @add_suspect(Suspect { start: place, guess })
+        @add_markdown_title(place, level)
+      }
+      :body => @add_markdown_title(place, level)
     }
 
-    if mark.is_underlined and mark.kind is not :division { @outline.underlined.push(mark.start) }
-
-    // A Markdown title that's deeper than its article's own is a part of that article.
-    if mark.kind is :heading(_) {
-      (@depth, @hashes) = (mark.depth, if mark.is_underlined { 0 } else { mark.depth })
-      if @labels.size() == 1 { @model_depth = @hashes }
-    } else if mark.depth > 0 and (@depth == 0 or mark.depth <= @depth) {
-      @add_title(place, mark.depth)
-    }
+    if level.is_underlined and kind is not :division { @outline.underlined.push(start) }
   }
 
   @end = Place { at: piece.end, line: @end.line + piece.line_breaks }
 }
 
-inline fn Joiner.add_article(edit self, place: Place, heading: Written) {
+inline fn Joiner.add_article(edit self, place: Place, heading: Written, level: Level) {
   count = @labels.size()
   if count > 0 and @labels.at(count - 1) >= heading.label {
     @problem = :out_of_order(place.line, @outline.lines.at(count - 1))
@@ -220,6 +209,8 @@ inline fn Joiner.add_article(edit self, place: Place, heading: Written) {
     return
   }
 
+  @heading_level = level
+  if count == 0 { @new_level = level.without_underline() }
   @labels.push(heading.label)
   @outline.starts.push(place.at)
   @outline.lines.push(place.line)
@@ -239,18 +230,26 @@ fn Joiner.add_suspect(edit self, suspect: Suspect) {
   @suspect = suspect
 }
 
-// The first title after an article ends it. `depth` is 0 unless only its "#" make it a title.
-fn Joiner.add_title(edit self, place: Place, depth: Size) {
-  last = Size.of(@labels.size() - 1) else return
+fn Joiner.add_markdown_title(edit self, place: Place, level: Level) {
+  if not level.is_title() or level.is_below(@heading_level) { return }
+  ended = @end_article(place) else return
+
+  // Under a new heading, this title mustn't come to be taken for that article's text.
+  if level.is_below(@new_level) {
+    (@outline.model, @new_level) = (ended, @heading_level.without_underline())
+  }
+}
+
+// Ends the last article at a title, and returns its position, unless an earlier title has ended it.
+fn Joiner.end_article(edit self, title: Place) -> Size? {
+  last = try Size.of(@labels.size() - 1)
   extent = replace(edit @outline.headings[last], see_unusual)
   start = @outline.starts.at(last)
   usual = Unusual { heading_start: start + extent.start, heading_end: start + extent.end }
   edit article = @outline.unusual.get_or_insert(last, usual)
-  if article.title is not none { return }
-  article.title = place
-
-  // Under a new heading with fewer "#", this title would be taken for that article's text.
-  if 0 < @model_depth < depth { (@outline.model, @model_depth) = (last, @hashes) }
+  if article.title is not none { return none }
+  article.title = title
+  last
 }
 
 // Returns the outline and its articles' labels. There's at least one, and they rise.

@@ -1,13 +1,36 @@
 // Recognizes the titles that end an article, such as "Chapitre II" and "## Dispositions finales".
-// Each function takes a lexer that ends where the line does.
+// Each lexer here ends where the line does, but for that of `level_of`.
 import ./headings { decoration_end }
 import ./lexer { Lexer }
 import ./markup { is_small_letter }
 import ./numerals { is_roman, numeral_end, numeral_ends, token_after_name }
+import ./underlines
 import ./wording
 
 pub const heading_marks = ascii_set("#")
 const markdown_marks = ascii_set("#*_")
+
+// How many "#" a line has as a Markdown title, or counts as having if it's underlined.
+pub data Level { depth: Size = 0, is_underlined: Bool = false }
+
+pub inline fn Level.is_title(self) -> Bool { @depth > 0 }
+
+// A title that's below an article's heading is a part of that article.
+pub inline fn Level.is_below(self, heading: Level) -> Bool { 0 < heading.depth < @depth }
+
+// A new heading copies another's "#", but not its underline.
+pub inline fn Level.without_underline(self) -> Level {
+  if @is_underlined { Level {} } else { self }
+}
+
+// The line is `start..end` in a text that holds its neighbors, and stands at `offset` in the whole.
+pub inline fn level_of(lexer: Lexer, start: Size, end: Size, offset: Size) -> Level {
+  line = lexer.up_to(end)
+  hashes = markdown_depth(line, start)
+  if hashes > 0 { return Level { depth: hashes } }
+  depth = underlines.depth_of(lexer, start, end, offset)
+  if depth > 0 and has_words(line, start) { Level { depth, is_underlined: true } } else { Level {} }
+}
 
 // Counts the "#" that start a line, if a space and words follow them.
 pub fn markdown_depth(lexer: Lexer, line_start: Size) -> Size {
