@@ -6,9 +6,10 @@ import ./context { Verdict }
 import ./interruptions
 import ./labels { Label }
 import ./later_lists
-import ./lexer { Lexer, Token, Written }
+import ./lexer { Lexer, Token, Written, is_small_letter }
 import ./lists { Item }
-import ./markup { is_small_letter }
+import ./markup
+import ./rare_spaces { without_rare_spaces }
 import ./sentences { gap_start }
 import ./titles { heading_marks, is_set_apart, is_title_next }
 import ./usual
@@ -51,7 +52,7 @@ fn read_with_rare_spaces(lexer: Lexer, start: Size) -> LineKind {
     return kind
   }
 
-  text = markup.without_rare_spaces(lexer, start) else return kind
+  text = without_rare_spaces(lexer, start) else return kind
   respaced = Lexer(text, lexer.wording, lexer.method)
   as_possible(respaced, respaced.token_at(0), read_words(respaced, 0))
 }

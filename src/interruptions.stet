@@ -5,6 +5,7 @@ import ./lexer { Lexer, Token }
 import ./links
 import ./lists
 import ./markup
+import ./rare_spaces { rare_space_end }
 import ./reading { Seen, byte_at }
 import ./sentences { ends_sentence, gap_start }
 
@@ -93,7 +94,7 @@ pub fn mark_end(lexer: Lexer, start: Size) -> Size? {
     ['*' | '_' | '"' | ']' | '`', ..] => start + 1
     ['~', '~', ..] => start + 2
     ['<', ..] => markup.footnote_end(lexer, start) else markup.inline_tag_end(lexer, start)
-    ['&', ..] => markup.rare_space_end(lexer, start)
+    ['&', ..] => rare_space_end(lexer, start)
     [0xc2, 0xbb | 0xb9 | 0xb2 | 0xb3, ..] => start + 2                                 // » ¹ ² ³
     [0xe2, 0x80, 0x80..=0x8f | 0x9d, ..] | [0xe2, 0x81, 0xb0..=0xb9, ..] => start + 3  // ” ⁴
     else => none

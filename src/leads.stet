@@ -1,7 +1,6 @@
 // Reads what stands before a keyword in an annex or a commentary.
 import ./context
-import ./lexer { Lexer, Token }
-import ./markup
+import ./lexer { Lexer, Token, is_small_letter }
 import ./owners { Owner, Reader, is_present_code }
 import ./paragraphs { is_recalled_code }
 import ./sentences { citation_bytes, ends_sentence, gap_start, next_name, token_start_before }
@@ -52,7 +51,7 @@ pub simd fn Leads.before(edit self, reader: Reader, lexer: Lexer, start: Size) -
 
   // A name above "Articles 1 à 5" may be the end of a title.
   is_straight = @previous.role is :comma | :open_round | :open_square
-    or markup.is_small_letter(lexer.text[start..])
+    or is_small_letter(lexer.text[start..])
     or not lexer.text[end..start].has('\n')
   Lead {
     owner: if is_straight { @owner } else { :unnamed },

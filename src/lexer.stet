@@ -418,7 +418,7 @@ inline fn Lexer.unknown_word(self, start: Size, end: Size) -> Token {
 
   role: Role = if rest.starts_with("'") or rest.starts_with("’") {
     :ordinary
-  } else if is_latin(word) or labels.is_accented_suffix(word) {
+  } else if has_latin_ending(word) or labels.is_accented_suffix(word) {
     :latin
   } else if word.size == 1 or word.all(letter => letter is 'A'..='Z') {
     :initials
@@ -429,7 +429,7 @@ inline fn Lexer.unknown_word(self, start: Size, end: Size) -> Token {
   Token { role, start, end }
 }
 
-inline fn is_latin(word: [u8]) -> Bool {
+inline fn has_latin_ending(word: [u8]) -> Bool {
   word is [.., 'i' | 'I', 'e' | 'E', _]
     and (word.ends_with_no_case_ascii("cies") or word.ends_with_no_case_ascii("agies"))
 }
@@ -467,5 +467,7 @@ pub inline fn ends_with_letter(text: [u8]) -> Bool {
     else => false
   }
 }
+
+pub fn is_small_letter(text: [u8]) -> Bool { text is ['a'..='z', ..] | [0xc3, 0x9f..=0xbf, ..] }
 
 inline fn is_ascii_letter(byte: u8) -> Bool { (byte | case_bit) -% 'a' < 26 }

@@ -2,7 +2,8 @@
 // "8 (bis)", "8ᵇⁱˢ" and "8 A". None of those is ever rewritten.
 import ./interruptions
 import ./labels
-import ./lexer { Lexer, Token }
+import ./lexer { Lexer, Token, is_small_letter }
+import ./rare_spaces { rare_space_end }
 import ./search { Method }
 import ./sentences { gap_start }
 
@@ -87,36 +88,6 @@ pub fn footnote_end(lexer: Lexer, start: Size) -> Size? {
   none
 }
 
-const space_entities: List<Text> = [
-  "&nbsp;", "&ensp;", "&emsp;", "&thinsp;", "&#160;", "&#xa0;", "&#8239;", "&#x202f;",
-]
-
-// Passes over one space that the lexer doesn't take for one, such as an em space or "&nbsp;".
-pub fn rare_space_end(lexer: Lexer, at: Size) -> Size? {
-  match lexer.text[at..] {
-    [0xe2, 0x80, 0x80..=0x86 | 0x88 | 0x8a, ..] => at + 3
-    ['&', ..] =>
-      at + (try space_entities.first_where(one => lexer.phrase_end(at, one) is not none)).size
-    else => none
-  }
-}
-
-// Returns the text from `from` on with a plain space for each rare one, if it has any.
-pub fn without_rare_spaces(lexer: Lexer, from: Size) -> List<u8>? {
-  var text = List<u8>(), done = from
-  for at in from..lexer.text.size {
-    if lexer.text[at] is not '&' | 0xe2 { continue }
-    end = rare_space_end(lexer, at) else continue
-    text.extend(lexer.text[done..at])
-    text.push(' ')
-    done = end
-  }
-
-  if done == from { return none }
-  text.extend(lexer.text[done..])
-  text
-}
-
 // False only if `suffix_end` finds none at the token that is `start..end`.
 pub inline fn may_be_suffix(text: [u8], start: Int, end: Int) -> Bool {
   text.get(start)
@@ -156,11 +127,11 @@ fn letters_end(lexer: Lexer, start: Size) -> Size? {
   is_in_tag = word.role is :initials | :unit
     and lexer.text[..gap_start(lexer.text, start)].ends_with(">")
     and lexer.text[word.end..].first_items(interruptions.reach_bytes).contains("</")
-  if is_in_tag or is_latin(lexer, word) { word.end } else { lexer.phrase_end(start, "er") }
+  if is_in_tag or is_suffix_word(lexer, word) { word.end } else { lexer.phrase_end(start, "er") }
 }
 
 // The lexer's guess at a suffix that it doesn't know takes in words such as "pharmacies".
-fn is_latin(lexer: Lexer, word: Token) -> Bool {
+fn is_suffix_word(lexer: Lexer, word: Token) -> Bool {
   spelling = lexer.text[word.start..word.end]
   word.role is :suffix
     or is_lettered_suffix(spelling)
@@ -214,10 +185,8 @@ fn part_end(lexer: Lexer, from: Size) -> Size? {
       lexer.is_letter_before(from)
         and not lexer.text[..from].ends_with("1er")
         and lexer.after(token).role is not :unit | :aside
-    else => is_latin(lexer, token)
+    else => is_suffix_word(lexer, token)
   }
 
   if is_part { token.end } else { none }
 }
-
-pub fn is_small_letter(text: [u8]) -> Bool { text is ['a'..='z', ..] | [0xc3, 0x9f..=0xbf, ..] }

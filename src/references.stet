@@ -9,6 +9,7 @@ import ./lists { Item, seen }
 import ./markup
 import ./owners { Reader }
 import ./paragraphs { Paragraph }
+import ./rare_spaces { rare_space_end }
 import ./reading
 import ./sentences { is_art_itself }
 import ./usual
@@ -224,7 +225,7 @@ pub fn Found.doubt_lines(edit self, lexer: Lexer, line_starts: [Size]) {
 // Takes in the keyword, and the number after any rare spaces and marks.
 pub fn hidden_reference(lexer: Lexer, keyword: Token) -> Reference {
   var at = lexer.spaces_end(min(keyword.end, lexer.text.size))
-  while markup.rare_space_end(lexer, at) is some(end) { at = lexer.spaces_end(end) }
+  while rare_space_end(lexer, at) is some(end) { at = lexer.spaces_end(end) }
   number = markup.inner_token(lexer, lexer.token_at(at))
   keyword_end = min(keyword.end, at)
   Reference {
