@@ -3,6 +3,7 @@
 import ./context { is_short_word }
 import ./interruptions { reach_bytes }
 import ./lexer { Lexer, Token }
+import ./marks
 import ./markup
 import ./numerals
 import ./owners { is_present }
@@ -13,9 +14,9 @@ import ./wording { Role }
 pub fn follow(lexer: Lexer, list_end: Size) -> Bool {
   var at = list_end
   while at - list_end < reach_bytes {
-    token = lexer.token_after(markup.closing_end(lexer, at))
+    token = lexer.token_after(marks.closing_end(lexer, at))
     inner = if token.role is :open_round | :open_square { lexer.after(token) } else { token }
-    if starts_aside(lexer, markup.inner_token(lexer, inner)) { return true }
+    if starts_aside(lexer, marks.inner_token(lexer, inner)) { return true }
     at = punctuation_end(lexer, token) else return false
   }
 
@@ -27,7 +28,7 @@ pub fn follow(lexer: Lexer, list_end: Size) -> Bool {
 pub fn name_part(lexer: Lexer, list_end: Size) -> Bool {
   var at = list_end, previous = Role.number
   while at - list_end < reach_bytes {
-    token = as_read(lexer, lexer.token_after(markup.closing_end(lexer, at)))
+    token = as_read(lexer, lexer.token_after(marks.closing_end(lexer, at)))
     is_part = if token.role is :aside {
       not is_among(lexer, token, qualifiers)
     } else {
@@ -76,9 +77,8 @@ fn is_among(lexer: Lexer, token: Token, words: [Text]) -> Bool {
 fn punctuation_end(lexer: Lexer, token: Token) -> Size? {
   match as_read(lexer, token).role {
     :comma | :dash => token.end
-    :open_round => interruptions.closing_end(lexer, token.end, "(", ")")
-    else =>
-      interruptions.group_end(lexer, token.start) else interruptions.mark_end(lexer, token.start)
+    :open_round => marks.bracket_end(lexer, token.end, "(", ")")
+    else => interruptions.group_end(lexer, token.start) else marks.pre_link_end(lexer, token.start)
   }
 }
 

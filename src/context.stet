@@ -7,6 +7,7 @@ import ./interruptions { Sequel }
 import ./lexer { Lexer, Token }
 import ./links
 import ./lists { Item }
+import ./marks
 import ./markup
 import ./points { Point }
 import ./reading { byte_at, letter_before, token_of }
@@ -284,7 +285,7 @@ fn Walk.skip(edit self, lexer: Lexer, token: Token) -> Size? {
   }
 
   if @is_in_brackets {
-    end = try interruptions.closing_end(lexer, token.start, "(", ")")
+    end = try marks.bracket_end(lexer, token.start, "(", ")")
     @pass(:close_round)
     @has_moved_on = false
     return end
@@ -295,7 +296,7 @@ fn Walk.skip(edit self, lexer: Lexer, token: Token) -> Size? {
     return end
   }
 
-  if interruptions.mark_end(lexer, token.start) is some(end) { return end }
+  if marks.pre_link_end(lexer, token.start) is some(end) { return end }
 
   // The period of "article 12, I. du code".
   if @previous is some(:initials | :number) and lexer.text[token.start..token.end] is ['.'] {
@@ -412,9 +413,9 @@ fn Walk.could_be_article(self, lexer: Lexer, number: Token) -> Bool {
 
 // Likewise for one behind marks, as in "articles 3, 8 et « 12 »".
 fn Walk.could_open_article(self, lexer: Lexer, mark: Token) -> Bool {
-  claim mark.role is :number | :figure or markup.may_open(lexer.text, mark.start) or not result
+  claim mark.role is :number | :figure or marks.may_open(lexer.text, mark.start) or not result
 
-  number = markup.inner_token(lexer, mark)
+  number = marks.inner_token(lexer, mark)
   number.role is :number | :figure and @could_be_article(lexer, number)
 }
 

@@ -8,6 +8,7 @@ import ./labels { Label }
 import ./later_lists
 import ./lexer { Lexer, Token, Written, is_small_letter }
 import ./lists { Item }
+import ./marks { decoration_end }
 import ./markup
 import ./rare_spaces { without_rare_spaces }
 import ./sentences { gap_start }
@@ -63,7 +64,7 @@ simd fn read_words(lexer: Lexer, start: Size) -> LineKind {
 
   keyword = short_keyword else lexer.token_at(start)
   first = lexer.after(keyword)
-  digits = markup.inner_token(lexer, first)
+  digits = marks.inner_token(lexer, first)
   if not keyword.role.is_keyword() or digits.role is not :number | :figure | :first {
     is_title = titles.is_subdivision(lexer, start) or titles.is_roman_article(lexer, start)
     return if is_title { :division } else { :body }
@@ -120,7 +121,7 @@ inline fn is_before_quantity(lexer: Lexer, number: Token) -> Bool {
 // Also returns where its sequel starts.
 inline fn read_number(lexer: Lexer, first: Token, digits: Token) -> (Number, Size) {
   written = lexer.label_from(digits)?.0 else return (:odd, markup.number_end(lexer, digits.end))
-  closed = markup.closing_end(lexer, written.end)
+  closed = marks.closing_end(lexer, written.end)
   end = markup.number_end(lexer, closed)
   if end > closed { return (:odd, end) }
   if digits.start == first.start {
@@ -228,11 +229,11 @@ fn kind_of_list(lexer: Lexer, keyword: Token, kind: LineKind) -> LineKind {
 fn brackets_end(lexer: Lexer, list_end: Size) -> Size {
   var end = list_end
   loop {
-    end = markup.closing_end(lexer, end)
+    end = marks.closing_end(lexer, end)
     next = lexer.token_after(end)
     end = match next.role {
       :vague | :close_round => next.end
-      :open_round => interruptions.closing_end(lexer, next.end, "(", ")") else return end
+      :open_round => marks.bracket_end(lexer, next.end, "(", ")") else return end
       else => return end
     }
   }
@@ -270,7 +271,7 @@ fn guess_from_digits(lexer: Lexer, number: Token, is_odd: Bool) -> LineKind {
 }
 
 inline fn number_after(lexer: Lexer, keyword: Token) -> Token {
-  markup.inner_token(lexer, lexer.after(keyword))
+  marks.inner_token(lexer, lexer.after(keyword))
 }
 
 // The lexer may go on past the line.
@@ -298,18 +299,4 @@ pub fn annex_keyword_end(lexer: Lexer, line_start: Size, kind: LineKind) -> Size
   if is_set_apart(lexer, end) or is_capitalized_link(lexer, next) { return keyword.end }
   tail = context.read_tail(lexer, :singular, [], end, next)
   if tail.naming is none and tail.next_keyword is none { keyword.end } else { none }
-}
-
-// Passes over Markdown's marks, and over what can't be seen: page breaks, byte-order marks and rare
-// spaces.
-pub fn decoration_end(lexer: Lexer, from: Size) -> Size {
-  var at = from
-  loop {
-    at = lexer.spaces_end(at)
-    match lexer.text[at..] {
-      ['#' | '*' | '_' | 0x0c, ..] => at += 1
-      [0xe2, 0x80, 0x80..=0x8f, ..] | [0xef, 0xbb, 0xbf, ..] => at += 3
-      else => return at
-    }
-  }
 }

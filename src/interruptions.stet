@@ -4,6 +4,7 @@ import ./asides
 import ./lexer { Lexer, Token }
 import ./links
 import ./lists
+import ./marks { is_no_mark }
 import ./markup
 import ./rare_spaces { rare_space_end }
 import ./reading { Seen, byte_at }
@@ -26,7 +27,7 @@ pub inline fn may_start(lexer: Lexer, token: Token, has_comma: Bool) -> Bool {
   next.role is not :ordinary | :determiner | :through | :stop
     or may_be_indefinite(lexer.text, token.start)
     or may_be_indefinite(lexer.text, next.start)
-    or markup.may_open(lexer.text, next.start)
+    or marks.may_open(lexer.text, next.start)
 }
 
 pub spec fn is_ruled_out(lexer: Lexer, token: Seen, has_comma: Bool) -> Bool {
@@ -38,10 +39,6 @@ pub spec fn is_ruled_out(lexer: Lexer, token: Seen, has_comma: Bool) -> Bool {
     and (token.role is not :ordinary or is_no_word(lexer, token))
 }
 
-spec fn is_no_mark(text: [u8], start: Int) -> Bool {
-  byte_at(text, start) is not '[' | ']' | '"' | '*' | '_' | '`' | '~' | '<' | '&' | 0xc2 | 0xe2
-}
-
 spec fn is_no_clause(text: [u8], start: Int) -> Bool {
   0 <= start <= text.size and not text[start..].first_items(reach_bytes).has(',')
 }
@@ -51,7 +48,7 @@ spec fn is_no_word(lexer: Lexer, token: Seen) -> Bool {
   next.role is :ordinary | :determiner | :through | :stop
     and not may_be_indefinite(lexer.text, token.start)
     and not may_be_indefinite(lexer.text, next.start)
-    and not markup.may_open(lexer.text, next.start)
+    and not marks.may_open(lexer.text, next.start)
 }
 
 // Anything in square brackets or in quotes.
@@ -66,39 +63,7 @@ pub fn group_end(lexer: Lexer, start: Size) -> Size? {
     else => return none
   }
 
-  closing_end(lexer, start + opening.size, opening, closing)
-}
-
-// The rest of what's in brackets that are open at `start`.
-pub fn closing_end(lexer: Lexer, start: Size, opening: Str, closing: Str) -> Size? {
-  var depth = 1
-  for at in start..min(start + reach_bytes, lexer.text.size) {
-    if lexer.text[at..].starts_with(closing) {
-      depth -= 1
-      if depth == 0 { return at + closing.size }
-    } else if lexer.text[at..].starts_with(opening) {
-      depth += 1
-    }
-  }
-
-  none
-}
-
-// Markdown's or HTML's emphasis, the end of a quotation or a link, a footnote's number, or a rare
-// space.
-pub fn mark_end(lexer: Lexer, start: Size) -> Size? {
-  claim if is_no_mark(lexer.text, start) { result is none }
-
-  match lexer.text[start..] {
-    ['*', ' ', ..] if gap_start(lexer.text, start) < start => none  // a bullet, or a product
-    ['*' | '_' | '"' | ']' | '`', ..] => start + 1
-    ['~', '~', ..] => start + 2
-    ['<', ..] => markup.footnote_end(lexer, start) else markup.inline_tag_end(lexer, start)
-    ['&', ..] => rare_space_end(lexer, start)
-    [0xc2, 0xbb | 0xb9 | 0xb2 | 0xb3, ..] => start + 2                                 // » ¹ ² ³
-    [0xe2, 0x80, 0x80..=0x8f | 0x9d, ..] | [0xe2, 0x81, 0xb0..=0xb9, ..] => start + 3  // ” ⁴
-    else => none
-  }
+  marks.bracket_end(lexer, start + opening.size, opening, closing)
 }
 
 // Words that the reference may go on after, and what it would go on with.
@@ -177,7 +142,7 @@ fn sequel_at(lexer: Lexer, token: Token) -> Sequel? {
 }
 
 inline fn may_be_item(lexer: Lexer, token: Token) -> Bool {
-  number = markup.inner_token(lexer, token)
+  number = marks.inner_token(lexer, token)
   number.role is :number | :figure and lexer.after(number).role is not :unit
 }
 

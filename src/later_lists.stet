@@ -5,6 +5,7 @@ import ./context
 import ./lexer { Lexer, Token }
 import ./links
 import ./lists { Item }
+import ./marks
 import ./markup
 import ./numerals
 import ./search { case_bit }
@@ -80,7 +81,7 @@ inline fn is_joint(lexer: Lexer, token: Token) -> Bool {
 }
 
 fn starts_list(lexer: Lexer, token: Token, to: Size) -> Bool {
-  number = markup.inner_token(lexer, token)
+  number = marks.inner_token(lexer, token)
   number.start < to and is_article_number(lexer, number)
 }
 
@@ -93,7 +94,7 @@ fn is_article_number(lexer: Lexer, token: Token) -> Bool {
 fn is_ours(lexer: Lexer, first: Token) -> Bool {
   var items = List<Item>()
   _ = lists.read_list(lexer, :abbreviation, first, edit items)
-  end = items.last()?.end else markup.number_end(lexer, markup.inner_token(lexer, first).end)
+  end = items.last()?.end else markup.number_end(lexer, marks.inner_token(lexer, first).end)
   tail = context.read_tail(lexer, :abbreviation, items, end, lexer.token_after(end))
   tail.naming is some(naming)
     and not naming.has_turned
@@ -120,7 +121,7 @@ const letter_marks = ascii_set(".*")
 // Returns where a label such as "12-1", "L. 80 A", "R*. 196-1" or "XIII" ends, if this token starts
 // one.
 pub fn label_end(lexer: Lexer, first: Token) -> Size? {
-  start = markup.inner_token(lexer, first)
+  start = marks.inner_token(lexer, first)
   if is_article_number(lexer, start) { return suffixes_end(lexer, start) }
   spelling = lexer.text[start.start..start.end]
   if start.role is not :initials or spelling is ['a' | 'y'] { return none }

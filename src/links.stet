@@ -1,5 +1,6 @@
 // Tells whether a link such as "du" leads to the rulebook, in any kind of text.
 import ./lexer { Lexer, Token }
+import ./marks
 import ./markup
 import ./owners { is_present, is_present_code }
 
@@ -17,10 +18,6 @@ pub inline fn target(lexer: Lexer, link: Token) -> Token {
   name_in_marks(lexer, next) else next
 }
 
-const opening_marks: List<Text> = [
-  "*", "_", "`", "~", "[", ">", "\"", "'", "«", "‹", "“", "‘", "„", "&nbsp;",
-]
-
 // Returns the rulebook's name, if this token starts quotes, tags or Markdown's marks before it.
 pub fn name_in_marks(lexer: Lexer, first: Token) -> Token? {
   find_in_marks(lexer, first, token => names_rulebook(lexer, token))
@@ -34,17 +31,12 @@ pub inline fn document_in_marks(lexer: Lexer, first: Token) -> Token? {
 
 fn find_in_marks(lexer: Lexer, first: Token, is_wanted: fn(Token) -> Bool) -> Token? {
   var token = first
-  while opening_mark_end(lexer, token.start) is some(end) {
+  while marks.pre_name_end(lexer, token.start) is some(end) {
     token = lexer.token_after(end)
     if is_wanted(token) { return token }
   }
 
   none
-}
-
-fn opening_mark_end(lexer: Lexer, at: Size) -> Size? {
-  opening_marks.first_where(one => lexer.text[at..].starts_with(one)).map(mark => at + mark.size)
-    else markup.inline_tag_end(lexer, at)
 }
 
 // Whether "présent code" or one of the rulebook's names starts with this token.

@@ -6,6 +6,7 @@ import ./later_lists
 import ./leads { Leads }
 import ./lexer { Lexer, Token }
 import ./lists { Item, seen }
+import ./marks
 import ./markup
 import ./owners { Reader }
 import ./paragraphs { Paragraph }
@@ -226,7 +227,7 @@ pub fn Found.doubt_lines(edit self, lexer: Lexer, line_starts: [Size]) {
 pub fn hidden_reference(lexer: Lexer, keyword: Token) -> Reference {
   var at = lexer.spaces_end(min(keyword.end, lexer.text.size))
   while rare_space_end(lexer, at) is some(end) { at = lexer.spaces_end(end) }
-  number = markup.inner_token(lexer, lexer.token_at(at))
+  number = marks.inner_token(lexer, lexer.token_at(at))
   keyword_end = min(keyword.end, at)
   Reference {
     start: keyword.start,
@@ -261,7 +262,7 @@ inline fn reference_at(
   listed = try read_listed(lexer, start, edit all_items)
   Listed { keyword, first_start, end, next, is_marked } = listed
   items = all_items[items_from..]
-  tail = if items.is_empty() and markup.may_open(lexer.text, first_start) {
+  tail = if items.is_empty() and marks.may_open(lexer.text, first_start) {
     tail_after_marks(lexer, keyword, end)
   } else {
     context.read_tail(lexer, keyword.role, items, end, next)
@@ -332,8 +333,8 @@ spec fn is_listed_at(
   follower = prose.after(keyword.end)
   first = if follower.role is :marker { prose.after(follower.end) } else { follower }
   expected = prose.list(:leading, first, keyword.role is not :singular)
-  number = if markup.may_open(lexer.text, first.start) {
-    reading.token_of(lexer.text, lexer.wording, markup.opening_end(lexer.text, first.start))
+  number = if marks.may_open(lexer.text, first.start) {
+    reading.token_of(lexer.text, lexer.wording, marks.opening_end(lexer.text, first.start))
   } else {
     first
   }
@@ -385,7 +386,7 @@ fn list_at(lexer: Lexer, start: Size, items_from: Size, edit items: List<Item>) 
     return Listed { keyword, first_start: token.start, end, next, is_marked }
   }
 
-  number = markup.inner_token(lexer, token)
+  number = marks.inner_token(lexer, token)
   if number.role is not :number | :figure | :first { return none }
   Listed {
     keyword,

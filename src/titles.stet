@@ -1,7 +1,7 @@
 // Recognizes the titles that end an article, such as "Chapitre II" and "## Dispositions finales".
 // Each lexer here ends where the line does, but for that of `level_of`.
-import ./headings { decoration_end }
 import ./lexer { Lexer, is_small_letter }
+import ./marks { decoration_end }
 import ./numerals { is_roman, numeral_end, numeral_ends, token_after_name }
 import ./underlines
 import ./wording
