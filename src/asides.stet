@@ -4,8 +4,8 @@ import ./context { is_short_word }
 import ./interruptions { reach_bytes }
 import ./lexer { Lexer, Token }
 import ./marks
-import ./markup
 import ./numerals
+import ./odd_numbers
 import ./owners { is_present }
 import ./points
 import ./wording { Role }

@@ -8,7 +8,7 @@ import ./lexer { Lexer, Token }
 import ./links
 import ./lists { Item }
 import ./marks
-import ./markup
+import ./odd_numbers
 import ./points { Point }
 import ./reading { byte_at, letter_before, token_of }
 import ./sentences { citation_bytes, ends_sentence, follows_name, gap_start }
@@ -179,10 +179,10 @@ simd fn walk_tail(
     prove if lexer.has_read(first) and settled is not none { asides.as_read(lexer, token) == token }
     token = asides.as_read(lexer, token)
     walk.doubt = walk.doubt else walk.doubt_about(lexer, token, runs_on(lexer, at, token))
-    if walk.may_take_suffix(token) and markup.suffix_end(lexer, token) is some(suffix_end) {
+    if walk.may_take_suffix(token) and odd_numbers.suffix_end(lexer, token) is some(suffix_end) {
       walk.doubt = walk.doubt else :odd_number
       walk.pass(:aside)
-      at = markup.number_end(lexer, suffix_end)
+      at = odd_numbers.number_end(lexer, suffix_end)
       token = lexer.token_after(at)
       continue
     }

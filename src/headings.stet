@@ -9,7 +9,7 @@ import ./later_lists
 import ./lexer { Lexer, Token, Written, is_small_letter }
 import ./lists { Item }
 import ./marks { decoration_end }
-import ./markup
+import ./odd_numbers
 import ./rare_spaces { without_rare_spaces }
 import ./sentences { gap_start }
 import ./titles { heading_marks, is_set_apart, is_title_next }
@@ -120,9 +120,10 @@ inline fn is_before_quantity(lexer: Lexer, number: Token) -> Bool {
 
 // Also returns where its sequel starts.
 inline fn read_number(lexer: Lexer, first: Token, digits: Token) -> (Number, Size) {
-  written = lexer.label_from(digits)?.0 else return (:odd, markup.number_end(lexer, digits.end))
+  written =
+    lexer.label_from(digits)?.0 else return (:odd, odd_numbers.number_end(lexer, digits.end))
   closed = marks.closing_end(lexer, written.end)
-  end = markup.number_end(lexer, closed)
+  end = odd_numbers.number_end(lexer, closed)
   if end > closed { return (:odd, end) }
   if digits.start == first.start {
     (:plain(written), written.end)
@@ -215,7 +216,7 @@ fn is_short_name(lexer: Lexer, word: Token) -> Bool {
 // number makes of it, which takes the title of "Articles 9 et 10 - Du règlement" for a document.
 fn kind_of_list(lexer: Lexer, keyword: Token, kind: LineKind) -> LineKind {
   digits = number_after(lexer, keyword)
-  first_end = markup.number_end(lexer, digits.end)
+  first_end = odd_numbers.number_end(lexer, digits.end)
   end = brackets_end(lexer, later_lists.list_end(lexer, first_end))
   is_cited = if end == first_end { kind is :body } else { is_whole_list_cited(lexer, end, kind) }
   if is_cited { return :body }
@@ -294,7 +295,7 @@ pub fn starts_title(lexer: Lexer, start: Size) -> Bool {
 pub fn annex_keyword_end(lexer: Lexer, line_start: Size, kind: LineKind) -> Size? {
   keyword = first_word(lexer, line_start)
   if kind is not :possible_heading(_) { return keyword.end }
-  end = markup.number_end(lexer, number_after(lexer, keyword).end)
+  end = odd_numbers.number_end(lexer, number_after(lexer, keyword).end)
   next = lexer.token_after(end)
   if is_set_apart(lexer, end) or is_capitalized_link(lexer, next) { return keyword.end }
   tail = context.read_tail(lexer, :singular, [], end, next)

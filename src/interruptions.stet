@@ -5,7 +5,7 @@ import ./lexer { Lexer, Token }
 import ./links
 import ./lists
 import ./marks { is_no_mark }
-import ./markup
+import ./odd_numbers
 import ./rare_spaces { rare_space_end }
 import ./reading { Seen, byte_at }
 import ./sentences { ends_sentence, gap_start }
@@ -19,7 +19,7 @@ pub inline fn may_start(lexer: Lexer, token: Token, has_comma: Bool) -> Bool {
 
   rest = lexer.text[token.start..]
   if rest is ['[' | ']' | '"' | '*' | '_' | '`' | '~' | '<' | '&' | 0xc2 | 0xe2, ..] { return true }
-  if markup.may_be_suffix(lexer.text, token.start, token.end) { return true }
+  if odd_numbers.may_be_suffix(lexer.text, token.start, token.end) { return true }
   if asides.may_lead_to_point(lexer.text, token.start) { return true }
   if has_comma and rest.first_items(reach_bytes).has(',') { return true }
   if token.role is not :ordinary { return false }
@@ -33,7 +33,7 @@ pub inline fn may_start(lexer: Lexer, token: Token, has_comma: Bool) -> Bool {
 pub spec fn is_ruled_out(lexer: Lexer, token: Seen, has_comma: Bool) -> Bool {
   0 <= token.start <= token.end <= lexer.text.size
     and is_no_mark(lexer.text, token.start)
-    and not markup.may_be_suffix(lexer.text, token.start, token.end)
+    and not odd_numbers.may_be_suffix(lexer.text, token.start, token.end)
     and not asides.may_lead_to_point(lexer.text, token.start)
     and (not has_comma or is_no_clause(lexer.text, token.start))
     and (token.role is not :ordinary or is_no_word(lexer, token))

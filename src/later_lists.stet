@@ -6,8 +6,8 @@ import ./lexer { Lexer, Token }
 import ./links
 import ./lists { Item }
 import ./marks
-import ./markup
 import ./numerals
+import ./odd_numbers
 import ./search { case_bit }
 import ./sentences { ends_sentence, gap_start, is_art_itself }
 
@@ -94,7 +94,7 @@ fn is_article_number(lexer: Lexer, token: Token) -> Bool {
 fn is_ours(lexer: Lexer, first: Token) -> Bool {
   var items = List<Item>()
   _ = lists.read_list(lexer, :abbreviation, first, edit items)
-  end = items.last()?.end else markup.number_end(lexer, marks.inner_token(lexer, first).end)
+  end = items.last()?.end else odd_numbers.number_end(lexer, marks.inner_token(lexer, first).end)
   tail = context.read_tail(lexer, :abbreviation, items, end, lexer.token_after(end))
   tail.naming is some(naming)
     and not naming.has_turned

@@ -1,7 +1,7 @@
 // Tells whether a link such as "du" leads to the rulebook, in any kind of text.
 import ./lexer { Lexer, Token }
 import ./marks
-import ./markup
+import ./odd_numbers
 import ./owners { is_present, is_present_code }
 
 pub fn leads_to_rulebook(lexer: Lexer, link: Token) -> Bool {

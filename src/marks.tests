@@ -1,4 +1,4 @@
-import ./markup
+import ./odd_numbers
 import ./samples { french }
 
 // Returns those of the characters that a place passes, when a letter follows them.
@@ -30,7 +30,7 @@ test "the filters on first bytes let through each mark of the table" {
     text = "{Char.of(u32(code)) else continue}"
     if mark_end(text, 0, mark => mark.opening) is not none { expect may_open(text, 0) }
     if mark_end(text, 0, mark => mark.suffix) is not none {
-      expect markup.may_be_suffix(text, 0, text.size)
+      expect odd_numbers.may_be_suffix(text, 0, text.size)
     }
   }
 }

@@ -1,7 +1,7 @@
 // Reads the numeral of a title, such as the "II bis" of "Chapitre II bis". None is ever revised.
 import ./accents { without_accents }
 import ./lexer { Lexer, Token }
-import ./markup
+import ./odd_numbers
 import ./wording
 
 const roman_parts: List<Text> = [
@@ -58,5 +58,5 @@ pub fn numeral_ends(lexer: Lexer, bare_end: Size) -> [Size; 3] {
   end = if next.role is :suffix | :initials { next.end } else { bare_end }
 
   // The L of "Article L 12" is no numeral.
-  [bare_end, end, if next.role is :number { end } else { markup.number_end(lexer, end) }]
+  [bare_end, end, if next.role is :number { end } else { odd_numbers.number_end(lexer, end) }]
 }

@@ -7,7 +7,7 @@ import ./leads { Leads }
 import ./lexer { Lexer, Token }
 import ./lists { Item, seen }
 import ./marks
-import ./markup
+import ./odd_numbers
 import ./owners { Reader }
 import ./paragraphs { Paragraph }
 import ./rare_spaces { rare_space_end }
@@ -305,7 +305,7 @@ inline fn reference_at(
 
 // The marks that close a number, as in "**12** du code", don't come between it and its document.
 fn tail_after_marks(lexer: Lexer, keyword: Token, digits_end: Size) -> Tail {
-  end = markup.number_end(lexer, digits_end)
+  end = odd_numbers.number_end(lexer, digits_end)
   context.read_tail(lexer, keyword.role, [], end, lexer.token_after(end))
 }
 

@@ -1,5 +1,5 @@
-// Finds where a number starts and ends if it isn't written as a plain label, as in "**12**",
-// "8 (bis)", "8ᵇⁱˢ" and "8 A". None of those is ever rewritten.
+// Finds where a number ends if it isn't written as a plain label, as in "**12**", "8 (bis)",
+// "8ᵇⁱˢ" and "8 A". None of those is ever rewritten.
 import ./interruptions
 import ./labels
 import ./lexer { Lexer, Token, is_small_letter }
