@@ -8,7 +8,7 @@ import ./numerals
 import ./odd_numbers
 import ./owners { is_present }
 import ./points
-import ./wording { Role }
+import ./wording { Role, qualifiers }
 
 // `list_end` is that of the last item.
 pub fn follow(lexer: Lexer, list_end: Size) -> Bool {
@@ -49,13 +49,6 @@ pub fn name_part(lexer: Lexer, list_end: Size) -> Bool {
 
   false
 }
-
-// The asides of french.wording that are about whole articles.
-const qualifiers: List<Text> = [
-  "inclus", "modifié", "modifiés", "précité", "précités", "susvisé", "susvisés", "nouveau",
-  "nouveaux", "ci-dessus", "ci-dessous", "ci-après", "er", "ᵉʳ", "préc.", "mod.", "modif.", "nouv.",
-  "anc.",
-]
 
 // As in "en son alinéa 2" and "dans sa dernière phrase".
 const part_leads: List<Text> = ["dans", "son", "sa", "ses"]

@@ -114,3 +114,10 @@ test "an aside from the wording file counts" {
   expect not is_aside(", rubrique 2", :masks, french)
   expect is_aside(", rubrique 2", :masks, samples.with_lines(french, "aside: rubrique"))
 }
+
+test "a qualifier is an aside that names no part, even if a wording file lists it again" {
+  qualifier = each(qualifiers)
+  lexer = Lexer("à 22 {qualifier}", samples.with_lines(french, "aside: {qualifier}"), :masks)
+  expect is_aside(" {qualifier}", :masks, french)
+  expect not is_part(" {qualifier}") and not name_part(lexer, "à 22".size)
+}

@@ -22,13 +22,12 @@ document: constitution, annexe, ann., charte, protocole, accord, statuts, circul
 document: livre des procédures fiscales, CGI, LPF, C. civ., C. com.
 
 # What may stand between a reference and its link, as in "article 12, alinéa 2, du code civil".
-# Each is taken to name a part of an article, unless asides.stet lists it as a qualifier.
+# Each names a part of an article. Those about whole articles, such as "précité" and "ci-dessus",
+# are the qualifiers in wording.stet.
 aside: alinéa, alinéas, al., paragraphe, paragraphes, par., para., §, §§, point, points
 aside: phrase, tiret, tirets, in fine
 aside: première, second, seconde, deuxième, troisième, quatrième, cinquième, sixième, septième
-aside: huitième, neuvième, dixième, dernier, dernière, avant-dernier, inclus, modifié, modifiés
-aside: précité, précités, susvisé, susvisés, nouveau, nouveaux, ci-dessus, ci-dessous, ci-après, er, ᵉʳ
-aside: préc., mod., modif., nouv., anc.
+aside: huitième, neuvième, dixième, dernier, dernière, avant-dernier
 aside: premiers alinéas, derniers alinéas, premiers paragraphes, derniers paragraphes
 aside: premiers tirets, derniers tirets, premières phrases, dernières phrases
 

@@ -49,6 +49,14 @@ pub const marker = "[à vérifier]"
 // With a numeral and a colon, one of these starts a title.
 pub const subdivisions = title_spellings(["paragraphe", "sous-paragraphe", "sous-chapitre"])
 
+// The asides that are about whole articles. Any other, in french.wording or in a user's file, names
+// a part of one. They're listed here because a wording file has no way to say which is which.
+pub const qualifiers: List<Text> = [
+  "inclus", "modifié", "modifiés", "précité", "précités", "susvisé", "susvisés", "nouveau",
+  "nouveaux", "ci-dessus", "ci-dessous", "ci-après", "er", "ᵉʳ", "préc.", "mod.", "modif.", "nouv.",
+  "anc.",
+]
+
 // A title's words may be typed without their accents, and with any hyphen.
 pub fn title_spellings(names: [Text]) -> List<Text> {
   var all = List<Text>()
@@ -209,6 +217,7 @@ pub fn Wording.french() -> Wording {
   }
 
   for (suffix, rank) in labels.other_spellings { wording.put(Phrase(suffix, :suffix, rank)) }
+  for phrase in qualifiers { wording.put(Phrase(phrase, :aside)) }
 
   wording.add_lines(french_lines.utf8_lossy()) catch _ { panic("french.wording is well formed") }
   wording
