@@ -1,6 +1,7 @@
 // Tells whether an aside or a point follows a list, as in "articles 20, 21 et 22, alinéa 2". It may
 // be about the last article alone, which then has to stay the last, and an item of its own.
 import ./context { is_short_word }
+import ./corrections { corrected, is_short_alinea }
 import ./interruptions { reach_bytes }
 import ./lexer { Lexer, Token }
 import ./marks
@@ -28,7 +29,7 @@ pub fn follow(lexer: Lexer, list_end: Size) -> Bool {
 pub fn name_part(lexer: Lexer, list_end: Size) -> Bool {
   var at = list_end, previous = Role.number
   while at - list_end < reach_bytes {
-    token = as_read(lexer, lexer.token_after(marks.closing_end(lexer, at)))
+    token = corrected(lexer, lexer.token_after(marks.closing_end(lexer, at)))
     is_part = if token.role is :aside {
       not is_among(lexer, token, qualifiers)
     } else {
@@ -68,48 +69,14 @@ fn is_among(lexer: Lexer, token: Token, words: [Text]) -> Bool {
 
 // Passes over one mark, or over all that's in brackets or in quotes.
 fn punctuation_end(lexer: Lexer, token: Token) -> Size? {
-  match as_read(lexer, token).role {
+  match corrected(lexer, token).role {
     :comma | :dash => token.end
     :open_round => marks.bracket_end(lexer, token.end, "(", ")")
     else => interruptions.group_end(lexer, token.start) else marks.pre_link_end(lexer, token.start)
   }
 }
 
-// Makes a comma of the period of "12.I" and "12.a)", and an aside of the "al" of "al 2". No wording
-// could list that, since it would match the end of "8 AL" too.
-pub inline fn as_read(lexer: Lexer, token: Token) -> Token {
-  claim result == token
-    or (token.role is :stop and may_lead_to_point(lexer.text, token.start))
-    or (token.role is :ordinary and lexer.after(token).role is :number | :figure)
-
-  match token.role {
-    :stop if may_lead_to_point(lexer.text, token.start) and is_before_point(lexer, token) => Token {
-      ..token,
-      role: :comma,
-    }
-    :ordinary if is_short_alinea(lexer, token) => Token { ..token, role: :aside }
-    else => token
-  }
-}
-
-fn is_before_point(lexer: Lexer, period: Token) -> Bool {
-  next = lexer.token_at(period.end)
-  spelling = lexer.text[next.start..next.end]
-  next.role is :number | :figure
-    or (next.role is :ordinary and (points.is_lettering(spelling) or numerals.is_roman(spelling)))
-    or starts_aside(lexer, next)
-}
-
-inline fn is_short_alinea(lexer: Lexer, word: Token) -> Bool {
-  lexer.text[word.start..word.end] is ['a' | 'A', 'l']
-    and lexer.after(word).role is :number | :figure
-}
-
-pub inline fn may_lead_to_point(text: [u8], start: Int) -> Bool {
-  text.get(start) == '.' and text.get(start + 1) is not none | some(' ' | '\r' | '\n')
-}
-
-fn starts_aside(lexer: Lexer, token: Token) -> Bool {
+pub fn starts_aside(lexer: Lexer, token: Token) -> Bool {
   if points.point_at(lexer, token) is not none { return true }
   spelling = lexer.text[token.start..token.end]
   match token.role {

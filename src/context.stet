@@ -2,7 +2,7 @@
 // and whether its list was read in full. Where the words could mean either, it says so.
 part proofs/context
 
-import ./asides
+import ./corrections { corrected }
 import ./interruptions { Sequel }
 import ./lexer { Lexer, Token }
 import ./links
@@ -176,8 +176,8 @@ simd fn walk_tail(
     }
 
     // None of the usual words is read as anything else.
-    prove if lexer.has_read(first) and settled is not none { asides.as_read(lexer, token) == token }
-    token = asides.as_read(lexer, token)
+    prove if lexer.has_read(first) and settled is not none { corrected(lexer, token) == token }
+    token = corrected(lexer, token)
     walk.doubt = walk.doubt else walk.doubt_about(lexer, token, runs_on(lexer, at, token))
     if walk.may_take_suffix(token) and odd_numbers.suffix_end(lexer, token) is some(suffix_end) {
       walk.doubt = walk.doubt else :odd_number
@@ -433,7 +433,7 @@ fn Walk.is_surely_point(self, lexer: Lexer, point: Point, starts_line: Bool) -> 
   if point.has_lead { return true }
   if @has_point and (not starts_line or @is_after_conjunction()) { return true }
 
-  follower = asides.as_read(lexer, lexer.token_after(point.end)).role
+  follower = corrected(lexer, lexer.token_after(point.end)).role
   not @is_in_brackets and follower is :comma | :also | :otherwise | :through
 }
 

@@ -1,8 +1,8 @@
 // Tells whether a line is an article's heading, a title or a part of the text. A heading is a
 // keyword, a number and a sequel, and the table `kind_of` says what the last two make of a line.
 // Each lexer here ends where the line does, unless a comment says otherwise.
-import ./asides
 import ./context { Verdict }
+import ./corrections { is_period_before_point, is_short_alinea }
 import ./interruptions
 import ./labels { Label }
 import ./later_lists
@@ -175,10 +175,10 @@ fn read_as_tail(lexer: Lexer, items: [Item], end: Size, next: Token) -> Sequel {
   if hints_at_citation(lexer, next, as_prose) and not is_like_title { :citation } else { :unclear }
 }
 
-// Finds the link of a citation such as "Art. 12.I du CGI", but not that of a title, as in "Art.
-// 12.I - Du règlement".
+// Finds the link of a citation such as "Art. 12.I du CGI" or "Art. 12 al 2 du CGI", but not that of
+// a title, as in "Art. 12.I - Du règlement".
 inline fn link_after_point(lexer: Lexer, end: Size, next: Token) -> Token? {
-  if asides.as_read(lexer, next).role == next.role { return none }
+  if not is_period_before_point(lexer, next) and not is_short_alinea(lexer, next) { return none }
   naming = try context.read_tail(lexer, :singular, [], end, next).naming
   is_near = naming.is_firm or lexer.text[..gap_start(lexer.text, naming.start)].ends_with(")")
   if is_near and is_small_letter(lexer.text[naming.start..]) {

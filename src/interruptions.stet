@@ -1,6 +1,6 @@
 // Finds where a reference goes on after something that no wording lists, as in "l'article 12 (Taux
 // réduit) du code civil" and "articles 1 à 5 et, le cas échéant, 13".
-import ./asides
+import ./corrections { may_lead_to_point }
 import ./lexer { Lexer, Token }
 import ./links
 import ./lists
@@ -20,7 +20,7 @@ pub inline fn may_start(lexer: Lexer, token: Token, has_comma: Bool) -> Bool {
   rest = lexer.text[token.start..]
   if rest is ['[' | ']' | '"' | '*' | '_' | '`' | '~' | '<' | '&' | 0xc2 | 0xe2, ..] { return true }
   if odd_numbers.may_be_suffix(lexer.text, token.start, token.end) { return true }
-  if asides.may_lead_to_point(lexer.text, token.start) { return true }
+  if may_lead_to_point(lexer.text, token.start) { return true }
   if has_comma and rest.first_items(reach_bytes).has(',') { return true }
   if token.role is not :ordinary { return false }
   next = lexer.after(token)
@@ -34,7 +34,7 @@ pub spec fn is_ruled_out(lexer: Lexer, token: Seen, has_comma: Bool) -> Bool {
   0 <= token.start <= token.end <= lexer.text.size
     and is_no_mark(lexer.text, token.start)
     and not odd_numbers.may_be_suffix(lexer.text, token.start, token.end)
-    and not asides.may_lead_to_point(lexer.text, token.start)
+    and not may_lead_to_point(lexer.text, token.start)
     and (not has_comma or is_no_clause(lexer.text, token.start))
     and (token.role is not :ordinary or is_no_word(lexer, token))
 }
