@@ -1,5 +1,5 @@
-// Tells whether an aside or a point follows a list, as in "articles 20, 21 et 22, alinéa 2". It may
-// be about the last article alone, which then has to stay the last, and an item of its own.
+// Tells what an aside or a point after a list, as in "articles 20, 21 et 22, alinéa 2", means for
+// its rewriting. It may be about the last article alone.
 import ./context { is_short_word }
 import ./corrections { corrected, is_short_alinea }
 import ./interruptions { reach_bytes }
@@ -11,11 +11,25 @@ import ./owners { is_present }
 import ./points
 import ./wording { Role, qualifiers }
 
-// `list_end` is that of the last item.
-pub fn follow(lexer: Lexer, list_end: Size) -> Bool {
+// How the words after a list limit its rewriting. Each limit guards against a harm of its own, so
+// each looks for different words. asides.tests has a table that compares them.
+pub data Limits {
+  // An aside touches the list, and "3, 1er alinéa 2" would be read as a part of article 3.
+  needs_comma_after_1er: Bool = false,
+
+  // The list ends with a range, and `pin_last_article` found a part, as in "10 à 15, alinéa 2".
+  must_keep_last_article: Bool = false,
+
+  // Ranges are wanted, and `forbid_shortening` found nothing.
+  may_shorten: Bool = false,
+}
+
+// Whether any aside or point follows a list, with only punctuation between. Its last article then
+// has to stay an item of its own. To be wrong only leaves a list long, so even "précités" counts.
+pub fn forbid_shortening(lexer: Lexer, list_end: Size) -> Bool {
   var at = list_end
   while at - list_end < reach_bytes {
-    token = lexer.token_after(marks.closing_end(lexer, at))
+    token = token_after_marks(lexer, at)
     inner = if token.role is :open_round | :open_square { lexer.after(token) } else { token }
     if starts_aside(lexer, marks.inner_token(lexer, inner)) { return true }
     at = punctuation_end(lexer, token) else return false
@@ -24,12 +38,14 @@ pub fn follow(lexer: Lexer, list_end: Size) -> Bool {
   false
 }
 
-// Whether one that names a part of an article follows, unlike "précités". It may come after those,
-// a document's name and lone unlisted words, as in "susmentionnés du présent code, alinéa 2".
-pub fn name_part(lexer: Lexer, list_end: Size) -> Bool {
+// Whether a part of an article is named after a list, whose last article then has to stay the last.
+// To miss one would hand it to another article, so this looks further: past qualifiers, a
+// document's name and lone unlisted words, as in "susmentionnés du présent code, alinéa 2". To see
+// one wrongly raises a flag, so "précités" doesn't count.
+pub fn pin_last_article(lexer: Lexer, list_end: Size) -> Bool {
   var at = list_end, previous = Role.number
   while at - list_end < reach_bytes {
-    token = corrected(lexer, lexer.token_after(marks.closing_end(lexer, at)))
+    token = corrected(lexer, token_after_marks(lexer, at))
     is_part = if token.role is :aside {
       not is_among(lexer, token, qualifiers)
     } else {
@@ -41,7 +57,7 @@ pub fn name_part(lexer: Lexer, list_end: Size) -> Bool {
     at = punctuation_end(lexer, token)
       else known_words_end(lexer, token)
       else if is_lone_word { token.end } else { return false }
-    if token.role is :open_round | :open_square and name_part(lexer.up_to(at), token.end) {
+    if token.role is :open_round | :open_square and pin_last_article(lexer.up_to(at), token.end) {
       return true
     }
 
@@ -49,6 +65,10 @@ pub fn name_part(lexer: Lexer, list_end: Size) -> Bool {
   }
 
   false
+}
+
+inline fn token_after_marks(lexer: Lexer, from: Size) -> Token {
+  lexer.token_after(marks.closing_end(lexer, from))
 }
 
 // As in "en son alinéa 2" and "dans sa dernière phrase".

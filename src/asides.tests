@@ -1,10 +1,11 @@
+import ./references { Found }
 import ./samples { french }
 import ./search { Method }
 import ./wording { Wording }
 
 fn is_aside(sequel: Str, method: Method, words: Wording) -> Bool {
   list = "articles 20, 21 et 22"
-  follow(Lexer("{list}{sequel}\n\n{"Texte. ".repeat(9)}", words, method), list.size)
+  forbid_shortening(Lexer("{list}{sequel}\n\n{"Texte. ".repeat(9)}", words, method), list.size)
 }
 
 test "an aside or a point is seen behind punctuation" {
@@ -71,7 +72,10 @@ test "no aside is seen behind other words, or in the next sentence" {
 
 fn is_part(sequel: Str) -> Bool {
   list = "articles 20 à 22"
-  name_part(Lexer("{list}{sequel}\n\n{"Texte. ".repeat(9)}", french, each(Method.all)), list.size)
+  pin_last_article(
+    Lexer("{list}{sequel}\n\n{"Texte. ".repeat(9)}", french, each(Method.all)),
+    list.size,
+  )
 }
 
 test "a part of an article is seen behind a qualifier, a name or one word" {
@@ -119,5 +123,23 @@ test "a qualifier is an aside that names no part, even if a wording file lists i
   qualifier = each(qualifiers)
   lexer = Lexer("à 22 {qualifier}", samples.with_lines(french, "aside: {qualifier}"), :masks)
   expect is_aside(" {qualifier}", :masks, french)
-  expect not is_part(" {qualifier}") and not name_part(lexer, "à 22".size)
+  expect not is_part(" {qualifier}") and not pin_last_article(lexer, "à 22".size)
+}
+
+// Returns a list's limits under --ranges, in the order of their fields.
+fn limits_before(sequel: Str) -> (Bool, Bool, Bool) {
+  text = "articles 3 et 10 à 15{sequel}"
+  var found = Found(wants_ranges: true)
+  _ = found.add(Lexer(text, french, :masks), 0, [0])
+  limits = found.references[0].limits
+  (limits.needs_comma_after_1er, limits.must_keep_last_article, limits.may_shorten)
+}
+
+test limits_before {
+  " alinéa 2"                  => (true, true, false)
+  ", alinéa 2"                 => (false, true, false)
+  " précités"                  => (true, false, false)
+  ", précités"                 => (false, false, false)
+  " du présent code, alinéa 2" => (false, true, true)
+  " du présent code"           => (false, false, true)
 }

@@ -245,7 +245,9 @@ fn Writer.write_reference(
   before = source.text[reference.start..reference.end]
   if flag is none and before == @revision.text[start..] { return }
 
-  if source.wants_ranges and flag is none and not asides.follow(source.lexer, reference.end) {
+  if source.wants_ranges
+      and flag is none
+      and not asides.forbid_shortening(source.lexer, reference.end) {
     list_start = start + (items[0].start - reference.start)
     list = plain_ranges.shortened(
       @revision.text[list_start..],

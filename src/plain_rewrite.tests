@@ -26,7 +26,9 @@ pub fn write(
     return problem
   }
 
-  if reference.is_before_aside and items.size > 1 and output.trim_end().ends_with("1er") {
+  if reference.limits.needs_comma_after_1er
+      and items.size > 1
+      and output.trim_end().ends_with("1er") {
     output.add(",")
   }
 
@@ -55,7 +57,7 @@ fn write_list(
 
     range = old_span(plan, item)
     followed = follow(plan, range)
-    if reference.is_before_part
+    if reference.limits.must_keep_last_article
         and index == items.size - 1
         and last_of(followed, plan) != range.last {
       fail Flag.doubtful(:vague)

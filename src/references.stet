@@ -1,5 +1,5 @@
 // Finds the references in a stretch of text.
-import ./asides
+import ./asides { Limits }
 import ./context { Judgment, Mentions, Tail, Verdict }
 import ./headings
 import ./later_lists
@@ -22,11 +22,9 @@ pub data Reference {
   items_from: Size,  // in `Found.items`. Only a reference that's ours has any.
   items_to: Size,
   verdict: Verdict,
-  is_marked: Bool,               // An earlier revision's marker follows the keyword.
-  is_before_aside: Bool,         // A word such as "alinéa" comes straight after the list.
-  is_before_part: Bool = false,  // It ends with a range, and then names a part of an article.
-  next_keyword: Size?,           // where one follows in the same phrase
-  may_shorten: Bool = false,     // Ranges are wanted, and no aside or point follows its list.
+  is_marked: Bool,      // An earlier revision's marker follows the keyword.
+  next_keyword: Size?,  // where one follows in the same phrase
+  limits: Limits = Limits {},
 }
 
 // References, in order. They share one list of items, so that finding them needn't allocate.
@@ -112,8 +110,8 @@ inline fn Found.add_judged(
 // One item has nothing to join, since a range that breaks is already in as few parts as can be.
 fn allow_ranges(lexer: Lexer, edit found: [Reference]) {
   for edit reference in found {
-    reference.may_shorten =
-      reference.items_to - reference.items_from > 1 and not asides.follow(lexer, reference.end)
+    reference.limits.may_shorten = reference.items_to - reference.items_from > 1
+      and not asides.forbid_shortening(lexer, reference.end)
   }
 }
 
@@ -192,7 +190,6 @@ fn lettered_at(lexer: Lexer, start: Size) -> Reference? {
     items_to: 0,
     verdict: shared_keyword_verdict(is_marked),
     is_marked,
-    is_before_aside: false,
     next_keyword: none,
   }
 }
@@ -237,7 +234,6 @@ pub fn hidden_reference(lexer: Lexer, keyword: Token) -> Reference {
     items_to: 0,
     verdict: :doubtful(:like_heading),
     is_marked: false,
-    is_before_aside: false,
     next_keyword: none,
   }
 }
@@ -297,9 +293,13 @@ inline fn reference_at(
     items_to: all_items.size,
     verdict,
     is_marked,
-    is_before_aside: next.role is :aside,
-    is_before_part: verdict is :own and ends_with_range and asides.name_part(lexer, end),
     next_keyword: judged.next_keyword,
+    limits: Limits {
+      needs_comma_after_1er: next.role is :aside,
+      must_keep_last_article: verdict is :own
+        and ends_with_range
+        and asides.pin_last_article(lexer, end),
+    },
   }
 }
 

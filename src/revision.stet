@@ -342,7 +342,7 @@ inline fn Writer.write_reference(
     return
   }
 
-  if reference.may_shorten and flag is none {
+  if reference.limits.may_shorten and flag is none {
     list_start = start + (items[0].start - reference.start)
     ranges.shorten(edit part.text, list_start, book.plan, book.wording)
     common = before.common_size(written_from(start, part.text))

@@ -113,7 +113,7 @@ pub inline fn write(
     lead = (old copier).made(old output, list.start_of(0))
     now = copier.made(output, list.start_of(items.size))
     has_list(now, lead, list, plan, items.size)
-      or (reference.is_before_aside
+      or (reference.limits.needs_comma_after_1er
         and now.ends_with(",")
         and has_list(now[..now.size - 1], lead, list, plan, items.size))
   }
@@ -140,7 +140,7 @@ pub inline fn write(
   }
 
   // "3, 12 alinéa 2" mustn't become "3, 1er alinéa 2", which would be read as a part of article 3.
-  if reference.is_before_aside
+  if reference.limits.needs_comma_after_1er
       and items.size > 1
       and copier.done == items[items.size - 1].end
       and output.bytes().trim_end().ends_with("1er") {
@@ -193,7 +193,7 @@ inline fn write_list(
   }
 
   // In "10 à 15 et 30, alinéa 2", the paragraph would no longer be article 15's.
-  if reference.is_before_part
+  if reference.limits.must_keep_last_article
       and items.last() is some(last)
       and not last.is_struck
       and not last_stays_last(plan, last) {
@@ -463,7 +463,7 @@ spec fn has_list(now: [u8], lead: [u8], list: OldList, plan: Plan, count: Int) -
 spec fn can_resolve(reference: Reference, items: [Item], plan: Plan) -> Bool {
   reference.verdict is not :doubtful(_)
     and (every item in items { item.is_struck or is_resolved(plan, item) })
-    and if reference.is_before_part and items.last() is some(last) {
+    and if reference.limits.must_keep_last_article and items.last() is some(last) {
       last.is_struck or keeps_its_end(plan, last)
     }
 }
