@@ -1,6 +1,7 @@
 // The plain version of a revision. It holds the whole text and table, and writes them in order.
 import ./all_references
 import ./asides
+import ./heading_lines
 import ./headings { classify, first_word }
 import ./labels { Label }
 import ./lexer { Lexer }
@@ -205,7 +206,7 @@ fn Writer.write_prose(edit self, source: Source, known_line: LineCounter, from: 
       if first.verdict is :other { first.verdict = :doubtful(:like_heading) }
     } else {
       next_start = in_order.first_where(one => one.start > keyword.start)?.start else to
-      in_order.push(references.hidden_reference(source.lexer.up_to(next_start), keyword))
+      in_order.push(heading_lines.hidden_reference(source.lexer.up_to(next_start), keyword))
       in_order.sort_by(one => one.start)
     }
   }

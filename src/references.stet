@@ -1,6 +1,7 @@
 // Finds the references in a stretch of text.
 import ./asides { Limits }
-import ./context { Judgment, Mentions, Tail, Verdict }
+import ./context { Doubt, Judgment, Mentions, Tail, Verdict }
+import ./heading_lines
 import ./headings
 import ./later_lists
 import ./leads { Leads }
@@ -13,6 +14,7 @@ import ./paragraphs { Paragraph }
 import ./rare_spaces { rare_space_end }
 import ./reading
 import ./sentences { is_art_itself }
+import ./shared_keywords
 import ./usual
 
 pub data Reference {
@@ -25,6 +27,26 @@ pub data Reference {
   is_marked: Bool,      // An earlier revision's marker follows the keyword.
   next_keyword: Size?,  // where one follows in the same phrase
   limits: Limits = Limits {},
+}
+
+// One that the scan passed over, and that's only there to be flagged.
+pub inline fn Reference.in_doubt(
+  start: Size,
+  keyword_end: Size,
+  end: Size,
+  doubt: Doubt,
+  is_marked: Bool = false,
+) -> Reference {
+  Reference {
+    start,
+    keyword_end,
+    end,
+    items_from: 0,
+    items_to: 0,
+    verdict: :doubtful(doubt),
+    is_marked,
+    next_keyword: none,
+  }
 }
 
 // References, in order. They share one list of items, so that finding them needn't allocate.
@@ -43,6 +65,14 @@ pub fn Found.clear(edit self) {
 
 pub inline fn Found.items_of(self, reference: Reference) -> [Item] {
   @items[reference.items_from..reference.items_to]
+}
+
+// Puts more references in their places. They have to be in order.
+inline fn Found.insert(edit self, take more: List<Reference>) {
+  first_start = more.first()?.start else return
+  from = @references.partition_point(one => one.start < first_start)
+  @references.append(more)
+  @references[from..].sort_by(one => one.start)
 }
 
 // Adds the references from `from` to the end of the lexer's text. `candidates` may begin sooner and
@@ -115,9 +145,8 @@ fn allow_ranges(lexer: Lexer, edit found: [Reference]) {
   }
 }
 
-// Casts doubt on each keyword that would be left, but goes on to a list of ours. The references
-// from `first` on are those of the candidates. They've been judged, so this changes no neighbor's
-// verdict.
+// The references from `first` on are those of the candidates. They've been judged, so this changes
+// no neighbor's verdict.
 inline fn Found.doubt_shared_keywords(
   edit self,
   lexer: Lexer,
@@ -125,126 +154,25 @@ inline fn Found.doubt_shared_keywords(
   candidates: [Size],
   first: Size,
 ) {
-  doubt_skipped(lexer, edit @references[first..])
-  if @references.size - first < candidates.size { @add_lettered(lexer, from, candidates, first) }
-}
-
-// The search stops at the next reference, so that it reads nothing that a revision could change.
-inline fn doubt_skipped(lexer: Lexer, edit found: [Reference]) {
-  // A skipped reference can only come to be in doubt, so it keeps its numbers. No other is touched.
-  claim every at, was in old found {
-    found[at] == was or (was.verdict is :other and found[at].verdict is :doubtful(_))
-  }
-
-  for i in 0..found.size {
-    if found[i].verdict is not :other { continue }
-    rest = lexer.up_to(found.get(i + 1)?.start else lexer.text.size)
-    if later_lists.find_ours(rest, found[i].end) is not none {
-      found[i].verdict = shared_keyword_verdict(found[i].is_marked)
-    }
+  shared_keywords.doubt_skipped(lexer, edit @references[first..])
+  if @references.size - first < candidates.size {
+    @insert(shared_keywords.find_lettered(lexer, from, candidates, @references[first..]))
   }
 }
 
-fn shared_keyword_verdict(is_marked: Bool) -> Verdict {
-  :doubtful(if is_marked { :marked } else { :unclear_list })
-}
-
-// Tries the candidates that lie between the references.
-fn Found.add_lettered(edit self, lexer: Lexer, from: Size, candidates: [Size], first: Size) {
-  count = @references.size
-  var next = first, done = from
-  for start in candidates {
-    next_start = if next < count { @references[next].start } else { lexer.text.size }
-    if start == next_start {
-      done = @references[next].end
-      next += 1
-    } else if start >= done and lettered_at(lexer.up_to(next_start), start) is some(reference) {
-      done = reference.end
-      @references.push(reference)
-    }
-  }
-
-  if @references.size > count { @references[first..].sort_by(one => one.start) }
-}
-
-// "articles L. 169" is never ours, so it only counts as a reference if a list of ours follows.
-fn lettered_at(lexer: Lexer, start: Size) -> Reference? {
-  claim if result is some(reference) { reference.verdict is :doubtful(_) }
-
-  if not may_start_keyword(lexer, start) { return none }
-  keyword = lexer.token_at(start)
-  if not keyword.role.is_keyword() or is_art_itself(lexer, keyword) { return none }
-  follower = lexer.after(keyword)
-  is_marked = follower.role is :marker
-  label_end =
-    try later_lists.label_end(lexer, if is_marked { lexer.after(follower) } else { follower })
-  ours = try later_lists.find_ours(lexer, label_end)
-
-  // With a marker, the title "Article XIII" would become a part of the article above it.
-  if headings.starts_title(lexer, start) { return none }
-  Reference {
-    start,
-    keyword_end: keyword.end,
-    end: later_lists.list_end(lexer.up_to(ours), label_end),
-    items_from: 0,
-    items_to: 0,
-    verdict: shared_keyword_verdict(is_marked),
-    is_marked,
-    next_keyword: none,
-  }
-}
-
-inline fn may_start_keyword(lexer: Lexer, start: Size) -> Bool {
+pub inline fn may_start_keyword(lexer: Lexer, start: Size) -> Bool {
   lexer.wording.keyword_openings.may_match(lexer.head_at(start))
     and not lexer.is_letter_before(start)
 }
 
-// A line that starts with another document's article, or with one that a rare space hides, may be a
-// heading instead. The marker tells later revisions that it isn't one.
+// These lines would be refused as unclear headings, unless they're marked.
 pub fn Found.doubt_lines(edit self, lexer: Lexer, line_starts: [Size]) {
-  var hidden = List<Reference>()
-  for line_start in line_starts {
-    keyword = headings.first_word(lexer, line_start)
-    at = @references.partition_point(one => one.end <= keyword.start)
-    next_start = @references.get(at)?.start else lexer.text.size
-    if next_start > keyword.start {
-      hidden.push(hidden_reference(lexer.up_to(next_start), keyword))
-    } else if @references[at].verdict is :other {
-      @references[at].verdict = :doubtful(:like_heading)
-    }
-  }
-
-  first_start = hidden.first()?.start else return
-  from = @references.partition_point(one => one.start < first_start)
-  @references.append(hidden)
-  @references[from..].sort_by(one => one.start)
+  hidden = heading_lines.doubt_in_rulebook(lexer, line_starts, edit @references)
+  @insert(hidden)
 }
 
-// Takes in the keyword, and the number after any rare spaces and marks.
-pub fn hidden_reference(lexer: Lexer, keyword: Token) -> Reference {
-  var at = lexer.spaces_end(min(keyword.end, lexer.text.size))
-  while rare_space_end(lexer, at) is some(end) { at = lexer.spaces_end(end) }
-  number = marks.inner_token(lexer, lexer.token_at(at))
-  keyword_end = min(keyword.end, at)
-  Reference {
-    start: keyword.start,
-    keyword_end,
-    end: if number.role is :number | :figure | :first { number.end } else { keyword_end },
-    items_from: 0,
-    items_to: 0,
-    verdict: :doubtful(:like_heading),
-    is_marked: false,
-    next_keyword: none,
-  }
-}
-
-// Likewise, an annex's line that starts with the rulebook's article may be its own heading.
 pub fn Found.doubt_annex_line(edit self, text: [u8], line_start: Size) {
-  at = @references.partition_point(one => one.start < line_start)
-  edit first = @references.get(at) else return
-  if first.verdict is :own and not text[line_start..first.start].has('\n') {
-    first.verdict = :doubtful(:unclear_owner)
-  }
+  heading_lines.doubt_in_annex(text, line_start, edit @references)
 }
 
 inline fn reference_at(
