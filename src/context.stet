@@ -54,6 +54,7 @@ pub data Judgment {
   names_from: Size,               // A document's name before this casts no doubt.
   is_owner_unknown: Bool,         // It isn't clear what "du même code" recalls.
   is_surely_other: Bool = false,  // It isn't the rulebook's, wherever its list ends.
+  is_tied: Bool = false,          // Its words may lead to the rulebook. Only an annex asks.
 }
 
 // What has been passed over since the end of a list.

@@ -53,8 +53,7 @@ pub type Owner =
   | maybe_elsewhere
   | unknown(may_be_rulebook: Bool)  // Nothing says what "du même code" recalls.
 
-// The keyword is at `start`, and what stands before `from` is no part of its sentence. Also returns
-// whether the words around it may lead to the rulebook, which is what counts in an annex.
+// The keyword is at `start`, and what stands before `from` is no part of its sentence.
 pub fn Reader.judge(
   self,
   lexer: Lexer,
@@ -63,7 +62,7 @@ pub fn Reader.judge(
   tail: Tail,
   edit leads: Leads,
   edit paragraph: Paragraph,
-) -> (Judgment, Bool) {
+) -> Judgment {
   after = match tail.naming {
     some(naming) => @owner_after(lexer, start, naming, edit paragraph)
     none => Owner.unnamed
@@ -85,15 +84,14 @@ pub fn Reader.judge(
 
   // Once the rulebook is named, no other document casts doubt, before the reference or after it.
   is_named = owner is :rulebook
-  judgment = Judgment {
+  Judgment {
     verdict,
     next_keyword: if is_named and verdict is :own { none } else { tail.next_keyword },
     names_from: if is_named { start } else { from },
     is_owner_unknown: owner is :unknown(_),
     is_surely_other: owner is :elsewhere and lead.owner is :elsewhere,
+    is_tied: owner is :rulebook | :maybe_rulebook | :unknown(true),
   }
-
-  (judgment, owner is :rulebook | :maybe_rulebook | :unknown(true))
 }
 
 // A link outranks what stands before the keyword.

@@ -1,4 +1,5 @@
-// Finds the references in a stretch of text.
+// Finds the references in a stretch of text. shared_keywords.stet, heading_lines.stet and ties.stet
+// then amend a few of them.
 import ./asides { Limits }
 import ./context { Doubt, Judgment, Mentions, Tail, Verdict }
 import ./heading_lines
@@ -15,6 +16,7 @@ import ./rare_spaces { rare_space_end }
 import ./reading
 import ./sentences { is_art_itself }
 import ./shared_keywords
+import ./ties
 import ./usual
 
 pub data Reference {
@@ -101,14 +103,14 @@ pub simd fn Found.add_in_text(
   edit paragraph: Paragraph,
 ) -> Size {
   first = @references.size
-  var ties = List<Bool>(), leads = Leads(from)
+  var has_own_tie = List<Bool>(), leads = Leads(from)
   passed = @add_judged(lexer, from, candidates, (start, tail) => {
-    (judgment, is_tied) = reader.judge(lexer, from, start, tail, edit leads, edit paragraph)
-    ties.push(is_tied)
+    judgment = reader.judge(lexer, from, start, tail, edit leads, edit paragraph)
+    has_own_tie.push(judgment.is_tied)
     judgment
   })
 
-  if reader.kind is :annex { leave_untied(edit @references[first..], ties) }
+  if reader.kind is :annex { ties.leave_untied(edit @references[first..], has_own_tie) }
   @doubt_shared_keywords(lexer, from, candidates[..passed], first)
   passed
 }
@@ -347,33 +349,4 @@ spec fn is_same_or_doubted(was: Reference, now: Reference) -> Bool {
     or (was.verdict is :own
       and now.verdict is :doubtful(_)
       and now == Reference { ..was, verdict: now.verdict })
-}
-
-// An annex's reference is left alone unless something ties it to the rulebook: the words around it,
-// which `ties` gives, another reference in its phrase, or an earlier revision's marker.
-fn leave_untied(edit found: [Reference], ties: [Bool]) {
-  require ties.size == found.size
-
-  // One is only revised if its own words tie it to the rulebook.
-  claim every at, was in old found {
-    if found[at].verdict is :own { ties[at] and found[at] == was }
-  }
-
-  // In "l'article 12 et l'article 15 du code des taxes", the name may go for both.
-  var is_tied = copy ties
-  for i in reverse 1..found.size {
-    is_tied[i - 1] |= is_tied[i] and found[i - 1].next_keyword == found[i].start
-  }
-
-  var range_end: Size? = none
-  for i, edit reference in found {
-    is_in_doubt = is_tied[i] or reference.is_marked or range_end == reference.start
-    starts_range = is_tied[i] and reference.verdict is :doubtful(:spelled_range)
-    range_end = if starts_range { reference.next_keyword } else { none }
-    if not is_in_doubt {
-      reference.verdict = :other
-    } else if reference.verdict is :own and not ties[i] {
-      reference.verdict = :doubtful(:unclear_owner)
-    }
-  }
 }
