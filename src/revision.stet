@@ -142,7 +142,11 @@ inline fn end_above(outline: Outline, at: Size) -> Place {
 // Some lines of the old text that go together. Its references are after `prose_from`.
 data Block { kind: BlockKind, start: Place, prose_from: Size, end: Place }
 
-type BlockKind = title | article(at: Size, heading_start: Size) | removed(at: Size)
+type BlockKind =
+  // has no heading to renumber: a preamble, a title with its text, or a part of another text
+  | prose
+  | article(at: Size, heading_start: Size)
+  | removed(at: Size)
 
 fn Block.unclear_lines(self, book: Book) -> [Size] {
   all = book.unclear_lines
@@ -160,7 +164,7 @@ inline fn each_block(book: Book, stretch: Stretch, visit: fn(Block)) {
   for at in stretch.first..stretch.end {
     start = outline.place(at)
     if stretch.kind is not :moved and above.at < start.at {
-      visit(Block { kind: :title, start: above, prose_from: above.at, end: start })
+      visit(Block { kind: :prose, start: above, prose_from: above.at, end: start })
     }
 
     if stretch.kind is :preamble or at == outline.count() { return }
@@ -207,7 +211,7 @@ fn Part.write_stretch(
 }
 
 // Writes some lines of an annex or a commentary. `text` stands at `offset` in it, and `found` has
-// the references of all of `text`.
+// the references of all of `text`. An annex's headings never change, so it's all prose.
 pub fn write_between(
   book: Book,
   text: [u8],
@@ -220,7 +224,7 @@ pub fn write_between(
   next_reference = found.references.partition_point(one => one.start < start.at - offset)
   rewrite.prefetch(book.plan, found.items)
   var writer = Writer { copier: Copier(text), offset, found, next_reference }
-  writer.write_block(book, Block { kind: :title, start, prose_from: start.at, end }, edit part)
+  writer.write_block(book, Block { kind: :prose, start, prose_from: start.at, end }, edit part)
   writer.copier.flush(edit part.text)
   part
 }
