@@ -13,7 +13,7 @@ import ./odd_numbers
 import ./owners { Reader }
 import ./paragraphs { Paragraph }
 import ./rare_spaces { rare_space_end }
-import ./reading
+import ./reading { Seen }
 import ./sentences { is_art_itself }
 import ./shared_keywords
 import ./ties
@@ -261,7 +261,7 @@ spec fn is_listed_at(
   prose = lexer.prose()
   keyword = reading.token_of(lexer.text, lexer.wording, start)
   follower = prose.after(keyword.end)
-  first = if follower.role is :marker { prose.after(follower.end) } else { follower }
+  first = first_after(lexer, keyword)
   expected = prose.list(:leading, first, keyword.role is not :singular)
   number = if marks.may_open(lexer.text, first.start) {
     reading.token_of(lexer.text, lexer.wording, marks.opening_end(lexer.text, first.start))
@@ -283,6 +283,12 @@ spec fn is_listed_at(
     and listed.end == (expected.last()?.end else number.end)
     and lexer.is_after(listed.next, listed.end)
     and seen(now) == seen(before) + expected
+}
+
+// The token after a keyword and any marker.
+spec fn first_after(lexer: Lexer, keyword: Seen) -> Seen {
+  follower = lexer.prose().after(keyword.end)
+  if follower.role is :marker { lexer.prose().after(follower.end) } else { follower }
 }
 
 inline fn usual_list_at(lexer: Lexer, start: Size, edit items: List<Item>) -> Listed? {
@@ -310,6 +316,9 @@ fn list_at(lexer: Lexer, start: Size, items_from: Size, edit items: List<Item>) 
   var token = lexer.after(keyword)
   is_marked = token.role is :marker
   if is_marked { token = lexer.after(token) }
+
+  // Without this step, the proof takes a long search.
+  prove if lexer.is_whole() { token.seen() == first_after(lexer, keyword.seen()) }
 
   if lists.read_list(lexer, keyword.role, token, edit items) is some(next) {
     end = items[items.size - 1].end
