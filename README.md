@@ -288,8 +288,8 @@ The table doesn't say how many lines went with an article.
   `Chapitre II, Taux`, and of footnotes or a signature under the last article.
 - **An article is cut in two** by a line of its own that looks like a title: a wrapped `Annexe II. Il est
   révisé…`, an item `Partie A : identité ;`, or `# calcul` in a block of code. What follows stays behind.
-- **A table's header can be a title.** `Produit | Taux` is one if it's after a blank line and above a line of only
-  dashes. So the rest of its article stays behind in a move or a removal.
+- **A table's header can be a title.** `Produit | Taux` counts as underlined if it's after a blank line and above a
+  line of only dashes. So the rest of its article stays behind in a move or a removal.
 - **A Markdown title can become text.** If your headings have different numbers of `#`, a revision may leave a title
   under a heading with fewer, where the next revision takes it for that article's text. List it as a `division:`.
 - **A quoted heading becomes an article** if it fits a gap in the numbers, as `Art. 6. – On ne peut` does between
@@ -309,7 +309,7 @@ The table doesn't say how many lines went with an article.
 - **Some lists aren't read to their end.** `articles Ier à 15`, `articles Ier et 12`, `art. 10..15` and `art. 10 − 15`
   with a minus sign are missed. So is the 12 of `articles n° 3, 4 et n° 12` and of `articles 3 à 5 et 12 e)`.
 - **A stray number after a list is left,** as is the 14 of `articles 12 et 13, en particulier 14`, `à l'exception du 14`
-  or `13 & 14`. If 14 moves, `3 à 15, à l'exception du 14` may so come to take in the very article that it left out.
+  or `13 & 14`. If 14 moves, `3 à 15, à l'exception du 14` may come to take in the very article that it left out.
 - **A reference that wraps inside a Markdown quotation stops at the `>`.** So `> l'article` above `> 12` isn't seen.
   `> l'article 12` above `> du code civil` or `> bis` is revised, and an annex leaves it above `> du code des taxes`.
 - **Our list after another document's isn't always flagged.** After `les articles 3 du code civil`, it's missed in
